@@ -1,0 +1,105 @@
+// Where every crumb is. Other modules can only move crumbs through these methods, so the rule on
+// the type holds whatever the mice and the viewer do.
+import ./grid { Tile }
+
+// `floor` has a count for each tile, `mouths` for each mouse and `hoards` for each refuge.
+pub type Crumbs {
+  pub readonly floor: List<Size>,
+  pub readonly mouths: List<Mouthful>,
+  pub readonly hoards: List<Size>,
+  pub readonly eaten: Size = 0,
+  pub readonly dropped: Size = 0,
+} where floor.size == grid.tile_count
+  // Every crumb that was ever dropped is on the floor, carried, hoarded or eaten.
+  claim @dropped == @floor.sum() + @mouths.sum() + @hoards.sum() + @eaten
+
+// A mouse carries one crumb at most.
+pub type Mouthful = Int where 0 <= it <= 1
+
+pub fn Crumbs.new(mouse_count: Size, refuge_count: Size) -> Crumbs {
+  claim result.dropped == 0
+
+  Crumbs {
+    floor: List.filled(grid.tile_count, 0),
+    mouths: List.filled(mouse_count, 0),
+    hoards: List.filled(refuge_count, 0),
+  }
+}
+
+pub fn Crumbs.is_carried_by(self, mouse: Size) -> Bool { @mouths[mouse] == 1 }
+
+// This is the only way for a crumb to come into the house.
+pub fn Crumbs.drop(edit self, tile: Tile) {
+  claim @dropped == old @dropped + 1 and @eaten == old @eaten
+  claim @floor[tile] == old @floor[tile] + 1
+
+  @floor[tile] += 1
+  @dropped += 1
+}
+
+// Returns false if there's no crumb on the tile, or if the mouse already has one.
+pub fn Crumbs.pick_up(edit self, mouse: Size, tile: Tile) -> ignorable Bool {
+  require mouse < @mouths.size
+  claim result == (old @floor[tile] > 0 and old @mouths[mouse] == 0)
+  claim if result { @mouths[mouse] == 1 and @floor[tile] == old @floor[tile] - 1 }
+  claim if not result { identical(self, old self) }
+  claim @dropped == old @dropped and @eaten == old @eaten
+
+  if @floor[tile] == 0 or @is_carried_by(mouse) { return false }
+  @floor[tile] -= 1
+  @mouths[mouse] = 1
+  true
+}
+
+// The mouse's crumb, if it has one, falls on this tile.
+pub fn Crumbs.let_fall(edit self, mouse: Size, tile: Tile) {
+  require mouse < @mouths.size
+  claim @mouths[mouse] == 0 and @floor[tile] == old @floor[tile] + old @mouths[mouse]
+  claim @dropped == old @dropped and @eaten == old @eaten
+
+  @floor[tile] += @mouths[mouse]
+  @mouths[mouse] = 0
+}
+
+// The mouse's crumb, if it has one, goes into this refuge's hoard.
+pub fn Crumbs.hoard(edit self, mouse: Size, refuge: Size) {
+  require mouse < @mouths.size and refuge < @hoards.size
+  claim @mouths[mouse] == 0 and @hoards[refuge] == old @hoards[refuge] + old @mouths[mouse]
+  claim @dropped == old @dropped and @eaten == old @eaten
+
+  @hoards[refuge] += @mouths[mouse]
+  @mouths[mouse] = 0
+}
+
+// Eats one crumb from a hoard, and returns false if there's none.
+pub fn Crumbs.eat(edit self, refuge: Size) -> ignorable Bool {
+  require refuge < @hoards.size
+  claim result == (old @hoards[refuge] > 0)
+  claim if result {
+    @eaten == old @eaten + 1 and @hoards[refuge] == old @hoards[refuge] - 1
+  }
+
+  claim if not result { identical(self, old self) }
+  claim @dropped == old @dropped
+
+  if @hoards[refuge] == 0 { return false }
+  @hoards[refuge] -= 1
+  @eaten += 1
+  true
+}
+
+// The figures that the page shows.
+pub data Tally { on_floor: Int, carried: Int, hoarded: Int, eaten: Int, dropped: Int }
+
+pub fn Crumbs.tally(self) -> Tally {
+  claim result.on_floor + result.carried + result.hoarded + result.eaten == result.dropped
+  claim result.dropped == @dropped
+
+  Tally {
+    on_floor: @floor.sum(),
+    carried: @mouths.sum(),
+    hoarded: @hoards.sum(),
+    eaten: @eaten,
+    dropped: @dropped,
+  }
+}

@@ -1,0 +1,75 @@
+// The house stands on a grid of square tiles. Lengths are measured in tiles, x runs right and y
+// runs down.
+import shading { Vec2, vec2 }
+
+pub const width = 160
+pub const height = 100
+pub const tile_count = width * height
+
+// Tiles are numbered in rows from the top left.
+pub type Tile = Int where 0 <= it < tile_count
+
+pub type Side = east | south | west | north
+
+// The nearest tile to this column and row.
+pub fn tile_at(column: Int, row: Int) -> Tile {
+  row.clamp(0, height - 1) * width + column.clamp(0, width - 1)
+}
+
+pub fn column_of(tile: Tile) -> Int { tile % width }
+pub fn row_of(tile: Tile) -> Int { tile / width }
+
+pub fn tile_under(point: Vec2) -> Tile {
+  tile_at(point.x.to_int_clamped(0, width - 1), point.y.to_int_clamped(0, height - 1))
+}
+
+pub fn center_of(tile: Tile) -> Vec2 { vec2(F32(column_of(tile)) + 0.5, F32(row_of(tile)) + 0.5) }
+
+// The next tile on this side. At the edge of the grid, that's the tile itself.
+pub fn beside(tile: Tile, side: Side) -> Tile {
+  claim tiles_apart(tile, result) <= 1
+
+  match side {
+    :east => if column_of(tile) < width - 1 { tile + 1 } else { tile }
+    :south => if row_of(tile) < height - 1 { tile + width } else { tile }
+    :west => if column_of(tile) > 0 { tile - 1 } else { tile }
+    :north => if row_of(tile) > 0 { tile - width } else { tile }
+  }
+}
+
+// How many steps it takes to get from one tile to the other, if nothing is in the way.
+pub fn tiles_apart(a: Tile, b: Tile) -> Int {
+  (column_of(a) - column_of(b)).abs() + (row_of(a) - row_of(b)).abs()
+}
+
+// A rectangle of whole tiles.
+pub data Area { left: Int, top: Int, width: Int, height: Int }
+
+pub fn Area.right(self) -> Int { @left + @width }
+pub fn Area.bottom(self) -> Int { @top + @height }
+pub fn Area.size(self) -> Vec2 { vec2(F32(@width), F32(@height)) }
+pub fn Area.center(self) -> Vec2 { vec2(F32(@left), F32(@top)) + @size() / 2 }
+
+pub fn Area.has(self, tile: Tile) -> Bool {
+  @left <= column_of(tile) < @right() and @top <= row_of(tile) < @bottom()
+}
+
+pub fn Area.overlaps(self, other: Area) -> Bool {
+  @left < other.right()
+    and other.left < @right()
+    and @top < other.bottom()
+    and other.top < @bottom()
+}
+
+pub fn Area.is_on_grid(self) -> Bool {
+  @left >= 0 and @top >= 0 and @right() <= width and @bottom() <= height
+}
+
+pub fn Area.tiles(self) -> List<Tile> {
+  var tiles = List<Tile>()
+  for row in @top..@bottom() {
+    for column in @left..@right() { tiles.push(tile_at(column, row)) }
+  }
+
+  tiles
+}

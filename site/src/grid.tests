@@ -1,0 +1,20 @@
+test "a tile's center is on that tile" (tile: Tile) { expect tile_under(center_of(tile)) == tile }
+
+test "a step doesn't wrap around the edge of the grid" {
+  corner = tile_at(width - 1, 0)
+  expect beside(corner, :east) == corner and beside(corner, :north) == corner
+  expect beside(corner, :west) == tile_at(width - 2, 0)
+  expect beside(corner, :south) == tile_at(width - 1, 1)
+}
+
+test "an area lists just the tiles that it has" (tile: Tile) {
+  area = Area { left: 0, top: 0, width: 3, height: 2 }
+  expect area.tiles().size == 6
+  expect area.tiles().has(tile) == area.has(tile)
+}
+
+test "areas that only touch don't overlap" {
+  area = Area { left: 4, top: 4, width: 3, height: 2 }
+  expect area.overlaps(Area { ..area, left: 6, top: 5 })
+  expect not area.overlaps(Area { ..area, left: 7 }) and not area.overlaps(Area { ..area, top: 2 })
+}
