@@ -1,0 +1,71 @@
+// The house as it really is, which no mouse ever sees whole.
+import ./floor_plan
+import ./furniture { Piece }
+import ./grid { Tile }
+
+pub type Ground = floor | solid | refuge
+
+// `bare` is the house without its furniture, and `ground` is the house with it.
+pub type House { pub readonly pieces: List<Piece>, bare: List<Ground>, ground: List<Ground> }
+  where bare.size == grid.tile_count and ground.size == grid.tile_count
+
+pub fn House.new(pieces: [Piece] = floor_plan.pieces) -> House {
+  var bare = List.filled(grid.tile_count, Ground.solid)
+  for area in floor_plan.rooms[..] + floor_plan.doorways {
+    for tile in area.tiles() { bare[tile] = :floor }
+  }
+
+  var house = House { pieces, bare, ground: bare }
+  for piece in pieces { house.set_down(piece) }
+  house
+}
+
+pub fn House.ground_at(self, tile: Tile) -> Ground { @ground[tile] }
+pub fn House.is_solid(self, tile: Tile) -> Bool { @ground[tile] == :solid }
+pub fn House.is_wall(self, tile: Tile) -> Bool { @bare[tile] == :solid }
+
+// The number of the piece that covers this tile.
+pub fn House.piece_at(self, tile: Tile) -> Size? { @pieces.find_where(piece => piece.covers(tile)) }
+
+// Moves a piece so that its corner is here. Returns false if it's there already, or won't go there.
+pub fn House.move(edit self, number: Size, left: Int, top: Int) -> ignorable Bool {
+  before = @pieces[number]
+  after = Piece { ..before, left, top }
+  if after == before or not before.is_movable() or not @has_room_for(number, after) { return false }
+
+  for tile in before.tiles() { @ground[tile] = @bare[tile] }
+  @pieces[number] = after
+  @set_down(after)
+  true
+}
+
+fn House.set_down(edit self, piece: Piece) {
+  for tile in piece.tiles() {
+    @ground[tile] = if piece.kind.is_refuge { :refuge } else { :solid }
+  }
+}
+
+fn House.has_room_for(self, number: Size, piece: Piece) -> Bool {
+  area = piece.area()
+  if not area.is_on_grid() or area.tiles().any(tile => @is_wall(tile)) { return false }
+  for other_number, other in @pieces {
+    if other_number != number and other.area().overlaps(area) { return false }
+  }
+
+  true
+}
+
+// The closest tile that a mouse could stand on, without passing through a wall to get there.
+pub fn House.nearest_opening(self, start: Tile) -> Tile {
+  var reached = Set.of([start]), waiting = Deque<Tile>()
+  waiting.push_back(start)
+  while waiting.pop_front() is some(tile) {
+    if not @is_solid(tile) { return tile }
+    for side in grid.Side.all {
+      next = grid.beside(tile, side)
+      if not @is_wall(next) and reached.add(next) { waiting.push_back(next) }
+    }
+  }
+
+  panic("the rooms are all joined, and there isn't enough furniture to fill them")
+}
