@@ -73,3 +73,26 @@ pub fn Area.tiles(self) -> List<Tile> {
 
   tiles
 }
+
+// A point in the house, to a small fraction of a tile. The mice remember up to a million of these,
+// so each is packed into one number.
+pub type Spot = Int where 0 <= it < tile_count * spots_per_tile * spots_per_tile
+
+const spots_per_tile = 128
+const spots_across = width * spots_per_tile
+
+pub fn spot_at(point: Vec2) -> Spot {
+  fine = point * spots_per_tile
+  fine.y.to_int_clamped(0, height * spots_per_tile - 1) * spots_across
+    + fine.x.to_int_clamped(0, spots_across - 1)
+}
+
+pub fn point_of(spot: Spot) -> Vec2 {
+  vec2(F32(spot % spots_across), F32(spot / spots_across)) / spots_per_tile
+}
+
+// The point of a tile that's nearest to `point`, and at least `margin` inside its edges.
+pub fn nearest_in(tile: Tile, point: Vec2, margin: F32) -> Vec2 {
+  reach = vec2(0.5 - margin, 0.5 - margin)
+  point.max(center_of(tile) - reach).min(center_of(tile) + reach)
+}

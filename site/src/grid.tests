@@ -18,3 +18,8 @@ test "areas that only touch don't overlap" {
   expect area.overlaps(Area { ..area, left: 6, top: 5 })
   expect not area.overlaps(Area { ..area, left: 7 }) and not area.overlaps(Area { ..area, top: 2 })
 }
+
+test "a point survives being packed" {
+  expect point_of(spot_at(vec2(159.75, 99.5))) == vec2(159.75, 99.5)
+  expect point_of(spot_at(vec2(-4, 0.25))) == vec2(0, 0.25)
+}

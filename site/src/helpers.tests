@@ -1,0 +1,29 @@
+import ./chart { Chart }
+import ./furniture { Kind, Piece }
+import ./grid { Side, Tile }
+import ./house { House }
+
+pub fn house_with(pieces: [(Kind, Int, Int)]) -> House {
+  House(pieces.map(((kind, left, top)) => Piece { kind, left, top }))
+}
+
+// The chart of a mouse that has just arrived, and has felt where it is.
+pub fn chart_at(house: House, column: Int, row: Int) -> Chart {
+  here = grid.tile_at(column, row)
+  var chart = Chart(here, middle_of(here))
+  chart.feel_around(house)
+  chart
+}
+
+// Takes some steps toward each side in turn, as far as the house allows.
+pub fn walk(edit chart: Chart, house: House, legs: [(Side, Int)]) {
+  for (side, steps) in legs {
+    for _ in 0..steps {
+      if chart.step(house, side, middle_of(grid.beside(chart.here, side))) {
+        chart.feel_around(house)
+      }
+    }
+  }
+}
+
+fn middle_of(tile: Tile) -> grid.Spot { grid.spot_at(grid.center_of(tile)) }
