@@ -4,6 +4,7 @@ import graphics { Frame }
 import shading { Camera2d }
 import ../world { World }
 import ./light { Lighting }
+import ./pieces
 import ./rooms
 
 pub fn draw(canvas: HTMLCanvasElement, world: World, view: Camera2d) {
@@ -12,5 +13,6 @@ pub fn draw(canvas: HTMLCanvasElement, world: World, view: Camera2d) {
   frame.render_to_screen(rooms.outdoors, (edit pass) => {
     pass.camera = view
     rooms.draw(edit pass, lighting)
+    pieces.draw(edit pass, world, lighting)
   })
 }
