@@ -1,0 +1,114 @@
+// A mouse's body moves smoothly, while its chart goes from tile to tile. This keeps them together.
+import math { pi, tau }
+import shading { Vec2, clamp, direction, modulo, vec2 }
+import ./chart { Chart, Needlework }
+import ./grid { Side, Tile }
+import ./house { House }
+import ./routes { Goal }
+
+// `heading` is an angle. `route` is the way that it last chose, and `route[next]` the tile to come.
+pub type Body {
+  pub readonly chart: Chart,
+  pub readonly at: Vec2,
+  pub heading: F32 = 0,
+  pub readonly route: List<Tile> = [],
+  pub readonly next: Size = 0,
+}
+
+// What came of a move, from the dullest to the most remarkable.
+pub type Encounter = nothing | familiar_tile | new_tile | surprise
+
+pub type Progress = underway | arrived | surprised
+
+pub fn Body.new(house: House, at: Vec2) -> Body {
+  var chart = Chart(grid.tile_under(at), grid.spot_at(at))
+  chart.feel_around(house)
+  Body { chart, at }
+}
+
+pub fn Body.tile(self) -> Tile { @chart.here }
+
+// The angle to turn through to face this way, from -pi to pi.
+pub fn Body.angle_to(self, way: Vec2) -> F32 {
+  modulo(way.y.atan2(way.x) - @heading + pi, tau) - pi
+}
+
+pub fn Body.turn_toward(edit self, way: Vec2, most: F32) {
+  @heading += clamp(@angle_to(way), -most, most)
+}
+
+pub fn Body.walk(edit self, house: House, distance: F32) -> Encounter {
+  @shift(house, direction(@heading) * distance)
+}
+
+// Moves by less than a tile, and slides along anything that's in the way.
+pub fn Body.shift(edit self, house: House, offset: Vec2) -> ignorable Encounter {
+  goal = @at + offset
+  var encounter = Encounter.nothing
+  from_center = goal - grid.center_of(@tile())
+  if from_center.x.abs() > 0.5 {
+    encounter = @cross(house, if from_center.x > 0 { :east } else { :west }, goal)
+  }
+
+  if from_center.y.abs() > 0.5 {
+    second = @cross(house, if from_center.y > 0 { :south } else { :north }, goal)
+    if Int(second) > Int(encounter) { encounter = second }
+  }
+
+  @at = grid.nearest_in(@tile(), goal, 0)
+  encounter
+}
+
+fn Body.cross(edit self, house: House, side: Side, toward: Vec2) -> Encounter {
+  next = grid.beside(@tile(), side)
+  (is_new, is_changed) = (not @chart.knows(next), @chart.is_wrong_about(house, next))
+  if not @chart.step(house, side, grid.spot_at(toward)) {
+    return if is_changed { :surprise } else { :nothing }
+  }
+
+  if @chart.feel_around(house) or is_changed { return :surprise }
+  if is_new { :new_tile } else { :familiar_tile }
+}
+
+// Chooses the shortest known way to a goal. Returns false if there's none.
+pub fn Body.head_for(edit self, goal: Goal) -> Bool {
+  claim identical(@chart, old @chart)
+  claim if result { routes.leads_to(@chart, @route, goal) and @next == 1 }
+  claim every way: List<Tile> {
+    if routes.leads_to(@chart, way, goal) { result and @route.size <= way.size }
+  }
+
+  @route = routes.shortest(@chart, goal) else []
+  @next = 1
+  not @route.is_empty()
+}
+
+// Runs a little way along the route. It never leaves the route's tiles, but aims a few tiles ahead
+// within them, so that a staircase of tiles is run as a straight line.
+pub fn Body.run(edit self, house: House, distance: F32) -> Progress {
+  next = @route.get(@next) else return :arrived
+  ahead = grid.center_of(@route[min(@next + 2, @route.size - 1)])
+  way = grid.nearest_in(next, ahead.mix(@at, 0.5), 0.25) - @at
+  @turn_toward(ahead - @at, distance * 1.5)
+  encounter = @shift(house, way.normalize_or_zero() * min(distance, way.length()))
+  if @tile() == next { @next += 1 }
+  if encounter == :surprise { :surprised } else { :underway }
+}
+
+// The way to the nearest obstacle that's within a whisker's length, which is one tile.
+pub fn Body.nearest_obstacle(self, house: House) -> Vec2? {
+  (column, row) = (grid.column_of(@tile()), grid.row_of(@tile()))
+  var nearest = vec2(2, 0)
+  for down in -1..=1 {
+    for across in -1..=1 {
+      tile = grid.tile_at(column + across, row + down)
+      if not house.is_solid(tile) { continue }
+      way = grid.nearest_in(tile, @at, 0.01) - @at
+      if way.length_squared() < nearest.length_squared() { nearest = way }
+    }
+  }
+
+  if nearest.length_squared() < 1 { nearest } else { none }
+}
+
+pub fn Body.hand_over_needlework(edit self) -> List<Needlework> { @chart.take_needlework() }
