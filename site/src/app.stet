@@ -3,6 +3,7 @@ import browser
 import gpu
 import graphics
 import ./camera { Camera }
+import ./draw/cloth { Cloth }
 import ./draw/scene
 import ./world { World }
 
@@ -27,7 +28,7 @@ task find_gpu {
 task play {
   run while @screen is some(canvas)
 
-  var world = World(2000, 1)
+  var world = World.at_nightfall(), cloth: Cloth? = none
   var last_frame = await Window.next_frame(), unspent = step_seconds / 4.0
   loop {
     now = await Window.next_frame()
@@ -35,7 +36,12 @@ task play {
     // Steps are all the same length. A hidden tab gets no frames, so the gap is limited.
     unspent = min(unspent + (now - last_frame) / 1000.0, 4.25 * step_seconds)
     last_frame = now
-    if @has_gpu != true { continue }
+
+    // The cloth goes with the GPU, but the mice still know all that they did.
+    if @has_gpu != true {
+      cloth = none
+      continue
+    }
 
     while unspent >= step_seconds {
       world.step(F32(step_seconds))
@@ -44,7 +50,11 @@ task play {
 
     graphics.resize_to_display(canvas)
     camera = Camera { width: F64(canvas.client_width), height: F64(canvas.client_height) }
-    scene.draw(canvas, world, camera.view())
+    if cloth is none { cloth = Cloth(world.take_all_strands()) }
+    if cloth is some(sewn) {
+      sewn.sew(world.take_new_strands())
+      scene.draw(canvas, world, sewn, camera.view())
+    }
   }
 }
 

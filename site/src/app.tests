@@ -1,12 +1,13 @@
+import shading { vec2 }
 import test_tabs { open_tab, wait }
-import ./tabs { brightness, color_on, look, open_house }
+import ./world { World }
+import ./tabs { average_around, brightness, color_on, shows_mouse, lose_gpu, open_house }
 
 with test_tabs
 
 test "the first screen has dark rooms, with walls, a rug and moonlight" {
   set_time_limit(120s)
   tab = open_house()
-  look(tab)
   expect tab.is_visible("A Little Farther Each Time")
 
   (wall, boards) = (color_on(tab, 99.0, 85.0), color_on(tab, 62.0, 57.0))
@@ -19,11 +20,32 @@ test "the first screen has dark rooms, with walls, a rug and moonlight" {
 test "the furniture stands where the floor plan has it" {
   set_time_limit(120s)
   tab = open_house()
-  look(tab)
   (sofa, beside_sofa) = (color_on(tab, 16.0, 92.0), color_on(tab, 29.0, 92.0))
   expect sofa.b > sofa.r + 25 and brightness(sofa) > brightness(beside_sofa) + 60
   hat_brim = color_on(tab, 83.5, 76.6)
   expect hat_brim.r > hat_brim.b + 15
+}
+
+test "each nest has a blossom in its own color, and it comes back if the GPU is lost" {
+  set_time_limit(120s)
+  tab = open_house()
+  for _ in 0..2 {
+    (teapot, basket) = (average_around(tab, 27.0, 26.0, 3.5), average_around(tab, 27.0, 73.0, 3.5))
+    expect teapot.r > 110 and teapot.r > teapot.b + 40
+    expect basket.b > 110 and basket.b > basket.r + 40
+    expect brightness(average_around(tab, 27.0, 26.0, 16.0)) < 130
+    lose_gpu(tab)
+  }
+}
+
+test "mice are drawn where they stand" {
+  set_time_limit(120s)
+  world = World.at_nightfall()
+  still = world.mice.filter(mouse => mouse.mood == :sniffing and mouse.wait > 0.4)
+  tab = open_house()
+  expect still.size >= 10
+  expect still[..10].all(mouse => shows_mouse(tab, mouse.body.at))
+  expect not shows_mouse(tab, vec2(62, 80))
 }
 
 test "a browser without WebGPU is told so" {

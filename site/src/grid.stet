@@ -5,6 +5,7 @@ import shading { Vec2, vec2 }
 pub const width = 160
 pub const height = 100
 pub const tile_count = width * height
+pub const size = vec2(width, height)
 
 // Tiles are numbered in rows from the top left.
 pub type Tile = Int where 0 <= it < tile_count

@@ -1,11 +1,11 @@
 // One mouse, and what it decides to do.
-import shading { Vec2, direction }
 import ./body { Body, Encounter }
 import ./grid { Tile }
 import ./house { House }
 import ./luck { Luck }
 import ./nests
 import ./outing { Outing }
+import ./strands { Strand }
 
 // Speeds are in tiles a second.
 const creeping: F32 = 2.6
@@ -27,7 +27,7 @@ pub data Mouse {
   outing: Outing,
   mood: Mood = :resting,
   wait: F32,
-  confidence: F32 = 3,
+  confidence: F32 = 3.5,
   outings: Int = 0,
 }
 
@@ -35,11 +35,18 @@ pub fn Mouse.new(house: House, home: Size, seed: u32) -> Mouse {
   var luck = Luck(seed)
 
   // Most mice are timid, and the few bold ones make the long tendrils.
-  boldness = luck.between(0, 1).powi(4)
-  hue = nests.all[home].hue + boldness.sqrt() * -0.13 + luck.around(0.03)
+  boldness = luck.between(0, 1).powi(7)
+  hue = nests.all[home].hue + boldness.pow(0.4) * -0.15 + luck.around(0.03)
   body = Body(house, house.pieces[home].center())
   (outing, wait) = (Outing(1, edit luck), luck.between(0, 10))
   Mouse { bed: body.tile(), body, luck, boldness, hue, home, outing, wait }
+}
+
+// Its whole thread, which has one strand for each tile that it knows.
+pub fn Mouse.strands(self) -> List<Strand> {
+  claim result.size == @body.chart.stitches.size
+
+  @body.chart.stitches.map((_, stitch) => Strand.of(stitch, @hue))
 }
 
 pub fn Mouse.step(edit self, house: House, seconds: F32) {
@@ -52,9 +59,14 @@ pub fn Mouse.step(edit self, house: House, seconds: F32) {
   }
 }
 
+// A mouse that has come home is still seen until it has crept right inside.
+pub fn Mouse.is_hidden(self, house: House) -> Bool {
+  @mood == :resting and (house.pieces[@home].center() - @body.at).length() < 0.4
+}
+
 fn Mouse.rest(edit self, house: House, seconds: F32) {
-  way_in = house.pieces[@home].center() - @body.at
-  if way_in.length() > 0.4 {
+  if not @is_hidden(house) {
+    way_in = house.pieces[@home].center() - @body.at
     @body.turn_toward(way_in, seconds * 12)
     @body.shift(house, way_in.normalize_or_zero() * (trotting * seconds))
     @bed = @body.tile()
@@ -71,7 +83,7 @@ fn Mouse.set_out(edit self) {
 
 fn Mouse.explore(edit self, house: House, seconds: F32) {
   speed = if @outing.leg == :homeward { trotting } else { creeping + @boldness * 2 }
-  encounter = @outing.advance(edit @body, house, grid.center_of(@bed), speed * seconds)
+  _ = @outing.advance(edit @body, house, grid.center_of(@bed), speed * seconds)
   if @outing.leg != :outward and @is_at_home(house) {
     @come_home()
   } else if @outing.nerve <= 0 {
@@ -104,6 +116,6 @@ pub fn Mouse.is_at_home(self, house: House) -> Bool {
 // Each safe return makes it a little braver, though the first few count for the most.
 fn Mouse.come_home(edit self) {
   @outings += 1
-  @confidence += (1.6 + @boldness * 7) / (1 + F32(@outings) * 0.22)
+  @confidence += (1.15 + @boldness * 7) / (1 + F32(@outings) * 0.25)
   (@mood, @wait) = (:resting, @luck.between(2, 9) + @confidence * 0.4)
 }

@@ -39,7 +39,13 @@ pub fn Outing.lean(self) -> F32 { @spin * -0.42 }
 pub fn Outing.is_by_wall(self) -> Bool { @wall_side != 0 }
 
 // Walks a little way. `home` is where the mouse thinks that its home is.
-pub fn Outing.advance(edit self, edit body: Body, house: House, home: Vec2, distance: F32) -> Encounter {
+pub fn Outing.advance(
+  edit self,
+  edit body: Body,
+  house: House,
+  home: Vec2,
+  distance: F32,
+) -> Encounter {
   if not @follow_wall(edit body, house, distance) { @curl(edit body, home, distance) }
   encounter = body.walk(house, distance)
   if encounter is :familiar_tile | :new_tile { @is_on_known_ground = encounter == :familiar_tile }
@@ -84,7 +90,9 @@ fn Outing.follow_wall(edit self, edit body: Body, house: House, distance: F32) -
   (forward, toward) = (direction(body.heading), wall.normalize_or_zero())
   if not @is_by_wall() or @grip <= 0 {
     if forward.dot(toward) <= 0 { return false }
-    if not @is_by_wall() { @wall_side = if forward.cross(toward) > 0 { 1 } else { -1 } }
+    if not @is_by_wall() {
+      @wall_side = if forward.cross(toward) > 0 { 1 } else { -1 }
+    }
   }
 
   along = toward.perpendicular() * -@wall_side

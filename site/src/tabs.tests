@@ -1,15 +1,18 @@
 // Helpers for the tests that open the page. Their canvas shows each tile as five pixels.
+import math { tau }
+import shading { Vec2, vec2 }
 import test_tabs { BrowserTab, TestColor, css, open_blank_tab, wait }
 
 const pixels_per_tile = 5.0
 
-// The GPU is drawn in software, so nothing is drawn until a test asks to `look`.
+// The GPU is drawn in software, so after the first frames nothing is drawn until a test asks to
+// `look`.
 pub fn open_house() -> BrowserTab {
   tab = open_blank_tab()
   tab.add_gpu()
   tab.resize(1040, 500)
   tab.visit("/")
-  tab.set_gpu_drawing(false)
+  look(tab)
   tab
 }
 
@@ -25,3 +28,38 @@ pub fn color_on(tab: BrowserTab, x: F64, y: F64) -> TestColor {
 }
 
 pub fn brightness(color: TestColor) -> Int { color.r + color.g + color.b }
+
+pub fn color_at(tab: BrowserTab, point: Vec2) -> TestColor {
+  color_on(tab, F64(point.x), F64(point.y))
+}
+
+// The average color on a circle.
+pub fn average_around(tab: BrowserTab, x: F64, y: F64, radius: F64) -> TestColor {
+  colors = List.filled_by(9, k => {
+    angle = F64(k) * tau / 9.0
+    color_on(tab, x + angle.cos() * radius, y + angle.sin() * radius)
+  })
+
+  TestColor {
+    r: colors.sum(c => c.r) / 9,
+    g: colors.sum(c => c.g) / 9,
+    b: colors.sum(c => c.b) / 9,
+  }
+}
+
+// Fur is pale, where the floor is dark and thread is vivid. A mouse is only two pixels wide, so
+// this tries the four pixels that are nearest to its middle.
+pub fn shows_mouse(tab: BrowserTab, point: Vec2) -> Bool {
+  [vec2(-1, -1), vec2(1, -1), vec2(-1, 1), vec2(1, 1)].any(corner => {
+    color = color_at(tab, point + corner * 0.1)
+    min(color.r, min(color.g, color.b)) > 95
+  })
+}
+
+// Thread that's sewn while drawing is off is skipped too. Losing the GPU has it all sewn afresh.
+pub fn lose_gpu(tab: BrowserTab) {
+  tab.lose_gpu(0s)
+  tab.set_gpu_drawing(true)
+  wait(2050ms)
+  tab.set_gpu_drawing(false)
+}

@@ -2,11 +2,13 @@
 import ./house { House }
 import ./mouse { Mouse }
 import ./nests
+import ./strands { Strand }
 
 pub type World {
   pub readonly house: House,
   pub readonly mice: List<Mouse>,
   pub readonly time: F64 = 0.0,
+  undrawn: List<Strand> = [],
 }
 
 pub fn World.new(mouse_count: Size, seed: u32) -> World {
@@ -16,6 +18,13 @@ pub fn World.new(mouse_count: Size, seed: u32) -> World {
   World { house, mice }
 }
 
+// The world that the page opens on. It has had a head start, so that there are buds to see.
+pub fn World.at_nightfall() -> World {
+  var world = World(2000, 1)
+  world.run_for(30)
+  world
+}
+
 // A step has to be short enough that no mouse runs a whole tile in it.
 pub const longest_step: F32 = 1.0 / 15.0
 
@@ -23,7 +32,22 @@ pub fn World.step(edit self, seconds: F32) {
   require seconds <= longest_step
 
   @time += seconds
-  for edit mouse in @mice { mouse.step(@house, seconds) }
+  for edit mouse in @mice {
+    mouse.step(@house, seconds)
+    if not mouse.body.chart.has_needlework() { continue }
+    for work in mouse.body.hand_over_needlework() {
+      @undrawn.push(Strand.of(work.stitch, mouse.hue, work.is_unpicked))
+    }
+  }
+}
+
+// What has been sewn and unpicked since this was last called.
+pub fn World.take_new_strands(edit self) -> List<Strand> { replace(edit @undrawn, []) }
+
+// All the thread that's on the floor, for a picture that has to start from nothing.
+pub fn World.take_all_strands(edit self) -> List<Strand> {
+  @undrawn.clear()
+  @mice.flat_map(mouse => mouse.strands())
 }
 
 pub fn World.run_for(edit self, seconds: Int) {

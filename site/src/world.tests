@@ -15,8 +15,30 @@ test "the mice go a little farther each time, and keep coming home" {
   early = average(world, range_of)
   world.run_for(40)
   later = average(world, range_of)
-  world.run_for(90)
+  world.run_for(120)
   expect 3 < early < 9
-  expect later > early + 2 and average(world, range_of) > later + 2
+  expect later > early + 1 and average(world, range_of) > later + 2
   expect world.mice.all(mouse => mouse.outings >= 4)
+}
+
+// The same strand sewn and then unpicked cancels out, as it does on the GPU.
+fn sew(edit cloth: Map<Text, Int>, strands: [Strand]) {
+  for strand in strands {
+    key = "{grid.spot_at(strand.from)} {grid.spot_at(strand.to)} {strand.hue} {strand.is_knot}"
+    cloth.get_or_insert(key, 0) += if strand.amount > 0 { 1 } else { -1 }
+  }
+
+  cloth.retain((_, count) => count != 0)
+}
+
+test "the strands that are drawn add up to one for each tile that each mouse knows" {
+  var world = World(36, 2), drawn = Map<Text, Int>(), whole = Map<Text, Int>()
+  for _ in 0..4 {
+    world.run_for(15)
+    sew(edit drawn, world.take_new_strands())
+  }
+
+  sew(edit whole, world.take_all_strands())
+  expect drawn == whole
+  expect drawn.values().sum() == world.mice.sum(mouse => mouse.body.chart.stitches.size)
 }

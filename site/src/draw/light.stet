@@ -1,5 +1,7 @@
-// The house is lit by the moon, through its windows.
+// The house is lit by the moon through its windows, and by the glow of the threads.
+import graphics { Texture }
 import shading { Rgb, Vec2, abs, noise, rgb, smoothstep, vec2 }
+import ../grid
 import ./shapes { box, stripes }
 
 const gloom = rgb(0.05, 0.06, 0.115)
@@ -33,8 +35,8 @@ fn Window.patch(self, at: Vec2) -> F32 {
   smoothstep(blur, -blur, max(edge, -bars)) + smoothstep(9, -5, edge) * 0.2
 }
 
-// `pixel` is the width of a pixel, in tiles.
-pub data Lighting { time: F32, pixel: F32 }
+// `pixel` is the width of a pixel, in tiles. `glow` covers the whole house.
+pub data Lighting { time: F32, pixel: F32, glow: Texture }
 
 pub fn Lighting.at(self, at: Vec2) -> Rgb {
   var patches: F32 = 0
@@ -42,5 +44,5 @@ pub fn Lighting.at(self, at: Vec2) -> Rgb {
 
   // Clouds drift across the moon.
   clearness = 0.45 + noise(at * 0.03 + vec2(@time * 0.05, 0)) * 0.8
-  gloom + moonlight * (patches * clearness)
+  gloom + moonlight * (patches * clearness) + @glow.sample(at / grid.size).rgb() * 0.9
 }

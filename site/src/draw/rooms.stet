@@ -46,7 +46,7 @@ pub fn draw(edit pass: RenderPass, lighting: Lighting) {
 
 fn wall_color(at: Vec2, lighting: Lighting) -> Rgb {
   var paint = Paint { pixel: lighting.pixel, color: outdoors.opaque() }
-  middle = vec2(grid.width, grid.height) / 2
+  middle = grid.size / 2
   house = box(at - middle, middle - 0.8, 0.6)
   paint.fill(house, plaster * (0.85 + noise(at * 1.5) * 0.3))
   paint.fill(outline(house + 0.15, 0.08), plaster * 1.7)

@@ -3,16 +3,25 @@ import browser
 import graphics { Frame }
 import shading { Camera2d }
 import ../world { World }
+import ./cloth { Cloth }
 import ./light { Lighting }
+import ./mice
 import ./pieces
 import ./rooms
 
-pub fn draw(canvas: HTMLCanvasElement, world: World, view: Camera2d) {
-  frame = Frame.new(canvas)
-  lighting = Lighting { time: F32(world.time), pixel: view.size.y / F32(frame.height) }
+pub fn draw(canvas: HTMLCanvasElement, world: World, cloth: Cloth, view: Camera2d) {
+  var frame = Frame.new(canvas)
+  lighting = Lighting {
+    time: F32(world.time),
+    pixel: view.size.y / F32(frame.height),
+    glow: cloth.glow(edit frame),
+  }
+
   frame.render_to_screen(rooms.outdoors, (edit pass) => {
     pass.camera = view
     rooms.draw(edit pass, lighting)
+    cloth.draw(edit pass, lighting)
+    mice.draw(edit pass, world, lighting)
     pieces.draw(edit pass, world, lighting)
   })
 }
