@@ -111,4 +111,6 @@ pub fn Body.nearest_obstacle(self, house: House) -> Vec2? {
   if nearest.length_squared() < 1 { nearest } else { none }
 }
 
+pub fn Body.feel_around(edit self, house: House) { @chart.feel_around(house) }
+
 pub fn Body.hand_over_needlework(edit self) -> List<Needlework> { @chart.take_needlework() }

@@ -2,6 +2,7 @@ import ./chart { Chart }
 import ./furniture { Kind, Piece }
 import ./grid { Side, Tile }
 import ./house { House }
+import ./mouse { Mood, Mouse }
 
 pub fn house_with(pieces: [(Kind, Int, Int)]) -> House {
   House(pieces.map(((kind, left, top)) => Piece { kind, left, top }))
@@ -27,3 +28,19 @@ pub fn walk(edit chart: Chart, house: House, legs: [(Side, Int)]) {
 }
 
 fn middle_of(tile: Tile) -> grid.Spot { grid.spot_at(grid.center_of(tile)) }
+
+// Leads a mouse in a straight line, and leaves it sniffing there.
+pub fn stroll(edit mouse: Mouse, house: House, heading: F32, tiles: Int) {
+  (mouse.mood, mouse.is_hidden, mouse.body.heading) = (:sniffing, false, heading)
+  for _ in 0..tiles * 4 { _ = mouse.body.walk(house, 0.25) }
+}
+
+// Leaves a mouse to itself until it's in this mood, which mustn't take over two minutes.
+pub fn live_until(edit mouse: Mouse, house: House, mood: Mood) {
+  for _ in 0..120 * 30 {
+    mouse.step(house, 1.0 / 30.0)
+    if mouse.mood == mood { return }
+  }
+
+  expect mouse.mood == mood
+}

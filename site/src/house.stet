@@ -1,4 +1,5 @@
 // The house as it really is, which no mouse ever sees whole.
+import shading { Vec2 }
 import ./floor_plan
 import ./furniture { Piece }
 import ./grid { Tile }
@@ -26,6 +27,15 @@ pub fn House.is_wall(self, tile: Tile) -> Bool { @bare[tile] == :solid }
 
 // The number of the piece that covers this tile.
 pub fn House.piece_at(self, tile: Tile) -> Size? { @pieces.find_where(piece => piece.covers(tile)) }
+
+pub fn House.refuge_at(self, tile: Tile) -> Size? {
+  if @ground[tile] == :refuge { @piece_at(tile) } else { none }
+}
+
+pub fn House.nearest_refuge(self, point: Vec2) -> Piece {
+  refuges = @pieces.filter(piece => piece.kind.is_refuge)
+  refuges.min_by(piece => (piece.center() - point).length()) else panic("a house has refuges")
+}
 
 // Moves a piece so that its corner is here. Returns false if it's there already, or won't go there.
 pub fn House.move(edit self, number: Size, left: Int, top: Int) -> ignorable Bool {

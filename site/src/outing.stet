@@ -65,6 +65,8 @@ pub fn Outing.turn_back(edit self, distance_home: F32) {
   (@reach, @nerve) = (max(distance_home, 2), distance_home * 2.3 + 3)
 }
 
+pub fn Outing.lose_nerve(edit self) { (@leg, @nerve) = (:homeward, 0) }
+
 fn Outing.curl(edit self, edit body: Body, home: Vec2, distance: F32) {
   @wander += distance * 0.22
   wobble = (noise(vec2(@wander, 0)) - 0.5) * 0.12

@@ -1,5 +1,8 @@
 // Everything that's in the house. Nothing here draws, so it all runs in plain tests.
+import shading { Vec2 }
+import ./fear
 import ./house { House }
+import ./kitten { Kitten, thump_reach }
 import ./mouse { Mouse }
 import ./nests
 import ./strands { Strand }
@@ -7,6 +10,7 @@ import ./strands { Strand }
 pub type World {
   pub readonly house: House,
   pub readonly mice: List<Mouse>,
+  pub readonly kitten: Kitten = Kitten(),
   pub readonly time: F64 = 0.0,
   undrawn: List<Strand> = [],
 }
@@ -32,7 +36,12 @@ pub fn World.step(edit self, seconds: F32) {
   require seconds <= longest_step
 
   @time += seconds
+  reach = if @kitten.step(seconds) { thump_reach } else { @kitten.reach() }
   for edit mouse in @mice {
+    // The alarm spreads outward from the kitten.
+    distance = (mouse.body.at - @kitten.at).length()
+    if distance < reach { fear.startle(edit mouse, 0.1 + distance * 0.02) }
+
     mouse.step(@house, seconds)
     if not mouse.body.chart.has_needlework() { continue }
     for work in mouse.body.hand_over_needlework() {
@@ -40,6 +49,8 @@ pub fn World.step(edit self, seconds: F32) {
     }
   }
 }
+
+pub fn World.pounce(edit self, at: Vec2) { @kitten.pounce(at) }
 
 // What has been sewn and unpicked since this was last called.
 pub fn World.take_new_strands(edit self) -> List<Strand> { replace(edit @undrawn, []) }

@@ -42,3 +42,17 @@ test "the strands that are drawn add up to one for each tile that each mouse kno
   expect drawn == whole
   expect drawn.values().sum() == world.mice.sum(mouse => mouse.body.chart.stitches.size)
 }
+
+test "a pounce frightens the mice that are near, and no others, and they all get to safety" {
+  var world = World(144, 3)
+  world.run_for(30)
+  target = world.house.pieces[0].center() + shading.vec2(5, 0)
+  world.pounce(target)
+  while world.kitten.is_leaping() { world.step(longest_step) }
+
+  frightened = world.mice.filter(mouse => mouse.is_frightened())
+  expect frightened.size >= 5
+  expect frightened.size == world.mice.count(mouse => mouse.home == 0 and mouse.mood != :resting)
+  world.run_for(3)
+  expect world.mice.all(mouse => mouse.home != 0 or mouse.is_hidden)
+}

@@ -15,9 +15,9 @@ data Figure { at: Vec2, heading: F32, hue: F32, pace: F32, quirk: F32 }
 
 fn figure_of(mouse: Mouse, number: Int) -> Figure {
   pace: F32 = match mouse.mood {
-    :sniffing => 0
-    :resting | :exploring => 0.35
-    :racing_home => 1
+    :sniffing | :frozen => 0
+    :resting | :exploring | :lost => 0.35
+    :racing_home | :fleeing => 1
   }
 
   Figure {
@@ -32,7 +32,7 @@ fn figure_of(mouse: Mouse, number: Int) -> Figure {
 pub fn draw(edit pass: RenderPass, world: World, lighting: Lighting) {
   var figures = List<Figure>()
   for number, mouse in world.mice {
-    if not mouse.is_hidden(world.house) { figures.push(figure_of(mouse, number)) }
+    if not mouse.is_hidden { figures.push(figure_of(mouse, number)) }
   }
 
   pass.draw_quads(

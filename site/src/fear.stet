@@ -1,0 +1,76 @@
+// What a frightened mouse does. It freezes for an instant, and then runs for the nearest refuge
+// that it knows. If it knows no way to any, it's lost, and has to grope about until it finds one.
+import math { tau }
+import ./grid { Tile }
+import ./homes
+import ./house { House }
+import ./mouse { Mouse, least_confidence }
+import ./outing { Outing }
+import ./routes { leads_to }
+
+const fleeing_speed: F32 = 14
+const groping_speed: F32 = 4
+
+// How far off a lost mouse can smell a refuge, in tiles.
+const refuge_scent: F32 = 25
+
+// A mouse that's already safe only lies low for longer.
+pub fn startle(edit mouse: Mouse, delay: F32) {
+  claim identical(mouse.body, old mouse.body)
+
+  if mouse.mood == :resting {
+    if mouse.wait < 1 { mouse.wait = mouse.luck.between(2, 8) }
+  } else if not mouse.is_frightened() {
+    (mouse.mood, mouse.wait) = (:frozen, delay)
+    mouse.confidence = max(mouse.confidence * 0.85, least_confidence)
+  }
+}
+
+// Whenever the mouse knows a way to a refuge, it takes the shortest of them all.
+pub fn flee(edit mouse: Mouse) {
+  claim identical(mouse.body.chart, old mouse.body.chart)
+  claim mouse.mood is :fleeing | :lost
+  claim if mouse.mood == :fleeing { leads_to(mouse.body.chart, mouse.body.route, :any_refuge) }
+  claim every way: List<Tile> {
+    if leads_to(mouse.body.chart, way, :any_refuge) {
+      mouse.mood == :fleeing and mouse.body.route.size <= way.size
+    }
+  }
+
+  (mouse.mood, mouse.wait) = (if mouse.body.head_for(:any_refuge) { :fleeing } else { :lost }, 0)
+}
+
+// If the house turns out not to match its chart, it thinks again with what it has just learned.
+pub fn keep_fleeing(edit mouse: Mouse, house: House, seconds: F32) {
+  progress = mouse.body.run(house, fleeing_speed * seconds)
+  if house.refuge_at(mouse.body.tile()) is some(refuge) {
+    homes.take_shelter(edit mouse, refuge)
+  } else if progress != :underway {
+    mouse.body.feel_around(house)
+    flee(edit mouse)
+  }
+}
+
+// Now and then it stops to think whether it has come upon ground that it knows.
+pub fn grope(edit mouse: Mouse, house: House, seconds: F32) {
+  if house.refuge_at(mouse.body.tile()) is some(refuge) {
+    homes.take_shelter(edit mouse, refuge)
+  } else if mouse.wait > 0 {
+    _ = mouse.outing.advance(edit mouse.body, house, mouse.body.at, groping_speed * seconds)
+  } else {
+    flee(edit mouse)
+    if mouse.mood == :lost { cast_about(edit mouse, house) }
+  }
+}
+
+// A scent may come through a wall, so it doesn't always follow its nose.
+fn cast_about(edit mouse: Mouse, house: House) {
+  mouse.outing = Outing(20, edit mouse.luck)
+  mouse.wait = mouse.luck.between(1, 4)
+  way = house.nearest_refuge(mouse.body.at).center() - mouse.body.at
+  if way.length() < refuge_scent and mouse.luck.chance(0.7) {
+    mouse.body.turn_toward(way, tau)
+  } else {
+    mouse.body.heading += mouse.luck.around(2)
+  }
+}

@@ -1,0 +1,53 @@
+import ./helpers { house_with, live_until, stroll }
+
+// It has walked east from the teapot, which is its home, and straight through the drum.
+fn traveler(house: House) -> Mouse {
+  var mouse = Mouse(house, 0, 1)
+  stroll(edit mouse, house, 0, 28)
+  mouse
+}
+
+test "a frightened mouse runs to the nearest refuge that it knows, and goes home later" {
+  house = house_with([(:teapot, 10, 20), (:drum, 30, 20), (:basket, 38, 24)])
+  var mouse = traveler(house)
+  known = mouse.body.chart.stitches.size
+  startle(edit mouse, 0.1)
+  live_until(edit mouse, house, :resting)
+  expect mouse.shelter == 1 and mouse.body.chart.stitches.size == known
+
+  live_until(edit mouse, house, :racing_home)
+  live_until(edit mouse, house, :resting)
+  expect mouse.shelter == 0
+}
+
+test "a mouse that finds its refuge gone runs on to the next" {
+  var house = house_with([(:teapot, 10, 20), (:drum, 30, 20)])
+  var mouse = traveler(house)
+  house.move(1, 30, 35)
+  flee(edit mouse)
+  expect mouse.body.route.last() == grid.tile_at(33, 22)
+  live_until(edit mouse, house, :resting)
+  expect mouse.shelter == 0
+}
+
+test "a mouse that's cut off from all that it knows is lost, until it finds a way round" {
+  var house = house_with([(:teapot, 10, 20), (:chair, 40, 35)])
+  var mouse = traveler(house)
+  house.move(1, 25, 20)
+  startle(edit mouse, 0.1)
+  live_until(edit mouse, house, :lost)
+  expect grid.column_of(mouse.body.tile()) == 30
+  live_until(edit mouse, house, :resting)
+  expect mouse.shelter == 0
+}
+
+test "a fright costs a mouse some confidence, but never all of it" {
+  house = house_with([(:teapot, 10, 20)])
+  var mouse = Mouse { ..traveler(house), confidence: 20 }
+  startle(edit mouse, 0.1)
+  expect 16 < mouse.confidence < 18
+
+  mouse = traveler(house)
+  startle(edit mouse, 0.1)
+  expect mouse.confidence == least_confidence
+}

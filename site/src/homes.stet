@@ -1,0 +1,70 @@
+// Going home, resting there, and setting out again.
+import ./fear
+import ./house { House }
+import ./mouse { Mouse }
+import ./nests
+import ./outing { Outing }
+
+const racing_speed: F32 = 11
+const settling_speed: F32 = 5
+
+// A mouse that finds that it knows no way home takes fright.
+pub fn head_home(edit mouse: Mouse) {
+  if mouse.body.head_for(:tile(mouse.bed)) { mouse.mood = :racing_home } else { fear.flee(edit mouse) }
+}
+
+pub fn race_home(edit mouse: Mouse, house: House, seconds: F32) {
+  progress = mouse.body.run(house, racing_speed * seconds)
+  if house.refuge_at(mouse.body.tile()) == mouse.home {
+    come_home(edit mouse)
+  } else if progress == :surprised {
+    head_home(edit mouse)
+  } else if progress == :arrived {
+    // Its bed was here, but its home has been taken away.
+    fear.startle(edit mouse, 0.6)
+  }
+}
+
+// Each safe return makes it a little braver, though the first few count for the most.
+pub fn come_home(edit mouse: Mouse) {
+  mouse.outings += 1
+  mouse.confidence += (1.15 + mouse.boldness * 7) / (1 + F32(mouse.outings) * 0.25)
+  (mouse.mood, mouse.shelter) = (:resting, mouse.home)
+  mouse.wait = mouse.luck.between(2, 9) + mouse.confidence * 0.4
+}
+
+// It has reached a refuge in a fright, and that may not be its own.
+pub fn take_shelter(edit mouse: Mouse, refuge: Size) {
+  (mouse.mood, mouse.shelter) = (:resting, refuge)
+  mouse.wait = mouse.luck.between(4, 14)
+}
+
+pub fn rest(edit mouse: Mouse, house: House, seconds: F32) {
+  if not mouse.is_hidden {
+    creep_inside(edit mouse, house, seconds)
+  } else if mouse.wait <= 0 {
+    mouse.is_hidden = false
+    if mouse.shelter == mouse.home { set_out(edit mouse) } else { leave_shelter(edit mouse) }
+  }
+}
+
+fn creep_inside(edit mouse: Mouse, house: House, seconds: F32) {
+  way_in = house.pieces[mouse.shelter].center() - mouse.body.at
+  mouse.body.turn_toward(way_in, seconds * 12)
+  mouse.body.shift(house, way_in.normalize_or_zero() * min(settling_speed * seconds, way_in.length()))
+  mouse.is_hidden = way_in.length() < 0.4
+  if mouse.shelter == mouse.home { mouse.bed = mouse.body.tile() }
+}
+
+fn set_out(edit mouse: Mouse) {
+  mouse.outing = Outing(mouse.confidence, edit mouse.luck)
+  mouse.body.heading = nests.all[mouse.home].bearing(edit mouse.luck) + mouse.outing.lean()
+  mouse.mood = :exploring
+}
+
+// If it knows no way back from a strange refuge, it stays there for good.
+fn leave_shelter(edit mouse: Mouse) {
+  if mouse.body.head_for(:tile(mouse.bed)) { mouse.mood = :racing_home } else { adopt(edit mouse) }
+}
+
+fn adopt(edit mouse: Mouse) { (mouse.home, mouse.bed) = (mouse.shelter, mouse.body.tile()) }
