@@ -3,8 +3,10 @@ import browser
 import gpu
 import graphics
 import ./camera { Camera }
+import ./controls
 import ./draw/cloth { Cloth }
 import ./draw/scene
+import ./orders
 import ./world { World }
 
 const step_seconds = 1.0 / 60.0
@@ -43,13 +45,19 @@ task play {
       continue
     }
 
+    for order in controls.take_orders() { orders.carry_out(edit world, order) }
     while unspent >= step_seconds {
       world.step(F32(step_seconds))
       unspent -= step_seconds
     }
 
     graphics.resize_to_display(canvas)
-    camera = Camera { width: F64(canvas.client_width), height: F64(canvas.client_height) }
+    camera = Camera {
+      zoom: controls.zoom,
+      width: F64(canvas.client_width),
+      height: F64(canvas.client_height),
+    }
+
     if cloth is none { cloth = Cloth(world.take_all_strands()) }
     if cloth is some(sewn) {
       sewn.sew(world.take_new_strands())
@@ -71,6 +79,11 @@ view Page() {
         role="img"
         aria-label="A dark house from above, where mice unwind colored threads in loops from their homes."
         on.mount={@screen = element}
+        on.pointerdown={controls.press(event)}
+        on.pointermove={controls.move(event)}
+        on.pointerup={controls.lift(event)}
+        on.pointercancel={controls.cancel(event)}
+        on.wheel={controls.turn_wheel(event)}
       ></canvas>
       if @has_gpu == false { <p role="alert">"This page needs WebGPU."</p> }
     </div>

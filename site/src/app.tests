@@ -1,7 +1,10 @@
 import shading { vec2 }
 import test_tabs { open_tab, wait }
 import ./world { World }
-import ./tabs { average_around, brightness, color_on, shows_mouse, lose_gpu, open_house }
+import ./tabs {
+  average_around, brightness, click_at, is_ginger, look, color_on, shows_mouse, lose_gpu,
+  open_house,
+}
 
 with test_tabs
 
@@ -46,6 +49,16 @@ test "mice are drawn where they stand" {
   expect still.size >= 10
   expect still[..10].all(mouse => shows_mouse(tab, mouse.body.at))
   expect not shows_mouse(tab, vec2(62, 80))
+}
+
+test "the kitten leaps from where she was asleep to where the viewer clicks" {
+  set_time_limit(120s)
+  tab = open_house()
+  expect is_ginger(color_on(tab, 88.0, 57.0)) and not is_ginger(color_on(tab, 150.0, 62.0))
+  click_at(tab, 150.0, 62.0)
+  wait(2s)
+  look(tab)
+  expect is_ginger(color_on(tab, 150.0, 62.0)) and not is_ginger(color_on(tab, 88.0, 57.0))
 }
 
 test "a browser without WebGPU is told so" {

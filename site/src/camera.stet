@@ -1,7 +1,10 @@
 // Which part of the house the canvas shows.
 import shading { Camera2d, Vec2, vec2 }
+import extra/gestures { Motion }
 import extra/zoomable/zoom { Extent, Zoom }
 import ./grid
+
+pub const closest = 6.0
 
 // `width` and `height` are the canvas's, in the page's pixels.
 pub data Camera { zoom: Zoom = Zoom(), width: F64 = 1.0, height: F64 = 1.0 }
@@ -18,6 +21,13 @@ pub fn Camera.point_under(self, x: F64, y: F64) -> Vec2 {
 pub fn Camera.view(self) -> Camera2d {
   top_left = @point_under(0.0, 0.0)
   Camera2d { top_left, size: @point_under(@width, @height) - top_left }
+}
+
+pub fn Camera.zoom_after(self, motion: Motion) -> Zoom {
+  (across, down) = @extents()
+  var moved = @zoom
+  moved.follow(motion, across, down, closest)
+  moved
 }
 
 // Before any zooming, the whole house just fits.

@@ -8,8 +8,14 @@ const creeping_speed: F32 = 2.6
 const trotting_speed: F32 = 4.5
 
 pub fn explore(edit mouse: Mouse, house: House, seconds: F32) {
-  speed = if mouse.outing.leg == :homeward { trotting_speed } else { creeping_speed + mouse.boldness * 2 }
-  encounter = mouse.outing.advance(edit mouse.body, house, grid.center_of(mouse.bed), speed * seconds)
+  speed = if mouse.outing.leg == :homeward {
+    trotting_speed
+  } else {
+    creeping_speed + mouse.boldness * 2
+  }
+
+  encounter =
+    mouse.outing.advance(edit mouse.body, house, grid.center_of(mouse.bed), speed * seconds)
   if mouse.outing.leg != :outward and house.refuge_at(mouse.body.tile()) == mouse.home {
     homes.come_home(edit mouse)
   } else if encounter == :surprise {
@@ -20,7 +26,9 @@ pub fn explore(edit mouse: Mouse, house: House, seconds: F32) {
   }
 }
 
-fn sniff(edit mouse: Mouse) { (mouse.mood, mouse.wait) = (:sniffing, mouse.luck.between(0.4, 1.3)) }
+fn sniff(edit mouse: Mouse) {
+  (mouse.mood, mouse.wait) = (:sniffing, mouse.luck.between(0.4, 1.3))
+}
 
 // A mouse in the open loops back over new ground. One that has crept along a wall, has met
 // something strange or has used up all of its nerve races back the way that it knows.

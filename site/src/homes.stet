@@ -10,7 +10,11 @@ const settling_speed: F32 = 5
 
 // A mouse that finds that it knows no way home takes fright.
 pub fn head_home(edit mouse: Mouse) {
-  if mouse.body.head_for(:tile(mouse.bed)) { mouse.mood = :racing_home } else { fear.flee(edit mouse) }
+  if mouse.body.head_for(:tile(mouse.bed)) {
+    mouse.mood = :racing_home
+  } else {
+    fear.flee(edit mouse)
+  }
 }
 
 pub fn race_home(edit mouse: Mouse, house: House, seconds: F32) {
@@ -51,7 +55,10 @@ pub fn rest(edit mouse: Mouse, house: House, seconds: F32) {
 fn creep_inside(edit mouse: Mouse, house: House, seconds: F32) {
   way_in = house.pieces[mouse.shelter].center() - mouse.body.at
   mouse.body.turn_toward(way_in, seconds * 12)
-  mouse.body.shift(house, way_in.normalize_or_zero() * min(settling_speed * seconds, way_in.length()))
+  mouse.body.shift(
+    house,
+    way_in.normalize_or_zero() * min(settling_speed * seconds, way_in.length()),
+  )
   mouse.is_hidden = way_in.length() < 0.4
   if mouse.shelter == mouse.home { mouse.bed = mouse.body.tile() }
 }

@@ -25,7 +25,9 @@ pub fn Kitten.drowsiness(self) -> F32 {
 }
 
 // How far off the mere smell of her frightens a mouse.
-pub fn Kitten.reach(self) -> F32 { if @is_leaping() { 0 } else { shading.mix(8, 3.5, @drowsiness()) } }
+pub fn Kitten.reach(self) -> F32 {
+  if @is_leaping() { 0 } else { shading.mix(8, 3.5, @drowsiness()) }
+}
 
 // She can't change her mind in the air.
 pub fn Kitten.pounce(edit self, target: Vec2) {

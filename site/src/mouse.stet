@@ -19,9 +19,9 @@ pub data Mouse {
   luck: Luck,
   boldness: F32,  // From 0.0 to 1.0, and fixed at birth.
   hue: F32,
-  home: Size,  // The number of a refuge.
+  home: Size,     // The number of a refuge.
   shelter: Size,  // The refuge that it's resting in, or last rested in.
-  bed: Tile,  // Where it last slept at home, which is where it thinks that home is.
+  bed: Tile,      // Where it last slept at home, which is where it thinks that home is.
   outing: Outing,
   mood: Mood = :resting,
   is_hidden: Bool = true,  // A resting mouse is still seen until it has crept right inside.

@@ -27,6 +27,16 @@ pub fn color_on(tab: BrowserTab, x: F64, y: F64) -> TestColor {
   tab.color_at(css("canvas"), x * pixels_per_tile, y * pixels_per_tile)
 }
 
+pub fn point_at(tab: BrowserTab, x: F64, y: F64) {
+  tab.point_at(css("canvas"), x * pixels_per_tile, y * pixels_per_tile)
+}
+
+pub fn click_at(tab: BrowserTab, x: F64, y: F64) {
+  point_at(tab, x, y)
+  tab.pointer_down()
+  tab.pointer_up()
+}
+
 pub fn brightness(color: TestColor) -> Int { color.r + color.g + color.b }
 
 pub fn color_at(tab: BrowserTab, point: Vec2) -> TestColor {
@@ -62,4 +72,8 @@ pub fn lose_gpu(tab: BrowserTab) {
   tab.set_gpu_drawing(true)
   wait(2050ms)
   tab.set_gpu_drawing(false)
+}
+
+pub fn is_ginger(color: TestColor) -> Bool {
+  color.r > 110 and color.r > color.g + 25 and color.g > color.b + 15
 }

@@ -3,6 +3,7 @@ import browser
 import graphics { Frame }
 import shading { Camera2d }
 import ../world { World }
+import ./cat
 import ./cloth { Cloth }
 import ./light { Lighting }
 import ./mice
@@ -23,5 +24,6 @@ pub fn draw(canvas: HTMLCanvasElement, world: World, cloth: Cloth, view: Camera2
     cloth.draw(edit pass, lighting)
     mice.draw(edit pass, world, lighting)
     pieces.draw(edit pass, world, lighting)
+    cat.draw(edit pass, world.kitten, lighting)
   })
 }

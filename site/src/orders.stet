@@ -1,0 +1,11 @@
+// What the viewer can ask of the world. The page's handlers queue these for the next frame.
+import shading { Vec2 }
+import ./world { World }
+
+pub type Order = pounce(at: Vec2)
+
+pub fn carry_out(edit world: World, order: Order) {
+  match order {
+    :pounce(at) => world.pounce(at)
+  }
+}
