@@ -12,3 +12,8 @@ hgroup p { margin-top: 0.5rem; }
 .stage { position: relative; min-width: 0; min-height: 0; }
 .stage canvas { position: absolute; inset: 0; width: 100%; height: 100%; touch-action: none; }
 .stage > p { position: absolute; inset: 45% 0 auto; text-align: center; }
+
+.tools { display: grid; grid-template-columns: 1fr 1fr; gap: 0.4rem; }
+.tools button { justify-content: start; }
+.tools button[aria-pressed="true"] { background: var(--primary); color: var(--primary-foreground); }
+.hint { min-height: 4.5em; margin-top: -0.5rem; color: var(--muted-foreground); }

@@ -6,7 +6,9 @@ import ./camera { Camera }
 import ./controls
 import ./draw/cloth { Cloth }
 import ./draw/scene
+import ./news
 import ./orders
+import ./panel { Panel }
 import ./world { World }
 
 const step_seconds = 1.0 / 60.0
@@ -51,6 +53,7 @@ task play {
       unspent -= step_seconds
     }
 
+    news.gather(world)
     graphics.resize_to_display(canvas)
     camera = Camera {
       zoom: controls.zoom,
@@ -68,16 +71,12 @@ task play {
 
 view Page() {
   <main>
-    <aside>
-      <hgroup>
-        <h1>"A Little Farther Each Time"</h1>
-        <p>"Each mouse unwinds a thread over just as much of the house as it knows."</p>
-      </hgroup>
-    </aside>
+    <Panel/>
     <div class="stage">
       <canvas
         role="img"
         aria-label="A dark house from above, where mice unwind colored threads in loops from their homes."
+        style.cursor={controls.cursor}
         on.mount={@screen = element}
         on.pointerdown={controls.press(event)}
         on.pointermove={controls.move(event)}

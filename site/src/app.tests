@@ -2,7 +2,7 @@ import shading { vec2 }
 import test_tabs { open_tab, wait }
 import ./world { World }
 import ./tabs {
-  average_around, brightness, click_at, is_ginger, look, color_on, shows_mouse, lose_gpu,
+  average_around, brightness, click_at, drag, is_ginger, look, color_on, shows_mouse, lose_gpu,
   open_house,
 }
 
@@ -55,10 +55,20 @@ test "the kitten leaps from where she was asleep to where the viewer clicks" {
   set_time_limit(120s)
   tab = open_house()
   expect is_ginger(color_on(tab, 88.0, 57.0)) and not is_ginger(color_on(tab, 150.0, 62.0))
+  tab.click("Kitten")
   click_at(tab, 150.0, 62.0)
   wait(2s)
   look(tab)
   expect is_ginger(color_on(tab, 150.0, 62.0)) and not is_ginger(color_on(tab, 88.0, 57.0))
+}
+
+test "the sofa follows the pointer that drags it" {
+  set_time_limit(120s)
+  tab = open_house()
+  drag(tab, (16.0, 92.0), (18.0, 60.0))
+  look(tab)
+  (moved, left_behind) = (color_on(tab, 18.0, 60.0), color_on(tab, 16.0, 92.0))
+  expect moved.b > moved.r + 25 and brightness(moved) > brightness(left_behind) + 60
 }
 
 test "a browser without WebGPU is told so" {

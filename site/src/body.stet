@@ -111,6 +111,14 @@ pub fn Body.nearest_obstacle(self, house: House) -> Vec2? {
   if nearest.length_squared() < 1 { nearest } else { none }
 }
 
+// It's swept or carried to this point, and learns nothing on the way.
+pub fn Body.displace(edit self, to: Vec2) {
+  claim identical(@chart.stitches, old @chart.stitches)
+
+  @chart.displace(grid.tile_under(to), grid.spot_at(to))
+  (@at, @route) = (to, [])
+}
+
 pub fn Body.feel_around(edit self, house: House) { @chart.feel_around(house) }
 
 pub fn Body.hand_over_needlework(edit self) -> List<Needlework> { @chart.take_needlework() }

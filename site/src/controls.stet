@@ -3,25 +3,76 @@ import shading { Vec2 }
 import extra/gestures { Motion }
 import extra/zoomable/zoom { Zoom }
 import ./camera { Camera }
+import ./grid
+import ./news
 import ./orders { Order }
 
+pub table Tool | label: Str | key: Str | hint: Str {
+  hand         | "Move"     | "1"      | "Drag the furniture, or a whole home. The mice only find out by meeting it."
+  kitten       | "Kitten"   | "3"      | "Click to pounce. Each mouse bolts for the nearest refuge that it knows."
+}
+
+// `offset` is from the piece's corner to the point where it was grasped.
+data Grasp { piece: Size, offset: Vec2 }
+
+pub var tool = Tool.hand
 pub var zoom = Zoom()
 var pointers = gestures.Pointers()
+var grasp: Grasp? = none
+var is_over_furniture = false
 var waiting: List<Order> = []
 
 pub fn take_orders() -> List<Order> { replace(edit @waiting, []) }
 
-pub fn press(event: PointerEvent) { @pointers.press(event) }
+pub live cursor: Literal = if @tool != :hand {
+  "crosshair"
+} else if @grasp is not none {
+  "grabbing"
+} else if @is_over_furniture {
+  "grab"
+} else {
+  "default"
+}
+
+pub fn choose(tool: Tool) { @tool = tool }
+
+pub fn press(event: PointerEvent) {
+  if event.button != 0 { return }
+  @pointers.press(event)
+  @grasp = if @tool == :hand and @pointers.count() == 1 { grasp_at(point_of(event)) } else { none }
+}
 
 pub fn move(event: PointerEvent) {
-  if @pointers.move(event) is some(motion) { steer(motion, event.width, event.height) }
+  at = point_of(event)
+  @is_over_furniture = grasp_at(at) is not none
+  motion = @pointers.move(event) else return
+  if @grasp is some(grasp) {
+    corner = (at - grasp.offset).map(shading.round)
+    @waiting.push(
+      :push(
+        grasp.piece,
+        corner.x.to_int_clamped(0, grid.width),
+        corner.y.to_int_clamped(0, grid.height),
+      )
+    )
+  } else {
+    steer(motion, event.width, event.height)
+  }
 }
 
 pub fn lift(event: PointerEvent) {
-  if @pointers.lift(event) { @waiting.push(:pounce(point_of(event))) }
+  @grasp = none
+  if not @pointers.lift(event) { return }
+  match @tool {
+    :hand => {}
+    :kitten => @waiting.push(:pounce(point_of(event)))
+  }
 }
 
-pub fn cancel(event: PointerEvent) { @pointers.cancel(event) }
+pub fn cancel(event: PointerEvent) {
+  @grasp = none
+  @pointers.cancel(event)
+}
 
 pub fn turn_wheel(event: PointerEvent) {
   event.prevent_default()
@@ -30,6 +81,13 @@ pub fn turn_wheel(event: PointerEvent) {
 
 pub fn steer(motion: Motion, width: F64, height: F64) {
   @zoom = Camera { zoom: @zoom, width, height }.zoom_after(motion)
+}
+
+fn grasp_at(at: Vec2) -> Grasp? {
+  number =
+    try news.pieces.find_where(piece => piece.is_movable() and piece.covers(grid.tile_under(at)))
+  piece = news.pieces[number]
+  Grasp { piece: number, offset: at - shading.vec2(F32(piece.left), F32(piece.top)) }
 }
 
 fn point_of(event: PointerEvent) -> Vec2 {

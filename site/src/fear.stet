@@ -26,6 +26,12 @@ pub fn startle(edit mouse: Mouse, delay: F32) {
   }
 }
 
+// It makes sure of where it is before it runs.
+pub fn come_to(edit mouse: Mouse, house: House) {
+  mouse.body.feel_around(house)
+  flee(edit mouse)
+}
+
 // Whenever the mouse knows a way to a refuge, it takes the shortest of them all.
 pub fn flee(edit mouse: Mouse) {
   claim identical(mouse.body.chart, old mouse.body.chart)
@@ -46,8 +52,7 @@ pub fn keep_fleeing(edit mouse: Mouse, house: House, seconds: F32) {
   if house.refuge_at(mouse.body.tile()) is some(refuge) {
     homes.take_shelter(edit mouse, refuge)
   } else if progress != :underway {
-    mouse.body.feel_around(house)
-    flee(edit mouse)
+    come_to(edit mouse, house)
   }
 }
 

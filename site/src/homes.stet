@@ -8,9 +8,14 @@ import ./outing { Outing }
 const racing_speed: F32 = 11
 const settling_speed: F32 = 5
 
-// A mouse that finds that it knows no way home takes fright.
+// It knows no way home if the way is blocked, or if it has found its bed gone.
+fn find_way_home(edit mouse: Mouse) -> Bool {
+  mouse.body.chart.belief(mouse.bed) == :refuge and mouse.body.head_for(:tile(mouse.bed))
+}
+
+// A mouse that knows no way home takes fright.
 pub fn head_home(edit mouse: Mouse) {
-  if mouse.body.head_for(:tile(mouse.bed)) {
+  if find_way_home(edit mouse) {
     mouse.mood = :racing_home
   } else {
     fear.flee(edit mouse)
@@ -48,6 +53,7 @@ pub fn rest(edit mouse: Mouse, house: House, seconds: F32) {
     creep_inside(edit mouse, house, seconds)
   } else if mouse.wait <= 0 {
     mouse.is_hidden = false
+    mouse.body.feel_around(house)
     if mouse.shelter == mouse.home { set_out(edit mouse) } else { leave_shelter(edit mouse) }
   }
 }
@@ -60,10 +66,10 @@ fn creep_inside(edit mouse: Mouse, house: House, seconds: F32) {
     way_in.normalize_or_zero() * min(settling_speed * seconds, way_in.length()),
   )
   mouse.is_hidden = way_in.length() < 0.4
-  if mouse.shelter == mouse.home { mouse.bed = mouse.body.tile() }
 }
 
 fn set_out(edit mouse: Mouse) {
+  mouse.bed = mouse.body.tile()
   mouse.outing = Outing(mouse.confidence, edit mouse.luck)
   mouse.body.heading = nests.all[mouse.home].bearing(edit mouse.luck) + mouse.outing.lean()
   mouse.mood = :exploring
@@ -71,7 +77,7 @@ fn set_out(edit mouse: Mouse) {
 
 // If it knows no way back from a strange refuge, it stays there for good.
 fn leave_shelter(edit mouse: Mouse) {
-  if mouse.body.head_for(:tile(mouse.bed)) { mouse.mood = :racing_home } else { adopt(edit mouse) }
+  if find_way_home(edit mouse) { mouse.mood = :racing_home } else { adopt(edit mouse) }
 }
 
-fn adopt(edit mouse: Mouse) { (mouse.home, mouse.bed) = (mouse.shelter, mouse.body.tile()) }
+fn adopt(edit mouse: Mouse) { (mouse.home, mouse.is_hidden) = (mouse.shelter, true) }

@@ -49,6 +49,20 @@ pub fn House.move(edit self, number: Size, left: Int, top: Int) -> ignorable Boo
   true
 }
 
+// Moves a piece to this corner if it fits, and otherwise slides it as far that way as it will go.
+pub fn House.push(edit self, number: Size, left: Int, top: Int) -> Bool {
+  if @move(number, left, top) { return true }
+  var piece = @pieces[number]
+  loop {
+    across = Piece { ..piece, left: piece.left + (left - piece.left).clamp(-1, 1) }
+    down = Piece { ..piece, top: piece.top + (top - piece.top).clamp(-1, 1) }
+    piece =
+      [across, down].first_where(next => next != piece and @has_room_for(number, next)) else break
+  }
+
+  @move(number, piece.left, piece.top)
+}
+
 fn House.set_down(edit self, piece: Piece) {
   for tile in piece.tiles() {
     @ground[tile] = if piece.kind.is_refuge { :refuge } else { :solid }
@@ -65,7 +79,7 @@ fn House.has_room_for(self, number: Size, piece: Piece) -> Bool {
   true
 }
 
-// The closest tile that a mouse could stand on, without passing through a wall to get there.
+// The closest tile that a mouse could stand on, without entering a wall to get there.
 pub fn House.nearest_opening(self, start: Tile) -> Tile {
   var reached = Set.of([start]), waiting = Deque<Tile>()
   waiting.push_back(start)
@@ -73,7 +87,7 @@ pub fn House.nearest_opening(self, start: Tile) -> Tile {
     if not @is_solid(tile) { return tile }
     for side in grid.Side.all {
       next = grid.beside(tile, side)
-      if not @is_wall(next) and reached.add(next) { waiting.push_back(next) }
+      if (@is_wall(tile) or not @is_wall(next)) and reached.add(next) { waiting.push_back(next) }
     }
   }
 

@@ -32,6 +32,14 @@ test "furniture won't go into a wall, onto other furniture or out of the house" 
   expect house == House()
 }
 
+test "furniture that's pushed at a wall slides along it" {
+  var house = House()
+  trunk = number_of(house, :trunk)
+  expect house.push(trunk, 96, 80)
+  expect house.pieces[trunk] == Piece { kind: :trunk, left: 100, top: 80 }
+  expect not house.push(trunk, 96, 80)
+}
+
 test "however things are moved, the ground agrees with the pieces" (moves: List<(u8, Tile)>) {
   var house = House()
   for (number, to) in moves {

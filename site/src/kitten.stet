@@ -1,6 +1,5 @@
 // The kitten. She never catches anyone, and soon dozes off wherever she has landed.
 import shading { Vec2, vec2 }
-import ./grid
 
 // `progress` goes from 0.0 to 1.0 over a leap.
 pub type Kitten {
@@ -32,7 +31,7 @@ pub fn Kitten.reach(self) -> F32 {
 // She can't change her mind in the air.
 pub fn Kitten.pounce(edit self, target: Vec2) {
   if @is_leaping() { return }
-  (@from, @to) = (@at, target.max(vec2(4, 4)).min(grid.size - 4))
+  (@from, @to) = (@at, target)
   way = @to - @from
   (@heading, @progress) = (way.y.atan2(way.x), 0)
 }

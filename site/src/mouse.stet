@@ -50,6 +50,21 @@ pub fn Mouse.strands(self) -> List<Strand> {
   @body.chart.stitches.map((_, stitch) => Strand.of(stitch, @hue))
 }
 
+// A piece of furniture has just been moved. It carries off the mice that are resting in it, and
+// sweeps aside those that are in its way, but it doesn't tell them what has happened.
+pub fn Mouse.make_way(edit self, house: House, piece: Size) {
+  claim identical(@body.chart.stitches, old @body.chart.stitches)
+
+  if @mood == :resting and @shelter == piece {
+    @body.displace(house.pieces[piece].center())
+    @is_hidden = true
+    fear.startle(edit self, 0)
+  } else if house.is_solid(@body.tile()) {
+    @body.displace(grid.nearest_in(house.nearest_opening(@body.tile()), @body.at, 0.3))
+    (@mood, @wait) = (:frozen, @luck.between(0.1, 0.4))
+  }
+}
+
 pub fn Mouse.step(edit self, house: House, seconds: F32) {
   @wait -= seconds
   match @mood {
@@ -57,7 +72,7 @@ pub fn Mouse.step(edit self, house: House, seconds: F32) {
     :exploring => exploring.explore(edit self, house, seconds)
     :sniffing => if @wait <= 0 { exploring.finish_sniffing(edit self) }
     :racing_home => homes.race_home(edit self, house, seconds)
-    :frozen => if @wait <= 0 { fear.flee(edit self) }
+    :frozen => if @wait <= 0 { fear.come_to(edit self, house) }
     :fleeing => fear.keep_fleeing(edit self, house, seconds)
     :lost => fear.grope(edit self, house, seconds)
   }

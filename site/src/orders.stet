@@ -2,10 +2,11 @@
 import shading { Vec2 }
 import ./world { World }
 
-pub type Order = pounce(at: Vec2)
+pub type Order = push(piece: Size, left: Int, top: Int) | pounce(at: Vec2)
 
 pub fn carry_out(edit world: World, order: Order) {
   match order {
+    :push(piece, left, top) => world.push(piece, left, top)
     :pounce(at) => world.pounce(at)
   }
 }

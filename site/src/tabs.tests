@@ -37,6 +37,13 @@ pub fn click_at(tab: BrowserTab, x: F64, y: F64) {
   tab.pointer_up()
 }
 
+pub fn drag(tab: BrowserTab, from: (F64, F64), to: (F64, F64)) {
+  point_at(tab, from.0, from.1)
+  tab.pointer_down()
+  point_at(tab, to.0, to.1)
+  tab.pointer_up()
+}
+
 pub fn brightness(color: TestColor) -> Int { color.r + color.g + color.b }
 
 pub fn color_at(tab: BrowserTab, point: Vec2) -> TestColor {

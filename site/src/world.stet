@@ -1,6 +1,7 @@
 // Everything that's in the house. Nothing here draws, so it all runs in plain tests.
 import shading { Vec2 }
 import ./fear
+import ./grid
 import ./house { House }
 import ./kitten { Kitten, thump_reach }
 import ./mouse { Mouse }
@@ -50,7 +51,24 @@ pub fn World.step(edit self, seconds: F32) {
   }
 }
 
-pub fn World.pounce(edit self, at: Vec2) { @kitten.pounce(at) }
+// The kitten can land on the furniture, but not on a wall.
+pub fn World.pounce(edit self, at: Vec2) {
+  tile = grid.tile_under(at)
+  @kitten.pounce(
+    if @house.is_wall(tile) { grid.center_of(@house.nearest_opening(tile)) } else { at }
+  )
+}
+
+// Pushes a piece of furniture toward a corner. No mouse's chart changes until it meets the change.
+pub fn World.push(edit self, piece: Size, left: Int, top: Int) {
+  claim @mice.size == old @mice.size
+  claim every i, mouse in @mice {
+    identical(mouse.body.chart.stitches, (old @mice)[i].body.chart.stitches)
+  }
+
+  if not @house.push(piece, left, top) { return }
+  for edit mouse in @mice { mouse.make_way(@house, piece) }
+}
 
 // What has been sewn and unpicked since this was last called.
 pub fn World.take_new_strands(edit self) -> List<Strand> { replace(edit @undrawn, []) }

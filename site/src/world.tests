@@ -1,5 +1,3 @@
-import ./grid
-
 fn average(world: World, measure: fn(Mouse) -> F32) -> F32 {
   world.mice.sum(measure) / F32(world.mice.size)
 }
@@ -55,4 +53,28 @@ test "a pounce frightens the mice that are near, and no others, and they all get
   expect frightened.size == world.mice.count(mouse => mouse.home == 0 and mouse.mood != :resting)
   world.run_for(3)
   expect world.mice.all(mouse => mouse.home != 0 or mouse.is_hidden)
+}
+
+test "mice that are carried off in their home start again where it's put down" {
+  var world = World(144, 4)
+  world.run_for(20)
+  sleepers = world.mice.count(mouse => mouse.home == 0 and mouse.mood == :resting)
+  world.push(0, 40, 36)
+  new_place = world.house.pieces[0]
+  expect world.mice.count(mouse => new_place.covers(mouse.body.tile())) == sleepers > 3
+
+  // Those who were out at the time come back to nothing, and have to sniff it out.
+  world.run_for(90)
+  expect world.mice.all(mouse => mouse.home != 0 or new_place.covers(mouse.bed))
+}
+
+test "a sofa that's put down on a blossom sweeps its mice aside, and frightens them" {
+  var world = World(144, 5)
+  world.run_for(20)
+  sofa = world.house.pieces.find_where(piece => piece.kind == :sofa) else panic("there's a sofa")
+  area = grid.Area { left: 18, top: 75, width: 20, height: 8 }
+  in_the_way = world.mice.count(mouse => area.has(mouse.body.tile()))
+  world.push(sofa, area.left, area.top)
+  expect world.mice.count(mouse => mouse.mood == :frozen) == in_the_way > 0
+  expect world.mice.all(mouse => not world.house.is_solid(mouse.body.tile()))
 }
