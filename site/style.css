@@ -17,3 +17,10 @@ hgroup p { margin-top: 0.5rem; }
 .tools button { justify-content: start; }
 .tools button[aria-pressed="true"] { background: var(--primary); color: var(--primary-foreground); }
 .hint { min-height: 4.5em; margin-top: -0.5rem; color: var(--muted-foreground); }
+
+aside section { padding-top: 0.8rem; border-top: 1px solid var(--border); }
+aside h2 { margin-bottom: 0.3rem; font-size: 1.1rem; font-weight: 400; color: #f6e3c5; }
+aside dl { display: block; margin: 0; }
+aside dl div { display: flex; justify-content: space-between; gap: 0.5rem; }
+aside dt { font-size: inherit; font-weight: 400; color: var(--muted-foreground); }
+aside dd { margin: 0; font-variant-numeric: tabular-nums; }

@@ -1,9 +1,9 @@
 import shading { vec2 }
-import test_tabs { open_tab, wait }
+import test_tabs { css, open_tab, wait }
 import ./world { World }
 import ./tabs {
-  average_around, brightness, click_at, drag, is_ginger, look, color_on, shows_mouse, lose_gpu,
-  open_house,
+  average_around, brightness, click_at, figures, is_golden, drag, is_ginger, look, color_on,
+  shows_mouse, lose_gpu, open_house,
 }
 
 with test_tabs
@@ -69,6 +69,26 @@ test "the sofa follows the pointer that drags it" {
   look(tab)
   (moved, left_behind) = (color_on(tab, 18.0, 60.0), color_on(tab, 16.0, 92.0))
   expect moved.b > moved.r + 25 and brightness(moved) > brightness(left_behind) + 60
+}
+
+test "dropped crumbs are seen on the floor, and then counted into a hoard" {
+  set_time_limit(120s)
+  tab = open_house()
+  [on_floor, carried, hoarded, eaten] = figures(tab, ".ledger") else panic("there are four")
+  tab.click("Crumbs")
+  for _ in 0..5 { click_at(tab, 36.5, 26.5) }
+  look(tab)
+  expect is_golden(color_on(tab, 36.5, 26.5))
+  expect tab.texts(css(".ledger h2")) == ["{on_floor + carried + hoarded + eaten + 200} crumbs"]
+  expect figures(tab, ".ledger")[0] > on_floor + 190
+
+  wait(15s)
+  look(tab)
+  later = figures(tab, ".ledger")
+  expect tab.texts(css(".ledger h2")) == ["{later.sum()} crumbs"]
+  expect tab.texts(css(".ledger dt")) == ["On the floor", "Carried", "Hoarded", "Eaten"]
+  expect later[2] > 60 > later[1] > 0 and later[3] > eaten
+  expect is_golden(color_on(tab, 27.0, 26.0)) and brightness(color_on(tab, 113.0, 9.0)) < 20
 }
 
 test "a browser without WebGPU is told so" {

@@ -9,6 +9,7 @@ import ./orders { Order }
 
 pub table Tool | label: Str | key: Str | hint: Str {
   hand         | "Move"     | "1"      | "Drag the furniture, or a whole home. The mice only find out by meeting it."
+  crumbs       | "Crumbs"   | "2"      | "Click or drag to drop crumbs. Well-fed mice grow bolder."
   kitten       | "Kitten"   | "3"      | "Click to pounce. Each mouse bolts for the nearest refuge that it knows."
 }
 
@@ -55,6 +56,8 @@ pub fn move(event: PointerEvent) {
         corner.y.to_int_clamped(0, grid.height),
       )
     )
+  } else if @tool == :crumbs and motion.pointer_count == 1 {
+    @waiting.push(:scatter(at, 2, 1.2))
   } else {
     steer(motion, event.width, event.height)
   }
@@ -65,6 +68,7 @@ pub fn lift(event: PointerEvent) {
   if not @pointers.lift(event) { return }
   match @tool {
     :hand => {}
+    :crumbs => @waiting.push(:scatter(point_of(event), 40, 3.5))
     :kitten => @waiting.push(:pounce(point_of(event)))
   }
 }

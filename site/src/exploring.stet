@@ -19,11 +19,16 @@ pub fn explore(edit mouse: Mouse, house: House, seconds: F32) {
   if mouse.outing.leg != :outward and house.refuge_at(mouse.body.tile()) == mouse.home {
     homes.come_home(edit mouse)
   } else if encounter == :surprise {
-    mouse.outing.lose_nerve()
-    sniff(edit mouse)
+    stop_short(edit mouse)
   } else if mouse.outing.nerve <= 0 {
     sniff(edit mouse)
   }
+}
+
+// It has come upon something new, which is enough for one outing.
+pub fn stop_short(edit mouse: Mouse) {
+  mouse.outing.lose_nerve()
+  sniff(edit mouse)
 }
 
 fn sniff(edit mouse: Mouse) {

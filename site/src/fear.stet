@@ -12,7 +12,7 @@ const fleeing_speed: F32 = 14
 const groping_speed: F32 = 4
 
 // How far off a lost mouse can smell a refuge, in tiles.
-const refuge_scent: F32 = 25
+const refuge_scent: F32 = 35
 
 // A mouse that's already safe only lies low for longer.
 pub fn startle(edit mouse: Mouse, delay: F32) {

@@ -1,5 +1,6 @@
 // Going home, resting there, and setting out again.
 import ./fear
+import ./foraging
 import ./house { House }
 import ./mouse { Mouse }
 import ./nests
@@ -15,11 +16,7 @@ fn find_way_home(edit mouse: Mouse) -> Bool {
 
 // A mouse that knows no way home takes fright.
 pub fn head_home(edit mouse: Mouse) {
-  if find_way_home(edit mouse) {
-    mouse.mood = :racing_home
-  } else {
-    fear.flee(edit mouse)
-  }
+  if find_way_home(edit mouse) { mouse.mood = :racing_home } else { fear.flee(edit mouse) }
 }
 
 pub fn race_home(edit mouse: Mouse, house: House, seconds: F32) {
@@ -38,8 +35,16 @@ pub fn race_home(edit mouse: Mouse, house: House, seconds: F32) {
 pub fn come_home(edit mouse: Mouse) {
   mouse.outings += 1
   mouse.confidence += (1.15 + mouse.boldness * 7) / (1 + F32(mouse.outings) * 0.25)
-  (mouse.mood, mouse.shelter) = (:resting, mouse.home)
-  mouse.wait = mouse.luck.between(2, 9) + mouse.confidence * 0.4
+  (mouse.mood, mouse.shelter, mouse.is_hungry) = (:resting, mouse.home, true)
+
+  // A long outing calls for a long rest, unless there are more crumbs to fetch.
+  tiredness = if mouse.larder is none {
+    mouse.luck.between(2, 9) + mouse.confidence * 0.4
+  } else {
+    0
+  }
+
+  mouse.wait = max(tiredness, 1.5)
 }
 
 // It has reached a refuge in a fright, and that may not be its own.
@@ -70,6 +75,7 @@ fn creep_inside(edit mouse: Mouse, house: House, seconds: F32) {
 
 fn set_out(edit mouse: Mouse) {
   mouse.bed = mouse.body.tile()
+  if foraging.go_back_for_more(edit mouse) { return }
   mouse.outing = Outing(mouse.confidence, edit mouse.luck)
   mouse.body.heading = nests.all[mouse.home].bearing(edit mouse.luck) + mouse.outing.lean()
   mouse.mood = :exploring

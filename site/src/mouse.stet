@@ -1,7 +1,9 @@
-// One mouse. What it does in each mood is in homes.stet, exploring.stet and fear.stet.
+// One mouse. What it does in each mood is in homes.stet, exploring.stet, foraging.stet and
+// fear.stet.
 import ./body { Body }
 import ./exploring
 import ./fear
+import ./foraging
 import ./grid { Tile }
 import ./homes
 import ./house { House }
@@ -10,7 +12,7 @@ import ./nests
 import ./outing { Outing }
 import ./strands { Strand }
 
-pub type Mood = resting | exploring | sniffing | racing_home | frozen | fleeing | lost
+pub type Mood = resting | exploring | sniffing | fetching | racing_home | frozen | fleeing | lost
 
 pub const least_confidence: F32 = 3.5
 
@@ -28,6 +30,8 @@ pub data Mouse {
   wait: F32,  // The seconds until it next stirs.
   confidence: F32 = least_confidence,  // How many tiles of strange floor it can face.
   outings: Int = 0,
+  larder: Tile? = none,  // Where it found a crumb on its last outing.
+  is_hungry: Bool = false,
 }
 
 pub fn Mouse.new(house: House, home: Size, seed: u32) -> Mouse {
@@ -71,6 +75,7 @@ pub fn Mouse.step(edit self, house: House, seconds: F32) {
     :resting => homes.rest(edit self, house, seconds)
     :exploring => exploring.explore(edit self, house, seconds)
     :sniffing => if @wait <= 0 { exploring.finish_sniffing(edit self) }
+    :fetching => foraging.fetch(edit self, house, seconds)
     :racing_home => homes.race_home(edit self, house, seconds)
     :frozen => if @wait <= 0 { fear.come_to(edit self, house) }
     :fleeing => fear.keep_fleeing(edit self, house, seconds)

@@ -2,11 +2,15 @@
 import shading { Vec2 }
 import ./world { World }
 
-pub type Order = push(piece: Size, left: Int, top: Int) | pounce(at: Vec2)
+pub type Order =
+  | push(piece: Size, left: Int, top: Int)
+  | scatter(at: Vec2, count: Size, spread: F32)
+  | pounce(at: Vec2)
 
 pub fn carry_out(edit world: World, order: Order) {
   match order {
     :push(piece, left, top) => world.push(piece, left, top)
+    :scatter(at, count, spread) => world.scatter(at, count, spread)
     :pounce(at) => world.pounce(at)
   }
 }

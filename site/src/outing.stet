@@ -2,6 +2,7 @@
 // new ground, which leaves a petal of thread.
 import shading { Vec2, clamp, direction, noise, vec2 }
 import ./body { Body, Encounter }
+import ./grid { Tile }
 import ./house { House }
 import ./luck { Luck }
 
@@ -9,10 +10,11 @@ pub type Leg = outward | turning | homeward
 
 // `reach` is the nerve that it set out with, in tiles. `spin` is 1 for a clockwise loop and -1 for
 // the other way. `grip` is how much farther it will cling to a wall, and `wall_side` is 1 if that's
-// on its right, -1 if it's on its left, and 0 in the open.
+// on its right, -1 if it's on its left, and 0 in the open. `lure` is a crumb that it can smell.
 pub type Outing {
   pub readonly leg: Leg = :outward,
   pub readonly nerve: F32,
+  pub lure: Tile? = none,
   reach: F32,
   spin: F32,
   grip: F32,
@@ -46,15 +48,22 @@ pub fn Outing.advance(
   home: Vec2,
   distance: F32,
 ) -> Encounter {
-  if not @follow_wall(edit body, house, distance) { @curl(edit body, home, distance) }
+  if @lure is some(lure) {
+    body.turn_toward(grid.center_of(lure) - body.at, distance * 1.6)
+  } else if not @follow_wall(edit body, house, distance) {
+    @curl(edit body, home, distance)
+  }
+
   encounter = body.walk(house, distance)
   if encounter is :familiar_tile | :new_tile { @is_on_known_ground = encounter == :familiar_tile }
   @nerve -= distance * @strain()
   encounter
 }
 
-// Strange ground takes the most nerve, and a wall at its side is a comfort.
+// Strange ground takes the most nerve, a wall at its side is a comfort, and a crumb makes it
+// forget itself.
 fn Outing.strain(self) -> F32 {
+  if @lure is not none { return 0.3 }
   if @leg != :outward { return 1 }
   if @is_by_wall() { 0.55 } else if @is_on_known_ground { 0.85 } else { 1 }
 }
@@ -65,7 +74,7 @@ pub fn Outing.turn_back(edit self, distance_home: F32) {
   (@reach, @nerve) = (max(distance_home, 2), distance_home * 2.3 + 3)
 }
 
-pub fn Outing.lose_nerve(edit self) { (@leg, @nerve) = (:homeward, 0) }
+pub fn Outing.lose_nerve(edit self) { (@leg, @nerve, @lure) = (:homeward, 0, none) }
 
 fn Outing.curl(edit self, edit body: Body, home: Vec2, distance: F32) {
   @wander += distance * 0.22

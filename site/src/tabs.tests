@@ -84,3 +84,12 @@ pub fn lose_gpu(tab: BrowserTab) {
 pub fn is_ginger(color: TestColor) -> Bool {
   color.r > 110 and color.r > color.g + 25 and color.g > color.b + 15
 }
+
+pub fn is_golden(color: TestColor) -> Bool {
+  color.r > 150 and color.g > 125 and color.g > color.b + 30
+}
+
+// The numbers in one of the panel's lists.
+pub fn figures(tab: BrowserTab, section: Str) -> List<Int> {
+  tab.texts(css("{section} dd")).filter_map(text => text.replace(",", "").to_int())
+}

@@ -1,9 +1,14 @@
 // Everything that's in the house. Nothing here draws, so it all runs in plain tests.
-import shading { Vec2 }
+import math
+import shading { Vec2, direction }
+import ./crumbs { Crumbs }
 import ./fear
+import ./floor_plan
+import ./foraging
 import ./grid
 import ./house { House }
 import ./kitten { Kitten, thump_reach }
+import ./luck { Luck }
 import ./mouse { Mouse }
 import ./nests
 import ./strands { Strand }
@@ -11,8 +16,10 @@ import ./strands { Strand }
 pub type World {
   pub readonly house: House,
   pub readonly mice: List<Mouse>,
+  pub readonly crumbs: Crumbs,
   pub readonly kitten: Kitten = Kitten(),
   pub readonly time: F64 = 0.0,
+  luck: Luck,
   undrawn: List<Strand> = [],
 }
 
@@ -20,7 +27,7 @@ pub fn World.new(mouse_count: Size, seed: u32) -> World {
   house = House()
   homes = nests.first_homes(mouse_count)
   mice = List.filled_by(mouse_count, k => Mouse(house, homes[k], seed +% u32.wrap(k)))
-  World { house, mice }
+  World { house, mice, crumbs: Crumbs(mouse_count, floor_plan.refuge_count), luck: Luck(~seed) }
 }
 
 // The world that the page opens on. It has had a head start, so that there are buds to see.
@@ -38,17 +45,35 @@ pub fn World.step(edit self, seconds: F32) {
 
   @time += seconds
   reach = if @kitten.step(seconds) { thump_reach } else { @kitten.reach() }
-  for edit mouse in @mice {
+  if @luck.chance(seconds / seconds_between_spills) { @spill() }
+  for number, edit mouse in @mice {
     // The alarm spreads outward from the kitten.
     distance = (mouse.body.at - @kitten.at).length()
     if distance < reach { fear.startle(edit mouse, 0.1 + distance * 0.02) }
 
     mouse.step(@house, seconds)
+    foraging.forage(edit mouse, number, @house, edit @crumbs)
     if not mouse.body.chart.has_needlework() { continue }
     for work in mouse.body.hand_over_needlework() {
       @undrawn.push(Strand.of(work.stitch, mouse.hue, work.is_unpicked))
     }
   }
+}
+
+// A crumb that falls on furniture rolls off it.
+pub fn World.scatter(edit self, at: Vec2, count: Size, spread: F32) {
+  for _ in 0..count {
+    offset = direction(@luck.between(0, math.tau)) * @luck.around(spread)
+    @crumbs.drop(@house.nearest_opening(grid.tile_under(at + offset)))
+  }
+}
+
+const seconds_between_spills: F32 = 20
+
+// Now and then a few crumbs fall from a table by themselves.
+fn World.spill(edit self) {
+  tables = @house.pieces.filter(piece => piece.kind is :tea_table | :dining_table)
+  @scatter(tables[@luck.below(tables.size)].center(), 6, 9)
 }
 
 // The kitten can land on the furniture, but not on a wall.

@@ -65,7 +65,9 @@ test "mice that are carried off in their home start again where it's put down" {
 
   // Those who were out at the time come back to nothing, and have to sniff it out.
   world.run_for(90)
-  expect world.mice.all(mouse => mouse.home != 0 or new_place.covers(mouse.bed))
+  for mouse in world.mice.filter(mouse => mouse.home == 0) {
+    expect new_place.covers(if mouse.is_hidden { mouse.body.tile() } else { mouse.bed })
+  }
 }
 
 test "a sofa that's put down on a blossom sweeps its mice aside, and frightens them" {

@@ -13,6 +13,7 @@ import shading {
 import ../grid
 import ../strands { Strand }
 import ./light { Lighting }
+import ./shapes { golden_angle }
 
 const texels_per_tile = 20
 const texel: F32 = 1.0 / texels_per_tile
@@ -117,6 +118,3 @@ pub fn Cloth.glow(self, edit frame: Frame) -> Texture {
 }
 
 const glow_samples = 32
-
-// Turning by this much each time spreads samples evenly around a point.
-const golden_angle: F32 = 2.4

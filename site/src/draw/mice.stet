@@ -6,18 +6,19 @@ import ../mouse { Mouse }
 import ../world { World }
 import ./cloth
 import ./light { Lighting }
+import ./morsels
 import ./shapes { Paint, disc, mirrored, oval }
 
 const pink = rgb(0.95, 0.45, 0.42)
 
 // `pace` is 0.0 while it's still and 1.0 at a sprint. `quirk` is a random number of its own.
-data Figure { at: Vec2, heading: F32, hue: F32, pace: F32, quirk: F32 }
+data Figure { at: Vec2, heading: F32, hue: F32, pace: F32, quirk: F32, has_crumb: Bool }
 
-fn figure_of(mouse: Mouse, number: Int) -> Figure {
+fn figure_of(mouse: Mouse, number: Int, has_crumb: Bool) -> Figure {
   pace: F32 = match mouse.mood {
     :sniffing | :frozen => 0
     :resting | :exploring | :lost => 0.35
-    :racing_home | :fleeing => 1
+    :fetching | :racing_home | :fleeing => 1
   }
 
   Figure {
@@ -26,21 +27,24 @@ fn figure_of(mouse: Mouse, number: Int) -> Figure {
     hue: mouse.hue,
     pace,
     quirk: random(number),
+    has_crumb,
   }
 }
 
 pub fn draw(edit pass: RenderPass, world: World, lighting: Lighting) {
   var figures = List<Figure>()
   for number, mouse in world.mice {
-    if not mouse.is_hidden { figures.push(figure_of(mouse, number)) }
+    if not mouse.is_hidden {
+      figures.push(figure_of(mouse, number, world.crumbs.is_carried_by(number)))
+    }
   }
 
   pass.draw_quads(
     gpu.Buffer.of(figures),
     :premultiplied,
     figure => Quad.rectangle(
-      figure.at - direction(figure.heading) * 0.3,
-      vec2(2, 1),
+      figure.at - direction(figure.heading) * 0.1,
+      vec2(2.5, 1.2),
       figure.heading,
     ),
     (pixel, figure) => figure.color_at(pixel.position_2d(), lighting),
@@ -68,5 +72,9 @@ fn Figure.color_at(self, point: Vec2, lighting: Lighting) -> Rgba {
   paint.fill(disc(mirrored(head) - vec2(0.08, 0.18), 0.065), pink)
   paint.fill(disc(mirrored(head) - vec2(0.26, 0.065), 0.028), black)
   paint.fill(disc(head - vec2(0.42, 0), 0.035), pink)
+  if @has_crumb {
+    morsels.paint_crumb(edit paint, head - vec2(0.52, 0), @quirk)
+  }
+
   paint.under(lighting.at(point) * 0.6 + 0.55)
 }

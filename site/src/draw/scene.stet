@@ -7,6 +7,7 @@ import ./cat
 import ./cloth { Cloth }
 import ./light { Lighting }
 import ./mice
+import ./morsels
 import ./pieces
 import ./rooms
 
@@ -22,8 +23,10 @@ pub fn draw(canvas: HTMLCanvasElement, world: World, cloth: Cloth, view: Camera2
     pass.camera = view
     rooms.draw(edit pass, lighting)
     cloth.draw(edit pass, lighting)
+    morsels.draw_fallen(edit pass, world.crumbs, lighting)
     mice.draw(edit pass, world, lighting)
     pieces.draw(edit pass, world, lighting)
+    morsels.draw_hoards(edit pass, world, lighting)
     cat.draw(edit pass, world.kitten, lighting)
   })
 }

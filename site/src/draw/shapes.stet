@@ -2,6 +2,9 @@
 // inside it.
 import shading { Rgb, Rgba, Vec2, abs, black, fract, saturate, smoothstep, transparent, vec2 }
 
+// Turning by this much each time spreads things evenly around a point.
+pub const golden_angle: F32 = 2.39996
+
 pub fn disc(at: Vec2, radius: F32) -> F32 { at.length() - radius }
 
 // `half` reaches from the center to a corner.

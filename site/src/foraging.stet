@@ -1,0 +1,63 @@
+// Crumbs, from the mouse's side: smelling them out, carrying them home, and going back for more.
+import shading { vec2 }
+import ./crumbs { Crumbs }
+import ./exploring
+import ./grid
+import ./house { House }
+import ./mouse { Mouse }
+import ./outing { Outing }
+
+const fetching_speed: F32 = 8
+
+// How far off a crumb can be smelled, in tiles.
+const scent: F32 = 7
+
+// With this many crumbs in the hoard, every mouse that comes home has one.
+const plenty: F32 = 400
+
+// How many tiles of confidence a meal gives.
+const nourishment: F32 = 2.5
+
+// `number` is the mouse's own, in the ledger.
+pub fn forage(edit mouse: Mouse, number: Size, house: House, edit crumbs: Crumbs) {
+  if mouse.is_hidden {
+    visit_hoard(edit mouse, number, edit crumbs)
+  } else if mouse.is_frightened() {
+    crumbs.let_fall(number, mouse.body.tile())
+  } else if mouse.mood == :exploring and crumbs.pick_up(number, mouse.body.tile()) {
+    mouse.larder = mouse.body.tile()
+    exploring.stop_short(edit mouse)
+  } else if mouse.mood == :exploring {
+    follow_nose(edit mouse, house, crumbs)
+  }
+}
+
+// Mice eat more sparingly from a small hoard.
+fn visit_hoard(edit mouse: Mouse, number: Size, edit crumbs: Crumbs) {
+  crumbs.hoard(number, mouse.shelter)
+  if not replace(edit mouse.is_hungry, false) { return }
+  appetite = F32(crumbs.hoards[mouse.shelter]) / plenty
+  if mouse.luck.chance(appetite) and crumbs.eat(mouse.shelter) { mouse.confidence += nourishment }
+}
+
+// It tries the air in one direction at a time, so a heap is noticed sooner than a stray crumb.
+fn follow_nose(edit mouse: Mouse, house: House, crumbs: Crumbs) {
+  if mouse.outing.lure is some(lure) and crumbs.floor[lure] > 0 { return }
+  tile = grid.tile_under(mouse.body.at + vec2(mouse.luck.around(scent), mouse.luck.around(scent)))
+  mouse.outing.lure = if crumbs.floor[tile] > 0 and not house.is_solid(tile) { tile } else { none }
+}
+
+// Returns false unless it found a crumb last time, and still knows the way there.
+pub fn go_back_for_more(edit mouse: Mouse) -> Bool {
+  larder = mouse.larder.take() else return false
+  if not mouse.body.head_for(:tile(larder)) { return false }
+  mouse.mood = :fetching
+  true
+}
+
+// Once it's there, or the way turns out to have changed, it has a short look around.
+pub fn fetch(edit mouse: Mouse, house: House, seconds: F32) {
+  if mouse.body.run(house, fetching_speed * seconds) != :underway {
+    (mouse.mood, mouse.outing) = (:exploring, Outing(3, edit mouse.luck))
+  }
+}

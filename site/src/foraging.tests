@@ -1,0 +1,46 @@
+import ./helpers { house_with, stroll }
+import ./fear
+
+fn pass_time(edit mouse: Mouse, house: House, edit crumbs: Crumbs, seconds: Int) {
+  for _ in 0..seconds * 30 {
+    mouse.step(house, 1.0 / 30.0)
+    forage(edit mouse, 0, house, edit crumbs)
+  }
+}
+
+test "a mouse that finds a heap keeps going back until it has carried it all home" {
+  house = house_with([(:teapot, 25, 24)])
+  var mouse = Mouse(house, 0, 1), crumbs = Crumbs(1, 1)
+  for _ in 0..8 { crumbs.drop(grid.tile_at(32, 26)) }
+  pass_time(edit mouse, house, edit crumbs, 150)
+  expect crumbs.tally().on_floor == 0 and crumbs.hoards[0] + crumbs.eaten == 8
+}
+
+test "a frightened mouse drops its crumb where it stands" {
+  house = house_with([(:teapot, 25, 24)])
+  var mouse = Mouse(house, 0, 1), crumbs = Crumbs(1, 1)
+  crumbs.drop(0)
+  crumbs.pick_up(0, 0)
+  stroll(edit mouse, house, 0, 10)
+  where_it_stood = mouse.body.tile()
+  fear.startle(edit mouse, 0.2)
+  pass_time(edit mouse, house, edit crumbs, 3)
+  expect mouse.is_hidden and crumbs.floor[where_it_stood] == 1 and crumbs.hoards == [0]
+}
+
+test "a well-fed mouse grows bolder than a hungry one" {
+  house = house_with([(:teapot, 25, 24)])
+  var fed = Mouse(house, 0, 1)
+  var hungry = Mouse(house, 0, 1)
+  var full = Crumbs(1, 1)
+  var bare = Crumbs(1, 1)
+  for _ in 0..500 {
+    full.drop(0)
+    full.pick_up(0, 0)
+    full.hoard(0, 0)
+  }
+
+  pass_time(edit fed, house, edit full, 60)
+  pass_time(edit hungry, house, edit bare, 60)
+  expect full.eaten >= 2 and fed.confidence > hungry.confidence + 4
+}
