@@ -16,8 +16,11 @@ pub fn explore(edit mouse: Mouse, house: House, seconds: F32) {
 
   encounter =
     mouse.outing.advance(edit mouse.body, house, grid.center_of(mouse.bed), speed * seconds)
-  if mouse.outing.leg != :outward and house.refuge_at(mouse.body.tile()) == mouse.home {
+  refuge = house.refuge_at(mouse.body.tile())
+  if refuge == mouse.home and mouse.outing.leg != :outward {
     homes.come_home(edit mouse)
+  } else if refuge is some(strange) and strange != mouse.home and encounter == :new_tile {
+    homes.take_shelter(edit mouse, strange)
   } else if encounter == :surprise {
     stop_short(edit mouse)
   } else if mouse.outing.nerve <= 0 {

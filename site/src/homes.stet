@@ -47,7 +47,7 @@ pub fn come_home(edit mouse: Mouse) {
   mouse.wait = max(tiredness, 1.5)
 }
 
-// It has reached a refuge in a fright, and that may not be its own.
+// It has fled to a refuge, or has stumbled on one, and that may not be its own.
 pub fn take_shelter(edit mouse: Mouse, refuge: Size) {
   (mouse.mood, mouse.shelter) = (:resting, refuge)
   mouse.wait = mouse.luck.between(4, 14)
@@ -77,7 +77,7 @@ fn set_out(edit mouse: Mouse) {
   mouse.bed = mouse.body.tile()
   if foraging.go_back_for_more(edit mouse) { return }
   mouse.outing = Outing(mouse.confidence, edit mouse.luck)
-  mouse.body.heading = nests.all[mouse.home].bearing(edit mouse.luck) + mouse.outing.lean()
+  mouse.body.heading = nests.bearing(mouse.home, edit mouse.luck) + mouse.outing.lean()
   mouse.mood = :exploring
 }
 
@@ -86,4 +86,7 @@ fn leave_shelter(edit mouse: Mouse) {
   if find_way_home(edit mouse) { mouse.mood = :racing_home } else { adopt(edit mouse) }
 }
 
-fn adopt(edit mouse: Mouse) { (mouse.home, mouse.is_hidden) = (mouse.shelter, true) }
+// It keeps its chart and its color, so its old thread leads back to where it came from.
+pub fn adopt(edit mouse: Mouse) {
+  (mouse.home, mouse.seconds_in_home, mouse.is_hidden) = (mouse.shelter, 0, true)
+}

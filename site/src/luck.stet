@@ -1,13 +1,19 @@
 // Random numbers that a seed repeats. They take only 32-bit sums, which are quick in a browser.
 import shading
 
-pub type Luck { seed: u32 }
+pub type Luck { state: u32 }
 
-pub fn Luck.new(seed: u32) -> Luck { Luck { seed: seed *% 2_654_435_761 } }
+pub fn Luck.new(seed: u32) -> Luck { Luck { state: seed *% 2_654_435_761 } }
 
 pub fn Luck.between(edit self, low: F32, high: F32) -> F32 {
-  @seed = @seed +% 1
-  shading.mix(low, high, shading.random(@seed))
+  @state = @state +% 1
+  shading.mix(low, high, shading.random(@state))
+}
+
+// A seed for someone else's luck.
+pub fn Luck.seed(edit self) -> u32 {
+  @state = @state +% 1
+  @state
 }
 
 pub fn Luck.chance(edit self, probability: F32) -> Bool { @between(0, 1) < probability }

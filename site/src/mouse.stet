@@ -8,7 +8,6 @@ import ./grid { Tile }
 import ./homes
 import ./house { House }
 import ./luck { Luck }
-import ./nests
 import ./outing { Outing }
 import ./strands { Strand }
 
@@ -30,16 +29,17 @@ pub data Mouse {
   wait: F32,  // The seconds until it next stirs.
   confidence: F32 = least_confidence,  // How many tiles of strange floor it can face.
   outings: Int = 0,
+  seconds_in_home: F32 = 0,  // Since it was born there, or moved there.
   larder: Tile? = none,  // Where it found a crumb on its last outing.
   is_hungry: Bool = false,
 }
 
-pub fn Mouse.new(house: House, home: Size, seed: u32) -> Mouse {
+pub fn Mouse.new(house: House, home: Size, seed: u32, nest_hue: F32 = 0) -> Mouse {
   var luck = Luck(seed)
 
   // Most mice are timid, and the few bold ones make the long tendrils.
   boldness = luck.between(0, 1).powi(7)
-  hue = nests.all[home].hue + boldness.pow(0.4) * -0.15 + luck.around(0.03)
+  hue = nest_hue + boldness.pow(0.4) * -0.15 + luck.around(0.03)
   body = Body(house, house.pieces[home].center())
   (outing, wait) = (Outing(least_confidence, edit luck), luck.between(0, 10))
   Mouse { bed: body.tile(), body, luck, boldness, hue, home, shelter: home, outing, wait }
@@ -47,11 +47,21 @@ pub fn Mouse.new(house: House, home: Size, seed: u32) -> Mouse {
 
 pub fn Mouse.is_frightened(self) -> Bool { @mood is :frozen | :fleeing | :lost }
 
+pub fn Mouse.wakes_within(self, seconds: F32) -> Bool { @is_hidden and @wait <= seconds }
+
 // Its whole thread, which has one strand for each tile that it knows.
 pub fn Mouse.strands(self) -> List<Strand> {
   claim result.size == @body.chart.stitches.size
 
   @body.chart.stitches.map((_, stitch) => Strand.of(stitch, @hue))
+}
+
+// What it has sewn and unpicked since this was last called.
+pub fn Mouse.take_new_strands(edit self) -> List<Strand> {
+  @body.hand_over_needlework().map(work => {
+    strand = Strand.of(work.stitch, @hue)
+    if work.is_unpicked { strand.unpicked() } else { strand }
+  })
 }
 
 // A piece of furniture has just been moved. It carries off the mice that are resting in it, and
@@ -71,6 +81,7 @@ pub fn Mouse.make_way(edit self, house: House, piece: Size) {
 
 pub fn Mouse.step(edit self, house: House, seconds: F32) {
   @wait -= seconds
+  @seconds_in_home += seconds
   match @mood {
     :resting => homes.rest(edit self, house, seconds)
     :exploring => exploring.explore(edit self, house, seconds)

@@ -1,6 +1,7 @@
 // Everything that's in the house. Nothing here draws, so it all runs in plain tests.
 import math
 import shading { Vec2, direction }
+import ./colony
 import ./crumbs { Crumbs }
 import ./fear
 import ./floor_plan
@@ -10,12 +11,13 @@ import ./house { House }
 import ./kitten { Kitten, thump_reach }
 import ./luck { Luck }
 import ./mouse { Mouse }
-import ./nests
+import ./nests { Nest }
 import ./strands { Strand }
 
 pub type World {
   pub readonly house: House,
   pub readonly mice: List<Mouse>,
+  pub readonly nests: List<Nest> = nests.at_nightfall,
   pub readonly crumbs: Crumbs,
   pub readonly kitten: Kitten = Kitten(),
   pub readonly time: F64 = 0.0,
@@ -25,9 +27,10 @@ pub type World {
 
 pub fn World.new(mouse_count: Size, seed: u32) -> World {
   house = House()
-  homes = nests.first_homes(mouse_count)
-  mice = List.filled_by(mouse_count, k => Mouse(house, homes[k], seed +% u32.wrap(k)))
-  World { house, mice, crumbs: Crumbs(mouse_count, floor_plan.refuge_count), luck: Luck(~seed) }
+  var luck = Luck(seed)
+  mice = nests.first_homes(mouse_count)
+    .map(home => Mouse(house, home, luck.seed(), nest_hue: nests.at_nightfall[home].hue))
+  World { house, mice, crumbs: Crumbs(mouse_count, floor_plan.refuge_count), luck }
 }
 
 // The world that the page opens on. It has had a head start, so that there are buds to see.
@@ -44,19 +47,37 @@ pub fn World.step(edit self, seconds: F32) {
   require seconds <= longest_step
 
   @time += seconds
-  reach = if @kitten.step(seconds) { thump_reach } else { @kitten.reach() }
   if @luck.chance(seconds / seconds_between_spills) { @spill() }
-  for number, edit mouse in @mice {
-    // The alarm spreads outward from the kitten.
-    distance = (mouse.body.at - @kitten.at).length()
-    if distance < reach { fear.startle(edit mouse, 0.1 + distance * 0.02) }
+  for edit nest in @nests { nest.step(seconds, edit @luck) }
+  colony.take_census(edit @nests, @mice)
 
-    mouse.step(@house, seconds)
-    foraging.forage(edit mouse, number, @house, edit @crumbs)
-    if not mouse.body.chart.has_needlework() { continue }
-    for work in mouse.body.hand_over_needlework() {
-      @undrawn.push(Strand.of(work.stitch, mouse.hue, work.is_unpicked))
-    }
+  alarm = if @kitten.step(seconds) { thump_reach } else { @kitten.reach() }
+  for number in 0..@mice.size {
+    if @mice[number].wakes_within(seconds) { @wake(number) }
+    @step_mouse(number, alarm, seconds)
+  }
+}
+
+// `alarm` is how far from the kitten a mouse takes fright. The nearest are the first to bolt.
+fn World.step_mouse(edit self, number: Size, alarm: F32, seconds: F32) {
+  edit mouse = @mice[number]
+  distance = (mouse.body.at - @kitten.at).length()
+  if distance < alarm { fear.startle(edit mouse, 0.1 + distance * 0.02) }
+
+  mouse.step(@house, seconds)
+  foraging.forage(edit mouse, number, @house, edit @crumbs)
+  if mouse.body.chart.has_needlework() { @undrawn.append(mouse.take_new_strands()) }
+}
+
+fn World.wake(edit self, number: Size) {
+  edit mouse = @mice[number]
+  if mouse.shelter != mouse.home {
+    colony.consider_staying(edit mouse, @nests, @crumbs)
+  } else if colony.decides_to_leave(edit mouse, @nests[mouse.home]) {
+    @undrawn.append(mouse.take_new_strands())
+    @undrawn.append(mouse.strands().map(strand => strand.unpicked()))
+    home = colony.birthplace(mouse.home, @nests, @crumbs, edit @luck)
+    mouse = Mouse(@house, home, @luck.seed(), nest_hue: @nests[home].hue)
   }
 }
 
@@ -101,6 +122,7 @@ pub fn World.take_new_strands(edit self) -> List<Strand> { replace(edit @undrawn
 // All the thread that's on the floor, for a picture that has to start from nothing.
 pub fn World.take_all_strands(edit self) -> List<Strand> {
   @undrawn.clear()
+  for edit mouse in @mice { _ = mouse.take_new_strands() }
   @mice.flat_map(mouse => mouse.strands())
 }
 

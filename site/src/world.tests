@@ -9,6 +9,7 @@ fn range_of(mouse: Mouse) -> F32 {
 
 test "the mice go a little farther each time, and keep coming home" {
   var world = World(36, 1)
+  for edit nest in world.nests { nest.season_length = 999 }  // No pups take over during the test.
   world.run_for(20)
   early = average(world, range_of)
   world.run_for(40)
@@ -31,8 +32,10 @@ fn sew(edit cloth: Map<Text, Int>, strands: [Strand]) {
 
 test "the strands that are drawn add up to one for each tile that each mouse knows" {
   var world = World(36, 2), drawn = Map<Text, Int>(), whole = Map<Text, Int>()
-  for _ in 0..4 {
+  world.nests[0].season_length = 20
+  for round in 0..4 {
     world.run_for(15)
+    world.push(floor_plan.refuge_count + 2, 28, 10 + round * 6)
     sew(edit drawn, world.take_new_strands())
   }
 
@@ -79,4 +82,29 @@ test "a sofa that's put down on a blossom sweeps its mice aside, and frightens t
   world.push(sofa, area.left, area.top)
   expect world.mice.count(mouse => mouse.mood == :frozen) == in_the_way > 0
   expect world.mice.all(mouse => not world.house.is_solid(mouse.body.tile()))
+}
+
+test "when a nest's season ends, pups of a new color take over, and no other nest changes" {
+  var world = World(72, 6)
+  world.run_for(60)
+  first_hue = world.nests[0].hue
+  world.nests[0].season_length = 0
+  world.run_for(100)
+  expect world.mice.size == 72 and (world.nests[0].hue - first_hue).abs() > 0.15
+  for mouse in world.mice {
+    if mouse.home == 0 {
+      expect mouse.seconds_in_home < 100 and (mouse.hue - world.nests[0].hue).abs() < 0.2
+    }
+  }
+
+  expect world.mice.count(mouse => mouse.home == 1 and mouse.seconds_in_home > 159) == 10
+}
+
+test "mice find an empty hole next door, and some of them move in" {
+  var world = World(144, 7)
+  world.push(1, 106, 7)
+  world.run_for(1)
+  expect world.nests[9].residents == 0
+  world.run_for(120)
+  expect 0 < world.nests[9].residents < 20
 }

@@ -79,7 +79,7 @@ pub fn dye(hue: F32) -> Rgb {
 fn Cloth.shine_at(self, at: Vec2) -> Rgb {
   threads = @picture.sample(at / grid.size).rgb().max(black) / one_thread
   depth = max(max(threads.r, threads.g), max(threads.b, 0.001))
-  brightness = ln(1 + depth * 0.45) * 0.33
+  brightness = ln(1 + depth * 0.3) * 0.43
   (threads / depth).mix(white, smoothstep(0.4, 1.4, brightness) * 0.5) * brightness
 }
 

@@ -1,0 +1,36 @@
+// What happens to a mouse as one of many: moving house, and making way for the next generation.
+import ./crumbs { Crumbs }
+import ./homes
+import ./luck { Luck }
+import ./mouse { Mouse }
+import ./nests { Nest, room_in }
+
+const seconds_to_wilt: F32 = 30
+
+pub fn take_census(edit all: [Nest], mice: [Mouse]) {
+  for edit nest in all { nest.residents = 0 }
+  for mouse in mice { all[mouse.home].residents += 1 }
+}
+
+// A mouse that wakes in a strange refuge may stay for good, especially if it's roomier than home.
+pub fn consider_staying(edit mouse: Mouse, all: [Nest], crumbs: Crumbs) {
+  is_roomier = room_in(all, mouse.shelter, crumbs) > room_in(all, mouse.home, crumbs)
+  if mouse.luck.chance(if is_roomier { 0.6 } else { 0.1 }) { homes.adopt(edit mouse) }
+}
+
+// The mice of a past season leave a few at a time, so that their blossom thins out gradually.
+pub fn decides_to_leave(edit mouse: Mouse, nest: Nest) -> Bool {
+  mouse.seconds_in_home > nest.season_age + 1 and mouse.luck.chance(nest.season_age / seconds_to_wilt)
+}
+
+// A pup is usually born where a mouse has left, and otherwise wherever a family has the most room.
+pub fn birthplace(vacated: Size, all: [Nest], crumbs: Crumbs, edit luck: Luck) -> Size {
+  var best = vacated
+  if luck.chance(0.7) { return best }
+  for refuge, nest in all {
+    is_roomier = room_in(all, refuge, crumbs) > room_in(all, best, crumbs)
+    if nest.residents > 0 and is_roomier { best = refuge }
+  }
+
+  best
+}
