@@ -4,7 +4,7 @@
 :root { color-scheme: dark; --font-size: 14px; --font-heading: "Iowan Old Style", Palatino, Georgia, serif; }
 html, body { margin: 0; height: 100%; overflow: hidden; background: #0a0b16; }
 
-main { position: fixed; inset: 0; display: grid; grid-template-columns: 240px 1fr; }
+main { position: fixed; inset: 0; background: #0a0b16; display: grid; grid-template-columns: 240px 1fr; }
 aside { display: flex; flex-direction: column; gap: 1.1rem; padding: 1.25rem 0.75rem 1rem 1.25rem; overflow-y: auto; }
 h1 { font-size: 1.6rem; font-style: italic; font-weight: 400; line-height: 1.1; color: #f6e3c5; }
 hgroup p { margin-top: 0.5rem; }
@@ -24,3 +24,25 @@ aside dl { display: block; margin: 0; }
 aside dl div { display: flex; justify-content: space-between; gap: 0.5rem; }
 aside dt { font-size: inherit; font-weight: 400; color: var(--muted-foreground); }
 aside dd { margin: 0; font-variant-numeric: tabular-nums; }
+
+.followed { position: relative; }
+.followed button { position: absolute; top: 0.6rem; right: 0; }
+.followed p { min-height: 3em; margin: 0 0 0.2rem; }
+
+.paces { margin-top: auto; flex: none; }
+.paces button { flex: 1; }
+.toasts { --toasts-inset: 1rem 1rem auto auto; }
+
+/* A tall window has the panel below the house. */
+@media (max-aspect-ratio: 1/1) {
+  main { grid-template: 1fr auto / 1fr; }
+  .stage { order: -1; }
+  aside { display: grid; grid-template-columns: 1fr 1fr; align-content: start; gap: 0.6rem 1.2rem; height: 23.5rem; max-height: 50dvh; padding: 0.8rem 1rem; }
+  hgroup, .tools, .hint, .paces { grid-column: 1 / -1; }
+  h1 { font-size: 1.3rem; }
+  hgroup p { display: none; }
+  .tools { grid-template-columns: repeat(4, 1fr); }
+  .tools button { justify-content: center; padding-inline: 0.3rem; }
+  .hint { min-height: 3em; margin-top: 0; }
+  .paces { grid-row: 4; }
+}

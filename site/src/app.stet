@@ -2,7 +2,11 @@
 import browser
 import gpu
 import graphics
-import ./camera { Camera }
+import extra/zoomable/buttons
+import widgets/toasts
+import widgets/tooltips
+import ./camera { Camera, closest }
+import ./commands
 import ./controls
 import ./draw/cloth { Cloth }
 import ./draw/scene
@@ -29,6 +33,11 @@ task find_gpu {
   }
 }
 
+fn current_camera() -> Camera {
+  canvas = @screen else return Camera {}
+  Camera { zoom: controls.zoom, width: F64(canvas.client_width), height: F64(canvas.client_height) }
+}
+
 task play {
   run while @screen is some(canvas)
 
@@ -37,40 +46,47 @@ task play {
   loop {
     now = await Window.next_frame()
 
-    // Steps are all the same length. A hidden tab gets no frames, so the gap is limited.
-    unspent = min(unspent + (now - last_frame) / 1000.0, 4.25 * step_seconds)
+    // A hidden tab gets no frames, so the gap is limited.
+    seconds = min((now - last_frame) / 1000.0, 4.0 * step_seconds)
     last_frame = now
-
-    // The cloth goes with the GPU, but the mice still know all that they did.
-    if @has_gpu != true {
+    if @has_gpu == true {
+      unspent = advance(edit world, unspent + seconds * commands.pace.speed)
+      show(canvas, edit world, edit cloth)
+    } else {
+      // The cloth goes with the GPU, but the mice still know all that they did.
       cloth = none
-      continue
-    }
-
-    for order in controls.take_orders() { orders.carry_out(edit world, order) }
-    while unspent >= step_seconds {
-      world.step(F32(step_seconds))
-      unspent -= step_seconds
-    }
-
-    news.gather(world)
-    graphics.resize_to_display(canvas)
-    camera = Camera {
-      zoom: controls.zoom,
-      width: F64(canvas.client_width),
-      height: F64(canvas.client_height),
-    }
-
-    if cloth is none { cloth = Cloth(world.take_all_strands()) }
-    if cloth is some(sewn) {
-      sewn.sew(world.take_new_strands())
-      scene.draw(canvas, world, sewn, camera.view())
     }
   }
 }
 
+// Takes whole steps, and returns the seconds that are left over.
+fn advance(edit world: World, seconds: F64) -> F64 {
+  for order in controls.take_orders() { orders.carry_out(edit world, order) }
+
+  // Hurrying takes longer steps as well as more of them, to spare a slow computer.
+  step = if commands.pace == :fast { step_seconds * 2.0 } else { step_seconds }
+  var unspent = seconds
+  while unspent >= step {
+    world.step(F32(step))
+    unspent -= step
+  }
+
+  news.gather(world)
+  if news.followed is some(mouse) { controls.keep_in_view(mouse.at) }
+  unspent
+}
+
+fn show(canvas: HTMLCanvasElement, edit world: World, edit cloth: Cloth?) {
+  graphics.resize_to_display(canvas)
+  if cloth is none { cloth = Cloth(world.take_all_strands()) }
+  if cloth is some(sewn) {
+    sewn.sew(world.take_new_strands())
+    scene.draw(canvas, world, sewn, current_camera().view())
+  }
+}
+
 view Page() {
-  <main>
+  <main class="dark" on.keydown={commands.press_key(event, current_camera())}>
     <Panel/>
     <div class="stage">
       <canvas
@@ -84,7 +100,14 @@ view Page() {
         on.pointercancel={controls.cancel(event)}
         on.wheel={controls.turn_wheel(event)}
       ></canvas>
+      <buttons.Buttons
+        can_zoom_in={controls.zoom.scale < closest}
+        can_zoom_out={controls.zoom.scale > 1.0}
+        on.zoom={commands.zoom_by(value, current_camera())}
+      />
       if @has_gpu == false { <p role="alert">"This page needs WebGPU."</p> }
     </div>
+    <toasts.ToastList/>
+    <tooltips.Tooltips/>
   </main>
 }

@@ -20,7 +20,8 @@ pub fn consider_staying(edit mouse: Mouse, all: [Nest], crumbs: Crumbs) {
 
 // The mice of a past season leave a few at a time, so that their blossom thins out gradually.
 pub fn decides_to_leave(edit mouse: Mouse, nest: Nest) -> Bool {
-  mouse.seconds_in_home > nest.season_age + 1 and mouse.luck.chance(nest.season_age / seconds_to_wilt)
+  mouse.seconds_in_home > nest.season_age + 1
+    and mouse.luck.chance(nest.season_age / seconds_to_wilt)
 }
 
 // A pup is usually born where a mouse has left, and otherwise wherever a family has the most room.

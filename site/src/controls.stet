@@ -7,17 +7,21 @@ import ./grid
 import ./news
 import ./orders { Order }
 
-pub table Tool | label: Str | key: Str | hint: Str {
-  hand         | "Move"     | "1"      | "Drag the furniture, or a whole home. The mice only find out by meeting it."
-  crumbs       | "Crumbs"   | "2"      | "Click or drag to drop crumbs. Well-fed mice grow bolder."
-  kitten       | "Kitten"   | "3"      | "Click to pounce. Each mouse bolts for the nearest refuge that it knows."
+pub table Tool | label: Str | key: Literal | hint: Str {
+  hand         | "Move"     | "1"          | "Drag the furniture, or a whole home. The mice only find out by meeting it."
+  crumbs       | "Crumbs"   | "2"          | "Click or drag to drop crumbs. Well-fed mice grow bolder."
+  kitten       | "Kitten"   | "3"          | "Click to pounce. Each mouse bolts for the nearest refuge that it knows."
+  follow       | "Follow"   | "4"          | "Click a mouse to see the house as it believes it to be. Then try the other tools."
 }
 
 // `offset` is from the piece's corner to the point where it was grasped.
 data Grasp { piece: Size, offset: Vec2 }
 
 pub var tool = Tool.hand
-pub var zoom = Zoom()
+
+// The whole house would be tiny in a tall window, so that starts closer in.
+pub var zoom = Zoom(scale: if Window.matches_media("(max-aspect-ratio: 2/3)") { 2.0 } else { 1.0 })
+
 var pointers = gestures.Pointers()
 var grasp: Grasp? = none
 var is_over_furniture = false
@@ -36,6 +40,19 @@ pub live cursor: Literal = if @tool != :hand {
 }
 
 pub fn choose(tool: Tool) { @tool = tool }
+
+pub fn stop_following() { @waiting.push(:stop_following) }
+
+// The camera drifts after the mouse that's followed, unless the viewer has a hand on the house.
+pub fn keep_in_view(at: Vec2) {
+  if @pointers.count() > 0 or @zoom.scale == 1.0 { return }
+  goal = (at / grid.size).to_f64()
+  @zoom = Zoom(
+    scale: @zoom.scale,
+    x: @zoom.x + (goal.x - @zoom.x) * 0.03,
+    y: @zoom.y + (goal.y - @zoom.y) * 0.03,
+  )
+}
 
 pub fn press(event: PointerEvent) {
   if event.button != 0 { return }
@@ -59,7 +76,7 @@ pub fn move(event: PointerEvent) {
   } else if @tool == :crumbs and motion.pointer_count == 1 {
     @waiting.push(:scatter(at, 2, 1.2))
   } else {
-    steer(motion, event.width, event.height)
+    steer(motion, camera_at(event))
   }
 }
 
@@ -69,6 +86,7 @@ pub fn lift(event: PointerEvent) {
   match @tool {
     :hand => {}
     :crumbs => @waiting.push(:scatter(point_of(event), 40, 3.5))
+    :follow => @waiting.push(:follow(point_of(event)))
     :kitten => @waiting.push(:pounce(point_of(event)))
   }
 }
@@ -80,12 +98,10 @@ pub fn cancel(event: PointerEvent) {
 
 pub fn turn_wheel(event: PointerEvent) {
   event.prevent_default()
-  steer(gestures.wheel(event, always_zooms: true), event.width, event.height)
+  steer(gestures.wheel(event, always_zooms: true), camera_at(event))
 }
 
-pub fn steer(motion: Motion, width: F64, height: F64) {
-  @zoom = Camera { zoom: @zoom, width, height }.zoom_after(motion)
-}
+pub fn steer(motion: Motion, camera: Camera) { @zoom = camera.zoom_after(motion) }
 
 fn grasp_at(at: Vec2) -> Grasp? {
   number =
@@ -94,6 +110,8 @@ fn grasp_at(at: Vec2) -> Grasp? {
   Grasp { piece: number, offset: at - shading.vec2(F32(piece.left), F32(piece.top)) }
 }
 
-fn point_of(event: PointerEvent) -> Vec2 {
-  Camera { zoom: @zoom, width: event.width, height: event.height }.point_under(event.x, event.y)
+fn camera_at(event: PointerEvent) -> Camera {
+  Camera { zoom: @zoom, width: event.width, height: event.height }
 }
+
+fn point_of(event: PointerEvent) -> Vec2 { camera_at(event).point_under(event.x, event.y) }

@@ -16,6 +16,7 @@ pub type Mood = resting | exploring | sniffing | fetching | racing_home | frozen
 pub const least_confidence: F32 = 3.5
 
 pub data Mouse {
+  tag: u32,  // Tells it from the others, and picks its name and its fur.
   body: Body,
   luck: Luck,
   boldness: F32,  // From 0.0 to 1.0, and fixed at birth.
@@ -30,7 +31,7 @@ pub data Mouse {
   confidence: F32 = least_confidence,  // How many tiles of strange floor it can face.
   outings: Int = 0,
   seconds_in_home: F32 = 0,  // Since it was born there, or moved there.
-  larder: Tile? = none,  // Where it found a crumb on its last outing.
+  larder: Tile? = none,      // Where it found a crumb on its last outing.
   is_hungry: Bool = false,
 }
 
@@ -42,10 +43,23 @@ pub fn Mouse.new(house: House, home: Size, seed: u32, nest_hue: F32 = 0) -> Mous
   hue = nest_hue + boldness.pow(0.4) * -0.15 + luck.around(0.03)
   body = Body(house, house.pieces[home].center())
   (outing, wait) = (Outing(least_confidence, edit luck), luck.between(0, 10))
-  Mouse { bed: body.tile(), body, luck, boldness, hue, home, shelter: home, outing, wait }
+  Mouse {
+    tag: seed,
+    bed: body.tile(),
+    body,
+    luck,
+    boldness,
+    hue,
+    home,
+    shelter: home,
+    outing,
+    wait,
+  }
 }
 
 pub fn Mouse.is_frightened(self) -> Bool { @mood is :frozen | :fleeing | :lost }
+
+pub fn Mouse.is_on_route(self) -> Bool { @mood is :fetching | :racing_home | :fleeing }
 
 pub fn Mouse.wakes_within(self, seconds: F32) -> Bool { @is_hidden and @wait <= seconds }
 

@@ -6,11 +6,15 @@ pub type Order =
   | push(piece: Size, left: Int, top: Int)
   | scatter(at: Vec2, count: Size, spread: F32)
   | pounce(at: Vec2)
+  | follow(at: Vec2)
+  | stop_following
 
 pub fn carry_out(edit world: World, order: Order) {
   match order {
     :push(piece, left, top) => world.push(piece, left, top)
     :scatter(at, count, spread) => world.scatter(at, count, spread)
     :pounce(at) => world.pounce(at)
+    :follow(at) => world.follow(at)
+    :stop_following => world.stop_following()
   }
 }

@@ -1,7 +1,9 @@
 // The panel beside the house.
 import icons { Icon }
+import ./commands { Pace }
 import ./controls { Tool }
 import ./news
+import ./portrait { Portrait }
 
 pub view Panel() {
   <aside>
@@ -10,7 +12,9 @@ pub view Panel() {
       <p>"Each mouse unwinds a thread over just as much of the house as it knows."</p>
     </hgroup>
     <Tools/>
+    if news.followed is some(mouse) { <Followed mouse={mouse}/> }
     <Ledger/>
+    <Paces/>
   </aside>
 }
 
@@ -19,18 +23,54 @@ fn icon_of(tool: Tool) -> icons.Drawing {
     :hand => icons.armchair
     :crumbs => icons.cookie
     :kitten => icons.cat
+    :follow => icons.rat
   }
 }
 
 view Tools() {
   <div class="tools" role="group" aria-label="Tools">
     for tool in Tool.all {
-      <button aria-pressed={tool == controls.tool} on.click={controls.choose(tool)}>
+      <button
+        data-tip="Shortcut"
+        data-tip-keys={tool.key}
+        aria-pressed={tool == controls.tool}
+        on.click={controls.choose(tool)}
+      >
         <Icon name={icon_of(tool)}/>{tool.label}
       </button>
     }
   </div>
   <p class="hint">{controls.tool.hint}</p>
+}
+
+view Paces() {
+  <div class="segmented paces" role="group" aria-label="Pace">
+    for pace in Pace.all {
+      <button aria-pressed={pace == commands.pace} on.click={commands.set_pace(pace)}>
+        {pace.label}
+      </button>
+    }
+  </div>
+}
+
+view Followed(mouse: Portrait) {
+  <section class="followed" aria-label="The mouse that you're following">
+    <h2>{mouse.name}</h2>
+    <button
+      class="ghost icon small"
+      aria-label="Stop following"
+      on.click={controls.stop_following()}
+    >
+      <Icon name={icons.x}/>
+    </button>
+    <p>{mouse.doing}</p>
+    <dl>
+      <Figure label="Outings" amount={mouse.outings}/>
+      <Figure label="Tiles it dares go" amount={mouse.dares}/>
+      <Figure label="Tiles it knows" amount={mouse.knows}/>
+      <Figure label="Out of date (in red)" amount={mouse.out_of_date}/>
+    </dl>
+  </section>
 }
 
 view Ledger() {

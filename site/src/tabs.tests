@@ -2,6 +2,7 @@
 import math { tau }
 import shading { Vec2, vec2 }
 import test_tabs { BrowserTab, TestColor, css, open_blank_tab, wait }
+import ./strands { Strand }
 
 const pixels_per_tile = 5.0
 
@@ -18,8 +19,16 @@ pub fn open_house() -> BrowserTab {
 
 pub fn look(tab: BrowserTab) {
   tab.set_gpu_drawing(true)
-  wait(50ms)
+  wait(35ms)
   tab.set_gpu_drawing(false)
+}
+
+// Fewer frames make a long wait cheaper.
+pub fn pass_time(tab: BrowserTab, time: Duration) {
+  tab.set_frame_rate(15)
+  wait(time)
+  tab.set_frame_rate(60)
+  wait(100ms)
 }
 
 // x and y are in tiles.
@@ -64,13 +73,21 @@ pub fn average_around(tab: BrowserTab, x: F64, y: F64, radius: F64) -> TestColor
   }
 }
 
-// Fur is pale, where the floor is dark and thread is vivid. A mouse is only two pixels wide, so
-// this tries the four pixels that are nearest to its middle.
+// A mouse is only two pixels wide and a thread is one, so tests try the four nearest pixels.
+pub fn colors_near(tab: BrowserTab, point: Vec2) -> List<TestColor> {
+  [vec2(-1, -1), vec2(1, -1), vec2(-1, 1), vec2(1, 1)].map(
+    corner => color_at(tab, point + corner * 0.1)
+  )
+}
+
+// Fur is pale, where the floor is dark and thread is vivid.
 pub fn shows_mouse(tab: BrowserTab, point: Vec2) -> Bool {
-  [vec2(-1, -1), vec2(1, -1), vec2(-1, 1), vec2(1, 1)].any(corner => {
-    color = color_at(tab, point + corner * 0.1)
-    min(color.r, min(color.g, color.b)) > 95
-  })
+  colors_near(tab, point).any(color => min(color.r, min(color.g, color.b)) > 95)
+}
+
+// Whether this strand of the mouse that's followed stands out.
+pub fn shows_thread(tab: BrowserTab, strand: Strand) -> Bool {
+  colors_near(tab, strand.from.mix(strand.to, 0.5)).any(color => brightness(color) > 400)
 }
 
 // Thread that's sewn while drawing is off is skipped too. Losing the GPU has it all sewn afresh.

@@ -21,6 +21,7 @@ pub type World {
   pub readonly crumbs: Crumbs,
   pub readonly kitten: Kitten = Kitten(),
   pub readonly time: F64 = 0.0,
+  pub readonly followed: Size? = none,
   luck: Luck,
   undrawn: List<Strand> = [],
 }
@@ -36,7 +37,7 @@ pub fn World.new(mouse_count: Size, seed: u32) -> World {
 // The world that the page opens on. It has had a head start, so that there are buds to see.
 pub fn World.at_nightfall() -> World {
   var world = World(2000, 1)
-  world.run_for(30)
+  world.run_for(50)
   world
 }
 
@@ -73,7 +74,7 @@ fn World.wake(edit self, number: Size) {
   edit mouse = @mice[number]
   if mouse.shelter != mouse.home {
     colony.consider_staying(edit mouse, @nests, @crumbs)
-  } else if colony.decides_to_leave(edit mouse, @nests[mouse.home]) {
+  } else if @followed != number and colony.decides_to_leave(edit mouse, @nests[mouse.home]) {
     @undrawn.append(mouse.take_new_strands())
     @undrawn.append(mouse.strands().map(strand => strand.unpicked()))
     home = colony.birthplace(mouse.home, @nests, @crumbs, edit @luck)
@@ -115,6 +116,18 @@ pub fn World.push(edit self, piece: Size, left: Int, top: Int) {
   if not @house.push(piece, left, top) { return }
   for edit mouse in @mice { mouse.make_way(@house, piece) }
 }
+
+// Follows the nearest mouse that's in sight. It stays on for as long as it's followed, even if the
+// season of its nest ends.
+pub fn World.follow(edit self, at: Vec2) {
+  var nearest: F32 = 1000
+  for number, mouse in @mice {
+    distance = (mouse.body.at - at).length()
+    if not mouse.is_hidden and distance < nearest { (nearest, @followed) = (distance, number) }
+  }
+}
+
+pub fn World.stop_following(edit self) { @followed = none }
 
 // What has been sewn and unpicked since this was last called.
 pub fn World.take_new_strands(edit self) -> List<Strand> { replace(edit @undrawn, []) }

@@ -2,7 +2,8 @@
 //
 // There can be a million strands, so only the changes are drawn. Each strand adds whole numbers to
 // the picture, and a 16-bit float holds those exactly up to 2048, which is some 80 threads on top
-// of each other. So subtracting the same strand later takes it out without a trace.
+// of each other. So subtracting the same strand later takes it out without a trace, except for a
+// little rounding where the pile was deeper than that.
 import gpu
 import graphics { Frame, RenderPass, Sampler, Texture }
 import math { tau }
@@ -93,10 +94,10 @@ fn Cloth.shine_around(self, at: Vec2, width: F32) -> Rgb {
   sum / 4
 }
 
-pub fn Cloth.draw(self, edit pass: RenderPass, lighting: Lighting) {
+pub fn Cloth.draw(self, edit pass: RenderPass, strength: F32, lighting: Lighting) {
   pass.fill_with_alpha(
     :screen,
-    pixel => @shine_around(pixel.position_2d(), lighting.pixel).with_alpha(0),
+    pixel => (@shine_around(pixel.position_2d(), lighting.pixel) * strength).with_alpha(0),
   )
 }
 

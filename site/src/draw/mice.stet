@@ -14,7 +14,7 @@ const pink = rgb(0.95, 0.45, 0.42)
 // `pace` is 0.0 while it's still and 1.0 at a sprint. `quirk` is a random number of its own.
 data Figure { at: Vec2, heading: F32, hue: F32, pace: F32, quirk: F32, has_crumb: Bool }
 
-fn figure_of(mouse: Mouse, number: Int, has_crumb: Bool) -> Figure {
+fn figure_of(mouse: Mouse, has_crumb: Bool) -> Figure {
   pace: F32 = match mouse.mood {
     :sniffing | :frozen => 0
     :resting | :exploring | :lost => 0.35
@@ -26,16 +26,18 @@ fn figure_of(mouse: Mouse, number: Int, has_crumb: Bool) -> Figure {
     heading: mouse.body.heading,
     hue: mouse.hue,
     pace,
-    quirk: random(number),
+    quirk: random(mouse.tag),
     has_crumb,
   }
 }
 
-pub fn draw(edit pass: RenderPass, world: World, lighting: Lighting) {
+// Draws `count` of the mice, unless they're hidden.
+pub fn draw(edit pass: RenderPass, world: World, first: Size, count: Size, lighting: Lighting) {
   var figures = List<Figure>()
-  for number, mouse in world.mice {
+  for number in first..first + count {
+    mouse = world.mice[number]
     if not mouse.is_hidden {
-      figures.push(figure_of(mouse, number, world.crumbs.is_carried_by(number)))
+      figures.push(figure_of(mouse, world.crumbs.is_carried_by(number)))
     }
   }
 

@@ -6,6 +6,7 @@ import ../world { World }
 import ./cat
 import ./cloth { Cloth }
 import ./light { Lighting }
+import ./memory
 import ./mice
 import ./morsels
 import ./pieces
@@ -14,7 +15,7 @@ import ./rooms
 pub fn draw(canvas: HTMLCanvasElement, world: World, cloth: Cloth, view: Camera2d) {
   var frame = Frame.new(canvas)
   lighting = Lighting {
-    time: F32(world.time),
+    time: F32(world.time % 3600.0),
     pixel: view.size.y / F32(frame.height),
     glow: cloth.glow(edit frame),
   }
@@ -22,11 +23,16 @@ pub fn draw(canvas: HTMLCanvasElement, world: World, cloth: Cloth, view: Camera2
   frame.render_to_screen(rooms.outdoors, (edit pass) => {
     pass.camera = view
     rooms.draw(edit pass, lighting)
-    cloth.draw(edit pass, lighting)
+    cloth.draw(edit pass, if world.followed is none { 1 } else { 0.12 }, lighting)
     morsels.draw_fallen(edit pass, world.crumbs, lighting)
-    mice.draw(edit pass, world, lighting)
+    mice.draw(edit pass, world, 0, world.mice.size, lighting)
     pieces.draw(edit pass, world, lighting)
     morsels.draw_hoards(edit pass, world, lighting)
+    if world.followed is some(number) {
+      memory.draw(edit pass, world.mice[number], world.house, lighting)
+      mice.draw(edit pass, world, number, 1, lighting)
+    }
+
     cat.draw(edit pass, world.kitten, lighting)
   })
 }

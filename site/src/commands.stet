@@ -1,0 +1,54 @@
+// The buttons and keys that don't touch the house itself.
+import extra/gestures { Motion }
+import widgets/shortcuts { Command }
+import ./camera { Camera }
+import ./controls { Tool }
+
+pub table Pace | label: Str | speed: F64 {
+  paused       | "Pause"    | 0.0
+  normal       | "Play"     | 1.0
+  fast         | "Hurry"    | 4.0
+}
+
+type Action = choose(Tool) | pause_or_play | hurry_or_play | stop_following
+
+// Someone who has asked for less motion gets a still picture, until they press Play.
+pub var pace: Pace = if Window.matches_media("(prefers-reduced-motion: reduce)") {
+  :paused
+} else {
+  :normal
+}
+
+var listener = shortcuts.Listener()
+
+live commands = Tool.all.map(tool => Command {
+  id: Action.choose(tool),
+  label: tool.label,
+  keys: tool.key,
+})
+  + [
+    Command { id: Action.pause_or_play, label: "Pause", keys: "p" },
+    Command { id: Action.hurry_or_play, label: "Hurry", keys: "h" },
+    Command { id: Action.stop_following, label: "Stop following", keys: "escape" },
+  ]
+
+pub fn set_pace(pace: Pace) { @pace = pace }
+
+pub fn press_key(event: KeyEvent, camera: Camera) {
+  if gestures.key(event, camera.width, camera.height) is some(motion) {
+    event.prevent_default()
+    controls.steer(motion, camera)
+  }
+
+  action = @listener.press(event, @commands) else return
+  match action {
+    :choose(tool) => controls.choose(tool)
+    :pause_or_play => @pace = if @pace == :paused { :normal } else { :paused }
+    :hurry_or_play => @pace = if @pace == :fast { :normal } else { :fast }
+    :stop_following => controls.stop_following()
+  }
+}
+
+pub fn zoom_by(scale: F64, camera: Camera) {
+  controls.steer(Motion { x: camera.width / 2.0, y: camera.height / 2.0, scale }, camera)
+}

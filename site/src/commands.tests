@@ -1,0 +1,81 @@
+import test_tabs { BrowserTab, TestColor, becomes_true, css, open_blank_tab, wait }
+import ./tabs { click_at, color_on, drag, is_ginger, look, lose_gpu, open_house }
+
+with test_tabs
+
+test "keys choose a tool, and the kitten hangs back while the world is paused" {
+  set_time_limit(10m)
+  tab = open_house()
+  tab.press("3")
+  expect tab.texts(css(".tools [aria-pressed=true]")) == ["Kitten"]
+  expect tab.has_text(css(".hint"), "Click to pounce.")
+  tab.press("p")
+  click_at(tab, 150.0, 62.0)
+  wait(1s)
+  look(tab)
+  expect is_ginger(color_on(tab, 88.0, 57.0))
+
+  // The leap takes 0.6 seconds at the usual pace.
+  tab.click("Hurry")
+  wait(200ms)
+  look(tab)
+  expect is_ginger(color_on(tab, 150.0, 62.0))
+
+  // Zooming in doubles her distance from the middle.
+  click_at(tab, 100.0, 60.0)
+  wait(200ms)
+  tab.click("Zoom in")
+  look(tab)
+  expect is_ginger(color_on(tab, 120.0, 70.0))
+}
+
+// A line of pixels across the blossom in the parlor.
+fn cross_section(tab: BrowserTab) -> List<TestColor> {
+  List.filled_by(60, k => color_on(tab, 30.1 + F64(k % 30) * 0.2, 70.1 + F64(k / 30) * 4.0))
+}
+
+test "thread that's sewn and unpicked frame by frame looks just as if it were sewn afresh" {
+  set_time_limit(10m)
+  tab = open_house()
+  at_first = cross_section(tab)
+  tab.set_frame_rate(15)
+  tab.set_gpu_drawing(true)
+  drag(tab, (53.0, 71.0), (33.0, 72.0))
+  tab.click("Hurry")
+  wait(700ms)
+  drag(tab, (33.0, 72.0), (53.0, 71.0))
+  wait(300ms)
+  tab.click("Pause")
+  wait(140ms)
+  mended = cross_section(tab)
+  expect mended != at_first
+
+  tab.set_frame_rate(60)
+  lose_gpu(tab)
+  expect cross_section(tab) == mended
+}
+
+test "a mouse that moves into an empty hole is announced" {
+  set_time_limit(10m)
+  tab = open_house()
+  drag(tab, (92.0, 29.0), (108.0, 9.0))
+  tab.click("Hurry")
+  tab.set_frame_rate(15)
+  expect becomes_true(20s, () => tab.count(css(".toast")) > 0)
+  expect tab.has_text(css(".toast"), "has moved into the empty hole in the wall.")
+}
+
+test "on a phone the controls fit below the house, and less motion starts it paused" {
+  set_time_limit(5m)
+  tab = open_blank_tab()
+  tab.set_reduced_motion(true)
+  tab.resize(390, 800)
+  tab.visit("/")
+  expect tab.texts(css(".paces [aria-pressed=true]")) == ["Pause"]
+  house = tab.bounding_box(css("canvas"))
+  expect house.width == 390.0 and house.height >= 400.0
+  for label in ["Move", "Follow", "Hurry"] {
+    button = tab.bounding_box(label)
+    expect button.y >= house.height and button.x + button.width <= 390.0 and button.y < 760.0
+  }
+}
