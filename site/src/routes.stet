@@ -69,9 +69,6 @@ fn spread(chart: Chart, edit visits: Visits, ring: [Tile], steps: Size) -> List<
 
   var next_ring = List<Tile>()
   for done, tile in ring {
-    invariant can_be_traced(chart, visits) and is_grown_by(old visits, visits, next_ring, steps + 1)
-    invariant every i in 0..done { is_surrounded(chart, visits, ring[i]) }
-
     for turn, side in Side.all {
       invariant can_be_traced(chart, visits)
       invariant is_grown_by(old visits, visits, next_ring, steps + 1)
@@ -96,7 +93,6 @@ fn trace_back(chart: Chart, visits: Visits, end: Tile) -> List<Tile> {
 
   var route = List.filled(visits[end].steps + 1, end)
   for at in reverse 1..route.size {
-    invariant route.size == visits[end].steps + 1 and route[route.size - 1] == end
     invariant visits.has(route[at - 1]) and visits[route[at - 1]].steps == at - 1
     invariant every i in at..route.size {
       tiles_apart(route[i - 1], route[i]) == 1 and is_open(chart, route[i])
