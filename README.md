@@ -13,7 +13,7 @@ Two thousand mice explore a dark house in lengthening loops from home. Each unwi
 - **Follow** (4) shows the house as one mouse believes it to be, with its route in white and its mistakes in red. Escape lets it go.
 - Scroll or pinch to zoom, and drag the floor or use the arrows to pan. P pauses and H hurries.
 
-Left alone, mice creep along walls, stumble on other refuges and sometimes move in. Every five to ten minutes a nest's season ends: its mice leave and take their thread with them, and pups start a blossom in a new color. Without that, the floor would end as one mat of thread.
+Left alone, mice creep along walls, stumble on other refuges and sometimes move in. Every several minutes a nest's season ends: its mice leave and take their thread with them, and pups start a blossom in a new color. Without that, the floor would end as one mat of thread.
 
 ## The rules
 **A frightened mouse heads for the nearest refuge that it knows, by passages that it has discovered.** Nearest means the fewest steps from tile to tile. A mouse that knows no way to any refuge is lost, and sniffs about until it finds one.
@@ -21,7 +21,7 @@ Left alone, mice creep along walls, stumble on other refuges and sometimes move 
 - Only tested: that the kitten frightens it, that it keeps to the route, and that it picks again when the house surprises it.
 
 **Moved furniture changes a mouse's map only when it meets the change.**
-- Proved (chart.stet, and `push` in world.stet): moving furniture changes no mouse's map. A step or a feel of the whiskers changes only the mouse's own tile and the four beside it, and only to what's really there. Nothing else writes to a map.
+- Proved (chart.stet, and `push` in world.stet): moving furniture changes no mouse's map. A step or a feel of the whiskers changes only the mouse's own tile and the four beside it, and only to what's really there. No other module can write to a map.
 - Only tested: that a mouse is drawn on the tile that its map says it's on, and never stands inside a wall or solid furniture.
 
 **Every crumb is on the floor, carried, hoarded or eaten.**
@@ -32,7 +32,7 @@ Left alone, mice creep along walls, stumble on other refuges and sometimes move 
 - Proved (`strands` in mouse.stet): the thread has as many pieces as the map has tiles.
 - Only tested: that the changes sent to the GPU add up to those threads, and that the picture they make is the same as one drawn afresh.
 
-The proofs say nothing about a call that panics, about steering or about the shaders. Page tests look in the picture for the rooms, furniture, blossoms, mice, crumbs, hoards, the kitten and a followed mouse's map. It has only been run on Chromium's software GPU.
+The proofs say nothing about a call that panics, about steering or about the shaders. Page tests look in the picture for the rooms, furniture, blossoms, mice, crumbs, hoards, the kitten and a followed mouse's map and route. It has only been run on Chromium's software GPU.
 
 ## The code
 It's all in site/src. Start with world.stet, and then mouse.stet, which hands each mood to homes.stet, exploring.stet, foraging.stet or fear.stet. app.stet, controls.stet, commands.stet and panel.stet are the page. draw/ has the shaders, which paint everything from distances, and draw/cloth.stet is where the threads pile up.

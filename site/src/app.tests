@@ -4,8 +4,8 @@ import ./grid
 import ./portrait
 import ./world { World }
 import ./tabs {
-  average_around, brightness, click_at, colors_near, figures, is_golden, drag, is_ginger, look,
-  color_on, shows_mouse, shows_thread, lose_gpu, open_house, pass_time,
+  average_around, brightness, click_at, color_at, colors_near, figures, is_golden, drag, is_ginger,
+  look, color_on, shows_mouse, shows_thread, lose_gpu, open_house, pass_time,
 }
 
 with test_tabs
@@ -124,6 +124,22 @@ test "following a mouse shows its own thread and figures, and what it's wrong ab
   look(tab)
   expect tab.count(css(".followed")) == 0
   expect brightness(average_around(tab, 27.0, 26.0, 3.5)) > other_blossom * 4 / 5
+}
+
+test "a followed mouse's route is marked in white" {
+  set_time_limit(10m)
+  racing = World.at_nightfall().mice.filter(mouse => mouse.mood == :racing_home)
+  body = (racing.max_by(mouse => mouse.body.route.size - mouse.body.next) else panic("one is")).body
+  tab = open_house()
+  tab.click("Pause")
+  tab.click("Follow")
+  click_at(tab, F64(body.at.x), F64(body.at.y))
+  look(tab)
+  expect tab.has_text(css(".followed p"), "Racing home")
+  for tile in body.route[body.next + 4..body.next + 8] {
+    color = color_at(tab, grid.center_of(tile))
+    expect min(color.r, min(color.g, color.b)) > 165
+  }
 }
 
 test "a browser without WebGPU is told so" {

@@ -51,3 +51,13 @@ test "a fright costs a mouse some confidence, but never all of it" {
   startle(edit mouse, 0.1)
   expect mouse.confidence == least_confidence
 }
+
+test "a mouse whose refuge is snatched from over its head notices, and runs for another" {
+  var house = house_with([(:teapot, 10, 20), (:drum, 38, 20)])
+  var mouse = traveler(house)
+  expect mouse.body.chart.belief(mouse.body.tile()) == :refuge
+  house.move(1, 30, 35)
+  startle(edit mouse, 0.1)
+  live_until(edit mouse, house, :resting)
+  expect mouse.shelter == 0
+}
