@@ -56,15 +56,17 @@ pub fn keep_fleeing(edit mouse: Mouse, house: House, seconds: F32) {
   }
 }
 
-// Now and then it stops to think whether it has come upon ground that it knows.
+// Only a tile that's new or has changed can join up a way, so that's when it thinks again.
 pub fn grope(edit mouse: Mouse, house: House, seconds: F32) {
   if house.refuge_at(mouse.body.tile()) is some(refuge) {
     homes.take_shelter(edit mouse, refuge)
   } else if mouse.wait > 0 {
-    _ = mouse.outing.advance(edit mouse.body, house, mouse.body.at, groping_speed * seconds)
+    encounter = mouse.outing.advance(edit mouse.body, house, mouse.body.at, groping_speed * seconds)
+    if encounter is :new_tile | :surprise and mouse.body.head_for(:any_refuge) {
+      mouse.mood = :fleeing
+    }
   } else {
-    flee(edit mouse)
-    if mouse.mood == :lost { cast_about(edit mouse, house) }
+    cast_about(edit mouse, house)
   }
 }
 

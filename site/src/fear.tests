@@ -61,3 +61,20 @@ test "a mouse whose refuge is snatched from over its head notices, and runs for 
   live_until(edit mouse, house, :resting)
   expect mouse.shelter == 0
 }
+
+test "a lost mouse bolts as soon as it steps next to a way that it knows" {
+  house = house_with([(:teapot, 10, 20)])
+  var mouse = traveler(house)
+  mouse.body.displace(grid.center_of(grid.tile_at(30, 26)))
+  come_to(edit mouse, house)
+  expect mouse.mood == :lost
+
+  // Its old trail is along row 22, and it won't stop to think for a long while.
+  (mouse.body.heading, mouse.wait) = (-tau / 4, 60)
+  while grid.row_of(mouse.body.tile()) > 23 {
+    expect mouse.mood == :lost and mouse.wait > 50
+    mouse.step(house, 1.0 / 60.0)
+  }
+
+  expect mouse.mood == :fleeing and mouse.body.route.last() == grid.tile_at(13, 22)
+}

@@ -33,6 +33,11 @@ pub fn shortest(chart: Chart, goal: Goal) -> List<Tile>? {
     if leads_to(chart, way, goal) { result is some(route) and route.size <= way.size }
   }
 
+  // Most lost mice know of no refuge at all, and they ask again on each new tile.
+  if goal == :any_refuge and chart.stitches.all((_, stitch) => stitch.ground != :refuge) {
+    return none
+  }
+
   var visits = Visits(), ring: List<Tile> = [chart.here], steps: Size = 0
   visits[chart.here] = Visit { from: chart.here, steps: 0 }
   while not ring.is_empty() {

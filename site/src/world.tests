@@ -1,3 +1,5 @@
+import ./routes
+
 fn average(world: World, measure: fn(Mouse) -> F32) -> F32 {
   world.mice.sum(measure) / F32(world.mice.size)
 }
@@ -107,4 +109,20 @@ test "mice find an empty hole next door, and some of them move in" {
   expect world.nests[9].residents == 0
   world.run_for(120)
   expect 0 < world.nests[9].residents < 20
+}
+
+test "no mouse stays lost once it knows a way, when a sofa is put down on a full blossom" {
+  set_time_limit(5m)
+  var world = World.at_nightfall(), most_lost = 0
+  world.run_for(30)
+  world.push(22, 17, 76)
+  for _ in 0..20 * 30 {
+    world.step(1.0 / 30.0)
+    most_lost = max(most_lost, world.mice.count(mouse => mouse.mood == :lost))
+    expect world.mice.count(mouse => {
+      mouse.mood == :lost and routes.shortest(mouse.body.chart, :any_refuge) is not none
+    }) == 0
+  }
+
+  expect most_lost >= 16
 }
