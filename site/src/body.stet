@@ -1,7 +1,7 @@
 // A mouse's body moves smoothly, while its chart goes from tile to tile. This keeps them together.
 import math { pi, tau }
 import shading { Vec2, clamp, direction, modulo, vec2 }
-import ./chart { Chart, Needlework }
+import ./chart { Chart, Needlework, is_newborn, is_one_stride }
 import ./grid { Side, Tile }
 import ./house { House }
 import ./routes { Goal }
@@ -21,6 +21,8 @@ pub type Encounter = nothing | familiar_tile | new_tile | surprise
 pub type Progress = underway | arrived | surprised
 
 pub fn Body.new(house: House, at: Vec2) -> Body {
+  claim is_newborn(result.chart, house)
+
   var chart = Chart(grid.tile_under(at), grid.spot_at(at))
   chart.feel_around(house)
   Body { chart, at }
@@ -43,6 +45,8 @@ pub fn Body.walk(edit self, house: House, distance: F32) -> Encounter {
 
 // Moves by less than a tile, and slides along anything that's in the way.
 pub fn Body.shift(edit self, house: House, offset: Vec2) -> ignorable Encounter {
+  claim is_one_stride(old @chart, @chart, house)
+
   goal = @at + offset
   var encounter = Encounter.nothing
   from_center = goal - grid.center_of(@tile())

@@ -39,6 +39,41 @@ pub spec fn is_learned_by_touch(before: Chart, after: Chart, house: House) -> Bo
   }
 }
 
+// All that one step of the world can do to a chart. The mouse goes at most one tile across and then
+// one up or down, over open ground. It only learns what's really there, within a whisker of those
+// tiles, and wherever it arrives it notices what has changed.
+pub spec fn is_one_stride(before: Chart, after: Chart, house: House) -> Bool {
+  (start, end) = (before.here, after.here)
+  corner = grid.tile_at(grid.column_of(end), grid.row_of(start))
+  tiles_apart(start, corner) <= 1
+    and tiles_apart(corner, end) <= 1
+    and (corner == start or not house.is_solid(corner))
+    and (end == start or (not house.is_solid(end) and is_right_all_around(after, house)))
+    and every tile: Tile {
+      if after.belief(tile) != before.belief(tile) {
+        after.belief(tile) == house.ground_at(tile)
+          and (tiles_apart(start, tile) <= 1
+            or tiles_apart(corner, tile) <= 1
+            or tiles_apart(end, tile) <= 1)
+      }
+    }
+}
+
+// The mouse knows what it stands on, and has no mistakes within reach of its whiskers.
+pub spec fn is_right_all_around(chart: Chart, house: House) -> Bool {
+  chart.belief(chart.here) == house.ground_at(chart.here)
+    and every side: Side { not chart.is_wrong_about(house, beside(chart.here, side)) }
+}
+
+// A pup's chart. It only knows what it can feel from where it is.
+pub spec fn is_newborn(chart: Chart, house: House) -> Bool {
+  every tile: Tile {
+    if chart.belief(tile) is some(ground) {
+      tiles_apart(chart.here, tile) <= 1 and ground == house.ground_at(tile)
+    }
+  }
+}
+
 // Tries to step onto the next tile, at `spot`, and learns what's there either way.
 pub fn Chart.step(edit self, house: House, side: Side, spot: Spot) -> Bool {
   spec target = beside(old @here, side)
@@ -57,8 +92,7 @@ pub fn Chart.step(edit self, house: House, side: Side, spot: Spot) -> Bool {
 // The mouse notices the tile under it, any obstacle beside it, and anything beside it that isn't as
 // it remembers. Open floor has to be walked on to be known. Returns true if something had changed.
 pub fn Chart.feel_around(edit self, house: House) -> ignorable Bool {
-  claim @here == old @here and @belief(@here) == house.ground_at(@here)
-  claim every side: Side { not @is_wrong_about(house, beside(@here, side)) }
+  claim @here == old @here and is_right_all_around(self, house)
   claim is_learned_by_touch(old self, self, house)
 
   var is_surprised = @is_wrong_about(house, @here)

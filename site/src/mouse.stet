@@ -1,6 +1,7 @@
 // One mouse. What it does in each mood is in homes.stet, exploring.stet, foraging.stet and
 // fear.stet.
 import ./body { Body }
+import ./chart { is_one_stride }
 import ./exploring
 import ./fear
 import ./foraging
@@ -94,6 +95,9 @@ pub fn Mouse.make_way(edit self, house: House, piece: Size) {
 }
 
 pub fn Mouse.step(edit self, house: House, seconds: F32) {
+  claim is_one_stride(old @body.chart, @body.chart, house)
+  claim if old @is_hidden and old @mood == :resting { @body.tile() == old @body.tile() }
+
   @wait -= seconds
   @seconds_in_home += seconds
   match @mood {

@@ -1,6 +1,7 @@
 // Everything that's in the house. Nothing here draws, so it all runs in plain tests.
 import math
 import shading { Vec2, direction }
+import ./chart { is_newborn, is_one_stride }
 import ./colony
 import ./crumbs { Crumbs }
 import ./fear
@@ -25,6 +26,18 @@ pub type World {
   luck: Luck,
   undrawn: List<Strand> = [],
 }
+  // Only the passing of time changes a map. Nothing that the viewer does can.
+  claim every pub method except [step, run_for] {
+    @mice.size == old @mice.size and every i, mouse in @mice {
+      identical(mouse.body.chart.stitches, (old @mice)[i].body.chart.stitches)
+    }
+  }
+  // Nor can it move a mouse, except with the furniture.
+  claim every pub method except [step, run_for, push] {
+    every i, mouse in @mice {
+      i < old @mice.size and mouse.body.tile() == (old @mice)[i].body.tile()
+    }
+  }
 
 pub fn World.new(mouse_count: Size, seed: u32) -> World {
   house = House()
@@ -46,6 +59,8 @@ pub const longest_step: F32 = 1.0 / 15.0
 
 pub fn World.step(edit self, seconds: F32) {
   require seconds <= longest_step
+  claim identical(@house, old @house) and @mice.size == old @mice.size
+  claim every i, mouse in @mice { @can_become((old @mice)[i], mouse, i) }
 
   @time += seconds
   if @luck.chance(seconds / seconds_between_spills) { @spill() }
@@ -54,13 +69,39 @@ pub fn World.step(edit self, seconds: F32) {
 
   alarm = if @kitten.step(seconds) { thump_reach } else { @kitten.reach() }
   for number in 0..@mice.size {
-    if @mice[number].wakes_within(seconds) { @wake(number) }
+    invariant every i in 0..number { @can_become((old @mice)[i], @mice[i], i) }
+    invariant every i in number..@mice.size { identical(@mice[i], (old @mice)[i]) }
+
     @step_mouse(number, alarm, seconds)
   }
 }
 
+// What one step can make of the mouse with this number.
+spec fn World.can_become(self, before: Mouse, after: Mouse, number: Size) -> Bool {
+  is_one_stride(before.body.chart, after.body.chart, @house)
+    or (@followed != number and is_succeeded_by(before, after, @nests, @house))
+}
+
+// The mouse was inside its home, and had outstayed that nest's season. A pup has taken its place.
+spec fn is_succeeded_by(mouse: Mouse, pup: Mouse, all: [Nest], house: House) -> Bool {
+  mouse.is_hidden
+    and mouse.shelter == mouse.home
+    and all.get(mouse.home) is some(nest)
+    and mouse.seconds_in_home > nest.season_age + 1
+    and pup.outings == 0
+    and is_newborn(pup.body.chart, house)
+}
+
 // `alarm` is how far from the kitten a mouse takes fright. The nearest are the first to bolt.
 fn World.step_mouse(edit self, number: Size, alarm: F32, seconds: F32) {
+  require number < @mice.size
+  claim identical(@house, old @house)
+    and identical(@nests, old @nests)
+    and @followed == old @followed
+  claim identical(@mice, (old @mice).with_item_at(number, @mice[number]))
+  claim @can_become(old @mice[number], @mice[number], number)
+
+  if @mice[number].wakes_within(seconds) { @wake(number) }
   edit mouse = @mice[number]
   distance = (mouse.body.at - @kitten.at).length()
   if distance < alarm { fear.startle(edit mouse, 0.1 + distance * 0.02) }
@@ -108,9 +149,11 @@ pub fn World.pounce(edit self, at: Vec2) {
 
 // Pushes a piece of furniture toward a corner. No mouse's chart changes until it meets the change.
 pub fn World.push(edit self, piece: Size, left: Int, top: Int) {
-  claim @mice.size == old @mice.size
-  claim every i, mouse in @mice {
-    identical(mouse.body.chart.stitches, (old @mice)[i].body.chart.stitches)
+  // It only moves the mice that are resting in it, or that it comes down on.
+  claim every i, before in old @mice {
+    (before.mood == :resting and before.shelter == piece)
+      or @house.is_solid(before.body.tile())
+      or identical(@mice.get(i), some(before))
   }
 
   if not @house.push(piece, left, top) { return }
