@@ -87,14 +87,33 @@ pub fn Body.head_for(edit self, goal: Goal) -> Bool {
   not @route.is_empty()
 }
 
+// The mouse stands on its route, just short of `route[next]`, and the route has no gaps.
+pub spec fn Body.is_on_its_way(self) -> Bool {
+  1 <= @next <= @route.size
+    and @route[@next - 1] == @tile()
+    and every i in @next..@route.size { grid.tiles_apart(@route[i - 1], @route[i]) == 1 }
+}
+
 // Runs a little way along the route. It never leaves the route's tiles, but aims a few tiles ahead
 // within them, so that a staircase of tiles is run as a straight line.
 pub fn Body.run(edit self, house: House, distance: F32) -> Progress {
+  claim is_one_stride(old @chart, @chart, house) and @route == old @route
+  claim if (old self).is_on_its_way() { @is_on_its_way() and old @next <= @next <= old @next + 1 }
+
   next = @route.get(@next) else return :arrived
   ahead = grid.center_of(@route[min(@next + 2, @route.size - 1)])
   way = grid.nearest_in(next, ahead.mix(@at, 0.5), 0.25) - @at
   @turn_toward(ahead - @at, distance * 1.5)
-  encounter = @shift(house, way.normalize_or_zero() * min(distance, way.length()))
+  goal = @at + way.normalize_or_zero() * min(distance, way.length())
+  center = grid.center_of(@tile())
+  is_past_edge = (goal - center).dot(grid.center_of(next) - center) > 0.5
+  encounter = if is_past_edge {
+    @cross(house, grid.side_toward(@tile(), next), goal)
+  } else {
+    :nothing
+  }
+
+  @at = grid.nearest_in(@tile(), goal, 0)
   if @tile() == next { @next += 1 }
   if encounter == :surprise { :surprised } else { :underway }
 }

@@ -38,6 +38,17 @@ pub fn beside(tile: Tile, side: Side) -> Tile {
   }
 }
 
+// The side of a tile that its neighbor is on.
+pub fn side_toward(tile: Tile, neighbor: Tile) -> Side {
+  claim if tiles_apart(tile, neighbor) == 1 { beside(tile, result) == neighbor }
+
+  match neighbor - tile {
+    1 => :east
+    -1 => :west
+    else => if neighbor > tile { :south } else { :north }
+  }
+}
+
 // How many steps it takes to get from one tile to the other, if nothing is in the way.
 pub fn tiles_apart(a: Tile, b: Tile) -> Int {
   (column_of(a) - column_of(b)).abs() + (row_of(a) - row_of(b)).abs()
