@@ -4,7 +4,7 @@ import shading { Vec2, clamp, direction, modulo, vec2 }
 import ./chart { Chart, Needlework, is_newborn, is_one_stride }
 import ./grid { Side, Tile }
 import ./house { House }
-import ./routes { Goal }
+import ./routes { Goal, is_cut_off, is_shortest, is_uneventful }
 
 // `heading` is an angle. `route` is the way that it last chose, and `route[next]` the tile to come.
 pub type Body {
@@ -64,6 +64,13 @@ pub fn Body.shift(edit self, house: House, offset: Vec2) -> ignorable Encounter 
 }
 
 fn Body.cross(edit self, house: House, side: Side, toward: Vec2) -> Encounter {
+  claim if result is :nothing | :familiar_tile { is_uneventful(old @chart, @chart) }
+  claim if result is :nothing | :familiar_tile and is_cut_off(old @chart, :any_refuge) {
+    is_cut_off(@chart, :any_refuge)
+  } by {
+    routes.stays_cut_off(old @chart, @chart, :any_refuge)
+  }
+
   next = grid.beside(@tile(), side)
   (is_new, is_changed) = (not @chart.knows(next), @chart.is_wrong_about(house, next))
   if not @chart.step(house, side, grid.spot_at(toward)) {
@@ -77,10 +84,7 @@ fn Body.cross(edit self, house: House, side: Side, toward: Vec2) -> Encounter {
 // Chooses the shortest known way to a goal. Returns false if there's none.
 pub fn Body.head_for(edit self, goal: Goal) -> Bool {
   claim identical(@chart, old @chart)
-  claim if result { routes.leads_to(@chart, @route, goal) and @next == 1 }
-  claim every way: List<Tile> {
-    if routes.leads_to(@chart, way, goal) { result and @route.size <= way.size }
-  }
+  claim if result { @is_bound_for(goal) and @next == 1 } else { is_cut_off(@chart, goal) }
 
   @route = routes.shortest(@chart, goal) else []
   @next = 1
@@ -94,11 +98,19 @@ pub spec fn Body.is_on_its_way(self) -> Bool {
     and every i in @next..@route.size { grid.tiles_apart(@route[i - 1], @route[i]) == 1 }
 }
 
+// What's left of the route is a shortest known way to the goal.
+pub spec fn Body.is_bound_for(self, goal: Goal) -> Bool {
+  @is_on_its_way() and is_shortest(@chart, @route[@next - 1..], goal)
+}
+
 // Runs a little way along the route. It never leaves the route's tiles, but aims a few tiles ahead
 // within them, so that a staircase of tiles is run as a straight line.
 pub fn Body.run(edit self, house: House, distance: F32) -> Progress {
   claim is_one_stride(old @chart, @chart, house) and @route == old @route
   claim if (old self).is_on_its_way() { @is_on_its_way() and old @next <= @next <= old @next + 1 }
+  claim if (old self).is_bound_for(:any_refuge) and result != :surprised {
+    @is_bound_for(:any_refuge)
+  }
 
   next = @route.get(@next) else return :arrived
   ahead = grid.center_of(@route[min(@next + 2, @route.size - 1)])
@@ -115,6 +127,16 @@ pub fn Body.run(edit self, house: House, distance: F32) -> Progress {
 
   @at = grid.nearest_in(@tile(), goal, 0)
   if @tile() == next { @next += 1 }
+  proof if (old self).is_bound_for(:any_refuge) and encounter != :surprise {
+    routes.stays_shortest(
+      old @chart,
+      @chart,
+      @route[old @next - 1..],
+      @next - old @next,
+      :any_refuge,
+    )
+  }
+
   if encounter == :surprise { :surprised } else { :underway }
 }
 

@@ -74,6 +74,14 @@ pub spec fn is_newborn(chart: Chart, house: House) -> Bool {
   }
 }
 
+// Whatever else the mouse has learned, it has found no new opening, and lost none.
+pub spec fn has_same_openings(before: Chart, after: Chart) -> Bool {
+  every tile: Tile {
+    after.belief(tile) == before.belief(tile)
+      or (before.belief(tile) is none and after.belief(tile) == :solid)
+  }
+}
+
 // Tries to step onto the next tile, at `spot`, and learns what's there either way.
 pub fn Chart.step(edit self, house: House, side: Side, spot: Spot) -> Bool {
   spec target = beside(old @here, side)
@@ -93,6 +101,7 @@ pub fn Chart.step(edit self, house: House, side: Side, spot: Spot) -> Bool {
 // it remembers. Open floor has to be walked on to be known. Returns true if something had changed.
 pub fn Chart.feel_around(edit self, house: House) -> ignorable Bool {
   claim @here == old @here and is_right_all_around(self, house)
+  claim if not result and (old self).knows(@here) { has_same_openings(old self, self) }
   claim is_learned_by_touch(old self, self, house)
 
   var is_surprised = @is_wrong_about(house, @here)

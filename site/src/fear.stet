@@ -1,18 +1,35 @@
 // What a frightened mouse does. It freezes for an instant, and then runs for the nearest refuge
 // that it knows. If it knows no way to any, it's lost, and has to grope about until it finds one.
 import math { tau }
-import ./grid { Tile }
 import ./homes
 import ./house { House }
 import ./mouse { Mouse, least_confidence }
 import ./outing { Outing }
-import ./routes { leads_to }
+import ./routes { is_cut_off }
 
 const fleeing_speed: F32 = 14
 const groping_speed: F32 = 4
 
 // How far off a lost mouse can smell a refuge, in tiles.
 const refuge_scent: F32 = 35
+
+// A fleeing mouse is on a shortest way to a refuge that it knows, and a lost one knows of none.
+pub spec fn heeds_its_map(mouse: Mouse) -> Bool {
+  match mouse.mood {
+    :fleeing => mouse.body.is_bound_for(:any_refuge)
+    :lost => is_cut_off(mouse.body.chart, :any_refuge)
+    else => true
+  }
+}
+
+// Nothing ends a fright but a refuge that's really there.
+pub spec fn is_calmed_only_by_shelter(before: Mouse, after: Mouse, house: House) -> Bool {
+  if before.is_frightened() and not after.is_frightened() {
+    after.mood == :resting and house.refuge_at(after.body.tile()) == after.shelter
+  } else {
+    true
+  }
+}
 
 // A mouse that's already safe only lies low for longer.
 pub fn startle(edit mouse: Mouse, delay: F32) {
@@ -35,13 +52,8 @@ pub fn come_to(edit mouse: Mouse, house: House) {
 // Whenever the mouse knows a way to a refuge, it takes the shortest of them all.
 pub fn flee(edit mouse: Mouse) {
   claim identical(mouse.body.chart, old mouse.body.chart)
-  claim mouse.mood is :fleeing | :lost
-  claim if mouse.mood == :fleeing { leads_to(mouse.body.chart, mouse.body.route, :any_refuge) }
-  claim every way: List<Tile> {
-    if leads_to(mouse.body.chart, way, :any_refuge) {
-      mouse.mood == :fleeing and mouse.body.route.size <= way.size
-    }
-  }
+  claim mouse.mood is :fleeing | :lost and heeds_its_map(mouse)
+  claim if mouse.mood == :fleeing { mouse.body.next == 1 }
 
   (mouse.mood, mouse.wait) = (if mouse.body.head_for(:any_refuge) { :fleeing } else { :lost }, 0)
 }

@@ -1,3 +1,4 @@
+import ./grid
 import ./helpers { house_with, live_until, stroll }
 
 // It has walked east from the teapot, which is its home, and straight through the drum.

@@ -97,6 +97,8 @@ pub fn Mouse.make_way(edit self, house: House, piece: Size) {
 pub fn Mouse.step(edit self, house: House, seconds: F32) {
   claim is_one_stride(old @body.chart, @body.chart, house)
   claim if old @is_hidden and old @mood == :resting { @body.tile() == old @body.tile() }
+  claim if fear.heeds_its_map(old self) { fear.heeds_its_map(self) }
+  claim fear.is_calmed_only_by_shelter(old self, self, house)
 
   @wait -= seconds
   @seconds_in_home += seconds

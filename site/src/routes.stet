@@ -1,6 +1,6 @@
 // How a mouse finds its way. This module is only ever given the mouse's chart, and not the house,
 // so a route may well lead to a door that has been blocked since.
-import ./chart { Chart }
+import ./chart { Chart, has_same_openings }
 import ./grid { Side, Tile, beside, tiles_apart }
 
 part proofs/routes
@@ -21,6 +21,49 @@ pub spec fn leads_to(chart: Chart, way: [Tile], goal: Goal) -> Bool {
   }
 }
 
+// Any list of tiles, however long.
+pub spec data Way { tiles: List<Tile> }
+
+pub spec fn is_shortest(chart: Chart, route: [Tile], goal: Goal) -> Bool {
+  leads_to(chart, route, goal) and every way: Way {
+    if leads_to(chart, way.tiles, goal) { route.size <= way.tiles.size }
+  }
+}
+
+pub spec fn is_cut_off(chart: Chart, goal: Goal) -> Bool {
+  every way: Way { not leads_to(chart, way.tiles, goal) }
+}
+
+// The mouse has taken one step at most, over a tile that it knew, and its openings are the same.
+pub spec fn is_uneventful(before: Chart, after: Chart) -> Bool {
+  has_same_openings(before, after)
+    and (after.here == before.here or is_known_way(before, [before.here, after.here]))
+}
+
+// A mouse that's cut off stays so, until it finds something new.
+pub proof fn stays_cut_off(before: Chart, after: Chart, goal: Goal) {
+  require is_uneventful(before, after) and is_cut_off(before, goal)
+  claim is_cut_off(after, goal)
+
+  prove every way: Way { not leads_to(after, way.tiles, goal) } by {
+    if leads_to(after, way.tiles, goal) { was_known_before(before, after, way, goal) }
+  }
+}
+
+// What's left of a shortest way is a shortest way too.
+pub proof fn stays_shortest(before: Chart, after: Chart, route: [Tile], taken: Int, goal: Goal) {
+  require is_uneventful(before, after) and is_shortest(before, route, goal)
+  require taken == tiles_apart(before.here, after.here) and 0 <= taken < route.size
+  require route[taken] == after.here
+  claim is_shortest(after, route[taken..], goal)
+
+  prove every way: Way {
+    if leads_to(after, way.tiles, goal) { route.size - taken <= way.tiles.size }
+  } by {
+    if leads_to(after, way.tiles, goal) { was_known_before(before, after, way, goal) }
+  }
+}
+
 // How the search first came to a tile, and how many steps that took.
 data Visit { from: Tile, steps: Size }
 type Visits = Map<Tile, Visit>
@@ -28,9 +71,10 @@ type Visits = Map<Tile, Visit>
 // The shortest known way to the goal, or none if the mouse knows of no way at all. The search
 // spreads outward from the mouse, one ring of tiles at a time.
 pub fn shortest(chart: Chart, goal: Goal) -> List<Tile>? {
-  claim if result is some(route) { leads_to(chart, route, goal) }
-  claim every way: List<Tile> {
-    if leads_to(chart, way, goal) { result is some(route) and route.size <= way.size }
+  claim if result is some(route) {
+    is_shortest(chart, route, goal)
+  } else {
+    is_cut_off(chart, goal)
   }
 
   // Most lost mice know of no refuge at all, and they ask again on each new tile.

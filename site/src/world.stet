@@ -26,6 +26,7 @@ pub type World {
   luck: Luck,
   undrawn: List<Strand> = [],
 }
+  claim every mouse in @mice { fear.heeds_its_map(mouse) }
   // Only the passing of time changes a map. Nothing that the viewer does can.
   claim every pub method except [step, run_for] {
     @mice.size == old @mice.size and every i, mouse in @mice {
@@ -78,7 +79,8 @@ pub fn World.step(edit self, seconds: F32) {
 
 // What one step can make of the mouse with this number.
 spec fn World.can_become(self, before: Mouse, after: Mouse, number: Size) -> Bool {
-  is_one_stride(before.body.chart, after.body.chart, @house)
+  (is_one_stride(before.body.chart, after.body.chart, @house)
+      and fear.is_calmed_only_by_shelter(before, after, @house))
     or (@followed != number and is_succeeded_by(before, after, @nests, @house))
 }
 
@@ -112,6 +114,18 @@ fn World.step_mouse(edit self, number: Size, alarm: F32, seconds: F32) {
 }
 
 fn World.wake(edit self, number: Size) {
+  require number < @mice.size and @mice[number].is_hidden
+  spec before = old @mice[number]
+  claim identical(@house, old @house)
+    and identical(@nests, old @nests)
+    and @followed == old @followed
+  claim identical(@mice, (old @mice).with_item_at(number, @mice[number]))
+  claim (identical(@mice[number].body, before.body) and @mice[number].mood == before.mood)
+    or (@followed != number
+      and is_succeeded_by(before, @mice[number], @nests, @house)
+      and @mice[number].is_hidden
+      and @mice[number].mood == :resting)
+
   edit mouse = @mice[number]
   if mouse.shelter != mouse.home {
     colony.consider_staying(edit mouse, @nests, @crumbs)

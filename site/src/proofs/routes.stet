@@ -70,17 +70,31 @@ proof fn keeps_pace(chart: Chart, goal: Goal, visits: Visits, steps: Int, way: [
 
 proof fn no_way_is_shorter(chart: Chart, goal: Goal, visits: Visits, steps: Int) {
   require can_be_traced(chart, visits) and is_searched_within(chart, goal, visits, steps)
-  claim every way: List<Tile> {
-    if leads_to(chart, way, goal) { way.size > steps }
+  claim every way: Way {
+    if leads_to(chart, way.tiles, goal) { way.tiles.size > steps }
   } by {
-    if way.size <= steps { keeps_pace(chart, goal, visits, steps, way, way.size - 1) }
+    if way.tiles.size <= steps {
+      keeps_pace(chart, goal, visits, steps, way.tiles, way.tiles.size - 1)
+    }
   }
 }
 
 proof fn there_is_no_way(chart: Chart, goal: Goal, visits: Visits, steps: Int) {
   require can_be_traced(chart, visits) and is_searched_within(chart, goal, visits, steps)
   require every _, visit in visits { visit.steps < steps }
-  claim every way: List<Tile> { not leads_to(chart, way, goal) } by {
-    if is_known_way(chart, way) { keeps_pace(chart, goal, visits, steps, way, way.size - 1) }
+  claim every way: Way { not leads_to(chart, way.tiles, goal) } by {
+    if is_known_way(chart, way.tiles) {
+      keeps_pace(chart, goal, visits, steps, way.tiles, way.tiles.size - 1)
+    }
   }
+}
+
+// The same way, from where the mouse was before its last step.
+spec fn from_before(before: Chart, after: Chart, way: Way) -> Way {
+  if after.here == before.here { way } else { Way { tiles: [before.here] + way.tiles } }
+}
+
+proof fn was_known_before(before: Chart, after: Chart, way: Way, goal: Goal) {
+  require is_uneventful(before, after) and leads_to(after, way.tiles, goal)
+  claim leads_to(before, from_before(before, after, way).tiles, goal)
 }
