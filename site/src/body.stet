@@ -1,7 +1,7 @@
 // A mouse's body moves smoothly, while its chart goes from tile to tile. This keeps them together.
 import math { pi, tau }
 import shading { Vec2, clamp, direction, modulo, vec2 }
-import ./chart { Chart, Needlework, is_newborn, is_one_stride }
+import ./chart { Chart, Needlework, is_newborn, is_one_stride, is_right_all_around }
 import ./grid { Side, Tile }
 import ./house { House }
 import ./routes { Goal, is_cut_off, is_shortest, is_uneventful }
@@ -54,16 +54,22 @@ pub fn Body.shift(edit self, house: House, offset: Vec2) -> ignorable Encounter 
     encounter = @cross(house, if from_center.x > 0 { :east } else { :west }, goal)
   }
 
+  spec corner = @tile()
   if from_center.y.abs() > 0.5 {
     second = @cross(house, if from_center.y > 0 { :south } else { :north }, goal)
     if Int(second) > Int(encounter) { encounter = second }
   }
 
+  // Naming the corner makes the proof several times quicker.
+  prove corner == grid.tile_at(grid.column_of(@tile()), grid.row_of(old @tile()))
   @at = grid.nearest_in(@tile(), goal, 0)
   encounter
 }
 
 fn Body.cross(edit self, house: House, side: Side, toward: Vec2) -> Encounter {
+  claim @tile() == old @tile() or @tile() == grid.beside(old @tile(), side)
+  claim is_one_stride(old @chart, @chart, house)
+  claim if is_right_all_around(old @chart, house) { is_right_all_around(@chart, house) }
   claim if result is :nothing | :familiar_tile { is_uneventful(old @chart, @chart) }
   claim if result is :nothing | :familiar_tile and is_cut_off(old @chart, :any_refuge) {
     is_cut_off(@chart, :any_refuge)

@@ -5,6 +5,7 @@
 // than the mouse's whiskers.
 import ./grid { Side, Spot, Tile, beside, tiles_apart }
 import ./house { Ground, House }
+import ./strands { turns_into }
 
 // What the mouse found on a tile, and the piece of thread that it unwound to get there.
 pub data Stitch { ground: Ground, from: Spot, to: Spot }
@@ -12,13 +13,15 @@ pub data Stitch { ground: Ground, from: Spot, to: Spot }
 pub data Needlework { stitch: Stitch, is_unpicked: Bool }
 
 // `here` is the tile that the mouse stands on. `needlework` has the changes to `stitches` that
-// haven't been drawn yet.
+// haven't been drawn yet, and `handed_over` is the stitches as they were before those.
 pub type Chart {
   pub readonly here: Tile,
   pub readonly stitches: Map<Tile, Stitch> = Map(),
   thread_end: Spot,
   needlework: List<Needlework> = [],
+  pub readonly handed_over: ProofOnly<List<Stitch>> = proof_only([]),
 }
+  claim turns_into(@handed_over, @needlework, @stitches.values())
 
 pub fn Chart.new(here: Tile, spot: Spot) -> Chart {
   claim result.here == here and result.stitches.is_empty()
@@ -126,7 +129,9 @@ pub fn Chart.displace(edit self, to: Tile, spot: Spot) {
 // Hands over the changes to the thread since the last call, in order.
 pub fn Chart.take_needlework(edit self) -> List<Needlework> {
   claim @here == old @here and identical(@stitches, old @stitches)
+  claim turns_into(old @handed_over, result, @stitches.values()) and not @has_needlework()
 
+  @handed_over = proof_only(@stitches.values())
   replace(edit @needlework, [])
 }
 

@@ -21,6 +21,7 @@ const nourishment: F32 = 2.5
 // `number` is the mouse's own, in the ledger.
 pub fn forage(edit mouse: Mouse, number: Size, house: House, edit crumbs: Crumbs) {
   claim identical(mouse.body, old mouse.body) and mouse.shelter == old mouse.shelter
+  claim identical(mouse.hue, old mouse.hue) and mouse.outings == old mouse.outings
   claim mouse.mood == old mouse.mood or (old mouse.mood == :exploring and mouse.mood == :sniffing)
 
   if mouse.is_hidden {

@@ -29,6 +29,11 @@ pub fn center_of(tile: Tile) -> Vec2 { vec2(F32(column_of(tile)) + 0.5, F32(row_
 // The next tile on this side. At the edge of the grid, that's the tile itself.
 pub fn beside(tile: Tile, side: Side) -> Tile {
   claim tiles_apart(tile, result) <= 1
+  claim if side is :east | :west {
+    row_of(result) == row_of(tile)
+  } else {
+    column_of(result) == column_of(tile)
+  }
 
   match side {
     :east => if column_of(tile) < width - 1 { tile + 1 } else { tile }

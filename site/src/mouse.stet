@@ -10,7 +10,7 @@ import ./homes
 import ./house { House }
 import ./luck { Luck }
 import ./outing { Outing }
-import ./strands { Strand }
+import ./strands { Strand, copies_among, copies_drawn }
 
 pub type Mood = resting | exploring | sniffing | fetching | racing_home | frozen | fleeing | lost
 
@@ -64,19 +64,28 @@ pub fn Mouse.is_on_route(self) -> Bool { @mood is :fetching | :racing_home | :fl
 
 pub fn Mouse.wakes_within(self, seconds: F32) -> Bool { @is_hidden and @wait <= seconds }
 
+// How many of the tiles that it knows have a strand just like this piece.
+pub spec fn Mouse.copies_in_thread(self, piece: Strand) -> Int {
+  copies_among(@body.chart.stitches.values(), @hue, piece)
+}
+
 // Its whole thread, which has one strand for each tile that it knows.
 pub fn Mouse.strands(self) -> List<Strand> {
   claim result.size == @body.chart.stitches.size
+  claim every strand in result { not strand.is_unpicked }
+  claim every piece: Strand { copies_drawn(result, piece) == @copies_in_thread(piece) }
 
   @body.chart.stitches.map((_, stitch) => Strand.of(stitch, @hue))
 }
 
 // What it has sewn and unpicked since this was last called.
 pub fn Mouse.take_new_strands(edit self) -> List<Strand> {
-  @body.hand_over_needlework().map(work => {
-    strand = Strand.of(work.stitch, @hue)
-    if work.is_unpicked { strand.unpicked() } else { strand }
-  })
+  claim every piece: Strand {
+    copies_among(old @body.chart.handed_over, @hue, piece) + copies_drawn(result, piece)
+      == @copies_in_thread(piece)
+  }
+
+  @body.hand_over_needlework().map(work => Strand.of_work(work, @hue))
 }
 
 // A piece of furniture has just been moved. It carries off the mice that are resting in it, and
@@ -96,7 +105,12 @@ pub fn Mouse.make_way(edit self, house: House, piece: Size) {
 
 pub fn Mouse.step(edit self, house: House, seconds: F32) {
   claim is_one_stride(old @body.chart, @body.chart, house)
-  claim if old @is_hidden and old @mood == :resting { @body.tile() == old @body.tile() }
+  claim if old @is_hidden and old @mood == :resting {
+    @body.tile() == old @body.tile() and @outings == old @outings
+  }
+
+  claim identical(@hue, old @hue)
+    and identical(@body.chart.handed_over, old @body.chart.handed_over)
   claim if fear.heeds_its_map(old self) { fear.heeds_its_map(self) }
   claim fear.is_calmed_only_by_shelter(old self, self, house)
 

@@ -26,7 +26,7 @@ test "the mice go a little farther each time, and keep coming home" {
 fn sew(edit cloth: Map<Text, Int>, strands: [Strand]) {
   for strand in strands {
     key = "{grid.spot_at(strand.from)} {grid.spot_at(strand.to)} {strand.hue} {strand.is_knot}"
-    cloth.get_or_insert(key, 0) += if strand.amount > 0 { 1 } else { -1 }
+    cloth.get_or_insert(key, 0) += if strand.is_unpicked { -1 } else { 1 }
   }
 
   cloth.retain((_, count) => count != 0)

@@ -47,7 +47,7 @@ pub fn Cloth.sew(self, strands: [Strand]) {
       strand => quad_of(strand, texel * 1.2),
       (pixel, strand) => {
         amounts = (dye(strand.hue) * (coverage(strand, pixel.uv) * one_thread)).map(round)
-        (amounts * strand.amount).with_alpha(0)
+        (if strand.is_unpicked { amounts * -1 } else { amounts }).with_alpha(0)
       },
     )
   })
