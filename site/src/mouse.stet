@@ -69,6 +69,13 @@ pub spec fn Mouse.copies_in_thread(self, piece: Strand) -> Int {
   copies_among(@body.chart.stitches.values(), @hue, piece)
 }
 
+// Every change to its thread has been taken away to be drawn.
+pub spec fn Mouse.is_handed_over(self) -> Bool {
+  every piece: Strand {
+    copies_among(@body.chart.handed_over, @hue, piece) == @copies_in_thread(piece)
+  }
+}
+
 // Its whole thread, which has one strand for each tile that it knows.
 pub fn Mouse.strands(self) -> List<Strand> {
   claim result.size == @body.chart.stitches.size
@@ -78,14 +85,16 @@ pub fn Mouse.strands(self) -> List<Strand> {
   @body.chart.stitches.map((_, stitch) => Strand.of(stitch, @hue))
 }
 
-// What it has sewn and unpicked since this was last called.
-pub fn Mouse.take_new_strands(edit self) -> List<Strand> {
+// Adds what it has sewn and unpicked since this was last called.
+pub fn Mouse.hand_over(edit self, edit undrawn: List<Strand>) {
+  claim @is_handed_over() and identical(@body.chart.stitches, old @body.chart.stitches)
   claim every piece: Strand {
-    copies_among(old @body.chart.handed_over, @hue, piece) + copies_drawn(result, piece)
-      == @copies_in_thread(piece)
+    copies_drawn(undrawn, piece) - copies_drawn(old undrawn, piece)
+      == @copies_in_thread(piece) - copies_among(old @body.chart.handed_over, @hue, piece)
   }
 
-  @body.hand_over_needlework().map(work => Strand.of_work(work, @hue))
+  if not @body.chart.has_needlework() { return }
+  undrawn.append(@body.hand_over_needlework().map(work => Strand.of_work(work, @hue)))
 }
 
 // A piece of furniture has just been moved. It carries off the mice that are resting in it, and

@@ -17,6 +17,13 @@ pub fn Strand.of(stitch: Stitch, hue: F32) -> Strand {
 
 pub fn Strand.unpicked(self) -> Strand { Strand { ..self, is_unpicked: true } }
 
+pub fn unpick_all(sewn: [Strand]) -> List<Strand> {
+  proved require every strand in sewn { not strand.is_unpicked }
+  claim every piece: Strand { copies_drawn(result, piece) == -copies_drawn(sewn, piece) }
+
+  sewn.map(strand => strand.unpicked())
+}
+
 pub fn Strand.of_work(work: Needlework, hue: F32) -> Strand {
   strand = Strand.of(work.stitch, hue)
   if work.is_unpicked { strand.unpicked() } else { strand }

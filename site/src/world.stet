@@ -13,8 +13,10 @@ import ./kitten { Kitten, thump_reach }
 import ./luck { Luck }
 import ./mouse { Mouse }
 import ./nests { Nest }
-import ./strands { Strand }
+import ./strands { Strand, copies_drawn }
 
+// `drawn` is every strand that the page has been given since it last started afresh, and `undrawn`
+// is those that it has yet to take.
 pub type World {
   pub readonly house: House,
   pub readonly mice: List<Mouse>,
@@ -24,8 +26,17 @@ pub type World {
   pub readonly time: F64 = 0.0,
   pub readonly followed: Size? = none,
   luck: Luck,
-  undrawn: List<Strand> = [],
+  undrawn: List<Strand>,
+  drawn: ProofOnly<List<Strand>> = proof_only([]),
 }
+  // Between them, those come to exactly the threads of the mice that are in the house.
+  claim every piece: Strand {
+    copies_drawn(@drawn, piece) + copies_drawn(@undrawn, piece) == copies_in_threads(@mice, piece)
+  }
+  claim every mouse in @mice { mouse.is_handed_over() }
+  claim every pub method except [take_new_strands, take_all_strands] {
+    identical(@drawn, old @drawn)
+  }
   claim every mouse in @mice { fear.heeds_its_map(mouse) }
   // Only the passing of time changes a map. Nothing that the viewer does can.
   claim every pub method except [step, run_for] {
@@ -42,10 +53,18 @@ pub type World {
 
 pub fn World.new(mouse_count: Size, seed: u32) -> World {
   house = House()
-  var luck = Luck(seed)
-  mice = nests.first_homes(mouse_count)
-    .map(home => Mouse(house, home, luck.seed(), nest_hue: nests.at_nightfall[home].hue))
-  World { house, mice, crumbs: Crumbs(mouse_count, floor_plan.refuge_count), luck }
+  var luck = Luck(seed), mice = List<Mouse>(), undrawn = List<Strand>()
+  for home in nests.first_homes(mouse_count) {
+    invariant every piece: Strand {
+      copies_drawn(undrawn, piece) == copies_in_threads(mice, piece)
+    }
+
+    var mouse = Mouse(house, home, luck.seed(), nest_hue: nests.at_nightfall[home].hue)
+    mouse.hand_over(edit undrawn)
+    mice.push(mouse)
+  }
+
+  World { house, mice, crumbs: Crumbs(mouse_count, floor_plan.refuge_count), luck, undrawn }
 }
 
 // The world that the page opens on. It has had a head start, so that there are buds to see.
@@ -110,7 +129,7 @@ fn World.step_mouse(edit self, number: Size, alarm: F32, seconds: F32) {
 
   mouse.step(@house, seconds)
   foraging.forage(edit mouse, number, @house, edit @crumbs)
-  if mouse.body.chart.has_needlework() { @undrawn.append(mouse.take_new_strands()) }
+  mouse.hand_over(edit @undrawn)
 }
 
 fn World.wake(edit self, number: Size) {
@@ -130,10 +149,10 @@ fn World.wake(edit self, number: Size) {
   if mouse.shelter != mouse.home {
     colony.consider_staying(edit mouse, @nests, @crumbs)
   } else if @followed != number and colony.decides_to_leave(edit mouse, @nests[mouse.home]) {
-    @undrawn.append(mouse.take_new_strands())
-    @undrawn.append(mouse.strands().map(strand => strand.unpicked()))
+    @undrawn.append(strands.unpick_all(mouse.strands()))
     home = colony.birthplace(mouse.home, @nests, @crumbs, edit @luck)
     mouse = Mouse(@house, home, @luck.seed(), nest_hue: @nests[home].hue)
+    mouse.hand_over(edit @undrawn)
   }
 }
 
@@ -187,13 +206,38 @@ pub fn World.follow(edit self, at: Vec2) {
 pub fn World.stop_following(edit self) { @followed = none }
 
 // What has been sewn and unpicked since this was last called.
-pub fn World.take_new_strands(edit self) -> List<Strand> { replace(edit @undrawn, []) }
+pub fn World.take_new_strands(edit self) -> List<Strand> {
+  claim identical(@drawn, old @drawn + result)
+  claim every piece: Strand {
+    copies_drawn(@drawn, piece) == copies_in_threads(@mice, piece)
+  }
+
+  @drawn = proof_only(@drawn + @undrawn)
+  replace(edit @undrawn, [])
+}
 
 // All the thread that's on the floor, for a picture that has to start from nothing.
 pub fn World.take_all_strands(edit self) -> List<Strand> {
+  claim identical(@drawn, result) and @undrawn.is_empty()
+
+  all = all_strands(@mice)
   @undrawn.clear()
-  for edit mouse in @mice { _ = mouse.take_new_strands() }
-  @mice.flat_map(mouse => mouse.strands())
+  @drawn = proof_only(all)
+  all
+}
+
+fn all_strands(mice: [Mouse]) -> List<Strand> {
+  claim every piece: Strand {
+    copies_drawn(result, piece) == copies_in_threads(mice, piece)
+  }
+
+  var all = List<Strand>()
+  for mouse in mice { all.append(mouse.strands()) }
+  all
+}
+
+spec fn copies_in_threads(mice: [Mouse], piece: Strand) -> Int {
+  mice.sum(mouse => mouse.copies_in_thread(piece))
 }
 
 pub fn World.run_for(edit self, seconds: Int) {
