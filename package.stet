@@ -10,4 +10,8 @@ limits site
   only site/src/mouse may use site/src/body.Body.new, site/src/body.Body.displace
   only site/src/world may use site/src/mouse.Mouse.new, site/src/mouse.Mouse.make_way
 
+  // A strand that anyone else took would be missing from the picture.
+  only site/src/app may use site/src/world.World.take_new_strands
+  only site/src/app may use site/src/world.World.take_all_strands
+
 ui site/

@@ -77,6 +77,15 @@ fn advance(edit world: World, seconds: F64) -> F64 {
 }
 
 fn show(canvas: HTMLCanvasElement, edit world: World, edit cloth: Cloth?) {
+  // The world gives out each strand once, so all that's taken has to be sewn.
+  claim after World.take_all_strands() returned taken {
+    any Cloth.new(strands) returned _ { identical(strands, taken) }
+  }
+
+  claim after World.take_new_strands() returned taken {
+    any Cloth.sew(_, strands) returned _ { identical(strands, taken) }
+  }
+
   graphics.resize_to_display(canvas)
   if cloth is none { cloth = Cloth(world.take_all_strands()) }
   if cloth is some(sewn) {
