@@ -24,6 +24,18 @@ pub fn forage(edit mouse: Mouse, number: Size, house: House, edit crumbs: Crumbs
   claim identical(mouse.hue, old mouse.hue) and mouse.outings == old mouse.outings
   claim mouse.mood == old mouse.mood or (old mouse.mood == :exploring and mouse.mood == :sniffing)
 
+  // A mouse makes no crumb and destroys none. It only touches its own, those on its tile, and the
+  // hoard that it's hidden in.
+  claim crumbs.dropped == old crumbs.dropped and crumbs.eaten >= old crumbs.eaten
+  claim is_same_except(old crumbs.mouths, crumbs.mouths, number)
+  claim is_same_except(old crumbs.floor, crumbs.floor, mouse.body.tile())
+  claim is_same_except(old crumbs.hoards, crumbs.hoards, mouse.shelter)
+  claim if not mouse.is_hidden {
+    crumbs.hoards == old crumbs.hoards and crumbs.eaten == old crumbs.eaten
+  }
+
+  claim if mouse.is_hidden or mouse.is_frightened() { not crumbs.is_carried_by(number) }
+
   if mouse.is_hidden {
     visit_hoard(edit mouse, number, edit crumbs)
   } else if mouse.is_frightened() {
@@ -34,6 +46,10 @@ pub fn forage(edit mouse: Mouse, number: Size, house: House, edit crumbs: Crumbs
   } else if mouse.mood == :exploring {
     follow_nose(edit mouse, house, crumbs)
   }
+}
+
+pub spec fn is_same_except(before: [Int], after: [Int], at: Int) -> Bool {
+  after.size == before.size and every i, count in after { i == at or count == before[i] }
 }
 
 // Mice eat more sparingly from a small hoard.

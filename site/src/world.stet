@@ -50,6 +50,12 @@ pub type World {
       i < old @mice.size and mouse.body.tile() == (old @mice)[i].body.tile()
     }
   }
+  // The ledger has a mouth for each mouse, and is never started again.
+  claim @crumbs.mouths.size == @mice.size
+  claim every method {
+    @crumbs.dropped >= old @crumbs.dropped and @crumbs.eaten >= old @crumbs.eaten
+  }
+  claim every pub method except [step, run_for, scatter] { identical(@crumbs, old @crumbs) }
 
 pub fn World.new(mouse_count: Size, seed: u32) -> World {
   house = House()
@@ -158,6 +164,9 @@ fn World.wake(edit self, number: Size) {
 
 // A crumb that falls on furniture rolls off it.
 pub fn World.scatter(edit self, at: Vec2, count: Size, spread: F32) {
+  claim @crumbs.dropped == old @crumbs.dropped + count
+  claim @crumbs.floor.sum() == old @crumbs.floor.sum() + count
+
   for _ in 0..count {
     offset = direction(@luck.between(0, math.tau)) * @luck.around(spread)
     @crumbs.drop(@house.nearest_opening(grid.tile_under(at + offset)))
