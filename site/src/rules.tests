@@ -1,32 +1,108 @@
-// The world's rules, checked on every mouse at every step while a viewer meddles at random. The
-// proofs cover the parts, and this covers how they're put together.
-import shading { vec2 }
-import ./grid { Tile, tiles_apart }
+// The world's rules, checked on every mouse at every step while a viewer meddles at random. Nothing
+// here uses the claims' spec functions, and it also looks at what they leave out.
+import shading { Vec2, vec2 }
+import ./floor_plan
+import ./grid { Area, Side, Tile, tiles_apart }
 import ./house { House }
 import ./mouse { Mouse }
 import ./world { World, longest_step }
 
-// It all happens in the kitchen, where the teapot's mice are, so that it gets in their way.
+// The page takes the first two kinds of step, and its head start takes the last.
+table Pace   | seconds: F32 {
+  normal     | 1.0 / 60.0
+  hurried    | 1.0 / 30.0
+  head_start | longest_step
+}
+
+// The first 36 mice fill the first nine refuges. The meddling is all around one of those, so that
+// it gets in the way of its mice. The nests' first seasons end between 170 and 490 seconds.
+const mouse_count = 36
+
+type Nest = Int where 0 <= it <= 8
+type Minutes = Int where 0 <= it <= 8
 type Offset = Int where 0 <= it <= 24
+type Opening = Int where 0 <= it < 12
 
 type Meddling =
   | chair(Offset, Offset)
-  | teapot(Offset, Offset)
+  | sofa(Offset, Offset)
+  | home(Offset, Offset)
   | drum(Offset, Offset)
   | crumbs(Offset, Offset)
   | kitten(Offset, Offset)
+  | follow(Offset, Offset)
+  | block(Opening)
+  | tidy_up
 
 type Meddlings = List<Meddling> where it.size <= 12
 
-fn meddle(edit world: World, meddling: Meddling) {
-  chair = world.house.pieces.find_where(piece => piece.kind == :chair) else panic("there's a chair")
+const drum = 1
+const tea_table = 12
+const chair = 13
+const other_chair = 20
+const sofa = 22
+const armchair = 23
+const bed = 26
+
+// The pushes that shut each of the seven doorways, and then each of the five holes.
+const barricades: List<List<(Size, Int, Int)>> = [
+  [(tea_table, 25, 5), (bed, 37, 10)],
+  [(bed, 114, 20)],
+  [(sofa, 10, 38)],
+  [(sofa, 74, 38)],
+  [(sofa, 137, 38)],
+  [(armchair, 35, 58), (bed, 53, 65)],
+  [(bed, 100, 52)],
+  [(chair, 54, 41), (other_chair, 54, 48)],
+  [(chair, 120, 41), (other_chair, 120, 48)],
+  [(chair, 52, 92)],
+  [(chair, 107, 7), (other_chair, 114, 7)],
+  [(chair, 152, 57)],
+]
+
+fn meddle(edit world: World, nest: Nest, meddling: Meddling) {
+  (left, top) = (floor_plan.pieces[nest].left - 12, floor_plan.pieces[nest].top - 12)
   match meddling {
-    :chair(x, y) => world.push(chair, 13 + x, 12 + y)
-    :teapot(x, y) => world.push(0, 13 + x, 12 + y)
-    :drum(x, y) => world.push(1, 13 + x, 12 + y)
-    :crumbs(x, y) => world.scatter(vec2(F32(15 + x), F32(14 + y)), 30, 4)
-    :kitten(x, y) => world.pounce(vec2(F32(15 + x), F32(14 + y)))
+    :chair(x, y) => world.push(chair, left + x, top + y)
+    :sofa(x, y) => world.push(sofa, left + x - 8, top + y - 2)
+    :home(x, y) => world.push(nest, left + x, top + y)
+    :drum(x, y) => world.push(drum, left + x, top + y)
+    :crumbs(x, y) => world.scatter(point(left + x + 2, top + y + 2), 30, 4)
+    :kitten(x, y) => world.pounce(point(left + x + 2, top + y + 2))
+    :follow(x, y) => world.follow(point(left + x + 2, top + y + 2))
+    :block(opening) => for (piece, x, y) in barricades[opening] { world.push(piece, x, y) }
+    :tidy_up => for number, piece in floor_plan.pieces { world.push(number, piece.left, piece.top) }
   }
+}
+
+fn point(x: Int, y: Int) -> Vec2 { vec2(F32(x), F32(y)) }
+
+// How many open tiles there are along one side of an area.
+fn gaps_beside(house: House, area: Area, side: Side) -> Int {
+  outside = area.tiles().map(tile => grid.beside(tile, side)).filter(tile => not area.has(tile))
+  outside.count(tile => not house.is_solid(tile))
+}
+
+test "each barricade really shuts its doorway or hole" {
+  for opening, doorway in floor_plan.doorways {
+    var world = World(0, 0)
+    meddle(edit world, 0, :block(opening))
+    ends = if doorway.width == 2 { [Side.east, :west] } else { [Side.north, :south] }
+    expect ends.any(side => gaps_beside(world.house, doorway, side) == 0)
+  }
+
+  for number, hole in floor_plan.pieces.filter(piece => piece.kind == :hole) {
+    var world = World(0, 0)
+    meddle(edit world, 0, :block(floor_plan.doorways.size + number))
+    expect Side.all.all(side => gaps_beside(world.house, hole.area(), side) == 0)
+  }
+}
+
+fn expect_sound_footing(mouse: Mouse, house: House) {
+  expect not house.is_solid(mouse.body.tile())
+  expect (mouse.body.at - grid.center_of(mouse.body.tile())).max_abs_component() <= 0.5
+  if mouse.is_hidden { expect mouse.mood == :resting }
+  if mouse.mood == :resting { expect house.pieces[mouse.shelter].covers(mouse.body.tile()) }
 }
 
 // A step can cross two edges of a tile, and the whiskers reach one tile beyond that.
@@ -42,18 +118,24 @@ fn expect_learning_by_touch(before: Mouse, after: Mouse, house: House) {
 // The steps from the mouse to the nearest refuge on its chart, worked out slowly and plainly.
 fn steps_to_safety(mouse: Mouse) -> Int? {
   chart = mouse.body.chart
-  var reached: List<Tile> = [chart.here]
+  var reached = Set<Tile>.of([chart.here])
   for steps in 0..=chart.stitches.size {
     if reached.any(tile => chart.belief(tile) == :refuge) { return steps }
-    reached = chart.stitches.keys().filter(tile => {
-      chart.belief(tile) != :solid and reached.any(near => tiles_apart(near, tile) <= 1)
+    farther = chart.stitches.keys().filter(tile => {
+      chart.belief(tile) != :solid
+        and not reached.has(tile)
+        and Side.all.any(side => reached.has(grid.beside(tile, side)))
     })
+
+    if farther.is_empty() { break }
+    for tile in farther { reached.add(tile) }
   }
 
   none
 }
 
 fn expect_true_flight(before: Mouse, after: Mouse) {
+  if after.mood == :lost { expect steps_to_safety(after) is none }
   if after.mood != :fleeing { return }
   expect steps_to_safety(after) == after.body.route.size - after.body.next
   if before.mood == :fleeing and after.body.tile() != before.body.tile() {
@@ -61,47 +143,128 @@ fn expect_true_flight(before: Mouse, after: Mouse) {
   }
 }
 
-fn watch(edit world: World, seconds: Int) {
-  for _ in 0..seconds * 15 {
-    before = world.mice
-    world.step(longest_step)
-    for number, mouse in world.mice {
-      expect not world.house.is_solid(mouse.body.tile())
-      expect (mouse.body.at - grid.center_of(mouse.body.tile())).max_abs_component() <= 0.5
-      expect_learning_by_touch(before[number], mouse, world.house)
-      expect_true_flight(before[number], mouse)
+// A world, and what has been seen of it. `stalls` is how long each mouse has stood on one tile
+// while it was frozen or on a route.
+data Watch {
+  world: World,
+  stalls: List<F32> = List.filled(mouse_count, 0),
+  sights: Set<Sight> = Set(),
+}
+
+type Sight = flight | lost_and_found | blocked_way | pup
+
+fn Watch.step(edit self, seconds: F32) {
+  (before, was_leaping) = (@world.mice, @world.kitten.is_leaping())
+  @world.step(seconds)
+
+  // Her landing frightens mice 16 tiles off, and even asleep she does at 3.5.
+  reach: F32 = if @world.kitten.is_leaping() { 0 } else if was_leaping { 16 } else { 3.5 }
+  for number, mouse in @world.mice {
+    earlier = before[number]
+    expect_sound_footing(mouse, @world.house)
+    if mouse.tag != earlier.tag {
+      expect earlier.is_hidden and @world.followed != number and mouse.body.chart.stitches.size <= 5
+      @sights.add(:pup)
+      continue
+    }
+
+    expect_learning_by_touch(earlier, mouse, @world.house)
+    expect_true_flight(earlier, mouse)
+    if (earlier.body.at - @world.kitten.at).length() < reach {
+      expect mouse.is_frightened() or mouse.mood == :resting
+      expect mouse.is_hidden or not earlier.is_hidden
+    }
+
+    is_stalled =
+      (mouse.mood == :frozen or mouse.is_on_route()) and mouse.body.tile() == earlier.body.tile()
+    @stalls[number] = if is_stalled { @stalls[number] + seconds } else { 0 }
+    expect @stalls[number] < 1.5
+
+    match (earlier.mood, mouse.mood) {
+      (:fleeing, :resting) => @sights.add(:flight)
+      (:lost, :fleeing) => @sights.add(:lost_and_found)
+      (:racing_home | :fleeing, :lost) => @sights.add(:blocked_way)
+      else => {}
     }
   }
 }
 
-// The first five mice all live in the teapot.
-fn play(seed: u32, meddlings: [Meddling]) {
-  var world = World(5, seed)
-  world.run_for(60)
+fn Watch.play(edit self, pace: Pace, nest: Nest, meddlings: [Meddling]) {
   for meddling in meddlings {
-    meddle(edit world, meddling)
-    watch(edit world, 3)
+    meddle(edit @world, nest, meddling)
+    for mouse in @world.mice { expect_sound_footing(mouse, @world.house) }
+    for _ in 0..(3 / pace.seconds).round().to_int_clamped(0, 999) { @step(pace.seconds) }
   }
 }
 
-test "the rules hold whatever the viewer does" (seed: u32, meddlings: Meddlings) {
+fn watch_from(seed: u32, seconds: Int) -> Watch {
+  var world = World(mouse_count, seed)
+  world.run_for(seconds)
+  Watch { world }
+}
+
+test "the rules hold whatever the viewer does" (
+  seed: u32,
+  age: Minutes,
+  pace: Pace,
+  nest: Nest,
+  meddlings: Meddlings,
+) {
   set_time_limit(5m)
-  play(seed, meddlings)
+  var watch = watch_from(seed, age * 60)
+  watch.play(pace, nest, meddlings)
 }
 
 test "the rules hold when the kitten pounces just as the way home is changed" {
   set_time_limit(5m)
+  var sights = Set<Sight>()
+  pace = each(Pace.all)
   for seed in 0..12 {
-    play(u32(seed), [
+    var watch = watch_from(u32(seed), 60)
+    watch.play(pace, 0, [
       :drum(18, 12),
       :crumbs(4, 12),
       :kitten(12, 20),
       :chair(7, 12),
       :kitten(2, 12),
-      :teapot(12, 2),
+      :home(12, 2),
       :kitten(12, 12),
       :chair(12, 8),
       :kitten(24, 24),
     ])
+    for sight in watch.sights { sights.add(sight) }
   }
+
+  expect sights.has(:flight) and sights.has(:blocked_way)
+}
+
+// The season of the hole between the study and the bedroom ends at 170 seconds.
+test "the rules hold when a hole is stopped up as its season ends" {
+  set_time_limit(5m)
+  var sights = Set<Sight>()
+  pace = each(Pace.all)
+  for seed in 0..4 {
+    var watch = watch_from(u32(seed), 165)
+    watch.play(pace, 7, [:crumbs(12, 18), :block(8), :kitten(12, 22), :follow(12, 4)])
+    watch.play(pace, 7, List.filled(4, :block(8)) + List.filled(10, :tidy_up))
+    for sight in watch.sights { sights.add(sight) }
+  }
+
+  expect sights.has(:blocked_way) and sights.has(:pup)
+}
+
+test "the rules hold when a doorway is shut behind the mice" {
+  set_time_limit(5m)
+  var sights = Set<Sight>()
+  pace = each(Pace.all)
+  for seed in 0..4 {
+    var watch = watch_from(u32(seed), 0)
+    watch.world.push(3, 15, 50)  // The basket is put by the kitchen door.
+    watch.world.run_for(120)
+    watch.play(pace, 0, [:crumbs(2, 24), :follow(2, 24), :block(2), :kitten(2, 20)])
+    watch.play(pace, 0, List.filled(4, :block(2)) + List.filled(6, :tidy_up))
+    for sight in watch.sights { sights.add(sight) }
+  }
+
+  expect sights.has(:blocked_way) and sights.has(:lost_and_found)
 }
