@@ -1,10 +1,12 @@
 // The world's rules, checked on every mouse at every step while a viewer meddles at random. Nothing
 // here uses the claims' spec functions, and it also looks at what they leave out.
 import shading { Vec2, vec2 }
+import ./crumbs { Crumbs }
 import ./floor_plan
-import ./grid { Area, Side, Tile, tiles_apart }
+import ./grid { Area, Side, Spot, Tile, tiles_apart }
 import ./house { House }
 import ./mouse { Mouse }
+import ./strands { Strand }
 import ./world { World, longest_step }
 
 // The page takes the first two kinds of step, and its head start takes the last.
@@ -143,19 +145,99 @@ fn expect_true_flight(before: Mouse, after: Mouse) {
   }
 }
 
-// A world, and what has been seen of it. `stalls` is how long each mouse has stood on one tile
-// while it was frozen or on a route.
+// A piece of thread, by its two ends, its hue and whether it's a knot.
+type Piece = (Spot, Spot, Text, Bool)
+
+// Each stitch has to be drawn where its tile is, in the color of its mouse.
+fn thread_of(mice: [Mouse]) -> Map<Piece, Int> {
+  var thread = Map<Piece, Int>()
+  for mouse in mice {
+    hue = "{mouse.hue}"
+    for tile, stitch in mouse.body.chart.stitches {
+      expect (grid.point_of(stitch.to) - grid.center_of(tile)).max_abs_component() < 1
+      expect (grid.point_of(stitch.from) - grid.center_of(tile)).max_abs_component() < 2
+      thread.get_or_insert((stitch.from, stitch.to, hue, stitch.ground == :solid), 0) += 1
+    }
+  }
+
+  thread
+}
+
+// A world, and what has been seen of it. `cloth` stands for the picture of the thread. `stalls` is
+// how long each mouse has stood on one tile while it was frozen or on a route.
 data Watch {
   world: World,
+  cloth: Map<Piece, Int> = Map(),
   stalls: List<F32> = List.filled(mouse_count, 0),
   sights: Set<Sight> = Set(),
 }
 
-type Sight = flight | lost_and_found | blocked_way | pup
+type Sight =
+  | flight
+  | lost_and_found
+  | blocked_way
+  | pup
+  | unpicking
+  | crumb_let_fall
+  | crumb_hoarded
+
+// Nothing may be unpicked that isn't there.
+fn Watch.sew(edit self, strands: [Strand]) {
+  for strand in strands {
+    piece = (grid.spot_at(strand.from), grid.spot_at(strand.to), "{strand.hue}", strand.is_knot)
+    copies = (@cloth.get(piece) else 0) + if strand.is_unpicked { -1 } else { 1 }
+    expect copies >= 0
+    if copies == 0 { @cloth.swap_remove(piece) } else { @cloth[piece] = copies }
+    if strand.is_unpicked { @sights.add(:unpicking) }
+  }
+}
+
+// Works out where the crumbs should be now, from whose mouths have filled and emptied.
+fn Watch.follow_crumbs(edit self, mice_before: [Mouse], before: Crumbs) {
+  after = @world.crumbs
+
+  // A crumb can be picked up in the very step when it's spilled, so those are put back to compare.
+  var floor = copy before.floor, hoards = copy before.hoards, put_back = copy after.floor
+  for number, mouse in @world.mice {
+    (had_one, has_one) = (before.is_carried_by(number), after.is_carried_by(number))
+    expect not had_one or mouse.tag == mice_before[number].tag
+    expect not has_one or not (mouse.is_hidden or mouse.is_frightened())
+    if has_one and not had_one {
+      put_back[mouse.body.tile()] += 1
+    } else if had_one and not has_one and mouse.is_hidden {
+      hoards[mouse.shelter] += 1
+      @sights.add(:crumb_hoarded)
+    } else if had_one and not has_one {
+      expect mouse.is_frightened()
+      floor[mouse.body.tile()] += 1
+      @sights.add(:crumb_let_fall)
+    }
+  }
+
+  // A table may have spilled some, and the mice that are in a refuge may have eaten one each.
+  spilled = after.dropped - before.dropped
+  expect spilled is 0 | 6
+  if spilled == 0 {
+    expect put_back == floor
+  } else {
+    expect put_back.sum() == floor.sum() + spilled
+    for tile, count in put_back {
+      expect count == floor[tile] or (count > floor[tile] and not @world.house.is_solid(tile))
+    }
+  }
+
+  expect after.eaten - before.eaten == hoards.sum() - after.hoards.sum()
+  for refuge, hoard in after.hoards {
+    diners = @world.mice.count(mouse => mouse.is_hidden and mouse.shelter == refuge)
+    expect 0 <= hoards[refuge] - hoard <= diners
+  }
+}
 
 fn Watch.step(edit self, seconds: F32) {
-  (before, was_leaping) = (@world.mice, @world.kitten.is_leaping())
+  (before, crumbs, was_leaping) = (@world.mice, @world.crumbs, @world.kitten.is_leaping())
   @world.step(seconds)
+  @follow_crumbs(before, crumbs)
+  @sew(@world.take_new_strands())
 
   // Her landing frightens mice 16 tiles off, and even asleep she does at 3.5.
   reach: F32 = if @world.kitten.is_leaping() { 0 } else if was_leaping { 16 } else { 3.5 }
@@ -194,13 +276,16 @@ fn Watch.play(edit self, pace: Pace, nest: Nest, meddlings: [Meddling]) {
     meddle(edit @world, nest, meddling)
     for mouse in @world.mice { expect_sound_footing(mouse, @world.house) }
     for _ in 0..(3 / pace.seconds).round().to_int_clamped(0, 999) { @step(pace.seconds) }
+    expect @cloth == thread_of(@world.mice)
   }
 }
 
 fn watch_from(seed: u32, seconds: Int) -> Watch {
   var world = World(mouse_count, seed)
   world.run_for(seconds)
-  Watch { world }
+  var watch = Watch { world }
+  watch.sew(watch.world.take_all_strands())
+  watch
 }
 
 test "the rules hold whatever the viewer does" (
@@ -235,7 +320,8 @@ test "the rules hold when the kitten pounces just as the way home is changed" {
     for sight in watch.sights { sights.add(sight) }
   }
 
-  expect sights.has(:flight) and sights.has(:blocked_way)
+  expect sights.has(:flight) and sights.has(:blocked_way) and sights.has(:unpicking)
+  expect sights.has(:crumb_let_fall) and sights.has(:crumb_hoarded)
 }
 
 // The season of the hole between the study and the bedroom ends at 170 seconds.
