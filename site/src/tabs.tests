@@ -8,8 +8,9 @@ const pixels_per_tile = 5.0
 
 // The GPU is drawn in software, so after the first frames nothing is drawn until a test asks to
 // `look`.
-pub fn open_house() -> BrowserTab {
+pub fn open_house(is_paused: Bool = false) -> BrowserTab {
   tab = open_blank_tab()
+  tab.set_reduced_motion(is_paused)
   tab.add_gpu()
   tab.resize(1040, 500)
   tab.visit("/")
@@ -51,6 +52,22 @@ pub fn drag(tab: BrowserTab, from: (F64, F64), to: (F64, F64)) {
   tab.pointer_down()
   point_at(tab, to.0, to.1)
   tab.pointer_up()
+}
+
+// Pinches out until each tile is 30 pixels. This point stays where it was on the canvas.
+pub fn magnify(tab: BrowserTab, point: Vec2) {
+  (x, y) = (F64(point.x) * pixels_per_tile, F64(point.y) * pixels_per_tile)
+  tab.finger_down(css("canvas"), x - 10.0, y, finger: 1)
+  tab.finger_down(css("canvas"), x + 10.0, y, finger: 2)
+  tab.finger_move(css("canvas"), x - 60.0, y, finger: 1)
+  tab.finger_move(css("canvas"), x + 60.0, y, finger: 2)
+  tab.finger_up(finger: 1)
+  tab.finger_up(finger: 2)
+}
+
+// The color at an offset from the point that was magnified.
+pub fn magnified_color(tab: BrowserTab, point: Vec2, offset: Vec2) -> TestColor {
+  color_at(tab, point + offset * 6)
 }
 
 pub fn brightness(color: TestColor) -> Int { color.r + color.g + color.b }

@@ -1,0 +1,98 @@
+// The small and the fleeting things in the picture. Each tab starts paused, so that its world is
+// exactly `World.at_nightfall()`.
+import math { tau }
+import shading { direction, vec2 }
+import test_tabs { BrowserTab, TestColor, becomes_true, css, wait }
+import ./grid
+import ./tabs {
+  brightness, click_at, color_on, is_golden, look, magnified_color, magnify, open_house,
+}
+import ./world { World }
+
+with test_tabs
+
+fn play_for(tab: BrowserTab, time: Duration) {
+  tab.click("Play")
+  wait(time)
+  tab.click("Pause")
+}
+
+// Waits for the camera to drift until the followed mouse is in the middle, and looks all around it.
+fn shows_crumb_at_nose(tab: BrowserTab) -> Bool {
+  wait(4s)
+  look(tab)
+  offsets = List.filled_by(24, k => direction(F32(k) * tau / 24) * 0.72)
+  offsets.any(offset => is_golden(magnified_color(tab, grid.size / 2, offset)))
+}
+
+test "a mouse is drawn with a crumb at its nose only while it carries one" {
+  set_time_limit(10m)
+  blue = World.at_nightfall().mice.filter(mouse => mouse.home == 3 and mouse.mood == :exploring)
+  at = (blue.max_by(mouse => mouse.outing.nerve) else panic("one of them is exploring")).body.at
+  tab = open_house(is_paused: true)
+  tab.click("Follow")
+  click_at(tab, F64(at.x), F64(at.y))
+  magnify(tab, at)
+  expect not shows_crumb_at_nose(tab)
+
+  // It's in the middle of the canvas now. Once it has a crumb, it's left to run clear of the rest.
+  tab.click("Crumbs")
+  click_at(tab, 80.0, 50.0)
+  tab.click("Play")
+  expect becomes_true(5s, () => tab.has_text(css(".followed p"), "Racing home with a crumb."))
+  play_for(tab, 1s)
+  expect tab.has_text(css(".followed p"), "Racing home with a crumb.")
+  expect shows_crumb_at_nose(tab)
+}
+
+fn is_green(color: TestColor) -> Bool { color.g > color.r + 20 and color.g > color.b + 10 }
+
+test "a knot is drawn where a mouse has felt a wall, and nowhere around it" {
+  set_time_limit(10m)
+
+  // A green mouse has crept farther than the others along the dining room's south wall.
+  strands = World.at_nightfall().mice.flat_map(mouse => mouse.strands())
+  along_wall = strands.filter(strand => 60 < strand.to.x < 75 and 46 <= strand.to.y < 47)
+  knot = along_wall.max_by(strand => strand.to.x) else panic("mice live in that wall")
+  expect knot.is_knot and knot.to.x > 70
+
+  tab = open_house(is_paused: true)
+  magnify(tab, knot.to)
+  look(tab)
+  expect is_green(magnified_color(tab, knot.to, vec2(0, 0.03)))
+  for offset in [vec2(0.3, 0), vec2(-0.3, 0), vec2(0, 0.3), vec2(0, -0.3), vec2(1, 0)] {
+    expect not is_green(magnified_color(tab, knot.to, offset))
+  }
+}
+
+// The brightness of each pixel of the floor, from 6 to 18 tiles south of where the kitten will
+// land. She comes from the west, so she never crosses those herself.
+fn floor_to_the_south(tab: BrowserTab) -> List<Int> {
+  look(tab)
+  List.filled_by(60, k => brightness(color_on(tab, 150.0, 62.1 + F64(k) * 0.2)))
+}
+
+// How far from her the floor has brightened the most, in tiles. It's none if it hardly has.
+fn ring_radius(tab: BrowserTab, bare: [Int]) -> F64? {
+  now = floor_to_the_south(tab)
+  (gain, k) = try List.filled_by(60, k => (now[k] - bare[k], k)).max()
+  if gain > 30 { 6.1 + F64(k) * 0.2 } else { none }
+}
+
+test "a ring spreads from where the kitten lands, as far as the fright does, and is gone" {
+  set_time_limit(10m)
+  tab = open_house(is_paused: true)
+  bare = floor_to_the_south(tab)
+  tab.click("Kitten")
+  click_at(tab, 150.0, 56.0)
+
+  // The leap takes 0.6 seconds, and the ring takes as long again to go 16 tiles.
+  play_for(tab, 550ms)
+  expect ring_radius(tab, bare) is none
+  play_for(tab, 200ms)
+  expect ring_radius(tab, bare) is some(radius) and 7.0 < radius < 9.0
+  play_for(tab, 350ms)
+  expect ring_radius(tab, bare) is some(radius) and 13.5 < radius < 15.5
+  play_for(tab, 150ms)
+  expect ring_radius(tab, bare) is none
+}
