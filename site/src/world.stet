@@ -95,6 +95,7 @@ pub fn World.step(edit self, seconds: F32) {
 
   alarm = if @kitten.step(seconds) { thump_reach } else { @kitten.reach() }
   for number in 0..@mice.size {
+    // The mice before this one have had their turn, and the rest are untouched.
     invariant every i in 0..number { @can_become((old @mice)[i], @mice[i], i) }
     invariant every i in number..@mice.size { identical(@mice[i], (old @mice)[i]) }
 
