@@ -22,6 +22,13 @@ pub spec fn heeds_its_map(mouse: Mouse) -> Bool {
   }
 }
 
+// The only tile that a fleeing mouse can step onto is the next of its route.
+pub spec fn keeps_to_its_route(before: Mouse, after: Mouse) -> Bool {
+  before.mood != :fleeing
+    or after.body.tile() == before.body.tile()
+    or before.body.route.get(before.body.next) == after.body.tile()
+}
+
 // Nothing ends a fright but a refuge that's really there.
 pub spec fn is_calmed_only_by_shelter(before: Mouse, after: Mouse, house: House) -> Bool {
   if before.is_frightened() and not after.is_frightened() {

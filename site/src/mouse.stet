@@ -120,7 +120,10 @@ pub fn Mouse.step(edit self, house: House, seconds: F32) {
 
   claim identical(@hue, old @hue)
     and identical(@body.chart.handed_over, old @body.chart.handed_over)
-  claim if fear.heeds_its_map(old self) { fear.heeds_its_map(self) }
+  claim if fear.heeds_its_map(old self) {
+    fear.heeds_its_map(self) and fear.keeps_to_its_route(old self, self)
+  }
+
   claim fear.is_calmed_only_by_shelter(old self, self, house)
 
   @wait -= seconds

@@ -29,7 +29,8 @@ pub type World {
   undrawn: List<Strand>,
   drawn: ProofOnly<List<Strand>> = proof_only([]),
 }
-  // Between them, those come to exactly the threads of the mice that are in the house.
+  // Between them, `drawn` and `undrawn` come to exactly the threads of the mice that are in the
+  // house.
   claim every piece: Strand {
     copies_drawn(@drawn, piece) + copies_drawn(@undrawn, piece) == copies_in_threads(@mice, piece)
   }
@@ -37,6 +38,7 @@ pub type World {
   claim every pub method except [take_new_strands, take_all_strands] {
     identical(@drawn, old @drawn)
   }
+  // At every moment, a mouse in flight is on a shortest known way, and a lost one knows none.
   claim every mouse in @mice { fear.heeds_its_map(mouse) }
   // Only the passing of time changes a map. Nothing that the viewer does can.
   claim every pub method except [step, run_for] {
@@ -106,6 +108,7 @@ pub fn World.step(edit self, seconds: F32) {
 // What one step can make of the mouse with this number.
 spec fn World.can_become(self, before: Mouse, after: Mouse, number: Size) -> Bool {
   (is_one_stride(before.body.chart, after.body.chart, @house)
+      and fear.keeps_to_its_route(before, after)
       and fear.is_calmed_only_by_shelter(before, after, @house))
     or (@followed != number and is_succeeded_by(before, after, @nests, @house))
 }
