@@ -55,6 +55,18 @@ test "thread that's sewn and unpicked frame by frame looks just as if it were se
   expect cross_section(tab) == mended
 }
 
+test "the house is still there after the GPU has been replaced behind a hidden tab" {
+  set_time_limit(10m)
+  tab = open_house(is_paused: true)
+  at_first = cross_section(tab)
+  tab.hide()
+  tab.lose_gpu(0s)
+  wait(5s)
+  tab.show()
+  look(tab)
+  expect cross_section(tab) == at_first
+}
+
 test "a mouse that moves into an empty hole is announced" {
   set_time_limit(10m)
   tab = open_house()
