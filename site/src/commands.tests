@@ -1,5 +1,5 @@
 import test_tabs { BrowserTab, TestColor, becomes_true, css, open_blank_tab, wait }
-import ./tabs { click_at, color_on, drag, is_ginger, look, lose_gpu, open_house }
+import ./tabs { click_at, color_on, drag, figures, is_ginger, look, lose_gpu, open_house }
 
 with test_tabs
 
@@ -55,16 +55,40 @@ test "thread that's sewn and unpicked frame by frame looks just as if it were se
   expect cross_section(tab) == mended
 }
 
-test "the house is still there after the GPU has been replaced behind a hidden tab" {
-  set_time_limit(10m)
+// A hidden tab has no frames, so the page may get none while the GPU is away.
+type Outage = seen | gone_unseen | back_unseen | unseen | twice_unseen
+
+fn replace_gpu(tab: BrowserTab, outage: Outage) {
+  if outage is :gone_unseen | :unseen | :twice_unseen { tab.hide() }
+  if outage == :twice_unseen {
+    tab.lose_gpu(3s)
+    wait(5s)
+  }
+
+  tab.lose_gpu(0s)
+  wait(1s)
+  if outage == :gone_unseen { tab.show() }
+  if outage == :back_unseen { tab.hide() }
+  tab.set_gpu_drawing(true)
+  wait(1050ms)
+  if outage is :back_unseen | :unseen | :twice_unseen { tab.show() }
+  look(tab)
+}
+
+test "however the GPU comes and goes, the picture is as it was and the world goes on" {
+  set_time_limit(20m)
   tab = open_house(is_paused: true)
   at_first = cross_section(tab)
-  tab.hide()
-  tab.lose_gpu(0s)
-  wait(5s)
-  tab.show()
-  look(tab)
-  expect cross_section(tab) == at_first
+  tab.click("Crumbs")
+  for outage in Outage.all {
+    replace_gpu(tab, outage)
+    expect cross_section(tab) == at_first
+
+    on_floor = figures(tab, ".ledger")[0]
+    click_at(tab, 150.0, 62.0)
+    wait(35ms)
+    expect figures(tab, ".ledger")[0] == on_floor + 40
+  }
 }
 
 test "a mouse that moves into an empty hole is announced" {
