@@ -19,6 +19,7 @@ const step_seconds = 1.0 / 60.0
 
 var screen: HTMLCanvasElement? = none
 var has_gpu: Bool? = none
+var gpus_lost = 0
 
 // A browser may take its GPU away, as after a long sleep, and then have none for a while.
 task find_gpu {
@@ -27,6 +28,7 @@ task find_gpu {
     if @has_gpu == true {
       await gpu.lost()
       @has_gpu = none
+      @gpus_lost += 1
     }
 
     await sleep(2s)
@@ -41,7 +43,7 @@ fn current_camera() -> Camera {
 task play {
   run while @screen is some(canvas)
 
-  var world = World.at_nightfall(), cloth: Cloth? = none
+  var world = World.at_nightfall(), cloth: Cloth? = none, losses_seen = 0
   var last_frame = await Window.next_frame(), unspent = step_seconds / 4.0
   loop {
     now = await Window.next_frame()
@@ -49,12 +51,13 @@ task play {
     // A hidden tab gets no frames, so the gap is limited.
     seconds = min((now - last_frame) / 1000.0, 4.0 * step_seconds)
     last_frame = now
+
+    // The cloth goes with the GPU, but the mice still know all that they did. Losses are counted
+    // because one GPU can go and another come between two frames.
+    if losses_seen != @gpus_lost { (cloth, losses_seen) = (none, @gpus_lost) }
     if @has_gpu == true {
       unspent = advance(edit world, unspent + seconds * commands.pace.speed)
       show(canvas, edit world, edit cloth)
-    } else {
-      // The cloth goes with the GPU, but the mice still know all that they did.
-      cloth = none
     }
   }
 }
