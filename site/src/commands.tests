@@ -29,6 +29,15 @@ test "keys choose a tool, and the kitten hangs back while the world is paused" {
   expect is_ginger(color_on(tab, 120.0, 70.0))
 }
 
+test "the arrows pan after a button has been clicked" {
+  set_time_limit(10m)
+  tab = open_house(is_paused: true)
+  tab.click("Zoom in")
+  tab.press("right")
+  look(tab)
+  expect is_ginger(color_on(tab, 80.0, 64.0)) and not is_ginger(color_on(tab, 96.0, 64.0))
+}
+
 // A line of pixels across the blossom in the parlor.
 fn cross_section(tab: BrowserTab) -> List<TestColor> {
   List.filled_by(60, k => color_on(tab, 30.1 + F64(k % 30) * 0.2, 70.1 + F64(k / 30) * 4.0))
