@@ -29,13 +29,24 @@ test "keys choose a tool, and the kitten hangs back while the world is paused" {
   expect is_ginger(color_on(tab, 120.0, 70.0))
 }
 
-test "the arrows pan after a button has been clicked" {
-  set_time_limit(10m)
+// Zoomed in once, the kitten is at (96, 64). An arrow pans by a tenth of the canvas.
+test "every key works whichever button has the focus" {
+  set_time_limit(20m)
   tab = open_house(is_paused: true)
   tab.click("Zoom in")
-  tab.press("right")
-  look(tab)
-  expect is_ginger(color_on(tab, 80.0, 64.0)) and not is_ginger(color_on(tab, 96.0, 64.0))
+  for button in ["Zoom in", "Zoom out"] + tab.texts(css("aside button")) {
+    tab.focus(button)
+    for key in ["+", "right", "right", "down", "3", "h"] { tab.press(key) }
+    expect tab.texts(css("[aria-pressed=true]")) == ["Kitten", "Hurry"]
+    tab.press("p")
+    look(tab)
+    expect is_ginger(color_on(tab, 80.0, 68.0)) and not is_ginger(color_on(tab, 96.0, 64.0))
+
+    for key in ["left", "left", "up", "-", "1"] { tab.press(key) }
+    expect tab.texts(css("[aria-pressed=true]")) == ["Move", "Pause"] and tab.is_focused(button)
+    look(tab)
+    expect is_ginger(color_on(tab, 96.0, 64.0)) and not is_ginger(color_on(tab, 80.0, 68.0))
+  }
 }
 
 // A line of pixels across the blossom in the parlor.
