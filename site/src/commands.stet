@@ -35,7 +35,9 @@ live commands = Tool.all.map(tool => Command {
 pub fn set_pace(pace: Pace) { @pace = pace }
 
 pub fn press_key(event: KeyEvent, camera: Camera) {
-  if gestures.key(event, camera.width, camera.height) is some(motion) {
+  // gestures.key leaves the keys to whatever has the focus, but no button has a use for these.
+  for_the_house = KeyEvent { ..event, target_is_self: true }
+  if gestures.key(for_the_house, camera.width, camera.height) is some(motion) {
     event.prevent_default()
     controls.steer(motion, camera)
   }
