@@ -1,4 +1,4 @@
-import test_tabs { BrowserTab, TestColor, becomes_true, css, open_blank_tab, wait }
+import test_tabs { BrowserTab, TestColor, becomes_true, css, open_blank_tab, open_tab, wait }
 import ./tabs { click_at, color_on, drag, figures, is_ginger, look, lose_gpu, open_house }
 
 with test_tabs
@@ -47,6 +47,14 @@ test "every key works whichever button has the focus" {
     look(tab)
     expect is_ginger(color_on(tab, 96.0, 64.0)) and not is_ginger(color_on(tab, 80.0, 68.0))
   }
+}
+
+test "holding P down leaves the world paused" {
+  tab = open_tab("/")
+  tab.key_down("p")
+  tab.key_repeat("p")
+  tab.key_up("p")
+  expect tab.texts(css(".paces [aria-pressed=true]")) == ["Pause"]
 }
 
 // A line of pixels across the blossom in the parlor.
