@@ -49,12 +49,22 @@ test "every key works whichever button has the focus" {
   }
 }
 
-test "holding P down leaves the world paused" {
+test "holding any key down chooses the same tool and pace as pressing it once" {
+  set_time_limit(5m)
   tab = open_tab("/")
-  tab.key_down("p")
-  tab.key_repeat("p")
-  tab.key_up("p")
-  expect tab.texts(css(".paces [aria-pressed=true]")) == ["Pause"]
+  for letter in "abcdefghijklmnopqrstuvwxyz0123456789".chars {
+    key = "{letter}"
+    tab.key_down(key)
+    chosen = tab.texts(css("[aria-pressed=true]"))
+    for _ in 0..2 {
+      tab.key_repeat(key)
+      expect tab.texts(css("[aria-pressed=true]")) == chosen
+    }
+
+    tab.key_up(key)
+  }
+
+  expect tab.texts(css("[aria-pressed=true]")) == ["Follow", "Pause"]
 }
 
 // A line of pixels across the blossom in the parlor.
