@@ -43,6 +43,7 @@ pub fn press_key(event: KeyEvent, camera: Camera) {
   }
 
   action = @listener.press(event, @commands) else return
+  if event.repeat { return }
   match action {
     :choose(tool) => controls.choose(tool)
     :pause_or_play => @pace = if @pace == :paused { :normal } else { :paused }
