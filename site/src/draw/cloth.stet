@@ -19,6 +19,7 @@ import ./shapes { golden_angle }
 const texels_per_tile = 20
 const texel: F32 = 1.0 / texels_per_tile
 const one_thread: F32 = 24
+const thread_radius: F32 = texel * 1.2
 const knot_radius: F32 = 0.11
 
 pub type Cloth { picture: Texture }
@@ -44,7 +45,7 @@ pub fn Cloth.sew(self, strands: [Strand]) {
     pass.draw_quads(
       gpu.Buffer.of(strands),
       :sum,
-      strand => quad_of(strand, texel * 1.2),
+      strand => quad_of(strand, thread_radius),
       (pixel, strand) => {
         amounts = (dye(strand.hue) * (coverage(strand, pixel.uv) * one_thread)).map(round)
         (if strand.is_unpicked { amounts * -1 } else { amounts }).with_alpha(0)
