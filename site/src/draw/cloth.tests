@@ -28,3 +28,18 @@ test "a mouse that cuts across a corner has thread to show for all three tiles" 
   strands = body.chart.stitches.map((_, stitch) => Strand.of(stitch, 0))
   expect strands.map(strand => texels_covered(strand) >= 1) == [true, true, true]
 }
+
+// In 128ths of a tile, as a Spot has it. Short strands are the likeliest to miss every texel.
+type Reach = Int where 0 <= it <= 256
+
+test "every strand shows, wherever it lies and however short it is" (
+  from: grid.Spot,
+  across: Reach,
+  down: Reach,
+  is_knot: Bool,
+) {
+  start = grid.point_of(from)
+  way = vec2(F32(across), F32(down)) / each(F32(128), 1024, -128, -1024)
+  end = grid.point_of(grid.spot_at(start + way))
+  expect texels_covered(Strand { from: start, to: end, hue: 0, is_knot }) >= 1
+}
