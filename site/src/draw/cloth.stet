@@ -54,14 +54,16 @@ pub fn Cloth.sew(self, strands: [Strand]) {
   })
 }
 
-// A strand has square ends, so that it meets the next one without a bright spot.
+// A strand has square ends, so that it meets the next one without a bright spot. A mouse may learn
+// a tile without moving along, so a short strand is drawn out to a square.
 pub fn quad_of(strand: Strand, half_width: F32) -> Quad {
   if strand.is_knot { return Quad.square(strand.to, knot_radius + half_width) }
   half = (strand.to - strand.from) / 2
+  along = if half.length() > 0 { half.normalize_or_zero() } else { vec2(1, 0) }
   Quad {
     center: strand.from + half,
-    across: half,
-    down: half.normalize_or_zero().perpendicular() * half_width,
+    across: along * max(half.length(), half_width),
+    down: along.perpendicular() * half_width,
   }
 }
 
