@@ -1,10 +1,14 @@
 // All that the pointer can do to the house, done by the keys alone.
 import test_tabs { BrowserTab, css, wait }
-import ./tabs { figures, open_house }
+import ./controls { Tool }
+import ./tabs {
+  brightness, click_at, color_on, figures, is_ginger, is_golden, look, open_house, pass_time,
+}
 
 with test_tabs
 
 fn tab_to_house(tab: BrowserTab) {
+  tab.focus("Hurry")
   for _ in 0..20 {
     if not tab.is_focused(css("canvas")) { tab.press("tab") }
   }
@@ -12,13 +16,81 @@ fn tab_to_house(tab: BrowserTab) {
   expect tab.is_focused(css("canvas"))
 }
 
-test "crumbs can be dropped without a pointer" {
+// An arrow moves the aim by one tile, or by eight with Shift.
+fn press_arrows(tab: BrowserTab, tiles: Int, back: Str, forth: Str) {
+  arrow = if tiles < 0 { back } else { forth }
+  for _ in 0..tiles.abs() / 8 { tab.press("shift+{arrow}") }
+  for _ in 0..tiles.abs() % 8 { tab.press(arrow) }
+}
+
+fn aim_at(tab: BrowserTab, edit aim: (Int, Int), x: Int, y: Int) {
+  press_arrows(tab, x - aim.0, "left", "right")
+  press_arrows(tab, y - aim.1, "up", "down")
+  aim = (x, y)
+}
+
+test "every tool can be used anywhere by the keys alone" {
   set_time_limit(10m)
   tab = open_house(is_paused: true)
+  var aim = (80, 50)
+  for tool in Tool.all {
+    tab_to_house(tab)
+    tab.press(tool.key)
+    match tool {
+      :hand => expect_sofa_moves(tab, edit aim)
+      :crumbs => expect_crumbs_drop(tab, edit aim)
+      :kitten => expect_kitten_pounces(tab, edit aim)
+      :follow => expect_mouse_is_followed(tab, edit aim)
+    }
+  }
+}
+
+fn expect_sofa_moves(tab: BrowserTab, edit aim: (Int, Int)) {
+  aim_at(tab, edit aim, 16, 92)
+  tab.press("enter")
+  aim_at(tab, edit aim, 18, 60)
+  tab.press("enter")
+
+  // It has been put down, and stays behind.
+  aim_at(tab, edit aim, 18, 92)
+  look(tab)
+  (moved, left_behind) = (color_on(tab, 18.0, 60.0), color_on(tab, 16.0, 92.0))
+  expect moved.b > moved.r + 25 and brightness(moved) > brightness(left_behind) + 60
+}
+
+fn expect_crumbs_drop(tab: BrowserTab, edit aim: (Int, Int)) {
   on_floor = figures(tab, ".ledger")[0]
-  tab.press("2")
-  tab_to_house(tab)
+  aim_at(tab, edit aim, 150, 62)
+  for _ in 0..4 { tab.press("enter") }
+
+  // A key that's held down counts once.
+  tab.key_down("space")
+  tab.key_repeat("space")
+  tab.key_up("space")
+  look(tab)
+  expect figures(tab, ".ledger")[0] == on_floor + 200 and is_golden(color_on(tab, 150.5, 62.5))
+}
+
+fn expect_kitten_pounces(tab: BrowserTab, edit aim: (Int, Int)) {
+  aim_at(tab, edit aim, 60, 88)
+  tab.press("enter")
+  tab.press("p")
+  pass_time(tab, 1s)
+  tab.press("p")
+  look(tab)
+  expect is_ginger(color_on(tab, 60.0, 88.0)) and not is_ginger(color_on(tab, 88.0, 57.0))
+}
+
+// It's the same mouse that a click there picks.
+fn expect_mouse_is_followed(tab: BrowserTab, edit aim: (Int, Int)) {
+  aim_at(tab, edit aim, 33, 29)
   tab.press("enter")
   wait(35ms)
-  expect figures(tab, ".ledger")[0] == on_floor + 40
+  by_keys = tab.texts(css(".followed"))
+  tab.press("escape")
+  wait(35ms)
+  expect by_keys.size == 1 and tab.count(css(".followed")) == 0
+  click_at(tab, 33.0, 29.0)
+  wait(35ms)
+  expect tab.texts(css(".followed")) == by_keys
 }
