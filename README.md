@@ -12,6 +12,7 @@ Two thousand mice explore a dark house in lengthening loops from home. Each unwi
 - **Kitten** (3) pounces. She never catches anyone, but a fright costs a mouse some confidence, and the crumb that it's carrying. A nest stays in for as long as she lies on it.
 - **Follow** (4) shows the house as one mouse believes it to be, with its route in white and its mistakes in red. Escape lets it go.
 - Scroll or pinch to zoom, and drag the floor or use the arrows to pan. P pauses and H hurries.
+- Without a pointer, Tab to the house. A ring appears, which the arrows move a tile at a time, or eight with Shift, and which pans at the edge. Enter or Space clicks there, or picks up a piece of furniture and puts it down.
 
 Left alone, mice creep along walls, stumble on other refuges and sometimes move in. Every several minutes a nest's season ends: its mice leave and take their thread with them, and pups start a blossom in a new color. Without that, the floor would end as one mat of thread.
 
@@ -41,6 +42,6 @@ The proofs say nothing about a call that panics, about steering or about the sha
 rules.tests checks all four rules on 36 mice as they run, without using the claims, while a viewer meddles at random. It takes the page's own steps, shuts doorways and holes, and runs through the ends of seasons. Page tests look in the picture for the rooms, furniture, blossoms, knots, mice, crumbs on the floor, in a mouth and in a hoard, the kitten and her ring, and a followed mouse's map and route. It has only been run on Chromium's software GPU.
 
 ## The code
-It's all in site/src. Start with world.stet, and then mouse.stet, which hands each mood to homes.stet, exploring.stet, foraging.stet or fear.stet. app.stet, controls.stet, commands.stet and panel.stet are the page. draw/ has the shaders, which paint everything from distances, and draw/cloth.stet is where the threads pile up.
+It's all in site/src. Start with world.stet, and then mouse.stet, which hands each mood to homes.stet, exploring.stet, foraging.stet or fear.stet. app.stet, controls.stet, aim.stet, commands.stet and panel.stet are the page. draw/ has the shaders, which paint everything from distances, and draw/cloth.stet is where the threads pile up.
 
 The page uses Stet's look, icons, shortcuts, tooltips and toasts, extra/gestures, and the rules and buttons of extra/zoomable. It leaves out the `Zoomable` view, which enlarges its markup, because the canvas has to be drawn again at each scale and a drag often belongs to a tool.

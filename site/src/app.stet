@@ -5,6 +5,7 @@ import graphics
 import extra/zoomable/buttons
 import widgets/toasts
 import widgets/tooltips
+import ./aim { Aim }
 import ./camera { Camera, closest }
 import ./commands
 import ./controls
@@ -102,16 +103,24 @@ view Page() {
     <Panel/>
     <div class="stage">
       <canvas
-        role="img"
+        role="application"
+        tabindex="0"
         aria-label="A dark house from above, where mice unwind colored threads in loops from their homes."
         style.cursor={controls.cursor}
         on.mount={@screen = element}
-        on.pointerdown={controls.press(event)}
+        on.keydown={aim.press_key(event, current_camera())}
+        on.keyup={aim.release_key(event)}
+        on.blur={aim.hide()}
+        on.pointerdown={
+          aim.hide()
+          controls.press(event)
+        }
         on.pointermove={controls.move(event)}
         on.pointerup={controls.lift(event)}
         on.pointercancel={controls.cancel(event)}
         on.wheel={controls.turn_wheel(event)}
       ></canvas>
+      <Aim/>
       <buttons.Buttons
         can_zoom_in={controls.zoom.scale < closest}
         can_zoom_out={controls.zoom.scale > 1.0}

@@ -1,4 +1,4 @@
-// Turns the pointer into orders for the world, and into moves of the camera.
+// Turns the pointer and the keyboard's aim into orders for the world, and into moves of the camera.
 import shading { Vec2 }
 import extra/gestures { Motion }
 import extra/zoomable/zoom { Zoom }
@@ -29,9 +29,11 @@ var waiting: List<Order> = []
 
 pub fn take_orders() -> List<Order> { replace(edit @waiting, []) }
 
+pub live is_holding = @grasp is not none
+
 pub live cursor: Literal = if @tool != :hand {
   "crosshair"
-} else if @grasp is not none {
+} else if @is_holding {
   "grabbing"
 } else if @is_over_furniture {
   "grab"
@@ -45,7 +47,7 @@ pub fn stop_following() { @waiting.push(:stop_following) }
 
 // The camera drifts after the mouse that's followed, unless the viewer has a hand on the house.
 pub fn keep_in_view(at: Vec2) {
-  if @pointers.count() > 0 or @zoom.scale == 1.0 { return }
+  if @pointers.count() > 0 or @is_holding or @zoom.scale == 1.0 { return }
   goal = (at / grid.size).to_f64()
   @zoom = Zoom(
     scale: @zoom.scale,
@@ -64,15 +66,8 @@ pub fn move(event: PointerEvent) {
   at = point_of(event)
   @is_over_furniture = grasp_at(at) is not none
   motion = @pointers.move(event) else return
-  if @grasp is some(grasp) {
-    corner = (at - grasp.offset).map(shading.round)
-    @waiting.push(
-      :push(
-        grasp.piece,
-        corner.x.to_int_clamped(0, grid.width),
-        corner.y.to_int_clamped(0, grid.height),
-      )
-    )
+  if @is_holding {
+    drag_to(at)
   } else if @tool == :crumbs and motion.pointer_count == 1 {
     @waiting.push(:scatter(at, 2, 1.2))
   } else {
@@ -81,20 +76,43 @@ pub fn move(event: PointerEvent) {
 }
 
 pub fn lift(event: PointerEvent) {
-  @grasp = none
-  if not @pointers.lift(event) { return }
-  match @tool {
-    :hand => {}
-    :crumbs => @waiting.push(:scatter(point_of(event), 40, 3.5))
-    :follow => @waiting.push(:follow(point_of(event)))
-    :kitten => @waiting.push(:pounce(point_of(event)))
-  }
+  let_go()
+  if @pointers.lift(event) { click(point_of(event)) }
 }
 
 pub fn cancel(event: PointerEvent) {
-  @grasp = none
+  let_go()
   @pointers.cancel(event)
 }
+
+// A key isn't held down for a drag, so one press picks a piece up and the next puts it down.
+pub fn use_by_key(at: Vec2) {
+  if @is_holding { let_go() } else if @tool == :hand { @grasp = grasp_at(at) } else { click(at) }
+}
+
+fn click(at: Vec2) {
+  match @tool {
+    :hand => {}
+    :crumbs => @waiting.push(:scatter(at, 40, 3.5))
+    :follow => @waiting.push(:follow(at))
+    :kitten => @waiting.push(:pounce(at))
+  }
+}
+
+// Moves the piece that's held, if there is one.
+pub fn drag_to(at: Vec2) {
+  held = @grasp else return
+  corner = (at - held.offset).map(shading.round)
+  @waiting.push(
+    :push(
+      held.piece,
+      corner.x.to_int_clamped(0, grid.width),
+      corner.y.to_int_clamped(0, grid.height),
+    )
+  )
+}
+
+pub fn let_go() { @grasp = none }
 
 pub fn turn_wheel(event: PointerEvent) {
   event.prevent_default()

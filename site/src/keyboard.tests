@@ -94,3 +94,28 @@ fn expect_mouse_is_followed(tab: BrowserTab, edit aim: (Int, Int)) {
   wait(35ms)
   expect tab.texts(css(".followed")) == by_keys
 }
+
+test "the aim pans the house at the edge, and gives way to the pointer" {
+  set_time_limit(10m)
+  tab = open_house(is_paused: true)
+  tab.click("Zoom in")
+  expect not tab.is_visible(css(".aim"))
+
+  // The canvas is 80 tiles wide now. The aim stops at 39.2 from the middle, and the house moves on.
+  tab_to_house(tab)
+  press_arrows(tab, 56, "left", "right")
+  look(tab)
+  expect is_ginger(color_on(tab, 62.4, 64.0)) and not is_ginger(color_on(tab, 96.0, 64.0))
+  ring = tab.bounding_box(css(".aim"))
+  expect (ring.x + ring.width / 2.0 - tab.bounding_box(css("canvas")).x - 792.0).abs() < 1.0
+
+  // After a click, an arrow pans by a tenth of the canvas again.
+  click_at(tab, 20.0, 20.0)
+  tab.press("left")
+  look(tab)
+  expect not tab.is_visible(css(".aim")) and is_ginger(color_on(tab, 78.4, 64.0))
+  tab.press("enter")
+  expect tab.is_visible(css(".aim"))
+  tab.press("tab")
+  expect not tab.is_visible(css(".aim"))
+}
