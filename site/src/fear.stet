@@ -22,11 +22,13 @@ pub spec fn heeds_its_map(mouse: Mouse) -> Bool {
   }
 }
 
-// The only tile that a fleeing mouse can step onto is the next of its route.
+// A frozen mouse stays put, and a fleeing one can only step onto the next tile of its route.
 pub spec fn keeps_to_its_route(before: Mouse, after: Mouse) -> Bool {
-  before.mood != :fleeing
-    or after.body.tile() == before.body.tile()
-    or before.body.route.get(before.body.next) == after.body.tile()
+  after.body.tile() == before.body.tile() or match before.mood {
+    :frozen => false
+    :fleeing => before.body.route.get(before.body.next) == after.body.tile()
+    else => true
+  }
 }
 
 // Nothing ends a fright but a refuge that's really there.

@@ -52,6 +52,12 @@ pub type World {
       i < old @mice.size and mouse.body.tile() == (old @mice)[i].body.tile()
     }
   }
+  // Nor can it end a fright.
+  claim every pub method except [step, run_for] {
+    every i, before in old @mice {
+      if before.is_frightened() { i < @mice.size and @mice[i].is_frightened() }
+    }
+  }
   // The ledger has a mouth for each mouse, and is never started again.
   claim @crumbs.mouths.size == @mice.size
   claim every method {
