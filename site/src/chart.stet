@@ -50,7 +50,7 @@ pub spec fn is_one_stride(before: Chart, after: Chart, house: House) -> Bool {
   corner = grid.tile_at(grid.column_of(end), grid.row_of(start))
   tiles_apart(start, corner) <= 1
     and tiles_apart(corner, end) <= 1
-    and (corner == start or not house.is_solid(corner))
+    and (corner == start or (not house.is_solid(corner) and is_right_around(after, corner, house)))
     and (end == start or (not house.is_solid(end) and is_right_all_around(after, house)))
     and every tile: Tile {
       if after.belief(tile) != before.belief(tile) {
@@ -64,8 +64,12 @@ pub spec fn is_one_stride(before: Chart, after: Chart, house: House) -> Bool {
 
 // The mouse knows what it stands on, and has no mistakes within reach of its whiskers.
 pub spec fn is_right_all_around(chart: Chart, house: House) -> Bool {
-  chart.belief(chart.here) == house.ground_at(chart.here)
-    and every side: Side { not chart.is_wrong_about(house, beside(chart.here, side)) }
+  is_right_around(chart, chart.here, house)
+}
+
+spec fn is_right_around(chart: Chart, tile: Tile, house: House) -> Bool {
+  chart.belief(tile) == house.ground_at(tile)
+    and every side: Side { not chart.is_wrong_about(house, beside(tile, side)) }
 }
 
 // A pup's chart. It only knows what it can feel from where it is.
