@@ -6,6 +6,14 @@ Two thousand mice explore a dark house in lengthening loops from home. Each unwi
     stet prove    # proves the claims
     stet test     # runs the tests. Those that draw use a software GPU, and take a few minutes
 
+## Questions for the owner
+The spec doesn't settle these, so each is left as it was built.
+- **Should the thread be sewn afresh now and then?** Where over 80 threads overlap, unpicking leaves a trace, and traces add up. After 20 minutes on the software GPU there were some 130 specks, in the middles of nests and on the walls beside holes. The worst, under a home, was 11 threads deep. Sewing afresh would clear them, but means drawing some 450,000 strands in one frame.
+- **Should a lost mouse smell refuges that it has never met?** It does, from 35 tiles off and through walls, though its map learns nothing by it. So it may nose at a wall for minutes: with the teapot taken to the bedroom, 110 mice were lost after half a minute, and 4 after six. Without the scent it would only wander. Crumbs and the kitten are sensed through walls too.
+- **Should crumbs be swept out from under furniture?** Those that a piece is put down on, or that are dropped on a home, count as on the floor but can't be seen. Under solid furniture no mouse can get them until it's moved. Scattered crumbs can also land beyond a wall.
+- **Should a mouse be swept only to where it can get out?** It goes to the nearest open tile, even one that's shut in, and is lost there until something is moved. That was about 2 in 100 of the mice swept by random pushes.
+- **Should every crumb be drawn?** The picture shows at most 12 on a tile and 300 in a hoard. The panel counts them all.
+
 ## What you can do
 - **Move** (1) drags the furniture, or a whole home with its sleepers inside.
 - **Crumbs** (2) drops crumbs. Mice carry them home and go back for more, and a meal makes a mouse bolder.
@@ -20,26 +28,26 @@ Left alone, mice creep along walls, stumble on other refuges and sometimes move 
 The main claims are on `World` and its methods (world.stet), so they cover every step and anything that the viewer does.
 
 **A frightened mouse heads for the nearest refuge that it knows, by passages that it has discovered.** Nearest means the fewest steps from tile to tile. It freezes for an instant first. A mouse that knows no way to any refuge is lost, and sniffs about until it finds one, or comes upon a way that it knows.
-- Proved (`heeds_its_map` and the two after it, in fear.stet): at every moment, what's left of a fleeing mouse's route crosses only tiles that it remembers as open, and ends on one that it remembers as a refuge. No such route is shorter, and the mouse steps onto no tile but the route's next. A lost mouse never knows a way. A step ends a fright only on a refuge that's really there.
+- Proved (`heeds_its_map` and the two after it, in fear.stet): at every moment, what's left of a fleeing mouse's route crosses only tiles that it remembers as open, and ends on one that it remembers as a refuge. No such route is shorter, and the mouse steps onto no tile but the route's next. A frozen mouse stays on its tile unless furniture sweeps it aside, and a lost one never knows a way. A step ends a fright only on a refuge that's really there, and nothing that the viewer does ends one.
 - Only tested: that the kitten frightens it, that it unfreezes, and that it gets along its route. A mouse that stood still would satisfy the proofs.
 
 **Moved furniture changes a mouse's map only when it meets the change.**
-- Proved (`is_one_stride` in chart.stet): nothing that the viewer does changes a map, and a push only moves the mice that are resting in the piece or are left inside something solid. In a step, a mouse goes at most one tile across and one up or down, over open ground. Its map changes only on those tiles and the four beside each, and only to what's really there. On each tile that it walks onto, it corrects every mistake within that reach.
+- Proved (`is_one_stride` in chart.stet): nothing that the viewer does changes a map, and a push only moves the mice that are resting in the piece or are left inside something solid. In a step, a mouse goes at most one tile across and one up or down, over open ground. Its map changes only on those tiles and the four beside each, and only to what's really there. It maps each tile that it walks onto, and corrects every mistake within that reach.
 - The one exception is a mouse that leaves, from inside its home, once it has outstayed the nest's season. It's proved that the pup in its place knows no more than it can feel, and that a followed mouse never leaves.
 - Checked by the compiler (package.stet): only mouse.stet can make a body jump, and only body.stet can move a map.
 - Only tested: where a pushed mouse is put down, that it never ends up inside a wall or solid furniture, and that a mouse is drawn on the tile that its map says it's on.
 
 **Every crumb is on the floor, carried, hoarded or eaten.**
 - Proved (crumbs.stet, and `forage` in foraging.stet): those four always add up to the crumbs that were dropped, and the counts of dropped and eaten never fall. A mouse carries one at most, and lets go of it when it forages while hidden or frightened. It only touches its own crumb, those on its tile, and the hoard that it's hidden in. Scattering adds just as many as were asked for to the floor, and nothing else that the viewer does moves any.
-- Only tested: when mice pick up and eat crumbs, that a pup doesn't inherit one, where scattered crumbs land, and that the page shows the right figures. The picture shows at most 12 crumbs on a tile and 300 in a hoard.
+- Only tested: that each mouse forages in every step and with its own mouth, when mice pick up and eat crumbs, that a pup doesn't inherit one, where scattered crumbs land, and that the page shows the right figures.
 
-**A thread shows exactly how much its mouse knows.** It has a strand for each tile that the mouse has walked on, and a knot for each tile of an obstacle that it has felt. Going over known ground unwinds nothing.
+**A thread shows exactly how much its mouse knows.** It has a strand for each tile that the mouse has walked on or has felt to be clear again, and a knot for each tile of an obstacle that it has felt. Going over known ground unwinds nothing.
 - Proved (the claims on `World`, with strands.stet): all that the page has been given to sew and unpick, frame by frame or afresh, comes to exactly one piece for each tile on each present mouse's map. So nothing is left of a corrected memory, or of a mouse that has gone. `show` in app.stet passes all that it takes to the cloth, and no other module may take any.
-- Only tested: that each piece lies at its tile, in its mouse's color, and is a knot just for an obstacle. So is all that the GPU does, including that the picture made by the changes is the same as one drawn afresh. Where over 80 threads overlap, unpicking can leave a faint trace.
+- Only tested: that each piece lies at its tile, in its mouse's color, is big enough to show, and is a knot just for an obstacle. So is all that the GPU does, including that the picture made by the changes is the same as one drawn afresh, apart from the traces in the first question above, and that it comes back after the GPU is lost.
 
 The proofs say nothing about a call that panics, about steering or about the shaders. They take the house's word for what's on a tile, and the grid's for which tiles are neighbors, and those are only tested. That a step is at most 1/15 of a second is checked at run time.
 
-rules.tests checks all four rules on 36 mice as they run, without using the claims, while a viewer meddles at random. It takes the page's own steps, shuts doorways and holes, and runs through the ends of seasons. Page tests look in the picture for the rooms, furniture, blossoms, knots, mice, crumbs on the floor, in a mouth and in a hoard, the kitten and her ring, and a followed mouse's map and route. It has only been run on Chromium's software GPU.
+rules.tests checks all four rules on 36 mice as they run, without using the claims, while a viewer meddles at random. It takes the page's own steps, shuts doorways and holes, and runs through the ends of seasons. Page tests look in the picture for the rooms, furniture, blossoms, knots, mice, crumbs on the floor, in a mouth and in a hoard, the kitten and her ring, and a followed mouse's map and route. They also use every tool by the keys alone. It has only been run on Chromium's software GPU.
 
 ## The code
 It's all in site/src. Start with world.stet, and then mouse.stet, which hands each mood to homes.stet, exploring.stet, foraging.stet or fear.stet. app.stet, controls.stet, aim.stet, commands.stet and panel.stet are the page. draw/ has the shaders, which paint everything from distances, and draw/cloth.stet is where the threads pile up.
