@@ -1,6 +1,7 @@
 // Where every crumb is. Other modules can only move crumbs through these methods, so the rule on
 // the type holds whatever the mice and the viewer do.
 import ./grid { Tile }
+import ./house { House }
 
 // `floor` has a count for each tile, `mouths` for each mouse and `hoards` for each refuge.
 pub type Crumbs {
@@ -27,6 +28,10 @@ pub fn Crumbs.new(mouse_count: Size, refuge_count: Size) -> Crumbs {
 }
 
 pub fn Crumbs.is_carried_by(self, mouse: Size) -> Bool { @mouths[mouse] == 1 }
+
+pub spec fn Crumbs.lie_on_bare_floor(self, house: House) -> Bool {
+  every tile: Tile { @floor[tile] == 0 or house.ground_at(tile) == :floor }
+}
 
 // This is the only way for a crumb to come into the house.
 pub fn Crumbs.drop(edit self, tile: Tile) {

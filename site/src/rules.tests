@@ -107,6 +107,15 @@ fn expect_sound_footing(mouse: Mouse, house: House) {
   if mouse.mood == :resting { expect house.pieces[mouse.shelter].covers(mouse.body.tile()) }
 }
 
+// It goes by the plan and the pieces, and doesn't take the house's word for what's on a tile.
+fn expect_crumbs_in_sight(world: World) {
+  for tile, count in world.crumbs.floor {
+    if count == 0 { continue }
+    expect (floor_plan.rooms[..] + floor_plan.doorways).any(area => area.has(tile))
+    expect not world.house.pieces.any(piece => piece.covers(tile))
+  }
+}
+
 // A step can cross two edges of a tile, and the whiskers reach one tile beyond that.
 fn expect_learning_by_touch(before: Mouse, after: Mouse, house: House) {
   expect before.body.chart.stitches.all((tile, _) => after.body.chart.knows(tile))
@@ -275,7 +284,9 @@ fn Watch.play(edit self, pace: Pace, nest: Nest, meddlings: [Meddling]) {
   for meddling in meddlings {
     meddle(edit @world, nest, meddling)
     for mouse in @world.mice { expect_sound_footing(mouse, @world.house) }
+    expect_crumbs_in_sight(@world)
     for _ in 0..(3 / pace.seconds).round().to_int_clamped(0, 999) { @step(pace.seconds) }
+    expect_crumbs_in_sight(@world)
     expect @cloth == thread_of(@world.mice)
   }
 }

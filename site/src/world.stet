@@ -64,6 +64,8 @@ pub type World {
     @crumbs.dropped >= old @crumbs.dropped and @crumbs.eaten >= old @crumbs.eaten
   }
   claim every pub method except [step, run_for, scatter] { identical(@crumbs, old @crumbs) }
+  // No crumb that's counted as on the floor is under a piece, in a hole or in a wall.
+  claim @crumbs.lie_on_bare_floor(@house)
 
 pub fn World.new(mouse_count: Size, seed: u32) -> World {
   house = House()
