@@ -10,9 +10,7 @@ Two thousand mice explore a dark house in lengthening loops from home. Each unwi
 The spec doesn't settle these, so each is left as it was built.
 - **Should the thread be sewn afresh now and then?** Where over 80 threads overlap, unpicking leaves a trace, and traces add up. After 20 minutes on the software GPU there were some 130 specks, in the middles of nests and on the walls beside holes. The worst, under a home, was 11 threads deep. Sewing afresh would clear them, but means drawing some 450,000 strands in one frame.
 - **Should a lost mouse smell refuges that it has never met?** It does, from 35 tiles off and through walls, though its map learns nothing by it. So it may nose at a wall for minutes: with the teapot taken to the bedroom, 110 mice were lost after half a minute, and 4 after six. Without the scent it would only wander. Crumbs and the kitten are sensed through walls too.
-- **Should crumbs be swept out from under furniture?** Those that a piece is put down on, or that are dropped on a home, count as on the floor but can't be seen. Under solid furniture no mouse can get them until it's moved. Scattered crumbs can also land beyond a wall.
 - **Should a mouse be swept only to where it can get out?** It goes to the nearest open tile, even one that's shut in, and is lost there until something is moved. That was about 2 in 100 of the mice swept by random pushes.
-- **Should every crumb be drawn?** The picture shows at most 12 on a tile and 300 in a hoard. The panel counts them all.
 
 ## What you can do
 - **Move** (1) drags the furniture, or a whole home with its sleepers inside.
@@ -37,9 +35,10 @@ The main claims are on `World` and its methods (world.stet), so they cover every
 - Checked by the compiler (package.stet): only mouse.stet can make a body jump, and only body.stet can move a map.
 - Only tested: where a pushed mouse is put down, that it never ends up inside a wall or solid furniture, and that a mouse is drawn on the tile that its map says it's on.
 
-**Every crumb is on the floor, carried, hoarded or eaten.**
-- Proved (crumbs.stet, and `forage` in foraging.stet): those four always add up to the crumbs that were dropped, and the counts of dropped and eaten never fall. A mouse carries one at most, and lets go of it when it forages while hidden or frightened. It only touches its own crumb, those on its tile, and the hoard that it's hidden in. Scattering adds just as many as were asked for to the floor, and nothing else that the viewer does moves any.
-- Only tested: that each mouse forages in every step and with its own mouth, when mice pick up and eat crumbs, that a pup doesn't inherit one, where scattered crumbs land, and that the page shows the right figures.
+**Every crumb is on bare floor, carried, hoarded or eaten.** One that's dropped, spilled or let fall on a piece or a hole, or that a piece comes down on, goes to the nearest bare floor. A hoard travels with its home. The picture shows at most 12 crumbs on a tile and 300 in a hoard, and the panel counts them all.
+- Proved (crumbs.stet, and `forage` in foraging.stet): those four always add up to the crumbs that were dropped, and the counts of dropped and eaten never fall. A mouse carries one at most, and lets go of it when it forages while hidden or frightened. It only touches its own crumb, those on its tile or where its own falls, and the hoard that it's hidden in. Scattering adds just as many as were asked for to the floor.
+- Proved (the claims on `World` and `World.push`): no crumb that's counted as on the floor is under a piece, in a hole or in a wall. A push changes none of the four counts and no hoard, and takes no crumb from a tile that's still bare floor. Nothing else that the viewer does moves any.
+- Only tested: that each mouse forages in every step and with its own mouth, when mice pick up and eat crumbs, that a pup doesn't inherit one, which bare tile a crumb lands on, and that the page shows the right figures.
 
 **A thread shows exactly how much its mouse knows.** It has a strand for each tile that the mouse has walked on or has felt to be clear again, and a knot for each tile of an obstacle that it has felt. Going over known ground unwinds nothing.
 - Proved (the claims on `World`, with strands.stet): all that the page has been given to sew and unpick, frame by frame or afresh, comes to exactly one piece for each tile on each present mouse's map. So nothing is left of a corrected memory, or of a mouse that has gone. `show` in app.stet passes all that it takes to the cloth, and no other module may take any.

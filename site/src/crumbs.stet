@@ -30,7 +30,7 @@ pub fn Crumbs.new(mouse_count: Size, refuge_count: Size) -> Crumbs {
 pub fn Crumbs.is_carried_by(self, mouse: Size) -> Bool { @mouths[mouse] == 1 }
 
 pub spec fn Crumbs.lie_on_bare_floor(self, house: House) -> Bool {
-  every tile: Tile { @floor[tile] == 0 or house.ground_at(tile) == :floor }
+  every tile: Tile { @floor[tile] == 0 or house.is_bare_floor(tile) }
 }
 
 // This is the only way for a crumb to come into the house.
@@ -74,6 +74,30 @@ pub fn Crumbs.hoard(edit self, mouse: Size, refuge: Size) {
 
   @hoards[refuge] += @mouths[mouse]
   @mouths[mouse] = 0
+}
+
+// The crumbs that furniture has come down on are pushed out from under it.
+pub fn Crumbs.sweep(edit self, house: House) {
+  claim @lie_on_bare_floor(house) and @are_swept_from(old self, house)
+
+  for tile in 0..grid.tile_count {
+    invariant every done in 0..tile { @floor[done] == 0 or house.is_bare_floor(done) }
+    invariant @are_swept_from(old self, house)
+
+    if @floor[tile] == 0 or house.is_bare_floor(tile) { continue }
+    buried = replace(edit @floor[tile], 0)
+    @floor[house.place_for_crumb(tile)] += buried
+  }
+}
+
+// No count or hoard has changed, and no crumb has left a tile that's still bare floor.
+pub spec fn Crumbs.are_swept_from(self, before: Crumbs, house: House) -> Bool {
+  @floor.sum() == before.floor.sum()
+    and @mouths == before.mouths
+    and @hoards == before.hoards
+    and @eaten == before.eaten
+    and @dropped == before.dropped
+    and every tile: Tile { not house.is_bare_floor(tile) or @floor[tile] >= before.floor[tile] }
 }
 
 // Eats one crumb from a hoard, and returns false if there's none.

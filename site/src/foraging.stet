@@ -24,11 +24,21 @@ pub fn forage(edit mouse: Mouse, number: Size, house: House, edit crumbs: Crumbs
   claim identical(mouse.hue, old mouse.hue) and mouse.outings == old mouse.outings
   claim mouse.mood == old mouse.mood or (old mouse.mood == :exploring and mouse.mood == :sniffing)
 
-  // A mouse makes no crumb and destroys none. It only touches its own, those on its tile, and the
-  // hoard that it's hidden in.
+  // A mouse makes no crumb and destroys none. It only touches its own, those on its tile or where
+  // its own falls, and the hoard that it's hidden in.
   claim crumbs.dropped == old crumbs.dropped and crumbs.eaten >= old crumbs.eaten
   claim is_same_except(old crumbs.mouths, crumbs.mouths, number)
-  claim is_same_except(old crumbs.floor, crumbs.floor, mouse.body.tile())
+  claim is_same_except(
+    old crumbs.floor,
+    crumbs.floor,
+    if mouse.is_frightened() {
+      house.place_for_crumb(mouse.body.tile())
+    } else {
+      mouse.body.tile()
+    },
+  )
+
+  claim if (old crumbs).lie_on_bare_floor(house) { crumbs.lie_on_bare_floor(house) }
   claim is_same_except(old crumbs.hoards, crumbs.hoards, mouse.shelter)
   claim if not mouse.is_hidden {
     crumbs.hoards == old crumbs.hoards and crumbs.eaten == old crumbs.eaten
@@ -38,8 +48,8 @@ pub fn forage(edit mouse: Mouse, number: Size, house: House, edit crumbs: Crumbs
 
   if mouse.is_hidden {
     visit_hoard(edit mouse, number, edit crumbs)
-  } else if mouse.is_frightened() {
-    crumbs.let_fall(number, mouse.body.tile())
+  } else if mouse.is_frightened() and crumbs.is_carried_by(number) {
+    crumbs.let_fall(number, house.place_for_crumb(mouse.body.tile()))
   } else if mouse.mood == :exploring and crumbs.pick_up(number, mouse.body.tile()) {
     mouse.larder = mouse.body.tile()
     exploring.stop_short(edit mouse)

@@ -44,3 +44,15 @@ test "a well-fed mouse grows bolder than a hungry one" {
   pass_time(edit hungry, house, edit bare, 60)
   expect full.eaten >= 2 and fed.confidence > hungry.confidence + 4
 }
+
+test "a crumb that's let fall in a refuge lands on the floor beside it" {
+  house = house_with([(:teapot, 25, 24)])
+  var mouse = Mouse(house, 0, 1), crumbs = Crumbs(1, 1)
+  crumbs.drop(0)
+  crumbs.pick_up(0, 0)
+  stroll(edit mouse, house, 0, 2)
+  expect mouse.body.tile() == grid.tile_at(28, 26)
+  fear.startle(edit mouse, 0.2)
+  forage(edit mouse, 0, house, edit crumbs)
+  expect crumbs.floor[grid.tile_at(29, 26)] == 1
+}

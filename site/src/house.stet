@@ -23,6 +23,7 @@ pub fn House.new(pieces: [Piece] = floor_plan.pieces) -> House {
 
 pub fn House.ground_at(self, tile: Tile) -> Ground { @ground[tile] }
 pub fn House.is_solid(self, tile: Tile) -> Bool { @ground[tile] == :solid }
+pub fn House.is_bare_floor(self, tile: Tile) -> Bool { @ground[tile] == :floor }
 pub fn House.is_wall(self, tile: Tile) -> Bool { @bare[tile] == :solid }
 
 // The number of the piece that covers this tile.
@@ -51,6 +52,8 @@ pub fn House.move(edit self, number: Size, left: Int, top: Int) -> ignorable Boo
 
 // Moves a piece to this corner if it fits, and otherwise slides it as far that way as it will go.
 pub fn House.push(edit self, number: Size, left: Int, top: Int) -> Bool {
+  claim result or identical(self, old self)
+
   if @move(number, left, top) { return true }
   var piece = @pieces[number]
   loop {
@@ -79,12 +82,24 @@ fn House.has_room_for(self, number: Size, piece: Piece) -> Bool {
   true
 }
 
-// The closest tile that a mouse could stand on, without entering a wall to get there.
+// The closest tile that a mouse could stand on.
 pub fn House.nearest_opening(self, start: Tile) -> Tile {
+  @nearest(start, tile => not @is_solid(tile))
+}
+
+// Where a crumb that falls on this tile comes to rest.
+pub fn House.place_for_crumb(self, start: Tile) -> Tile {
+  claim @is_bare_floor(result)
+
+  @nearest(start, tile => @is_bare_floor(tile))
+}
+
+// The wanted tile that's the fewest steps away, over any furniture but without entering a wall.
+fn House.nearest(self, start: Tile, is_wanted: fn(Tile) -> Bool) -> Tile {
   var reached = Set.of([start]), waiting = Deque<Tile>()
   waiting.push_back(start)
   while waiting.pop_front() is some(tile) {
-    if not @is_solid(tile) { return tile }
+    if is_wanted(tile) { return tile }
     for side in grid.Side.all {
       next = grid.beside(tile, side)
       if (@is_wall(tile) or not @is_wall(next)) and reached.add(next) { waiting.push_back(next) }

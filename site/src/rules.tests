@@ -218,7 +218,7 @@ fn Watch.follow_crumbs(edit self, mice_before: [Mouse], before: Crumbs) {
       @sights.add(:crumb_hoarded)
     } else if had_one and not has_one {
       expect mouse.is_frightened()
-      floor[mouse.body.tile()] += 1
+      floor[@world.house.place_for_crumb(mouse.body.tile())] += 1
       @sights.add(:crumb_let_fall)
     }
   }
@@ -231,7 +231,7 @@ fn Watch.follow_crumbs(edit self, mice_before: [Mouse], before: Crumbs) {
   } else {
     expect put_back.sum() == floor.sum() + spilled
     for tile, count in put_back {
-      expect count == floor[tile] or (count > floor[tile] and not @world.house.is_solid(tile))
+      expect count == floor[tile] or (count > floor[tile] and @world.house.is_bare_floor(tile))
     }
   }
 

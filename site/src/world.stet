@@ -63,7 +63,7 @@ pub type World {
   claim every method {
     @crumbs.dropped >= old @crumbs.dropped and @crumbs.eaten >= old @crumbs.eaten
   }
-  claim every pub method except [step, run_for, scatter] { identical(@crumbs, old @crumbs) }
+  claim every pub method except [step, run_for, scatter, push] { identical(@crumbs, old @crumbs) }
   // No crumb that's counted as on the floor is under a piece, in a hole or in a wall.
   claim @crumbs.lie_on_bare_floor(@house)
 
@@ -174,14 +174,14 @@ fn World.wake(edit self, number: Size) {
   }
 }
 
-// A crumb that falls on furniture rolls off it.
+// A crumb that falls on a piece or a hole rolls off it.
 pub fn World.scatter(edit self, at: Vec2, count: Size, spread: F32) {
   claim @crumbs.dropped == old @crumbs.dropped + count
   claim @crumbs.floor.sum() == old @crumbs.floor.sum() + count
 
   for _ in 0..count {
     offset = direction(@luck.between(0, math.tau)) * @luck.around(spread)
-    @crumbs.drop(@house.nearest_opening(grid.tile_under(at + offset)))
+    @crumbs.drop(@house.place_for_crumb(grid.tile_under(at + offset)))
   }
 }
 
@@ -210,7 +210,10 @@ pub fn World.push(edit self, piece: Size, left: Int, top: Int) {
       or identical(@mice.get(i), some(before))
   }
 
+  claim @crumbs.are_swept_from(old @crumbs, @house)
+
   if not @house.push(piece, left, top) { return }
+  @crumbs.sweep(@house)
   for edit mouse in @mice { mouse.make_way(@house, piece) }
 }
 
