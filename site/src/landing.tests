@@ -1,4 +1,5 @@
 // Where crumbs and mice land, when they're dropped or when furniture comes down on them.
+import ./floor_plan
 import ./grid { Area, Tile, tile_at }
 import ./world { World }
 
@@ -46,4 +47,9 @@ test "a sofa or a basket pushes out the crumbs that it comes down on, and mice c
   expect crumbs_in(world, around) >= 40
   world.run_for(300)
   expect crumbs_in(world, around) == 0
+}
+
+test "crumbs that are dropped just inside the bedroom's west wall all land in the bedroom" {
+  var world = World(0, 1)
+  expect click_crumbs(edit world, 100, 80).count(tile => floor_plan.bedroom.has(tile)) == 40
 }
