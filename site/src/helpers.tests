@@ -1,4 +1,5 @@
 import ./chart { Chart }
+import ./floor_plan
 import ./furniture { Kind, Piece }
 import ./grid { Side, Tile }
 import ./house { House }
@@ -6,6 +7,11 @@ import ./mouse { Mood, Mouse }
 
 pub fn house_with(pieces: [(Kind, Int, Int)]) -> House {
   House(pieces.map(((kind, left, top)) => Piece { kind, left, top }))
+}
+
+// Whether the plan has this tile in a room or a doorway.
+pub fn is_indoors(tile: Tile) -> Bool {
+  floor_plan.rooms.any(room => room.has(tile)) or floor_plan.doorways.any(door => door.has(tile))
 }
 
 // The chart of a mouse that has just arrived, and has felt where it is.

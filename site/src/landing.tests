@@ -1,6 +1,7 @@
 // Where crumbs and mice land, when they're dropped or when furniture comes down on them.
 import ./floor_plan
-import ./grid { Area, Tile, tile_at }
+import ./grid { Area, Side, Tile, tile_at }
+import ./helpers { house_with, is_indoors }
 import ./world { World }
 
 const basket = 3
@@ -52,4 +53,47 @@ test "a sofa or a basket pushes out the crumbs that it comes down on, and mice c
 test "crumbs that are dropped just inside the bedroom's west wall all land in the bedroom" {
   var world = World(0, 1)
   expect click_crumbs(edit world, 100, 80).count(tile => floor_plan.bedroom.has(tile)) == 40
+}
+
+// The fewest steps to each tile that's within `most` of them, going only where it's allowed.
+fn steps_from(starts: [Tile], most: Int, is_allowed: fn(Tile) -> Bool) -> Map<Tile, Int> {
+  var steps = Map.of(starts, tile => (tile, 0)), ring: List<Tile> = starts
+  for count in 1..=most {
+    var farther = List<Tile>()
+    for tile in ring {
+      for side in Side.all {
+        next = grid.beside(tile, side)
+        if steps.has(next) or not is_allowed(next) { continue }
+        steps[next] = count
+        farther.push(next)
+      }
+    }
+
+    ring = farther
+  }
+
+  steps
+}
+
+// To reach a tile beyond a wall, a crumb would have had to go the long way round.
+test "no crumb crosses a wall or goes through a hole, from any click that's near one" {
+  var world = World(0, 1), changed_rooms = 0
+  for click in 0..grid.tile_count {
+    (column, row) = (grid.column_of(click), grid.row_of(click))
+    around = Area { left: column - 1, top: row - 1, width: 3, height: 3 }
+    if not is_indoors(click) or around.tiles().all(is_indoors) { continue }
+    steps = steps_from([click], 20, is_indoors)
+    for tile in click_crumbs(edit world, column, row) {
+      expect steps.get(tile) == grid.tiles_apart(click, tile)
+      if floor_plan.rooms.any(room => room.has(tile) and not room.has(click)) { changed_rooms += 1 }
+    }
+  }
+
+  expect changed_rooms > 100  // Those went through doorways.
+}
+
+test "a crumb that falls in a stopped hole doesn't travel along the wall to another room" {
+  house = house_with([(:hole, 56, 46), (:bed, 54, 26), (:bed, 49, 48)])
+  landed = house.place_for_crumb(tile_at(56, 46))
+  expect floor_plan.dining_room.has(landed) or floor_plan.parlor.has(landed)
 }

@@ -4,6 +4,7 @@ import shading { Vec2, vec2 }
 import ./crumbs { Crumbs }
 import ./floor_plan
 import ./grid { Area, Side, Spot, Tile, tiles_apart }
+import ./helpers { is_indoors }
 import ./house { House }
 import ./mouse { Mouse }
 import ./strands { Strand }
@@ -111,8 +112,7 @@ fn expect_sound_footing(mouse: Mouse, house: House) {
 fn expect_crumbs_in_sight(world: World) {
   for tile, count in world.crumbs.floor {
     if count == 0 { continue }
-    expect (floor_plan.rooms[..] + floor_plan.doorways).any(area => area.has(tile))
-    expect not world.house.pieces.any(piece => piece.covers(tile))
+    expect is_indoors(tile) and not world.house.pieces.any(piece => piece.covers(tile))
   }
 }
 
