@@ -35,10 +35,10 @@ The main claims are on `World` and its methods (world.stet), so they cover every
 - Checked by the compiler (package.stet): only mouse.stet can make a body jump, and only body.stet can move a map.
 - Only tested: where a pushed mouse is put down, that it never ends up inside a wall or solid furniture, and that a mouse is drawn on the tile that its map says it's on.
 
-**Every crumb is on bare floor, carried, hoarded or eaten.** One that's dropped, spilled or let fall on a piece or a hole, or that a piece comes down on, goes to the nearest bare floor. A hoard travels with its home. The picture shows at most 12 crumbs on a tile and 300 in a hoard, and the panel counts them all.
+**Every crumb is on bare floor, carried, hoarded or eaten.** One that's dropped, spilled or let fall on a piece or a hole, or that a piece comes down on, goes to the nearest bare floor. None crosses a wall or is thrown through a hole, though it may go through a doorway, and a click on a wall may scatter to either side. A hoard travels with its home. The picture shows at most 12 crumbs on a tile and 300 in a hoard, and the panel counts them all.
 - Proved (crumbs.stet, and `forage` in foraging.stet): those four always add up to the crumbs that were dropped, and the counts of dropped and eaten never fall. A mouse carries one at most, and lets go of it when it forages while hidden or frightened. It only touches its own crumb, those on its tile or where its own falls, and the hoard that it's hidden in. Scattering adds just as many as were asked for to the floor.
 - Proved (the claims on `World` and `World.push`): no crumb that's counted as on the floor is under a piece, in a hole or in a wall. A push changes none of the four counts and no hoard, and takes no crumb from a tile that's still bare floor. Nothing else that the viewer does moves any.
-- Only tested: that each mouse forages in every step and with its own mouth, when mice pick up and eat crumbs, that a pup doesn't inherit one, which bare tile a crumb lands on, and that the page shows the right figures.
+- Only tested: that each mouse forages in every step and with its own mouth, when mice pick up and eat crumbs, that a pup doesn't inherit one, which bare tile a crumb lands on, that it crosses no wall, and that the page shows the right figures.
 
 **A thread shows exactly how much its mouse knows.** It has a strand for each tile that the mouse has walked on or has felt to be clear again, and a knot for each tile of an obstacle that it has felt. Going over known ground unwinds nothing.
 - Proved (the claims on `World`, with strands.stet): all that the page has been given to sew and unpick, frame by frame or afresh, comes to exactly one piece for each tile on each present mouse's map. So nothing is left of a corrected memory, or of a mouse that has gone. `show` in app.stet passes all that it takes to the cloth, and no other module may take any.

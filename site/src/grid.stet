@@ -59,6 +59,24 @@ pub fn tiles_apart(a: Tile, b: Tile) -> Int {
   (column_of(a) - column_of(b)).abs() + (row_of(a) - row_of(b)).abs()
 }
 
+// The tiles that a straight line passes over, in order. Each shares a side with the one before.
+pub fn tiles_along(from: Vec2, to: Vec2) -> List<Tile> {
+  (end, way) = (tile_under(to), to - from)
+  var tile = tile_under(from), tiles: List<Tile> = [tile]
+  while tile != end {
+    across = (column_of(end) - column_of(tile)).clamp(-1, 1)
+    down = (row_of(end) - row_of(tile)).clamp(-1, 1)
+
+    // The line leaves by one of the two sides that meet at this corner.
+    to_corner = center_of(tile) + vec2(F32(across), F32(down)) / 2 - from
+    is_across = across != 0 and (to_corner.x * way.y).abs() < (to_corner.y * way.x).abs()
+    tile += if down == 0 or is_across { across } else { down * width }
+    tiles.push(tile)
+  }
+
+  tiles
+}
+
 // A rectangle of whole tiles.
 pub data Area { left: Int, top: Int, width: Int, height: Int }
 

@@ -23,3 +23,15 @@ test "a point survives being packed" {
   expect point_of(spot_at(vec2(159.75, 99.5))) == vec2(159.75, 99.5)
   expect point_of(spot_at(vec2(-4, 0.25))) == vec2(0, 0.25)
 }
+
+test "a line's tiles are joined, and are those that it passes over" (start: Spot, end: Spot) {
+  (from, to) = (point_of(start), point_of(end))
+  tiles = tiles_along(from, to)
+  expect tiles.first() == tile_under(from) and tiles.last() == tile_under(to)
+  expect tiles.size == tiles_apart(tile_under(from), tile_under(to)) + 1
+  for i in 1..tiles.size { expect tiles_apart(tiles[i - 1], tiles[i]) == 1 }
+  for k in 0..=500 {
+    point = from.mix(to, F32(k) / 500)
+    expect tiles.any(tile => (point - center_of(tile)).max_abs_component() < 0.501)
+  }
+}

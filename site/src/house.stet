@@ -24,7 +24,10 @@ pub fn House.new(pieces: [Piece] = floor_plan.pieces) -> House {
 pub fn House.ground_at(self, tile: Tile) -> Ground { @ground[tile] }
 pub fn House.is_solid(self, tile: Tile) -> Bool { @ground[tile] == :solid }
 pub fn House.is_bare_floor(self, tile: Tile) -> Bool { @ground[tile] == :floor }
+
+// A hole counts as part of its wall.
 pub fn House.is_wall(self, tile: Tile) -> Bool { @bare[tile] == :solid }
+fn House.is_unbroken_wall(self, tile: Tile) -> Bool { @is_wall(tile) and @is_solid(tile) }
 
 // The number of the piece that covers this tile.
 pub fn House.piece_at(self, tile: Tile) -> Size? { @pieces.find_where(piece => piece.covers(tile)) }
@@ -87,6 +90,18 @@ pub fn House.nearest_opening(self, start: Tile) -> Tile {
   @nearest(start, tile => not @is_solid(tile))
 }
 
+// Where a crumb that's thrown comes down. It stops short of a wall or a hole, unless it starts in
+// one, and then it may fall on either side.
+pub fn House.end_of_throw(self, from: Vec2, to: Vec2) -> Tile {
+  var end = grid.tile_under(from)
+  for tile in grid.tiles_along(from, to) {
+    if @is_wall(tile) and not @is_wall(end) { break }
+    end = tile
+  }
+
+  @nearest(end, tile => not @is_unbroken_wall(tile))
+}
+
 // Where a crumb that falls on this tile comes to rest.
 pub fn House.place_for_crumb(self, start: Tile) -> Tile {
   claim @is_bare_floor(result)
@@ -102,7 +117,9 @@ fn House.nearest(self, start: Tile, is_wanted: fn(Tile) -> Bool) -> Tile {
     if is_wanted(tile) { return tile }
     for side in grid.Side.all {
       next = grid.beside(tile, side)
-      if (@is_wall(tile) or not @is_wall(next)) and reached.add(next) { waiting.push_back(next) }
+      enters_wall = @is_wall(next) and not @is_wall(tile)
+      leaves_hole_by_wall = @is_unbroken_wall(next) and not @is_unbroken_wall(tile)
+      if not (enters_wall or leaves_hole_by_wall) and reached.add(next) { waiting.push_back(next) }
     }
   }
 

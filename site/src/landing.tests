@@ -97,3 +97,10 @@ test "a crumb that falls in a stopped hole doesn't travel along the wall to anot
   landed = house.place_for_crumb(tile_at(56, 46))
   expect floor_plan.dining_room.has(landed) or floor_plan.parlor.has(landed)
 }
+
+test "crumbs that are dropped on a wall fall on both sides of it" {
+  var world = World(0, 1)
+  landed = click_crumbs(edit world, 99, 80)
+  in_hall = landed.count(tile => floor_plan.hall.has(tile))
+  expect 0 < in_hall < 40 and landed.count(tile => floor_plan.bedroom.has(tile)) == 40 - in_hall
+}

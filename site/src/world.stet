@@ -181,7 +181,7 @@ pub fn World.scatter(edit self, at: Vec2, count: Size, spread: F32) {
 
   for _ in 0..count {
     offset = direction(@luck.between(0, math.tau)) * @luck.around(spread)
-    @crumbs.drop(@house.place_for_crumb(grid.tile_under(at + offset)))
+    @crumbs.drop(@house.place_for_crumb(@house.end_of_throw(at, at + offset)))
   }
 }
 
