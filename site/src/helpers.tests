@@ -1,3 +1,4 @@
+import shading { Vec2 }
 import ./chart { Chart }
 import ./floor_plan
 import ./furniture { Kind, Piece }
@@ -34,6 +35,14 @@ pub fn walk(edit chart: Chart, house: House, legs: [(Side, Int)]) {
 }
 
 fn middle_of(tile: Tile) -> grid.Spot { grid.spot_at(grid.center_of(tile)) }
+
+// A mouse from the first refuge, which has been put down here and knows nothing of the place.
+pub fn mouse_at(house: House, at: Vec2, mood: Mood) -> Mouse {
+  var mouse = Mouse(house, 0, 1)
+  mouse.body.displace(at)
+  (mouse.mood, mouse.is_hidden, mouse.wait) = (mood, false, 99)
+  mouse
+}
 
 // Leads a mouse in a straight line, and leaves it sniffing there.
 pub fn stroll(edit mouse: Mouse, house: House, heading: F32, tiles: Int) {

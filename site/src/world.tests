@@ -1,3 +1,4 @@
+import ./helpers { mouse_at }
 import ./routes
 
 fn average(world: World, measure: fn(Mouse) -> F32) -> F32 {
@@ -58,6 +59,24 @@ test "a pounce frightens the mice that are near, and no others, and they all get
   expect frightened.size == world.mice.count(mouse => mouse.home == 0 and mouse.mood != :resting)
   world.run_for(3)
   expect world.mice.all(mouse => mouse.home != 0 or mouse.is_hidden)
+}
+
+// Puts the world's only mouse down on a tile, and lets one step go by.
+fn is_frightened_at(edit world: World, column: Int, row: Int) -> Bool {
+  world.mice[0] = mouse_at(world.house, grid.center_of(grid.tile_at(column, row)), :sniffing)
+  world.step(longest_step)
+  world.mice[0].is_frightened()
+}
+
+test "the kitten's thump is heard through a wall, but she isn't smelled through one" {
+  var world = World(1, 1), is_startled = false
+  world.pounce(shading.vec2(132.5, 44.5))
+  while world.kitten.is_leaping() { is_startled = is_frightened_at(edit world, 132, 50) }
+  expect is_startled
+
+  world.run_for(2)
+  expect not is_frightened_at(edit world, 132, 50)
+  expect is_frightened_at(edit world, 132, 38)
 }
 
 test "mice that are carried off in their home start again where it's put down" {
