@@ -1,9 +1,10 @@
-import shading { Vec2 }
+import shading { Vec2, vec2 }
 import ./chart { Chart }
 import ./floor_plan
 import ./furniture { Kind, Piece }
-import ./grid { Side, Tile }
+import ./grid { Area, Side, Tile }
 import ./house { House }
+import ./luck { Luck }
 import ./mouse { Mood, Mouse }
 
 pub fn house_with(pieces: [(Kind, Int, Int)]) -> House {
@@ -13,6 +14,40 @@ pub fn house_with(pieces: [(Kind, Int, Int)]) -> House {
 // Whether the plan has this tile in a room or a doorway.
 pub fn is_indoors(tile: Tile) -> Bool {
   floor_plan.rooms.any(room => room.has(tile)) or floor_plan.doorways.any(door => door.has(tile))
+}
+
+// A line that only grazes a wall may count either way.
+pub type Line = clear | grazing | walled
+
+// Tries the line against each tile of wall in the plan that's anywhere near it.
+pub fn line_between(from: Vec2, to: Vec2) -> Line {
+  (first, last) = (grid.tile_under(from.min(to) - 1), grid.tile_under(from.max(to) + 1))
+  (left, top) = (grid.column_of(first), grid.row_of(first))
+  (width, height) = (grid.column_of(last) - left + 1, grid.row_of(last) - top + 1)
+  half = (to - from) / 2
+  var line = Line.clear
+  for tile in (Area { left, top, width, height }).tiles() {
+    if is_indoors(tile) or floor_plan.pieces.any(piece => piece.covers(tile)) { continue }
+
+    // How far the line stays from the tile's middle, by the measure in which its edge is 0.5 away.
+    offset = grid.center_of(tile) - (from + half)
+    gap = max(
+      offset.cross(half).abs() / max(half.x.abs() + half.y.abs(), 0.0001),
+      max(offset.x.abs() - half.x.abs(), offset.y.abs() - half.y.abs()),
+    )
+    if gap < 0.48 { return :walled }
+    if gap < 0.52 { line = :grazing }
+  }
+
+  line
+}
+
+// A point that isn't in a wall or in solid furniture, within `reach` of another on each axis.
+pub fn open_point_near(house: House, point: Vec2, reach: F32, edit luck: Luck) -> Vec2 {
+  loop {
+    near = point + vec2(luck.between(-reach, reach), luck.between(-reach, reach))
+    if not house.is_solid(grid.tile_under(near)) { return near }
+  }
 }
 
 // The chart of a mouse that has just arrived, and has felt where it is.

@@ -4,7 +4,7 @@ import shading { Vec2, vec2 }
 import ./crumbs { Crumbs }
 import ./floor_plan
 import ./grid { Area, Side, Spot, Tile, tiles_apart }
-import ./helpers { is_indoors }
+import ./helpers { is_indoors, line_between }
 import ./house { House }
 import ./mouse { Mouse }
 import ./strands { Strand }
@@ -248,7 +248,7 @@ fn Watch.step(edit self, seconds: F32) {
   @follow_crumbs(before, crumbs)
   @sew(@world.take_new_strands())
 
-  // Her landing frightens mice 16 tiles off, and even asleep she does at 3.5.
+  // Her landing frightens mice 16 tiles off, and even asleep she does at 3.5, if no wall is between.
   reach: F32 = if @world.kitten.is_leaping() { 0 } else if was_leaping { 16 } else { 3.5 }
   for number, mouse in @world.mice {
     earlier = before[number]
@@ -261,7 +261,8 @@ fn Watch.step(edit self, seconds: F32) {
 
     expect_learning_by_touch(earlier, mouse, @world.house)
     expect_true_flight(earlier, mouse)
-    if (earlier.body.at - @world.kitten.at).length() < reach {
+    is_near = (earlier.body.at - @world.kitten.at).length() < reach
+    if is_near and (was_leaping or line_between(earlier.body.at, @world.kitten.at) == :clear) {
       expect mouse.is_frightened() or mouse.mood == :resting
       expect mouse.is_hidden or not earlier.is_hidden
     }

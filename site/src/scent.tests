@@ -4,8 +4,9 @@ import ./crumbs { Crumbs }
 import ./floor_plan
 import ./foraging
 import ./grid { Tile, tile_at }
-import ./helpers { mouse_at }
+import ./helpers { line_between, mouse_at, open_point_near }
 import ./house { House }
+import ./luck { Luck }
 import ./world { World }
 
 const teapot = 0
@@ -37,6 +38,28 @@ test "a lost mouse in the kitchen goes by the teapot, and not by a nearer hole b
   expect refuges_smelled(House(), vec2(50.5, 40.5)) == [teapot]
 }
 
+test "anywhere, a lost mouse goes by the nearest refuge in range with no wall between" (seed: u32) {
+  house = House()
+  var luck = Luck(seed)
+  for _ in 0..20 {
+    at = open_point_near(house, grid.size / 2, 80, edit luck)
+    refuges = List.filled_by(floor_plan.refuge_count, number => {
+      center = house.pieces[number].center()
+      ((center - at).length(), number, center)
+    })
+
+    lines = refuges
+      .filter(refuge => refuge.0 < 35)
+      .sorted_by(refuge => refuge.0)
+      .map(((_, number, center)) => (number, line_between(at, center)))
+    if house.refuge_at(grid.tile_under(at)) is not none { continue }
+    match lines.first_where(((_, line)) => line != :walled) {
+      none => expect refuges_smelled(house, at) == []
+      some((number, line)) => expect line == :grazing or refuges_smelled(house, at) == [number]
+    }
+  }
+}
+
 // Whether a mouse that's exploring here is ever drawn toward a heap on this tile.
 fn is_lured(house: House, at: Vec2, heap: Tile) -> Bool {
   var mouse = mouse_at(house, at, :exploring), crumbs = Crumbs(1, floor_plan.refuge_count)
@@ -48,4 +71,39 @@ fn is_lured(house: House, at: Vec2, heap: Tile) -> Bool {
 test "a heap by the bedroom's west wall draws a mouse in the bedroom, but not one in the hall" {
   expect is_lured(House(), vec2(104.5, 80.5), tile_at(100, 80))
   expect not is_lured(House(), vec2(96.5, 80.5), tile_at(100, 80))
+}
+
+test "anywhere, a crumb draws a mouse just if there's no wall between" (seed: u32) {
+  house = House()
+  var luck = Luck(seed)
+  for _ in 0..20 {
+    at = open_point_near(house, grid.size / 2, 80, edit luck)
+    heap = grid.tile_under(open_point_near(house, at, 4.5, edit luck))
+    line = line_between(at, grid.center_of(heap))
+    if heap == grid.tile_under(at) or line == :grazing { continue }
+    expect is_lured(house, at, heap) == (line == :clear)
+  }
+}
+
+test "a mouse loses a crumb's scent once a wall comes between them" {
+  house = House()
+  var mouse = mouse_at(house, vec2(97.5, 66.5), :exploring), crumbs = Crumbs(1, 1)
+  crumbs.drop(tile_at(100, 66))
+  for _ in 0..5000 { foraging.forage(edit mouse, 0, house, edit crumbs) }
+  expect mouse.outing.lure == tile_at(100, 66)
+  mouse.body.displace(vec2(97.5, 71.5))
+  foraging.forage(edit mouse, 0, house, edit crumbs)
+  expect mouse.outing.lure is none
+}
+
+// It's then on the very edge of the wall's tile.
+test "a mouse that's pressed against a wall smells what's on its own side, and no more" {
+  house = House()
+  (heap, is_smelled) = each((tile_at(95, 80), true), (tile_at(100, 80), false))
+  var mouse = mouse_at(house, vec2(97.5, 80.5), :exploring), crumbs = Crumbs(1, 1)
+  mouse.body.shift(house, vec2(0.9, 0))
+  expect mouse.body.at.x == 98
+  crumbs.drop(heap)
+  for _ in 0..5000 { foraging.forage(edit mouse, 0, house, edit crumbs) }
+  expect (mouse.outing.lure == heap) == is_smelled
 }

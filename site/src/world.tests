@@ -1,4 +1,5 @@
-import ./helpers { mouse_at }
+import shading { vec2 }
+import ./helpers { line_between, mouse_at, open_point_near }
 import ./routes
 
 fn average(world: World, measure: fn(Mouse) -> F32) -> F32 {
@@ -61,22 +62,39 @@ test "a pounce frightens the mice that are near, and no others, and they all get
   expect world.mice.all(mouse => mouse.home != 0 or mouse.is_hidden)
 }
 
-// Puts the world's only mouse down on a tile, and lets one step go by.
-fn is_frightened_at(edit world: World, column: Int, row: Int) -> Bool {
-  world.mice[0] = mouse_at(world.house, grid.center_of(grid.tile_at(column, row)), :sniffing)
+// Puts the world's only mouse down here, and lets one step go by.
+fn is_frightened_at(edit world: World, at: Vec2) -> Bool {
+  world.mice[0] = mouse_at(world.house, at, :sniffing)
   world.step(longest_step)
   world.mice[0].is_frightened()
 }
 
 test "the kitten's thump is heard through a wall, but she isn't smelled through one" {
   var world = World(1, 1), is_startled = false
-  world.pounce(shading.vec2(132.5, 44.5))
-  while world.kitten.is_leaping() { is_startled = is_frightened_at(edit world, 132, 50) }
+  world.pounce(vec2(132.5, 44.5))
+  while world.kitten.is_leaping() {
+    is_startled = is_frightened_at(edit world, vec2(132.5, 50.5))
+  }
+
   expect is_startled
 
   world.run_for(2)
-  expect not is_frightened_at(edit world, 132, 50)
-  expect is_frightened_at(edit world, 132, 38)
+  expect not is_frightened_at(edit world, vec2(132.5, 50.5))
+  expect is_frightened_at(edit world, vec2(132.5, 38.5))
+}
+
+// She's wide awake for five seconds, and smelled from 8 tiles off.
+test "anywhere, the kitten is smelled just if she's in range with no wall between" (seed: u32) {
+  var world = World(1, 1), luck = Luck(seed)
+  world.pounce(open_point_near(world.house, grid.size / 2, 80, edit luck))
+  while world.kitten.is_leaping() { world.step(longest_step) }
+  for _ in 0..60 {
+    at = open_point_near(world.house, world.kitten.at, 9, edit luck)
+    line = line_between(at, world.kitten.at)
+    if line == :grazing { continue }
+    is_near = (at - world.kitten.at).length() < 8
+    expect is_frightened_at(edit world, at) == (is_near and line == :clear)
+  }
 }
 
 test "mice that are carried off in their home start again where it's put down" {
