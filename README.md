@@ -9,7 +9,6 @@ Two thousand mice explore a dark house in lengthening loops from home. Each unwi
 ## Questions for the owner
 The spec doesn't settle these, so each is left as it was built.
 - **Should the thread be sewn afresh now and then?** Where over 80 threads overlap, unpicking leaves a trace, and traces add up. After 20 minutes on the software GPU there were some 130 specks, in the middles of nests and on the walls beside holes. The worst, under a home, was 11 threads deep. Sewing afresh would clear them, but means drawing some 450,000 strands in one frame.
-- **Should a lost mouse smell refuges that it has never met?** It does, from 35 tiles off and through walls, though its map learns nothing by it. So it may nose at a wall for minutes: with the teapot taken to the bedroom, 110 mice were lost after half a minute, and 4 after six. Without the scent it would only wander. Crumbs and the kitten are sensed through walls too.
 - **Should a mouse be swept only to where it can get out?** It goes to the nearest open tile, even one that's shut in, and is lost there until something is moved. That was about 2 in 100 of the mice swept by random pushes.
 
 ## What you can do
@@ -28,6 +27,10 @@ The main claims are on `World` and its methods (world.stet), so they cover every
 **A frightened mouse heads for the nearest refuge that it knows, by passages that it has discovered.** Nearest means the fewest steps from tile to tile. It freezes for an instant first. A mouse that knows no way to any refuge is lost, and sniffs about until it finds one, or comes upon a way that it knows.
 - Proved (`heeds_its_map` and the two after it, in fear.stet): at every moment, what's left of a fleeing mouse's route crosses only tiles that it remembers as open, and ends on one that it remembers as a refuge. No such route is shorter, and the mouse steps onto no tile but the route's next. A frozen mouse stays on its tile unless furniture sweeps it aside, and a lost one never knows a way. A step ends a fright only on a refuge that's really there, and nothing that the viewer does ends one.
 - Only tested: that the kitten frightens it, that it unfreezes, and that it gets along its route. A mouse that stood still would satisfy the proofs.
+
+**Walls stop scent.** A mouse smells a refuge (from 35 tiles off), a crumb (7) or the kitten (8, or 3.5 when she's asleep) only if the straight line to its middle crosses no wall. So a hole is smelled from in front, and not from along its own wall. Doorways, holes and furniture don't stop a scent. A lost mouse goes by the nearest refuge that it can smell, and otherwise wanders. Three times in ten it wanders anyway, which gets it round furniture. The thump of the kitten's landing is a sound, and is heard through walls.
+- Proved (`is_one_stride`, below): a scent adds nothing to a map.
+- Only tested (scent.tests and world.tests): all the rest, from points all over the house.
 
 **Moved furniture changes a mouse's map only when it meets the change.**
 - Proved (`is_one_stride` in chart.stet): nothing that the viewer does changes a map, and a push only moves the mice that are resting in the piece or are left inside something solid. In a step, a mouse goes at most one tile across and one up or down, over open ground. Its map changes only on those tiles and the four beside each, and only to what's really there. It maps each tile that it walks onto, and corrects every mistake within that reach.

@@ -1,6 +1,8 @@
 // What a frightened mouse does. It freezes for an instant, and then runs for the nearest refuge
 // that it knows. If it knows no way to any, it's lost, and has to grope about until it finds one.
 import math { tau }
+import shading { Vec2 }
+import ./body { Body }
 import ./homes
 import ./house { House }
 import ./mouse { Mouse, least_confidence }
@@ -91,14 +93,24 @@ pub fn grope(edit mouse: Mouse, house: House, seconds: F32) {
   }
 }
 
-// A scent may come through a wall, so it doesn't always follow its nose.
+// A scent may come from behind furniture, so it doesn't always follow its nose.
 fn cast_about(edit mouse: Mouse, house: House) {
   mouse.outing = Outing(20, edit mouse.luck)
   mouse.wait = mouse.luck.between(1, 4)
-  way = house.nearest_refuge(mouse.body.at).center() - mouse.body.at
-  if way.length() < refuge_scent and mouse.luck.chance(0.7) {
+  if way_by_scent(mouse.body, house) is some(way) and mouse.luck.chance(0.7) {
     mouse.body.turn_toward(way, tau)
   } else {
     mouse.body.heading += mouse.luck.around(2)
   }
+}
+
+// The way to the nearest refuge that it can smell.
+fn way_by_scent(body: Body, house: House) -> Vec2? {
+  smelled = house.pieces.filter(piece => {
+    piece.kind.is_refuge
+      and (piece.center() - body.at).length() < refuge_scent
+      and body.is_open_to(house, piece.center())
+  })
+
+  smelled.map(piece => piece.center() - body.at).min_by(way => way.length())
 }

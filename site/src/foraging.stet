@@ -2,7 +2,7 @@
 import shading { vec2 }
 import ./crumbs { Crumbs }
 import ./exploring
-import ./grid
+import ./grid { Tile }
 import ./house { House }
 import ./mouse { Mouse }
 import ./outing { Outing }
@@ -72,9 +72,13 @@ fn visit_hoard(edit mouse: Mouse, number: Size, edit crumbs: Crumbs) {
 
 // It tries the air in one direction at a time, so a heap is noticed sooner than a stray crumb.
 fn follow_nose(edit mouse: Mouse, house: House, crumbs: Crumbs) {
-  if mouse.outing.lure is some(lure) and crumbs.floor[lure] > 0 { return }
+  if mouse.outing.lure is some(lure) and smells_crumb(mouse, lure, house, crumbs) { return }
   tile = grid.tile_under(mouse.body.at + vec2(mouse.luck.around(scent), mouse.luck.around(scent)))
-  mouse.outing.lure = if crumbs.floor[tile] > 0 and not house.is_solid(tile) { tile } else { none }
+  mouse.outing.lure = if smells_crumb(mouse, tile, house, crumbs) { tile } else { none }
+}
+
+fn smells_crumb(mouse: Mouse, tile: Tile, house: House, crumbs: Crumbs) -> Bool {
+  crumbs.floor[tile] > 0 and mouse.body.is_open_to(house, grid.center_of(tile))
 }
 
 // Returns false unless it found a crumb last time, and still knows the way there.

@@ -36,9 +36,9 @@ pub fn House.refuge_at(self, tile: Tile) -> Size? {
   if @ground[tile] == :refuge { @piece_at(tile) } else { none }
 }
 
-pub fn House.nearest_refuge(self, point: Vec2) -> Piece {
-  refuges = @pieces.filter(piece => piece.kind.is_refuge)
-  refuges.min_by(piece => (piece.center() - point).length()) else panic("a house has refuges")
+// Scent goes in a straight line. Walls stop it, but doorways, holes and furniture don't.
+pub fn House.carries_scent(self, from: Vec2, to: Vec2) -> Bool {
+  not grid.tiles_along(from, to).any(tile => @is_unbroken_wall(tile))
 }
 
 // Moves a piece so that its corner is here. Returns false if it's there already, or won't go there.

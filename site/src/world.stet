@@ -103,7 +103,7 @@ pub fn World.step(edit self, seconds: F32) {
   for edit nest in @nests { nest.step(seconds, edit @luck) }
   colony.take_census(edit @nests, @mice)
 
-  alarm = if @kitten.step(seconds) { thump_reach } else { @kitten.reach() }
+  alarm = if @kitten.step(seconds) { Alarm.thump } else { :scent(@kitten.reach()) }
   for number in 0..@mice.size {
     // The mice before this one have had their turn, and the rest are untouched.
     invariant every i in 0..number { @can_become((old @mice)[i], @mice[i], i) }
@@ -131,8 +131,11 @@ spec fn is_succeeded_by(mouse: Mouse, pup: Mouse, all: [Nest], house: House) -> 
     and is_newborn(pup.body.chart, house)
 }
 
-// `alarm` is how far from the kitten a mouse takes fright. The nearest are the first to bolt.
-fn World.step_mouse(edit self, number: Size, alarm: F32, seconds: F32) {
+// What there is to notice of the kitten. Her thump is heard through walls, but they stop her scent.
+type Alarm = thump | scent(reach: F32)
+
+// The nearest mice to the kitten are the first to bolt.
+fn World.step_mouse(edit self, number: Size, alarm: Alarm, seconds: F32) {
   require number < @mice.size
   claim identical(@house, old @house)
     and identical(@nests, old @nests)
@@ -143,7 +146,12 @@ fn World.step_mouse(edit self, number: Size, alarm: F32, seconds: F32) {
   if @mice[number].wakes_within(seconds) { @wake(number) }
   edit mouse = @mice[number]
   distance = (mouse.body.at - @kitten.at).length()
-  if distance < alarm { fear.startle(edit mouse, 0.1 + distance * 0.02) }
+  is_alarmed = match alarm {
+    :thump => distance < thump_reach
+    :scent(reach) => distance < reach and mouse.body.is_open_to(@house, @kitten.at)
+  }
+
+  if is_alarmed { fear.startle(edit mouse, 0.1 + distance * 0.02) }
 
   mouse.step(@house, seconds)
   foraging.forage(edit mouse, number, @house, edit @crumbs)
