@@ -6,6 +6,7 @@ import ./world { World }
 
 const basket = 3
 const hat = 4
+const tea_table = 12
 const sofa = 22
 
 // Drops crumbs as a click with the Crumbs tool does, and returns the tile of each.
@@ -103,4 +104,43 @@ test "crumbs that are dropped on a wall fall on both sides of it" {
   landed = click_crumbs(edit world, 99, 80)
   in_hall = landed.count(tile => floor_plan.hall.has(tile))
   expect 0 < in_hall < 40 and landed.count(tile => floor_plan.bedroom.has(tile)) == 40 - in_hall
+}
+
+// What's left of this is sealed off, once the round tea table is in the parlor's top right corner.
+const corner = Area { left: 63, top: 48, width: 5, height: 5 }
+
+test "the tea table sweeps mice into the open parlor, and leaves those that it only shuts in" {
+  set_time_limit(5m)
+  var world = World.at_nightfall(), swept = 0, shut_in = 0
+  world.run_for(60)
+  before = world.mice
+  world.push(tea_table, 57, 48)
+  for number, mouse in world.mice {
+    earlier = before[number].body
+    expect mouse.body.chart.stitches == earlier.chart.stitches
+    if world.house.pieces[tea_table].covers(earlier.tile()) {
+      expect floor_plan.parlor.has(mouse.body.tile()) and not corner.has(mouse.body.tile())
+      expect mouse.mood == :frozen and not world.house.is_solid(mouse.body.tile())
+      swept += 1
+    } else {
+      expect mouse.body.at == earlier.at
+      if corner.has(earlier.tile()) { shut_in += 1 }
+    }
+  }
+
+  expect swept >= 5 and shut_in >= 1
+}
+
+test "crumbs from under the tea table, or off the top of it, stay out of the pocket behind it" {
+  var world = World(0, 1)
+  _ = click_crumbs(edit world, 65, 50)
+  before = world.crumbs.floor
+  world.push(tea_table, 57, 48)
+  pocket = corner.tiles().filter(tile => not world.house.is_solid(tile))
+  shut_in = pocket.map(tile => before[tile])
+  expect 0 < shut_in.sum() < 40 and pocket.map(tile => world.crumbs.floor[tile]) == shut_in
+
+  _ = click_crumbs(edit world, 65, 50)
+  world.run_for(1200)  // The table spills some too.
+  expect pocket.map(tile => world.crumbs.floor[tile]) == shut_in
 }
