@@ -1,7 +1,10 @@
 // Where crumbs and mice land, when they're dropped or when furniture comes down on them.
+import ./crumbs { Crumbs }
 import ./floor_plan
 import ./grid { Area, Side, Tile, tile_at }
-import ./helpers { house_with, is_indoors }
+import ./helpers { house_with, is_indoors, mouse_at }
+import ./house { House }
+import ./luck { Luck }
 import ./world { World }
 
 const basket = 3
@@ -143,4 +146,92 @@ test "crumbs from under the tea table, or off the top of it, stay out of the poc
   _ = click_crumbs(edit world, 65, 50)
   world.run_for(1200)  // The table spills some too.
   expect pocket.map(tile => world.crumbs.floor[tile]) == shut_in
+}
+
+fn mouse_swept_from(house: House, piece: Size, tile: Tile) -> Tile {
+  var mouse = mouse_at(house, grid.center_of(tile), :exploring)
+  mouse.make_way(house, piece)
+  mouse.body.tile()
+}
+
+fn crumb_swept_from(house: House, tile: Tile) -> Tile {
+  var crumbs = Crumbs(0, 0)
+  crumbs.drop(tile)
+  crumbs.sweep(house)
+  crumbs.floor.find(1) else panic("a crumb can't vanish")
+}
+
+type Outcome = nearest | past_a_pocket | no_way_out
+
+// Works out the tiles that will do for what's under a piece, and then how far off they are.
+fn expect_swept_well(
+  house: House,
+  piece: Size,
+  can_take: fn(Tile) -> Bool,
+  swept_from: fn(Tile) -> Tile,
+  edit outcomes: Set<Outcome>,
+) {
+  all: List<Tile> = List.filled_by(grid.tile_count, tile => tile)
+  refuges = all.filter(tile => house.ground_at(tile) == :refuge)
+  walks = steps_from(refuges, 999, tile => not house.is_solid(tile))
+  open = all.filter(tile => is_indoors(tile) and can_take(tile))
+  free = open.filter(tile => walks.has(tile))
+  covered = house.pieces[piece].tiles()
+  beside = steps_from(covered, 1, _ => true)
+  has_way_out = free.any(tile => beside.has(tile))
+
+  to_open = steps_from(open, 99, is_indoors)
+  to_wanted = steps_from(if has_way_out { free } else { open }, 99, is_indoors)
+  for tile in covered {
+    landed = swept_from(tile)
+    expect to_wanted.get(landed) == 0
+    expect steps_from([tile], to_wanted[tile], is_indoors).has(landed)
+    outcomes.add(
+      if not has_way_out {
+        :no_way_out
+      } else if to_wanted[tile] > to_open[tile] {
+        :past_a_pocket
+      } else {
+        :nearest
+      }
+    )
+  }
+}
+
+// Crowds furniture into a corner of a room, and tries a mouse and a crumb under each of its tiles.
+fn crowd_a_corner(seed: u32, edit outcomes: Set<Outcome>) {
+  var house = House(), luck = Luck(seed)
+  room = floor_plan.rooms[luck.below(floor_plan.rooms.size)]
+  (is_left, is_top) = (luck.chance(0.5), luck.chance(0.5))
+  for _ in 0..20 {
+    piece = luck.below(house.pieces.size)
+    kind = house.pieces[piece].kind
+    (across, down) = (max(luck.below(24) - 8, 0), max(luck.below(24) - 8, 0))
+    left = if is_left { room.left + across } else { room.right() - kind.width - across }
+    top = if is_top { room.top + down } else { room.bottom() - kind.height - down }
+    if not house.move(piece, left, top) { continue }
+
+    expect_swept_well(
+      house,
+      piece,
+      tile => house.ground_at(tile) == :floor,
+      tile => crumb_swept_from(house, tile),
+      edit outcomes,
+    )
+    if kind.is_refuge { continue }
+    expect_swept_well(
+      house,
+      piece,
+      tile => not house.is_solid(tile),
+      tile => mouse_swept_from(house, piece, tile),
+      edit outcomes,
+    )
+  }
+}
+
+test "whatever is swept goes to the nearest tile with a way out, if the piece has one beside it" {
+  set_time_limit(5m)
+  var outcomes = Set<Outcome>()
+  for seed in 0..40 { crowd_a_corner(u32(seed), edit outcomes) }
+  expect Outcome.all.all(outcome => outcomes.has(outcome))
 }
