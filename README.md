@@ -9,7 +9,6 @@ Two thousand mice explore a dark house in lengthening loops from home. Each unwi
 ## Questions for the owner
 The spec doesn't settle these, so each is left as it was built.
 - **Should the thread be sewn afresh now and then?** Where over 80 threads overlap, unpicking leaves a trace, and traces add up. After 20 minutes on the software GPU there were some 130 specks, in the middles of nests and on the walls beside holes. The worst, under a home, was 11 threads deep. Sewing afresh would clear them, but means drawing some 450,000 strands in one frame.
-- **Should a mouse be swept only to where it can get out?** It goes to the nearest open tile, even one that's shut in, and is lost there until something is moved. That was about 2 in 100 of the mice swept by random pushes.
 
 ## What you can do
 - **Move** (1) drags the furniture, or a whole home with its sleepers inside.
@@ -36,7 +35,11 @@ The main claims are on `World` and its methods (world.stet), so they cover every
 - Proved (`is_one_stride` in chart.stet): nothing that the viewer does changes a map, and a push only moves the mice that are resting in the piece or are left inside something solid. In a step, a mouse goes at most one tile across and one up or down, over open ground. Its map changes only on those tiles and the four beside each, and only to what's really there. It maps each tile that it walks onto, and corrects every mistake within that reach.
 - The one exception is a mouse that leaves, from inside its home, once it has outstayed the nest's season. It's proved that the pup in its place knows no more than it can feel, and that a followed mouse never leaves.
 - Checked by the compiler (package.stet): only mouse.stet can make a body jump, and only body.stet can move a map.
-- Only tested: where a pushed mouse is put down, that it never ends up inside a wall or solid furniture, and that a mouse is drawn on the tile that its map says it's on.
+- Only tested: that a mouse never ends up inside a wall or solid furniture, and that a mouse is drawn on the tile that its map says it's on.
+
+**Nothing is swept into a sealed corner if there's anywhere better.** A mouse that a piece comes down on goes to the nearest open tile from which it could really walk to some refuge. It may be carried over other furniture, but never into a wall or a hole. Only if no tile beside the piece is like that will the nearest open tile do. Crumbs that come off or out from under a piece go by the same rule, and that includes a table's spills and a click on top of a piece. A mouse or a crumb that a piece shuts in, without coming down on it, stays where it is.
+- Proved (the claims on `World` and `World.push`): being swept changes no map, and what's only shut in isn't moved.
+- Only tested (landing.tests): which tile is chosen, against a plain model, for every tile under pieces that are crowded into corners.
 
 **Every crumb is on bare floor, carried, hoarded or eaten.** One that's dropped, spilled or let fall on a piece or a hole, or that a piece comes down on, goes to the nearest bare floor. None crosses a wall or is thrown through a hole, though it may go through a doorway, and a click on a wall may scatter to either side. A hoard travels with its home. The picture shows at most 12 crumbs on a tile and 300 in a hoard, and the panel counts them all.
 - Proved (crumbs.stet, and `forage` in foraging.stet): those four always add up to the crumbs that were dropped, and the counts of dropped and eaten never fall. A mouse carries one at most, and lets go of it when it forages while hidden or frightened. It only touches its own crumb, those on its tile or where its own falls, and the hoard that it's hidden in. Scattering adds just as many as were asked for to the floor.

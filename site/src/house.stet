@@ -6,9 +6,14 @@ import ./grid { Tile }
 
 pub type Ground = floor | solid | refuge
 
-// `bare` is the house without its furniture, and `ground` is the house with it.
-pub type House { pub readonly pieces: List<Piece>, bare: List<Ground>, ground: List<Ground> }
-  where bare.size == grid.tile_count and ground.size == grid.tile_count
+// `bare` is the house without its furniture, and `ground` is the house with it. `has_way_out` is
+// true of each tile from which a mouse could walk to some refuge.
+pub type House {
+  pub readonly pieces: List<Piece>,
+  bare: List<Ground>,
+  ground: List<Ground>,
+  has_way_out: List<Bool> = [],
+} where bare.size == grid.tile_count and ground.size == grid.tile_count
 
 pub fn House.new(pieces: [Piece] = floor_plan.pieces) -> House {
   var bare = List.filled(grid.tile_count, Ground.solid)
@@ -18,6 +23,7 @@ pub fn House.new(pieces: [Piece] = floor_plan.pieces) -> House {
 
   var house = House { pieces, bare, ground: bare }
   for piece in pieces { house.set_down(piece) }
+  house.find_ways_out()
   house
 }
 
@@ -50,6 +56,7 @@ pub fn House.move(edit self, number: Size, left: Int, top: Int) -> ignorable Boo
   for tile in before.tiles() { @ground[tile] = @bare[tile] }
   @pieces[number] = after
   @set_down(after)
+  @find_ways_out()
   true
 }
 
@@ -72,6 +79,19 @@ pub fn House.push(edit self, number: Size, left: Int, top: Int) -> Bool {
 fn House.set_down(edit self, piece: Piece) {
   for tile in piece.tiles() {
     @ground[tile] = if piece.kind.is_refuge { :refuge } else { :solid }
+  }
+}
+
+fn House.find_ways_out(edit self) {
+  @has_way_out = @ground.map(ground => ground == :refuge)
+  var waiting = @pieces.filter(piece => piece.kind.is_refuge).flat_map(piece => piece.tiles())
+  while waiting.pop() is some(tile) {
+    for side in grid.Side.all {
+      next = grid.beside(tile, side)
+      if @is_solid(next) or @has_way_out[next] { continue }
+      @has_way_out[next] = true
+      waiting.push(next)
+    }
   }
 }
 
@@ -102,11 +122,34 @@ pub fn House.end_of_throw(self, from: Vec2, to: Vec2) -> Tile {
   @nearest(end, tile => not @is_unbroken_wall(tile))
 }
 
-// Where a crumb that falls on this tile comes to rest.
-pub fn House.place_for_crumb(self, start: Tile) -> Tile {
+// Where a mouse is swept to, when a piece comes down on this tile.
+pub fn House.place_for_mouse(self, start: Tile) -> Tile {
+  @place_off(start, start, tile => not @is_solid(tile))
+}
+
+// Where a crumb that falls on this tile comes to rest. If it was thrown from the top of a piece, it
+// has come off that one too.
+pub fn House.place_for_crumb(self, start: Tile, thrown_from: Tile? = none) -> Tile {
   claim @is_bare_floor(result)
 
-  @nearest(start, tile => @is_bare_floor(tile))
+  @place_off(start, thrown_from else start, tile => @is_bare_floor(tile))
+}
+
+// The nearest tile that fits, for whatever comes off or out from under the pieces at `start` and
+// `origin`. It's only in a sealed pocket if no tile beside them has a way out.
+fn House.place_off(self, start: Tile, origin: Tile, fits: fn(Tile) -> Bool) -> Tile {
+  nearest = @nearest(start, fits)
+  if @has_way_out[nearest] { return nearest }
+
+  beside = @pieces
+    .filter(piece => piece.covers(start) or piece.covers(origin))
+    .flat_map(piece => piece.tiles())
+    .flat_map(tile => grid.Side.all.map(side => grid.beside(tile, side)))
+  if not beside.any(tile => fits(tile) and @has_way_out[tile] and not @is_wall(tile)) {
+    return nearest
+  }
+
+  @nearest(start, tile => fits(tile) and @has_way_out[tile])
 }
 
 // The wanted tile that's the fewest steps away, over any furniture but without entering a wall.

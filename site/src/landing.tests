@@ -198,7 +198,25 @@ fn expect_swept_well(
   }
 }
 
-// Crowds furniture into a corner of a room, and tries a mouse and a crumb under each of its tiles.
+// Tries a crumb under each of a piece's tiles, and a mouse too unless it's a refuge.
+fn expect_all_swept_well(house: House, piece: Size, edit outcomes: Set<Outcome>) {
+  expect_swept_well(
+    house,
+    piece,
+    tile => house.ground_at(tile) == :floor,
+    tile => crumb_swept_from(house, tile),
+    edit outcomes,
+  )
+  if house.pieces[piece].kind.is_refuge { return }
+  expect_swept_well(
+    house,
+    piece,
+    tile => not house.is_solid(tile),
+    tile => mouse_swept_from(house, piece, tile),
+    edit outcomes,
+  )
+}
+
 fn crowd_a_corner(seed: u32, edit outcomes: Set<Outcome>) {
   var house = House(), luck = Luck(seed)
   room = floor_plan.rooms[luck.below(floor_plan.rooms.size)]
@@ -209,23 +227,7 @@ fn crowd_a_corner(seed: u32, edit outcomes: Set<Outcome>) {
     (across, down) = (max(luck.below(24) - 8, 0), max(luck.below(24) - 8, 0))
     left = if is_left { room.left + across } else { room.right() - kind.width - across }
     top = if is_top { room.top + down } else { room.bottom() - kind.height - down }
-    if not house.move(piece, left, top) { continue }
-
-    expect_swept_well(
-      house,
-      piece,
-      tile => house.ground_at(tile) == :floor,
-      tile => crumb_swept_from(house, tile),
-      edit outcomes,
-    )
-    if kind.is_refuge { continue }
-    expect_swept_well(
-      house,
-      piece,
-      tile => not house.is_solid(tile),
-      tile => mouse_swept_from(house, piece, tile),
-      edit outcomes,
-    )
+    if house.move(piece, left, top) { expect_all_swept_well(house, piece, edit outcomes) }
   }
 }
 
@@ -233,5 +235,12 @@ test "whatever is swept goes to the nearest tile with a way out, if the piece ha
   set_time_limit(5m)
   var outcomes = Set<Outcome>()
   for seed in 0..40 { crowd_a_corner(u32(seed), edit outcomes) }
-  expect Outcome.all.all(outcome => outcomes.has(outcome))
+  expect outcomes.has(:nearest) and outcomes.has(:past_a_pocket)
+}
+
+test "under a chair that's fenced in, the nearest open tile has to do" {
+  house = house_with([(:teapot, 40, 30), (:bed, 13, 3), (:trunk, 3, 15), (:chair, 8, 10)])
+  var outcomes = Set<Outcome>()
+  expect_all_swept_well(house, 3, edit outcomes)
+  expect outcomes == Set.of([Outcome.no_way_out])
 }

@@ -107,7 +107,7 @@ pub fn Mouse.make_way(edit self, house: House, piece: Size) {
     @is_hidden = true
     fear.startle(edit self, 0)
   } else if house.is_solid(@body.tile()) {
-    @body.displace(grid.nearest_in(house.nearest_opening(@body.tile()), @body.at, 0.3))
+    @body.displace(grid.nearest_in(house.place_for_mouse(@body.tile()), @body.at, 0.3))
     (@mood, @wait) = (:frozen, @luck.between(0.1, 0.4))
   }
 }

@@ -189,7 +189,8 @@ pub fn World.scatter(edit self, at: Vec2, count: Size, spread: F32) {
 
   for _ in 0..count {
     offset = direction(@luck.between(0, math.tau)) * @luck.around(spread)
-    @crumbs.drop(@house.place_for_crumb(@house.end_of_throw(at, at + offset)))
+    tile = @house.end_of_throw(at, at + offset)
+    @crumbs.drop(@house.place_for_crumb(tile, thrown_from: grid.tile_under(at)))
   }
 }
 
