@@ -2,7 +2,9 @@
 // picture with one that's sewn afresh.
 import shading { Vec2, vec2 }
 import test_tabs { BrowserTab }
-import ./tabs { brightness, drag, look, lose_gpu, magnified_color, magnify, open_house, pass_time }
+import ./tabs {
+  brightness, color_on, drag, look, lose_gpu, magnified_color, magnify, open_house, pass_time,
+}
 
 with test_tabs
 
@@ -50,4 +52,15 @@ test "the specks that a season leaves are gone five minutes later" {
   with_drawing(tab, () => play(tab, 305s))
   magnify(tab, pile)
   expect count_leftovers(tab, () => pixels_around(tab, pile)) == 0
+}
+
+// Whatever is sewn or unpicked while drawing is off is skipped. That leaves thread that nobody owns
+// and gaps in what they do, all over the house, and far more of both than rounding ever could.
+test "whatever is wrong with the thread is put right within 80 seconds of play" {
+  set_time_limit(20m)
+  tab = open_house(is_paused: true)
+  play(tab, 190s)
+  with_drawing(tab, () => play(tab, 80s))
+  all_over = List.filled_by(26 * 16, k => (F64(k % 26) * 6.0 + 5.0, F64(k / 26) * 6.0 + 5.0))
+  expect count_leftovers(tab, () => all_over.map(((x, y)) => brightness(color_on(tab, x, y)))) == 0
 }
