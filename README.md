@@ -6,10 +6,6 @@ Two thousand mice explore a dark house in lengthening loops from home. Each unwi
     stet prove    # proves the claims
     stet test     # runs the tests. Those that draw use a software GPU, and take a few minutes
 
-## Questions for the owner
-The spec doesn't settle these, so each is left as it was built.
-- **Should the thread be sewn afresh now and then?** Where over 80 threads overlap, unpicking leaves a trace, and traces add up. After 20 minutes on the software GPU there were some 130 specks, in the middles of nests and on the walls beside holes. The worst, under a home, was 11 threads deep. Sewing afresh would clear them, but means drawing some 450,000 strands in one frame.
-
 ## What you can do
 - **Move** (1) drags the furniture, or a whole home with its sleepers inside.
 - **Crumbs** (2) drops crumbs. Mice carry them home and go back for more, and a meal makes a mouse bolder.
@@ -48,7 +44,12 @@ The main claims are on `World` and its methods (world.stet), so they cover every
 
 **A thread shows exactly how much its mouse knows.** It has a strand for each tile that the mouse has walked on or has felt to be clear again, and a knot for each tile of an obstacle that it has felt. Going over known ground unwinds nothing.
 - Proved (the claims on `World`, with strands.stet): all that the page has been given to sew and unpick, frame by frame or afresh, comes to exactly one piece for each tile on each present mouse's map. So nothing is left of a corrected memory, or of a mouse that has gone. `show` in app.stet passes all that it takes to the cloth, and no other module may take any.
-- Only tested: that each piece lies at its tile, in its mouse's color, is big enough to show, and is a knot just for an obstacle. So is all that the GPU does, including that the picture made by the changes is the same as one drawn afresh, apart from the traces in the first question above, and that it comes back after the GPU is lost.
+- Only tested: that each piece lies at its tile, in its mouse's color, is big enough to show, and is a knot just for an obstacle. So is all that the GPU does, including that the picture made by the changes is the same as one drawn afresh, apart from the traces below, and that it comes back after the GPU is lost.
+
+**Leftover thread never builds up.** Where over 80 threads overlap the GPU rounds, so unpicking them can leave a speck. Every minute of play, all the thread is sewn afresh on a spare cloth that's out of sight, a few mice to a frame for 20 seconds, and then the two cloths change places (spare.stet).
+- Proved (the claims on `World` and `take_new_strands`): what the page has been given for the spare comes to exactly the mice's threads by the time that it's told to show it, with nothing missing or doubled, whatever happened meanwhile.
+- Only tested (specks.tests and world.tests): that a spare is ready every minute, that no frame sews a hundredth of the thread on it, that the specks go, and that no frame shows the change.
+- The limits that are left: a speck can last about 80 seconds of play, and a pause stops that clock. A pile over 80 deep is still rounded while it's there. The spare takes another 51 MB on the GPU. After a lost GPU, all the thread is still sewn in one frame. The frame rate hasn't been measured on a real GPU.
 
 The proofs say nothing about a call that panics, about steering or about the shaders. They take the house's word for what's on a tile, and the grid's for which tiles are neighbors, and those are only tested. That a step is at most 1/15 of a second is checked at run time.
 

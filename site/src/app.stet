@@ -87,12 +87,12 @@ fn show(canvas: HTMLCanvasElement, edit world: World, edit cloth: Cloth?) {
   }
 
   claim after World.take_new_strands() returned taken {
-    any Cloth.sew(_, strands) returned _ { identical(strands, taken) }
+    any Cloth.sew(_, sewing) returned _ { identical(sewing, taken) }
   }
 
   graphics.resize_to_display(canvas)
   if cloth is none { cloth = Cloth(world.take_all_strands()) }
-  if cloth is some(sewn) {
+  if edit cloth is some(sewn) {
     sewn.sew(world.take_new_strands())
     scene.draw(canvas, world, sewn, current_camera().view())
   }

@@ -97,7 +97,9 @@ pub spec fn Crumbs.are_swept_from(self, before: Crumbs, house: House) -> Bool {
     and @hoards == before.hoards
     and @eaten == before.eaten
     and @dropped == before.dropped
-    and every tile: Tile { not house.is_bare_floor(tile) or @floor[tile] >= before.floor[tile] }
+    and every tile: Tile {
+      not house.is_bare_floor(tile) or @floor[tile] >= before.floor[tile]
+    }
 }
 
 // Eats one crumb from a hoard, and returns false if there's none.

@@ -7,7 +7,7 @@ import ./grid { Area, Side, Spot, Tile, tiles_apart }
 import ./helpers { is_indoors, line_between }
 import ./house { House }
 import ./mouse { Mouse }
-import ./strands { Strand }
+import ./strands { Sewing, Strand }
 import ./world { World, longest_step }
 
 // The page takes the first two kinds of step, and its head start takes the last.
@@ -172,11 +172,12 @@ fn thread_of(mice: [Mouse]) -> Map<Piece, Int> {
   thread
 }
 
-// A world, and what has been seen of it. `cloth` stands for the picture of the thread. `stalls` is
-// how long each mouse has stood on one tile while it was frozen or on a route.
+// A world, and what has been seen of it. `cloth` and `spare` stand for the pictures of the thread.
+// `stalls` is how long each mouse has stood on one tile while it was frozen or on a route.
 data Watch {
   world: World,
   cloth: Map<Piece, Int> = Map(),
+  spare: Map<Piece, Int> = Map(),
   stalls: List<F32> = List.filled(mouse_count, 0),
   sights: Set<Sight> = Set(),
 }
@@ -187,17 +188,31 @@ type Sight =
   | blocked_way
   | pup
   | unpicking
+  | unpicking_on_spare
+  | fresh_cloth
   | crumb_let_fall
   | crumb_hoarded
 
 // Nothing may be unpicked that isn't there.
-fn Watch.sew(edit self, strands: [Strand]) {
+fn sew_on(edit cloth: Map<Piece, Int>, strands: [Strand]) {
   for strand in strands {
     piece = (grid.spot_at(strand.from), grid.spot_at(strand.to), "{strand.hue}", strand.is_knot)
-    copies = (@cloth.get(piece) else 0) + if strand.is_unpicked { -1 } else { 1 }
+    copies = (cloth.get(piece) else 0) + if strand.is_unpicked { -1 } else { 1 }
     expect copies >= 0
-    if copies == 0 { @cloth.swap_remove(piece) } else { @cloth[piece] = copies }
-    if strand.is_unpicked { @sights.add(:unpicking) }
+    if copies == 0 { cloth.swap_remove(piece) } else { cloth[piece] = copies }
+  }
+}
+
+// When the spare takes the cloth's place, there's no difference to see.
+fn Watch.sew(edit self, sewing: Sewing) {
+  sew_on(edit @cloth, sewing.changes)
+  sew_on(edit @spare, sewing.for_spare)
+  if sewing.changes.any(strand => strand.is_unpicked) { @sights.add(:unpicking) }
+  if sewing.for_spare.any(strand => strand.is_unpicked) { @sights.add(:unpicking_on_spare) }
+  if sewing.is_spare_ready {
+    expect @spare == @cloth
+    @cloth = replace(edit @spare, Map())
+    @sights.add(:fresh_cloth)
   }
 }
 
@@ -248,7 +263,8 @@ fn Watch.step(edit self, seconds: F32) {
   @follow_crumbs(before, crumbs)
   @sew(@world.take_new_strands())
 
-  // Her landing frightens mice 16 tiles off, and even asleep she does at 3.5, if no wall is between.
+  // Her landing frightens mice 16 tiles off, and even asleep she does at 3.5, if no wall is
+  // between.
   reach: F32 = if @world.kitten.is_leaping() { 0 } else if was_leaping { 16 } else { 3.5 }
   for number, mouse in @world.mice {
     earlier = before[number]
@@ -296,7 +312,7 @@ fn watch_from(seed: u32, seconds: Int) -> Watch {
   var world = World(mouse_count, seed)
   world.run_for(seconds)
   var watch = Watch { world }
-  watch.sew(watch.world.take_all_strands())
+  sew_on(edit watch.cloth, watch.world.take_all_strands())
   watch
 }
 
@@ -365,4 +381,16 @@ test "the rules hold when a doorway is shut behind the mice" {
   }
 
   expect sights.has(:blocked_way) and sights.has(:lost_and_found)
+}
+
+// The spare is sewn from 180 to 200 seconds, and the hole's season has just ended by then.
+test "the rules hold when mice leave and furniture moves while the thread is sewn afresh" {
+  set_time_limit(5m)
+  var watch = watch_from(1, 140)
+  pace = each(Pace.all)
+  watch.play(pace, 7, List.filled(13, :tidy_up))
+  watch.play(pace, 0, [:home(14, 12), :kitten(12, 20), :home(12, 14), :sofa(12, 20), :home(9, 12)])
+  watch.play(pace, 0, List.filled(4, :tidy_up))
+  expect watch.sights.has(:pup) and watch.sights.has(:unpicking_on_spare)
+  expect watch.sights.has(:fresh_cloth)
 }

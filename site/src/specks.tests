@@ -1,7 +1,8 @@
 // Thread that no mouse owns. These tests let the GPU sew for minutes on end, and then compare its
 // picture with one that's sewn afresh.
-import shading { Vec2, vec2 }
-import test_tabs { BrowserTab }
+import math { tau }
+import shading { Vec2, direction, vec2 }
+import test_tabs { BrowserTab, css, wait }
 import ./tabs {
   brightness, color_on, drag, look, lose_gpu, magnified_color, magnify, open_house, pass_time,
 }
@@ -59,8 +60,36 @@ test "the specks that a season leaves are gone five minutes later" {
 test "whatever is wrong with the thread is put right within 80 seconds of play" {
   set_time_limit(20m)
   tab = open_house(is_paused: true)
-  play(tab, 190s)
+  play(tab, 170s)  // A spare is half sewn by now, so that's spoiled too.
   with_drawing(tab, () => play(tab, 80s))
   all_over = List.filled_by(26 * 16, k => (F64(k % 26) * 6.0 + 5.0, F64(k / 26) * 6.0 + 5.0))
   expect count_leftovers(tab, () => all_over.map(((x, y)) => brightness(color_on(tab, x, y)))) == 0
+}
+
+// In the small window, each tile is a pixel and a half, and the house starts 30 pixels in.
+// It takes several blossoms to even out the mice that are running over them.
+fn brightness_of_blossoms(tab: BrowserTab) -> Int {
+  [vec2(27, 26), vec2(92, 29), vec2(27, 73), vec2(122.5, 75.5)].sum(center => {
+    ring = List.filled_by(12, k => (center + direction(F32(k) * tau / 12) * 4) * 1.5 + vec2(30, 0))
+    ring.sum(point => brightness(tab.color_at(css("canvas"), F64(point.x), F64(point.y))))
+  })
+}
+
+// The first spare is sewn from 40 to 60 seconds after the GPU is found.
+test "no frame shows a blossom dimmed or doubled while the thread is sewn afresh" {
+  set_time_limit(20m)
+  tab = open_house(is_paused: true)
+  var seen = List<Int>()
+  with_drawing(tab, () => {
+    play(tab, 36s)
+    tab.click("Hurry")
+    tab.set_frame_rate(15)
+    for _ in 0..105 {
+      wait(1s / 15)
+      seen.push(brightness_of_blossoms(tab))
+    }
+  })
+
+  expect seen[0] > 48 * 250
+  for frame in 1..seen.size { expect (seen[frame] - seen[frame - 1]).abs() < seen[0] / 20 }
 }

@@ -6,6 +6,10 @@ import ./grid
 // A knot marks an obstacle, at `to`. A strand that's unpicked takes out the same one sewn earlier.
 pub data Strand { from: Vec2, to: Vec2, hue: F32, is_knot: Bool, is_unpicked: Bool = false }
 
+// One frame's work. `changes` go on the cloth that's shown, and `for_spare` on the one that's being
+// sewn afresh. If that makes the spare ready, it's shown from then on, and a blank one is begun.
+pub data Sewing { changes: List<Strand>, for_spare: List<Strand>, is_spare_ready: Bool }
+
 pub fn Strand.of(stitch: Stitch, hue: F32) -> Strand {
   Strand {
     from: grid.point_of(stitch.from),

@@ -13,10 +13,11 @@ import ./kitten { Kitten, thump_reach }
 import ./luck { Luck }
 import ./mouse { Mouse }
 import ./nests { Nest }
-import ./strands { Strand, copies_drawn }
+import ./spare { Spare }
+import ./strands { Sewing, Strand, copies_drawn }
 
-// `drawn` is every strand that the page has been given since it last started afresh, and `undrawn`
-// is those that it has yet to take.
+// `drawn` is every strand that the page has been given for the cloth that it shows. Those that it
+// has yet to take are in `undrawn`, or in the spare's if they belong on both cloths.
 pub type World {
   pub readonly house: House,
   pub readonly mice: List<Mouse>,
@@ -28,15 +29,23 @@ pub type World {
   luck: Luck,
   undrawn: List<Strand>,
   drawn: ProofOnly<List<Strand>> = proof_only([]),
+  spare: Spare = Spare.blank(0),
 }
-  // Between them, `drawn` and `undrawn` come to exactly the threads of the mice that are in the
-  // house.
+  // Between them, those come to exactly the threads of the mice that are in the house.
   claim every piece: Strand {
-    copies_drawn(@drawn, piece) + copies_drawn(@undrawn, piece) == copies_in_threads(@mice, piece)
+    copies_drawn(@drawn, piece)
+        + copies_drawn(@undrawn, piece)
+        + copies_drawn(@spare.undrawn, piece)
+      == copies_in_threads(@mice, piece)
+  }
+  // The spare's come to exactly the threads of the mice that it has got to.
+  claim @spare.mouse_count <= @mice.size and every piece: Strand {
+    copies_drawn(@spare.drawn, piece) + copies_drawn(@spare.undrawn, piece)
+      == copies_in_threads(@mice[..@spare.mouse_count], piece)
   }
   claim every mouse in @mice { mouse.is_handed_over() }
   claim every pub method except [take_new_strands, take_all_strands] {
-    identical(@drawn, old @drawn)
+    identical(@drawn, old @drawn) and identical(@spare.drawn, old @spare.drawn)
   }
   // At every moment, a mouse in flight is on a shortest known way, and a lost one knows none.
   claim every mouse in @mice { fear.heeds_its_map(mouse) }
@@ -155,7 +164,8 @@ fn World.step_mouse(edit self, number: Size, alarm: Alarm, seconds: F32) {
 
   mouse.step(@house, seconds)
   foraging.forage(edit mouse, number, @house, edit @crumbs)
-  mouse.hand_over(edit @undrawn)
+  edit undrawn = if number < @spare.mouse_count { @spare.undrawn } else { @undrawn }
+  mouse.hand_over(edit undrawn)
 }
 
 fn World.wake(edit self, number: Size) {
@@ -175,10 +185,11 @@ fn World.wake(edit self, number: Size) {
   if mouse.shelter != mouse.home {
     colony.consider_staying(edit mouse, @nests, @crumbs)
   } else if @followed != number and colony.decides_to_leave(edit mouse, @nests[mouse.home]) {
-    @undrawn.append(strands.unpick_all(mouse.strands()))
+    edit undrawn = if number < @spare.mouse_count { @spare.undrawn } else { @undrawn }
+    undrawn.append(strands.unpick_all(mouse.strands()))
     home = colony.birthplace(mouse.home, @nests, @crumbs, edit @luck)
     mouse = Mouse(@house, home, @luck.seed(), nest_hue: @nests[home].hue)
-    mouse.hand_over(edit @undrawn)
+    mouse.hand_over(edit undrawn)
   }
 }
 
@@ -238,24 +249,42 @@ pub fn World.follow(edit self, at: Vec2) {
 
 pub fn World.stop_following(edit self) { @followed = none }
 
-// What has been sewn and unpicked since this was last called.
-pub fn World.take_new_strands(edit self) -> List<Strand> {
-  claim identical(@drawn, old @drawn + result)
+// What has been sewn and unpicked since this was last called, and the spare's next few mice.
+pub fn World.take_new_strands(edit self) -> Sewing {
+  claim if result.is_spare_ready {
+    identical(@drawn, old @spare.drawn + result.for_spare) and @spare.drawn.is_empty()
+  } else {
+    identical(@drawn, old @drawn + result.changes)
+      and identical(@spare.drawn, old @spare.drawn + result.for_spare)
+  }
+
   claim every piece: Strand {
     copies_drawn(@drawn, piece) == copies_in_threads(@mice, piece)
   }
 
-  @drawn = proof_only(@drawn + @undrawn)
-  replace(edit @undrawn, [])
+  due = @spare.mice_due(@time, @mice.size)
+  sewing = Sewing {
+    changes: @undrawn + @spare.undrawn,
+    for_spare: @spare.undrawn + all_strands(@mice[@spare.mouse_count..due]),
+    is_spare_ready: due == @mice.size,
+  }
+
+  @undrawn.clear()
+  @spare.undrawn.clear()
+  @drawn = proof_only(@drawn + sewing.changes)
+  @spare.drawn = proof_only(@spare.drawn + sewing.for_spare)
+  @spare.mouse_count = due
+  if sewing.is_spare_ready { (@drawn, @spare) = (@spare.drawn, Spare.blank(@time)) }
+  sewing
 }
 
 // All the thread that's on the floor, for a picture that has to start from nothing.
 pub fn World.take_all_strands(edit self) -> List<Strand> {
-  claim identical(@drawn, result) and @undrawn.is_empty()
+  claim identical(@drawn, result) and @undrawn.is_empty() and @spare.drawn.is_empty()
 
   all = all_strands(@mice)
   @undrawn.clear()
-  @drawn = proof_only(all)
+  (@drawn, @spare) = (proof_only(all), Spare.blank(@time))
   all
 }
 

@@ -40,12 +40,28 @@ test "the strands that are drawn add up to one for each tile that each mouse kno
   for round in 0..4 {
     world.run_for(15)
     world.push(floor_plan.refuge_count + 2, 28, 10 + round * 6)
-    sew(edit drawn, world.take_new_strands())
+    sew(edit drawn, world.take_new_strands().changes)
   }
 
   sew(edit whole, world.take_all_strands())
   expect drawn == whole
   expect drawn.values().sum() == world.mice.sum(mouse => mouse.body.chart.stitches.size)
+}
+
+test "the thread is sewn afresh every minute, and no frame has to do much of that" {
+  set_time_limit(5m)
+  seconds = each(F32(1.0 / 60.0), longest_step)
+  var world = World.at_nightfall(), busiest = 0, ready_at = List<Int>()
+  _ = world.take_all_strands()
+  while world.time < 50 + 125 {
+    world.step(seconds)
+    sewing = world.take_new_strands()
+    busiest = max(busiest, sewing.for_spare.size)
+    if sewing.is_spare_ready { ready_at.push((world.time - 50).to_int_clamped(0, 999)) }
+  }
+
+  expect ready_at == [60, 120]
+  expect busiest < world.take_all_strands().size / 100
 }
 
 test "a pounce frightens the mice that are near, and no others, and they all get to safety" {

@@ -3,7 +3,7 @@
 // There can be a million strands, so only the changes are drawn. Each strand adds whole numbers to
 // the picture, and a 16-bit float holds those exactly up to 2048, which is some 80 threads on top
 // of each other. So subtracting the same strand later takes it out without a trace, except for a
-// little rounding where the pile was deeper than that.
+// little rounding where the pile was deeper than that. spare.stet says how that's cleared away.
 import gpu
 import graphics { Frame, RenderPass, Sampler, Texture }
 import math { tau }
@@ -12,7 +12,7 @@ import shading {
   sqrt, transparent, vec2, white,
 }
 import ../grid
-import ../strands { Strand }
+import ../strands { Sewing, Strand }
 import ./light { Lighting }
 import ./shapes { golden_angle }
 
@@ -22,25 +22,36 @@ const one_thread: F32 = 24
 const thread_radius: F32 = texel * 1.2
 const knot_radius: F32 = 0.11
 
-pub type Cloth { picture: Texture }
+pub type Cloth { picture: Texture, spare: Texture }
 
 pub fn Cloth.new(strands: [Strand]) -> Cloth {
-  picture = graphics.create_texture_by_drawing(
+  cloth = Cloth { picture: blank_picture(), spare: blank_picture() }
+  sew_on(cloth.picture, strands)
+  cloth
+}
+
+fn blank_picture() -> Texture {
+  graphics.create_texture_by_drawing(
     grid.width * texels_per_tile,
     grid.height * texels_per_tile,
     transparent,
     (edit _) => {},
     sampler: Sampler { repeats: false, mipmaps: false },
   )
-
-  cloth = Cloth { picture }
-  cloth.sew(strands)
-  cloth
 }
 
-pub fn Cloth.sew(self, strands: [Strand]) {
+pub fn Cloth.sew(edit self, sewing: Sewing) {
+  sew_on(@picture, sewing.changes)
+  sew_on(@spare, sewing.for_spare)
+  if sewing.is_spare_ready {
+    (@picture, @spare) = (@spare, @picture)
+    @spare.redraw(transparent, (edit _) => {})
+  }
+}
+
+fn sew_on(picture: Texture, strands: [Strand]) {
   if strands.is_empty() { return }
-  @picture.redraw(none, (edit pass) => {
+  picture.redraw(none, (edit pass) => {
     pass.camera = Camera2d { top_left: Vec2.zero(), size: grid.size }
     pass.draw_quads(
       gpu.Buffer.of(strands),
