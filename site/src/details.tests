@@ -5,7 +5,7 @@ import shading { direction, vec2 }
 import test_tabs { BrowserTab, TestColor, becomes_true, css, wait }
 import ./grid
 import ./tabs {
-  brightness, click_at, color_on, is_golden, look, magnified_color, magnify, open_house,
+  brightness, click_at, color_on, figures, is_golden, look, magnified_color, magnify, open_house,
 }
 import ./world { World }
 
@@ -43,6 +43,31 @@ test "a mouse is drawn with a crumb at its nose only while it carries one" {
   play_for(tab, 1s)
   expect tab.has_text(css(".followed p"), "Racing home with a crumb.")
   expect shows_crumb_at_nose(tab)
+}
+
+// A crumb is golden, like the hat and its blossom, so this looks for what has changed.
+test "crumbs that are dropped on the straw hat are counted, and are seen around it" {
+  set_time_limit(10m)
+  middle = vec2(83.5, 78.5)
+  var world = World.at_nightfall()
+  before = world.crumbs.floor
+  world.scatter(middle, 40, 3.5)
+  heaps = grid.Area { left: 78, top: 73, width: 11, height: 11 }.tiles()
+    .filter(tile => world.crumbs.floor[tile] > before[tile])
+
+  tab = open_house(is_paused: true)
+  on_floor = figures(tab, ".ledger")[0]
+  bare = heaps.map(tile => colors_on_tile(tab, tile))
+  tab.click("Crumbs")
+  click_at(tab, F64(middle.x), F64(middle.y))
+  look(tab)
+  expect figures(tab, ".ledger")[0] == on_floor + 40 and heaps.size >= 8
+  for k, tile in heaps { expect colors_on_tile(tab, tile) != bare[k] }
+}
+
+fn colors_on_tile(tab: BrowserTab, tile: grid.Tile) -> List<TestColor> {
+  (x, y) = (F64(grid.column_of(tile)) + 0.1, F64(grid.row_of(tile)) + 0.1)
+  List.filled_by(25, k => color_on(tab, x + F64(k % 5) * 0.2, y + F64(k / 5) * 0.2))
 }
 
 fn is_green(color: TestColor) -> Bool { color.g > color.r + 20 and color.g > color.b + 10 }
