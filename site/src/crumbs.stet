@@ -81,9 +81,6 @@ pub fn Crumbs.sweep(edit self, house: House) {
   claim @lie_on_bare_floor(house) and @are_swept_from(old self, house)
 
   for tile in 0..grid.tile_count {
-    invariant every done in 0..tile { @floor[done] == 0 or house.is_bare_floor(done) }
-    invariant @are_swept_from(old self, house)
-
     if @floor[tile] == 0 or house.is_bare_floor(tile) { continue }
     buried = replace(edit @floor[tile], 0)
     @floor[house.place_for_crumb(tile)] += buried

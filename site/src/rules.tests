@@ -233,7 +233,8 @@ fn Watch.follow_crumbs(edit self, mice_before: [Mouse], before: Crumbs) {
       @sights.add(:crumb_hoarded)
     } else if had_one and not has_one {
       expect mouse.is_frightened()
-      floor[@world.house.place_for_crumb(mouse.body.tile())] += 1
+      (here, house) = (mouse.body.tile(), @world.house)
+      floor[if house.is_bare_floor(here) { here } else { house.place_for_crumb(here) }] += 1
       @sights.add(:crumb_let_fall)
     }
   }
