@@ -3,9 +3,13 @@
 import math { tau }
 import shading { direction, vec2 }
 import test_tabs { BrowserTab, TestColor, becomes_true, css, wait }
+import ./draw/morsels
+import ./floor_plan
+import ./furniture { Piece }
 import ./grid
 import ./tabs {
-  brightness, click_at, color_on, figures, is_golden, look, magnified_color, magnify, open_house,
+  brightness, click_at, color_on, colors_near, figures, is_golden, look, magnified_color, magnify,
+  open_house,
 }
 import ./world { World }
 
@@ -68,6 +72,35 @@ test "crumbs that are dropped on the straw hat are counted, and are seen around 
 fn colors_on_tile(tab: BrowserTab, tile: grid.Tile) -> List<TestColor> {
   (x, y) = (F64(grid.column_of(tile)) + 0.1, F64(grid.row_of(tile)) + 0.1)
   List.filled_by(25, k => color_on(tab, x + F64(k % 5) * 0.2, y + F64(k / 5) * 0.2))
+}
+
+// Drops crumbs on the middle of each of these pieces, and counts those beside them that can't be
+// seen. The window is doubled, since a crumb is only a third of a tile across.
+fn count_hidden_crumbs(pieces: [Piece]) -> Int {
+  var world = World.at_nightfall(), beside = Set<grid.Tile>()
+  tab = open_house(is_paused: true)
+  tab.click("Crumbs")
+  for piece in pieces {
+    middle = piece.center() + 0.25
+    click_at(tab, F64(middle.x), F64(middle.y))
+    world.scatter(middle, 40, 3.5)
+    for tile in piece.tiles() {
+      for side in grid.Side.all { beside.add(grid.beside(tile, side)) }
+    }
+  }
+
+  tab.resize(1840, 1000)
+  wait(50ms)
+  look(tab)
+  var crumbs = List<morsels.Morsel>()
+  for tile in beside { crumbs.append(morsels.on_tile(tile, world.crumbs)) }
+  expect crumbs.size > pieces.size * 10
+  crumbs.count(crumb => not colors_near(tab, crumb.at * 2).any(is_golden))
+}
+
+test "no crumb that rolls off the knitting basket is hidden by its rim" {
+  set_time_limit(10m)
+  expect count_hidden_crumbs(floor_plan.pieces.filter(piece => piece.kind == :basket)) == 0
 }
 
 fn is_green(color: TestColor) -> Bool { color.g > color.r + 20 and color.g > color.b + 10 }

@@ -3,7 +3,7 @@ import gpu
 import graphics { RenderPass }
 import shading { Quad, Rgba, Vec2, direction, noise, random, rgb, sin, sqrt, vec2 }
 import ../crumbs { Crumbs }
-import ../grid
+import ../grid { Tile }
 import ../world { World }
 import ./light { Lighting }
 import ./shapes { Paint, disc, golden_angle }
@@ -12,19 +12,23 @@ import ./shapes { Paint, disc, golden_angle }
 const most_on_a_tile = 12
 const most_in_a_heap = 300
 
-data Morsel { at: Vec2, quirk: F32 }
+pub data Morsel { at: Vec2, quirk: F32 }
 
 pub fn draw_fallen(edit pass: RenderPass, crumbs: Crumbs, lighting: Lighting) {
   var morsels = List<Morsel>()
   for tile in 0..grid.tile_count {
-    for k in 0..min(crumbs.floor[tile], most_on_a_tile) {
-      seed = (tile * most_on_a_tile + k) * 3
-      at = grid.center_of(tile) + (vec2(random(seed), random(seed + 1)) - 0.5) * 0.9
-      morsels.push(Morsel { at, quirk: random(seed + 2) })
-    }
+    if crumbs.floor[tile] > 0 { morsels.append(on_tile(tile, crumbs)) }
   }
 
   draw(edit pass, morsels, lighting)
+}
+
+pub fn on_tile(tile: Tile, crumbs: Crumbs) -> List<Morsel> {
+  List.filled_by(min(crumbs.floor[tile], most_on_a_tile), k => {
+    seed = (tile * most_on_a_tile + k) * 3
+    at = grid.center_of(tile) + (vec2(random(seed), random(seed + 1)) - 0.5) * 0.9
+    Morsel { at, quirk: random(seed + 2) }
+  })
 }
 
 // A hoard spills out of the top of its refuge, in a spiral like a sunflower's seeds.
