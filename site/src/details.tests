@@ -98,9 +98,9 @@ fn count_hidden_crumbs(pieces: [Piece]) -> Int {
   crumbs.count(crumb => not colors_near(tab, crumb.at * 2).any(is_golden))
 }
 
-test "no crumb that rolls off the knitting basket is hidden by its rim" {
+test "no crumb that rolls off any piece or hole is hidden by it" {
   set_time_limit(10m)
-  expect count_hidden_crumbs(floor_plan.pieces.filter(piece => piece.kind == :basket)) == 0
+  expect count_hidden_crumbs(floor_plan.pieces) == 0
 }
 
 fn is_green(color: TestColor) -> Bool { color.g > color.r + 20 and color.g > color.b + 10 }
