@@ -33,14 +33,14 @@ The main claims are on `World` and its methods (world.stet), so they cover every
 - Checked by the compiler (package.stet): only mouse.stet can make a body jump, and only body.stet can move a map.
 - Only tested: that a mouse never ends up inside a wall or solid furniture, and that a mouse is drawn on the tile that its map says it's on.
 
-**Nothing is swept into a sealed corner if there's anywhere better.** A mouse that a piece comes down on goes to the nearest open tile from which it could really walk to some refuge. It may be carried over other furniture, but never into a wall or a hole. Only if no tile beside the piece is like that will the nearest open tile do. Crumbs that come off or out from under a piece go by the same rule, and that includes a table's spills and a click on top of a piece. A mouse or a crumb that a piece shuts in, without coming down on it, stays where it is.
+**Sweeping avoids sealed corners.** A mouse that a piece comes down on goes to the nearest open tile from which it could really walk to some refuge. It may be carried over other furniture, but never into a wall or a hole. Only if no tile beside the piece is like that will the nearest open tile do. Crumbs that come off or out from under a piece go by the same rule, and that includes a table's spills and a click on top of a piece. A mouse or a crumb that a piece shuts in, without coming down on it, stays where it is.
 - Proved (the claims on `World` and `World.push`): being swept changes no map, and what's only shut in isn't moved.
 - Only tested (landing.tests): which tile is chosen, against a plain model, for every tile under pieces that are crowded into corners.
 
-**Every crumb is on bare floor, carried, hoarded or eaten.** One that's dropped, spilled or let fall on a piece or a hole, or that a piece comes down on, goes to the nearest bare floor. None crosses a wall or is thrown through a hole, though it may go through a doorway, and a click on a wall may scatter to either side. A hoard travels with its home. The picture shows at most 12 crumbs on a tile and 300 in a hoard, and the panel counts them all.
+**Every crumb is on bare floor, carried, hoarded or eaten.** One that's dropped, spilled or let fall on a piece or a hole, or that a piece comes down on, goes to the nearest bare floor. None crosses a wall or is thrown through a hole, though it may go through a doorway, and a click on a wall may scatter to either side. A hoard travels with its home. A crumb that lies by a piece is drawn over its rim and shadow. The picture shows at most 12 crumbs on a tile and 300 in a hoard, and the panel counts them all.
 - Proved (crumbs.stet, and `forage` in foraging.stet): those four always add up to the crumbs that were dropped, and the counts of dropped and eaten never fall. A mouse carries one at most, and lets go of it when it forages while hidden or frightened. It only touches its own crumb, those on its tile or where its own falls, and the hoard that it's hidden in. Scattering adds just as many as were asked for to the floor.
 - Proved (the claims on `World` and `World.push`): no crumb that's counted as on the floor is under a piece, in a hole or in a wall. A push changes none of the four counts and no hoard, and takes no crumb from a tile that's still bare floor. Nothing else that the viewer does moves any.
-- Only tested: that each mouse forages in every step and with its own mouth, when mice pick up and eat crumbs, that a pup doesn't inherit one, which bare tile a crumb lands on, that it crosses no wall, and that the page shows the right figures.
+- Only tested: that each mouse forages in every step and with its own mouth, when mice pick up and eat crumbs, that a pup doesn't inherit one, which bare tile a crumb lands on, that it crosses no wall, that the piece beside it doesn't hide it, and that the page shows the right figures.
 
 **A thread shows exactly how much its mouse knows.** It has a strand for each tile that the mouse has walked on or has felt to be clear again, and a knot for each tile of an obstacle that it has felt. Going over known ground unwinds nothing.
 - Proved (the claims on `World`, with strands.stet): all that the page has been given to sew and unpick, frame by frame or afresh, comes to exactly one piece for each tile on each present mouse's map. So nothing is left of a corrected memory, or of a mouse that has gone. `show` in app.stet passes all that it takes to the cloth, and no other module may take any.
@@ -53,7 +53,7 @@ The main claims are on `World` and its methods (world.stet), so they cover every
 
 The proofs say nothing about a call that panics, about steering or about the shaders. They take the house's word for what's on a tile, and the grid's for which tiles are neighbors, and those are only tested. That a step is at most 1/15 of a second is checked at run time.
 
-rules.tests checks all four rules on 36 mice as they run, without using the claims, while a viewer meddles at random. It takes the page's own steps, shuts doorways and holes, and runs through the ends of seasons. Page tests look in the picture for the rooms, furniture, blossoms, knots, mice, crumbs on the floor, in a mouth and in a hoard, the kitten and her ring, and a followed mouse's map and route. They also use every tool by the keys alone. It has only been run on Chromium's software GPU.
+rules.tests checks the rules on fright, maps, crumbs and thread on 36 mice as they run, without using the claims, while a viewer meddles at random. It takes the page's own steps, shuts doorways and holes, and runs through the ends of seasons. Page tests look in the picture for the rooms, furniture, blossoms, knots, mice, crumbs on the floor, in a mouth and in a hoard, the kitten and her ring, and a followed mouse's map and route. They also use every tool by the keys alone. It has only been run on Chromium's software GPU.
 
 ## The code
 It's all in site/src. Start with world.stet, and then mouse.stet, which hands each mood to homes.stet, exploring.stet, foraging.stet or fear.stet. app.stet, controls.stet, aim.stet, commands.stet and panel.stet are the page. draw/ has the shaders, which paint everything from distances, and draw/cloth.stet is where the threads pile up.

@@ -14,13 +14,20 @@ const most_in_a_heap = 300
 
 pub data Morsel { at: Vec2, quirk: F32 }
 
-pub fn draw_fallen(edit pass: RenderPass, crumbs: Crumbs, lighting: Lighting) {
-  var morsels = List<Morsel>()
+// Mice run over the crumbs in the open. Those that lie by a piece have to be drawn after it, or its
+// rim and its shadow would hide them.
+pub data Fallen { in_the_open: List<Morsel> = [], by_pieces: List<Morsel> = [] }
+
+pub fn fallen(world: World) -> Fallen {
+  surrounds = world.house.pieces.map(piece => piece.area().grown_by(1))
+  var found = Fallen {}
   for tile in 0..grid.tile_count {
-    if crumbs.floor[tile] > 0 { morsels.append(on_tile(tile, crumbs)) }
+    if world.crumbs.floor[tile] == 0 { continue }
+    edit morsels = if surrounds.any(area => area.has(tile)) { found.by_pieces } else { found.in_the_open }
+    morsels.append(on_tile(tile, world.crumbs))
   }
 
-  draw(edit pass, morsels, lighting)
+  found
 }
 
 pub fn on_tile(tile: Tile, crumbs: Crumbs) -> List<Morsel> {
@@ -45,7 +52,7 @@ pub fn draw_hoards(edit pass: RenderPass, world: World, lighting: Lighting) {
   draw(edit pass, morsels, lighting)
 }
 
-fn draw(edit pass: RenderPass, morsels: [Morsel], lighting: Lighting) {
+pub fn draw(edit pass: RenderPass, morsels: [Morsel], lighting: Lighting) {
   pass.draw_quads(
     gpu.Buffer.of(morsels),
     :premultiplied,

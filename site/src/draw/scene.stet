@@ -20,13 +20,15 @@ pub fn draw(canvas: HTMLCanvasElement, world: World, cloth: Cloth, view: Camera2
     glow: cloth.glow(edit frame),
   }
 
+  fallen = morsels.fallen(world)
   frame.render_to_screen(rooms.outdoors, (edit pass) => {
     pass.camera = view
     rooms.draw(edit pass, lighting)
     cloth.draw(edit pass, if world.followed is none { 1 } else { 0.12 }, lighting)
-    morsels.draw_fallen(edit pass, world.crumbs, lighting)
+    morsels.draw(edit pass, fallen.in_the_open, lighting)
     mice.draw(edit pass, world, 0, world.mice.size, lighting)
     pieces.draw(edit pass, world, lighting)
+    morsels.draw(edit pass, fallen.by_pieces, lighting)
     morsels.draw_hoards(edit pass, world, lighting)
     if world.followed is some(number) {
       memory.draw(edit pass, world.mice[number], world.house, lighting)
