@@ -86,7 +86,12 @@ pub fn Area.size(self) -> Vec2 { vec2(F32(@width), F32(@height)) }
 pub fn Area.center(self) -> Vec2 { vec2(F32(@left), F32(@top)) + @size() / 2 }
 
 pub fn Area.grown_by(self, tiles: Int) -> Area {
-  Area { left: @left - tiles, top: @top - tiles, width: @width + tiles * 2, height: @height + tiles * 2 }
+  Area {
+    left: @left - tiles,
+    top: @top - tiles,
+    width: @width + tiles * 2,
+    height: @height + tiles * 2,
+  }
 }
 
 pub fn Area.has(self, tile: Tile) -> Bool {

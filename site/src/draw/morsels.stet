@@ -23,7 +23,12 @@ pub fn fallen(world: World) -> Fallen {
   var found = Fallen {}
   for tile in 0..grid.tile_count {
     if world.crumbs.floor[tile] == 0 { continue }
-    edit morsels = if surrounds.any(area => area.has(tile)) { found.by_pieces } else { found.in_the_open }
+    edit morsels = if surrounds.any(area => area.has(tile)) {
+      found.by_pieces
+    } else {
+      found.in_the_open
+    }
+
     morsels.append(on_tile(tile, world.crumbs))
   }
 
