@@ -11,10 +11,11 @@ Two thousand mice explore a dark house in lengthening loops from home. Each unwi
 - **Crumbs** (2) drops crumbs. Mice carry them home and go back for more, and a meal makes a mouse bolder.
 - **Kitten** (3) pounces. She never catches anyone, but a fright costs a mouse some confidence, and the crumb that it's carrying. A nest stays in for as long as she lies on it.
 - **Follow** (4) shows the house as one mouse believes it to be, with its route in white and its mistakes in red. Escape lets it go.
+- **Box** (5) sets down a cardboard box for the mice to find, or takes away the one that you click. An outline shows beforehand which it would do, or that the box wouldn't fit. On a touch screen, that shows while the finger is down.
 - Scroll or pinch to zoom, and drag the floor or use the arrows to pan. P pauses and H hurries.
 - Without a pointer, Tab to the house. A ring appears, which the arrows move a tile at a time, or eight with Shift, and which pans at the edge. Enter or Space clicks there, or picks up a piece of furniture and puts it down.
 
-Left alone, mice creep along walls, stumble on other refuges and sometimes move in. Every several minutes a nest's season ends: its mice leave and take their thread with them, and pups start a blossom in a new color. Without that, the floor would end as one mat of thread.
+Left alone, mice creep along walls, stumble on other refuges, come back to explore from them and sometimes move in. Every several minutes a nest's season ends: its mice leave and take their thread with them, and pups start a blossom in a new color. Without that, the floor would end as one mat of thread.
 
 ## The rules
 The main claims are on `World` and its methods (world.stet), so they cover every step and anything that the viewer does.
@@ -50,6 +51,12 @@ The main claims are on `World` and its methods (world.stet), so they cover every
 - Proved (the claims on `World` and `take_new_strands`): what the page has been given for the spare comes to exactly the mice's threads by the time that it's told to show it, with nothing missing or doubled, whatever happened meanwhile.
 - Only tested (specks.tests and world.tests): that a spare is ready every minute, that no frame sews a hundredth of the thread on it, that the specks go, and that no frame shows the change.
 - The limits that are left: a speck can last about 80 seconds of play, and a pause stops that clock. A pile over 80 deep is still rounded while it's there. The spare takes another 51 MB on the GPU. After a lost GPU, all the thread is still sewn in one frame. The frame rate hasn't been measured on a real GPU.
+
+**A box is a refuge like any other, and every one is new.** It's 4 tiles square, and fits wherever Move could put a piece of that size. The house opens with none, and there can be eight. One that's refused changes nothing, and the page says why. No mouse knows of a box until it meets it, and one that it comes down on stays on its tile. It has room for 60 and half as many again as its hoard has crumbs, and a color and seasons of its own. Pups are only born where someone lives, which includes the place of a last resident as it leaves.
+
+**Taking a box away tells only the mice that are resting in it.** They're left where it stood, in sight and frozen, and its hoard is spread over those tiles. The others find out by meeting the bare floor. A mouse has lost its home once it's turned out of it, or feels that the tile where it slept is no refuge. It can't tell a home that was taken from one that was moved. It settles in the next refuge that it rests in, with its map and its color. One that comes home to find another box over its bed settles there without a fright. No mouse rests or is born, and no crumb is hoarded, in a box that isn't there. Setting one down or taking one away changes no map or thread, and makes or destroys no mouse or crumb.
+
+**About one outing in three starts from a mouse's outpost.** That's the last refuge other than its home that it has rested in, so for a mouse that has just moved house, it's usually the old home. It runs there by the shortest way that it knows, makes a loop with all its nerve and goes home, which counts as one outing. Going back for crumbs comes first. If it knows no way there it sets out from home, and if the way turns out to be blocked it goes back. It has no outpost once it feels that its own has been moved or taken, until it rests in another. On an outing to it or from it, that's a fright, and so is finding another refuge in its place.
 
 The proofs say nothing about a call that panics, about steering or about the shaders. They take the house's word for what's on a tile, and the grid's for which tiles are neighbors, and those are only tested. That a step is at most 1/15 of a second is checked at run time.
 
