@@ -3,17 +3,17 @@ import ./crumbs { Crumbs }
 import ./homes
 import ./luck { Luck }
 import ./mouse { Mouse }
-import ./nests { Nest, room_in }
+import ./nests { Nest, Nests, room_in }
 
 const seconds_to_wilt: F32 = 30
 
-pub fn take_census(edit all: [Nest], mice: [Mouse]) {
-  for edit nest in all { nest.residents = 0 }
+pub fn take_census(edit all: Nests, mice: [Mouse]) {
+  for _, edit nest in all { nest.residents = 0 }
   for mouse in mice { all[mouse.home].residents += 1 }
 }
 
 // A mouse that wakes in a strange refuge may stay for good, especially if it's roomier than home.
-pub fn consider_staying(edit mouse: Mouse, all: [Nest], crumbs: Crumbs) {
+pub fn consider_staying(edit mouse: Mouse, all: Nests, crumbs: Crumbs) {
   is_roomier = room_in(all, mouse.shelter, crumbs) > room_in(all, mouse.home, crumbs)
   if mouse.luck.chance(if is_roomier { 0.6 } else { 0.1 }) { homes.adopt(edit mouse) }
 }
@@ -25,7 +25,7 @@ pub fn decides_to_leave(edit mouse: Mouse, nest: Nest) -> Bool {
 }
 
 // A pup is usually born where a mouse has left, and otherwise wherever a family has the most room.
-pub fn birthplace(vacated: Size, all: [Nest], crumbs: Crumbs, edit luck: Luck) -> Size {
+pub fn birthplace(vacated: Size, all: Nests, crumbs: Crumbs, edit luck: Luck) -> Size {
   var best = vacated
   if luck.chance(0.7) { return best }
   for refuge, nest in all {

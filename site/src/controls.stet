@@ -122,10 +122,13 @@ pub fn turn_wheel(event: PointerEvent) {
 pub fn steer(motion: Motion, camera: Camera) { @zoom = camera.zoom_after(motion) }
 
 fn grasp_at(at: Vec2) -> Grasp? {
-  number =
-    try news.pieces.find_where(piece => piece.is_movable() and piece.covers(grid.tile_under(at)))
-  piece = news.pieces[number]
-  Grasp { piece: number, offset: at - shading.vec2(F32(piece.left), F32(piece.top)) }
+  for number, piece in news.pieces {
+    if piece.is_movable() and piece.covers(grid.tile_under(at)) {
+      return Grasp { piece: number, offset: at - shading.vec2(F32(piece.left), F32(piece.top)) }
+    }
+  }
+
+  none
 }
 
 fn camera_at(event: PointerEvent) -> Camera {

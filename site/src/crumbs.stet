@@ -7,12 +7,12 @@ import ./house { House }
 pub type Crumbs {
   pub readonly floor: List<Size>,
   pub readonly mouths: List<Mouthful>,
-  pub readonly hoards: List<Size>,
+  pub readonly hoards: Map<Size, Size>,
   pub readonly eaten: Size = 0,
   pub readonly dropped: Size = 0,
 } where floor.size == grid.tile_count
   // Every crumb that was ever dropped is on the floor, carried, hoarded or eaten.
-  claim @dropped == @floor.sum() + @mouths.sum() + @hoards.sum() + @eaten
+  claim @dropped == @floor.sum() + @mouths.sum() + @hoards.values().sum() + @eaten
 
 // A mouse carries one crumb at most.
 pub type Mouthful = Int where 0 <= it <= 1
@@ -23,7 +23,7 @@ pub fn Crumbs.new(mouse_count: Size, refuge_count: Size) -> Crumbs {
   Crumbs {
     floor: List.filled(grid.tile_count, 0),
     mouths: List.filled(mouse_count, 0),
-    hoards: List.filled(refuge_count, 0),
+    hoards: Map.of_pairs(List.filled_by(refuge_count, refuge => (refuge, 0))),
   }
 }
 
@@ -68,7 +68,7 @@ pub fn Crumbs.let_fall(edit self, mouse: Size, tile: Tile) {
 
 // The mouse's crumb, if it has one, goes into this refuge's hoard.
 pub fn Crumbs.hoard(edit self, mouse: Size, refuge: Size) {
-  require mouse < @mouths.size and refuge < @hoards.size
+  require mouse < @mouths.size and @hoards.has(refuge)
   claim @mouths[mouse] == 0 and @hoards[refuge] == old @hoards[refuge] + old @mouths[mouse]
   claim @dropped == old @dropped and @eaten == old @eaten
 
@@ -101,7 +101,7 @@ pub spec fn Crumbs.are_swept_from(self, before: Crumbs, house: House) -> Bool {
 
 // Eats one crumb from a hoard, and returns false if there's none.
 pub fn Crumbs.eat(edit self, refuge: Size) -> ignorable Bool {
-  require refuge < @hoards.size
+  require @hoards.has(refuge)
   claim result == (old @hoards[refuge] > 0)
   claim if result {
     @eaten == old @eaten + 1 and @hoards[refuge] == old @hoards[refuge] - 1
@@ -126,7 +126,7 @@ pub fn Crumbs.tally(self) -> Tally {
   Tally {
     on_floor: @floor.sum(),
     carried: @mouths.sum(),
-    hoarded: @hoards.sum(),
+    hoarded: @hoards.values().sum(),
     eaten: @eaten,
     dropped: @dropped,
   }

@@ -106,7 +106,7 @@ fn cast_about(edit mouse: Mouse, house: House) {
 
 // The way to the nearest refuge that it can smell.
 fn way_by_scent(body: Body, house: House) -> Vec2? {
-  smelled = house.pieces.filter(piece => {
+  smelled = house.pieces.values().filter(piece => {
     piece.kind.is_refuge
       and (piece.center() - body.at).length() < refuge_scent
       and body.is_open_to(house, piece.center())

@@ -39,7 +39,10 @@ pub fn forage(edit mouse: Mouse, number: Size, house: House, edit crumbs: Crumbs
   )
 
   claim if (old crumbs).lie_on_bare_floor(house) { crumbs.lie_on_bare_floor(house) }
-  claim is_same_except(old crumbs.hoards, crumbs.hoards, mouse.shelter)
+  claim every refuge: Size {
+    refuge == mouse.shelter or crumbs.hoards.get(refuge) == (old crumbs.hoards).get(refuge)
+  }
+
   claim if not mouse.is_hidden {
     crumbs.hoards == old crumbs.hoards and crumbs.eaten == old crumbs.eaten
   }

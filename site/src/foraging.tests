@@ -25,7 +25,7 @@ test "a frightened mouse drops its crumb where it stands" {
   where_it_stood = mouse.body.tile()
   fear.startle(edit mouse, 0.2)
   pass_time(edit mouse, house, edit crumbs, 3)
-  expect mouse.is_hidden and crumbs.floor[where_it_stood] == 1 and crumbs.hoards == [0]
+  expect mouse.is_hidden and crumbs.floor[where_it_stood] == 1 and crumbs.hoards.values() == [0]
 }
 
 test "a well-fed mouse grows bolder than a hungry one" {

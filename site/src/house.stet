@@ -6,10 +6,10 @@ import ./grid { Tile }
 
 pub type Ground = floor | solid | refuge
 
-// `bare` is the house without its furniture, and `ground` is the house with it. `has_way_out` is
-// true of each tile from which a mouse could walk to some refuge.
+// Each piece keeps its number for good. `bare` is the house without its furniture, and `ground` is
+// the house with it. `has_way_out` is true of each tile from which a mouse could walk to a refuge.
 pub type House {
-  pub readonly pieces: List<Piece>,
+  pub readonly pieces: Map<Size, Piece> = Map(),
   bare: List<Ground>,
   ground: List<Ground>,
   has_way_out: List<Bool> = [],
@@ -21,8 +21,8 @@ pub fn House.new(pieces: [Piece] = floor_plan.pieces) -> House {
     for tile in area.tiles() { bare[tile] = :floor }
   }
 
-  var house = House { pieces, bare, ground: bare }
-  for piece in pieces { house.set_down(piece) }
+  var house = House { bare, ground: bare }
+  for number, piece in pieces { house.set_down(number, piece) }
   house.find_ways_out()
   house
 }
@@ -36,7 +36,13 @@ pub fn House.is_wall(self, tile: Tile) -> Bool { @bare[tile] == :solid }
 fn House.is_unbroken_wall(self, tile: Tile) -> Bool { @is_wall(tile) and @is_solid(tile) }
 
 // The number of the piece that covers this tile.
-pub fn House.piece_at(self, tile: Tile) -> Size? { @pieces.find_where(piece => piece.covers(tile)) }
+pub fn House.piece_at(self, tile: Tile) -> Size? {
+  for number, piece in @pieces {
+    if piece.covers(tile) { return number }
+  }
+
+  none
+}
 
 pub fn House.refuge_at(self, tile: Tile) -> Size? {
   if @ground[tile] == :refuge { @piece_at(tile) } else { none }
@@ -54,8 +60,7 @@ pub fn House.move(edit self, number: Size, left: Int, top: Int) -> ignorable Boo
   if after == before or not before.is_movable() or not @has_room_for(number, after) { return false }
 
   for tile in before.tiles() { @ground[tile] = @bare[tile] }
-  @pieces[number] = after
-  @set_down(after)
+  @set_down(number, after)
   @find_ways_out()
   true
 }
@@ -76,7 +81,8 @@ pub fn House.push(edit self, number: Size, left: Int, top: Int) -> Bool {
   @move(number, piece.left, piece.top)
 }
 
-fn House.set_down(edit self, piece: Piece) {
+fn House.set_down(edit self, number: Size, piece: Piece) {
+  @pieces[number] = piece
   for tile in piece.tiles() {
     @ground[tile] = if piece.kind.is_refuge { :refuge } else { :solid }
   }
@@ -84,7 +90,8 @@ fn House.set_down(edit self, piece: Piece) {
 
 fn House.find_ways_out(edit self) {
   @has_way_out = @ground.map(ground => ground == :refuge)
-  var waiting = @pieces.filter(piece => piece.kind.is_refuge).flat_map(piece => piece.tiles())
+  var waiting =
+    @pieces.values().filter(piece => piece.kind.is_refuge).flat_map(piece => piece.tiles())
   while waiting.pop() is some(tile) {
     for side in grid.Side.all {
       next = grid.beside(tile, side)
@@ -141,7 +148,7 @@ fn House.place_off(self, start: Tile, origin: Tile, fits: fn(Tile) -> Bool) -> T
   nearest = @nearest(start, fits)
   if @has_way_out[nearest] { return nearest }
 
-  beside = @pieces
+  beside = @pieces.values()
     .filter(piece => piece.covers(start) or piece.covers(origin))
     .flat_map(piece => piece.tiles())
     .flat_map(tile => grid.Side.all.map(side => grid.beside(tile, side)))

@@ -1,7 +1,8 @@
 import ./grid { tile_at }
 
 fn number_of(house: House, kind: furniture.Kind) -> Size {
-  house.pieces.find_where(piece => piece.kind == kind) else panic("the house has one of each")
+  house.pieces.values().find_where(piece => piece.kind == kind)
+    else panic("the house has one of each")
 }
 
 test "every piece starts where it has room, and the refuges come first" {
@@ -46,7 +47,7 @@ test "however things are moved, the ground agrees with the pieces" (moves: List<
     house.move(Int(number) % house.pieces.size, grid.column_of(to), grid.row_of(to))
   }
 
-  expect house == House(house.pieces)
+  expect house == House(house.pieces.values())
 }
 
 test "the way out from under the stove is into the kitchen" {

@@ -20,6 +20,9 @@ pub data Nest {
   residents: Int = 0,
 }
 
+// Each refuge's nest, by its number.
+pub type Nests = Map<Size, Nest>
+
 pub const at_nightfall: [Nest; refuge_count] = [
   Nest { hue: 0.1, runs: 7, share: 5, season_length: 450 },
   Nest { hue: 0.93, runs: 6, share: 5, season_length: 290 },
@@ -35,6 +38,10 @@ pub const at_nightfall: [Nest; refuge_count] = [
 ]
 
 const all_shares = at_nightfall.sum(nest => nest.share)
+
+pub fn first_nests() -> Nests {
+  Map.of_pairs(List.filled_by(refuge_count, refuge => (refuge, at_nightfall[refuge])))
+}
 
 // The angle of one of a nest's runs.
 pub fn bearing(refuge: Size, edit luck: Luck) -> F32 {
@@ -63,7 +70,7 @@ pub fn Nest.step(edit self, seconds: F32, edit luck: Luck) {
 }
 
 // How many more mice a refuge could keep. A hoard makes room for more.
-pub fn room_in(nests: [Nest], refuge: Size, crumbs: Crumbs) -> Int {
+pub fn room_in(nests: Nests, refuge: Size, crumbs: Crumbs) -> Int {
   nest = nests[refuge]
   crumbs.mouths.size * nest.share / all_shares + crumbs.hoards[refuge] / 2 - nest.residents
 }

@@ -6,7 +6,7 @@ import ./furniture { Piece }
 import ./portrait { Portrait }
 import ./world { World }
 
-pub var pieces: List<Piece> = []
+pub var pieces = Map<Size, Piece>()
 pub var crumbs = Tally { on_floor: 0, carried: 0, hoarded: 0, eaten: 0, dropped: 0 }
 pub var followed: Portrait? = none
 var vacancies: List<Size> = []

@@ -112,7 +112,7 @@ fn expect_sound_footing(mouse: Mouse, house: House) {
 fn expect_crumbs_in_sight(world: World) {
   for tile, count in world.crumbs.floor {
     if count == 0 { continue }
-    expect is_indoors(tile) and not world.house.pieces.any(piece => piece.covers(tile))
+    expect is_indoors(tile) and not world.house.pieces.any((_, piece) => piece.covers(tile))
   }
 }
 
@@ -251,7 +251,7 @@ fn Watch.follow_crumbs(edit self, mice_before: [Mouse], before: Crumbs) {
     }
   }
 
-  expect after.eaten - before.eaten == hoards.sum() - after.hoards.sum()
+  expect after.eaten - before.eaten == hoards.values().sum() - after.hoards.values().sum()
   for refuge, hoard in after.hoards {
     diners = @world.mice.count(mouse => mouse.is_hidden and mouse.shelter == refuge)
     expect 0 <= hoards[refuge] - hoard <= diners

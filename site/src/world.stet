@@ -12,7 +12,7 @@ import ./house { House }
 import ./kitten { Kitten, thump_reach }
 import ./luck { Luck }
 import ./mouse { Mouse }
-import ./nests { Nest }
+import ./nests { Nests }
 import ./spare { Spare }
 import ./strands { Sewing, Strand, copies_drawn }
 
@@ -21,7 +21,7 @@ import ./strands { Sewing, Strand, copies_drawn }
 pub type World {
   pub readonly house: House,
   pub readonly mice: List<Mouse>,
-  pub readonly nests: List<Nest> = nests.at_nightfall,
+  pub readonly nests: Nests = nests.first_nests(),
   pub readonly crumbs: Crumbs,
   pub readonly kitten: Kitten = Kitten(),
   pub readonly time: F64 = 0.0,
@@ -109,7 +109,7 @@ pub fn World.step(edit self, seconds: F32) {
 
   @time += seconds
   if @luck.chance(seconds / seconds_between_spills) { @spill() }
-  for edit nest in @nests { nest.step(seconds, edit @luck) }
+  for _, edit nest in @nests { nest.step(seconds, edit @luck) }
   colony.take_census(edit @nests, @mice)
 
   alarm = if @kitten.step(seconds) { Alarm.thump } else { :scent(@kitten.reach()) }
@@ -131,7 +131,7 @@ spec fn World.can_become(self, before: Mouse, after: Mouse, number: Size) -> Boo
 }
 
 // The mouse was inside its home, and had outstayed that nest's season. A pup has taken its place.
-spec fn is_succeeded_by(mouse: Mouse, pup: Mouse, all: [Nest], house: House) -> Bool {
+spec fn is_succeeded_by(mouse: Mouse, pup: Mouse, all: Nests, house: House) -> Bool {
   mouse.is_hidden
     and mouse.shelter == mouse.home
     and all.get(mouse.home) is some(nest)
@@ -209,7 +209,7 @@ const seconds_between_spills: F32 = 20
 
 // Now and then a few crumbs fall from a table by themselves.
 fn World.spill(edit self) {
-  tables = @house.pieces.filter(piece => piece.kind is :tea_table | :dining_table)
+  tables = @house.pieces.values().filter(piece => piece.kind is :tea_table | :dining_table)
   @scatter(tables[@luck.below(tables.size)].center(), 6, 9)
 }
 

@@ -13,7 +13,7 @@ fn range_of(mouse: Mouse) -> F32 {
 
 test "the mice go a little farther each time, and keep coming home" {
   var world = World(36, 1)
-  for edit nest in world.nests { nest.season_length = 999 }  // No pups take over during the test.
+  for _, edit nest in world.nests { nest.season_length = 999 }  // No pups take over in the test.
   world.run_for(20)
   early = average(world, range_of)
   world.run_for(40)
@@ -131,7 +131,7 @@ test "mice that are carried off in their home start again where it's put down" {
 test "a sofa that's put down on a blossom sweeps its mice aside, and frightens them" {
   var world = World(144, 5)
   world.run_for(20)
-  sofa = world.house.pieces.find_where(piece => piece.kind == :sofa) else panic("there's a sofa")
+  sofa = floor_plan.pieces.find_where(piece => piece.kind == :sofa) else panic("there's a sofa")
   area = grid.Area { left: 18, top: 75, width: 20, height: 8 }
   in_the_way = world.mice.count(mouse => area.has(mouse.body.tile()))
   world.push(sofa, area.left, area.top)

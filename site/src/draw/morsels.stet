@@ -19,7 +19,7 @@ pub data Morsel { at: Vec2, quirk: F32 }
 pub data Fallen { in_the_open: List<Morsel> = [], by_pieces: List<Morsel> = [] }
 
 pub fn fallen(world: World) -> Fallen {
-  surrounds = world.house.pieces.map(piece => piece.area().grown_by(1))
+  surrounds = world.house.pieces.map((_, piece) => piece.area().grown_by(1))
   var found = Fallen {}
   for tile in 0..grid.tile_count {
     if world.crumbs.floor[tile] == 0 { continue }

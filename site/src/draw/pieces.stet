@@ -15,7 +15,7 @@ const overhang: F32 = 2.5
 data Figure { kind: Kind, center: Vec2, half: Vec2, is_round: Bool, is_refuge: Bool }
 
 pub fn draw(edit pass: RenderPass, world: World, lighting: Lighting) {
-  figures = world.house.pieces.map(piece => Figure {
+  figures = world.house.pieces.map((_, piece) => Figure {
     kind: piece.kind,
     center: piece.center(),
     half: piece.area().size() / 2,
