@@ -25,12 +25,13 @@ pub fn decides_to_leave(edit mouse: Mouse, nest: Nest) -> Bool {
 }
 
 // A pup is usually born where a mouse has left, and otherwise wherever a family has the most room.
-pub fn birthplace(vacated: Size, all: Nests, crumbs: Crumbs, edit luck: Luck) -> Size {
+// The census won't do to tell who lives where, since a mouse may have moved in this very step.
+pub fn birthplace(vacated: Size, all: Nests, mice: [Mouse], crumbs: Crumbs, edit luck: Luck) -> Size {
   var best = vacated
   if luck.chance(0.7) { return best }
-  for refuge, nest in all {
+  for refuge, _ in all {
     is_roomier = room_in(all, refuge, crumbs) > room_in(all, best, crumbs)
-    if nest.residents > 0 and is_roomier { best = refuge }
+    if is_roomier and mice.any(mouse => mouse.home == refuge) { best = refuge }
   }
 
   best

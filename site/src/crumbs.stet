@@ -76,6 +76,12 @@ pub fn Crumbs.hoard(edit self, mouse: Size, refuge: Size) {
   @mouths[mouse] = 0
 }
 
+pub fn Crumbs.start_hoard(edit self, refuge: Size) {
+  require not @hoards.has(refuge)
+
+  @hoards[refuge] = 0
+}
+
 // The crumbs that furniture has come down on are pushed out from under it.
 pub fn Crumbs.sweep(edit self, house: House) {
   claim @lie_on_bare_floor(house) and @are_swept_from(old self, house)

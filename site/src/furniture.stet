@@ -21,6 +21,7 @@ pub table Kind | label: Str         | width: Int | height: Int | is_round: Bool 
   slipper      | "slipper"          | 5          | 3           | false          | true
   book         | "fallen book"      | 4          | 3           | false          | true
   hole         | "hole in the wall" | 2          | 2           | false          | true
+  box          | "cardboard box"    | 4          | 4           | false          | true
 }
 
 pub data Piece { kind: Kind, left: Int, top: Int }

@@ -6,6 +6,25 @@ import ./grid { Area, Side, Tile }
 import ./house { House }
 import ./luck { Luck }
 import ./mouse { Mood, Mouse }
+import ./world { World }
+
+pub const kitchen_box = Piece { kind: :box, left: 38, top: 30 }
+
+// Sets down the kitchen box, and returns its number.
+pub fn set_kitchen_box(edit world: World) -> Size {
+  world.set_down_box(kitchen_box.left, kitchen_box.top) catch e { panic("it was refused: {e}") }
+}
+
+// All that there is to a mouse, in a form that can be compared.
+pub fn states_of(mice: [Mouse]) -> List<Text> {
+  mice.map(mouse => "{mouse.tag} {mouse.mood} {mouse.body.at} {mouse.home} {mouse.strands()}")
+}
+
+pub fn half_a_minute_in() -> World {
+  var world = World.at_nightfall()
+  world.run_for(30)
+  world
+}
 
 pub fn house_with(pieces: [(Kind, Int, Int)]) -> House {
   House(pieces.map(((kind, left, top)) => Piece { kind, left, top }))
@@ -83,6 +102,16 @@ pub fn mouse_at(house: House, at: Vec2, mood: Mood) -> Mouse {
 pub fn stroll(edit mouse: Mouse, house: House, heading: F32, tiles: Int) {
   (mouse.mood, mouse.is_hidden, mouse.body.heading) = (:sniffing, false, heading)
   for _ in 0..tiles * 4 { _ = mouse.body.walk(house, 0.25) }
+}
+
+// Leads a mouse straight to the middle of a tile, and leaves it sniffing there.
+pub fn lead_to(edit mouse: Mouse, house: House, column: Int, row: Int) {
+  goal = grid.center_of(grid.tile_at(column, row))
+  (mouse.mood, mouse.is_hidden) = (:sniffing, false)
+  for _ in 0..400 {
+    way = goal - mouse.body.at
+    mouse.body.shift(house, way.normalize_or_zero() * min(way.length(), 0.25))
+  }
 }
 
 // Leaves a mouse to itself until it's in this mood, which mustn't take over two minutes.

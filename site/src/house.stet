@@ -1,15 +1,22 @@
 // The house as it really is, which no mouse ever sees whole.
 import shading { Vec2 }
 import ./floor_plan
-import ./furniture { Piece }
+import ./furniture { Kind, Piece }
 import ./grid { Tile }
 
 pub type Ground = floor | solid | refuge
 
-// Each piece keeps its number for good. `bare` is the house without its furniture, and `ground` is
-// the house with it. `has_way_out` is true of each tile from which a mouse could walk to a refuge.
+pub const most_boxes = 8
+
+// Why a piece can't be set down.
+pub type Refusal = wall | in_the_way(Kind) | no_more_boxes
+
+// No number is ever given to a second piece. `bare` is the house without its furniture, and
+// `ground` is the house with it. `has_way_out` is true of each tile from which a mouse could walk
+// to some refuge.
 pub type House {
   pub readonly pieces: Map<Size, Piece> = Map(),
+  pub readonly next_number: Size,
   bare: List<Ground>,
   ground: List<Ground>,
   has_way_out: List<Bool> = [],
@@ -21,7 +28,7 @@ pub fn House.new(pieces: [Piece] = floor_plan.pieces) -> House {
     for tile in area.tiles() { bare[tile] = :floor }
   }
 
-  var house = House { bare, ground: bare }
+  var house = House { next_number: pieces.size, bare, ground: bare }
   for number, piece in pieces { house.set_down(number, piece) }
   house.find_ways_out()
   house
@@ -81,6 +88,24 @@ pub fn House.push(edit self, number: Size, left: Int, top: Int) -> Bool {
   @move(number, piece.left, piece.top)
 }
 
+pub fn House.box_count(self) -> Int { @pieces.count((_, piece) => piece.kind == :box) }
+
+// It's none if another box could go here.
+pub fn House.refusal_of(self, box: Piece) -> Refusal? {
+  if @box_count() >= most_boxes { :no_more_boxes } else { @obstacle_to(@next_number, box) }
+}
+
+// Returns the new box's number.
+pub fn House.add_box(edit self, left: Int, top: Int) -> ignorable Size {
+  box = Piece { kind: :box, left, top }
+  if @refusal_of(box) is some(refusal) { fail refusal }
+  number = @next_number
+  @next_number += 1
+  @set_down(number, box)
+  @find_ways_out()
+  number
+}
+
 fn House.set_down(edit self, number: Size, piece: Piece) {
   @pieces[number] = piece
   for tile in piece.tiles() {
@@ -103,13 +128,17 @@ fn House.find_ways_out(edit self) {
 }
 
 fn House.has_room_for(self, number: Size, piece: Piece) -> Bool {
+  @obstacle_to(number, piece) is none
+}
+
+fn House.obstacle_to(self, number: Size, piece: Piece) -> Refusal? {
   area = piece.area()
-  if not area.is_on_grid() or area.tiles().any(tile => @is_wall(tile)) { return false }
+  if not area.is_on_grid() or area.tiles().any(tile => @is_wall(tile)) { return :wall }
   for other_number, other in @pieces {
-    if other_number != number and other.area().overlaps(area) { return false }
+    if other_number != number and other.area().overlaps(area) { return :in_the_way(other.kind) }
   }
 
-  true
+  none
 }
 
 // The closest tile that a mouse could stand on.

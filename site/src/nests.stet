@@ -24,36 +24,54 @@ pub data Nest {
 pub type Nests = Map<Size, Nest>
 
 pub const at_nightfall: [Nest; refuge_count] = [
-  Nest { hue: 0.1, runs: 7, share: 5, season_length: 450 },
-  Nest { hue: 0.93, runs: 6, share: 5, season_length: 290 },
-  Nest { hue: 0.55, runs: 5, share: 4, season_length: 370 },
-  Nest { hue: 0.64, runs: 8, share: 5, season_length: 210 },
-  Nest { hue: 0.16, runs: 5, share: 4, season_length: 490 },
-  Nest { hue: 0.01, runs: 6, share: 5, season_length: 410 },
-  Nest { hue: 0.47, runs: 6, share: 3, season_length: 330 },
-  Nest { hue: 0.76, runs: 6, share: 3, season_length: 170 },
-  Nest { hue: 0.84, runs: 8, share: 2, season_length: 250 },
-  Nest { hue: 0.13, runs: 6, share: 2, season_length: 600, starts_empty: true },
-  Nest { hue: 0.6, runs: 8, share: 2, season_length: 640, starts_empty: true },
+  Nest { hue: 0.1, runs: 7, share: 25, season_length: 450 },
+  Nest { hue: 0.93, runs: 6, share: 25, season_length: 290 },
+  Nest { hue: 0.55, runs: 5, share: 20, season_length: 370 },
+  Nest { hue: 0.64, runs: 8, share: 25, season_length: 210 },
+  Nest { hue: 0.16, runs: 5, share: 20, season_length: 490 },
+  Nest { hue: 0.01, runs: 6, share: 25, season_length: 410 },
+  Nest { hue: 0.47, runs: 6, share: 15, season_length: 330 },
+  Nest { hue: 0.76, runs: 6, share: 15, season_length: 170 },
+  Nest { hue: 0.84, runs: 8, share: 10, season_length: 250 },
+  Nest { hue: 0.13, runs: 6, share: 10, season_length: 600, starts_empty: true },
+  Nest { hue: 0.6, runs: 8, share: 10, season_length: 640, starts_empty: true },
 ]
 
 const all_shares = at_nightfall.sum(nest => nest.share)
+
+// A box's room is on top of the others', and comes to 60 of 2,000 mice.
+const box_share = 6
+const box_runs = 6
 
 pub fn first_nests() -> Nests {
   Map.of_pairs(List.filled_by(refuge_count, refuge => (refuge, at_nightfall[refuge])))
 }
 
+// A new box's nest. Of several colors, it takes the one that's least like any other nest's.
+pub fn for_box(others: Nests, edit luck: Luck) -> Nest {
+  hues = List.filled_by(12, _ => shading.fract(luck.between(0.45, 1.18)))
+  hue = hues.max_by(hue => others.map((_, other) => hues_apart(hue, other.hue)).min() else 1)
+  Nest {
+    hue: hue else panic("there are twelve"),
+    runs: box_runs,
+    share: box_share,
+    season_length: luck.between(300, 450),
+  }
+}
+
+fn hues_apart(a: F32, b: F32) -> F32 { (shading.fract(a - b + 0.5) - 0.5).abs() }
+
 // The angle of one of a nest's runs.
 pub fn bearing(refuge: Size, edit luck: Luck) -> F32 {
-  runs = at_nightfall[refuge].runs
+  runs = if refuge < refuge_count { at_nightfall[refuge].runs } else { box_runs }
   (F32(luck.below(runs)) + 0.5) * tau / F32(runs) + luck.around(0.13)
 }
 
-// The home of each mouse at nightfall, in proportion to the nests' shares.
+// The home of each mouse at nightfall, in proportion to the nests' shares, which come in fives.
 pub fn first_homes(mouse_count: Size) -> List<Size> {
   var places = List<Size>()
   for number, nest in at_nightfall {
-    if not nest.starts_empty { places.grow_by(nest.share, number) }
+    if not nest.starts_empty { places.grow_by(nest.share / 5, number) }
   }
 
   List.filled_by(mouse_count, mouse => places[mouse % places.size])

@@ -22,20 +22,27 @@ test "few mice are still lost, two minutes after the teapot is taken to the bedr
 
 // The refuges that a lost mouse here keeps turning straight toward, when it stops to think.
 fn refuges_smelled(house: House, at: Vec2) -> List<Int> {
-  var mouse = mouse_at(house, at, :lost), turns = List.filled(floor_plan.refuge_count, 0)
+  var mouse = mouse_at(house, at, :lost), turns = Map<Size, Int>()
   for _ in 0..60 {
     mouse.wait = 0
     mouse.step(house, 0)
-    for number, edit count in turns {
-      if mouse.body.angle_to(house.pieces[number].center() - at).abs() < 0.0001 { count += 1 }
+    for number, piece in house.pieces {
+      is_faced = mouse.body.angle_to(piece.center() - at).abs() < 0.0001
+      if piece.kind.is_refuge and is_faced { turns.increment(number) }
     }
   }
 
-  List.filled_by(turns.size, number => number).filter(number => turns[number] > 20)
+  turns.filter((_, count) => count > 20).keys()
 }
 
 test "a lost mouse in the kitchen goes by the teapot, and not by a nearer hole beyond the wall" {
   expect refuges_smelled(House(), vec2(50.5, 40.5)) == [teapot]
+}
+
+test "a lost mouse goes by a box, if that's the nearest" {
+  var house = House()
+  box = house.add_box(38, 30)
+  expect refuges_smelled(house, vec2(50.5, 40.5)) == [box]
 }
 
 test "anywhere, a lost mouse goes by the nearest refuge in range with no wall between" (seed: u32) {

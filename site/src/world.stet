@@ -72,7 +72,9 @@ pub type World {
   claim every method {
     @crumbs.dropped >= old @crumbs.dropped and @crumbs.eaten >= old @crumbs.eaten
   }
-  claim every pub method except [step, run_for, scatter, push] { identical(@crumbs, old @crumbs) }
+  claim every pub method except [step, run_for, scatter, push, set_down_box] {
+    identical(@crumbs, old @crumbs)
+  }
   // No crumb that's counted as on the floor is under a piece, in a hole or in a wall.
   claim @crumbs.lie_on_bare_floor(@house)
 
@@ -187,9 +189,9 @@ fn World.wake(edit self, number: Size) {
   } else if @followed != number and colony.decides_to_leave(edit mouse, @nests[mouse.home]) {
     edit undrawn = if number < @spare.mouse_count { @spare.undrawn } else { @undrawn }
     undrawn.append(strands.unpick_all(mouse.strands()))
-    home = colony.birthplace(mouse.home, @nests, @crumbs, edit @luck)
-    mouse = Mouse(@house, home, @luck.seed(), nest_hue: @nests[home].hue)
-    mouse.hand_over(edit undrawn)
+    home = colony.birthplace(mouse.home, @nests, @mice, @crumbs, edit @luck)
+    @mice[number] = Mouse(@house, home, @luck.seed(), nest_hue: @nests[home].hue)
+    @mice[number].hand_over(edit undrawn)
   }
 }
 
@@ -235,6 +237,15 @@ pub fn World.push(edit self, piece: Size, left: Int, top: Int) {
   if not @house.push(piece, left, top) { return }
   @crumbs.sweep(@house)
   for edit mouse in @mice { mouse.make_way(@house, piece) }
+}
+
+// Sets down an empty box with its corner here, and returns its number. No mouse is told or moved.
+pub fn World.set_down_box(edit self, left: Int, top: Int) -> ignorable Size {
+  number = @house.add_box(left, top)
+  @nests[number] = nests.for_box(@nests, edit @luck)
+  @crumbs.sweep(@house)
+  @crumbs.start_hoard(number)
+  number
 }
 
 // Follows the nearest mouse that's in sight. It stays on for as long as it's followed, even if the

@@ -2,6 +2,10 @@ import shading { vec2 }
 import ./helpers { line_between, mouse_at, open_point_near }
 import ./routes
 
+// These set a scene for the tests in other files.
+pub fn put_mouse(edit world: World, number: Size, take mouse: Mouse) { world.mice[number] = mouse }
+pub fn end_season(edit world: World, refuge: Size) { world.nests[refuge].season_length = 0 }
+
 fn average(world: World, measure: fn(Mouse) -> F32) -> F32 {
   world.mice.sum(measure) / F32(world.mice.size)
 }

@@ -1,10 +1,11 @@
 // The things that mice can hide in, each painted around (0, 0).
-import shading { Vec2, abs, black, direction, noise, rgb, sin, vec2 }
+import shading { Vec2, abs, black, direction, noise, rgb, saturate, sin, vec2 }
 import ./shapes { Paint, box, disc, outline, oval, stripes, stroke }
 
 const china = rgb(0.8, 0.85, 0.92)
 const cream = rgb(0.85, 0.76, 0.58)
 const straw = rgb(0.7, 0.5, 0.2)
+const cardboard = rgb(0.62, 0.4, 0.2)
 const scarlet = rgb(0.65, 0.07, 0.06)
 
 pub fn teapot(edit paint: Paint, at: Vec2) {
@@ -74,6 +75,39 @@ pub fn book(edit paint: Paint, at: Vec2) {
     straw * 1.3,
   )
   paint.fill(disc(at - vec2(0, 1.7), 0.45), black)
+}
+
+// Its four flaps are folded back, so that its hoard can be seen inside.
+pub fn carton(edit paint: Paint, at: Vec2) {
+  // The sides are alike, so each is painted as if it were the one on the right.
+  is_sideways = abs(at.x) > abs(at.y)
+  side = if is_sideways { at.abs() } else { vec2(abs(at.y), abs(at.x)) }
+  is_lit = if is_sideways { at.x < 0 } else { at.y < 0 }
+  card = cardboard * (0.85 + noise(at * 5) * 0.15 + stripes(side.y, 0.22) * 1.1)
+
+  paint.bulge(box(at, vec2(1.95, 1.95), 0.1), cardboard * 0.4, 0.4)
+  flap = max(box(side - vec2(1.85, 0), vec2(0.5, 1.5), 0.08), side.y + side.x * 0.2 - 1.78)
+  paint.bulge(flap, card * (if is_lit { 1.25 } else { 1 }), 0.15)
+
+  // There's torn tape on two flaps, a label on the third, and a red arrow on the last.
+  torn = (noise(at * 9) - 0.5) * 0.25
+  paint.fill(max(flap, max(abs(at.y) - 0.32, 1.6 + torn - abs(at.x))), cream * 0.9)
+  label = (at - vec2(0.45, 1.92)).rotate(direction(0.07))
+  paint.fill(box(label, vec2(0.6, 0.27), 0.04), china)
+  address = max(box(label, vec2(0.45, 0.19), 0), stripes(label.y, 0.15) - 0.025)
+  paint.fill(address, rgb(0.08, 0.18, 0.6))
+  arrow = vec2(at.x, abs(at.y + 1.92))
+  shaft = stroke(arrow, vec2(-0.6, 0), vec2(0.6, 0), 0.06)
+  paint.fill(min(shaft, stroke(arrow, vec2(0.6, 0), vec2(0.3, 0.2), 0.06)), scarlet)
+
+  // The inside darkens toward the bottom, where there's a little straw.
+  depth = saturate((1.42 - side.x) / 0.45)
+  paint.fill(box(at, vec2(1.42, 1.42), 0.03), card * (if is_lit { 0.3 } else { 0.55 }) * (1 - depth * 0.6))
+  bottom = box(at, vec2(0.97, 0.97), 0.03)
+  paint.fill(bottom, cardboard * 0.035)
+  paint.fill(max(bottom, abs(noise(at * 2.6 + 7) - 0.5) * 0.5 - 0.012), straw * 0.25)
+  paint.fill(outline(box(at, vec2(1.44, 1.44), 0.03), 0.04), cardboard * 1.4)
+  paint.fill(disc(at - vec2(-0.75, 1.5), 0.3) + torn * 0.6, black)
 }
 
 pub fn hole(edit paint: Paint, at: Vec2) {

@@ -57,6 +57,7 @@ fn Figure.color_at(self, point: Vec2, lighting: Lighting) -> Rgba {
     :slipper => hideouts.slipper(edit paint, at)
     :book => hideouts.book(edit paint, at)
     :hole => hideouts.hole(edit paint, at)
+    :box => hideouts.carton(edit paint, at)
   }
 
   // Furniture is a little brighter than the floor, so that it can be made out in the dark.
