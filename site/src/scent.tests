@@ -20,16 +20,19 @@ test "few mice are still lost, two minutes after the teapot is taken to the bedr
   expect world.mice.count(mouse => mouse.mood == :lost) < 20
 }
 
-// The refuges that a lost mouse here keeps turning straight toward, when it stops to think.
+// The refuges that a lost mouse here keeps turning straight toward, when it stops to think. Of
+// two that are in line, that's the nearer.
 fn refuges_smelled(house: House, at: Vec2) -> List<Int> {
   var mouse = mouse_at(house, at, :lost), turns = Map<Size, Int>()
   for _ in 0..60 {
     mouse.wait = 0
     mouse.step(house, 0)
-    for number, piece in house.pieces {
-      is_faced = mouse.body.angle_to(piece.center() - at).abs() < 0.0001
-      if piece.kind.is_refuge and is_faced { turns.increment(number) }
-    }
+    faced = house.pieces.filter((_, piece) => {
+      piece.kind.is_refuge and mouse.body.angle_to(piece.center() - at).abs() < 0.0001
+    })
+
+    nearest = faced.keys().min_by(number => (house.pieces[number].center() - at).length())
+    turns.increment(nearest else continue)
   }
 
   turns.filter((_, count) => count > 20).keys()
@@ -37,6 +40,10 @@ fn refuges_smelled(house: House, at: Vec2) -> List<Int> {
 
 test "a lost mouse in the kitchen goes by the teapot, and not by a nearer hole beyond the wall" {
   expect refuges_smelled(House(), vec2(50.5, 40.5)) == [teapot]
+}
+
+test "a lost mouse goes by the teapot, when the drum is in line behind it" {
+  expect refuges_smelled(House(), vec2(17.69027, 25.571297)) == [teapot]
 }
 
 test "a lost mouse goes by a box, if that's the nearest" {
