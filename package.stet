@@ -9,10 +9,12 @@ limits site
   only site/src/body may use site/src/chart.Chart.feel_around, site/src/chart.Chart.displace
   only site/src/mouse may use site/src/body.Body.new, site/src/body.Body.displace
   only site/src/world may use site/src/mouse.Mouse.new, site/src/mouse.Mouse.make_way
+  only site/src/world may use site/src/mouse.Mouse.turn_out
 
   // Crumbs only come from the viewer and the tables, and only foraging and furniture move them.
   only site/src/world may use site/src/crumbs.Crumbs.new, site/src/crumbs.Crumbs.drop
   only site/src/world may use site/src/crumbs.Crumbs.sweep, site/src/crumbs.Crumbs.start_hoard
+  only site/src/world may use site/src/crumbs.Crumbs.spill_hoard
   only site/src/foraging may use site/src/crumbs.Crumbs.pick_up, site/src/crumbs.Crumbs.let_fall
   only site/src/foraging may use site/src/crumbs.Crumbs.hoard, site/src/crumbs.Crumbs.eat
 

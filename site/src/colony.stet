@@ -7,14 +7,18 @@ import ./nests { Nest, Nests, room_in }
 
 const seconds_to_wilt: F32 = 30
 
+// A mouse whose box has been taken away lives nowhere, whether or not it knows.
 pub fn take_census(edit all: Nests, mice: [Mouse]) {
   for _, edit nest in all { nest.residents = 0 }
-  for mouse in mice { all[mouse.home].residents += 1 }
+  for mouse in mice {
+    if edit all.get(mouse.home) is some(nest) { nest.residents += 1 }
+  }
 }
 
 // A mouse that wakes in a strange refuge may stay for good, especially if it's roomier than home.
 pub fn consider_staying(edit mouse: Mouse, all: Nests, crumbs: Crumbs) {
-  is_roomier = room_in(all, mouse.shelter, crumbs) > room_in(all, mouse.home, crumbs)
+  room_at_home = if all.has(mouse.home) { room_in(all, mouse.home, crumbs) } else { 0 }
+  is_roomier = room_in(all, mouse.shelter, crumbs) > room_at_home
   if mouse.luck.chance(if is_roomier { 0.6 } else { 0.1 }) { homes.adopt(edit mouse) }
 }
 

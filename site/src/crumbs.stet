@@ -82,6 +82,14 @@ pub fn Crumbs.start_hoard(edit self, refuge: Size) {
   @hoards[refuge] = 0
 }
 
+// A whole hoard is dealt out over these tiles. Taking every seventh spreads a small one too.
+pub fn Crumbs.spill_hoard(edit self, refuge: Size, tiles: [Tile]) {
+  require @hoards.has(refuge)
+
+  for k in 0..@hoards[refuge] { @floor[tiles[k * 7 % tiles.size]] += 1 }
+  @hoards.swap_remove(refuge)
+}
+
 // The crumbs that furniture has come down on are pushed out from under it.
 pub fn Crumbs.sweep(edit self, house: House) {
   claim @lie_on_bare_floor(house) and @are_swept_from(old self, house)

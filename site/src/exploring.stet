@@ -17,10 +17,11 @@ pub fn explore(edit mouse: Mouse, house: House, seconds: F32) {
   encounter =
     mouse.outing.advance(edit mouse.body, house, grid.center_of(mouse.bed), speed * seconds)
   refuge = house.refuge_at(mouse.body.tile())
-  if refuge == mouse.home and mouse.outing.leg != :outward {
-    homes.come_home(edit mouse)
+  is_returning = mouse.outing.leg != :outward
+  if refuge is some(home) and is_returning and homes.feels_like_home(mouse, house, home) {
+    homes.come_home(edit mouse, home)
   } else if refuge is some(strange) and strange != mouse.home and encounter == :new_tile {
-    homes.take_shelter(edit mouse, strange)
+    homes.take_shelter(edit mouse, house, strange)
   } else if encounter == :surprise {
     stop_short(edit mouse)
   } else if mouse.outing.nerve <= 0 {

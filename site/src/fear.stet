@@ -49,9 +49,13 @@ pub fn startle(edit mouse: Mouse, delay: F32) {
   if mouse.mood == :resting {
     if mouse.wait < 1 { mouse.wait = mouse.luck.between(2, 8) }
   } else if not mouse.is_frightened() {
-    (mouse.mood, mouse.wait) = (:frozen, delay)
-    mouse.confidence = max(mouse.confidence * 0.85, least_confidence)
+    freeze(edit mouse, delay)
   }
+}
+
+pub fn freeze(edit mouse: Mouse, delay: F32) {
+  (mouse.mood, mouse.wait) = (:frozen, delay)
+  mouse.confidence = max(mouse.confidence * 0.85, least_confidence)
 }
 
 // It makes sure of where it is before it runs.
@@ -73,7 +77,7 @@ pub fn flee(edit mouse: Mouse) {
 pub fn keep_fleeing(edit mouse: Mouse, house: House, seconds: F32) {
   progress = mouse.body.run(house, fleeing_speed * seconds)
   if house.refuge_at(mouse.body.tile()) is some(refuge) {
-    homes.take_shelter(edit mouse, refuge)
+    homes.take_shelter(edit mouse, house, refuge)
   } else if progress != :underway {
     come_to(edit mouse, house)
   }
@@ -82,7 +86,7 @@ pub fn keep_fleeing(edit mouse: Mouse, house: House, seconds: F32) {
 // Only a tile that's new or has changed can join up a way, so that's when it thinks again.
 pub fn grope(edit mouse: Mouse, house: House, seconds: F32) {
   if house.refuge_at(mouse.body.tile()) is some(refuge) {
-    homes.take_shelter(edit mouse, refuge)
+    homes.take_shelter(edit mouse, house, refuge)
   } else if mouse.wait > 0 {
     encounter = mouse.outing.advance(edit mouse.body, house, mouse.body.at, groping_speed * seconds)
     if encounter is :new_tile | :surprise and mouse.body.head_for(:any_refuge) {

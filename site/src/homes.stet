@@ -21,8 +21,8 @@ pub fn head_home(edit mouse: Mouse) {
 
 pub fn race_home(edit mouse: Mouse, house: House, seconds: F32) {
   progress = mouse.body.run(house, racing_speed * seconds)
-  if house.refuge_at(mouse.body.tile()) == mouse.home {
-    come_home(edit mouse)
+  if house.refuge_at(mouse.body.tile()) is some(refuge) and feels_like_home(mouse, house, refuge) {
+    come_home(edit mouse, refuge)
   } else if progress == :surprised {
     head_home(edit mouse)
   } else if progress == :arrived {
@@ -31,11 +31,17 @@ pub fn race_home(edit mouse: Mouse, house: House, seconds: F32) {
   }
 }
 
+// One box is very like another, so one that stands over its bed will do.
+pub fn feels_like_home(mouse: Mouse, house: House, refuge: Size) -> Bool {
+  refuge == mouse.home or (house.is_box(refuge) and house.pieces[refuge].covers(mouse.bed))
+}
+
 // Each safe return makes it a little braver, though the first few count for the most.
-pub fn come_home(edit mouse: Mouse) {
+pub fn come_home(edit mouse: Mouse, refuge: Size) {
   mouse.outings += 1
   mouse.confidence += (1.15 + mouse.boldness * 7) / (1 + F32(mouse.outings) * 0.25)
-  (mouse.mood, mouse.shelter, mouse.is_hungry) = (:resting, mouse.home, true)
+  (mouse.mood, mouse.shelter, mouse.is_hungry) = (:resting, refuge, true)
+  if refuge != mouse.home { settle(edit mouse) }
 
   // A long outing calls for a long rest, unless there are more crumbs to fetch.
   tiredness = if mouse.larder is none {
@@ -47,10 +53,18 @@ pub fn come_home(edit mouse: Mouse) {
   mouse.wait = max(tiredness, 1.5)
 }
 
-// It has fled to a refuge, or has stumbled on one, and that may not be its own.
-pub fn take_shelter(edit mouse: Mouse, refuge: Size) {
+// It has fled to a refuge, or has stumbled on one, and that may not be its own. A refuge that
+// stands over its bed shows it that its home has gone, just as bare floor does.
+pub fn take_shelter(edit mouse: Mouse, house: House, refuge: Size) {
+  is_homeless = mouse.has_lost_home() or house.pieces[refuge].covers(mouse.bed)
   (mouse.mood, mouse.shelter) = (:resting, refuge)
   mouse.wait = mouse.luck.between(4, 14)
+  if is_homeless and refuge != mouse.home { settle(edit mouse) }
+}
+
+// Its home has gone, so it makes a new one of the refuge that it has just come into.
+fn settle(edit mouse: Mouse) {
+  (mouse.home, mouse.seconds_in_home, mouse.is_turned_out) = (mouse.shelter, 0, false)
 }
 
 pub fn rest(edit mouse: Mouse, house: House, seconds: F32) {

@@ -106,6 +106,19 @@ pub fn House.add_box(edit self, left: Int, top: Int) -> ignorable Size {
   number
 }
 
+pub fn House.is_box(self, number: Size) -> Bool { @pieces.get(number)?.kind == :box }
+
+// Returns the tiles that it leaves bare.
+pub fn House.remove_box(edit self, number: Size) -> ignorable List<Tile> {
+  require @is_box(number)
+
+  tiles = @pieces[number].tiles()
+  for tile in tiles { @ground[tile] = :floor }
+  @pieces.swap_remove(number)
+  @find_ways_out()
+  tiles
+}
+
 fn House.set_down(edit self, number: Size, piece: Piece) {
   @pieces[number] = piece
   for tile in piece.tiles() {

@@ -22,7 +22,7 @@ pub data Mouse {
   luck: Luck,
   boldness: F32,  // From 0.0 to 1.0, and fixed at birth.
   hue: F32,
-  home: Size,     // The number of a refuge.
+  home: Size,     // The number of a refuge, which may be a box that has been taken away.
   shelter: Size,  // The refuge that it's resting in, or last rested in.
   bed: Tile,      // Where it last slept at home, which is where it thinks that home is.
   outing: Outing,
@@ -34,6 +34,7 @@ pub data Mouse {
   seconds_in_home: F32 = 0,  // Since it was born there, or moved there.
   larder: Tile? = none,      // Where it found a crumb on its last outing.
   is_hungry: Bool = false,
+  is_turned_out: Bool = false,  // Its home was taken from over its head, and it has no other yet.
 }
 
 pub fn Mouse.new(house: House, home: Size, seed: u32, nest_hue: F32 = 0) -> Mouse {
@@ -61,6 +62,11 @@ pub fn Mouse.new(house: House, home: Size, seed: u32, nest_hue: F32 = 0) -> Mous
 pub fn Mouse.is_frightened(self) -> Bool { @mood is :frozen | :fleeing | :lost }
 
 pub fn Mouse.is_on_route(self) -> Bool { @mood is :fetching | :racing_home | :fleeing }
+
+// It can't tell whether a home that has gone from its place was moved or taken.
+pub fn Mouse.has_lost_home(self) -> Bool {
+  @mood != :resting and (@is_turned_out or @body.chart.belief(@bed) != :refuge)
+}
 
 pub fn Mouse.wakes_within(self, seconds: F32) -> Bool { @is_hidden and @wait <= seconds }
 
@@ -110,6 +116,13 @@ pub fn Mouse.make_way(edit self, house: House, piece: Size) {
     @body.displace(grid.nearest_in(house.place_for_mouse(@body.tile()), @body.at, 0.3))
     (@mood, @wait) = (:frozen, @luck.between(0.1, 0.4))
   }
+}
+
+// A box has just been taken away. If the mouse was resting in it, it's left there in the open.
+pub fn Mouse.turn_out(edit self, box: Size) {
+  if @mood != :resting or @shelter != box { return }
+  (@is_hidden, @is_turned_out) = (false, @home == box)
+  fear.freeze(edit self, @luck.between(0.5, 1))
 }
 
 pub fn Mouse.step(edit self, house: House, seconds: F32) {

@@ -23,7 +23,8 @@ pub fn gather(world: World) {
 // It's news when a mouse makes its home in a refuge that stood empty.
 fn announce_settlers(world: World) {
   for refuge in @vacancies {
-    if world.nests[refuge].residents == 0 { continue }
+    nest = world.nests.get(refuge) else continue
+    if nest.residents == 0 { continue }
     settler = world.mice.first_where(mouse => mouse.home == refuge) else continue
     toasts.show(
       "{portrait.name_of(settler)} has moved into the empty {world.house.pieces[refuge].kind.label}."

@@ -1,5 +1,6 @@
 // What the page says about the mouse that the viewer is following.
 import shading { Vec2 }
+import ./furniture { Kind }
 import ./house { House }
 import ./mouse { Mouse }
 
@@ -27,7 +28,8 @@ pub fn Portrait.of(mouse: Mouse, house: House, has_crumb: Bool) -> Portrait {
   chart = mouse.body.chart
   Portrait {
     name: name_of(mouse),
-    doing: doing(mouse, house, has_crumb),
+    doing: (if mouse.has_lost_home() { "It has lost its home. " } else { "" })
+      + doing(mouse, house, has_crumb),
     at: mouse.body.at,
     outings: mouse.outings,
     dares: mouse.confidence.to_int_clamped(0, 9999),
@@ -36,8 +38,13 @@ pub fn Portrait.of(mouse: Mouse, house: House, has_crumb: Bool) -> Portrait {
   }
 }
 
+// Only a box can have left the house.
+fn label_of(refuge: Size, house: House) -> Text {
+  (house.pieces.get(refuge)?.kind else Kind.box).label
+}
+
 fn doing(mouse: Mouse, house: House, has_crumb: Bool) -> Text {
-  (home, shelter) = (house.pieces[mouse.home].kind.label, house.pieces[mouse.shelter].kind.label)
+  (home, shelter) = (label_of(mouse.home, house), label_of(mouse.shelter, house))
   match mouse.mood {
     :resting if mouse.shelter == mouse.home => "Resting at home in the {home}."
     :resting => "Lying low in the {shelter}."

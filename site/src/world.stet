@@ -72,7 +72,7 @@ pub type World {
   claim every method {
     @crumbs.dropped >= old @crumbs.dropped and @crumbs.eaten >= old @crumbs.eaten
   }
-  claim every pub method except [step, run_for, scatter, push, set_down_box] {
+  claim every pub method except [step, run_for, scatter, push, set_down_box, take_box] {
     identical(@crumbs, old @crumbs)
   }
   // No crumb that's counted as on the floor is under a piece, in a hole or in a wall.
@@ -234,7 +234,8 @@ pub fn World.push(edit self, piece: Size, left: Int, top: Int) {
 
   claim @crumbs.are_swept_from(old @crumbs, @house)
 
-  if not @house.push(piece, left, top) { return }
+  // A box may have been taken away since the viewer grasped it.
+  if not @house.pieces.has(piece) or not @house.push(piece, left, top) { return }
   @crumbs.sweep(@house)
   for edit mouse in @mice { mouse.make_way(@house, piece) }
 }
@@ -246,6 +247,14 @@ pub fn World.set_down_box(edit self, left: Int, top: Int) -> ignorable Size {
   @crumbs.sweep(@house)
   @crumbs.start_hoard(number)
   number
+}
+
+// Takes a box away, and no other piece. Only the mice that are resting in it find out.
+pub fn World.take_box(edit self, number: Size) {
+  if not @house.is_box(number) { return }
+  @crumbs.spill_hoard(number, @house.remove_box(number))
+  @nests.swap_remove(number)
+  for edit mouse in @mice { mouse.turn_out(number) }
 }
 
 // Follows the nearest mouse that's in sight. It stays on for as long as it's followed, even if the

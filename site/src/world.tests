@@ -6,6 +6,14 @@ import ./routes
 pub fn put_mouse(edit world: World, number: Size, take mouse: Mouse) { world.mice[number] = mouse }
 pub fn end_season(edit world: World, refuge: Size) { world.nests[refuge].season_length = 0 }
 
+pub fn fill_hoard(edit world: World, refuge: Size, count: Size) {
+  for _ in 0..count {
+    world.crumbs.drop(0)
+    world.crumbs.pick_up(0, 0)
+    world.crumbs.hoard(0, refuge)
+  }
+}
+
 fn average(world: World, measure: fn(Mouse) -> F32) -> F32 {
   world.mice.sum(measure) / F32(world.mice.size)
 }
