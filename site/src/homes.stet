@@ -5,6 +5,7 @@ import ./house { House }
 import ./mouse { Mouse }
 import ./nests
 import ./outing { Outing }
+import ./outposts
 
 const racing_speed: F32 = 11
 const settling_speed: F32 = 5
@@ -64,6 +65,8 @@ pub fn take_shelter(edit mouse: Mouse, house: House, refuge: Size) {
 
 // Its home has gone, so it makes a new one of the refuge that it has just come into.
 fn settle(edit mouse: Mouse) {
+  old_home = mouse.home
+  mouse.haunts.retain(haunt => haunt.refuge != old_home)
   (mouse.home, mouse.seconds_in_home, mouse.is_turned_out) = (mouse.shelter, 0, false)
 }
 
@@ -73,7 +76,8 @@ pub fn rest(edit mouse: Mouse, house: House, seconds: F32) {
   } else if mouse.wait <= 0 {
     mouse.is_hidden = false
     mouse.body.feel_around(house)
-    if mouse.shelter == mouse.home { set_out(edit mouse) } else { leave_shelter(edit mouse) }
+    outposts.remember_shelter(edit mouse, house)
+    if mouse.shelter == mouse.home { set_out(edit mouse, house) } else { leave_shelter(edit mouse) }
   }
 }
 
@@ -87,9 +91,9 @@ fn creep_inside(edit mouse: Mouse, house: House, seconds: F32) {
   mouse.is_hidden = way_in.length() < 0.4
 }
 
-fn set_out(edit mouse: Mouse) {
+fn set_out(edit mouse: Mouse, house: House) {
   mouse.bed = mouse.body.tile()
-  if foraging.go_back_for_more(edit mouse) { return }
+  if foraging.go_back_for_more(edit mouse) or outposts.set_out_for_outpost(edit mouse, house) { return }
   mouse.outing = Outing(mouse.confidence, edit mouse.luck)
   mouse.body.heading = nests.bearing(mouse.home, edit mouse.luck) + mouse.outing.lean()
   mouse.mood = :exploring

@@ -1,5 +1,5 @@
-// One mouse. What it does in each mood is in homes.stet, exploring.stet, foraging.stet and
-// fear.stet.
+// One mouse. What it does in each mood is in homes.stet, exploring.stet, outposts.stet,
+// foraging.stet and fear.stet.
 import ./body { Body }
 import ./chart { is_one_stride }
 import ./exploring
@@ -10,9 +10,19 @@ import ./homes
 import ./house { House }
 import ./luck { Luck }
 import ./outing { Outing }
+import ./outposts { Haunt }
 import ./strands { Strand, copies_among, copies_drawn }
 
-pub type Mood = resting | exploring | sniffing | fetching | racing_home | frozen | fleeing | lost
+pub type Mood =
+  | resting
+  | exploring
+  | sniffing
+  | fetching
+  | bound_for_outpost
+  | racing_home
+  | frozen
+  | fleeing
+  | lost
 
 pub const least_confidence: F32 = 3.5
 
@@ -25,6 +35,7 @@ pub data Mouse {
   home: Size,     // The number of a refuge, which may be a box that has been taken away.
   shelter: Size,  // The refuge that it's resting in, or last rested in.
   bed: Tile,      // Where it last slept at home, which is where it thinks that home is.
+  haunts: List<Haunt> = [],  // The last two refuges that it woke in, the latest first.
   outing: Outing,
   mood: Mood = :resting,
   is_hidden: Bool = true,  // A resting mouse is still seen until it has crept right inside.
@@ -61,7 +72,14 @@ pub fn Mouse.new(house: House, home: Size, seed: u32, nest_hue: F32 = 0) -> Mous
 
 pub fn Mouse.is_frightened(self) -> Bool { @mood is :frozen | :fleeing | :lost }
 
-pub fn Mouse.is_on_route(self) -> Bool { @mood is :fetching | :racing_home | :fleeing }
+pub fn Mouse.is_on_route(self) -> Bool { @mood is :fetching | :bound_for_outpost | :racing_home | :fleeing }
+
+// The last refuge other than its home that it has rested in, unless it has found that gone.
+pub fn Mouse.outpost(self) -> Haunt? { @haunts.first_where(haunt => haunt.refuge != @home) }
+
+pub fn Mouse.is_exploring_from_outpost(self) -> Bool {
+  @mood is :exploring | :sniffing and @outing.is_from_outpost
+}
 
 // It can't tell whether a home that has gone from its place was moved or taken.
 pub fn Mouse.has_lost_home(self) -> Bool {
@@ -122,6 +140,7 @@ pub fn Mouse.make_way(edit self, house: House, piece: Size) {
 pub fn Mouse.turn_out(edit self, box: Size) {
   if @mood != :resting or @shelter != box { return }
   (@is_hidden, @is_turned_out) = (false, @home == box)
+  if @home != box { outposts.forget_outpost(edit self) }
   fear.freeze(edit self, @luck.between(0.5, 1))
 }
 
@@ -141,14 +160,20 @@ pub fn Mouse.step(edit self, house: House, seconds: F32) {
 
   @wait -= seconds
   @seconds_in_home += seconds
+  is_using_outpost = @mood == :bound_for_outpost or @is_exploring_from_outpost()
   match @mood {
     :resting => homes.rest(edit self, house, seconds)
     :exploring => exploring.explore(edit self, house, seconds)
     :sniffing => if @wait <= 0 { exploring.finish_sniffing(edit self) }
     :fetching => foraging.fetch(edit self, house, seconds)
+    :bound_for_outpost => outposts.run_to_outpost(edit self, house, seconds)
     :racing_home => homes.race_home(edit self, house, seconds)
     :frozen => if @wait <= 0 { fear.come_to(edit self, house) }
     :fleeing => fear.keep_fleeing(edit self, house, seconds)
     :lost => fear.grope(edit self, house, seconds)
+  }
+
+  if not @is_hidden and outposts.feels_outpost_gone(self, house) {
+    outposts.lose_outpost(edit self, is_shock: is_using_outpost)
   }
 }

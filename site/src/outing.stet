@@ -1,5 +1,5 @@
-// One loop from home. A mouse sets out, curls round when its nerve runs low, and comes back over
-// new ground, which leaves a petal of thread.
+// One loop from home, or from an outpost. A mouse sets out, curls round when its nerve runs low,
+// and comes back over new ground, which leaves a petal of thread.
 import shading { Vec2, clamp, direction, noise, vec2 }
 import ./body { Body, Encounter }
 import ./grid { Tile }
@@ -14,6 +14,7 @@ pub type Leg = outward | turning | homeward
 pub type Outing {
   pub readonly leg: Leg = :outward,
   pub readonly nerve: F32,
+  pub readonly is_from_outpost: Bool,
   pub lure: Tile? = none,
   reach: F32,
   spin: F32,
@@ -24,9 +25,10 @@ pub type Outing {
   is_on_known_ground: Bool = true,
 }
 
-pub fn Outing.new(reach: F32, edit luck: Luck) -> Outing {
+pub fn Outing.new(reach: F32, edit luck: Luck, is_from_outpost: Bool = false) -> Outing {
   Outing {
     nerve: reach,
+    is_from_outpost,
     reach,
     spin: if luck.chance(0.5) { 1 } else { -1 },
     grip: luck.between(0, 1.5) * reach,
@@ -40,7 +42,7 @@ pub fn Outing.lean(self) -> F32 { @spin * -0.42 }
 
 pub fn Outing.is_by_wall(self) -> Bool { @wall_side != 0 }
 
-// Walks a little way. `home` is where the mouse thinks that its home is.
+// Walks a little way. `home` is where the mouse thinks that the loop began.
 pub fn Outing.advance(
   edit self,
   edit body: Body,

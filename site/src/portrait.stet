@@ -45,6 +45,8 @@ fn label_of(refuge: Size, house: House) -> Text {
 
 fn doing(mouse: Mouse, house: House, has_crumb: Bool) -> Text {
   (home, shelter) = (label_of(mouse.home, house), label_of(mouse.shelter, house))
+  outpost = label_of(mouse.outpost()?.refuge else mouse.home, house)
+  if mouse.is_exploring_from_outpost() { return "Exploring from its outpost, the {outpost}." }
   match mouse.mood {
     :resting if mouse.shelter == mouse.home => "Resting at home in the {home}."
     :resting => "Lying low in the {shelter}."
@@ -54,6 +56,7 @@ fn doing(mouse: Mouse, house: House, has_crumb: Bool) -> Text {
     :exploring => "Venturing out from the {home}."
     :sniffing => "Pausing to sniff the air."
     :fetching => "Going back for more crumbs."
+    :bound_for_outpost => "Bound for its outpost, the {outpost}."
     :racing_home if has_crumb => "Racing home with a crumb."
     :racing_home => "Racing home to the {home}."
     :frozen => "Frozen with fright."

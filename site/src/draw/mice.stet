@@ -18,7 +18,7 @@ fn figure_of(mouse: Mouse, has_crumb: Bool) -> Figure {
   pace: F32 = match mouse.mood {
     :sniffing | :frozen => 0
     :resting | :exploring | :lost => 0.35
-    :fetching | :racing_home | :fleeing => 1
+    :fetching | :bound_for_outpost | :racing_home | :fleeing => 1
   }
 
   Figure {
