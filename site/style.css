@@ -21,6 +21,7 @@ hgroup p { margin-top: 0.5rem; }
 .tools { display: grid; grid-template-columns: 1fr 1fr; gap: 0.4rem; }
 .tools button { justify-content: start; }
 .tools button[aria-pressed="true"] { background: var(--primary); color: var(--primary-foreground); }
+.boxes { margin: 0; align-self: center; padding-left: 0.4rem; color: var(--muted-foreground); font-variant-numeric: tabular-nums; }
 .hint { min-height: 4.5em; margin-top: -0.5rem; color: var(--muted-foreground); }
 
 aside section { padding-top: 0.8rem; border-top: 1px solid var(--border); }
@@ -42,11 +43,11 @@ aside dd { margin: 0; font-variant-numeric: tabular-nums; }
 @media (max-aspect-ratio: 1/1) {
   main { grid-template: 1fr auto / 1fr; }
   .stage { order: -1; }
-  aside { display: grid; grid-template-columns: 1fr 1fr; align-content: start; gap: 0.6rem 1.2rem; height: 23.5rem; max-height: 50dvh; padding: 0.8rem 1rem; }
+  aside { display: grid; grid-template-columns: 1fr 1fr; align-content: start; gap: 0.6rem 1.2rem; height: 26.2rem; max-height: 50dvh; padding: 0.8rem 1rem; }
   hgroup, .tools, .hint, .paces { grid-column: 1 / -1; }
   h1 { font-size: 1.3rem; }
   hgroup p { display: none; }
-  .tools { grid-template-columns: repeat(4, 1fr); }
+  .tools { grid-template-columns: repeat(3, 1fr); }
   .tools button { justify-content: center; padding-inline: 0.3rem; }
   .hint { min-height: 3em; margin-top: 0; }
   .paces { grid-row: 4; }

@@ -6,6 +6,7 @@ import extra/zoomable/buttons
 import widgets/toasts
 import widgets/tooltips
 import ./aim { Aim }
+import ./boxes
 import ./camera { Camera, closest }
 import ./commands
 import ./controls
@@ -65,7 +66,11 @@ task play {
 
 // Takes whole steps, and returns the seconds that are left over.
 fn advance(edit world: World, seconds: F64) -> F64 {
-  for order in controls.take_orders() { orders.carry_out(edit world, order) }
+  for order in controls.take_orders() {
+    orders.carry_out(edit world, order) catch refusal {
+      toasts.show(boxes.reason_for(refusal), kind: :warning)
+    }
+  }
 
   // Hurrying takes longer steps as well as more of them, to spare a slow computer.
   step = if commands.pace == :fast { step_seconds * 2.0 } else { step_seconds }

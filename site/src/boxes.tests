@@ -2,7 +2,6 @@
 import shading { vec2 }
 import ./grid { Tile, tile_at }
 import ./helpers { half_a_minute_in, kitchen_box, lead_to, set_kitchen_box, states_of }
-import ./house { Refusal }
 import ./luck { Luck }
 import ./nests
 import ./world { World, end_season, put_mouse }
@@ -27,6 +26,25 @@ test "no mouse knows of a new box until it meets it, and in three minutes 20 liv
 
   world.run_for(180)
   expect world.mice.count(mouse => mouse.home == box) >= 20
+}
+
+test "a box is centered on the click as nearly as the tiles allow" (seed: u32) {
+  var luck = Luck(seed)
+  at = vec2(luck.between(0, grid.width), luck.between(0, grid.height))
+  expect intent_at(House(), at) is :set_down(box)
+    and (box.center() - at).max_abs_component() <= 0.5001
+}
+
+test "a click on column 40 of row 32 sets down the kitchen box, and any on that takes it away" {
+  var house = House()
+  for at in [vec2(40, 32), vec2(40.5, 32.5)] {
+    expect intent_at(house, at) == :set_down(kitchen_box)
+  }
+
+  box = house.add_box(38, 30)
+  for tile in kitchen_box.area().grown_by(1).tiles() {
+    expect (intent_at(house, grid.center_of(tile)) == :take_away(box)) == kitchen_box.covers(tile)
+  }
 }
 
 fn expect_same(a: World, b: World) {

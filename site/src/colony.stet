@@ -30,7 +30,13 @@ pub fn decides_to_leave(edit mouse: Mouse, nest: Nest) -> Bool {
 
 // A pup is usually born where a mouse has left, and otherwise wherever a family has the most room.
 // The census won't do to tell who lives where, since a mouse may have moved in this very step.
-pub fn birthplace(vacated: Size, all: Nests, mice: [Mouse], crumbs: Crumbs, edit luck: Luck) -> Size {
+pub fn birthplace(
+  vacated: Size,
+  all: Nests,
+  mice: [Mouse],
+  crumbs: Crumbs,
+  edit luck: Luck,
+) -> Size {
   var best = vacated
   if luck.chance(0.7) { return best }
   for refuge, _ in all {

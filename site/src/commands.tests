@@ -64,7 +64,7 @@ test "holding any key down chooses the same tool and pace as pressing it once" {
     tab.key_up(key)
   }
 
-  expect tab.texts(css("[aria-pressed=true]")) == ["Follow", "Pause"]
+  expect tab.texts(css("[aria-pressed=true]")) == ["Box", "Pause"]
 }
 
 // A line of pixels across the blossom in the parlor.
@@ -148,7 +148,7 @@ test "on a phone the controls fit below the house, and less motion starts it pau
   expect tab.texts(css(".paces [aria-pressed=true]")) == ["Pause"]
   house = tab.bounding_box(css("canvas"))
   expect house.width == 390.0 and house.height >= 400.0
-  for label in ["Move", "Follow", "Hurry"] {
+  for label in ["Move", "Follow", "Box", "Hurry"] {
     button = tab.bounding_box(label)
     expect button.y >= house.height and button.x + button.width <= 390.0 and button.y < 760.0
   }

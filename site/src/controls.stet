@@ -12,6 +12,7 @@ pub table Tool | label: Str | key: Literal | hint: Str {
   crumbs       | "Crumbs"   | "2"          | "Click or drag to drop crumbs. Well-fed mice grow bolder."
   kitten       | "Kitten"   | "3"          | "Click to pounce. Each mouse bolts for the nearest refuge that it knows."
   follow       | "Follow"   | "4"          | "Click a mouse to see the house as it believes it to be. Then try the other tools."
+  box          | "Box"      | "5"          | "Click to set down a box for the mice to find. Click a box to take it away."
 }
 
 // `offset` is from the piece's corner to the point where it was grasped.
@@ -96,6 +97,7 @@ fn click(at: Vec2) {
     :crumbs => @waiting.push(:scatter(at, 40, 3.5))
     :follow => @waiting.push(:follow(at))
     :kitten => @waiting.push(:pounce(at))
+    :box => @waiting.push(:use_box(at))
   }
 }
 

@@ -24,7 +24,11 @@ pub fn explore(edit mouse: Mouse, house: House, seconds: F32) {
     homes.come_home(edit mouse, home)
   } else if refuge is not none and refuge == outpost_in_use(mouse)?.refuge {
     // It isn't here to rest, and what it finds inside is no cause to stop.
-    if is_returning { homes.head_home(edit mouse) } else if mouse.outing.nerve <= 0 { sniff(edit mouse) }
+    if is_returning {
+      homes.head_home(edit mouse)
+    } else if mouse.outing.nerve <= 0 {
+      sniff(edit mouse)
+    }
   } else if refuge is some(strange) and strange != mouse.home and encounter == :new_tile {
     homes.take_shelter(edit mouse, house, strange)
   } else if encounter == :surprise {

@@ -93,7 +93,10 @@ fn creep_inside(edit mouse: Mouse, house: House, seconds: F32) {
 
 fn set_out(edit mouse: Mouse, house: House) {
   mouse.bed = mouse.body.tile()
-  if foraging.go_back_for_more(edit mouse) or outposts.set_out_for_outpost(edit mouse, house) { return }
+  if foraging.go_back_for_more(edit mouse) or outposts.set_out_for_outpost(edit mouse, house) {
+    return
+  }
+
   mouse.outing = Outing(mouse.confidence, edit mouse.luck)
   mouse.body.heading = nests.bearing(mouse.home, edit mouse.luck) + mouse.outing.lean()
   mouse.mood = :exploring

@@ -41,6 +41,7 @@ test "every tool can be used anywhere by the keys alone" {
       :crumbs => expect_crumbs_drop(tab, edit aim)
       :kitten => expect_kitten_pounces(tab, edit aim)
       :follow => expect_mouse_is_followed(tab, edit aim)
+      :box => expect_boxes_come_and_go(tab, edit aim)
     }
   }
 }
@@ -93,6 +94,35 @@ fn expect_mouse_is_followed(tab: BrowserTab, edit aim: (Int, Int)) {
   click_at(tab, 33.0, 29.0)
   wait(35ms)
   expect tab.texts(css(".followed")) == by_keys
+}
+
+fn box_at(tab: BrowserTab, edit aim: (Int, Int), x: Int, y: Int) {
+  aim_at(tab, edit aim, x, y)
+  tab.press("enter")
+  wait(35ms)
+}
+
+fn expect_refusal(tab: BrowserTab, reason: Str, count: Str) {
+  expect tab.texts(css(".toast")).any(text => text.contains(reason))
+  expect tab.texts(css(".boxes")) == [count]
+}
+
+// The sofa has been moved by now.
+fn expect_boxes_come_and_go(tab: BrowserTab, edit aim: (Int, Int)) {
+  box_at(tab, edit aim, 18, 60)
+  expect_refusal(tab, "The sofa is in the way.", "0 boxes of 8")
+  box_at(tab, edit aim, 27, 26)
+  expect_refusal(tab, "The teapot is in the way.", "0 boxes of 8")
+  box_at(tab, edit aim, 51, 35)
+  expect_refusal(tab, "A wall is in the way.", "0 boxes of 8")
+
+  for k in 0..8 { box_at(tab, edit aim, 48 - k * 4, 40) }
+  box_at(tab, edit aim, 40, 32)
+  expect_refusal(tab, "All 8 boxes are out.", "8 boxes of 8")
+  box_at(tab, edit aim, 40, 40)
+  expect tab.texts(css(".boxes")) == ["7 boxes of 8"]
+  box_at(tab, edit aim, 40, 32)
+  expect tab.texts(css(".boxes")) == ["8 boxes of 8"]
 }
 
 test "the aim pans the house at the edge, and gives way to the pointer" {

@@ -32,9 +32,9 @@ pub data Mouse {
   luck: Luck,
   boldness: F32,  // From 0.0 to 1.0, and fixed at birth.
   hue: F32,
-  home: Size,     // The number of a refuge, which may be a box that has been taken away.
-  shelter: Size,  // The refuge that it's resting in, or last rested in.
-  bed: Tile,      // Where it last slept at home, which is where it thinks that home is.
+  home: Size,                // The number of a refuge, which may be a box that has been taken away.
+  shelter: Size,             // The refuge that it's resting in, or last rested in.
+  bed: Tile,                 // Where it last slept at home, which is where it thinks that home is.
   haunts: List<Haunt> = [],  // The last two refuges that it woke in, the latest first.
   outing: Outing,
   mood: Mood = :resting,
@@ -72,7 +72,9 @@ pub fn Mouse.new(house: House, home: Size, seed: u32, nest_hue: F32 = 0) -> Mous
 
 pub fn Mouse.is_frightened(self) -> Bool { @mood is :frozen | :fleeing | :lost }
 
-pub fn Mouse.is_on_route(self) -> Bool { @mood is :fetching | :bound_for_outpost | :racing_home | :fleeing }
+pub fn Mouse.is_on_route(self) -> Bool {
+  @mood is :fetching | :bound_for_outpost | :racing_home | :fleeing
+}
 
 // The last refuge other than its home that it has rested in, unless it has found that gone.
 pub fn Mouse.outpost(self) -> Haunt? { @haunts.first_where(haunt => haunt.refuge != @home) }

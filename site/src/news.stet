@@ -7,6 +7,7 @@ import ./portrait { Portrait }
 import ./world { World }
 
 pub var pieces = Map<Size, Piece>()
+pub var box_count = 0
 pub var crumbs = Tally { on_floor: 0, carried: 0, hoarded: 0, eaten: 0, dropped: 0 }
 pub var followed: Portrait? = none
 var vacancies: List<Size> = []
@@ -16,6 +17,7 @@ pub fn gather(world: World) {
   @followed = world.followed.map(
     number => Portrait.of(world.mice[number], world.house, world.crumbs.is_carried_by(number))
   )
+  @box_count = world.house.box_count()
   @crumbs = world.crumbs.tally()
   if @pieces != world.house.pieces { @pieces = world.house.pieces }
 }

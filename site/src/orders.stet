@@ -1,5 +1,6 @@
 // What the viewer can ask of the world. The page's handlers queue these for the next frame.
 import shading { Vec2 }
+import ./boxes
 import ./world { World }
 
 pub type Order =
@@ -8,7 +9,9 @@ pub type Order =
   | pounce(at: Vec2)
   | follow(at: Vec2)
   | stop_following
+  | use_box(at: Vec2)
 
+// It fails if a box is refused.
 pub fn carry_out(edit world: World, order: Order) {
   match order {
     :push(piece, left, top) => world.push(piece, left, top)
@@ -16,5 +19,9 @@ pub fn carry_out(edit world: World, order: Order) {
     :pounce(at) => world.pounce(at)
     :follow(at) => world.follow(at)
     :stop_following => world.stop_following()
+    :use_box(at) => match boxes.intent_at(world.house, at) {
+      :set_down(box) => world.set_down_box(box.left, box.top)
+      :take_away(number) => world.take_box(number)
+    }
   }
 }

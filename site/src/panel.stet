@@ -2,6 +2,7 @@
 import icons { Icon }
 import ./commands { Pace }
 import ./controls { Tool }
+import ./house { most_boxes }
 import ./news
 import ./portrait { Portrait }
 
@@ -24,6 +25,7 @@ fn icon_of(tool: Tool) -> icons.Drawing {
     :crumbs => icons.cookie
     :kitten => icons.cat
     :follow => icons.rat
+    :box => icons.package_open
   }
 }
 
@@ -39,6 +41,7 @@ view Tools() {
         <Icon name={icon_of(tool)}/>{tool.label}
       </button>
     }
+    <p class="boxes" role="status">"{news.box_count.with_noun("box", "boxes")} of {most_boxes}"</p>
   </div>
   <p class="hint">{controls.tool.hint}</p>
 }

@@ -5,7 +5,7 @@ import ./shapes { Paint, box, disc, outline, oval, stripes, stroke }
 const china = rgb(0.8, 0.85, 0.92)
 const cream = rgb(0.85, 0.76, 0.58)
 const straw = rgb(0.7, 0.5, 0.2)
-const cardboard = rgb(0.62, 0.4, 0.2)
+const cardboard = rgb(0.74, 0.53, 0.26)
 const scarlet = rgb(0.65, 0.07, 0.06)
 
 pub fn teapot(edit paint: Paint, at: Vec2) {
@@ -102,7 +102,10 @@ pub fn carton(edit paint: Paint, at: Vec2) {
 
   // The inside darkens toward the bottom, where there's a little straw.
   depth = saturate((1.42 - side.x) / 0.45)
-  paint.fill(box(at, vec2(1.42, 1.42), 0.03), card * (if is_lit { 0.3 } else { 0.55 }) * (1 - depth * 0.6))
+  paint.fill(
+    box(at, vec2(1.42, 1.42), 0.03),
+    card * (if is_lit { 0.3 } else { 0.55 }) * (1 - depth * 0.6),
+  )
   bottom = box(at, vec2(0.97, 0.97), 0.03)
   paint.fill(bottom, cardboard * 0.035)
   paint.fill(max(bottom, abs(noise(at * 2.6 + 7) - 0.5) * 0.5 - 0.012), straw * 0.25)
