@@ -99,7 +99,7 @@ fn show(canvas: HTMLCanvasElement, edit world: World, edit cloth: Cloth?) {
   if cloth is none { cloth = Cloth(world.take_all_strands()) }
   if edit cloth is some(sewn) {
     sewn.sew(world.take_new_strands())
-    scene.draw(canvas, world, sewn, current_camera().view())
+    scene.draw(canvas, world, sewn, current_camera().view(), aim.box_aim(current_camera()))
   }
 }
 
@@ -122,6 +122,7 @@ view Page() {
         }
         on.pointermove={controls.move(event)}
         on.pointerup={controls.lift(event)}
+        on.pointerleave={controls.leave()}
         on.pointercancel={controls.cancel(event)}
         on.wheel={controls.turn_wheel(event)}
       ></canvas>

@@ -26,6 +26,9 @@ pub var zoom = Zoom(scale: if Window.matches_media("(max-aspect-ratio: 2/3)") { 
 var pointers = gestures.Pointers()
 var grasp: Grasp? = none
 var is_over_furniture = false
+
+// Where the pointer is on the canvas, unless it's dragging. A finger only hovers while it's down.
+var hover: (F64, F64)? = none
 var waiting: List<Order> = []
 
 pub fn take_orders() -> List<Order> { replace(edit @waiting, []) }
@@ -60,13 +63,16 @@ pub fn keep_in_view(at: Vec2) {
 pub fn press(event: PointerEvent) {
   if event.button != 0 { return }
   @pointers.press(event)
+  @hover = (event.x, event.y)
   @grasp = if @tool == :hand and @pointers.count() == 1 { grasp_at(point_of(event)) } else { none }
 }
 
 pub fn move(event: PointerEvent) {
   at = point_of(event)
   @is_over_furniture = grasp_at(at) is not none
+  @hover = (event.x, event.y)
   motion = @pointers.move(event) else return
+  @hover = none
   if @is_holding {
     drag_to(at)
   } else if @tool == :crumbs and motion.pointer_count == 1 {
@@ -85,6 +91,10 @@ pub fn cancel(event: PointerEvent) {
   let_go()
   @pointers.cancel(event)
 }
+
+pub fn leave() { @hover = none }
+
+pub fn point_hovered(camera: Camera) -> Vec2? { @hover.map(((x, y)) => camera.point_under(x, y)) }
 
 // A key isn't held down for a drag, so one press picks a piece up and the next puts it down.
 pub fn use_by_key(at: Vec2) {

@@ -2,7 +2,8 @@
 import test_tabs { BrowserTab, css, wait }
 import ./controls { Tool }
 import ./tabs {
-  brightness, click_at, color_on, figures, is_ginger, is_golden, look, open_house, pass_time,
+  brightness, click_at, color_on, figures, is_ginger, is_golden, look, open_house, outline_at,
+  pass_time,
 }
 
 with test_tabs
@@ -119,8 +120,13 @@ fn expect_boxes_come_and_go(tab: BrowserTab, edit aim: (Int, Int)) {
   for k in 0..8 { box_at(tab, edit aim, 48 - k * 4, 40) }
   box_at(tab, edit aim, 40, 32)
   expect_refusal(tab, "All 8 boxes are out.", "8 boxes of 8")
+  look(tab)
+  expect outline_at(tab, 40.0, 32.0) == :red
   box_at(tab, edit aim, 40, 40)
   expect tab.texts(css(".boxes")) == ["7 boxes of 8"]
+  aim_at(tab, edit aim, 40, 32)
+  look(tab)
+  expect outline_at(tab, 40.0, 32.0) == :green
   box_at(tab, edit aim, 40, 32)
   expect tab.texts(css(".boxes")) == ["8 boxes of 8"]
 }

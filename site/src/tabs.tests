@@ -123,6 +123,17 @@ pub fn is_golden(color: TestColor) -> Bool {
   color.r > 150 and color.g > 125 and color.g > color.b + 30
 }
 
+pub type Outline = missing | green | red | white
+
+// The color that's on all four sides of a box with its middle here.
+pub fn outline_at(tab: BrowserTab, x: F64, y: F64) -> Outline {
+  sides = [(-1.9, 0.1), (1.9, 0.1), (0.1, -1.9), (0.1, 1.9)]
+    .map(((across, down)) => color_on(tab, x + across, y + down))
+  if sides.all(color => color.g > 230 and color.r < 180) { return :green }
+  if sides.all(color => color.r > 230 and color.g < 90) { return :red }
+  if sides.all(color => brightness(color) > 700) { :white } else { :missing }
+}
+
 // The numbers in one of the panel's lists.
 pub fn figures(tab: BrowserTab, section: Str) -> List<Int> {
   tab.texts(css("{section} dd")).filter_map(text => text.replace(",", "").to_int())

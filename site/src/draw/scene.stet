@@ -1,7 +1,8 @@
 // One frame's picture, from the floor upward.
 import browser
 import graphics { Frame }
-import shading { Camera2d }
+import shading { Camera2d, Vec2 }
+import ../boxes
 import ../world { World }
 import ./cat
 import ./cloth { Cloth }
@@ -9,10 +10,12 @@ import ./light { Lighting }
 import ./memory
 import ./mice
 import ./morsels
+import ./outline
 import ./pieces
 import ./rooms
 
-pub fn draw(canvas: HTMLCanvasElement, world: World, cloth: Cloth, view: Camera2d) {
+// `box_aim` is where the Box tool is pointed, if it is.
+pub fn draw(canvas: HTMLCanvasElement, world: World, cloth: Cloth, view: Camera2d, box_aim: Vec2?) {
   var frame = Frame.new(canvas)
   lighting = Lighting {
     time: F32(world.time % 3600.0),
@@ -36,5 +39,8 @@ pub fn draw(canvas: HTMLCanvasElement, world: World, cloth: Cloth, view: Camera2
     }
 
     cat.draw(edit pass, world.kitten, lighting)
+    if box_aim is some(at) {
+      outline.draw(edit pass, boxes.intent_at(world.house, at), world.house, lighting)
+    }
   })
 }

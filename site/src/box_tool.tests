@@ -1,0 +1,103 @@
+// The Box tool on the page, by pointer and by touch. The keys are in keyboard.tests.
+import test_tabs { BrowserTab, css, wait }
+import ./grid
+import ./helpers { kitchen_box }
+import ./tabs {
+  brightness, click_at, color_on, colors_near, drag, figures, is_golden, look, open_house,
+  outline_at, pass_time, point_at,
+}
+import ./world { World }
+
+with test_tabs
+
+fn outline_under_pointer(tab: BrowserTab, x: F64, y: F64) -> tabs.Outline {
+  point_at(tab, x + 0.3, y - 0.3)
+  look(tab)
+  outline_at(tab, x, y)
+}
+
+// A box's flaps are brown, and it's dark inside.
+fn shows_box(tab: BrowserTab, x: F64, y: F64) -> Bool {
+  (flap, inside) = (color_on(tab, x - 1.9, y + 0.9), color_on(tab, x + 0.7, y + 0.7))
+  flap.r > flap.b + 10 and brightness(flap) > brightness(inside) + 100
+}
+
+test "an outline shows what a click or a tap would do, and then it's done" {
+  set_time_limit(10m)
+  tab = open_house(is_paused: true)
+  expect tab.texts(css(".boxes")) == ["0 boxes of 8"] and not shows_box(tab, 40.0, 32.0)
+  expect outline_under_pointer(tab, 40.0, 32.0) == :missing
+  tab.click("Box")
+  expect outline_under_pointer(tab, 51.0, 35.0) == :red
+  click_at(tab, 51.0, 35.0)
+  expect outline_under_pointer(tab, 40.0, 32.0) == :green
+  expect tab.has_text(css(".toast"), "A box won't fit there. A wall is in the way.")
+
+  click_at(tab, 40.0, 32.0)
+  expect outline_under_pointer(tab, 40.0, 32.0) == :white
+  tab.hover("Box")
+  look(tab)
+  expect tab.texts(css(".boxes")) == ["1 box of 8"] and shows_box(tab, 40.0, 32.0)
+  expect outline_at(tab, 40.0, 32.0) == :missing
+
+  tab.finger_down(css("canvas"), 100.0, 200.0)
+  look(tab)
+  expect outline_at(tab, 20.0, 40.0) == :green and tab.texts(css(".boxes")) == ["1 box of 8"]
+  tab.finger_up()
+  look(tab)
+  expect outline_at(tab, 20.0, 40.0) == :missing and shows_box(tab, 20.0, 40.0)
+
+  tab.click("Move")
+  drag(tab, (20.0, 40.0), (30.0, 42.0))
+  tab.click("Box")
+  tab.finger_down(css("canvas"), 200.0, 160.0)
+  tab.finger_up()
+  look(tab)
+  expect tab.texts(css(".boxes")) == ["1 box of 8"] and shows_box(tab, 30.0, 42.0)
+  expect not shows_box(tab, 40.0, 32.0) and not shows_box(tab, 20.0, 40.0)
+}
+
+test "a new box is red on a mouse's map, shows its hoard, and spills it when it's taken" {
+  set_time_limit(10m)
+  tiles = kitchen_box.tiles()
+  walkers = World.at_nightfall().mice.filter(mouse => not mouse.is_hidden)
+  walker = walkers.max_by(mouse => tiles.count(tile => mouse.body.chart.knows(tile)))
+  body = (walker else panic("some are out")).body
+  walked = tiles.filter(tile => body.chart.knows(tile))
+  expect walked.size >= 3
+
+  tab = open_house(is_paused: true)
+  tab.click("Crumbs")
+  for _ in 0..5 { click_at(tab, 40.0, 32.0) }
+  tab.click("Follow")
+  click_at(tab, F64(body.at.x), F64(body.at.y))
+  wait(35ms)
+  (crumbs, mouse) = (figures(tab, ".ledger"), figures(tab, ".followed"))
+  tab.click("Box")
+  click_at(tab, 40.0, 32.0)
+  tab.hover("Box")
+  look(tab)
+  expect figures(tab, ".ledger") == crumbs
+  expect figures(tab, ".followed") == mouse[..3] + [walked.size]
+  for tile in walked {
+    expect colors_near(tab, grid.center_of(tile)).any(color => color.r > color.g + 60)
+  }
+
+  tab.click("Stop following")
+  look(tab)
+  expect not is_golden(color_on(tab, 40.0, 32.0))
+  tab.click("Hurry")
+  pass_time(tab, 15s)
+  tab.click("Pause")
+  look(tab)
+  expect is_golden(color_on(tab, 40.0, 32.0))
+
+  before = figures(tab, ".ledger")
+  click_at(tab, 40.0, 32.0)
+  tab.hover("Box")
+  look(tab)
+  after = figures(tab, ".ledger")
+  spilled = after[0] - before[0]
+  expect spilled > 0 and after[1..] == [before[1], before[2] - spilled, before[3]]
+  expect not shows_box(tab, 40.0, 32.0) and tab.texts(css(".boxes")) == ["0 boxes of 8"]
+}
