@@ -3,12 +3,14 @@
 import shading { Vec2, vec2 }
 import ./crumbs { Crumbs }
 import ./floor_plan
+import ./furniture
 import ./grid { Area, Side, Spot, Tile, tiles_apart }
 import ./helpers { is_indoors, line_between }
 import ./house { House }
 import ./mouse { Mouse }
+import ./orders
 import ./strands { Sewing, Strand }
-import ./world { World, longest_step }
+import ./world { World, end_season, longest_step }
 
 // The page takes the first two kinds of step, and its head start takes the last.
 table Pace   | seconds: F32 {
@@ -34,6 +36,10 @@ type Meddling =
   | crumbs(Offset, Offset)
   | kitten(Offset, Offset)
   | follow(Offset, Offset)
+  | box(Offset, Offset)
+  | push_boxes(Offset, Offset)
+  | take_boxes
+  | replace_boxes
   | block(Opening)
   | tidy_up
 
@@ -73,9 +79,23 @@ fn meddle(edit world: World, nest: Nest, meddling: Meddling) {
     :crumbs(x, y) => world.scatter(point(left + x + 2, top + y + 2), 30, 4)
     :kitten(x, y) => world.pounce(point(left + x + 2, top + y + 2))
     :follow(x, y) => world.follow(point(left + x + 2, top + y + 2))
+    :box(x, y) => orders.carry_out(
+      edit world,
+      :use_box(point(left + x + 2, top + y + 2)),
+    ) catch _ {}
+    :push_boxes(x, y) => for number, _ in boxes_in(world) { world.push(number, left + x, top + y) }
+    :take_boxes => for number, _ in boxes_in(world) { world.take_box(number) }
+    :replace_boxes => for number, box in boxes_in(world) {
+      world.take_box(number)
+      world.set_down_box(box.left, box.top)
+    }
     :block(opening) => for (piece, x, y) in barricades[opening] { world.push(piece, x, y) }
     :tidy_up => for number, piece in floor_plan.pieces { world.push(number, piece.left, piece.top) }
   }
+}
+
+fn boxes_in(world: World) -> Map<Size, furniture.Piece> {
+  world.house.pieces.filter((_, piece) => piece.kind == :box)
 }
 
 fn point(x: Int, y: Int) -> Vec2 { vec2(F32(x), F32(y)) }
@@ -114,6 +134,12 @@ fn expect_crumbs_in_sight(world: World) {
     if count == 0 { continue }
     expect is_indoors(tile) and not world.house.pieces.any((_, piece) => piece.covers(tile))
   }
+}
+
+fn expect_hoards_in_refuges(world: World) {
+  refuges = Set.of(world.house.pieces.filter((_, piece) => piece.kind.is_refuge).keys())
+  expect Set.of(world.crumbs.hoards.keys()) == refuges and Set.of(world.nests.keys()) == refuges
+  expect refuges.size <= floor_plan.refuge_count + 8
 }
 
 // A step can cross two edges of a tile, and the whiskers reach one tile beyond that.
@@ -192,6 +218,10 @@ type Sight =
   | fresh_cloth
   | crumb_let_fall
   | crumb_hoarded
+  | outpost_reached
+  | outpost_missed
+  | pup_in_box
+  | resettling
 
 // Nothing may be unpicked that isn't there.
 fn sew_on(edit cloth: Map<Piece, Int>, strands: [Strand]) {
@@ -272,12 +302,23 @@ fn Watch.step(edit self, seconds: F32) {
     expect_sound_footing(mouse, @world.house)
     if mouse.tag != earlier.tag {
       expect earlier.is_hidden and @world.followed != number and mouse.body.chart.stitches.size <= 5
-      @sights.add(:pup)
+      expect before.any(other => other.home == mouse.home)
+        or @world.mice.any(other => other.home == mouse.home and other.tag != mouse.tag)
+      @sights.add(if @world.house.is_box(mouse.home) { :pup_in_box } else { :pup })
       continue
     }
 
     expect_learning_by_touch(earlier, mouse, @world.house)
     expect_true_flight(earlier, mouse)
+    if mouse.mood == :bound_for_outpost {
+      expect earlier.body.chart.knows(mouse.body.tile()) or earlier.is_hidden
+    }
+
+    if earlier.has_lost_home() and mouse.mood == :resting {
+      expect mouse.home == mouse.shelter
+      if mouse.home != earlier.home { @sights.add(:resettling) }
+    }
+
     is_near = (earlier.body.at - @world.kitten.at).length() < reach
     if is_near and (was_leaping or line_between(earlier.body.at, @world.kitten.at) == :clear) {
       expect mouse.is_frightened() or mouse.mood == :resting
@@ -291,6 +332,8 @@ fn Watch.step(edit self, seconds: F32) {
 
     match (earlier.mood, mouse.mood) {
       (:fleeing, :resting) => @sights.add(:flight)
+      (:bound_for_outpost, :exploring) => @sights.add(:outpost_reached)
+      (:bound_for_outpost, :frozen) if mouse.outpost() is none => @sights.add(:outpost_missed)
       (:lost, :fleeing) => @sights.add(:lost_and_found)
       (:racing_home | :fleeing, :lost) => @sights.add(:blocked_way)
       else => {}
@@ -300,7 +343,10 @@ fn Watch.step(edit self, seconds: F32) {
 
 fn Watch.play(edit self, pace: Pace, nest: Nest, meddlings: [Meddling]) {
   for meddling in meddlings {
+    thread = thread_of(@world.mice)
     meddle(edit @world, nest, meddling)
+    expect thread_of(@world.mice) == thread
+    expect_hoards_in_refuges(@world)
     for mouse in @world.mice { expect_sound_footing(mouse, @world.house) }
     expect_crumbs_in_sight(@world)
     for _ in 0..(3 / pace.seconds).round().to_int_clamped(0, 999) { @step(pace.seconds) }
@@ -394,4 +440,23 @@ test "the rules hold when mice leave and furniture moves while the thread is sew
   watch.play(pace, 0, List.filled(4, :tidy_up))
   expect watch.sights.has(:pup) and watch.sights.has(:unpicking_on_spare)
   expect watch.sights.has(:fresh_cloth)
+}
+
+test "the rules hold when boxes that the mice have come to know are replaced, moved and taken" {
+  set_time_limit(5m)
+  var sights = Set<Sight>()
+  pace = each(Pace.all)
+  for seed in 0..4 {
+    var watch = watch_from(u32(seed), 0)
+    for (x, y) in [(19, 12), (12, 19), (5, 12), (12, 5)] { meddle(edit watch.world, 3, :box(x, y)) }
+    watch.world.run_for(150)
+    for number, _ in boxes_in(watch.world) { end_season(edit watch.world, number) }
+    watch.play(pace, 3, [:crumbs(22, 20)] + List.filled(12, Meddling.tidy_up))
+    watch.play(pace, 3, [:box(19, 12), :kitten(24, 12), :box(12, 19), :tidy_up, :replace_boxes])
+    watch.play(pace, 3, [:tidy_up, :push_boxes(6, 6), :tidy_up, :take_boxes, :tidy_up, :tidy_up])
+    for sight in watch.sights { sights.add(sight) }
+  }
+
+  expect sights.has(:outpost_reached) and sights.has(:outpost_missed)
+  expect sights.has(:pup_in_box) and sights.has(:resettling)
 }
