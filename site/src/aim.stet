@@ -54,7 +54,8 @@ fn move_by(tiles_across: F64, tiles_down: F64, camera: Camera) {
   controls.drag_to(point_in_house(Camera { ..camera, zoom: controls.zoom }))
 }
 
-// Where a click with the Box tool would fall, by the keys if they're in use, or else by the pointer.
+// Where a click with the Box tool would fall, by the keys if they're in use, or else by the
+// pointer.
 pub fn box_aim(camera: Camera) -> Vec2? {
   if controls.tool != :box or controls.is_holding { return none }
   if @is_shown { point_in_house(camera) } else { controls.point_hovered(camera) }

@@ -37,6 +37,8 @@ pub fn birthplace(
   crumbs: Crumbs,
   edit luck: Luck,
 ) -> Size {
+  claim result == vacated or mice.any(mouse => mouse.home == result)
+
   var best = vacated
   if luck.chance(0.7) { return best }
   for refuge, _ in all {

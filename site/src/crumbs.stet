@@ -18,7 +18,7 @@ pub type Crumbs {
 pub type Mouthful = Int where 0 <= it <= 1
 
 pub fn Crumbs.new(mouse_count: Size, refuge_count: Size) -> Crumbs {
-  claim result.dropped == 0
+  claim result.dropped == 0 and every refuge, _ in result.hoards { refuge < refuge_count }
 
   Crumbs {
     floor: List.filled(grid.tile_count, 0),
@@ -85,8 +85,20 @@ pub fn Crumbs.start_hoard(edit self, refuge: Size) {
 // A whole hoard is dealt out over these tiles. Taking every seventh spreads a small one too.
 pub fn Crumbs.spill_hoard(edit self, refuge: Size, tiles: [Tile]) {
   require @hoards.has(refuge)
+  claim @floor.sum() == old @floor.sum() + old @hoards[refuge]
+  claim every other: Size {
+    @hoards.get(other) == if other == refuge { none } else { (old @hoards).get(other) }
+  }
 
-  for k in 0..@hoards[refuge] { @floor[tiles[k * 7 % tiles.size]] += 1 }
+  claim every tile: Tile { @floor[tile] == old @floor[tile] or tiles.has(tile) }
+
+  for k in 0..@hoards[refuge] {
+    invariant @floor.sum() == old @floor.sum() + k
+    invariant every tile: Tile { @floor[tile] == old @floor[tile] or tiles.has(tile) }
+
+    @floor[tiles[k * 7 % tiles.size]] += 1
+  }
+
   @hoards.swap_remove(refuge)
 }
 

@@ -3,13 +3,16 @@ import shading { Vec2 }
 import ./grid
 import ./homes
 import ./house { House }
-import ./mouse { Mouse }
+import ./mouse { Mouse, is_calm_step }
 import ./outposts { Haunt }
 
 const creeping_speed: F32 = 2.6
 const trotting_speed: F32 = 4.5
 
 pub fn explore(edit mouse: Mouse, house: House, seconds: F32) {
+  proved require mouse.mood == :exploring
+  claim is_calm_step(old mouse, mouse, house)
+
   speed = if mouse.outing.leg == :homeward {
     trotting_speed
   } else {

@@ -22,6 +22,7 @@ const nourishment: F32 = 2.5
 pub fn forage(edit mouse: Mouse, number: Size, house: House, edit crumbs: Crumbs) {
   claim identical(mouse.body, old mouse.body) and mouse.shelter == old mouse.shelter
   claim identical(mouse.hue, old mouse.hue) and mouse.outings == old mouse.outings
+  claim mouse.home == old mouse.home and mouse.is_hidden == old mouse.is_hidden
   claim mouse.mood == old mouse.mood or (old mouse.mood == :exploring and mouse.mood == :sniffing)
 
   // A mouse makes no crumb and destroys none. It only touches its own, those on its tile or where
@@ -44,7 +45,7 @@ pub fn forage(edit mouse: Mouse, number: Size, house: House, edit crumbs: Crumbs
   }
 
   claim if not mouse.is_hidden {
-    crumbs.hoards == old crumbs.hoards and crumbs.eaten == old crumbs.eaten
+    identical(crumbs.hoards, old crumbs.hoards) and crumbs.eaten == old crumbs.eaten
   }
 
   claim if mouse.is_hidden or mouse.is_frightened() { not crumbs.is_carried_by(number) }

@@ -2,7 +2,7 @@
 import ./fear
 import ./foraging
 import ./house { House }
-import ./mouse { Mouse }
+import ./mouse { Mouse, is_calm_step }
 import ./nests
 import ./outing { Outing }
 import ./outposts
@@ -17,10 +17,16 @@ fn find_way_home(edit mouse: Mouse) -> Bool {
 
 // A mouse that knows no way home takes fright.
 pub fn head_home(edit mouse: Mouse) {
+  claim identical(mouse.body.chart, old mouse.body.chart)
+  claim mouse.mood is :racing_home | :fleeing | :lost and fear.heeds_its_map(mouse)
+
   if find_way_home(edit mouse) { mouse.mood = :racing_home } else { fear.flee(edit mouse) }
 }
 
 pub fn race_home(edit mouse: Mouse, house: House, seconds: F32) {
+  proved require mouse.mood == :racing_home
+  claim is_calm_step(old mouse, mouse, house)
+
   progress = mouse.body.run(house, racing_speed * seconds)
   if house.refuge_at(mouse.body.tile()) is some(refuge) and feels_like_home(mouse, house, refuge) {
     come_home(edit mouse, refuge)
@@ -57,6 +63,10 @@ pub fn come_home(edit mouse: Mouse, refuge: Size) {
 // It has fled to a refuge, or has stumbled on one, and that may not be its own. A refuge that
 // stands over its bed shows it that its home has gone, just as bare floor does.
 pub fn take_shelter(edit mouse: Mouse, house: House, refuge: Size) {
+  claim mouse.mood == :resting and mouse.shelter == refuge
+  claim mouse.home == refuge or (mouse.home == old mouse.home and not (old mouse).has_lost_home())
+  claim identical(mouse.body, old mouse.body) and identical(mouse.hue, old mouse.hue)
+
   is_homeless = mouse.has_lost_home() or house.pieces[refuge].covers(mouse.bed)
   (mouse.mood, mouse.shelter) = (:resting, refuge)
   mouse.wait = mouse.luck.between(4, 14)
@@ -71,6 +81,9 @@ fn settle(edit mouse: Mouse) {
 }
 
 pub fn rest(edit mouse: Mouse, house: House, seconds: F32) {
+  proved require mouse.mood == :resting
+  claim is_calm_step(old mouse, mouse, house)
+
   if not mouse.is_hidden {
     creep_inside(edit mouse, house, seconds)
   } else if mouse.wait <= 0 {

@@ -21,8 +21,11 @@ pub type House {
   ground: List<Ground>,
   has_way_out: List<Bool> = [],
 } where bare.size == grid.tile_count and ground.size == grid.tile_count
+  claim every number, _ in @pieces { number < @next_number }
 
 pub fn House.new(pieces: [Piece] = floor_plan.pieces) -> House {
+  claim every number: Size { result.pieces.get(number) == pieces.get(number) }
+
   var bare = List.filled(grid.tile_count, Ground.solid)
   for area in floor_plan.rooms[..] + floor_plan.doorways {
     for tile in area.tiles() { bare[tile] = :floor }
@@ -52,6 +55,8 @@ pub fn House.piece_at(self, tile: Tile) -> Size? {
 }
 
 pub fn House.refuge_at(self, tile: Tile) -> Size? {
+  claim if result is some(number) { @pieces.has(number) }
+
   if @ground[tile] == :refuge { @piece_at(tile) } else { none }
 }
 
@@ -75,6 +80,8 @@ pub fn House.move(edit self, number: Size, left: Int, top: Int) -> ignorable Boo
 // Moves a piece to this corner if it fits, and otherwise slides it as far that way as it will go.
 pub fn House.push(edit self, number: Size, left: Int, top: Int) -> Bool {
   claim result or identical(self, old self)
+  claim @next_number == old @next_number and @box_count() == old @box_count()
+  claim every other: Size { @pieces.has(other) == (old @pieces).has(other) }
 
   if @move(number, left, top) { return true }
   var piece = @pieces[number]
@@ -97,6 +104,10 @@ pub fn House.refusal_of(self, box: Piece) -> Refusal? {
 
 // Returns the new box's number.
 pub fn House.add_box(edit self, left: Int, top: Int) -> ignorable Size {
+  spec wanted = Piece { kind: :box, left, top }
+  claim succeeds == (old @box_count() < 8 and (old self).has_room_for(old @next_number, wanted))
+  claim if fails { identical(self, old self) } else { @pieces.get(result) == wanted }
+
   box = Piece { kind: :box, left, top }
   if @refusal_of(box) is some(refusal) { fail refusal }
   number = @next_number
@@ -111,6 +122,14 @@ pub fn House.is_box(self, number: Size) -> Bool { @pieces.get(number)?.kind == :
 // Returns the tiles that it leaves bare.
 pub fn House.remove_box(edit self, number: Size) -> ignorable List<Tile> {
   require @is_box(number)
+  claim every other: Size {
+    @pieces.get(other) == if other == number { none } else { (old @pieces).get(other) }
+  }
+
+  claim @box_count() == old @box_count() - 1
+  claim every tile in result { @is_bare_floor(tile) }
+  claim every tile in result { (old @pieces)[number].covers(tile) }
+  claim every tile: Tile { not (old self).is_bare_floor(tile) or @is_bare_floor(tile) }
 
   tiles = @pieces[number].tiles()
   for tile in tiles { @ground[tile] = :floor }
@@ -120,6 +139,8 @@ pub fn House.remove_box(edit self, number: Size) -> ignorable List<Tile> {
 }
 
 fn House.set_down(edit self, number: Size, piece: Piece) {
+  proved require number < @next_number
+
   @pieces[number] = piece
   for tile in piece.tiles() {
     @ground[tile] = if piece.kind.is_refuge { :refuge } else { :solid }

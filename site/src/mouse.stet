@@ -49,6 +49,9 @@ pub data Mouse {
 }
 
 pub fn Mouse.new(house: House, home: Size, seed: u32, nest_hue: F32 = 0) -> Mouse {
+  claim result.home == home and result.is_housed_in(house)
+  claim result.body.chart.handed_over.is_empty()
+
   var luck = Luck(seed)
 
   // Most mice are timid, and the few bold ones make the long tendrils.
@@ -90,6 +93,14 @@ pub fn Mouse.has_lost_home(self) -> Bool {
 
 pub fn Mouse.wakes_within(self, seconds: F32) -> Bool { @is_hidden and @wait <= seconds }
 
+// If it's resting, that's in a piece that's there. Its home may have gone, but it isn't one to
+// come.
+pub spec fn Mouse.is_housed_in(self, house: House) -> Bool {
+  (not @is_hidden or @mood == :resting)
+    and (@mood != :resting or house.pieces.has(@shelter))
+    and @home < house.next_number
+}
+
 // How many of the tiles that it knows have a strand just like this piece.
 pub spec fn Mouse.copies_in_thread(self, piece: Strand) -> Int {
   copies_among(@body.chart.stitches.values(), @hue, piece)
@@ -127,6 +138,7 @@ pub fn Mouse.hand_over(edit self, edit undrawn: List<Strand>) {
 // sweeps aside those that are in its way, but it doesn't tell them what has happened.
 pub fn Mouse.make_way(edit self, house: House, piece: Size) {
   claim identical(@body.chart.stitches, old @body.chart.stitches)
+  claim if (old self).is_housed_in(house) { @is_housed_in(house) }
 
   if @mood == :resting and @shelter == piece {
     @body.displace(house.pieces[piece].center())
@@ -134,12 +146,19 @@ pub fn Mouse.make_way(edit self, house: House, piece: Size) {
     fear.startle(edit self, 0)
   } else if house.is_solid(@body.tile()) {
     @body.displace(grid.nearest_in(house.place_for_mouse(@body.tile()), @body.at, 0.3))
-    (@mood, @wait) = (:frozen, @luck.between(0.1, 0.4))
+    (@mood, @is_hidden, @wait) = (:frozen, false, @luck.between(0.1, 0.4))
   }
 }
 
 // A box has just been taken away. If the mouse was resting in it, it's left there in the open.
 pub fn Mouse.turn_out(edit self, box: Size) {
+  claim identical(@body, old @body) and identical(@hue, old @hue) and @home == old @home
+  claim if old @mood == :resting and old @shelter == box {
+    @mood == :frozen and not @is_hidden
+  } else {
+    identical(self, old self)
+  }
+
   if @mood != :resting or @shelter != box { return }
   (@is_hidden, @is_turned_out) = (false, @home == box)
   if @home != box { outposts.forget_outpost(edit self) }
@@ -159,6 +178,7 @@ pub fn Mouse.step(edit self, house: House, seconds: F32) {
   }
 
   claim fear.is_calmed_only_by_shelter(old self, self, house)
+  claim if (old self).is_housed_in(house) { @is_housed_in(house) }
 
   @wait -= seconds
   @seconds_in_home += seconds
@@ -178,4 +198,11 @@ pub fn Mouse.step(edit self, house: House, seconds: F32) {
   if not @is_hidden and outposts.feels_outpost_gone(self, house) {
     outposts.lose_outpost(edit self, is_shock: is_using_outpost)
   }
+}
+
+// What a step in any calm mood keeps true, even if it ends in a fright.
+pub spec fn is_calm_step(before: Mouse, after: Mouse, house: House) -> Bool {
+  is_one_stride(before.body.chart, after.body.chart, house)
+    and fear.heeds_its_map(after)
+    and (not before.is_housed_in(house) or after.is_housed_in(house))
 }

@@ -69,6 +69,8 @@ pub fn bearing(refuge: Size, edit luck: Luck) -> F32 {
 
 // The home of each mouse at nightfall, in proportion to the nests' shares, which come in fives.
 pub fn first_homes(mouse_count: Size) -> List<Size> {
+  claim result.size == mouse_count
+
   var places = List<Size>()
   for number, nest in at_nightfall {
     if not nest.starts_empty { places.grow_by(nest.share / 5, number) }

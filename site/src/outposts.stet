@@ -4,7 +4,7 @@ import ./furniture { Piece }
 import ./grid { Side, Tile }
 import ./homes
 import ./house { House }
-import ./mouse { Mouse }
+import ./mouse { Mouse, is_calm_step }
 import ./nests
 import ./outing { Outing }
 
@@ -34,6 +34,10 @@ pub fn forget_outpost(edit mouse: Mouse) {
 
 // Returns false if this outing is to start from home.
 pub fn set_out_for_outpost(edit mouse: Mouse, house: House) -> Bool {
+  claim if result {
+    mouse.outpost() is some(haunt) and mouse.body.is_bound_for(:tile(haunt.bed))
+  }
+
   outpost = mouse.outpost() else return false
   if feels_outpost_gone(mouse, house) or not mouse.luck.chance(share_of_outings) { return false }
   if not mouse.body.head_for(:tile(outpost.bed)) { return false }
@@ -42,6 +46,9 @@ pub fn set_out_for_outpost(edit mouse: Mouse, house: House) -> Bool {
 }
 
 pub fn run_to_outpost(edit mouse: Mouse, house: House, seconds: F32) {
+  proved require mouse.mood == :bound_for_outpost
+  claim is_calm_step(old mouse, mouse, house)
+
   outpost = mouse.outpost() else panic("a mouse that loses its outpost on the way takes fright")
   match mouse.body.run(house, running_speed * seconds) {
     :underway => {}
@@ -71,6 +78,8 @@ pub fn feels_outpost_gone(mouse: Mouse, house: House) -> Bool {
 }
 
 pub fn lose_outpost(edit mouse: Mouse, is_shock: Bool) {
+  claim identical(mouse.body, old mouse.body)
+
   forget_outpost(edit mouse)
   if is_shock { fear.startle(edit mouse, 0.6) }
 }

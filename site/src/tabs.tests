@@ -127,8 +127,9 @@ pub type Outline = missing | green | red | white
 
 // The color that's on all four sides of a box with its middle here.
 pub fn outline_at(tab: BrowserTab, x: F64, y: F64) -> Outline {
-  sides = [(-1.9, 0.1), (1.9, 0.1), (0.1, -1.9), (0.1, 1.9)]
-    .map(((across, down)) => color_on(tab, x + across, y + down))
+  sides = [(-1.9, 0.1), (1.9, 0.1), (0.1, -1.9), (0.1, 1.9)].map(
+    ((across, down)) => color_on(tab, x + across, y + down)
+  )
   if sides.all(color => color.g > 230 and color.r < 180) { return :green }
   if sides.all(color => color.r > 230 and color.g < 90) { return :red }
   if sides.all(color => brightness(color) > 700) { :white } else { :missing }

@@ -7,7 +7,7 @@ import ./crumbs { Crumbs }
 import ./fear
 import ./floor_plan
 import ./foraging
-import ./grid
+import ./grid { Tile }
 import ./house { House }
 import ./kitten { Kitten, thump_reach }
 import ./luck { Luck }
@@ -77,11 +77,16 @@ pub type World {
   }
   // No crumb that's counted as on the floor is under a piece, in a hole or in a wall.
   claim @crumbs.lie_on_bare_floor(@house)
+  // No mouse rests, and no crumb is hoarded, in a box that isn't there. A pup starts out resting.
+  claim every mouse in @mice { mouse.is_housed_in(@house) }
+  claim every refuge, _ in @crumbs.hoards { @house.pieces.has(refuge) }
+  claim @house.box_count() <= 8
 
 pub fn World.new(mouse_count: Size, seed: u32) -> World {
   house = House()
   var luck = Luck(seed), mice = List<Mouse>(), undrawn = List<Strand>()
-  for home in nests.first_homes(mouse_count) {
+  for count, home in nests.first_homes(mouse_count) {
+    invariant mice.size == count
     invariant every piece: Strand {
       copies_drawn(undrawn, piece) == copies_in_threads(mice, piece)
     }
@@ -155,6 +160,7 @@ fn World.step_mouse(edit self, number: Size, alarm: Alarm, seconds: F32) {
   claim @can_become(old @mice[number], @mice[number], number)
 
   if @mice[number].wakes_within(seconds) { @wake(number) }
+  spec woken = @mice[number]
   edit mouse = @mice[number]
   distance = (mouse.body.at - @kitten.at).length()
   is_alarmed = match alarm {
@@ -168,6 +174,14 @@ fn World.step_mouse(edit self, number: Size, alarm: Alarm, seconds: F32) {
   foraging.forage(edit mouse, number, @house, edit @crumbs)
   edit undrawn = if number < @spare.mouse_count { @spare.undrawn } else { @undrawn }
   mouse.hand_over(edit undrawn)
+
+  // Either it's the same mouse and has taken a stride, or it's a pup that has stayed where it is.
+  prove is_one_stride(woken.body.chart, mouse.body.chart, @house)
+  prove fear.keeps_to_its_route(woken, mouse)
+  prove fear.is_calmed_only_by_shelter(woken, mouse, @house)
+  prove if woken.is_hidden and is_newborn(woken.body.chart, @house) {
+    mouse.outings == woken.outings and is_newborn(mouse.body.chart, @house)
+  }
 }
 
 fn World.wake(edit self, number: Size) {
@@ -183,6 +197,10 @@ fn World.wake(edit self, number: Size) {
       and @mice[number].is_hidden
       and @mice[number].mood == :resting)
 
+  // A pup is only born where someone lives.
+  claim @mice[number].home == before.shelter
+    or (old @mice).any(mouse => mouse.home == @mice[number].home)
+
   edit mouse = @mice[number]
   if mouse.shelter != mouse.home {
     colony.consider_staying(edit mouse, @nests, @crumbs)
@@ -190,8 +208,9 @@ fn World.wake(edit self, number: Size) {
     edit undrawn = if number < @spare.mouse_count { @spare.undrawn } else { @undrawn }
     undrawn.append(strands.unpick_all(mouse.strands()))
     home = colony.birthplace(mouse.home, @nests, @mice, @crumbs, edit @luck)
-    @mice[number] = Mouse(@house, home, @luck.seed(), nest_hue: @nests[home].hue)
-    @mice[number].hand_over(edit undrawn)
+    var pup = Mouse(@house, home, @luck.seed(), nest_hue: @nests[home].hue)
+    pup.hand_over(edit undrawn)
+    @mice[number] = pup
   }
 }
 
@@ -242,6 +261,14 @@ pub fn World.push(edit self, piece: Size, left: Int, top: Int) {
 
 // Sets down an empty box with its corner here, and returns its number. No mouse is told or moved.
 pub fn World.set_down_box(edit self, left: Int, top: Int) -> ignorable Size {
+  claim identical(@mice, old @mice)
+  claim if fails { identical(self, old self) } else { @is_brand_new(result) }
+  claim @crumbs.tally() == old @crumbs.tally()
+  claim every refuge, hoard in old @crumbs.hoards { @crumbs.hoards.get(refuge) == hoard }
+  claim every tile: Tile {
+    not @house.is_bare_floor(tile) or @crumbs.floor[tile] >= old @crumbs.floor[tile]
+  }
+
   number = @house.add_box(left, top)
   @nests[number] = nests.for_box(@nests, edit @luck)
   @crumbs.sweep(@house)
@@ -249,8 +276,44 @@ pub fn World.set_down_box(edit self, left: Int, top: Int) -> ignorable Size {
   number
 }
 
+// It has inherited no hoard, residents or season.
+spec fn World.is_brand_new(self, box: Size) -> Bool {
+  @house.is_box(box)
+    and @crumbs.hoards.get(box) == 0
+    and @nests.get(box) is some(nest)
+    and nest.season_age == 0
+    and every mouse in @mice { mouse.home != box }
+}
+
 // Takes a box away, and no other piece. Only the mice that are resting in it find out.
 pub fn World.take_box(edit self, number: Size) {
+  spec is_box = (old @house).is_box(number)
+  spec hoard = (old @crumbs.hoards).get(number) else 0
+  claim if is_box { not @house.pieces.has(number) } else { identical(self, old self) }
+  claim every other, piece in old @house.pieces {
+    other == number or @house.pieces.get(other) == piece
+  }
+
+  claim every i, before in old @mice {
+    if is_box and before.mood == :resting and before.shelter == number {
+      @mice[i].mood == :frozen and not @mice[i].is_hidden and identical(@mice[i].body, before.body)
+    } else {
+      identical(@mice[i], before)
+    }
+  }
+
+  // Its whole hoard goes onto the tiles where it stood, and no other crumb moves.
+  claim if is_box { @crumbs.floor.sum() == old @crumbs.floor.sum() + hoard }
+  claim @crumbs.mouths == old @crumbs.mouths and @crumbs.dropped == old @crumbs.dropped
+  claim @crumbs.eaten == old @crumbs.eaten
+  claim every other: Size {
+    other == number or @crumbs.hoards.get(other) == (old @crumbs.hoards).get(other)
+  }
+
+  claim every tile: Tile {
+    @crumbs.floor[tile] == old @crumbs.floor[tile] or (old @house.pieces)[number].covers(tile)
+  }
+
   if not @house.is_box(number) { return }
   @crumbs.spill_hoard(number, @house.remove_box(number))
   @nests.swap_remove(number)
