@@ -12,6 +12,7 @@ Two thousand mice explore a dark house in lengthening loops from home. Each unwi
 - **Kitten** (3) pounces. She never catches anyone, but a fright costs a mouse some confidence, and the crumb that it's carrying. A nest stays in for as long as she lies on it.
 - **Follow** (4) shows the house as one mouse believes it to be, with its route in white and its mistakes in red. It says when the mouse is bound for its outpost, is exploring from it, or has lost its home. Escape lets it go.
 - **Box** (5) sets down a cardboard box for the mice to find, or takes away the one that you click. An outline shows beforehand which it would do, or that the box wouldn't fit. On a touch screen, that shows while the finger is down.
+- **Put back** (U) returns the last box that you took, with any tool, paused or not, and however long ago it was. It's disabled while there's none.
 - Scroll or pinch to zoom, and drag the floor or use the arrows to pan. P pauses and H hurries.
 - Without a pointer, Tab to the house. A ring appears, which the arrows move a tile at a time, or eight with Shift, and which pans at the edge. Enter or Space clicks there, or picks up a piece of furniture and puts it down.
 
@@ -40,7 +41,7 @@ The main claims are on `World` and its methods (world.stet), so they cover every
 
 **Every crumb is on bare floor, carried, hoarded or eaten.** One that's dropped, spilled or let fall on a piece or a hole, or that a piece comes down on, goes to the nearest bare floor. None crosses a wall or is thrown through a hole, though it may go through a doorway, and a click on a wall may scatter to either side. A hoard travels with its home. A crumb that lies by a piece is drawn over its rim and shadow. The picture shows at most 12 crumbs on a tile and 300 in a hoard, and the panel counts them all.
 - Proved (crumbs.stet, and `forage` in foraging.stet): those four always add up to the crumbs that were dropped, and the counts of dropped and eaten never fall. A mouse carries one at most, and lets go of it when it forages while hidden or frightened. It only touches its own crumb, those on its tile or where its own falls, and the hoard that it's hidden in. Scattering adds just as many as were asked for to the floor.
-- Proved (the claims on `World` and `World.push`): no crumb that's counted as on the floor is under a piece, in a hole or in a wall. A push changes none of the four counts and no hoard, and takes no crumb from a tile that's still bare floor. Nothing else that the viewer does moves any, apart from setting down or taking a box (below).
+- Proved (the claims on `World` and `World.push`): no crumb that's counted as on the floor is under a piece, in a hole or in a wall. A push changes none of the four counts and no hoard, and takes no crumb from a tile that's still bare floor. Nothing else that the viewer does moves any, apart from setting down, taking or putting back a box (below).
 - Only tested: that each mouse forages in every step and with its own mouth, when mice pick up and eat crumbs, that a pup doesn't inherit one, which bare tile a crumb lands on, that it crosses no wall, that the piece beside it doesn't hide it, and that the page shows the right figures.
 
 **A thread shows exactly how much its mouse knows.** It has a strand for each tile that the mouse has walked on or has felt to be clear again, and a knot for each tile of an obstacle that it has felt. Going over known ground unwinds nothing.
@@ -52,13 +53,18 @@ The main claims are on `World` and its methods (world.stet), so they cover every
 - Only tested (specks.tests and world.tests): that a spare is ready every minute, that no frame sews a hundredth of the thread on it, that the specks go, and that no frame shows the change.
 - The limits that are left: a speck can last about 80 seconds of play, and a pause stops that clock. A pile over 80 deep is still rounded while it's there. The spare takes another 51 MB on the GPU. After a lost GPU, all the thread is still sewn in one frame. The frame rate hasn't been measured on a real GPU.
 
-**A box is a refuge like any other, and every one is new.** It's 4 tiles square, and fits wherever Move could put a piece of that size. The house opens with none, and there can be eight. One that's refused changes nothing, and the page says why. No mouse knows of a box until it meets it, and one that it comes down on stays on its tile. It has a color and seasons of its own, and room for 60 mice and one more for every two crumbs in its hoard. As in any refuge, room only sways who stays and where pups are born. Pups are only born where someone lives, which includes the place of a last resident as it leaves.
+**A box is a refuge like any other, and every one that a click sets down is new.** It's 4 tiles square, and fits wherever Move could put a piece of that size. The house opens with none, and there can be eight. One that's refused changes nothing, and the page says why. No mouse knows of a box until it meets it, and one that it comes down on stays on its tile. It has a color and seasons of its own, and room for 60 mice and one more for every two crumbs in its hoard. As in any refuge, room only sways who stays and where pups are born. Pups are only born where someone lives, which includes the place of a last resident as it leaves.
 - Proved (the claims on `World`, `set_down_box`, `wake` and `House.add_box`): there are never more than eight. A box is set down just if there are fewer and it passes the test of room that Move uses, and otherwise nothing changes. Setting one down changes no mouse in any way, none of the four counts and no other hoard, and takes no crumb from a tile that's still bare floor. It starts with no hoard, at the start of a season, and as no mouse's home. A pup is born in the home of a mouse that was in the house just before.
 - Only tested (boxes.tests, box_tool.tests and keyboard.tests): that test of room, where a click puts the box, the outline, the reasons and the count that the page shows, how the box looks, its room and its color, and that mice find it, smell it and move in.
 
 **Taking a box away tells only the mice that are resting in it.** They're left where they lay, in a huddle that's in sight and frozen, and its hoard is spread over the tiles where it stood. The others find out by meeting the bare floor. A mouse has lost its home once it's turned out of it, or feels that the tile where it slept is no refuge. It can't tell a home that was taken from one that was moved. It settles in the next refuge that it rests in, with its map and its color. One that comes home to find another box over its bed settles there without a fright. No mouse rests or is born, and no crumb is hoarded, in a box that isn't there. Setting one down or taking one away changes no map or thread, and makes or destroys no mouse or crumb.
 - Proved (the claims on `World` and `take_box`): a resting mouse, which includes a newborn pup, and a hoard always belong to a piece that's in the house. Only a box can be taken. The mice that were resting in it are frozen and in sight, with their places and maps as they were, and no other mouse changes in any way. Its whole hoard goes onto tiles that it covered, and no other crumb moves. A mouse that has lost its home makes a home of the refuge that it takes shelter in (`take_shelter` in homes.stet).
 - Only tested (taking.tests and rules.tests): that a resting mouse is really inside its refuge, that the hoard is spread evenly, when a mouse finds out, and what it does on coming home to another box.
+
+**Put back returns the same box, to the place that it was taken from.** Only the last box that was taken can be put back, and only once. In other ways it comes down as any box does, and can be moved or taken again. No box is in the house twice. If something stands in its place, or eight are out, nothing changes, the page says why, and the box goes on waiting. Taking another box to make room makes that one the last, so a box that's in the way has to be moved, and one that's refused as the ninth can't be got back.
+- It has the color that it had, which a box that's set down meanwhile keeps clear of. Its season takes up where it left off, and the time away doesn't count toward its mice outstaying that season.
+- The crumbs that spilled from it go back into its hoard, even if furniture or another box has swept them aside. One that a mouse has picked up is no longer the box's, wherever it is now. Where they share a tile with other crumbs, a mouse takes the others first. No other crumb goes into the hoard, and those that it comes down on are swept aside.
+- No mouse is told. It's still the home or outpost of every mouse that never missed it, and mice that have settled elsewhere stay there. Any of its own that are still homeless settle in the next refuge that they rest in, which may be this one.
 
 **About one outing in three starts from a mouse's outpost.** That's the last refuge other than its home that it has rested in, so for a mouse that has just moved house, it's usually the old home. It runs there by the shortest way that it knows, makes a loop with all its nerve and goes home, which counts as one outing. Going back for crumbs comes first. If it knows no way there it sets out from home, and if the way turns out to be blocked it goes back. It has no outpost once it feels that its own has been moved or taken, until it rests in another. On an outing to it or from it, that's a fright, and so is finding another refuge in its place.
 - Proved (`set_out_for_outpost` in outposts.stet): the route that it sets out on is a shortest known way to where it woke in its outpost. The rules on maps and thread cover these outings too.
