@@ -14,7 +14,7 @@ limits site
   // Crumbs only come from the viewer and the tables, and only foraging and furniture move them.
   only site/src/world may use site/src/crumbs.Crumbs.new, site/src/crumbs.Crumbs.drop
   only site/src/world may use site/src/crumbs.Crumbs.sweep, site/src/crumbs.Crumbs.start_hoard
-  only site/src/world may use site/src/crumbs.Crumbs.spill_hoard
+  only site/src/world may use site/src/crumbs.Crumbs.spill_hoard, site/src/crumbs.Crumbs.restore_hoard
   only site/src/foraging may use site/src/crumbs.Crumbs.pick_up, site/src/crumbs.Crumbs.let_fall
   only site/src/foraging may use site/src/crumbs.Crumbs.hoard, site/src/crumbs.Crumbs.eat
 

@@ -4,13 +4,15 @@ import ./grid { Tile }
 import ./house { House }
 
 // `floor` has a count for each tile, `mouths` for each mouse and `hoards` for each refuge.
+// `spilled` is how many of each tile's crumbs fell from the last hoard that was spilled.
 pub type Crumbs {
   pub readonly floor: List<Size>,
+  pub readonly spilled: List<Size>,
   pub readonly mouths: List<Mouthful>,
   pub readonly hoards: Map<Size, Size>,
   pub readonly eaten: Size = 0,
   pub readonly dropped: Size = 0,
-} where floor.size == grid.tile_count
+} where floor.size == grid.tile_count and spilled.size == grid.tile_count
   // Every crumb that was ever dropped is on the floor, carried, hoarded or eaten.
   claim @dropped == @floor.sum() + @mouths.sum() + @hoards.values().sum() + @eaten
 
@@ -22,6 +24,7 @@ pub fn Crumbs.new(mouse_count: Size, refuge_count: Size) -> Crumbs {
 
   Crumbs {
     floor: List.filled(grid.tile_count, 0),
+    spilled: List.filled(grid.tile_count, 0),
     mouths: List.filled(mouse_count, 0),
     hoards: Map.of_pairs(List.filled_by(refuge_count, refuge => (refuge, 0))),
   }
@@ -42,7 +45,8 @@ pub fn Crumbs.drop(edit self, tile: Tile) {
   @dropped += 1
 }
 
-// Returns false if there's no crumb on the tile, or if the mouse already has one.
+// Returns false if there's no crumb on the tile, or if the mouse already has one. Spilled crumbs
+// are the last to be taken, and one that is no longer counts as spilled.
 pub fn Crumbs.pick_up(edit self, mouse: Size, tile: Tile) -> ignorable Bool {
   require mouse < @mouths.size
   claim result == (old @floor[tile] > 0 and old @mouths[mouse] == 0)
@@ -52,6 +56,7 @@ pub fn Crumbs.pick_up(edit self, mouse: Size, tile: Tile) -> ignorable Bool {
 
   if @floor[tile] == 0 or @is_carried_by(mouse) { return false }
   @floor[tile] -= 1
+  @spilled[tile] = min(@spilled[tile], @floor[tile])
   @mouths[mouse] = 1
   true
 }
@@ -92,14 +97,26 @@ pub fn Crumbs.spill_hoard(edit self, refuge: Size, tiles: [Tile]) {
 
   claim every tile: Tile { @floor[tile] == old @floor[tile] or tiles.has(tile) }
 
+  @spilled.fill(0)
   for k in 0..@hoards[refuge] {
     invariant @floor.sum() == old @floor.sum() + k
     invariant every tile: Tile { @floor[tile] == old @floor[tile] or tiles.has(tile) }
 
-    @floor[tiles[k * 7 % tiles.size]] += 1
+    landing = tiles[k * 7 % tiles.size]
+    @floor[landing] += 1
+    @spilled[landing] += 1
   }
 
   @hoards.swap_remove(refuge)
+}
+
+// What's left on the floor of the last hoard that was spilled becomes this refuge's hoard.
+pub fn Crumbs.restore_hoard(edit self, refuge: Size) {
+  require not @hoards.has(refuge)
+
+  for tile in 0..grid.tile_count { @floor[tile] -= @spilled[tile] }
+  @hoards[refuge] = @spilled.sum()
+  @spilled.fill(0)
 }
 
 // The crumbs that furniture has come down on are pushed out from under it.
@@ -108,8 +125,10 @@ pub fn Crumbs.sweep(edit self, house: House) {
 
   for tile in 0..grid.tile_count {
     if @floor[tile] == 0 or house.is_bare_floor(tile) { continue }
-    buried = replace(edit @floor[tile], 0)
-    @floor[house.place_for_crumb(tile)] += buried
+    place = house.place_for_crumb(tile)
+    (buried, spilled) = (replace(edit @floor[tile], 0), replace(edit @spilled[tile], 0))
+    @floor[place] += buried
+    @spilled[place] += spilled
   }
 }
 
