@@ -1,7 +1,7 @@
 // Setting boxes down, and what the mice make of them.
 import shading { vec2 }
 import ./grid { Tile, tile_at }
-import ./helpers { half_a_minute_in, kitchen_box, lead_to, set_kitchen_box, states_of }
+import ./helpers { expect_same, half_a_minute_in, kitchen_box, lead_to, set_kitchen_box, states_of }
 import ./luck { Luck }
 import ./nests
 import ./world { World, end_season, put_mouse }
@@ -45,11 +45,6 @@ test "a click on column 40 of row 32 sets down the kitchen box, and any on that 
   for tile in kitchen_box.area().grown_by(1).tiles() {
     expect (intent_at(house, grid.center_of(tile)) == :take_away(box)) == kitchen_box.covers(tile)
   }
-}
-
-fn expect_same(a: World, b: World) {
-  expect a.house == b.house and a.nests == b.nests and a.crumbs == b.crumbs
-  expect states_of(a.mice) == states_of(b.mice)
 }
 
 test "a box is refused on furniture, on a home, in a wall and as the ninth, and nothing changes" {

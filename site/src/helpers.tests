@@ -6,7 +6,7 @@ import ./grid { Area, Side, Tile }
 import ./house { House }
 import ./luck { Luck }
 import ./mouse { Mood, Mouse }
-import ./world { World }
+import ./world { World, fill_hoard, longest_step }
 
 pub const kitchen_box = Piece { kind: :box, left: 38, top: 30 }
 
@@ -20,10 +20,32 @@ pub fn states_of(mice: [Mouse]) -> List<Text> {
   mice.map(mouse => "{mouse.tag} {mouse.mood} {mouse.body.at} {mouse.home} {mouse.strands()}")
 }
 
+pub fn expect_same(a: World, b: World) {
+  expect a.house == b.house and a.nests == b.nests and a.crumbs == b.crumbs
+  expect states_of(a.mice) == states_of(b.mice) and a.last_taken == b.last_taken
+}
+
+pub fn numbers_of(world: World, is_wanted: fn(Mouse) -> Bool) -> List<Size> {
+  List.filled_by(world.mice.size, number => Size(number)).filter(n => is_wanted(world.mice[n]))
+}
+
 pub fn half_a_minute_in() -> World {
   var world = World.at_nightfall()
   world.run_for(30)
   world
+}
+
+// Plays until 12 mice are resting in the kitchen box, and makes its hoard up to 30.
+pub fn with_busy_box() -> (World, Size) {
+  var world = half_a_minute_in()
+  box = set_kitchen_box(edit world)
+  while world.mice.count(mouse => mouse.mood == :resting and mouse.shelter == box) != 12
+      or world.crumbs.is_carried_by(0) {
+    world.step(longest_step)
+  }
+
+  fill_hoard(edit world, box, 30 - world.crumbs.hoards[box])
+  (world, box)
 }
 
 pub fn house_with(pieces: [(Kind, Int, Int)]) -> House {

@@ -11,9 +11,9 @@ pub const most_boxes = 8
 // Why a piece can't be set down.
 pub type Refusal = wall | in_the_way(Kind) | no_more_boxes
 
-// No number is ever given to a second piece. `bare` is the house without its furniture, and
-// `ground` is the house with it. `has_way_out` is true of each tile from which a mouse could walk
-// to some refuge.
+// No number is ever given to a second piece, and a box that's put back keeps its own. `bare` is the
+// house without its furniture, and `ground` is the house with it. `has_way_out` is true of each
+// tile from which a mouse could walk to some refuge.
 pub type House {
   pub readonly pieces: Map<Size, Piece> = Map(),
   pub readonly next_number: Size,
@@ -115,6 +115,15 @@ pub fn House.add_box(edit self, left: Int, top: Int) -> ignorable Size {
   @set_down(number, box)
   @find_ways_out()
   number
+}
+
+// Sets down a box that was removed, under the number that it had.
+pub fn House.restore_box(edit self, number: Size, box: Piece) {
+  require number < @next_number and not @pieces.has(number)
+
+  if @refusal_of(box) is some(refusal) { fail refusal }
+  @set_down(number, box)
+  @find_ways_out()
 }
 
 pub fn House.is_box(self, number: Size) -> Bool { @pieces.get(number)?.kind == :box }

@@ -3,28 +3,12 @@ import shading { vec2 }
 import ./crumbs { Tally }
 import ./grid
 import ./helpers {
-  half_a_minute_in, house_with, kitchen_box, lead_to, live_until, set_kitchen_box, states_of,
+  house_with, kitchen_box, lead_to, live_until, numbers_of, set_kitchen_box, states_of,
+  with_busy_box,
 }
 import ./homes
 import ./mouse { Mouse }
 import ./world { World, fill_hoard, longest_step }
-
-fn numbers_of(world: World, is_wanted: fn(Mouse) -> Bool) -> List<Size> {
-  List.filled_by(world.mice.size, number => Size(number)).filter(n => is_wanted(world.mice[n]))
-}
-
-// Plays until 12 mice are resting in the kitchen box, and makes its hoard up to 30.
-fn with_busy_box() -> (World, Size) {
-  var world = half_a_minute_in()
-  box = set_kitchen_box(edit world)
-  while world.mice.count(mouse => mouse.mood == :resting and mouse.shelter == box) != 12
-      or world.crumbs.is_carried_by(0) {
-    world.step(longest_step)
-  }
-
-  fill_hoard(edit world, box, 30 - world.crumbs.hoards[box])
-  (world, box)
-}
 
 test "a box that's taken leaves its hoard and its sleepers where it stood, and they find homes" {
   set_time_limit(5m)

@@ -7,14 +7,18 @@ import ./crumbs { Crumbs }
 import ./fear
 import ./floor_plan
 import ./foraging
+import ./furniture { Piece }
 import ./grid { Tile }
 import ./house { House }
 import ./kitten { Kitten, thump_reach }
 import ./luck { Luck }
 import ./mouse { Mouse }
-import ./nests { Nests }
+import ./nests { Nest, Nests }
 import ./spare { Spare }
 import ./strands { Sewing, Strand, copies_drawn }
+
+// A box as it was when it was taken away.
+pub data TakenBox { number: Size, piece: Piece, nest: Nest }
 
 // `drawn` is every strand that the page has been given for the cloth that it shows. Those that it
 // has yet to take are in `undrawn`, or in the spare's if they belong on both cloths.
@@ -26,6 +30,7 @@ pub type World {
   pub readonly kitten: Kitten = Kitten(),
   pub readonly time: F64 = 0.0,
   pub readonly followed: Size? = none,
+  pub readonly last_taken: TakenBox? = none,  // It's none once it has been put back.
   luck: Luck,
   undrawn: List<Strand>,
   drawn: ProofOnly<List<Strand>> = proof_only([]),
@@ -72,7 +77,7 @@ pub type World {
   claim every method {
     @crumbs.dropped >= old @crumbs.dropped and @crumbs.eaten >= old @crumbs.eaten
   }
-  claim every pub method except [step, run_for, scatter, push, set_down_box, take_box] {
+  claim every pub method except [step, run_for, scatter, push, set_down_box, take_box, put_back] {
     identical(@crumbs, old @crumbs)
   }
   // No crumb that's counted as on the floor is under a piece, in a hole or in a wall.
@@ -315,9 +320,20 @@ pub fn World.take_box(edit self, number: Size) {
   }
 
   if not @house.is_box(number) { return }
+  nest = @nests.swap_remove(number) else panic("every box has a nest")
+  @last_taken = TakenBox { number, piece: @house.pieces[number], nest }
   @crumbs.spill_hoard(number, @house.remove_box(number))
-  @nests.swap_remove(number)
   for edit mouse in @mice { mouse.turn_out(number) }
+}
+
+// Returns the last box that was taken, if any, to where it stood. No mouse is told or moved.
+pub fn World.put_back(edit self) {
+  box = @last_taken else return
+  @house.restore_box(box.number, box.piece)
+  @nests[box.number] = box.nest
+  @crumbs.restore_hoard(box.number)
+  @crumbs.sweep(@house)
+  @last_taken = none
 }
 
 // Follows the nearest mouse that's in sight. It stays on for as long as it's followed, even if the
