@@ -63,13 +63,15 @@ pub fn come_home(edit mouse: Mouse, refuge: Size) {
 // It has fled to a refuge, or has stumbled on one, and that may not be its own. A refuge that
 // stands over its bed shows it that its home has gone, just as bare floor does.
 pub fn take_shelter(edit mouse: Mouse, house: House, refuge: Size) {
-  claim mouse.mood == :resting and mouse.shelter == refuge
+  claim mouse.mood == :resting and mouse.shelter == refuge and not mouse.is_turned_out
   claim mouse.home == refuge or (mouse.home == old mouse.home and not (old mouse).has_lost_home())
   claim identical(mouse.body, old mouse.body) and identical(mouse.hue, old mouse.hue)
 
   is_homeless = mouse.has_lost_home() or house.pieces[refuge].covers(mouse.bed)
-  (mouse.mood, mouse.shelter) = (:resting, refuge)
+  (mouse.mood, mouse.shelter, mouse.is_turned_out) = (:resting, refuge, false)
   mouse.wait = mouse.luck.between(4, 14)
+
+  // If this is its own box, put back, it carries on in the season that it was in.
   if is_homeless and refuge != mouse.home { settle(edit mouse) }
 }
 
@@ -77,7 +79,7 @@ pub fn take_shelter(edit mouse: Mouse, house: House, refuge: Size) {
 fn settle(edit mouse: Mouse) {
   old_home = mouse.home
   mouse.haunts.retain(haunt => haunt.refuge != old_home)
-  (mouse.home, mouse.seconds_in_home, mouse.is_turned_out) = (mouse.shelter, 0, false)
+  (mouse.home, mouse.seconds_in_home) = (mouse.shelter, 0)
 }
 
 pub fn rest(edit mouse: Mouse, house: House, seconds: F32) {

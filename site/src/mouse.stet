@@ -45,7 +45,7 @@ pub data Mouse {
   seconds_in_home: F32 = 0,  // Since it was born there, or moved there.
   larder: Tile? = none,      // Where it found a crumb on its last outing.
   is_hungry: Bool = false,
-  is_turned_out: Bool = false,  // Its home was taken from over its head, and it has no other yet.
+  is_turned_out: Bool = false,  // Its home was taken from over its head, and it hasn't rested since.
 }
 
 pub fn Mouse.new(house: House, home: Size, seed: u32, nest_hue: F32 = 0) -> Mouse {
@@ -181,7 +181,9 @@ pub fn Mouse.step(edit self, house: House, seconds: F32) {
   claim if (old self).is_housed_in(house) { @is_housed_in(house) }
 
   @wait -= seconds
-  @seconds_in_home += seconds
+
+  // A box's season stands still while it's away, so its mice come no nearer to outstaying it.
+  if house.pieces.has(@home) { @seconds_in_home += seconds }
   is_using_outpost = @mood == :bound_for_outpost or @is_exploring_from_outpost()
   match @mood {
     :resting => homes.rest(edit self, house, seconds)

@@ -159,6 +159,24 @@ test "a mouse takes fright at another box in its outpost's place, and rests in t
   expect mouse.outpost()?.refuge == new_box
 }
 
+test "a mouse that never missed its outpost arrives without a fright once it's put back" (
+  seed: u32,
+) {
+  var house = kitchen()
+  var mouse = bound_for_box(house, seed)
+  house.remove_box(box)
+  while mouse.body.at.x < 34 { mouse.step(house, tick) }
+  house.restore_box(box, kitchen_box)
+  while mouse.mood == :bound_for_outpost { mouse.step(house, tick) }
+  expect kitchen_box.covers(mouse.body.tile()) and mouse.is_exploring_from_outpost()
+  while mouse.mood != :resting {
+    mouse.step(house, tick)
+    expect not mouse.is_frightened()
+  }
+
+  expect mouse.shelter == teapot and mouse.outpost()?.refuge == box
+}
+
 test "a mouse takes fright when it loops back to an outpost that has gone" {
   var house = kitchen()
   var mouse = Mouse { ..bound_for_box(house, 1), confidence: 7 }

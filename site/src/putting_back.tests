@@ -2,9 +2,15 @@
 import shading { vec2 }
 import ./crumbs { Tally }
 import ./furniture { Piece }
-import ./helpers { expect_same, kitchen_box, numbers_of, set_kitchen_box, states_of, with_busy_box }
-import ./house { Refusal }
-import ./world { World, fill_hoard, longest_step }
+import ./helpers {
+  expect_same, half_a_minute_in, house_with, kitchen_box, lead_to, live_until, numbers_of,
+  set_kitchen_box, states_of, with_busy_box,
+}
+import ./homes
+import ./house { House, Refusal }
+import ./mouse { Mouse }
+import ./portrait { Portrait }
+import ./world { World, end_season, fill_hoard, longest_step, put_mouse }
 
 const chair = 13
 
@@ -128,4 +134,104 @@ test "it's refused as the ninth, and nothing changes" {
   expect world.put_back() fails Refusal.no_more_boxes
   expect_same(world, full)
   expect world.house.box_count() == 8
+}
+
+test "residents that were turned out are soon resting in it again, and haven't lost their home" {
+  set_time_limit(5m)
+  var world = half_a_minute_in(), sleepers = List<Size>()
+  box = set_kitchen_box(edit world)
+  while sleepers.size != 12 {
+    world.step(longest_step)
+    sleepers =
+      numbers_of(world, mouse => (mouse.mood, mouse.shelter, mouse.home) == (:resting, box, box))
+  }
+
+  expect world.crumbs.hoards[box] == 0
+  world.take_box(box)
+  world.put_back()
+  world.run_for(3)
+  for number in sleepers {
+    mouse = world.mice[number]
+    expect (mouse.mood, mouse.shelter, mouse.home) == (:resting, box, box)
+  }
+
+  while not sleepers.is_empty() {
+    world.step(longest_step)
+    for number in sleepers {
+      expect not Portrait.of(world.mice[number], world.house, false).doing.contains("lost its home")
+    }
+
+    sleepers.retain(number => world.mice[number].mood == :resting)
+  }
+}
+
+// It's a resident, and has come back to find bare floor. It knows the way to the teapot.
+fn homeless_mouse(edit house: House) -> Mouse {
+  var mouse = Mouse(house, 0, 1)
+  lead_to(edit mouse, house, 27, 26)
+  lead_to(edit mouse, house, 32, 20)
+  house.remove_box(0)
+  homes.head_home(edit mouse)
+  live_until(edit mouse, house, :fleeing)
+  expect mouse.has_lost_home()
+  mouse
+}
+
+type Whereabouts = in_its_place | gone_off | settled
+
+test "a resident that missed it settles in the next refuge that it rests in, and stays there" {
+  var house = house_with([(:box, 38, 30), (:teapot, 25, 24)])
+  var mouse = homeless_mouse(edit house)
+  whereabouts = each(Whereabouts.all)
+  match whereabouts {
+    :in_its_place => {}
+    :gone_off => while mouse.body.at.x > 34 { mouse.step(house, 1.0 / 30.0) }
+    :settled => live_until(edit mouse, house, :resting)
+  }
+
+  house.restore_box(0, kitchen_box)
+  live_until(edit mouse, house, :resting)
+  home = if whereabouts == :in_its_place { 0 } else { 1 }
+  expect (mouse.home, mouse.shelter) == (home, home)
+  live_until(edit mouse, house, :exploring)
+  expect mouse.home == home and not mouse.has_lost_home()
+}
+
+test "a resident that never missed it comes home without a fright" {
+  var house = house_with([(:box, 38, 30)])
+  var mouse = Mouse(house, 0, each(u32(1), 2, 3, 4, 5, 6))
+  live_until(edit mouse, house, :sniffing)
+  lead_to(edit mouse, house, 48, 32)
+  house.remove_box(0)
+  for _ in 0..15 { mouse.step(house, 1.0 / 30.0) }
+  house.restore_box(0, kitchen_box)
+  while mouse.mood != :resting {
+    mouse.step(house, 1.0 / 30.0)
+    expect not mouse.is_frightened() and not mouse.has_lost_home()
+  }
+
+  expect mouse.home == 0 and mouse.outings == 1
+}
+
+test "its season stands still while it's away, so no mouse leaves before the season's end" {
+  var world = World(1, 1)
+  box = set_kitchen_box(edit world)
+  var mouse = Mouse(world.house, box, 1)
+  lead_to(edit mouse, world.house, 45, 32)
+  mouse.wait = 101  // It sniffs there until the box is back.
+  put_mouse(edit world, 0, mouse)
+  world.run_for(40)
+  nest = world.nests[box]
+  world.take_box(box)
+  world.run_for(60)
+  world.put_back()
+  expect world.nests[box] == nest
+
+  world.run_for(60)
+  expect world.mice[0].tag == mouse.tag and world.mice[0].home == box
+  expect (world.nests[box].season_age - 100).abs() < 0.1
+
+  end_season(edit world, box)
+  world.run_for(120)
+  expect world.mice[0].tag != mouse.tag
 }
