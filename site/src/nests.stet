@@ -48,9 +48,9 @@ pub fn first_nests() -> Nests {
 }
 
 // A new box's nest. Of several colors, it takes the one that's least like any other nest's.
-pub fn for_box(others: Nests, edit luck: Luck) -> Nest {
+pub fn for_box(others: [Nest], edit luck: Luck) -> Nest {
   hues = List.filled_by(12, _ => shading.fract(luck.between(0.45, 1.18)))
-  hue = hues.max_by(hue => others.map((_, other) => hues_apart(hue, other.hue)).min() else 1)
+  hue = hues.max_by(hue => others.map(other => hues_apart(hue, other.hue)).min() else 1)
   Nest {
     hue: hue else panic("there are twelve"),
     runs: box_runs,

@@ -235,3 +235,12 @@ test "its season stands still while it's away, so no mouse leaves before the sea
   world.run_for(120)
   expect world.mice[0].tag != mouse.tag
 }
+
+test "a box that's set down while it's away doesn't take its color" (seed: u32) {
+  var world = World(0, seed)
+  box = set_kitchen_box(edit world)
+  world.take_box(box)
+  other = world.set_down_box(12, 40)
+  world.put_back()
+  expect (world.nests[box].hue - world.nests[other].hue).abs() > 0.01
+}

@@ -275,7 +275,11 @@ pub fn World.set_down_box(edit self, left: Int, top: Int) -> ignorable Size {
   }
 
   number = @house.add_box(left, top)
-  @nests[number] = nests.for_box(@nests, edit @luck)
+
+  // The last box that was taken may yet come back, so its color is still spoken for.
+  var others = @nests.values()
+  if @last_taken is some(taken) { others.push(taken.nest) }
+  @nests[number] = nests.for_box(others, edit @luck)
   @crumbs.sweep(@house)
   @crumbs.start_hoard(number)
   number
