@@ -22,6 +22,7 @@ hgroup p { margin-top: 0.5rem; }
 .tools button { justify-content: start; }
 .tools button[aria-pressed="true"] { background: var(--primary); color: var(--primary-foreground); }
 .boxes { margin: 0; align-self: center; padding-left: 0.4rem; color: var(--muted-foreground); font-variant-numeric: tabular-nums; }
+.tools .put-back { grid-column: 1 / -1; justify-content: center; }
 .hint { min-height: 4.5em; margin-top: -0.5rem; color: var(--muted-foreground); }
 
 aside section { padding-top: 0.8rem; border-top: 1px solid var(--border); }
@@ -47,8 +48,11 @@ aside dd { margin: 0; font-variant-numeric: tabular-nums; }
   hgroup, .tools, .hint, .paces { grid-column: 1 / -1; }
   h1 { font-size: 1.3rem; }
   hgroup p { display: none; }
-  .tools { grid-template-columns: repeat(3, 1fr); }
-  .tools button { justify-content: center; padding-inline: 0.3rem; }
+  /* Four tools share the first row, and all that's about boxes has the second. */
+  .tools { grid-template-columns: repeat(12, minmax(0, 1fr)); }
+  .tools button { grid-column: span 3; justify-content: center; gap: 0.25rem; padding-inline: 0; font-size: min(1em, 3.75vw); }
+  .tools .put-back { grid-column: span 4; }
+  .boxes { grid-column: span 5; padding: 0; text-align: center; }
   .hint { min-height: 3em; margin-top: 0; }
   .paces { grid-row: 4; }
 }

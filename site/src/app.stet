@@ -6,7 +6,6 @@ import extra/zoomable/buttons
 import widgets/toasts
 import widgets/tooltips
 import ./aim { Aim }
-import ./boxes
 import ./camera { Camera, closest }
 import ./commands
 import ./controls
@@ -68,7 +67,7 @@ task play {
 fn advance(edit world: World, seconds: F64) -> F64 {
   for order in controls.take_orders() {
     orders.carry_out(edit world, order) catch refusal {
-      toasts.show(boxes.reason_for(refusal), kind: :warning)
+      toasts.show(orders.why_refused(order, refusal), kind: :warning)
     }
   }
 

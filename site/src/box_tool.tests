@@ -1,4 +1,4 @@
-// The Box tool on the page, by pointer and by touch. The keys are in keyboard.tests.
+// The Box tool and Put back on the page. Aiming by the keys is in keyboard.tests.
 import test_tabs { BrowserTab, css, wait }
 import ./grid
 import ./helpers { kitchen_box }
@@ -100,4 +100,92 @@ test "a new box is red on a mouse's map, shows its hoard, and spills it when it'
   spilled = after[0] - before[0]
   expect spilled > 0 and after[1..] == [before[1], before[2] - spilled, before[3]]
   expect not shows_box(tab, 40.0, 32.0) and tab.texts(css(".boxes")) == ["0 boxes of 8"]
+}
+
+fn box_at(tab: BrowserTab, x: F64, y: F64) {
+  click_at(tab, x, y)
+  wait(35ms)
+}
+
+fn press_u(tab: BrowserTab) {
+  tab.press("u")
+  wait(35ms)
+}
+
+fn expect_panel(tab: BrowserTab, count: Str, can_put_back: Bool) {
+  expect tab.texts(css(".boxes")) == [count] and tab.is_disabled("Put back") != can_put_back
+}
+
+test "Put back is enabled just while a box is waiting, and U works with any tool as the mice play" {
+  set_time_limit(10m)
+  tab = open_house()
+  press_u(tab)
+  expect_panel(tab, "0 boxes of 8", false)
+  tab.click("Box")
+  box_at(tab, 40.0, 32.0)
+  expect_panel(tab, "1 box of 8", false)
+  box_at(tab, 40.0, 32.0)
+  expect_panel(tab, "0 boxes of 8", true)
+
+  tab.click("Kitten")
+  press_u(tab)
+  look(tab)
+  expect_panel(tab, "1 box of 8", false)
+  expect shows_box(tab, 40.0, 32.0) and tab.texts(css(".tools [aria-pressed=true]")) == ["Kitten"]
+  expect tab.count(css(".toast")) == 0
+}
+
+test "Put back returns the last box to where it was moved, and the keys work on once it's disabled" {
+  set_time_limit(10m)
+  tab = open_house(is_paused: true)
+  tab.click("Box")
+  box_at(tab, 40.0, 32.0)
+  box_at(tab, 20.0, 40.0)
+  tab.click("Move")
+  drag(tab, (20.0, 40.0), (102.0, 18.0))
+  tab.click("Box")
+  box_at(tab, 40.0, 32.0)
+  box_at(tab, 102.0, 18.0)
+  tab.click("Put back")
+  wait(35ms)
+  press_u(tab)
+  look(tab)
+  expect_panel(tab, "1 box of 8", false)
+  expect shows_box(tab, 102.0, 18.0)
+  expect not shows_box(tab, 40.0, 32.0) and not shows_box(tab, 20.0, 40.0)
+
+  tab.press("2")
+  expect tab.texts(css(".tools [aria-pressed=true]")) == ["Crumbs"]
+}
+
+fn expect_refusal(tab: BrowserTab, reason: Str, count: Str) {
+  tab.click("Put back")
+  wait(35ms)
+  expect tab.texts(css(".toast")).any(text => text.contains("The box can't go back. {reason}"))
+  expect_panel(tab, count, true)
+}
+
+test "the page says why a box can't be put back, and it can be tried again" {
+  set_time_limit(10m)
+  tab = open_house(is_paused: true)
+  tab.click("Box")
+  for _ in 0..2 { box_at(tab, 40.0, 32.0) }
+  tab.click("Move")
+  drag(tab, (7.0, 40.0), (40.0, 32.0))
+  expect_refusal(tab, "The chair is in the way.", "0 boxes of 8")
+  drag(tab, (40.0, 32.0), (7.0, 40.0))
+  tab.click("Put back")
+  look(tab)
+  expect_panel(tab, "1 box of 8", false)
+  expect shows_box(tab, 40.0, 32.0)
+
+  tab.click("Box")
+  for _ in 0..2 { box_at(tab, 40.0, 32.0) }
+  expect_refusal(tab, "Another box is in the way. Drag it aside with Move.", "1 box of 8")
+
+  for k in 0..7 { box_at(tab, 48.0 - F64(k) * 4.0, 40.0) }
+  box_at(tab, 48.0, 40.0)
+  box_at(tab, 18.0, 60.0)
+  expect_refusal(tab, "All 8 boxes are out.", "8 boxes of 8")
+  expect not tab.texts(css(".toast")).any(text => text.contains("take it away"))
 }

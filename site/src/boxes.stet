@@ -27,3 +27,13 @@ pub fn reason_for(refusal: Refusal) -> Text {
     :no_more_boxes => "All {house.most_boxes} boxes are out. Click one to take it away."
   }
 }
+
+// Taking another box would lose the one that's waiting, so this never suggests it.
+pub fn reason_not_put_back(refusal: Refusal) -> Text {
+  "The box can't go back. " + match refusal {
+    :wall => "A wall is in the way."
+    :in_the_way(:box) => "Another box is in the way. Drag it aside with Move."
+    :in_the_way(kind) => "The {kind.label} is in the way."
+    :no_more_boxes => "All {house.most_boxes} boxes are out."
+  }
+}

@@ -1,4 +1,4 @@
-// The buttons and keys that don't touch the house itself.
+// The buttons and keys that aren't aimed at a place in the house.
 import extra/gestures { Motion }
 import widgets/shortcuts { Command }
 import ./camera { Camera }
@@ -10,7 +10,7 @@ pub table Pace | label: Str | speed: F64 {
   fast         | "Hurry"    | 4.0
 }
 
-type Action = choose(Tool) | pause_or_play | hurry_or_play | stop_following
+type Action = choose(Tool) | pause_or_play | hurry_or_play | stop_following | put_back
 
 // Someone who has asked for less motion gets a still picture, until they press Play.
 pub var pace: Pace = if Window.matches_media("(prefers-reduced-motion: reduce)") {
@@ -30,6 +30,7 @@ live commands = Tool.all.map(tool => Command {
     Command { id: Action.pause_or_play, label: "Pause", keys: "p" },
     Command { id: Action.hurry_or_play, label: "Hurry", keys: "h" },
     Command { id: Action.stop_following, label: "Stop following", keys: "escape" },
+    Command { id: Action.put_back, label: "Put back", keys: "u" },
   ]
 
 pub fn set_pace(pace: Pace) { @pace = pace }
@@ -49,6 +50,7 @@ pub fn press_key(event: KeyEvent, camera: Camera) {
     :pause_or_play => @pace = if @pace == :paused { :normal } else { :paused }
     :hurry_or_play => @pace = if @pace == :fast { :normal } else { :fast }
     :stop_following => controls.stop_following()
+    :put_back => controls.put_back()
   }
 }
 

@@ -33,6 +33,11 @@ test "keys choose a tool, and the kitten hangs back while the world is paused" {
 test "every key works whichever button has the focus" {
   set_time_limit(20m)
   tab = open_house(is_paused: true)
+
+  // A box is set down and taken, since Put back can't have the focus while it's disabled.
+  tab.click("Box")
+  for _ in 0..2 { click_at(tab, 40.0, 32.0) }
+  wait(35ms)
   tab.click("Zoom in")
   for button in ["Zoom in", "Zoom out"] + tab.texts(css("aside button")) {
     tab.focus(button)
@@ -148,8 +153,12 @@ test "on a phone the controls fit below the house, and less motion starts it pau
   expect tab.texts(css(".paces [aria-pressed=true]")) == ["Pause"]
   house = tab.bounding_box(css("canvas"))
   expect house.width == 390.0 and house.height >= 400.0
-  for label in ["Move", "Follow", "Box", "Hurry"] {
+  for label in ["Move", "Follow", "Box", "Put back", "Hurry"] {
     button = tab.bounding_box(label)
     expect button.y >= house.height and button.x + button.width <= 390.0 and button.y < 760.0
   }
+
+  // Put back is beside the count, and takes no row of its own.
+  (count, put_back) = (tab.bounding_box(css(".boxes")), tab.bounding_box("Put back"))
+  expect put_back.y == tab.bounding_box("Box").y and put_back.x >= count.x + count.width
 }

@@ -48,6 +48,7 @@ pub live cursor: Literal = if @tool != :hand {
 pub fn choose(tool: Tool) { @tool = tool }
 
 pub fn stop_following() { @waiting.push(:stop_following) }
+pub fn put_back() { @waiting.push(:put_back) }
 
 // The camera drifts after the mouse that's followed, unless the viewer has a hand on the house.
 pub fn keep_in_view(at: Vec2) {

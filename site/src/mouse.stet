@@ -45,7 +45,7 @@ pub data Mouse {
   seconds_in_home: F32 = 0,  // Since it was born there, or moved there.
   larder: Tile? = none,      // Where it found a crumb on its last outing.
   is_hungry: Bool = false,
-  is_turned_out: Bool = false,  // Its home was taken from over its head, and it hasn't rested since.
+  is_turned_out: Bool = false,  // Its home was taken from over its head since it last rested.
 }
 
 pub fn Mouse.new(house: House, home: Size, seed: u32, nest_hue: F32 = 0) -> Mouse {

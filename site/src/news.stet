@@ -8,6 +8,7 @@ import ./world { World }
 
 pub var pieces = Map<Size, Piece>()
 pub var box_count = 0
+pub var has_taken_box = false
 pub var crumbs = Tally { on_floor: 0, carried: 0, hoarded: 0, eaten: 0, dropped: 0 }
 pub var followed: Portrait? = none
 var vacancies: List<Size> = []
@@ -18,6 +19,7 @@ pub fn gather(world: World) {
     number => Portrait.of(world.mice[number], world.house, world.crumbs.is_carried_by(number))
   )
   @box_count = world.house.box_count()
+  @has_taken_box = world.last_taken is not none
   @crumbs = world.crumbs.tally()
   if @pieces != world.house.pieces { @pieces = world.house.pieces }
 }

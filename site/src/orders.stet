@@ -1,6 +1,7 @@
 // What the viewer can ask of the world. The page's handlers queue these for the next frame.
 import shading { Vec2 }
 import ./boxes
+import ./house { Refusal }
 import ./world { World }
 
 pub type Order =
@@ -10,6 +11,7 @@ pub type Order =
   | follow(at: Vec2)
   | stop_following
   | use_box(at: Vec2)
+  | put_back
 
 // It fails if a box is refused.
 pub fn carry_out(edit world: World, order: Order) {
@@ -23,5 +25,10 @@ pub fn carry_out(edit world: World, order: Order) {
       :set_down(box) => world.set_down_box(box.left, box.top)
       :take_away(number) => world.take_box(number)
     }
+    :put_back => world.put_back()
   }
+}
+
+pub fn why_refused(order: Order, refusal: Refusal) -> Text {
+  if order is :put_back { boxes.reason_not_put_back(refusal) } else { boxes.reason_for(refusal) }
 }

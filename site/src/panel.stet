@@ -42,6 +42,15 @@ view Tools() {
       </button>
     }
     <p class="boxes" role="status">"{news.box_count.with_noun("box", "boxes")} of {most_boxes}"</p>
+    <button
+      class="put-back"
+      data-tip="Shortcut"
+      data-tip-keys="U"
+      disabled={not news.has_taken_box}
+      on.click={controls.put_back()}
+    >
+      <Icon name={icons.undo_2}/>"Put back"
+    </button>
   </div>
   <p class="hint">{controls.tool.hint}</p>
 }
