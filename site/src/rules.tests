@@ -40,6 +40,8 @@ type Meddling =
   | push_boxes(Offset, Offset)
   | take_boxes
   | replace_boxes
+  | put_back
+  | take_and_put_back
   | block(Opening)
   | tidy_up
 
@@ -88,6 +90,11 @@ fn meddle(edit world: World, nest: Nest, meddling: Meddling) {
     :replace_boxes => for number, box in boxes_in(world) {
       world.take_box(number)
       world.set_down_box(box.left, box.top)
+    }
+    :put_back => orders.carry_out(edit world, :put_back) catch _ {}
+    :take_and_put_back => for number, _ in boxes_in(world) {
+      world.take_box(number)
+      world.put_back()
     }
     :block(opening) => for (piece, x, y) in barricades[opening] { world.push(piece, x, y) }
     :tidy_up => for number, piece in floor_plan.pieces { world.push(number, piece.left, piece.top) }
@@ -140,6 +147,13 @@ fn expect_hoards_in_refuges(world: World) {
   refuges = Set.of(world.house.pieces.filter((_, piece) => piece.kind.is_refuge).keys())
   expect Set.of(world.crumbs.hoards.keys()) == refuges and Set.of(world.nests.keys()) == refuges
   expect refuges.size <= floor_plan.refuge_count + 8
+}
+
+fn expect_boxes_apart(world: World) {
+  for number, box in boxes_in(world) {
+    expect world.last_taken?.number != number
+    expect world.house.pieces.count((_, piece) => piece.area().overlaps(box.area())) == 1
+  }
 }
 
 // A step can cross two edges of a tile, and the whiskers reach one tile beyond that.
@@ -222,6 +236,7 @@ type Sight =
   | outpost_missed
   | pup_in_box
   | resettling
+  | home_found_again
 
 // Nothing may be unpicked that isn't there.
 fn sew_on(edit cloth: Map<Piece, Int>, strands: [Strand]) {
@@ -317,6 +332,11 @@ fn Watch.step(edit self, seconds: F32) {
     if earlier.has_lost_home() and mouse.mood == :resting {
       expect mouse.home == mouse.shelter
       if mouse.home != earlier.home { @sights.add(:resettling) }
+      if mouse.home == earlier.home and earlier.is_turned_out { @sights.add(:home_found_again) }
+    }
+
+    if earlier.mood == :resting {
+      expect not mouse.has_lost_home() or mouse.shelter != mouse.home
     }
 
     is_near = (earlier.body.at - @world.kitten.at).length() < reach
@@ -347,6 +367,7 @@ fn Watch.play(edit self, pace: Pace, nest: Nest, meddlings: [Meddling]) {
     meddle(edit @world, nest, meddling)
     expect thread_of(@world.mice) == thread
     expect_hoards_in_refuges(@world)
+    expect_boxes_apart(@world)
     for mouse in @world.mice { expect_sound_footing(mouse, @world.house) }
     expect_crumbs_in_sight(@world)
     for _ in 0..(3 / pace.seconds).round().to_int_clamped(0, 999) { @step(pace.seconds) }
@@ -459,4 +480,22 @@ test "the rules hold when boxes that the mice have come to know are replaced, mo
 
   expect sights.has(:outpost_reached) and sights.has(:outpost_missed)
   expect sights.has(:pup_in_box) and sights.has(:resettling)
+}
+
+test "the rules hold when boxes that the mice have come to know are put back, at once or later" {
+  set_time_limit(5m)
+  var sights = Set<Sight>()
+  pace = each(Pace.all)
+  for seed in 0..4 {
+    var watch = watch_from(u32(seed), 0)
+    for (x, y) in [(19, 12), (12, 19), (5, 12), (12, 5)] { meddle(edit watch.world, 3, :box(x, y)) }
+    watch.world.run_for(150)
+    watch.play(pace, 3, [:crumbs(22, 20), :tidy_up, :tidy_up, :take_and_put_back, :tidy_up])
+    watch.play(pace, 3, [:box(19, 12), :chair(17, 10), :put_back, :tidy_up, :put_back, :put_back])
+    watch.play(pace, 3, [:box(12, 19), :put_back, :take_boxes, :kitten(12, 2), :put_back, :tidy_up])
+    expect watch.world.house.box_count() == 1
+    for sight in watch.sights { sights.add(sight) }
+  }
+
+  expect sights.has(:home_found_again) and sights.has(:resettling)
 }
