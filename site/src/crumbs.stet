@@ -15,6 +15,9 @@ pub type Crumbs {
 } where floor.size == grid.tile_count and spilled.size == grid.tile_count
   // Every crumb that was ever dropped is on the floor, carried, hoarded or eaten.
   claim @dropped == @floor.sum() + @mouths.sum() + @hoards.values().sum() + @eaten
+  // A spilled crumb is really on its tile, and no other crumb comes to count as one.
+  claim every tile: Tile { @spilled[tile] <= @floor[tile] }
+  claim every pub method except [spill_hoard] { @spilled.sum() <= old @spilled.sum() }
 
 // A mouse carries one crumb at most.
 pub type Mouthful = Int where 0 <= it <= 1
@@ -91,6 +94,8 @@ pub fn Crumbs.start_hoard(edit self, refuge: Size) {
 pub fn Crumbs.spill_hoard(edit self, refuge: Size, tiles: [Tile]) {
   require @hoards.has(refuge)
   claim @floor.sum() == old @floor.sum() + old @hoards[refuge]
+  claim every tile: Tile { @spilled[tile] == @floor[tile] - old @floor[tile] }
+  claim @spilled.sum() == old @hoards[refuge]
   claim every other: Size {
     @hoards.get(other) == if other == refuge { none } else { (old @hoards).get(other) }
   }
@@ -99,7 +104,8 @@ pub fn Crumbs.spill_hoard(edit self, refuge: Size, tiles: [Tile]) {
 
   @spilled.fill(0)
   for k in 0..@hoards[refuge] {
-    invariant @floor.sum() == old @floor.sum() + k
+    invariant @floor.sum() == old @floor.sum() + k and @spilled.sum() == k
+    invariant every tile: Tile { @spilled[tile] == @floor[tile] - old @floor[tile] }
     invariant every tile: Tile { @floor[tile] == old @floor[tile] or tiles.has(tile) }
 
     landing = tiles[k * 7 % tiles.size]
@@ -113,8 +119,19 @@ pub fn Crumbs.spill_hoard(edit self, refuge: Size, tiles: [Tile]) {
 // What's left on the floor of the last hoard that was spilled becomes this refuge's hoard.
 pub fn Crumbs.restore_hoard(edit self, refuge: Size) {
   require not @hoards.has(refuge)
+  claim @hoards.get(refuge) == old @spilled.sum() and @spilled.sum() == 0
+  claim @floor.sum() == old @floor.sum() - old @spilled.sum()
+  claim every tile: Tile { @floor[tile] == old @floor[tile] - old @spilled[tile] }
 
-  for tile in 0..grid.tile_count { @floor[tile] -= @spilled[tile] }
+  for tile in 0..grid.tile_count {
+    invariant @floor.sum() == old @floor.sum() - @spilled[..tile].sum()
+    invariant every other: Tile {
+      @floor[other] == old @floor[other] - if other < tile { @spilled[other] } else { 0 }
+    }
+
+    @floor[tile] -= @spilled[tile]
+  }
+
   @hoards[refuge] = @spilled.sum()
   @spilled.fill(0)
 }
@@ -135,6 +152,7 @@ pub fn Crumbs.sweep(edit self, house: House) {
 // No count or hoard has changed, and no crumb has left a tile that's still bare floor.
 pub spec fn Crumbs.are_swept_from(self, before: Crumbs, house: House) -> Bool {
   @floor.sum() == before.floor.sum()
+    and @spilled.sum() == before.spilled.sum()
     and @mouths == before.mouths
     and @hoards == before.hoards
     and @eaten == before.eaten

@@ -120,6 +120,8 @@ pub fn House.add_box(edit self, left: Int, top: Int) -> ignorable Size {
 // Sets down a box that was removed, under the number that it had.
 pub fn House.restore_box(edit self, number: Size, box: Piece) {
   require number < @next_number and not @pieces.has(number)
+  claim succeeds == (old @box_count() < 8 and (old self).has_room_for(old @next_number, box))
+  claim if fails { identical(self, old self) } else { @pieces.get(number) == box }
 
   if @refusal_of(box) is some(refusal) { fail refusal }
   @set_down(number, box)

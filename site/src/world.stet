@@ -86,6 +86,17 @@ pub type World {
   claim every mouse in @mice { mouse.is_housed_in(@house) }
   claim every refuge, _ in @crumbs.hoards { @house.pieces.has(refuge) }
   claim @house.box_count() <= 8
+  // The box that's waiting to be put back isn't in the house, and no new one can take its number.
+  claim if @last_taken is some(box) {
+    box.piece.kind == :box and not @house.pieces.has(box.number) and box.number < @house.next_number
+  }
+  // It waits unchanged, for however long.
+  claim every method except [take_box, put_back] { identical(@last_taken, old @last_taken) }
+  // No more crumbs can go back into it than spilled from it, and only mice can make them fewer.
+  claim every method except [take_box] { @crumbs.spilled.sum() <= old @crumbs.spilled.sum() }
+  claim every pub method except [step, run_for, take_box, put_back] {
+    @crumbs.spilled.sum() == old @crumbs.spilled.sum()
+  }
 
 pub fn World.new(mouse_count: Size, seed: u32) -> World {
   house = House()
@@ -311,8 +322,16 @@ pub fn World.take_box(edit self, number: Size) {
     }
   }
 
+  claim if is_box {
+    @last_taken is some(box)
+      and box.number == number
+      and box.piece == (old @house.pieces)[number]
+      and identical((old @nests).get(number), some(box.nest))
+  }
+
   // Its whole hoard goes onto the tiles where it stood, and no other crumb moves.
   claim if is_box { @crumbs.floor.sum() == old @crumbs.floor.sum() + hoard }
+  claim if is_box { @crumbs.spilled.sum() == hoard }
   claim @crumbs.mouths == old @crumbs.mouths and @crumbs.dropped == old @crumbs.dropped
   claim @crumbs.eaten == old @crumbs.eaten
   claim every other: Size {
@@ -332,12 +351,44 @@ pub fn World.take_box(edit self, number: Size) {
 
 // Returns the last box that was taken, if any, to where it stood. No mouse is told or moved.
 pub fn World.put_back(edit self) {
+  claim identical(@mice, old @mice)
+  claim if fails or old @last_taken is none { identical(self, old self) }
+  claim fails == (old @last_taken is some(box) and (old @house).refusal_of(box.piece) is not none)
+  claim if succeeds and old @last_taken is some(box) {
+    @last_taken is none and @has_back(box, old self)
+  }
+
+  // Only its own crumbs leave the floor, or a tile that's still bare.
+  claim if succeeds and old @last_taken is not none {
+    @crumbs.floor.sum() == old @crumbs.floor.sum() - old @crumbs.spilled.sum()
+  }
+
+  claim @crumbs.mouths == old @crumbs.mouths and @crumbs.dropped == old @crumbs.dropped
+  claim @crumbs.eaten == old @crumbs.eaten
+  claim every tile: Tile {
+    not @house.is_bare_floor(tile)
+      or @crumbs.floor[tile] >= old @crumbs.floor[tile] - old @crumbs.spilled[tile]
+  }
+
   box = @last_taken else return
   @house.restore_box(box.number, box.piece)
   @nests[box.number] = box.nest
   @crumbs.restore_hoard(box.number)
   @crumbs.sweep(@house)
   @last_taken = none
+}
+
+// The box is as it was, with what was left of its spill, and no other piece or hoard has changed.
+spec fn World.has_back(self, box: TakenBox, before: World) -> Bool {
+  @house.pieces.get(box.number) == box.piece
+    and @house.box_count() == before.house.box_count() + 1
+    and identical(@nests.get(box.number), some(box.nest))
+    and @crumbs.hoards.get(box.number) == before.crumbs.spilled.sum()
+    and every other: Size {
+      other == box.number
+        or (@house.pieces.get(other) == before.house.pieces.get(other)
+          and @crumbs.hoards.get(other) == before.crumbs.hoards.get(other))
+    }
 }
 
 // Follows the nearest mouse that's in sight. It stays on for as long as it's followed, even if the
