@@ -65,6 +65,8 @@ The main claims are on `World` and its methods (world.stet), so they cover every
 - It has the color that it had, which a box that's set down meanwhile keeps clear of. Its season takes up where it left off, and the time away doesn't count toward its mice outstaying that season.
 - The crumbs that spilled from it go back into its hoard, even if furniture or another box has swept them aside. One that a mouse has picked up is no longer the box's, wherever it is now. Where they share a tile with other crumbs, a mouse takes the others first. No other crumb goes into the hoard, and those that it comes down on are swept aside.
 - No mouse is told. It's still the home or outpost of every mouse that never missed it, and mice that have settled elsewhere stay there. Any of its own that are still homeless settle in the next refuge that they rest in, which may be this one.
+- Proved (the claims on `World`, `take_box`, `put_back` and `Crumbs`): the last box that was taken waits unchanged until it's put back or another is taken, and isn't in the house meanwhile. Put back is refused just if a new box there would be, and if it's refused or no box is waiting, nothing changes. Otherwise the house has one more box, which is that one, with its place, color and season, and none is waiting. No mouse, other piece or other hoard changes. Its hoard is the crumbs on the floor that are still marked as spilled from it. Those are its whole hoard at first, never grow in number, and aren't made fewer by moving furniture, dropping crumbs or setting down a box. No other crumb leaves a tile that's still bare floor.
+- Only tested (putting_back.tests, crumbs.tests, outposts.tests, box_tool.tests and rules.tests): which tiles the marks move to and which crumb a mouse takes first, the colors of other boxes, all that the mice do afterward, and the button, its key and its reasons.
 
 **About one outing in three starts from a mouse's outpost.** That's the last refuge other than its home that it has rested in, so for a mouse that has just moved house, it's usually the old home. It runs there by the shortest way that it knows, makes a loop with all its nerve and goes home, which counts as one outing. Going back for crumbs comes first. If it knows no way there it sets out from home, and if the way turns out to be blocked it goes back. It has no outpost once it feels that its own has been moved or taken, until it rests in another. On an outing to it or from it, that's a fright, and so is finding another refuge in its place.
 - Proved (`set_out_for_outpost` in outposts.stet): the route that it sets out on is a shortest known way to where it woke in its outpost. The rules on maps and thread cover these outings too.
@@ -72,7 +74,7 @@ The main claims are on `World` and its methods (world.stet), so they cover every
 
 The proofs say nothing about a call that panics, about steering or about the shaders. They take the house's word for what's on a tile, and the grid's for which tiles are neighbors, and those are only tested. That a step is at most 1/15 of a second is checked at run time.
 
-rules.tests checks the rules on fright, maps, crumbs and thread on 36 mice as they run, without using the claims, while a viewer meddles at random. It takes the page's own steps, shuts doorways and holes, sets down, moves, replaces and takes boxes, and runs through the ends of seasons. Page tests look in the picture for the rooms, furniture, blossoms, knots, mice, crumbs on the floor, in a mouth and in a hoard, the kitten and her ring, a box and its outline, and a followed mouse's map and route. They also use every tool by the keys alone. It has only been run on Chromium's software GPU.
+rules.tests checks the rules on fright, maps, crumbs and thread on 36 mice as they run, without using the claims, while a viewer meddles at random. It takes the page's own steps, shuts doorways and holes, sets down, moves, replaces, takes and puts back boxes, and runs through the ends of seasons. Page tests look in the picture for the rooms, furniture, blossoms, knots, mice, crumbs on the floor, in a mouth and in a hoard, the kitten and her ring, a box and its outline, and a followed mouse's map and route. They also use every tool by the keys alone. It has only been run on Chromium's software GPU.
 
 ## The code
 It's all in site/src. Start with world.stet, and then mouse.stet, which hands each mood to homes.stet, exploring.stet, outposts.stet, foraging.stet or fear.stet. app.stet, controls.stet, aim.stet, commands.stet, boxes.stet and panel.stet are the page. draw/ has the shaders, which paint everything from distances, and draw/cloth.stet is where the threads pile up.

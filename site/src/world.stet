@@ -195,6 +195,8 @@ fn World.step_mouse(edit self, number: Size, alarm: Alarm, seconds: F32) {
   prove is_one_stride(woken.body.chart, mouse.body.chart, @house)
   prove fear.keeps_to_its_route(woken, mouse)
   prove fear.is_calmed_only_by_shelter(woken, mouse, @house)
+
+  // This is the pup's half.
   prove if woken.is_hidden and is_newborn(woken.body.chart, @house) {
     mouse.outings == woken.outings and is_newborn(mouse.body.chart, @house)
   }
