@@ -19,10 +19,13 @@ Two thousand mice explore a dark house in lengthening loops from home. Each unwi
 Left alone, mice creep along walls, stumble on other refuges, come back to explore from them and sometimes move in. Every several minutes a nest's season ends: its mice leave and take their thread with them, and pups start a blossom in a new color. Without that, the floor would end as one mat of thread.
 
 ## The rules
-The main claims are on `World` and its methods (world.stet), so they cover every step and anything that the viewer does.
+Each rule says which part of it is proved, and which is only tested. The main claims are on `World` and its methods (world.stet), so they cover every step and every change that the viewer can make. All the proofs have these limits:
+- They don't cover the controls, the panel or the picture. That a click or a key asks for the right change, and that the page shows the world as it is, are only tested.
+- They trust the house's record of which tiles are solid, refuge or bare floor, and the grid's of which are neighbors. That the record matches the walls and furniture is only tested.
+- They say nothing about a call that panics, or about how a mouse steers. That a step is at most 1/15 of a second is checked at run time.
 
 **A frightened mouse heads for the nearest refuge that it knows, by passages that it has discovered.** Nearest means the fewest steps from tile to tile. It freezes for an instant first. A mouse that knows no way to any refuge is lost, and sniffs about until it finds one, or comes upon a way that it knows.
-- Proved (`heeds_its_map` and the two after it, in fear.stet): at every moment, what's left of a fleeing mouse's route crosses only tiles that it remembers as open, and ends on one that it remembers as a refuge. No such route is shorter, and the mouse steps onto no tile but the route's next. A frozen mouse stays on its tile unless furniture sweeps it aside, and a lost one never knows a way. A step ends a fright only on a refuge that's really there, and nothing that the viewer does ends one.
+- Proved (`heeds_its_map` and the two after it, in fear.stet): a fleeing mouse is always on a shortest way to a refuge that it remembers, over tiles that it remembers as open, and it only steps along that way. A frozen mouse stays on its tile unless furniture sweeps it aside, and a lost one never knows a way. A fright only ends in a refuge that's really there, and never by anything that the viewer does.
 - Only tested: that the kitten frightens it, that it unfreezes, and that it gets along its route. A mouse that stood still would satisfy the proofs.
 
 **Walls stop scent.** A mouse smells a refuge (from 35 tiles off), a crumb (7) or the kitten (8, or 3.5 when she's asleep) only if the straight line to its middle crosses no wall. So a hole is smelled from in front, and not from along its own wall. Doorways, holes and furniture don't stop a scent. A lost mouse goes by the nearest refuge that it can smell, and otherwise wanders. Three times in ten it wanders anyway, which gets it round furniture. The thump of the kitten's landing is a sound, and is heard through walls.
@@ -30,32 +33,32 @@ The main claims are on `World` and its methods (world.stet), so they cover every
 - Only tested (scent.tests and world.tests): all the rest, from points all over the house.
 
 **Moved furniture changes a mouse's map only when it meets the change.**
-- Proved (`is_one_stride` in chart.stet): nothing that the viewer does changes a map, and a push only moves the mice that are resting in the piece or are left inside something solid. In a step, a mouse goes at most one tile across and one up or down, over open ground. Its map changes only on those tiles and the four beside each, and only to what's really there. It maps each tile that it walks onto, and corrects every mistake within that reach.
+- Proved (the claims on `World`, with `is_one_stride` in chart.stet): nothing that the viewer does changes a map, and moving a piece only moves the mice that are resting in it or would be left inside something solid. In a step, a mouse goes at most one tile across and one up or down, over open ground. Its map changes only on those tiles and the four beside each, and only to what's really there. When it walks onto a tile, it maps that one and corrects any mistake on the four beside it. A mouse that stands still needn't notice anything.
 - The one exception is a mouse that leaves, from inside its home, once it has outstayed the nest's season. It's proved that the pup in its place knows no more than it can feel, and that a followed mouse never leaves.
-- Checked by the compiler (package.stet): only mouse.stet can make a body jump, and only body.stet can move a map.
+- Checked by the compiler (package.stet): only mouse.stet can move a mouse without its walking there, and only body.stet can change a map.
 - Only tested: that a mouse never ends up inside a wall or solid furniture, and that a mouse is drawn on the tile that its map says it's on.
 
 **Sweeping avoids sealed corners.** A mouse that a piece comes down on goes to the nearest open tile from which it could really walk to some refuge. It may be carried over other furniture, but never into a wall or a hole. Only if no tile beside the piece is like that will the nearest open tile do. Crumbs that come off or out from under a piece go by the same rule, and that includes a table's spills and a click on top of a piece. A mouse or a crumb that a piece shuts in, without coming down on it, stays where it is.
-- Proved (the claims on `World` and `World.push`): being swept changes no map, and what's only shut in isn't moved.
+- Proved (the claims on `World` and `World.push`): being swept changes no map, and a mouse or a crumb that's only shut in isn't moved.
 - Only tested (landing.tests): which tile is chosen, against a plain model, for every tile under pieces that are crowded into corners.
 
 **Every crumb is on bare floor, carried, hoarded or eaten.** One that's dropped, spilled or let fall on a piece or a hole, or that a piece comes down on, goes to the nearest bare floor. None crosses a wall or is thrown through a hole, though it may go through a doorway, and a click on a wall may scatter to either side. A hoard travels with its home. A crumb that lies by a piece is drawn over its rim and shadow. The picture shows at most 12 crumbs on a tile and 300 in a hoard, and the panel counts them all.
-- Proved (crumbs.stet, and `forage` in foraging.stet): those four always add up to the crumbs that were dropped, and the counts of dropped and eaten never fall. A mouse carries one at most, and lets go of it when it forages while hidden or frightened. It only touches its own crumb, those on its tile or where its own falls, and the hoard that it's hidden in. Scattering adds just as many as were asked for to the floor.
-- Proved (the claims on `World` and `World.push`): no crumb that's counted as on the floor is under a piece, in a hole or in a wall. A push changes none of the four counts and no hoard, and takes no crumb from a tile that's still bare floor. Nothing else that the viewer does moves any, apart from setting down, taking or putting back a box (below).
-- Only tested: that each mouse forages in every step and with its own mouth, when mice pick up and eat crumbs, that a pup doesn't inherit one, which bare tile a crumb lands on, that it crosses no wall, that the piece beside it doesn't hide it, and that the page shows the right figures.
+- Proved (crumbs.stet, and `forage` in foraging.stet): those four always add up to the crumbs that were dropped, and the counts of dropped and eaten never fall. Dropping crumbs adds just that many to the floor. A mouse carries one at most. Each time that it forages, it only touches its own crumb, those on its tile or where its own falls, and the hoard that it's hidden in. It lets go of its crumb then if it's hidden or frightened.
+- Proved (the claims on `World` and `World.push`): no crumb that's counted as on the floor is under a piece, in a hole or in a wall. Moving a piece changes none of the four counts and no hoard, and takes no crumb from a tile that's still bare floor. A click with Kitten or Follow moves none by itself. For boxes, see below.
+- Only tested: that each mouse forages in every step and with its own mouth, when mice pick up and eat crumbs, that a pup doesn't inherit one, that dropping crumbs moves no others, which bare tile a crumb lands on, that it crosses no wall, and that the piece beside it doesn't hide it.
 
 **A thread shows exactly how much its mouse knows.** It has a strand for each tile that the mouse has walked on or has felt to be clear again, and a knot for each tile of an obstacle that it has felt. Going over known ground unwinds nothing.
-- Proved (the claims on `World`, with strands.stet): all that the page has been given to sew and unpick, frame by frame or afresh, comes to exactly one piece for each tile on each present mouse's map. So nothing is left of a corrected memory, or of a mouse that has gone. `show` in app.stet passes all that it takes to the cloth, and no other module may take any.
+- Proved (the claims on `World`, with strands.stet): the thread that the page is told to draw, less what it's told to unpick, is exactly one piece for each tile on each mouse's map. So nothing is left of a corrected memory, or of a mouse that has gone. The page passes all of that on to be drawn (`show` in app.stet).
 - Only tested: that each piece lies at its tile, in its mouse's color, is big enough to show, and is a knot just for an obstacle. So is all that the GPU does, including that the picture made by the changes is the same as one drawn afresh, apart from the traces below, and that it comes back after the GPU is lost.
 
 **Leftover thread never builds up.** Where over 80 threads overlap the GPU rounds, so unpicking them can leave a speck. Every minute of play, all the thread is sewn afresh on a spare cloth that's out of sight, a few mice to a frame for 20 seconds, and then the two cloths change places (spare.stet).
-- Proved (the claims on `World` and `take_new_strands`): what the page has been given for the spare comes to exactly the mice's threads by the time that it's told to show it, with nothing missing or doubled, whatever happened meanwhile.
+- Proved (the claims on `World` and `take_new_strands`): by the time that the page is told to show the spare, it has been told to sew exactly the mice's threads on it, with nothing missing or doubled, whatever happened meanwhile.
 - Only tested (specks.tests and world.tests): that a spare is ready every minute, that no frame sews a hundredth of the thread on it, that the specks go, and that no frame shows the change.
 - The limits that are left: a speck can last about 80 seconds of play, and a pause stops that clock. A pile over 80 deep is still rounded while it's there. The spare takes another 51 MB on the GPU. After a lost GPU, all the thread is still sewn in one frame. The frame rate hasn't been measured on a real GPU.
 
 **A box is a refuge like any other, and every one that a click sets down is new.** It's 4 tiles square, and fits wherever Move could put a piece of that size. The house opens with none, and there can be eight. One that's refused changes nothing, and the page says why. No mouse knows of a box until it meets it, and one that it comes down on stays on its tile. It has a color and seasons of its own, and room for 60 mice and one more for every two crumbs in its hoard. As in any refuge, room only sways who stays and where pups are born. Pups are only born where someone lives, which includes the place of a last resident as it leaves.
-- Proved (the claims on `World`, `set_down_box`, `wake` and `House.add_box`): there are never more than eight. A box is set down just if there are fewer and it passes the test of room that Move uses, and otherwise nothing changes. Setting one down changes no mouse in any way, none of the four counts and no other hoard, and takes no crumb from a tile that's still bare floor. It starts with no hoard, at the start of a season, and as no mouse's home. A pup is born in the home of a mouse that was in the house just before.
-- Only tested (boxes.tests, box_tool.tests and keyboard.tests): that test of room, where a click puts the box, the outline, the reasons and the count that the page shows, how the box looks, its room and its color, and that mice find it, smell it and move in.
+- Proved (the claims on `World`, `set_down_box`, `wake` and `House.add_box`): there are never more than eight. The house accepts a box exactly when there are fewer and Move's test says that it fits, and a refusal changes nothing. Setting one down changes no mouse in any way, none of the four counts and no other hoard, and takes no crumb from a tile that's still bare floor. It starts with no hoard, at the start of a season, and as no mouse's home. A pup is born in the home of a mouse that was in the house just before.
+- Only tested (boxes.tests, box_tool.tests and keyboard.tests): Move's test of what fits, where a click puts the box, the outline, the reasons and the count that the page shows, how the box looks, its room and its color, and that mice find it, smell it and move in.
 
 **Taking a box away tells only the mice that are resting in it.** They're left where they lay, in a huddle that's in sight and frozen, and its hoard is spread over the tiles where it stood. The others find out by meeting the bare floor. A mouse has lost its home once it's turned out of it, or feels that the tile where it slept is no refuge. It can't tell a home that was taken from one that was moved. It settles in the next refuge that it rests in, with its map and its color. One that comes home to find another box over its bed settles there without a fright. No mouse rests or is born, and no crumb is hoarded, in a box that isn't there. Setting one down or taking one away changes no map or thread, and makes or destroys no mouse or crumb.
 - Proved (the claims on `World` and `take_box`): a resting mouse, which includes a newborn pup, and a hoard always belong to a piece that's in the house. Only a box can be taken. The mice that were resting in it are frozen and in sight, with their places and maps as they were, and no other mouse changes in any way. Its whole hoard goes onto tiles that it covered, and no other crumb moves. A mouse that has lost its home makes a home of the refuge that it takes shelter in (`take_shelter` in homes.stet).
@@ -65,14 +68,13 @@ The main claims are on `World` and its methods (world.stet), so they cover every
 - It has the color that it had, which a box that's set down meanwhile keeps clear of. Its season takes up where it left off, and the time away doesn't count toward its mice outstaying that season.
 - The crumbs that spilled from it go back into its hoard, even if furniture or another box has swept them aside. One that a mouse has picked up is no longer the box's, wherever it is now. Where they share a tile with other crumbs, a mouse takes the others first. No other crumb goes into the hoard, and those that it comes down on are swept aside.
 - No mouse is told. It's still the home or outpost of every mouse that never missed it, and mice that have settled elsewhere stay there. Any of its own that are still homeless settle in the next refuge that they rest in, which may be this one.
-- Proved (the claims on `World`, `take_box`, `put_back` and `Crumbs`): the last box that was taken waits unchanged until it's put back or another is taken, and isn't in the house meanwhile. Put back is refused just if a new box there would be, and if it's refused or no box is waiting, nothing changes. Otherwise the house has one more box, which is that one, with its place, color and season, and none is waiting. No mouse, other piece or other hoard changes. Its hoard is the crumbs on the floor that are still marked as spilled from it. Those are its whole hoard at first, never grow in number, and aren't made fewer by moving furniture, dropping crumbs or setting down a box. No other crumb leaves a tile that's still bare floor.
-- Only tested (putting_back.tests, crumbs.tests, outposts.tests, box_tool.tests and rules.tests): which tiles the marks move to and which crumb a mouse takes first, the colors of other boxes, all that the mice do afterward, and the button, its key and its reasons.
+- Proved (the claims on `World`, `take_box` and `put_back`): the last box that was taken waits unchanged, out of the house, until it's put back or another is taken. Put back is refused exactly when a new box in that place would be. If it's refused or no box is waiting, nothing changes. Otherwise that box is back, with its place, color and season, and none is waiting. No mouse, other piece or other hoard changes.
+- Proved of its hoard (the same claims, and those on `Crumbs`): it never gets back more crumbs than spilled from it. If no time has passed in the world, it gets back just as many, even after you move furniture, drop crumbs or set down a box. No other crumb leaves a tile that's still bare floor.
+- Only tested (putting_back.tests, crumbs.tests, outposts.tests, box_tool.tests and rules.tests): that after the mice have played on, it gets back every crumb that they haven't picked up. So are which tiles swept crumbs are taken back from, which crumb a mouse takes first, the colors of other boxes, all that the mice do afterward, and the button, its key and its reasons.
 
 **About one outing in three starts from a mouse's outpost.** That's the last refuge other than its home that it has rested in, so for a mouse that has just moved house, it's usually the old home. It runs there by the shortest way that it knows, makes a loop with all its nerve and goes home, which counts as one outing. Going back for crumbs comes first. If it knows no way there it sets out from home, and if the way turns out to be blocked it goes back. It has no outpost once it feels that its own has been moved or taken, until it rests in another. On an outing to it or from it, that's a fright, and so is finding another refuge in its place.
-- Proved (`set_out_for_outpost` in outposts.stet): the route that it sets out on is a shortest known way to where it woke in its outpost. The rules on maps and thread cover these outings too.
+- Proved (`set_out_for_outpost` in outposts.stet): when it sets out for its outpost, its route is a shortest known way to where it remembers that to be. The rules on maps and thread cover these outings too.
 - Only tested (outposts.tests): all the rest, including which refuge is the outpost, how often it goes, and that it keeps to the route.
-
-The proofs say nothing about a call that panics, about steering or about the shaders. They take the house's word for what's on a tile, and the grid's for which tiles are neighbors, and those are only tested. That a step is at most 1/15 of a second is checked at run time.
 
 rules.tests checks the rules on fright, maps, crumbs and thread on 36 mice as they run, without using the claims, while a viewer meddles at random. It takes the page's own steps, shuts doorways and holes, sets down, moves, replaces, takes and puts back boxes, and runs through the ends of seasons. Page tests look in the picture for the rooms, furniture, blossoms, knots, mice, crumbs on the floor, in a mouth and in a hoard, the kitten and her ring, a box and its outline, and a followed mouse's map and route. They also use every tool by the keys alone. It has only been run on Chromium's software GPU.
 
