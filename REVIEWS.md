@@ -24,3 +24,36 @@ The ticket allows each of these and README.md gives its rule, but each can cost 
 - **A planted slip,** by which picking up one spilled crumb kept the rest of its tile out of the restored hoard, passed every proof. So that part of Put back is only tested.
 
 I didn't try a real GPU or a real phone, and didn't measure the specks of leftover thread again.
+
+## 2027-01-09, at 6bbb26a
+**Two bugs, both in moving furniture by the keys.** I looked where the review above didn't: the camera, the keyboard's ring, other windows and devices, and long runs. The steps are for the built page in a window of 1040 by 500, opened with reduced motion so that it starts paused.
+
+### Bugs
+1. **After Follow, one press of Left throws the teapot 12 tiles to the right.**
+   - Input: press 4 and click the middle of the teapot, at column 27, row 26. Press + once, and let the view settle on the mouse, which takes about 180 frames. Press 1, Enter to show the ring, Enter to pick up the teapot, Left, and Enter to put it down.
+   - Right answer: the teapot's corner goes from column 25 to column 24. README.md says that the arrows move the ring "a tile at a time", and that's what happens if + is pressed twice instead.
+   - What it did: the whole house jumped under the ring, and the teapot landed at column 37. Letting the mouse go with Escape first makes no difference. With the teapot there, 104 mice lose their home in the next 20 seconds of play, where a move to column 24 costs none.
+   - The pointer meets the same jump. Follow a mouse at the hole in the parlor's south wall and press +. Nearly half of the canvas is then outside the house, and stays so after Escape. Drag the floor 10 pixels sideways, and the house jumps down by over 20 tiles.
+2. **After a zoom, one arrow throws the piece that's held across the room.**
+   - Input: with Move, bring out the ring, take it to column 53, row 71, and press Enter to pick up the armchair. Press + twice, then Right, then Enter.
+   - Right answer: the armchair's corner goes from column 49, row 67 to column 50, row 67, for the same reason. Zooming in to place a piece exactly shouldn't move it.
+   - What it did: it landed at column 60, row 51, on the blossom by the parlor's north wall.
+
+### For the owner to decide
+1. **Lost mice circle a refuge that they can smell but can't reach, for up to half an hour.** Half a minute after opening, fence the teapot in with four chairs, whose corners are at (20, 23), (24, 28), (29, 24) and (25, 19). Both of the kitchen's doorways are still open. There were 82 mice lost after 2 minutes, 53 after 10 and 7 after 30, and their thread filled the kitchen. With the sofa across the south doorway and the teapot just beyond it, there were 80 after 2 minutes and 17 after 6. This keeps README.md's rule on scent, but an earlier ticket called it a fault that 42 were lost after two minutes. Should a mouse give up on a scent that gets it nowhere?
+2. **While a mouse is followed and the view is zoomed in, every pan is undone within two seconds, even when paused.** A phone opens zoomed in, so there you can't stay in another room to use a tool without zooming out or letting the mouse go. README.md says that dragging and the arrows pan, and doesn't say that the view follows the mouse. Should a pan stop the view from following?
+
+### Small things
+- Once Space or Enter has brought out the ring, the Box outline stays at the ring while the pointer moves. So the only outline was a green one in the hall, and a click took away the kitchen box.
+- Press + once, take the ring to the top edge and bring it down again. The Box outline's top row goes 3, 4, 6, 6, so the keys can't set a box on row 5.
+- In a window of 1366 by 650, following a mouse pushes Pause, Play and Hurry out of sight until the panel is scrolled.
+- P does nothing on a Russian keyboard layout.
+
+### What else I tried, and found sound
+- **Windows and devices:** a phone on its side, a tablet, a canvas of no width and one of 8,320 device pixels, forced colors, a pen, the right and middle buttons, the number pad, digits that need Shift, and a browser without WebGPU.
+- **A real crash of Chromium's GPU process.** The picture came back the same, and the waiting box could still be put back.
+- **Time and memory on the page,** with drawing mostly skipped. A frame of play took about 2 ms of script, and 7 ms with 35,000 crumbs on the floor and the bed being dragged through them. Memory leveled off over 10 minutes paused and 10 of play.
+- **Long runs outside the browser.** In four hours left alone, the nests kept their sizes and the thread didn't build up. In two hours with eight boxes crowded round the teapot and the holes, no mouse stayed in one mood for a minute. With a chair or the sofa against a hole, none was lost two minutes later.
+- **The deepest pile of thread** that I could make, by feeding six homes side by side, came to a sixth of what the cloth can hold.
+
+I didn't try a real GPU, a real phone or a screen reader, or any browser but Chromium.
