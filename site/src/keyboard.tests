@@ -3,26 +3,10 @@ import test_tabs { BrowserTab, css, wait }
 import ./controls { Tool }
 import ./tabs {
   brightness, click_at, color_on, figures, is_ginger, is_golden, look, open_house, outline_at,
-  pass_time,
+  pass_time, press_arrows, tab_to_house,
 }
 
 with test_tabs
-
-fn tab_to_house(tab: BrowserTab) {
-  tab.focus("Hurry")
-  for _ in 0..20 {
-    if not tab.is_focused(css("canvas")) { tab.press("tab") }
-  }
-
-  expect tab.is_focused(css("canvas"))
-}
-
-// An arrow moves the aim by one tile, or by eight with Shift.
-fn press_arrows(tab: BrowserTab, tiles: Int, back: Str, forth: Str) {
-  arrow = if tiles < 0 { back } else { forth }
-  for _ in 0..tiles.abs() / 8 { tab.press("shift+{arrow}") }
-  for _ in 0..tiles.abs() % 8 { tab.press(arrow) }
-}
 
 fn aim_at(tab: BrowserTab, edit aim: (Int, Int), x: Int, y: Int) {
   press_arrows(tab, x - aim.0, "left", "right")

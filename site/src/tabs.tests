@@ -2,6 +2,7 @@
 import math { tau }
 import shading { Vec2, vec2 }
 import test_tabs { BrowserTab, TestColor, css, open_blank_tab, wait }
+import ./furniture { Piece }
 import ./strands { Strand }
 
 const pixels_per_tile = 5.0
@@ -52,6 +53,46 @@ pub fn drag(tab: BrowserTab, from: (F64, F64), to: (F64, F64)) {
   tab.pointer_down()
   point_at(tab, to.0, to.1)
   tab.pointer_up()
+}
+
+pub fn tab_to_house(tab: BrowserTab) {
+  tab.focus("Hurry")
+  for _ in 0..20 {
+    if not tab.is_focused(css("canvas")) { tab.press("tab") }
+  }
+
+  expect tab.is_focused(css("canvas"))
+}
+
+// An arrow moves the aim by one tile, or by eight with Shift.
+pub fn press_arrows(tab: BrowserTab, tiles: Int, back: Str, forth: Str) {
+  arrow = if tiles < 0 { back } else { forth }
+  for _ in 0..tiles.abs() / 8 { tab.press("shift+{arrow}") }
+  for _ in 0..tiles.abs() % 8 { tab.press(arrow) }
+}
+
+// What the canvas shows: the point of the house that's in its top left corner, and the scale.
+pub data Shown { left: F64 = 0.0, top: F64 = 0.0, scale: F64 = 1.0 }
+
+// Finds the piece's left and top edges to within two pixels, by where Move's cursor changes.
+pub fn expect_piece(tab: BrowserTab, piece: Piece, shown: Shown = Shown {}) {
+  tab.press("1")
+  wait(35ms)
+  (left, top) = (F64(piece.left) - shown.left, F64(piece.top) - shown.top)
+  (middle, slack) = (piece.area().size().to_f64() / 2.0, 2.0 / pixels_per_tile / shown.scale)
+  probes = [
+    (left - slack, top + middle.y),
+    (left + slack, top + middle.y),
+    (left + middle.x, top - slack),
+    (left + middle.x, top + slack),
+  ]
+
+  can_grab = probes.map(((x, y)) => {
+    point_at(tab, x * shown.scale, y * shown.scale)
+    tab.attribute(css("canvas"), "style") == "cursor: grab;"
+  })
+
+  expect can_grab == [false, true, false, true]
 }
 
 // Pinches out until each tile is 30 pixels. This point stays where it was on the canvas.
