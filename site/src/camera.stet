@@ -30,6 +30,16 @@ pub fn Camera.zoom_after(self, motion: Motion) -> Zoom {
   moved
 }
 
+// One frame's drift after a mouse.
+pub fn Camera.zoom_drifted_toward(self, at: Vec2) -> Zoom {
+  goal = (at / grid.size).to_f64()
+  Zoom(
+    scale: @zoom.scale,
+    x: @zoom.x + (goal.x - @zoom.x) * 0.03,
+    y: @zoom.y + (goal.y - @zoom.y) * 0.03,
+  )
+}
+
 // Before any zooming, the whole house just fits.
 fn Camera.extents(self) -> (Extent, Extent) {
   pixels_per_tile = min(@width / grid.width, @height / grid.height)

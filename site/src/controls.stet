@@ -51,14 +51,9 @@ pub fn stop_following() { @waiting.push(:stop_following) }
 pub fn put_back() { @waiting.push(:put_back) }
 
 // The camera drifts after the mouse that's followed, unless the viewer has a hand on the house.
-pub fn keep_in_view(at: Vec2) {
+pub fn keep_in_view(at: Vec2, camera: Camera) {
   if @pointers.count() > 0 or @is_holding or @zoom.scale == 1.0 { return }
-  goal = (at / grid.size).to_f64()
-  @zoom = Zoom(
-    scale: @zoom.scale,
-    x: @zoom.x + (goal.x - @zoom.x) * 0.03,
-    y: @zoom.y + (goal.y - @zoom.y) * 0.03,
-  )
+  @zoom = camera.zoom_drifted_toward(at)
 }
 
 pub fn press(event: PointerEvent) {
