@@ -1,0 +1,104 @@
+// The ring and the camera, while a viewer does things to the view at random.
+import shading { vec2 }
+import extra/zoomable/zoom { Zoom }
+import ./grid { Side, Tile }
+
+type Pixels = Int where 200 <= it <= 2400
+type Percent = Int where 0 <= it <= 100
+type Slide = Int where -400 <= it <= 400
+type Presses = Int where 1 <= it <= 25
+
+table Zooming | scale: F64 {
+  far_in      | 6.0
+  closer      | 2.0
+  notch_in    | 1.35
+  notch_out   | 0.74
+  farther     | 0.5
+  all_out     | 0.0
+}
+
+type Change =
+  | follow(Tile)
+  | zoom(Zooming, Percent, Percent)
+  | drag(Slide, Slide)
+  | resize(Pixels, Pixels)
+  | arrow(Side, is_shifted: Bool, Presses)
+
+// In tiles.
+const slack: F32 = 0.002
+
+data Viewer {
+  camera: Camera = Camera { zoom: Zoom(scale: 2.0), width: 800.0, height: 500.0 },
+  ring: Ring = Ring(),
+}
+
+fn Viewer.steer(edit self, motion: Motion) {
+  @camera = Camera { ..@camera, zoom: @camera.zoom_after(motion) }
+}
+
+fn Viewer.make(edit self, change: Change) {
+  match change {
+    :follow(tile) => for _ in 0..100 {
+      @camera = Camera { ..@camera, zoom: @camera.zoom_drifted_toward(grid.center_of(tile)) }
+    }
+    :zoom(zooming, across, down) => @steer(Motion {
+      x: @camera.width * F64(across) / 100.0,
+      y: @camera.height * F64(down) / 100.0,
+      scale: zooming.scale,
+    })
+    :drag(dx, dy) => @drag(F64(dx), F64(dy))
+    :resize(width, height) => @camera = Camera { ..@camera, width: F64(width), height: F64(height) }
+    :arrow(side, is_shifted, presses) => for _ in 0..presses {
+      @press_arrow(side, if is_shifted { 8 } else { 1 })
+    }
+  }
+
+  // Each way, the house fills the canvas or is in the middle of it.
+  view = @camera.view()
+  spare = grid.size - view.size
+  expect is_part_of(view.top_left - spare.min(Vec2.zero()) / 2, spare.max(Vec2.zero()))
+}
+
+// Whether a move goes the way that was asked, and no farther.
+fn is_part_of(moved: Vec2, asked: Vec2) -> Bool {
+  moved == moved.max(asked.min(Vec2.zero()) - slack).min(asked.max(Vec2.zero()) + slack)
+}
+
+fn Viewer.drag(edit self, dx: F64, dy: F64) {
+  before = @camera.view()
+  asked = vec2(F32(dx / @camera.width), F32(dy / @camera.height)) * before.size
+  @steer(Motion { x: @camera.width / 2.0, y: @camera.height / 2.0, dx, dy })
+  expect is_part_of(before.top_left - @camera.view().top_left, asked)
+}
+
+fn Viewer.press_arrow(edit self, side: Side, tiles: Int) {
+  (columns, rows) = match side {
+    :east => (tiles, 0)
+    :south => (0, tiles)
+    :west => (-tiles, 0)
+    :north => (0, -tiles)
+  }
+
+  (from, corner) = (@ring.point_in_house(@camera), @camera.view().top_left)
+  @steer(@ring.move_by(columns, rows, @camera))
+  (moved, asked) = (@ring.point_in_house(@camera) - from, vec2(F32(columns), F32(rows)))
+  expect is_part_of(moved, asked) and is_part_of(@camera.view().top_left - corner, asked)
+
+  // It only stops short beyond the outer walls.
+  goal = from + asked
+  if 2 <= goal.x < 157.9 and 2 <= goal.y < 97.9 { expect (moved - asked).length() < slack }
+}
+
+test "whatever the view has done, an arrow or a drag goes no farther than it asks" (
+  changes: List<Change>,
+) {
+  var viewer = Viewer {}
+  for change in changes { viewer.make(change) }
+}
+
+test "the view stays on the house when the window changes its shape" {
+  var viewer = Viewer {}
+  for change in [Change.drag(400, 0), :resize(1400, 500), :arrow(:west, false, 1)] {
+    viewer.make(change)
+  }
+}
