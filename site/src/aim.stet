@@ -39,8 +39,9 @@ pub fn press_key(event: KeyEvent, camera: Camera) {
 }
 
 fn move_by(columns: Int, rows: Int, camera: Camera) {
-  controls.steer(@ring.move_by(columns, rows, camera), camera)
-  controls.drag_to(@ring.point_in_house(Camera { ..camera, zoom: controls.zoom }))
+  motion = @ring.move_by(columns, rows, camera)
+  controls.steer(motion, camera)
+  controls.drag_to(@ring.point_in_house(camera.after(motion)))
 }
 
 // Where a click with the Box tool would fall, by the keys if they're in use, or else by the

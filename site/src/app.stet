@@ -37,8 +37,8 @@ task find_gpu {
 }
 
 fn current_camera() -> Camera {
-  canvas = @screen else return Camera {}
-  Camera { zoom: controls.zoom, width: F64(canvas.client_width), height: F64(canvas.client_height) }
+  canvas = @screen else return Camera(1.0, 1.0)
+  Camera(F64(canvas.client_width), F64(canvas.client_height), zoom: controls.zoom)
 }
 
 task play {

@@ -7,7 +7,13 @@ import ./grid
 pub const closest = 6.0
 
 // `width` and `height` are the canvas's, in the page's pixels.
-pub data Camera { zoom: Zoom = Zoom(), width: F64 = 1.0, height: F64 = 1.0 }
+pub type Camera { pub readonly zoom: Zoom, pub readonly width: F64, pub readonly height: F64 }
+
+// The nearest view to this one that a pan could reach, on a canvas of this shape. From any other,
+// the next pan would jump.
+pub fn Camera.new(width: F64, height: F64, zoom: Zoom = Zoom()) -> Camera {
+  Camera { zoom, width, height }.after(Motion { x: width / 2.0, y: height / 2.0 })
+}
 
 // The point of the house that's drawn at this place on the canvas.
 pub fn Camera.point_under(self, x: F64, y: F64) -> Vec2 {
@@ -23,21 +29,18 @@ pub fn Camera.view(self) -> Camera2d {
   Camera2d { top_left, size: @point_under(@width, @height) - top_left }
 }
 
-pub fn Camera.zoom_after(self, motion: Motion) -> Zoom {
+pub fn Camera.after(self, motion: Motion) -> Camera {
   (across, down) = @extents()
-  var moved = @zoom
-  moved.follow(motion, across, down, closest)
+  var moved = self
+  moved.zoom.follow(motion, across, down, closest)
   moved
 }
 
 // One frame's drift after a mouse.
-pub fn Camera.zoom_drifted_toward(self, at: Vec2) -> Zoom {
+pub fn Camera.drifted_toward(self, at: Vec2) -> Camera {
   goal = (at / grid.size).to_f64()
-  Zoom(
-    scale: @zoom.scale,
-    x: @zoom.x + (goal.x - @zoom.x) * 0.03,
-    y: @zoom.y + (goal.y - @zoom.y) * 0.03,
-  )
+  (x, y) = (@zoom.x + (goal.x - @zoom.x) * 0.03, @zoom.y + (goal.y - @zoom.y) * 0.03)
+  Camera(@width, @height, zoom: Zoom(scale: @zoom.scale, x: x, y: y))
 }
 
 // Before any zooming, the whole house just fits.

@@ -53,7 +53,7 @@ pub fn put_back() { @waiting.push(:put_back) }
 // The camera drifts after the mouse that's followed, unless the viewer has a hand on the house.
 pub fn keep_in_view(at: Vec2, camera: Camera) {
   if @pointers.count() > 0 or @is_holding or @zoom.scale == 1.0 { return }
-  @zoom = camera.zoom_drifted_toward(at)
+  @zoom = camera.drifted_toward(at).zoom
 }
 
 pub fn press(event: PointerEvent) {
@@ -127,7 +127,7 @@ pub fn turn_wheel(event: PointerEvent) {
   steer(gestures.wheel(event, always_zooms: true), camera_at(event))
 }
 
-pub fn steer(motion: Motion, camera: Camera) { @zoom = camera.zoom_after(motion) }
+pub fn steer(motion: Motion, camera: Camera) { @zoom = camera.after(motion).zoom }
 
 fn grasp_at(at: Vec2) -> Grasp? {
   for number, piece in news.pieces {
@@ -139,8 +139,6 @@ fn grasp_at(at: Vec2) -> Grasp? {
   none
 }
 
-fn camera_at(event: PointerEvent) -> Camera {
-  Camera { zoom: @zoom, width: event.width, height: event.height }
-}
+fn camera_at(event: PointerEvent) -> Camera { Camera(event.width, event.height, zoom: @zoom) }
 
 fn point_of(event: PointerEvent) -> Vec2 { camera_at(event).point_under(event.x, event.y) }

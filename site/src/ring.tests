@@ -27,27 +27,20 @@ type Change =
 // In tiles.
 const slack: F32 = 0.002
 
-data Viewer {
-  camera: Camera = Camera { zoom: Zoom(scale: 2.0), width: 800.0, height: 500.0 },
-  ring: Ring = Ring(),
-}
+data Viewer { camera: Camera = Camera(800.0, 500.0, zoom: Zoom(scale: 2.0)), ring: Ring = Ring() }
 
-fn Viewer.steer(edit self, motion: Motion) {
-  @camera = Camera { ..@camera, zoom: @camera.zoom_after(motion) }
-}
+fn Viewer.steer(edit self, motion: Motion) { @camera = @camera.after(motion) }
 
 fn Viewer.make(edit self, change: Change) {
   match change {
-    :follow(tile) => for _ in 0..100 {
-      @camera = Camera { ..@camera, zoom: @camera.zoom_drifted_toward(grid.center_of(tile)) }
-    }
+    :follow(tile) => for _ in 0..100 { @camera = @camera.drifted_toward(grid.center_of(tile)) }
     :zoom(zooming, across, down) => @steer(Motion {
       x: @camera.width * F64(across) / 100.0,
       y: @camera.height * F64(down) / 100.0,
       scale: zooming.scale,
     })
     :drag(dx, dy) => @drag(F64(dx), F64(dy))
-    :resize(width, height) => @camera = Camera { ..@camera, width: F64(width), height: F64(height) }
+    :resize(width, height) => @camera = Camera(F64(width), F64(height), zoom: @camera.zoom)
     :arrow(side, is_shifted, presses) => for _ in 0..presses {
       @press_arrow(side, if is_shifted { 8 } else { 1 })
     }
