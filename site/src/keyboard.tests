@@ -1,9 +1,11 @@
 // All that the pointer can do to the house, done by the keys alone.
 import test_tabs { BrowserTab, css, wait }
 import ./controls { Tool }
+import ./floor_plan
+import ./furniture { Piece }
 import ./tabs {
-  brightness, click_at, color_on, figures, is_ginger, is_golden, look, open_house, outline_at,
-  pass_time, press_arrows, tab_to_house,
+  brightness, click_at, color_on, expect_piece, figures, is_ginger, is_golden, look, open_house,
+  outline_at, pass_time, press_arrows, tab_to_house,
 }
 
 with test_tabs
@@ -138,4 +140,44 @@ test "the aim pans the house at the edge, and gives way to the pointer" {
   expect tab.is_visible(css(".aim"))
   tab.press("tab")
   expect not tab.is_visible(css(".aim"))
+}
+
+// The armchair's cushion is olive, and only two tiles wide.
+fn expect_ring_on_cushion(tab: BrowserTab) {
+  look(tab)
+  (ring, canvas) = (tab.bounding_box(css(".aim")), tab.bounding_box(css("canvas")))
+  (x, y) = (ring.x + ring.width / 2.0 - canvas.x, ring.y + ring.height / 2.0 - canvas.y)
+  expect 0.0 < x < canvas.width and 0.0 < y < canvas.height
+  color = tab.color_at(css("canvas"), x, y)
+  expect color.r > color.g > 55 and color.g > color.b + 15
+}
+
+test "the ring stays on the piece that it holds, however the view is zoomed or resized" {
+  set_time_limit(10m)
+  armchair = floor_plan.pieces[23]
+  tab = open_house(is_paused: true)
+  var aim = (80, 50)
+  tab_to_house(tab)
+  aim_at(tab, edit aim, 53, 71)
+  for key in ["enter", "+", "+"] { tab.press(key) }
+  expect_ring_on_cushion(tab)
+  before = tab.bounding_box(css(".aim"))
+  tab.press("right")
+  expect_ring_on_cushion(tab)
+
+  // A tile is 20 pixels by now.
+  after = tab.bounding_box(css(".aim"))
+  expect (after.x - before.x - 20.0).abs() < 0.1 and (after.y - before.y).abs() < 0.1
+  for key in ["-", "-", "down", "enter"] { tab.press(key) }
+  expect_piece(tab, Piece { ..armchair, left: 50, top: 68 })
+
+  tab.press("enter")
+  tab.scroll_by(css("canvas"), 0.0, -300.0)
+  expect_ring_on_cushion(tab)
+  tab.press("left")
+  tab.resize(600, 480)
+  expect_ring_on_cushion(tab)
+  for key in ["up", "0", "up", "enter"] { tab.press(key) }
+  tab.resize(1040, 500)
+  expect_piece(tab, Piece { ..armchair, left: 49, top: 66 })
 }
