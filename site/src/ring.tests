@@ -23,16 +23,23 @@ type Change =
   | drag(Slide, Slide)
   | resize(Pixels, Pixels)
   | arrow(Side, is_shifted: Bool, Presses)
+  | enter
 
 // In tiles.
 const slack: F32 = 0.002
 
-data Viewer { camera: Camera = Camera(800.0, 500.0, zoom: Zoom(scale: 2.0)), ring: Ring = Ring() }
+// `spot` is where the ring was left by the last Enter or arrow, while it holds a piece.
+data Viewer {
+  camera: Camera = Camera(800.0, 500.0, zoom: Zoom(scale: 2.0)),
+  ring: Ring = Ring(),
+  spot: Vec2? = none,
+}
 
 fn Viewer.steer(edit self, motion: Motion) { @camera = @camera.after(motion) }
 
 fn Viewer.make(edit self, change: Change) {
   match change {
+    :follow(_) | :drag(_, _) if @spot is not none => {}
     :follow(tile) => for _ in 0..100 { @camera = @camera.drifted_toward(grid.center_of(tile)) }
     :zoom(zooming, across, down) => @steer(Motion {
       x: @camera.width * F64(across) / 100.0,
@@ -44,6 +51,12 @@ fn Viewer.make(edit self, change: Change) {
     :arrow(side, is_shifted, presses) => for _ in 0..presses {
       @press_arrow(side, if is_shifted { 8 } else { 1 })
     }
+    :enter => @press_enter()
+  }
+
+  expect 0.0 < @ring.across < 1.0 and 0.0 < @ring.down < 1.0
+  if @spot is some(spot) {
+    expect (@ring.point_in_house(@camera) - spot).length() < slack
   }
 
   // Each way, the house fills the canvas or is in the middle of it.
@@ -64,6 +77,12 @@ fn Viewer.drag(edit self, dx: F64, dy: F64) {
   expect is_part_of(before.top_left - @camera.view().top_left, asked)
 }
 
+// A piece could be anywhere within the outer walls.
+fn Viewer.press_enter(edit self) {
+  at = @ring.point_in_house(@camera)
+  @spot = if @spot is none and 3 <= at.x < 157 and 3 <= at.y < 97 { at } else { none }
+}
+
 fn Viewer.press_arrow(edit self, side: Side, tiles: Int) {
   (columns, rows) = match side {
     :east => (tiles, 0)
@@ -80,9 +99,15 @@ fn Viewer.press_arrow(edit self, side: Side, tiles: Int) {
   // It only stops short beyond the outer walls.
   goal = from + asked
   if 2 <= goal.x < 157.9 and 2 <= goal.y < 97.9 { expect (moved - asked).length() < slack }
+
+  // A piece stands on whole tiles, so part of a step could shift it by none or by two.
+  if @spot is not none {
+    expect (moved - moved.map(shading.round)).length() < slack
+    @spot = from + moved
+  }
 }
 
-test "whatever the view has done, an arrow or a drag goes no farther than it asks" (
+test "whatever the view has done, the ring and the house move only as they're asked" (
   changes: List<Change>,
 ) {
   var viewer = Viewer {}
