@@ -77,7 +77,8 @@ Each rule says which part of it is proved, and which is only tested. The main cl
 - Only tested (outposts.tests): all the rest, including which refuge is the outpost, how often it goes, and that it keeps to the route.
 
 **The view goes only where a pan could take it.** That holds while it follows a mouse, and when the window changes its shape. A drag moves it no farther than you drag, and an arrow never moves the ring over the house by more than one tile, or eight with Shift.
-- Only tested (ring.tests and following.tests): all of it, while a viewer follows, zooms, drags, resizes and presses arrows at random.
+- While the ring holds a piece, a zoom or a new size of window leaves it on the same spot of that piece, and in sight. With a piece, it goes no farther than the outer wall.
+- Only tested (ring.tests, following.tests and keyboard.tests): all of it, while a viewer follows, zooms, drags, resizes and presses keys at random.
 
 rules.tests checks the rules on fright, maps, crumbs and thread on 36 mice as they run, without using the claims, while a viewer meddles at random. It takes the page's own steps, shuts doorways and holes, sets down, moves, replaces, takes and puts back boxes, and runs through the ends of seasons. Page tests look in the picture for the rooms, furniture, blossoms, knots, mice, crumbs on the floor, in a mouth and in a hoard, the kitten and her ring, a box and its outline, and a followed mouse's map and route. They also use every tool by the keys alone. It has only been run on Chromium's software GPU.
 

@@ -16,7 +16,17 @@ pub fn release_key(event: KeyEvent) {
 
 pub fn hide() {
   if @is_shown { controls.let_go() }
+  @ring.let_go()
   @is_shown = false
+}
+
+// Keeps the ring on the piece that it holds, whatever has happened to the view. Returns the view.
+pub fn keep_hold(camera: Camera) -> ignorable Camera {
+  if not controls.is_holding { @ring.let_go() }
+  if @ring.spot is none { return camera }
+  held = @ring.keep_hold(camera)
+  controls.look_through(held)
+  held
 }
 
 // While the aim is hidden, the arrows are left to pan.
@@ -25,7 +35,7 @@ pub fn press_key(event: KeyEvent, camera: Camera) {
   tiles = if event.shift { tiles_with_shift } else { 1 }
   match event.key {
     "Enter" | " " if not @is_shown => @is_shown = true
-    "Enter" | " " => if not event.repeat { controls.use_by_key(@ring.point_in_house(camera)) }
+    "Enter" | " " => if not event.repeat { press_enter(keep_hold(camera)) }
     _ if not @is_shown => return
     "ArrowLeft" => move_by(-tiles, 0, camera)
     "ArrowRight" => move_by(tiles, 0, camera)
@@ -38,10 +48,15 @@ pub fn press_key(event: KeyEvent, camera: Camera) {
   event.stop_propagation()
 }
 
+fn press_enter(camera: Camera) {
+  controls.use_by_key(@ring.point_in_house(camera))
+  if controls.is_holding { @ring.take_hold(camera) }
+}
+
 fn move_by(columns: Int, rows: Int, camera: Camera) {
-  motion = @ring.move_by(columns, rows, camera)
-  controls.steer(motion, camera)
-  controls.drag_to(@ring.point_in_house(camera.after(motion)))
+  held = keep_hold(camera)
+  controls.steer(@ring.move_by(columns, rows, held), held)
+  if @ring.spot is some(spot) { controls.drag_to(spot) }
 }
 
 // Where a click with the Box tool would fall, by the keys if they're in use, or else by the

@@ -81,6 +81,7 @@ fn advance(edit world: World, seconds: F64) -> F64 {
 
   news.gather(world)
   if news.followed is some(mouse) { controls.keep_in_view(mouse.at, current_camera()) }
+  aim.keep_hold(current_camera())
   unspent
 }
 

@@ -24,6 +24,15 @@ pub fn Camera.point_under(self, x: F64, y: F64) -> Vec2 {
   )
 }
 
+// Where this point of the house is drawn, from 0.0 to 1.0 across and down the canvas.
+pub fn Camera.place_of(self, point: Vec2) -> (F64, F64) {
+  ((across, down), part) = (@extents(), (point / grid.size).to_f64())
+  (
+    zoom.drawn_at(part.x, @zoom.x, @zoom.scale, across) / across.frame,
+    zoom.drawn_at(part.y, @zoom.y, @zoom.scale, down) / down.frame,
+  )
+}
+
 pub fn Camera.view(self) -> Camera2d {
   top_left = @point_under(0.0, 0.0)
   Camera2d { top_left, size: @point_under(@width, @height) - top_left }

@@ -128,6 +128,7 @@ pub fn turn_wheel(event: PointerEvent) {
 }
 
 pub fn steer(motion: Motion, camera: Camera) { @zoom = camera.after(motion).zoom }
+pub fn look_through(camera: Camera) { @zoom = camera.zoom }
 
 fn grasp_at(at: Vec2) -> Grasp? {
   for number, piece in news.pieces {

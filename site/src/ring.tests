@@ -54,6 +54,7 @@ fn Viewer.make(edit self, change: Change) {
     :enter => @press_enter()
   }
 
+  @camera = @ring.keep_hold(@camera)
   expect 0.0 < @ring.across < 1.0 and 0.0 < @ring.down < 1.0
   if @spot is some(spot) {
     expect (@ring.point_in_house(@camera) - spot).length() < slack
@@ -81,6 +82,7 @@ fn Viewer.drag(edit self, dx: F64, dy: F64) {
 fn Viewer.press_enter(edit self) {
   at = @ring.point_in_house(@camera)
   @spot = if @spot is none and 3 <= at.x < 157 and 3 <= at.y < 97 { at } else { none }
+  if @spot is none { @ring.let_go() } else { @ring.take_hold(@camera) }
 }
 
 fn Viewer.press_arrow(edit self, side: Side, tiles: Int) {
@@ -96,9 +98,9 @@ fn Viewer.press_arrow(edit self, side: Side, tiles: Int) {
   (moved, asked) = (@ring.point_in_house(@camera) - from, vec2(F32(columns), F32(rows)))
   expect is_part_of(moved, asked) and is_part_of(@camera.view().top_left - corner, asked)
 
-  // It only stops short beyond the outer walls.
+  // It only stops short in the outer walls or beyond them.
   goal = from + asked
-  if 2 <= goal.x < 157.9 and 2 <= goal.y < 97.9 { expect (moved - asked).length() < slack }
+  if 2.1 < goal.x < 157.9 and 2.1 < goal.y < 97.9 { expect (moved - asked).length() < slack }
 
   // A piece stands on whole tiles, so part of a step could shift it by none or by two.
   if @spot is not none {
