@@ -189,3 +189,79 @@ test "the page says why a box can't be put back, and it can be tried again" {
   expect_refusal(tab, "All 8 boxes are out.", "8 boxes of 8")
   expect not tab.texts(css(".toast")).any(text => text.contains("take it away"))
 }
+
+fn tap_at(tab: BrowserTab, x: F64, y: F64) {
+  tab.finger_down(css("canvas"), x * 5.0, y * 5.0)
+  tab.finger_up()
+}
+
+fn click_twice(tab: BrowserTab, x: F64, y: F64, gap: Duration, is_finger: Bool = false) {
+  for pause in [gap, 35ms] {
+    if is_finger { tap_at(tab, x, y) } else { click_at(tab, x, y) }
+    wait(pause)
+  }
+}
+
+test "with eight boxes out, a double-click or a double-tap takes one, and U brings it back" {
+  set_time_limit(10m)
+  tab = open_house(is_paused: true)
+  tab.click("Crumbs")
+  for _ in 0..5 { click_at(tab, 40.0, 32.0) }
+  tab.click("Box")
+  box_at(tab, 40.0, 32.0)
+  tab.click("Hurry")
+  pass_time(tab, 10s)
+  tab.click("Pause")
+  for k in 0..7 { box_at(tab, 48.0 - F64(k) * 4.0, 40.0) }
+  crumbs = figures(tab, ".ledger")
+
+  for is_finger in [false, true] {
+    wait(1s)
+    click_twice(tab, 40.0, 32.0, 150ms, is_finger: is_finger)
+    expect_panel(tab, "7 boxes of 8", true)
+    expect figures(tab, ".ledger")[2] < crumbs[2]
+    press_u(tab)
+    expect_panel(tab, "8 boxes of 8", false)
+    expect figures(tab, ".ledger") == crumbs
+  }
+}
+
+test "a double-click sets down one box, and the outline promises nothing that's ignored" {
+  set_time_limit(10m)
+  tab = open_house(is_paused: true)
+  tab.click("Box")
+  click_twice(tab, 40.0, 32.0, 1s)
+  expect outline_under_pointer(tab, 40.0, 32.0) == :missing
+  expect outline_under_pointer(tab, 20.0, 40.0) == :green
+  wait(450ms)
+  expect outline_under_pointer(tab, 40.0, 32.0) == :green
+
+  click_twice(tab, 20.0, 40.0, 150ms)
+  expect_panel(tab, "1 box of 8", true)
+  expect outline_under_pointer(tab, 20.0, 40.0) == :missing
+  wait(500ms)
+  expect outline_under_pointer(tab, 20.0, 40.0) == :white
+  press_u(tab)
+  look(tab)
+  expect_panel(tab, "2 boxes of 8", false)
+  expect shows_box(tab, 40.0, 32.0)
+
+  click_twice(tab, 100.0, 18.0, 1s)
+  expect_panel(tab, "2 boxes of 8", true)
+  wait(1s)
+  click_at(tab, 100.0, 18.0)
+  wait(150ms)
+  box_at(tab, 88.0, 88.0)
+  expect_panel(tab, "4 boxes of 8", true)
+
+  // The ring is in the middle of the hall. Neither it nor its outline waits after a click or a key.
+  box_at(tab, 80.0, 50.0)
+  tab.press("enter")
+  look(tab)
+  expect outline_at(tab, 80.0, 50.0) == :white
+  for count in ["4 boxes of 8", "5 boxes of 8"] {
+    tab.press("enter")
+    wait(35ms)
+    expect_panel(tab, count, true)
+  }
+}
