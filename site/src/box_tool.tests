@@ -2,6 +2,7 @@
 import test_tabs { BrowserTab, css, wait }
 import ./grid
 import ./helpers { kitchen_box }
+import ./luck { Luck }
 import ./tabs {
   brightness, click_at, color_on, colors_near, drag, figures, is_golden, look, open_house,
   outline_at, pass_time, point_at,
@@ -263,5 +264,34 @@ test "a double-click sets down one box, and the outline promises nothing that's 
     tab.press("enter")
     wait(35ms)
     expect_panel(tab, count, true)
+  }
+}
+
+// Clicks and taps fall anywhere on three places for a box, or on a wall, and some share a frame.
+test "in any run of clicks, just those count that don't repeat the one before" {
+  set_time_limit(10m)
+  (places, wall) = ([(40.0, 32.0), (20.0, 40.0), (88.0, 88.0), (69.0, 90.0)], 3)
+  gaps = [0ms, 40ms, 150ms, 480ms, 520ms, 900ms]
+  tab = open_house(is_paused: true)
+  tab.click("Box")
+  var luck = Luck(1), is_out = [false; 3], just_used: Int? = none, place = 0
+  for _ in 0..120 {
+    gap = gaps[luck.below(gaps.size)]
+    wait(gap)
+    if gap > 0ms {
+      expect tab.texts(css(".boxes"))
+        == ["{is_out.count(out => out).with_noun("box", "boxes")} of 8"]
+    }
+
+    if gap > 500ms { just_used = none }
+    if luck.chance(0.4) { place = luck.below(places.size) }
+
+    // A click that sets a box down is on the place's middle, so that the box is always the same.
+    is_ignored = just_used == place
+    reach: F32 = if place != wall and (is_ignored or is_out[place]) { 1.8 } else { 0 }
+    x = places[place].0 + F64(luck.between(-reach, reach))
+    y = places[place].1 + F64(luck.between(-reach, reach))
+    if luck.chance(0.5) { tap_at(tab, x, y) } else { click_at(tab, x, y) }
+    if place != wall and not is_ignored { (is_out[place], just_used) = (not is_out[place], place) }
   }
 }
