@@ -11,7 +11,7 @@ Two thousand mice explore a dark house in lengthening loops from home. Each unwi
 - **Crumbs** (2) drops crumbs. Mice carry them home and go back for more, and a meal makes a mouse bolder.
 - **Kitten** (3) pounces. She never catches anyone, but a fright costs a mouse some confidence, and the crumb that it's carrying. A nest stays in for as long as she lies on it.
 - **Follow** (4) shows the house as one mouse believes it to be, with its route in white and its mistakes in red. It says when the mouse is bound for its outpost, is exploring from it, or has lost its home. Escape lets it go.
-- **Box** (5) sets down a cardboard box for the mice to find, or takes away the one that you click. An outline shows beforehand which it would do, or that the box wouldn't fit. On a touch screen, that shows while the finger is down.
+- **Box** (5) sets down a cardboard box for the mice to find, or takes away the one that you click. An outline shows beforehand which it would do, or that the box wouldn't fit. On a touch screen, that shows while the finger is down. A double-click or a double-tap counts as one.
 - **Put back** (U) returns the last box that you took, with any tool, paused or not, and however long ago it was. It's disabled while there's none.
 - Scroll or pinch to zoom, and drag the floor or use the arrows to pan. P pauses and H hurries.
 - Without a pointer, Tab to the house. A ring appears, which the arrows move a tile at a time, or eight with Shift, and which pans at the edge. Enter or Space clicks there, or picks up a piece of furniture and puts it down.
@@ -71,6 +71,9 @@ Each rule says which part of it is proved, and which is only tested. The main cl
 - Proved (the claims on `World`, `take_box` and `put_back`): the last box that was taken waits unchanged, out of the house, until it's put back or another is taken. Put back is refused exactly when a new box in that place would be. If it's refused or no box is waiting, nothing changes. Otherwise that box is back, with its place, color and season, and none is waiting. No mouse, other piece or other hoard changes.
 - Proved of its hoard (the same claims, and those on `Crumbs`): it never gets back more crumbs than spilled from it. If no time has passed in the world, it gets back just as many, even after you move furniture, drop crumbs or set down a box. No other crumb leaves a tile that's still bare floor.
 - Only tested (putting_back.tests, crumbs.tests, outposts.tests, box_tool.tests and rules.tests): that after the mice have played on, it gets back every crumb that they haven't picked up. So are which tiles swept crumbs are taken back from, which crumb a mouse takes first, the colors of other boxes, all that the mice do afterward, and the button, its key and its reasons.
+
+**With Box, a double-click counts as one click.** A click or a tap is ignored if it comes within half a second of the one before, and is on the box that was just set down or where the box that was just taken stood. That's by the clock, even while paused. One that's ignored or refused still counts as the one before, so a whole quick run of clicks on one spot does no more than the first. No outline shows where a click would be ignored. The keys and the other tools never wait.
+- Only tested (box_tool.tests and putting_back.tests): all of it, with clicks and taps that come at random.
 
 **About one outing in three starts from a mouse's outpost.** That's the last refuge other than its home that it has rested in, so for a mouse that has just moved house, it's usually the old home. It runs there by the shortest way that it knows, makes a loop with all its nerve and goes home, which counts as one outing. Going back for crumbs comes first. If it knows no way there it sets out from home, and if the way turns out to be blocked it goes back. It has no outpost once it feels that its own has been moved or taken, until it rests in another. On an outing to it or from it, that's a fright, and so is finding another refuge in its place.
 - Proved (`set_out_for_outpost` in outposts.stet): when it sets out for its outpost, its route is a shortest known way to where it remembers that to be. The rules on maps and thread cover these outings too.

@@ -1,5 +1,6 @@
 // Aiming by the keys, with the ring.
 import shading { Vec2 }
+import ./boxes { LastClick }
 import ./camera { Camera }
 import ./controls
 import ./ring { Ring }
@@ -60,10 +61,12 @@ fn move_by(columns: Int, rows: Int, camera: Camera) {
 }
 
 // Where a click with the Box tool would fall, by the keys if they're in use, or else by the
-// pointer.
-pub fn box_aim(camera: Camera) -> Vec2? {
+// pointer. It's none if the click would be ignored.
+pub fn box_aim(camera: Camera, last_click: LastClick, now: F64) -> Vec2? {
   if controls.tool != :box or controls.is_holding { return none }
-  if @is_shown { @ring.point_in_house(camera) } else { controls.point_hovered(camera) }
+  if @is_shown { return @ring.point_in_house(camera) }
+  at = try controls.point_hovered(camera)
+  if last_click.is_repeated_by(at, now) { none } else { at }
 }
 
 pub view Aim() {

@@ -2,10 +2,12 @@
 import browser
 import gpu
 import graphics
+import shading { Vec2 }
 import extra/zoomable/buttons
 import widgets/toasts
 import widgets/tooltips
 import ./aim { Aim }
+import ./boxes { LastClick }
 import ./camera { Camera, closest }
 import ./commands
 import ./controls
@@ -44,7 +46,7 @@ fn current_camera() -> Camera {
 task play {
   run while @screen is some(canvas)
 
-  var world = World.at_nightfall(), cloth: Cloth? = none, losses_seen = 0
+  var world = World.at_nightfall(), cloth: Cloth? = none, losses_seen = 0, last_click = LastClick()
   var last_frame = await Window.next_frame(), unspent = step_seconds / 4.0
   loop {
     now = await Window.next_frame()
@@ -57,16 +59,16 @@ task play {
     // because one GPU can go and another come between two frames.
     if losses_seen != @gpus_lost { (cloth, losses_seen) = (none, @gpus_lost) }
     if @has_gpu == true {
-      unspent = advance(edit world, unspent + seconds * commands.pace.speed)
-      show(canvas, edit world, edit cloth)
+      unspent = advance(edit world, edit last_click, unspent + seconds * commands.pace.speed)
+      show(canvas, edit world, edit cloth, aim.box_aim(current_camera(), last_click, now))
     }
   }
 }
 
 // Takes whole steps, and returns the seconds that are left over.
-fn advance(edit world: World, seconds: F64) -> F64 {
+fn advance(edit world: World, edit last_click: LastClick, seconds: F64) -> F64 {
   for order in controls.take_orders() {
-    orders.carry_out(edit world, order) catch refusal {
+    orders.carry_out(edit world, order, edit last_click) catch refusal {
       toasts.show(orders.why_refused(order, refusal), kind: :warning)
     }
   }
@@ -85,7 +87,7 @@ fn advance(edit world: World, seconds: F64) -> F64 {
   unspent
 }
 
-fn show(canvas: HTMLCanvasElement, edit world: World, edit cloth: Cloth?) {
+fn show(canvas: HTMLCanvasElement, edit world: World, edit cloth: Cloth?, box_aim: Vec2?) {
   // The world gives out each strand once, so all that's taken has to be sewn.
   claim after World.take_all_strands() returned taken {
     any Cloth.new(strands) returned _ { identical(strands, taken) }
@@ -99,7 +101,7 @@ fn show(canvas: HTMLCanvasElement, edit world: World, edit cloth: Cloth?) {
   if cloth is none { cloth = Cloth(world.take_all_strands()) }
   if edit cloth is some(sewn) {
     sewn.sew(world.take_new_strands())
-    scene.draw(canvas, world, sewn, current_camera().view(), aim.box_aim(current_camera()))
+    scene.draw(canvas, world, sewn, current_camera().view(), box_aim)
   }
 }
 

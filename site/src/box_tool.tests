@@ -35,6 +35,7 @@ test "an outline shows what a click or a tap would do, and then it's done" {
   expect tab.has_text(css(".toast"), "A box won't fit there. A wall is in the way.")
 
   click_at(tab, 40.0, 32.0)
+  wait(500ms)
   expect outline_under_pointer(tab, 40.0, 32.0) == :white
   tab.hover("Box")
   look(tab)
@@ -103,7 +104,9 @@ test "a new box is red on a mouse's map, shows its hoard, and spills it when it'
   expect not shows_box(tab, 40.0, 32.0) and tab.texts(css(".boxes")) == ["0 boxes of 8"]
 }
 
+// It waits first, so as not to make a double-click.
 fn box_at(tab: BrowserTab, x: F64, y: F64) {
+  wait(500ms)
   click_at(tab, x, y)
   wait(35ms)
 }
@@ -252,7 +255,8 @@ test "a double-click sets down one box, and the outline promises nothing that's 
   wait(1s)
   click_at(tab, 100.0, 18.0)
   wait(150ms)
-  box_at(tab, 88.0, 88.0)
+  click_at(tab, 88.0, 88.0)
+  wait(35ms)
   expect_panel(tab, "4 boxes of 8", true)
 
   // The ring is in the middle of the hall. Neither it nor its outline waits after a click or a key.

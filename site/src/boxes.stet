@@ -20,6 +20,25 @@ fn first_tile(middle: F32, length: Int) -> Int {
   (middle - F32(length + 1) / 2).ceil().to_int_clamped(-length, grid.width)
 }
 
+const double_click_ms = 500.0
+
+// The latest click or tap, by the page's clock. `box` is the one that has just been set down or
+// taken, by that click or by an earlier one of the same quick run.
+pub type LastClick { time: F64, pub box: Piece? }
+
+pub fn LastClick.new() -> LastClick { LastClick { time: 0.0, box: none } }
+
+// A click that repeats the last one is ignored, since it would undo it.
+pub fn LastClick.is_repeated_by(self, at: Vec2, time: F64) -> Bool {
+  @box_at(time) is some(box) and box.covers(grid.tile_under(at))
+}
+
+pub fn LastClick.move_on_to(edit self, time: F64) { (@time, @box) = (time, @box_at(time)) }
+
+fn LastClick.box_at(self, time: F64) -> Piece? {
+  if time - @time <= double_click_ms { @box } else { none }
+}
+
 pub fn reason_for(refusal: Refusal) -> Text {
   match refusal {
     :wall => "A box won't fit there. A wall is in the way."

@@ -36,8 +36,11 @@ test "every key works whichever button has the focus" {
 
   // A box is set down and taken, since Put back can't have the focus while it's disabled.
   tab.click("Box")
-  for _ in 0..2 { click_at(tab, 40.0, 32.0) }
-  wait(35ms)
+  for _ in 0..2 {
+    click_at(tab, 40.0, 32.0)
+    wait(550ms)
+  }
+
   tab.click("Zoom in")
   for button in ["Zoom in", "Zoom out"] + tab.texts(css("aside button")) {
     tab.focus(button)

@@ -80,7 +80,9 @@ pub fn move(event: PointerEvent) {
 
 pub fn lift(event: PointerEvent) {
   let_go()
-  if @pointers.lift(event) { click(point_of(event)) }
+  if not @pointers.lift(event) { return }
+  at = point_of(event)
+  if @tool == :box { @waiting.push(:click_box(at, event.time_stamp)) } else { click(at) }
 }
 
 pub fn cancel(event: PointerEvent) {
