@@ -3,8 +3,9 @@ import shading { Vec2, vec2 }
 import ./crumbs { Crumbs }
 import ./floor_plan
 import ./foraging
+import ./furniture { Piece }
 import ./grid { Tile, tile_at }
-import ./helpers { line_between, mouse_at, open_point_near }
+import ./helpers { half_a_minute_in, line_between, mouse_at, open_point_near }
 import ./house { House }
 import ./luck { Luck }
 import ./world { World }
@@ -18,6 +19,20 @@ test "few mice are still lost, two minutes after the teapot is taken to the bedr
   world.push(teapot, 130, 55)
   world.run_for(120)
   expect world.mice.count(mouse => mouse.mood == :lost) < 20
+}
+
+const chairs = [13, 15, 16, 17]
+
+test "few mice are still lost, five minutes after the teapot is fenced in" {
+  set_time_limit(5m)
+  var world = half_a_minute_in()
+  for k, (left, top) in [(20, 23), (24, 28), (29, 24), (25, 19)] {
+    world.push(chairs[k], left, top)
+    expect world.house.pieces[chairs[k]] == Piece { kind: :chair, left, top }
+  }
+
+  world.run_for(300)
+  expect world.mice.count(mouse => mouse.mood == :lost) < 10
 }
 
 // The refuges that a lost mouse here keeps turning straight toward, when it stops to think. Of
