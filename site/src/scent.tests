@@ -1,14 +1,16 @@
 // What a mouse can smell. The kitten is in world.tests and rules.tests, since she needs a world.
-import shading { Vec2, vec2 }
+import shading { Vec2, direction, vec2 }
 import ./crumbs { Crumbs }
+import ./fear
 import ./floor_plan
 import ./foraging
-import ./furniture { Piece }
+import ./furniture { Kind, Piece }
 import ./grid { Tile, tile_at }
-import ./helpers { half_a_minute_in, line_between, mouse_at, open_point_near }
+import ./helpers { half_a_minute_in, house_with, line_between, mouse_at, open_point_near }
 import ./house { House }
 import ./luck { Luck }
-import ./world { World }
+import ./mouse { Mouse }
+import ./world { World, longest_step }
 
 const teapot = 0
 
@@ -35,10 +37,11 @@ test "few mice are still lost, five minutes after the teapot is fenced in" {
   expect world.mice.count(mouse => mouse.mood == :lost) < 10
 }
 
-// The refuges that a lost mouse here keeps turning straight toward, when it stops to think. Of
+// The refuges that a lost mouse keeps turning straight toward, when it stops to think. Of
 // two that are in line, that's the nearer.
-fn refuges_smelled(house: House, at: Vec2) -> List<Int> {
-  var mouse = mouse_at(house, at, :lost), turns = Map<Size, Int>()
+fn refuges_gone_by(house: House, take mouse: Mouse) -> List<Int> {
+  at = mouse.body.at
+  var turns = Map<Size, Int>()
   for _ in 0..60 {
     mouse.wait = 0
     mouse.step(house, 0)
@@ -51,6 +54,10 @@ fn refuges_smelled(house: House, at: Vec2) -> List<Int> {
   }
 
   turns.filter((_, count) => count > 20).keys()
+}
+
+fn refuges_smelled(house: House, at: Vec2) -> List<Int> {
+  refuges_gone_by(house, mouse_at(house, at, :lost))
 }
 
 test "a lost mouse in the kitchen goes by the teapot, and not by a nearer hole beyond the wall" {
@@ -86,6 +93,66 @@ test "anywhere, a lost mouse goes by the nearest refuge in range with no wall be
       none => expect refuges_smelled(house, at) == []
       some((number, line)) => expect line == :grazing or refuges_smelled(house, at) == [number]
     }
+  }
+}
+
+// Four chairs that shut in the tile at column 27, row 24.
+const pen: List<(Kind, Int, Int)> = [
+  (:chair, 22, 24),
+  (:chair, 27, 25),
+  (:chair, 28, 20),
+  (:chair, 23, 19),
+]
+
+fn penned_mouse(house: House, seed: u32) -> Mouse {
+  Mouse { ..mouse_at(house, vec2(27.5, 24.5), :lost), luck: Luck(seed), wait: 0 }
+}
+
+// Now and then it's frozen for a while, as when it's swept aside, and that time isn't counted.
+fn stay_lost(edit mouse: Mouse, house: House, seconds: F32, step: F32 = longest_step) {
+  var left = seconds
+  while left > 0 {
+    expect mouse.mood is :lost | :frozen
+    if mouse.mood == :lost {
+      left -= step
+      if mouse.luck.chance(step / 20) { fear.freeze(edit mouse, 5) }
+    }
+
+    mouse.step(house, step)
+  }
+
+  while mouse.mood != :lost { mouse.step(house, step) }
+}
+
+test "a mouse that can reach no refuge goes by each for half a minute, from the nearest outward" (
+  seed: u32,
+  is_hurried: Bool,
+) {
+  var luck = Luck(seed), kinds = Kind.all.filter(kind => kind.is_refuge), bearing: F32 = 0
+  refuges = [10, 14, 18].map(distance => {
+    bearing += luck.between(1, 2.5)
+    kind = kinds[luck.below(kinds.size)]
+    size = vec2(F32(kind.width), F32(kind.height))
+    corner = grid.tile_under(vec2(28, 25) + direction(bearing) * F32(distance) - size / 2)
+    (kind, grid.column_of(corner), grid.row_of(corner))
+  })
+
+  house = house_with(refuges + pen)
+  var mouse = penned_mouse(house, seed), seconds_lost: F32 = 0
+  checks: List<(F32, List<Int>)> = [
+    (28, [0]),
+    (35, [1]),
+    (58, [1]),
+    (69, [2]),
+    (88, [2]),
+    (103, []),
+    (150, []),
+  ]
+  for (time, expected) in checks {
+    step: F32 = if is_hurried { 1.0 / 30.0 } else { 1.0 / 60.0 }
+    stay_lost(edit mouse, house, time - seconds_lost, step: step)
+    seconds_lost = time
+    expect refuges_gone_by(house, mouse) == expected
   }
 }
 
