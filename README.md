@@ -29,7 +29,8 @@ Each rule says which part of it is proved, and which is only tested. The main cl
 - Only tested: that the kitten frightens it, that it unfreezes, and that it gets along its route. A mouse that stood still would satisfy the proofs.
 
 **Walls stop scent.** A mouse smells a refuge (from 35 tiles off), a crumb (7) or the kitten (8, or 3.5 when she's asleep) only if the straight line to its middle crosses no wall. So a hole is smelled from in front, and not from along its own wall. Doorways, holes and furniture don't stop a scent. A lost mouse goes by the nearest refuge that it can smell, and otherwise wanders. Three times in ten it wanders anyway, which gets it round furniture. The thump of the kitten's landing is a sound, and is heard through walls.
-- Proved (`is_one_stride`, below): a scent adds nothing to a map.
+- Once it has gone by one refuge's scent for about half a minute in all, counting the times that it wandered anyway, it gives up on that refuge until it next rests, even if the refuge is moved. It goes by the nearest other one that it can smell, and otherwise wanders. It still shelters in that refuge if it comes upon it, and flees there once it knows a way.
+- Proved (`is_one_stride` below, `heeds_its_map` above, and the claims on `cast_about` and `take_shelter`): a scent adds nothing to a map, and choosing one or giving up on one changes no map. Whatever it has given up on, a mouse that knows a way to a refuge is never lost. Taking shelter makes it forget how long it went by each scent.
 - Only tested (scent.tests and world.tests): all the rest, from points all over the house.
 
 **Moved furniture changes a mouse's map only when it meets the change.**

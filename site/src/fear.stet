@@ -1,8 +1,6 @@
 // What a frightened mouse does. It freezes for an instant, and then runs for the nearest refuge
 // that it knows. If it knows no way to any, it's lost, and has to grope about until it finds one.
 import math { tau }
-import shading { Vec2 }
-import ./body { Body }
 import ./homes
 import ./house { House }
 import ./mouse { Mouse, least_confidence }
@@ -14,6 +12,9 @@ const groping_speed: F32 = 4
 
 // How far off a lost mouse can smell a refuge, in tiles.
 const refuge_scent: F32 = 35
+
+// How many seconds in all it goes by one refuge's scent before it gives up on that one.
+const patience: F32 = 30
 
 // A fleeing mouse is on a shortest way to a refuge that it knows, and a lost one knows of none.
 pub spec fn heeds_its_map(mouse: Mouse) -> Bool {
@@ -88,6 +89,7 @@ pub fn grope(edit mouse: Mouse, house: House, seconds: F32) {
   if house.refuge_at(mouse.body.tile()) is some(refuge) {
     homes.take_shelter(edit mouse, house, refuge)
   } else if mouse.wait > 0 {
+    if mouse.scent is some(refuge) { mouse.seconds_by_scent.get_or_insert(refuge, 0) += seconds }
     encounter = mouse.outing.advance(edit mouse.body, house, mouse.body.at, groping_speed * seconds)
     if encounter is :new_tile | :surprise and mouse.body.head_for(:any_refuge) {
       mouse.mood = :fleeing
@@ -99,22 +101,26 @@ pub fn grope(edit mouse: Mouse, house: House, seconds: F32) {
 
 // A scent may come from behind furniture, so it doesn't always follow its nose.
 fn cast_about(edit mouse: Mouse, house: House) {
+  claim identical(mouse.body.chart, old mouse.body.chart) and mouse.mood == old mouse.mood
+
   mouse.outing = Outing(20, edit mouse.luck)
   mouse.wait = mouse.luck.between(1, 4)
-  if way_by_scent(mouse.body, house) is some(way) and mouse.luck.chance(0.7) {
-    mouse.body.turn_toward(way, tau)
+  mouse.scent = nearest_scent(mouse, house)
+  if mouse.scent is some(refuge) and mouse.luck.chance(0.7) {
+    mouse.body.turn_toward(house.pieces[refuge].center() - mouse.body.at, tau)
   } else {
     mouse.body.heading += mouse.luck.around(2)
   }
 }
 
-// The way to the nearest refuge that it can smell.
-fn way_by_scent(body: Body, house: House) -> Vec2? {
-  smelled = house.pieces.values().filter(piece => {
+// The nearest refuge that it can smell, and hasn't given up on.
+fn nearest_scent(mouse: Mouse, house: House) -> Size? {
+  smelled = house.pieces.filter((number, piece) => {
     piece.kind.is_refuge
-      and (piece.center() - body.at).length() < refuge_scent
-      and body.is_open_to(house, piece.center())
+      and (mouse.seconds_by_scent.get(number) else 0) < patience
+      and (piece.center() - mouse.body.at).length() < refuge_scent
+      and mouse.body.is_open_to(house, piece.center())
   })
 
-  smelled.map(piece => piece.center() - body.at).min_by(way => way.length())
+  smelled.keys().min_by(number => (smelled[number].center() - mouse.body.at).length())
 }

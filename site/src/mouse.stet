@@ -46,6 +46,8 @@ pub data Mouse {
   larder: Tile? = none,      // Where it found a crumb on its last outing.
   is_hungry: Bool = false,
   is_turned_out: Bool = false,  // Its home was taken from over its head since it last rested.
+  scent: Size? = none,  // The refuge that it's going by, while it's lost.
+  seconds_by_scent: Map<Size, F32> = Map(),  // How long it has gone by each since it last rested.
 }
 
 pub fn Mouse.new(house: House, home: Size, seed: u32, nest_hue: F32 = 0) -> Mouse {

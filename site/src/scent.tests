@@ -6,7 +6,9 @@ import ./floor_plan
 import ./foraging
 import ./furniture { Kind, Piece }
 import ./grid { Tile, tile_at }
-import ./helpers { half_a_minute_in, house_with, line_between, mouse_at, open_point_near }
+import ./helpers {
+  half_a_minute_in, house_with, lead_to, line_between, live_until, mouse_at, open_point_near,
+}
 import ./house { House }
 import ./luck { Luck }
 import ./mouse { Mouse }
@@ -154,6 +156,54 @@ test "a mouse that can reach no refuge goes by each for half a minute, from the 
     seconds_lost = time
     expect refuges_gone_by(house, mouse) == expected
   }
+}
+
+// The teapot is fenced in as well, and there's a drum in the dining room, which is out of range.
+fn fenced_house() -> House {
+  fence: List<(Kind, Int, Int)> = [
+    (:chair, 35, 23), (:chair, 39, 28), (:chair, 44, 24), (:chair, 40, 19),
+  ]
+  house_with([(Kind.teapot, 40, 24), (Kind.drum, 90, 27)] + pen + fence)
+}
+
+// The mouse gives up on the teapot, and then the chairs are gone.
+fn after_giving_up() -> (Mouse, House) {
+  fenced = fenced_house()
+  var mouse = penned_mouse(fenced, 1)
+  expect refuges_gone_by(fenced, mouse) == [teapot]
+  stay_lost(edit mouse, fenced, 35)
+  house = house_with([(:teapot, 40, 24), (:drum, 90, 27)])
+  expect refuges_gone_by(house, mouse) == []
+  (mouse, house)
+}
+
+test "a mouse that has given up on the teapot still rests there if it wanders in" {
+  var (mouse, house) = after_giving_up()
+  (mouse.body.heading, mouse.wait) = (0, 60)
+  live_until(edit mouse, house, :resting)
+  expect mouse.shelter == teapot
+}
+
+test "a mouse that has given up on the teapot still flees there once it knows a way" {
+  var (mouse, house) = after_giving_up()
+  lead_to(edit mouse, house, 42, 25)
+  lead_to(edit mouse, house, 30, 30)
+  fear.startle(edit mouse, 0.1)
+  live_until(edit mouse, house, :fleeing)
+  live_until(edit mouse, house, :resting)
+  expect mouse.shelter == teapot
+}
+
+test "a mouse that has given up on the teapot goes by it again, once it has rested elsewhere" {
+  var (mouse, house) = after_giving_up()
+  mouse.body.displace(vec2(85.5, 29.5))
+  live_until(edit mouse, house, :resting)
+  expect mouse.shelter == 1
+
+  live_until(edit mouse, house, :exploring)
+  mouse.body.displace(vec2(42.5, 35.5))
+  fear.come_to(edit mouse, house)
+  expect mouse.mood == :lost and refuges_gone_by(house, mouse) == [teapot]
 }
 
 // Whether a mouse that's exploring here is ever drawn toward a heap on this tile.
