@@ -74,12 +74,12 @@ pub fn press_arrows(tab: BrowserTab, tiles: Int, back: Str, forth: Str) {
 // What the canvas shows: the point of the house that's in its top left corner, and the scale.
 pub data Shown { left: F64 = 0.0, top: F64 = 0.0, scale: F64 = 1.0 }
 
-// Finds the piece's left and top edges to within two pixels, by where Move's cursor changes.
-pub fn expect_piece(tab: BrowserTab, piece: Piece, shown: Shown = Shown {}) {
+// Finds the piece's left and top edges to within a few pixels, by where Move's cursor changes.
+pub fn expect_piece(tab: BrowserTab, piece: Piece, shown: Shown = Shown {}, pixels: F64 = 2.0) {
   tab.press("1")
   wait(35ms)
   (left, top) = (F64(piece.left) - shown.left, F64(piece.top) - shown.top)
-  (middle, slack) = (piece.area().size().to_f64() / 2.0, 2.0 / pixels_per_tile / shown.scale)
+  (middle, slack) = (piece.area().size().to_f64() / 2.0, pixels / pixels_per_tile / shown.scale)
   probes = [
     (left - slack, top + middle.y),
     (left + slack, top + middle.y),
