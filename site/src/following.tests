@@ -95,3 +95,98 @@ test "the view stays where it's dragged, until another mouse is picked" {
   wait(4s)
   expect_piece(tab, hat, shown: Shown { left: 63.5, top: 66.0, scale: 4.0 }, pixels: 10.0)
 }
+
+// Every way that there is to touch the view, or to drag on it.
+table Gesture      | is_pan: Bool {
+  drag_with_move   | true
+  drag_with_kitten | true
+  drag_with_follow | true
+  drag_with_box    | true
+  drag_of_finger   | true
+  drag_of_two      | true
+  pinch_and_drag   | true
+  arrow            | true
+  ring_at_edge     | true
+  ring_in_middle   | false
+  drag_of_piece    | false
+  drag_with_crumbs | false
+  drag_of_whole    | false
+  zoom_keys        | false
+  zoom_buttons     | false
+  wheel            | false
+  pinch            | false
+  lopsided_pinch   | false
+  untidy_pinch     | false
+}
+
+fn make(tab: BrowserTab, gesture: Gesture) {
+  match gesture {
+    :drag_with_move => drag_with(tab, "1")
+    :drag_with_kitten => drag_with(tab, "3")
+    :drag_with_follow => drag_with(tab, "4")
+    :drag_with_box => drag_with(tab, "5")
+    :drag_with_crumbs => drag_with(tab, "2")
+    :drag_of_finger => touch(tab, [(1, 500.0), (1, 530.0)])
+    :drag_of_two => touch(tab, [(1, 500.0), (2, 560.0), (2, 660.0), (1, 600.0)])
+    :pinch_and_drag => touch(tab, [(1, 500.0), (2, 560.0), (2, 620.0), (-2, 0.0), (1, 600.0)])
+    :pinch => touch(tab, [(1, 500.0), (2, 560.0), (1, 470.0), (2, 590.0)])
+    :lopsided_pinch => touch(tab, [(1, 500.0), (2, 560.0), (2, 700.0)])
+    :untidy_pinch =>
+      touch(tab, [(1, 500.0), (1, 485.0), (2, 560.0), (2, 640.0), (-2, 0.0), (1, 478.0)])
+    :arrow => tab.press("up")
+    :ring_in_middle | :ring_at_edge => {
+      tab_to_house(tab)
+      press_arrows(tab, if gesture.is_pan { -48 } else { 8 }, "left", "right")
+    }
+    :drag_of_piece => {
+      tab.press("1")
+      drag(tab, (12.0, 86.0), (12.0, 80.0))
+    }
+    :drag_of_whole => {
+      tab.press("0")
+      drag_with(tab, "4")
+    }
+    :zoom_keys => for key in ["+", "-"] { tab.press(key) }
+    :zoom_buttons => for button in ["Zoom in", "Zoom out"] { tab.click(button) }
+    :wheel => tab.scroll_by(css("canvas"), 40.0, -100.0)
+  }
+}
+
+fn drag_with(tab: BrowserTab, tool_key: Str) {
+  tab.press(tool_key)
+  drag(tab, (100.0, 80.0), (110.0, 80.0))
+}
+
+// Each step puts a finger down or moves it to this many pixels across, or lifts it if it's
+// negative.
+fn touch(tab: BrowserTab, steps: [(Int, F64)]) {
+  var down = Set<Int>()
+  for (finger, x) in steps {
+    if finger < 0 {
+      tab.finger_up(finger: -finger)
+      down.swap_remove(-finger)
+    } else if down.add(finger) {
+      tab.finger_down(css("canvas"), x, 400.0, finger: finger)
+    } else {
+      tab.finger_move(css("canvas"), x, 400.0, finger: finger)
+    }
+  }
+
+  for finger in down { tab.finger_up(finger: finger) }
+}
+
+test "every kind of pan stops the view from following, and nothing else does" {
+  set_time_limit(20m)
+  tab = open_house(is_paused: true)
+  (x, _) = mouse_nearest(vec2(55, 95))
+  for gesture in Gesture.all {
+    follow_closely(tab, vec2(55, 95))
+    make(tab, gesture)
+
+    // This leaves the view on the middle of the house, unless it goes back to the mouse.
+    for key in ["0", "+"] { tab.press(key) }
+    wait(4s)
+    (left, top) = if gesture.is_pan { (40.0, 25.0) } else { (x - 40.0, 50.0) }
+    expect_piece(tab, armchair, shown: Shown { left, top, scale: 2.0 })
+  }
+}
