@@ -10,7 +10,7 @@ Two thousand mice explore a dark house in lengthening loops from home. Each unwi
 - **Move** (1) drags the furniture, or a whole home with its sleepers inside.
 - **Crumbs** (2) drops crumbs. Mice carry them home and go back for more, and a meal makes a mouse bolder.
 - **Kitten** (3) pounces. She never catches anyone, but a fright costs a mouse some confidence, and the crumb that it's carrying. A nest stays in for as long as she lies on it.
-- **Follow** (4) shows the house as one mouse believes it to be, with its route in white and its mistakes in red. It says when the mouse is bound for its outpost, is exploring from it, or has lost its home. Escape lets it go.
+- **Follow** (4) shows the house as one mouse believes it to be, with its route in white and its mistakes in red. It says when the mouse is bound for its outpost, is exploring from it, or has lost its home. Zoomed in, the view goes after it until you pan. Escape lets it go.
 - **Box** (5) sets down a cardboard box for the mice to find, or takes away the one that you click. An outline shows beforehand which it would do, or that the box wouldn't fit. On a touch screen, that shows while the finger is down. A double-click or a double-tap counts as one.
 - **Put back** (U) returns the last box that you took, with any tool, paused or not, and however long ago it was. It's disabled while there's none.
 - Scroll or pinch to zoom, and drag the floor or use the arrows to pan. P pauses and H hurries.
@@ -84,9 +84,12 @@ Each rule says which part of it is proved, and which is only tested. The main cl
 - While the ring holds a piece, a zoom or a new size of window leaves it on the same spot of that piece, and in sight. With a piece, it goes no farther than the outer wall.
 - Only tested (ring.tests, following.tests and keyboard.tests): all of it, while a viewer follows, zooms, drags, resizes and presses keys at random.
 
+**Once you pan, the view stays where you put it.** The mouse is still followed, with its map and figures, and picking any mouse with Follow makes the view follow again. A pan is a drag of the floor, an arrow, or the ring pushing at the canvas's edge, while zoomed in. Zooming doesn't stop the view from following, even by a pinch that slides a little. Two fingers that keep their distance and go over 40 pixels are a drag, and so is one that goes that far before or after a pinch.
+- Only tested (following.tests): all of it, for each way to drag, pan or zoom.
+
 rules.tests checks the rules on fright, maps, crumbs and thread on 36 mice as they run, without using the claims, while a viewer meddles at random. It takes the page's own steps, shuts doorways and holes, sets down, moves, replaces, takes and puts back boxes, and runs through the ends of seasons. Page tests look in the picture for the rooms, furniture, blossoms, knots, mice, crumbs on the floor, in a mouth and in a hoard, the kitten and her ring, a box and its outline, and a followed mouse's map and route. They also use every tool by the keys alone. It has only been run on Chromium's software GPU.
 
 ## The code
-It's all in site/src. Start with world.stet, and then mouse.stet, which hands each mood to homes.stet, exploring.stet, outposts.stet, foraging.stet or fear.stet. app.stet, controls.stet, aim.stet, commands.stet, boxes.stet and panel.stet are the page. draw/ has the shaders, which paint everything from distances, and draw/cloth.stet is where the threads pile up.
+It's all in site/src. Start with world.stet, and then mouse.stet, which hands each mood to homes.stet, exploring.stet, outposts.stet, foraging.stet or fear.stet. app.stet, controls.stet, aim.stet, commands.stet and panel.stet are the page, and its rules are in camera.stet, ring.stet, stroke.stet and boxes.stet. draw/ has the shaders, which paint everything from distances, and draw/cloth.stet is where the threads pile up.
 
 The page uses Stet's look, icons, shortcuts, tooltips and toasts, extra/gestures, and the rules and buttons of extra/zoomable. It leaves out the `Zoomable` view, which enlarges its markup, because the canvas has to be drawn again at each scale and a drag often belongs to a tool.

@@ -6,6 +6,7 @@ import ./camera { Camera }
 import ./grid
 import ./news
 import ./orders { Order }
+import ./stroke { Stroke }
 
 pub table Tool | label: Str | key: Literal | hint: Str {
   hand         | "Move"     | "1"          | "Drag the furniture, or a whole home. The mice only find out by meeting it."
@@ -23,7 +24,11 @@ pub var tool = Tool.hand
 // The whole house would be tiny in a tall window, so that starts closer in.
 pub var zoom = Zoom(scale: if Window.matches_media("(max-aspect-ratio: 2/3)") { 2.0 } else { 1.0 })
 
+// Whether the viewer has panned since they last picked a mouse to follow.
+var has_panned = false
+
 var pointers = gestures.Pointers()
+var stroke = Stroke()
 var grasp: Grasp? = none
 var is_over_furniture = false
 
@@ -50,9 +55,10 @@ pub fn choose(tool: Tool) { @tool = tool }
 pub fn stop_following() { @waiting.push(:stop_following) }
 pub fn put_back() { @waiting.push(:put_back) }
 
-// The camera drifts after the mouse that's followed, unless the viewer has a hand on the house.
+// The camera drifts after the mouse that's followed, unless the viewer has put it somewhere else,
+// or has a hand on the house.
 pub fn keep_in_view(at: Vec2, camera: Camera) {
-  if @pointers.count() > 0 or @is_holding or @zoom.scale == 1.0 { return }
+  if @has_panned or @pointers.count() > 0 or @is_holding or @zoom.scale == 1.0 { return }
   @zoom = camera.drifted_toward(at).zoom
 }
 
@@ -80,7 +86,9 @@ pub fn move(event: PointerEvent) {
 
 pub fn lift(event: PointerEvent) {
   let_go()
-  if not @pointers.lift(event) { return }
+  is_click = @pointers.lift(event)
+  end_stroke()
+  if not is_click { return }
   at = point_of(event)
   if @tool == :box { @waiting.push(:click_box(at, event.time_stamp)) } else { click(at) }
 }
@@ -88,6 +96,16 @@ pub fn lift(event: PointerEvent) {
 pub fn cancel(event: PointerEvent) {
   let_go()
   @pointers.cancel(event)
+  end_stroke()
+}
+
+fn end_stroke() {
+  if @pointers.count() == 0 and replace(edit @stroke, Stroke()).is_pan() { note_pan() }
+}
+
+// While the whole house is in view, there's nowhere to pan to.
+fn note_pan() {
+  if @zoom.scale > 1.0 { @has_panned = true }
 }
 
 pub fn leave() { @hover = none }
@@ -103,7 +121,10 @@ fn click(at: Vec2) {
   match @tool {
     :hand => {}
     :crumbs => @waiting.push(:scatter(at, 40, 3.5))
-    :follow => @waiting.push(:follow(at))
+    :follow => {
+      @waiting.push(:follow(at))
+      @has_panned = false
+    }
     :kitten => @waiting.push(:pounce(at))
     :box => @waiting.push(:use_box(at))
   }
@@ -129,7 +150,15 @@ pub fn turn_wheel(event: PointerEvent) {
   steer(gestures.wheel(event, always_zooms: true), camera_at(event))
 }
 
-pub fn steer(motion: Motion, camera: Camera) { @zoom = camera.after(motion).zoom }
+pub fn steer(motion: Motion, camera: Camera) {
+  @zoom = camera.after(motion).zoom
+  if motion.pointer_count > 0 {
+    @stroke.add(motion)
+  } else if motion.dx != 0.0 or motion.dy != 0.0 {
+    note_pan()
+  }
+}
+
 pub fn look_through(camera: Camera) { @zoom = camera.zoom }
 
 fn grasp_at(at: Vec2) -> Grasp? {
