@@ -186,10 +186,14 @@ fn World.step_mouse(edit self, number: Size, alarm: Alarm, seconds: F32) {
 
   if is_alarmed { fear.startle(edit mouse, 0.1 + distance * 0.02) }
 
+  // Saying this on each side of the step makes the proof twice as quick.
+  prove fear.heeds_its_map(mouse)
   mouse.step(@house, seconds)
   foraging.forage(edit mouse, number, @house, edit @crumbs)
   edit undrawn = if number < @spare.mouse_count { @spare.undrawn } else { @undrawn }
   mouse.hand_over(edit undrawn)
+
+  prove fear.heeds_its_map(mouse)
 
   // Either it's the same mouse and has taken a stride, or it's a pup that has stayed where it is.
   prove is_one_stride(woken.body.chart, mouse.body.chart, @house)
