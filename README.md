@@ -73,8 +73,8 @@ Each rule says which part of it is proved, and which is only tested. The main cl
 - Proved of its hoard (the same claims, and those on `Crumbs`): it never gets back more crumbs than spilled from it. If no time has passed in the world, it gets back just as many, even after you move furniture, drop crumbs or set down a box. No other crumb leaves a tile that's still bare floor.
 - Only tested (putting_back.tests, crumbs.tests, outposts.tests, box_tool.tests and rules.tests): that after the mice have played on, it gets back every crumb that they haven't picked up. So are which tiles swept crumbs are taken back from, which crumb a mouse takes first, the colors of other boxes, all that the mice do afterward, and the button, its key and its reasons.
 
-**With Box, a double-click counts as one click.** A click or a tap is ignored if it comes within half a second of the one before, and is on the box that was just set down or where the box that was just taken stood. That's by the clock, even while paused. One that's ignored or refused still counts as the one before, so a whole quick run of clicks on one spot does no more than the first. No outline shows where a click would be ignored. The keys and the other tools never wait.
-- Only tested (box_tool.tests and putting_back.tests): all of it, with clicks and taps that come at random.
+**With Box, a double-click counts as one click.** A click or a tap is ignored if it comes within half a second of the one before, and is on the box that was just set down or where the box that was just taken stood. That's by the clock, even while paused. One that's ignored or refused still counts as the one before, so a whole quick run of clicks on one spot takes or sets down only one box. No outline shows where a click would be ignored. The keys and the other tools never wait.
+- Only tested (box_tool.tests and putting_back.tests): all of it. Which clicks count is tried on runs of clicks and taps that come at random.
 
 **About one outing in three starts from a mouse's outpost.** That's the last refuge other than its home that it has rested in, so for a mouse that has just moved house, it's usually the old home. It runs there by the shortest way that it knows, makes a loop with all its nerve and goes home, which counts as one outing. Going back for crumbs comes first. If it knows no way there it sets out from home, and if the way turns out to be blocked it goes back. It has no outpost once it feels that its own has been moved or taken, until it rests in another. On an outing to it or from it, that's a fright, and so is finding another refuge in its place.
 - Proved (`set_out_for_outpost` in outposts.stet): when it sets out for its outpost, its route is a shortest known way to where it remembers that to be. The rules on maps and thread cover these outings too.
@@ -82,7 +82,7 @@ Each rule says which part of it is proved, and which is only tested. The main cl
 
 **The view goes only where a pan could take it.** That holds while it follows a mouse, and when the window changes its shape. A drag moves it no farther than you drag, and an arrow never moves the ring over the house by more than one tile, or eight with Shift.
 - While the ring holds a piece, a zoom or a new size of window leaves it on the same spot of that piece, and in sight. With a piece, it goes no farther than the outer wall.
-- Only tested (ring.tests, following.tests and keyboard.tests): all of it, while a viewer follows, zooms, drags, resizes and presses keys at random.
+- Only tested (ring.tests, following.tests and keyboard.tests): all of it. The ring and the camera are tried while a viewer follows, zooms, drags, resizes and presses keys at random, and the page is tried on examples.
 
 **Once you pan, the view stays where you put it.** The mouse is still followed, with its map and figures, and picking any mouse with Follow makes the view follow again. A pan is a drag of the floor, an arrow, or the ring pushing at the canvas's edge, while zoomed in. Zooming doesn't stop the view from following, even by a pinch that slides a little. Two fingers that keep their distance and go over 40 pixels are a drag, and so is one that goes that far before or after a pinch.
 - Only tested (following.tests): all of it, for each way to drag, pan or zoom.

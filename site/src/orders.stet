@@ -11,11 +11,11 @@ pub type Order =
   | pounce(at: Vec2)
   | follow(at: Vec2)
   | stop_following
-  | use_box(at: Vec2)
+  | use_box(at: Vec2)  // By a key, which is never ignored.
   | click_box(at: Vec2, time: F64)
   | put_back
 
-// It fails if a box is refused. The keys use a box, where a pointer clicks it.
+// It fails if a box is refused.
 pub fn carry_out(edit world: World, order: Order, edit last_click: LastClick) {
   match order {
     :push(piece, left, top) => world.push(piece, left, top)

@@ -11,7 +11,9 @@ const pinch_slack: F32 = 40
 // `growth` is how much they've zoomed it, and is none if there has only been one.
 pub type Stroke { alone: Vec2, together: Vec2, growth: F64? }
 
-pub fn Stroke.new() -> Stroke { Stroke { alone: Vec2.zero(), together: Vec2.zero(), growth: none } }
+pub fn Stroke.new() -> Stroke {
+  Stroke { alone: Vec2.zero(), together: Vec2.zero(), growth: none }
+}
 
 pub fn Stroke.add(edit self, motion: Motion) {
   slide = vec2(F32(motion.dx), F32(motion.dy))
