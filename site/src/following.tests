@@ -190,3 +190,24 @@ test "every kind of pan stops the view from following, and nothing else does" {
     expect_piece(tab, armchair, shown: Shown { left, top, scale: 2.0 })
   }
 }
+
+// What the canvas shows at this scale, when it's narrower than the house and hasn't been panned.
+fn shown_on_phone(tab: BrowserTab, scale: F64) -> Shown {
+  canvas = tab.bounding_box(css("canvas"))
+  pixels_per_tile = canvas.width / 160.0 * scale
+  Shown {
+    left: 80.0 - canvas.width / 2.0 / pixels_per_tile,
+    top: 50.0 - canvas.height / 2.0 / pixels_per_tile,
+    scale: pixels_per_tile / 5.0,
+  }
+}
+
+test "a tall window opens zoomed in, and one press of Zoom out shows the whole house" {
+  set_time_limit(10m)
+  tab = open_house(is_paused: true, width: 390, height: 800)
+  expect_piece(tab, armchair, shown: shown_on_phone(tab, 2.0))
+  expect tab.is_enabled("Zoom out")
+  tab.click("Zoom out")
+  expect_piece(tab, armchair, shown: shown_on_phone(tab, 1.0))
+  expect tab.is_disabled("Zoom out")
+}

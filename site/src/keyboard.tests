@@ -181,3 +181,43 @@ test "the ring stays on the piece that it holds, however the view is zoomed or r
   tab.resize(1040, 500)
   expect_piece(tab, Piece { ..armchair, left: 49, top: 66 })
 }
+
+// The armchair's corner starts at column 49, row 67.
+fn pick_up_armchair(tab: BrowserTab) {
+  var aim = (80, 50)
+  tab_to_house(tab)
+  aim_at(tab, edit aim, 53, 71)
+  tab.press("enter")
+  expect tab.is_visible(css(".aim.holding"))
+}
+
+test "the ring keeps its piece when Box is chosen, and Enter only puts that down" {
+  set_time_limit(10m)
+  tab = open_house(is_paused: true)
+  pick_up_armchair(tab)
+  for key in ["5", "right"] { tab.press(key) }
+  expect_ring_on_cushion(tab)
+  expect outline_at(tab, 54.0, 71.0) == :missing
+
+  tab.press("enter")
+  look(tab)
+  expect not tab.is_visible(css(".aim.holding")) and outline_at(tab, 54.0, 71.0) == :red
+  expect tab.texts(css(".boxes")) == ["0 boxes of 8"] and tab.count(css(".toast")) == 0
+
+  tab.press("enter")
+  wait(35ms)
+  expect_refusal(tab, "The armchair is in the way.", "0 boxes of 8")
+  expect_piece(tab, Piece { kind: :armchair, left: 50, top: 67 })
+}
+
+test "the ring lets go of its piece when Tab leaves the house" {
+  set_time_limit(10m)
+  tab = open_house(is_paused: true)
+  pick_up_armchair(tab)
+  for key in ["right", "tab"] { tab.press(key) }
+  expect not tab.is_visible(css(".aim"))
+
+  for key in ["shift+tab", "right", "right"] { tab.press(key) }
+  expect tab.is_visible(css(".aim")) and not tab.is_visible(css(".aim.holding"))
+  expect_piece(tab, Piece { kind: :armchair, left: 50, top: 67 })
+}

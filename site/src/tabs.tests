@@ -9,11 +9,11 @@ const pixels_per_tile = 5.0
 
 // The GPU is drawn in software, so after the first frames nothing is drawn until a test asks to
 // `look`.
-pub fn open_house(is_paused: Bool = false) -> BrowserTab {
+pub fn open_house(is_paused: Bool = false, width: Int = 1040, height: Int = 500) -> BrowserTab {
   tab = open_blank_tab()
   tab.set_reduced_motion(is_paused)
   tab.add_gpu()
-  tab.resize(1040, 500)
+  tab.resize(width, height)
   tab.visit("/")
   look(tab)
   tab

@@ -1,0 +1,28 @@
+import ./helpers { set_kitchen_box }
+import ./world { World, fill_hoard }
+
+test "a box has room for one more mouse for every two whole crumbs in its hoard" {
+  var world = World(2000, 1)
+  box = set_kitchen_box(edit world)
+  fill_hoard(edit world, box, 30)
+  expect room_in(world.nests, box, world.crumbs) == 75
+  fill_hoard(edit world, box, 1)
+  expect room_in(world.nests, box, world.crumbs) == 75
+}
+
+// The runs are evenly spaced, so this counts the wide gaps between many bearings.
+fn count_runs(refuge: Size) -> Int {
+  var luck = Luck(1)
+  bearings = List.filled_by(1000, _ => bearing(refuge, edit luck))
+  1 + bearings.count(angle => {
+    next = bearings.filter(other => other > angle).min()
+    next is some(other) and other - angle > 0.3
+  })
+}
+
+test "loops start along 6 runs from a box, 7 from the teapot and 8 from the knitting basket" {
+  var world = World(0, 1)
+  box = set_kitchen_box(edit world)
+  (teapot, basket) = (0, 3)
+  expect (count_runs(box), count_runs(teapot), count_runs(basket)) == (6, 7, 8)
+}
