@@ -19,7 +19,7 @@ pub fn take_census(edit all: Nests, mice: [Mouse]) {
 pub fn consider_staying(edit mouse: Mouse, all: Nests, crumbs: Crumbs) {
   room_at_home = if all.has(mouse.home) { room_in(all, mouse.home, crumbs) } else { 0 }
   is_roomier = room_in(all, mouse.shelter, crumbs) > room_at_home
-  if mouse.luck.chance(if is_roomier { 0.6 } else { 0.1 }) { homes.adopt(edit mouse) }
+  if mouse.luck.chance(if is_roomier { 0.6 } else { 0.1 }) { homes.stay_for_good(edit mouse) }
 }
 
 // The mice of a past season leave a few at a time, so that their blossom thins out gradually.

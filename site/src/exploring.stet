@@ -1,13 +1,23 @@
-// What a mouse does between leaving home and deciding to go back.
+// What a mouse does between setting out on a loop and deciding to go back.
 import shading { Vec2 }
 import ./grid
 import ./homes
 import ./house { House }
 import ./mouse { Mouse, is_calm_step }
+import ./nests
+import ./outing { Outing }
 import ./outposts { Haunt }
 
 const creeping_speed: F32 = 2.6
 const trotting_speed: F32 = 4.5
+
+// It sets out along one of this refuge's runs, with all its nerve. The refuge is its home or its
+// outpost.
+pub fn begin_loop(edit mouse: Mouse, refuge: Size) {
+  mouse.outing = Outing(mouse.confidence, edit mouse.luck, is_from_outpost: refuge != mouse.home)
+  mouse.body.heading = nests.bearing(refuge, edit mouse.luck) + mouse.outing.lean()
+  mouse.mood = :exploring
+}
 
 pub fn explore(edit mouse: Mouse, house: House, seconds: F32) {
   proved require mouse.mood == :exploring

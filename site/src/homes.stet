@@ -1,10 +1,9 @@
-// Going home, resting there, and setting out again.
+// Going home, resting there, setting out again, and moving house.
+import ./exploring
 import ./fear
 import ./foraging
 import ./house { House }
 import ./mouse { Mouse, is_calm_step }
-import ./nests
-import ./outing { Outing }
 import ./outposts
 
 const racing_speed: F32 = 11
@@ -48,7 +47,7 @@ pub fn come_home(edit mouse: Mouse, refuge: Size) {
   mouse.outings += 1
   mouse.confidence += (1.15 + mouse.boldness * 7) / (1 + F32(mouse.outings) * 0.25)
   (mouse.mood, mouse.shelter, mouse.is_hungry) = (:resting, refuge, true)
-  if refuge != mouse.home { settle(edit mouse) }
+  if refuge != mouse.home { replace_lost_home(edit mouse) }
 
   // A long outing calls for a long rest, unless there are more crumbs to fetch.
   tiredness = if mouse.larder is none {
@@ -74,14 +73,7 @@ pub fn take_shelter(edit mouse: Mouse, house: House, refuge: Size) {
   mouse.seconds_by_scent.clear()
 
   // If this is its own box, put back, it carries on in the season that it was in.
-  if is_homeless and refuge != mouse.home { settle(edit mouse) }
-}
-
-// Its home has gone, so it makes a new one of the refuge that it has just come into.
-fn settle(edit mouse: Mouse) {
-  old_home = mouse.home
-  mouse.haunts.retain(haunt => haunt.refuge != old_home)
-  (mouse.home, mouse.seconds_in_home) = (mouse.shelter, 0)
+  if is_homeless and refuge != mouse.home { replace_lost_home(edit mouse) }
 }
 
 pub fn rest(edit mouse: Mouse, house: House, seconds: F32) {
@@ -114,17 +106,28 @@ fn set_out(edit mouse: Mouse, house: House) {
     return
   }
 
-  mouse.outing = Outing(mouse.confidence, edit mouse.luck)
-  mouse.body.heading = nests.bearing(mouse.home, edit mouse.luck) + mouse.outing.lean()
-  mouse.mood = :exploring
+  exploring.begin_loop(edit mouse, mouse.home)
 }
 
 // If it knows no way back from a strange refuge, it stays there for good.
 fn leave_shelter(edit mouse: Mouse) {
-  if find_way_home(edit mouse) { mouse.mood = :racing_home } else { adopt(edit mouse) }
+  if find_way_home(edit mouse) { mouse.mood = :racing_home } else { stay_for_good(edit mouse) }
+}
+
+// It has woken in a strange refuge, and moves in. For all that it knows, the old home is still
+// there, so that stays among its haunts, and is usually its next outpost.
+pub fn stay_for_good(edit mouse: Mouse) {
+  move_into_shelter(edit mouse)
+  mouse.is_hidden = true
+}
+
+// It has just come into a refuge, and moves in because its home has gone. The old home is dropped
+// from its haunts, or it would become an outpost that isn't there.
+fn replace_lost_home(edit mouse: Mouse) {
+  old_home = mouse.home
+  mouse.haunts.retain(haunt => haunt.refuge != old_home)
+  move_into_shelter(edit mouse)
 }
 
 // It keeps its chart and its color, so its old thread leads back to where it came from.
-pub fn adopt(edit mouse: Mouse) {
-  (mouse.home, mouse.seconds_in_home, mouse.is_hidden) = (mouse.shelter, 0, true)
-}
+fn move_into_shelter(edit mouse: Mouse) { (mouse.home, mouse.seconds_in_home) = (mouse.shelter, 0) }

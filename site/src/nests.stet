@@ -10,41 +10,42 @@ import ./floor_plan { refuge_count }
 import ./luck { Luck }
 
 // `hue` goes once around the rainbow from 0.0 to 1.0. `share` is the nest's part of all the mice.
-pub data Nest {
-  hue: F32,
-  runs: Int,
-  share: Int,
-  starts_empty: Bool = false,
-  season_length: F32,
-  season_age: F32 = 0,
-  residents: Int = 0,
-}
+pub data Nest { hue: F32, share: Int, season_length: F32, season_age: F32 = 0, residents: Int = 0 }
 
 // Each refuge's nest, by its number.
 pub type Nests = Map<Size, Nest>
 
-pub const at_nightfall: [Nest; refuge_count] = [
-  Nest { hue: 0.1, runs: 7, share: 25, season_length: 450 },
-  Nest { hue: 0.93, runs: 6, share: 25, season_length: 290 },
-  Nest { hue: 0.55, runs: 5, share: 20, season_length: 370 },
-  Nest { hue: 0.64, runs: 8, share: 25, season_length: 210 },
-  Nest { hue: 0.16, runs: 5, share: 20, season_length: 490 },
-  Nest { hue: 0.01, runs: 6, share: 25, season_length: 410 },
-  Nest { hue: 0.47, runs: 6, share: 15, season_length: 330 },
-  Nest { hue: 0.76, runs: 6, share: 15, season_length: 170 },
-  Nest { hue: 0.84, runs: 8, share: 10, season_length: 250 },
-  Nest { hue: 0.13, runs: 6, share: 10, season_length: 600, starts_empty: true },
-  Nest { hue: 0.6, runs: 8, share: 10, season_length: 640, starts_empty: true },
+// How a refuge's nest starts out. `runs` is how many directions its loops start in, which no season
+// changes.
+pub data Plan { hue: F32, runs: Int, share: Int, season_length: F32, starts_empty: Bool = false }
+
+pub const at_nightfall: [Plan; refuge_count] = [
+  Plan { hue: 0.1, runs: 7, share: 25, season_length: 450 },
+  Plan { hue: 0.93, runs: 6, share: 25, season_length: 290 },
+  Plan { hue: 0.55, runs: 5, share: 20, season_length: 370 },
+  Plan { hue: 0.64, runs: 8, share: 25, season_length: 210 },
+  Plan { hue: 0.16, runs: 5, share: 20, season_length: 490 },
+  Plan { hue: 0.01, runs: 6, share: 25, season_length: 410 },
+  Plan { hue: 0.47, runs: 6, share: 15, season_length: 330 },
+  Plan { hue: 0.76, runs: 6, share: 15, season_length: 170 },
+  Plan { hue: 0.84, runs: 8, share: 10, season_length: 250 },
+  Plan { hue: 0.13, runs: 6, share: 10, season_length: 600, starts_empty: true },
+  Plan { hue: 0.6, runs: 8, share: 10, season_length: 640, starts_empty: true },
 ]
 
-const all_shares = at_nightfall.sum(nest => nest.share)
+const all_shares = at_nightfall.sum(plan => plan.share)
 
 // A box's room is on top of the others', and comes to 60 of 2,000 mice.
 const box_share = 6
 const box_runs = 6
 
 pub fn first_nests() -> Nests {
-  Map.of_pairs(List.filled_by(refuge_count, refuge => (refuge, at_nightfall[refuge])))
+  var all = Map<Size, Nest>()
+  for refuge, plan in at_nightfall {
+    all[refuge] = Nest { hue: plan.hue, share: plan.share, season_length: plan.season_length }
+  }
+
+  all
 }
 
 // A new box's nest. Of several colors, it takes the one that's least like any other nest's.
@@ -53,7 +54,6 @@ pub fn for_box(others: [Nest], edit luck: Luck) -> Nest {
   hue = hues.max_by(hue => others.map(other => hues_apart(hue, other.hue)).min() else 1)
   Nest {
     hue: hue else panic("there are twelve"),
-    runs: box_runs,
     share: box_share,
     season_length: luck.between(300, 450),
   }
@@ -61,7 +61,7 @@ pub fn for_box(others: [Nest], edit luck: Luck) -> Nest {
 
 fn hues_apart(a: F32, b: F32) -> F32 { (shading.fract(a - b + 0.5) - 0.5).abs() }
 
-// The angle of one of a nest's runs.
+// The angle of one of a refuge's runs. Any refuge that wasn't there at nightfall is a box.
 pub fn bearing(refuge: Size, edit luck: Luck) -> F32 {
   runs = if refuge < refuge_count { at_nightfall[refuge].runs } else { box_runs }
   (F32(luck.below(runs)) + 0.5) * tau / F32(runs) + luck.around(0.13)
@@ -72,8 +72,8 @@ pub fn first_homes(mouse_count: Size) -> List<Size> {
   claim result.size == mouse_count
 
   var places = List<Size>()
-  for number, nest in at_nightfall {
-    if not nest.starts_empty { places.grow_by(nest.share / 5, number) }
+  for refuge, plan in at_nightfall {
+    if not plan.starts_empty { places.grow_by(plan.share / 5, refuge) }
   }
 
   List.filled_by(mouse_count, mouse => places[mouse % places.size])

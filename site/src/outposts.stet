@@ -1,12 +1,11 @@
 // Outings that start from a refuge other than home, which open a second blossom there.
+import ./exploring
 import ./fear
 import ./furniture { Piece }
 import ./grid { Side, Tile }
 import ./homes
 import ./house { House }
 import ./mouse { Mouse, is_calm_step }
-import ./nests
-import ./outing { Outing }
 
 const running_speed: F32 = 8
 const share_of_outings: F32 = 1.0 / 3.0
@@ -53,11 +52,8 @@ pub fn run_to_outpost(edit mouse: Mouse, house: House, seconds: F32) {
   match mouse.body.run(house, running_speed * seconds) {
     :underway => {}
     :surprised => if not mouse.body.head_for(:tile(outpost.bed)) { homes.head_home(edit mouse) }
-    :arrived if house.refuge_at(mouse.body.tile()) == outpost.refuge => {
-      mouse.outing = Outing(mouse.confidence, edit mouse.luck, is_from_outpost: true)
-      mouse.body.heading = nests.bearing(outpost.refuge, edit mouse.luck) + mouse.outing.lean()
-      mouse.mood = :exploring
-    }
+    :arrived if house.refuge_at(mouse.body.tile()) == outpost.refuge =>
+      exploring.begin_loop(edit mouse, outpost.refuge)
     :arrived => lose_outpost(edit mouse, is_shock: true)
   }
 }

@@ -105,7 +105,7 @@ test "the outpost is the last refuge but home that it rested in, even once it mo
   _ = wake(edit mouse, house)
   lead_to(edit mouse, house, 39, 31)
   homes.take_shelter(edit mouse, house, box)
-  homes.adopt(edit mouse)
+  homes.stay_for_good(edit mouse)
   _ = wake(edit mouse, house)
   expect (mouse.home, mouse.outpost()?.refuge) == (box, teapot)
 }
