@@ -162,9 +162,10 @@ pub fn Body.nearest_obstacle(self, house: House) -> Vec2? {
   if nearest.length_squared() < 1 { nearest } else { none }
 }
 
-// Whether no wall stops a scent from this point. A mouse that's pressed against a wall is on the
-// edge of the wall's tile, so it smells from just inside its own.
-pub fn Body.is_open_to(self, house: House, source: Vec2) -> Bool {
+// Whether no wall stops a scent from this point. How far it carries is for the caller to say. A
+// mouse that's pressed against a wall is on the edge of the wall's tile, so it smells from just
+// inside its own.
+pub fn Body.can_smell(self, house: House, source: Vec2) -> Bool {
   house.carries_scent(source, grid.nearest_in(@tile(), @at, 0.01))
 }
 

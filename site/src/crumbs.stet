@@ -4,7 +4,8 @@ import ./grid { Tile }
 import ./house { House }
 
 // `floor` has a count for each tile, `mouths` for each mouse and `hoards` for each refuge.
-// `spilled` is how many of each tile's crumbs fell from the last hoard that was spilled.
+// A box's hoard is spilled when the box is taken away, and `spilled` is how many of each tile's
+// crumbs came from the last such hoard.
 pub type Crumbs {
   pub readonly floor: List<Size>,
   pub readonly spilled: List<Size>,
@@ -22,14 +23,14 @@ pub type Crumbs {
 // A mouse carries one crumb at most.
 pub type Mouthful = Int where 0 <= it <= 1
 
-pub fn Crumbs.new(mouse_count: Size, refuge_count: Size) -> Crumbs {
-  claim result.dropped == 0 and every refuge, _ in result.hoards { refuge < refuge_count }
+pub fn Crumbs.new(mouse_count: Size, hoard_count: Size) -> Crumbs {
+  claim result.dropped == 0 and every refuge, _ in result.hoards { refuge < hoard_count }
 
   Crumbs {
     floor: List.filled(grid.tile_count, 0),
     spilled: List.filled(grid.tile_count, 0),
     mouths: List.filled(mouse_count, 0),
-    hoards: Map.of_pairs(List.filled_by(refuge_count, refuge => (refuge, 0))),
+    hoards: Map.of_pairs(List.filled_by(hoard_count, refuge => (refuge, 0))),
   }
 }
 

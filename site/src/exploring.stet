@@ -23,7 +23,7 @@ pub fn explore(edit mouse: Mouse, house: House, seconds: F32) {
   proved require mouse.mood == :exploring
   claim is_calm_step(old mouse, mouse, house)
 
-  speed = if mouse.outing.leg == :homeward {
+  speed = if mouse.outing.leg == :inward {
     trotting_speed
   } else {
     creeping_speed + mouse.boldness * 2

@@ -11,7 +11,7 @@ const fleeing_speed: F32 = 14
 const groping_speed: F32 = 4
 
 // How far off a lost mouse can smell a refuge, in tiles.
-const refuge_scent: F32 = 35
+const refuge_scent_reach: F32 = 35
 
 // How many seconds in all it goes by one refuge's scent before it gives up on that one.
 const patience: F32 = 30
@@ -89,7 +89,10 @@ pub fn grope(edit mouse: Mouse, house: House, seconds: F32) {
   if house.refuge_at(mouse.body.tile()) is some(refuge) {
     homes.take_shelter(edit mouse, house, refuge)
   } else if mouse.wait > 0 {
-    if mouse.scent is some(refuge) { mouse.seconds_by_scent.get_or_insert(refuge, 0) += seconds }
+    if mouse.sought_refuge is some(refuge) {
+      mouse.seconds_seeking.get_or_insert(refuge, 0) += seconds
+    }
+
     encounter = mouse.outing.advance(edit mouse.body, house, mouse.body.at, groping_speed * seconds)
     if encounter is :new_tile | :surprise and mouse.body.head_for(:any_refuge) {
       mouse.mood = :fleeing
@@ -105,8 +108,8 @@ fn cast_about(edit mouse: Mouse, house: House) {
 
   mouse.outing = Outing(20, edit mouse.luck)
   mouse.wait = mouse.luck.between(1, 4)
-  mouse.scent = nearest_scent(mouse, house)
-  if mouse.scent is some(refuge) and mouse.luck.chance(0.7) {
+  mouse.sought_refuge = refuge_to_seek(mouse, house)
+  if mouse.sought_refuge is some(refuge) and mouse.luck.chance(0.7) {
     mouse.body.turn_toward(house.pieces[refuge].center() - mouse.body.at, tau)
   } else {
     mouse.body.heading += mouse.luck.around(2)
@@ -114,12 +117,12 @@ fn cast_about(edit mouse: Mouse, house: House) {
 }
 
 // The nearest refuge that it can smell, and hasn't given up on.
-fn nearest_scent(mouse: Mouse, house: House) -> Size? {
+fn refuge_to_seek(mouse: Mouse, house: House) -> Size? {
   smelled = house.pieces.filter((number, piece) => {
     piece.kind.is_refuge
-      and (mouse.seconds_by_scent.get(number) else 0) < patience
-      and (piece.center() - mouse.body.at).length() < refuge_scent
-      and mouse.body.is_open_to(house, piece.center())
+      and (mouse.seconds_seeking.get(number) else 0) < patience
+      and (piece.center() - mouse.body.at).length() < refuge_scent_reach
+      and mouse.body.can_smell(house, piece.center())
   })
 
   smelled.keys().min_by(number => (smelled[number].center() - mouse.body.at).length())

@@ -21,8 +21,8 @@ pub const doorways = [
   Area { left: 98, top: 58, width: 2, height: 11 },
 ]
 
-// The refuges come first, so that a refuge's number is also its number as a piece.
-pub const refuge_count = 11
+// The refuges come first among the pieces. This doesn't count boxes, which get later numbers.
+pub const refuges_at_nightfall = 11
 
 pub const pieces: List<Piece> = [
   Piece { kind: :teapot, left: 25, top: 24 },

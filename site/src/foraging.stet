@@ -10,7 +10,7 @@ import ./outing { Outing }
 const fetching_speed: F32 = 8
 
 // How far off a crumb can be smelled, in tiles.
-const scent: F32 = 7
+const crumb_scent_reach: F32 = 7
 
 // With this many crumbs in the hoard, every mouse that comes home has one.
 const plenty: F32 = 400
@@ -77,12 +77,13 @@ fn visit_hoard(edit mouse: Mouse, number: Size, edit crumbs: Crumbs) {
 // It tries the air in one direction at a time, so a heap is noticed sooner than a stray crumb.
 fn follow_nose(edit mouse: Mouse, house: House, crumbs: Crumbs) {
   if mouse.outing.lure is some(lure) and smells_crumb(mouse, lure, house, crumbs) { return }
-  tile = grid.tile_under(mouse.body.at + vec2(mouse.luck.around(scent), mouse.luck.around(scent)))
+  offset = vec2(mouse.luck.around(crumb_scent_reach), mouse.luck.around(crumb_scent_reach))
+  tile = grid.tile_under(mouse.body.at + offset)
   mouse.outing.lure = if smells_crumb(mouse, tile, house, crumbs) { tile } else { none }
 }
 
 fn smells_crumb(mouse: Mouse, tile: Tile, house: House, crumbs: Crumbs) -> Bool {
-  crumbs.floor[tile] > 0 and mouse.body.is_open_to(house, grid.center_of(tile))
+  crumbs.floor[tile] > 0 and mouse.body.can_smell(house, grid.center_of(tile))
 }
 
 // Returns false unless it found a crumb last time, and still knows the way there.

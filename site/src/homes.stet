@@ -63,14 +63,14 @@ pub fn come_home(edit mouse: Mouse, refuge: Size) {
 // stands over its bed shows it that its home has gone, just as bare floor does.
 pub fn take_shelter(edit mouse: Mouse, house: House, refuge: Size) {
   claim mouse.mood == :resting and mouse.shelter == refuge and not mouse.is_turned_out
-  claim mouse.seconds_by_scent.is_empty()
+  claim mouse.seconds_seeking.is_empty()
   claim mouse.home == refuge or (mouse.home == old mouse.home and not (old mouse).has_lost_home())
   claim identical(mouse.body, old mouse.body) and identical(mouse.hue, old mouse.hue)
 
   is_homeless = mouse.has_lost_home() or house.pieces[refuge].covers(mouse.bed)
   (mouse.mood, mouse.shelter, mouse.is_turned_out) = (:resting, refuge, false)
   mouse.wait = mouse.luck.between(4, 14)
-  mouse.seconds_by_scent.clear()
+  mouse.seconds_seeking.clear()
 
   // If this is its own box, put back, it carries on in the season that it was in.
   if is_homeless and refuge != mouse.home { replace_lost_home(edit mouse) }

@@ -9,7 +9,7 @@ test "every piece starts where it has room, and the refuges come first" {
   house = House()
   for number, piece in house.pieces {
     expect not piece.is_movable() or house.has_room_for(number, piece)
-    expect piece.kind.is_refuge == (number < floor_plan.refuge_count)
+    expect piece.kind.is_refuge == (number < floor_plan.refuges_at_nightfall)
   }
 }
 

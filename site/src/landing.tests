@@ -144,7 +144,7 @@ test "crumbs from under the tea table, or off the top of it, stay out of the poc
   expect 0 < shut_in.sum() < 40 and pocket.map(tile => world.crumbs.floor[tile]) == shut_in
 
   _ = click_crumbs(edit world, 65, 50)
-  world.run_for(1200)  // The table spills some too.
+  world.run_for(1200)  // Some fall from the table too.
   expect pocket.map(tile => world.crumbs.floor[tile]) == shut_in
 }
 

@@ -46,8 +46,8 @@ pub data Mouse {
   larder: Tile? = none,      // Where it found a crumb on its last outing.
   is_hungry: Bool = false,
   is_turned_out: Bool = false,  // Its home was taken from over its head since it last rested.
-  scent: Size? = none,  // The refuge that it's going by, while it's lost.
-  seconds_by_scent: Map<Size, F32> = Map(),  // How long it has gone by each since it last rested.
+  sought_refuge: Size? = none,  // The one whose scent it's going by, while it's lost.
+  seconds_seeking: Map<Size, F32> = Map(),  // How long it has sought each since it last rested.
 }
 
 pub fn Mouse.new(house: House, home: Size, seed: u32, nest_hue: F32 = 0) -> Mouse {
@@ -95,8 +95,9 @@ pub fn Mouse.has_lost_home(self) -> Bool {
 
 pub fn Mouse.wakes_within(self, seconds: F32) -> Bool { @is_hidden and @wait <= seconds }
 
-// If it's resting, that's in a piece that's there. Its home may have gone, but it isn't one to
-// come.
+// Only a resting mouse is hidden, and the refuge that it rests in is in the house. Its home may be
+// a box that has been taken away, but that number has already been given out, so no new box can
+// turn out to be its home.
 pub spec fn Mouse.is_housed_in(self, house: House) -> Bool {
   (not @is_hidden or @mood == :resting)
     and (@mood != :resting or house.pieces.has(@shelter))

@@ -6,7 +6,7 @@
 import math { tau }
 import shading
 import ./crumbs { Crumbs }
-import ./floor_plan { refuge_count }
+import ./floor_plan { refuges_at_nightfall }
 import ./luck { Luck }
 
 // `hue` goes once around the rainbow from 0.0 to 1.0. `share` is the nest's part of all the mice.
@@ -19,7 +19,7 @@ pub type Nests = Map<Size, Nest>
 // changes.
 pub data Plan { hue: F32, runs: Int, share: Int, season_length: F32, starts_empty: Bool = false }
 
-pub const at_nightfall: [Plan; refuge_count] = [
+pub const at_nightfall: [Plan; refuges_at_nightfall] = [
   Plan { hue: 0.1, runs: 7, share: 25, season_length: 450 },
   Plan { hue: 0.93, runs: 6, share: 25, season_length: 290 },
   Plan { hue: 0.55, runs: 5, share: 20, season_length: 370 },
@@ -63,7 +63,7 @@ fn hues_apart(a: F32, b: F32) -> F32 { (shading.fract(a - b + 0.5) - 0.5).abs() 
 
 // The angle of one of a refuge's runs. Any refuge that wasn't there at nightfall is a box.
 pub fn bearing(refuge: Size, edit luck: Luck) -> F32 {
-  runs = if refuge < refuge_count { at_nightfall[refuge].runs } else { box_runs }
+  runs = if refuge < refuges_at_nightfall { at_nightfall[refuge].runs } else { box_runs }
   (F32(luck.below(runs)) + 0.5) * tau / F32(runs) + luck.around(0.13)
 }
 

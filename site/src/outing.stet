@@ -6,7 +6,7 @@ import ./grid { Tile }
 import ./house { House }
 import ./luck { Luck }
 
-pub type Leg = outward | turning | homeward
+pub type Leg = outward | turning | inward
 
 // `reach` is the nerve that it set out with, in tiles. `spin` is 1 for a clockwise loop and -1 for
 // the other way. `grip` is how much farther it will cling to a wall, and `wall_side` is 1 if that's
@@ -42,18 +42,19 @@ pub fn Outing.lean(self) -> F32 { @spin * -0.42 }
 
 pub fn Outing.is_by_wall(self) -> Bool { @wall_side != 0 }
 
-// Walks a little way. `home` is where the mouse thinks that the loop began.
+// Walks a little way. `base` is where the mouse thinks that the loop began, at home or at its
+// outpost.
 pub fn Outing.advance(
   edit self,
   edit body: Body,
   house: House,
-  home: Vec2,
+  base: Vec2,
   distance: F32,
 ) -> Encounter {
   if @lure is some(lure) {
     body.turn_toward(grid.center_of(lure) - body.at, distance * 1.6)
   } else if not @follow_wall(edit body, house, distance) {
-    @curl(edit body, home, distance)
+    @curl(edit body, base, distance)
   }
 
   encounter = body.walk(house, distance)
@@ -71,23 +72,23 @@ fn Outing.strain(self) -> F32 {
 }
 
 // The mouse has gone as far as it dares, and allows itself enough nerve to walk back.
-pub fn Outing.turn_back(edit self, distance_home: F32) {
+pub fn Outing.turn_back(edit self, distance_back: F32) {
   (@leg, @grip) = (:turning, 0)
-  (@reach, @nerve) = (max(distance_home, 2), distance_home * 2.3 + 3)
+  (@reach, @nerve) = (max(distance_back, 2), distance_back * 2.3 + 3)
 }
 
-pub fn Outing.lose_nerve(edit self) { (@leg, @nerve, @lure) = (:homeward, 0, none) }
+pub fn Outing.lose_nerve(edit self) { (@leg, @nerve, @lure) = (:inward, 0, none) }
 
-fn Outing.curl(edit self, edit body: Body, home: Vec2, distance: F32) {
+fn Outing.curl(edit self, edit body: Body, base: Vec2, distance: F32) {
   @wander += distance * 0.22
   wobble = (noise(vec2(@wander, 0)) - 0.5) * 0.12
-  angle_home = body.angle_to(home - body.at)
-  if @leg == :turning and angle_home.abs() < 0.6 { @leg = :homeward }
+  angle_back = body.angle_to(base - body.at)
+  if @leg == :turning and angle_back.abs() < 0.6 { @leg = :inward }
 
   curvature = match @leg {
     :outward => @spin * 0.55 / @reach
     :turning => @spin * 5.5 / @reach
-    :homeward => clamp(angle_home * 2.6 / max((home - body.at).length(), 1), -1.5, 1.5)
+    :inward => clamp(angle_back * 2.6 / max((base - body.at).length(), 1), -1.5, 1.5)
   }
 
   body.heading += (curvature + wobble) * distance

@@ -150,7 +150,7 @@ fn expect_crumbs_in_sight(world: World) {
 fn expect_hoards_in_refuges(world: World) {
   refuges = Set.of(world.house.pieces.filter((_, piece) => piece.kind.is_refuge).keys())
   expect Set.of(world.crumbs.hoards.keys()) == refuges and Set.of(world.nests.keys()) == refuges
-  expect refuges.size <= floor_plan.refuge_count + 8
+  expect refuges.size <= floor_plan.refuges_at_nightfall + 8
 }
 
 fn expect_boxes_apart(world: World) {
@@ -269,7 +269,7 @@ fn Watch.sew(edit self, sewing: Sewing) {
 fn Watch.follow_crumbs(edit self, mice_before: [Mouse], before: Crumbs) {
   after = @world.crumbs
 
-  // A crumb can be picked up in the very step when it's spilled, so those are put back to compare.
+  // A crumb can be picked up in the very step when it falls, so those are put back to compare.
   var floor = copy before.floor, hoards = copy before.hoards, put_back = copy after.floor
   for number, mouse in @world.mice {
     (had_one, has_one) = (before.is_carried_by(number), after.is_carried_by(number))
@@ -288,13 +288,13 @@ fn Watch.follow_crumbs(edit self, mice_before: [Mouse], before: Crumbs) {
     }
   }
 
-  // A table may have spilled some, and the mice that are in a refuge may have eaten one each.
-  spilled = after.dropped - before.dropped
-  expect spilled is 0 | 6
-  if spilled == 0 {
+  // Some may have fallen from a table, and the mice that are in a refuge may have eaten one each.
+  fallen = after.dropped - before.dropped
+  expect fallen is 0 | 6
+  if fallen == 0 {
     expect put_back == floor
   } else {
-    expect put_back.sum() == floor.sum() + spilled
+    expect put_back.sum() == floor.sum() + fallen
     for tile, count in put_back {
       expect count == floor[tile] or (count > floor[tile] and @world.house.is_bare_floor(tile))
     }

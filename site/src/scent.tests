@@ -81,7 +81,7 @@ test "anywhere, a lost mouse goes by the nearest refuge in range with no wall be
   var luck = Luck(seed)
   for _ in 0..20 {
     at = open_point_near(house, grid.size / 2, 80, edit luck)
-    refuges = List.filled_by(floor_plan.refuge_count, number => {
+    refuges = List.filled_by(floor_plan.refuges_at_nightfall, number => {
       center = house.pieces[number].center()
       ((center - at).length(), number, center)
     })
@@ -208,7 +208,7 @@ test "a mouse that has given up on the teapot goes by it again, once it has rest
 
 // Whether a mouse that's exploring here is ever drawn toward a heap on this tile.
 fn is_lured(house: House, at: Vec2, heap: Tile) -> Bool {
-  var mouse = mouse_at(house, at, :exploring), crumbs = Crumbs(1, floor_plan.refuge_count)
+  var mouse = mouse_at(house, at, :exploring), crumbs = Crumbs(1, floor_plan.refuges_at_nightfall)
   crumbs.drop(heap)
   for _ in 0..5000 { foraging.forage(edit mouse, 0, house, edit crumbs) }
   mouse.outing.lure == heap

@@ -112,7 +112,7 @@ pub fn World.new(mouse_count: Size, seed: u32) -> World {
     mice.push(mouse)
   }
 
-  World { house, mice, crumbs: Crumbs(mouse_count, floor_plan.refuge_count), luck, undrawn }
+  World { house, mice, crumbs: Crumbs(mouse_count, floor_plan.refuges_at_nightfall), luck, undrawn }
 }
 
 // The world that the page opens on. It has had a head start, so that there are buds to see.
@@ -131,7 +131,7 @@ pub fn World.step(edit self, seconds: F32) {
   claim every i, mouse in @mice { @can_become((old @mice)[i], mouse, i) }
 
   @time += seconds
-  if @luck.chance(seconds / seconds_between_spills) { @spill() }
+  if @luck.chance(seconds / seconds_between_table_crumbs) { @drop_table_crumbs() }
   for _, edit nest in @nests { nest.step(seconds, edit @luck) }
   colony.take_census(edit @nests, @mice)
 
@@ -181,7 +181,7 @@ fn World.step_mouse(edit self, number: Size, alarm: Alarm, seconds: F32) {
   distance = (mouse.body.at - @kitten.at).length()
   is_alarmed = match alarm {
     :thump => distance < thump_reach
-    :scent(reach) => distance < reach and mouse.body.is_open_to(@house, @kitten.at)
+    :scent(reach) => distance < reach and mouse.body.can_smell(@house, @kitten.at)
   }
 
   if is_alarmed { fear.startle(edit mouse, 0.1 + distance * 0.02) }
@@ -248,10 +248,10 @@ pub fn World.scatter(edit self, at: Vec2, count: Size, spread: F32) {
   }
 }
 
-const seconds_between_spills: F32 = 20
+const seconds_between_table_crumbs: F32 = 20
 
 // Now and then a few crumbs fall from a table by themselves.
-fn World.spill(edit self) {
+fn World.drop_table_crumbs(edit self) {
   tables = @house.pieces.values().filter(piece => piece.kind is :tea_table | :dining_table)
   @scatter(tables[@luck.below(tables.size)].center(), 6, 9)
 }

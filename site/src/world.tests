@@ -51,7 +51,7 @@ test "the strands that are drawn add up to one for each tile that each mouse kno
   world.nests[0].season_length = 20
   for round in 0..4 {
     world.run_for(15)
-    world.push(floor_plan.refuge_count + 2, 28, 10 + round * 6)
+    world.push(floor_plan.refuges_at_nightfall + 2, 28, 10 + round * 6)
     sew(edit drawn, world.take_new_strands().changes)
   }
 
