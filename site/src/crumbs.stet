@@ -2,6 +2,7 @@
 // the type holds whatever the mice and the viewer do.
 import ./grid { Tile }
 import ./house { House }
+import ./landing
 
 // `floor` has a count for each tile, `mouths` for each mouse and `hoards` for each refuge.
 // A box's hoard is spilled when the box is taken away, and `spilled` is how many of each tile's
@@ -143,7 +144,7 @@ pub fn Crumbs.sweep(edit self, house: House) {
 
   for tile in 0..grid.tile_count {
     if @floor[tile] == 0 or house.is_bare_floor(tile) { continue }
-    place = house.place_for_crumb(tile)
+    place = landing.place_for_crumb(house, tile)
     (buried, spilled) = (replace(edit @floor[tile], 0), replace(edit @spilled[tile], 0))
     @floor[place] += buried
     @spilled[place] += spilled

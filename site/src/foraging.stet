@@ -4,6 +4,7 @@ import ./crumbs { Crumbs }
 import ./exploring
 import ./grid { Tile }
 import ./house { House }
+import ./landing
 import ./mouse { Mouse }
 import ./outing { Outing }
 
@@ -33,7 +34,7 @@ pub fn forage(edit mouse: Mouse, number: Size, house: House, edit crumbs: Crumbs
     old crumbs.floor,
     crumbs.floor,
     if mouse.is_frightened() {
-      house.place_for_crumb(mouse.body.tile())
+      landing.place_for_crumb(house, mouse.body.tile())
     } else {
       mouse.body.tile()
     },
@@ -53,7 +54,7 @@ pub fn forage(edit mouse: Mouse, number: Size, house: House, edit crumbs: Crumbs
   if mouse.is_hidden {
     visit_hoard(edit mouse, number, edit crumbs)
   } else if mouse.is_frightened() and crumbs.is_carried_by(number) {
-    crumbs.let_fall(number, house.place_for_crumb(mouse.body.tile()))
+    crumbs.let_fall(number, landing.place_for_crumb(house, mouse.body.tile()))
   } else if mouse.mood == :exploring and crumbs.pick_up(number, mouse.body.tile()) {
     mouse.larder = mouse.body.tile()
     exploring.stop_short(edit mouse)

@@ -12,14 +12,14 @@ pub const most_boxes = 8
 pub type Refusal = wall | in_the_way(Kind) | no_more_boxes
 
 // No number is ever given to a second piece, and a box that's put back keeps its own. `bare` is the
-// house without its furniture, and `ground` is the house with it. `has_way_out` is true of each
-// tile from which a mouse could walk to some refuge.
+// house without its furniture, and `ground` is the house with it. `ways_out` is worked out again
+// whenever the ground changes.
 pub type House {
   pub readonly pieces: Map<Size, Piece> = Map(),
   pub readonly next_number: Size,
   bare: List<Ground>,
   ground: List<Ground>,
-  has_way_out: List<Bool> = [],
+  ways_out: List<Bool> = [],
 } where bare.size == grid.tile_count and ground.size == grid.tile_count
   claim every number, _ in @pieces { number < @next_number }
 
@@ -43,7 +43,10 @@ pub fn House.is_bare_floor(self, tile: Tile) -> Bool { @ground[tile] == :floor }
 
 // A hole counts as part of its wall.
 pub fn House.is_wall(self, tile: Tile) -> Bool { @bare[tile] == :solid }
-fn House.is_unbroken_wall(self, tile: Tile) -> Bool { @is_wall(tile) and @is_solid(tile) }
+pub fn House.is_unbroken_wall(self, tile: Tile) -> Bool { @is_wall(tile) and @is_solid(tile) }
+
+// Whether a mouse could walk from this tile to some refuge.
+pub fn House.has_way_out(self, tile: Tile) -> Bool { @ways_out[tile] }
 
 // The number of the piece that covers this tile.
 pub fn House.piece_at(self, tile: Tile) -> Size? {
@@ -159,14 +162,14 @@ fn House.set_down(edit self, number: Size, piece: Piece) {
 }
 
 fn House.find_ways_out(edit self) {
-  @has_way_out = @ground.map(ground => ground == :refuge)
+  @ways_out = @ground.map(ground => ground == :refuge)
   var waiting =
     @pieces.values().filter(piece => piece.kind.is_refuge).flat_map(piece => piece.tiles())
   while waiting.pop() is some(tile) {
     for side in grid.Side.all {
       next = grid.beside(tile, side)
-      if @is_solid(next) or @has_way_out[next] { continue }
-      @has_way_out[next] = true
+      if @is_solid(next) or @ways_out[next] { continue }
+      @ways_out[next] = true
       waiting.push(next)
     }
   }
@@ -184,68 +187,4 @@ fn House.obstacle_to(self, number: Size, piece: Piece) -> Refusal? {
   }
 
   none
-}
-
-// The closest tile that a mouse could stand on.
-pub fn House.nearest_opening(self, start: Tile) -> Tile {
-  @nearest(start, tile => not @is_solid(tile))
-}
-
-// Where a crumb that's thrown comes down. It stops short of a wall or a hole, unless it starts in
-// one, and then it may fall on either side.
-pub fn House.end_of_throw(self, from: Vec2, to: Vec2) -> Tile {
-  var end = grid.tile_under(from)
-  for tile in grid.tiles_along(from, to) {
-    if @is_wall(tile) and not @is_wall(end) { break }
-    end = tile
-  }
-
-  @nearest(end, tile => not @is_unbroken_wall(tile))
-}
-
-// Where a mouse is swept to, when a piece comes down on this tile.
-pub fn House.place_for_mouse(self, start: Tile) -> Tile {
-  @place_off(start, start, tile => not @is_solid(tile))
-}
-
-// Where a crumb that falls on this tile comes to rest. If it was thrown from the top of a piece, it
-// has come off that one too.
-pub fn House.place_for_crumb(self, start: Tile, thrown_from: Tile? = none) -> Tile {
-  claim @is_bare_floor(result)
-
-  @place_off(start, thrown_from else start, tile => @is_bare_floor(tile))
-}
-
-// The nearest tile that fits, for whatever comes off or out from under the pieces at `start` and
-// `origin`. It's only in a sealed pocket if no tile beside them has a way out.
-fn House.place_off(self, start: Tile, origin: Tile, fits: fn(Tile) -> Bool) -> Tile {
-  nearest = @nearest(start, fits)
-  if @has_way_out[nearest] { return nearest }
-
-  beside = @pieces.values()
-    .filter(piece => piece.covers(start) or piece.covers(origin))
-    .flat_map(piece => piece.tiles())
-    .flat_map(tile => grid.Side.all.map(side => grid.beside(tile, side)))
-  if not beside.any(tile => fits(tile) and @has_way_out[tile] and not @is_wall(tile)) {
-    return nearest
-  }
-
-  @nearest(start, tile => fits(tile) and @has_way_out[tile])
-}
-
-// The wanted tile that's the fewest steps away, over any furniture but without entering a wall.
-fn House.nearest(self, start: Tile, is_wanted: fn(Tile) -> Bool) -> Tile {
-  var reached = Set.of([start]), waiting = Deque<Tile>()
-  waiting.push_back(start)
-  while waiting.pop_front() is some(tile) {
-    if is_wanted(tile) { return tile }
-    for side in grid.Side.all {
-      next = grid.beside(tile, side)
-      enters_wall = @is_wall(next) and not @is_wall(tile)
-      leaves_hole_by_wall = @is_unbroken_wall(next) and not @is_unbroken_wall(tile)
-      if not (enters_wall or leaves_hole_by_wall) and reached.add(next) { waiting.push_back(next) }
-    }
-  }
-
-  panic("the rooms are all joined, and there isn't enough furniture to fill them")
 }

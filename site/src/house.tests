@@ -49,7 +49,3 @@ test "however things are moved, the ground agrees with the pieces" (moves: List<
 
   expect house == House(house.pieces.values())
 }
-
-test "the way out from under the stove is into the kitchen" {
-  expect House().nearest_opening(tile_at(5, 3)) == tile_at(5, 10)
-}

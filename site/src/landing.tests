@@ -1,4 +1,3 @@
-// Where crumbs and mice land, when they're dropped or when furniture comes down on them.
 import ./crumbs { Crumbs }
 import ./floor_plan
 import ./grid { Area, Side, Tile, tile_at }
@@ -98,7 +97,7 @@ test "no crumb crosses a wall or goes through a hole, from any click that's near
 
 test "a crumb that falls in a stopped hole doesn't travel along the wall to another room" {
   house = house_with([(:hole, 56, 46), (:bed, 54, 26), (:bed, 49, 48)])
-  landed = house.place_for_crumb(tile_at(56, 46))
+  landed = place_for_crumb(house, tile_at(56, 46))
   expect floor_plan.dining_room.has(landed) or floor_plan.parlor.has(landed)
 }
 
@@ -243,4 +242,8 @@ test "under a chair that's fenced in, the nearest open tile has to do" {
   var outcomes = Set<Outcome>()
   expect_all_swept_well(house, 3, edit outcomes)
   expect outcomes == Set.of([Outcome.no_way_out])
+}
+
+test "the way out from under the stove is into the kitchen" {
+  expect nearest_opening(House(), tile_at(5, 3)) == tile_at(5, 10)
 }

@@ -8,6 +8,7 @@ import ./foraging
 import ./grid { Tile }
 import ./homes
 import ./house { House }
+import ./landing
 import ./luck { Luck }
 import ./outing { Outing }
 import ./outposts { Haunt }
@@ -148,7 +149,7 @@ pub fn Mouse.make_way(edit self, house: House, piece: Size) {
     @is_hidden = true
     fear.startle(edit self, 0)
   } else if house.is_solid(@body.tile()) {
-    @body.displace(grid.nearest_in(house.place_for_mouse(@body.tile()), @body.at, 0.3))
+    @body.displace(grid.nearest_in(landing.place_for_mouse(house, @body.tile()), @body.at, 0.3))
     (@mood, @is_hidden, @wait) = (:frozen, false, @luck.between(0.1, 0.4))
   }
 }

@@ -8,6 +8,7 @@ import ./furniture
 import ./grid { Area, Side, Spot, Tile, tiles_apart }
 import ./helpers { is_indoors, line_between }
 import ./house { House }
+import ./landing
 import ./mouse { Mouse }
 import ./orders { Order }
 import ./strands { Sewing, Strand }
@@ -283,7 +284,9 @@ fn Watch.follow_crumbs(edit self, mice_before: [Mouse], before: Crumbs) {
     } else if had_one and not has_one {
       expect mouse.is_frightened()
       (here, house) = (mouse.body.tile(), @world.house)
-      floor[if house.is_bare_floor(here) { here } else { house.place_for_crumb(here) }] += 1
+      floor[
+        if house.is_bare_floor(here) { here } else { landing.place_for_crumb(house, here) }
+      ] += 1
       @sights.add(:crumb_let_fall)
     }
   }

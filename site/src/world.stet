@@ -11,6 +11,7 @@ import ./furniture { Piece }
 import ./grid { Tile }
 import ./house { House }
 import ./kitten { Kitten, thump_reach }
+import ./landing
 import ./luck { Luck }
 import ./mouse { Mouse }
 import ./nests { Nest, Nests }
@@ -243,8 +244,8 @@ pub fn World.scatter(edit self, at: Vec2, count: Size, spread: F32) {
 
   for _ in 0..count {
     offset = direction(@luck.between(0, math.tau)) * @luck.around(spread)
-    tile = @house.end_of_throw(at, at + offset)
-    @crumbs.drop(@house.place_for_crumb(tile, thrown_from: grid.tile_under(at)))
+    tile = landing.end_of_throw(@house, at, at + offset)
+    @crumbs.drop(landing.place_for_crumb(@house, tile, thrown_from: grid.tile_under(at)))
   }
 }
 
@@ -260,7 +261,7 @@ fn World.drop_table_crumbs(edit self) {
 pub fn World.pounce(edit self, at: Vec2) {
   tile = grid.tile_under(at)
   @kitten.pounce(
-    if @house.is_wall(tile) { grid.center_of(@house.nearest_opening(tile)) } else { at }
+    if @house.is_wall(tile) { grid.center_of(landing.nearest_opening(@house, tile)) } else { at }
   )
 }
 
