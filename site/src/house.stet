@@ -111,12 +111,8 @@ pub fn House.add_box(edit self, left: Int, top: Int) -> ignorable Size {
   claim succeeds == (old @box_count() < 8 and (old self).has_room_for(old @next_number, wanted))
   claim if fails { identical(self, old self) } else { @pieces.get(result) == wanted }
 
-  box = Piece { kind: :box, left, top }
-  if @refusal_of(box) is some(refusal) { fail refusal }
   number = @next_number
-  @next_number += 1
-  @set_down(number, box)
-  @find_ways_out()
+  @admit_box(number, Piece { kind: :box, left, top })
   number
 }
 
@@ -126,7 +122,13 @@ pub fn House.restore_box(edit self, number: Size, box: Piece) {
   claim succeeds == (old @box_count() < 8 and (old self).has_room_for(old @next_number, box))
   claim if fails { identical(self, old self) } else { @pieces.get(number) == box }
 
+  @admit_box(number, box)
+}
+
+// A new number is only used up if the box is let in.
+fn House.admit_box(edit self, number: Size, box: Piece) {
   if @refusal_of(box) is some(refusal) { fail refusal }
+  @next_number = max(@next_number, number + 1)
   @set_down(number, box)
   @find_ways_out()
 }
