@@ -2,6 +2,7 @@
 import math
 import shading { Vec2, direction }
 import ./chart { is_newborn, is_one_stride }
+import ./cloths { Cloths, copies_in_threads }
 import ./colony
 import ./crumbs { Crumbs }
 import ./fear
@@ -15,14 +16,11 @@ import ./landing
 import ./luck { Luck }
 import ./mouse { Mouse }
 import ./nests { Nest, Nests }
-import ./spare { Spare }
 import ./strands { Sewing, Strand, copies_drawn }
 
 // A box as it was when it was taken away.
 pub data TakenBox { number: Size, piece: Piece, nest: Nest }
 
-// `drawn` is every strand that the page has been given for the cloth that it shows. Those that it
-// has yet to take are in `undrawn`, or in the spare's if they belong on both cloths.
 pub type World {
   pub readonly house: House,
   pub readonly mice: List<Mouse>,
@@ -33,25 +31,15 @@ pub type World {
   pub readonly followed: Size? = none,
   pub readonly last_taken: TakenBox? = none,  // It's none once it has been put back.
   luck: Luck,
-  undrawn: List<Strand>,
-  drawn: ProofOnly<List<Strand>> = proof_only([]),
-  spare: Spare = Spare.blank(0),
+  cloths: Cloths,
 }
-  // Between them, those come to exactly the threads of the mice that are in the house.
-  claim every piece: Strand {
-    copies_drawn(@drawn, piece)
-        + copies_drawn(@undrawn, piece)
-        + copies_drawn(@spare.undrawn, piece)
-      == copies_in_threads(@mice, piece)
-  }
-  // The spare's come to exactly the threads of the mice that it has got to.
-  claim @spare.mouse_count <= @mice.size and every piece: Strand {
-    copies_drawn(@spare.drawn, piece) + copies_drawn(@spare.undrawn, piece)
-      == copies_in_threads(@mice[..@spare.mouse_count], piece)
-  }
+  // The thread that the page is told to draw is exactly that of the mice that are in the house.
+  claim @cloths.is_shown_true_to(@mice)
+  claim @cloths.is_spare_true_to(@mice)
   claim every mouse in @mice { mouse.is_handed_over() }
   claim every pub method except [take_new_strands, take_all_strands] {
-    identical(@drawn, old @drawn) and identical(@spare.drawn, old @spare.drawn)
+    identical(@cloths.on_shown, old @cloths.on_shown)
+      and identical(@cloths.on_spare, old @cloths.on_spare)
   }
   // At every moment, a mouse in flight is on a shortest known way, and a lost one knows none.
   claim every mouse in @mice { fear.heeds_its_map(mouse) }
@@ -113,7 +101,8 @@ pub fn World.new(mouse_count: Size, seed: u32) -> World {
     mice.push(mouse)
   }
 
-  World { house, mice, crumbs: Crumbs(mouse_count, floor_plan.refuges_at_nightfall), luck, undrawn }
+  crumbs = Crumbs(mouse_count, floor_plan.refuges_at_nightfall)
+  World { house, mice, crumbs, luck, cloths: Cloths(undrawn) }
 }
 
 // The world that the page opens on. It has had a head start, so that there are buds to see.
@@ -191,8 +180,7 @@ fn World.step_mouse(edit self, number: Size, alarm: Alarm, seconds: F32) {
   prove fear.heeds_its_map(mouse)
   mouse.step(@house, seconds)
   foraging.forage(edit mouse, number, @house, edit @crumbs)
-  edit undrawn = if number < @spare.mouse_count { @spare.undrawn } else { @undrawn }
-  mouse.hand_over(edit undrawn)
+  mouse.hand_over(edit @cloths.undrawn_of(number))
 
   prove fear.heeds_its_map(mouse)
 
@@ -228,7 +216,7 @@ fn World.wake(edit self, number: Size) {
   if mouse.shelter != mouse.home {
     colony.consider_staying(edit mouse, @nests, @crumbs)
   } else if @followed != number and colony.decides_to_leave(edit mouse, @nests[mouse.home]) {
-    edit undrawn = if number < @spare.mouse_count { @spare.undrawn } else { @undrawn }
+    edit undrawn = @cloths.undrawn_of(number)
     undrawn.append(strands.unpick_all(mouse.strands()))
     home = colony.birthplace(mouse.home, @nests, @mice, @crumbs, edit @luck)
     var pup = Mouse(@house, home, @luck.seed(), nest_hue: @nests[home].hue)
@@ -413,54 +401,27 @@ pub fn World.stop_following(edit self) { @followed = none }
 // What has been sewn and unpicked since this was last called, and the spare's next few mice.
 pub fn World.take_new_strands(edit self) -> Sewing {
   claim if result.is_spare_ready {
-    identical(@drawn, old @spare.drawn + result.for_spare) and @spare.drawn.is_empty()
+    identical(@cloths.on_shown, old @cloths.on_spare + result.for_spare)
+      and @cloths.on_spare.is_empty()
   } else {
-    identical(@drawn, old @drawn + result.changes)
-      and identical(@spare.drawn, old @spare.drawn + result.for_spare)
+    identical(@cloths.on_shown, old @cloths.on_shown + result.changes)
+      and identical(@cloths.on_spare, old @cloths.on_spare + result.for_spare)
   }
 
   claim every piece: Strand {
-    copies_drawn(@drawn, piece) == copies_in_threads(@mice, piece)
+    copies_drawn(@cloths.on_shown, piece) == copies_in_threads(@mice, piece)
   }
 
-  due = @spare.mice_due(@time, @mice.size)
-  sewing = Sewing {
-    changes: @undrawn + @spare.undrawn,
-    for_spare: @spare.undrawn + all_strands(@mice[@spare.mouse_count..due]),
-    is_spare_ready: due == @mice.size,
-  }
-
-  @undrawn.clear()
-  @spare.undrawn.clear()
-  @drawn = proof_only(@drawn + sewing.changes)
-  @spare.drawn = proof_only(@spare.drawn + sewing.for_spare)
-  @spare.mouse_count = due
-  if sewing.is_spare_ready { (@drawn, @spare) = (@spare.drawn, Spare.blank(@time)) }
-  sewing
+  @cloths.take_new(@mice, @time)
 }
 
 // All the thread that's on the floor, for a picture that has to start from nothing.
 pub fn World.take_all_strands(edit self) -> List<Strand> {
-  claim identical(@drawn, result) and @undrawn.is_empty() and @spare.drawn.is_empty()
+  claim identical(@cloths.on_shown, result)
+    and @cloths.for_shown.is_empty()
+    and @cloths.on_spare.is_empty()
 
-  all = all_strands(@mice)
-  @undrawn.clear()
-  (@drawn, @spare) = (proof_only(all), Spare.blank(@time))
-  all
-}
-
-fn all_strands(mice: [Mouse]) -> List<Strand> {
-  claim every piece: Strand {
-    copies_drawn(result, piece) == copies_in_threads(mice, piece)
-  }
-
-  var all = List<Strand>()
-  for mouse in mice { all.append(mouse.strands()) }
-  all
-}
-
-spec fn copies_in_threads(mice: [Mouse], piece: Strand) -> Int {
-  mice.sum(mouse => mouse.copies_in_thread(piece))
+  @cloths.take_all(@mice, @time)
 }
 
 pub fn World.run_for(edit self, seconds: Int) {

@@ -3,7 +3,7 @@
 // There can be a million strands, so only the changes are drawn. Each strand adds whole numbers to
 // the picture, and a 16-bit float holds those exactly up to 2048, which is some 80 threads on top
 // of each other. So subtracting the same strand later takes it out without a trace, except for a
-// little rounding where the pile was deeper than that. spare.stet says how that's cleared away.
+// little rounding where the pile was deeper than that. cloths.stet says how that's cleared away.
 import gpu
 import graphics { Frame, RenderPass, Sampler, Texture }
 import math { tau }
