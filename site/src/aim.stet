@@ -1,9 +1,10 @@
 // Aiming by the keys, with the ring.
-import shading { Vec2 }
+import shading { Vec2, vec2 }
 import ./boxes { LastClick }
-import ./camera { Camera }
 import ./controls
-import ./ring { Ring }
+import ./grasp
+import ./ring { Ring, step_with_piece }
+import ./viewpoint
 
 const tiles_with_shift = 8
 
@@ -16,32 +17,30 @@ pub fn release_key(event: KeyEvent) {
 }
 
 pub fn hide() {
-  if @is_shown { controls.let_go() }
-  @ring.let_go()
+  if @is_shown { grasp.let_go() }
   @is_shown = false
 }
 
-// Keeps the ring on the piece that it holds, whatever has happened to the view. Returns the view.
-pub fn keep_hold(camera: Camera) -> ignorable Camera {
-  if not controls.is_holding { @ring.let_go() }
-  if @ring.spot is none { return camera }
-  held = @ring.keep_hold(camera)
-  controls.look_through(held)
-  held
+// A zoom or a resize takes a held piece from under the ring. This undoes that on each frame, and
+// before a key that comes sooner than the frame does.
+pub fn stay_on_piece() {
+  spot = grasp.ring_at else return
+  camera = viewpoint.camera()
+  viewpoint.shift(@ring.stay_on(spot, camera), camera)
 }
 
 // While the aim is hidden, the arrows are left to pan.
-pub fn press_key(event: KeyEvent, camera: Camera) {
+pub fn press_key(event: KeyEvent) {
   if event.ctrl or event.alt or event.meta { return }
   tiles = if event.shift { tiles_with_shift } else { 1 }
   match event.key {
     "Enter" | " " if not @is_shown => @is_shown = true
-    "Enter" | " " => if not event.repeat { press_enter(keep_hold(camera)) }
+    "Enter" | " " => if not event.repeat { press_enter() }
     _ if not @is_shown => return
-    "ArrowLeft" => move_by(-tiles, 0, camera)
-    "ArrowRight" => move_by(tiles, 0, camera)
-    "ArrowUp" => move_by(0, -tiles, camera)
-    "ArrowDown" => move_by(0, tiles, camera)
+    "ArrowLeft" => move_by(-tiles, 0)
+    "ArrowRight" => move_by(tiles, 0)
+    "ArrowUp" => move_by(0, -tiles)
+    "ArrowDown" => move_by(0, tiles)
     else => return
   }
 
@@ -49,23 +48,37 @@ pub fn press_key(event: KeyEvent, camera: Camera) {
   event.stop_propagation()
 }
 
-fn press_enter(camera: Camera) {
-  controls.use_by_key(@ring.point_in_house(camera))
-  if controls.is_holding { @ring.take_hold(camera) }
+// A key isn't held down for a drag, so one press picks a piece up and the next puts it down.
+fn press_enter() {
+  stay_on_piece()
+  at = @ring.point_in_house(viewpoint.camera())
+  if grasp.is_holding {
+    grasp.let_go()
+  } else if controls.tool == :hand {
+    grasp.take_by_ring(at)
+  } else {
+    controls.click(at)
+  }
 }
 
-fn move_by(columns: Int, rows: Int, camera: Camera) {
-  held = keep_hold(camera)
-  controls.steer(@ring.move_by(columns, rows, held), held)
-  if @ring.spot is some(spot) { controls.drag_to(spot) }
+fn move_by(columns: Int, rows: Int) {
+  stay_on_piece()
+  var step = vec2(F32(columns), F32(rows))
+  if grasp.ring_at is some(spot) {
+    step = step_with_piece(spot, step)
+    grasp.drag_by_ring(spot + step)
+  }
+
+  camera = viewpoint.camera()
+  viewpoint.steer(@ring.move_by(step, camera), camera)
 }
 
 // Where a click with the Box tool would fall, by the keys if they're in use, or else by the
 // pointer. It's none if the click would be ignored.
-pub fn box_aim(camera: Camera, last_click: LastClick, now: F64) -> Vec2? {
-  if controls.tool != :box or controls.is_holding { return none }
-  if @is_shown { return @ring.point_in_house(camera) }
-  at = try controls.point_hovered(camera)
+pub fn box_aim(last_click: LastClick, now: F64) -> Vec2? {
+  if controls.tool != :box or grasp.is_holding { return none }
+  if @is_shown { return @ring.point_in_house(viewpoint.camera()) }
+  at = try controls.point_hovered()
   if last_click.is_repeated_by(at, now) { none } else { at }
 }
 
@@ -73,13 +86,13 @@ pub view Aim() {
   if @is_shown {
     <div
       class="aim"
-      class.holding={controls.is_holding}
+      class.holding={grasp.is_holding}
       style.left="{@ring.across * 100.0}%"
       style.top="{@ring.down * 100.0}%"
     ></div>
     <div class="aim-help" role="status">
       "Arrows aim, and Shift goes faster. "
-      if controls.is_holding {
+      if grasp.is_holding {
         "Enter puts it down."
       } else if controls.tool == :hand {
         "Enter picks up furniture."

@@ -8,19 +8,20 @@ import widgets/toasts
 import widgets/tooltips
 import ./aim { Aim }
 import ./boxes { LastClick }
-import ./camera { Camera, closest }
+import ./camera { closest }
 import ./commands
 import ./controls
 import ./draw/cloth { Cloth }
 import ./draw/scene
+import ./grasp
 import ./news
 import ./orders
 import ./panel { Panel }
+import ./viewpoint
 import ./world { World }
 
 const step_seconds = 1.0 / 60.0
 
-var screen: HTMLCanvasElement? = none
 var has_gpu: Bool? = none
 var gpus_lost = 0
 
@@ -38,13 +39,8 @@ task find_gpu {
   }
 }
 
-fn current_camera() -> Camera {
-  canvas = @screen else return Camera(1.0, 1.0)
-  Camera(F64(canvas.client_width), F64(canvas.client_height), zoom: controls.zoom)
-}
-
 task play {
-  run while @screen is some(canvas)
+  run while viewpoint.canvas is some(canvas)
 
   var world = World.at_nightfall(), cloth: Cloth? = none, losses_seen = 0, last_click = LastClick()
   var last_frame = await Window.next_frame(), unspent = step_seconds / 4.0
@@ -60,7 +56,8 @@ task play {
     if losses_seen != @gpus_lost { (cloth, losses_seen) = (none, @gpus_lost) }
     if @has_gpu == true {
       unspent = advance(edit world, edit last_click, unspent + seconds * commands.pace.speed)
-      show(canvas, edit world, edit cloth, aim.box_aim(current_camera(), last_click, now))
+      move_view()
+      show(canvas, edit world, edit cloth, aim.box_aim(last_click, now))
     }
   }
 }
@@ -82,9 +79,16 @@ fn advance(edit world: World, edit last_click: LastClick, seconds: F64) -> F64 {
   }
 
   news.gather(world)
-  if news.followed is some(mouse) { controls.keep_in_view(mouse.at, current_camera()) }
-  aim.keep_hold(current_camera())
   unspent
+}
+
+// The view doesn't go after a mouse while the viewer has a hand on the house.
+fn move_view() {
+  if news.followed is some(mouse) and not controls.is_down and not grasp.is_holding {
+    viewpoint.drift_toward(mouse.at)
+  }
+
+  aim.stay_on_piece()
 }
 
 fn show(canvas: HTMLCanvasElement, edit world: World, edit cloth: Cloth?, box_aim: Vec2?) {
@@ -101,12 +105,12 @@ fn show(canvas: HTMLCanvasElement, edit world: World, edit cloth: Cloth?, box_ai
   if cloth is none { cloth = Cloth(world.take_all_strands()) }
   if edit cloth is some(sewn) {
     sewn.sew(world.take_new_strands())
-    scene.draw(canvas, world, sewn, current_camera().view(), box_aim)
+    scene.draw(canvas, world, sewn, viewpoint.camera().view(), box_aim)
   }
 }
 
 view Page() {
-  <main class="dark" on.keydown={commands.press_key(event, current_camera())}>
+  <main class="dark" on.keydown={commands.press_key(event)}>
     <Panel/>
     <div class="stage">
       <canvas
@@ -114,8 +118,8 @@ view Page() {
         tabindex="0"
         aria-label="A dark house from above, where mice unwind colored threads in loops from their homes."
         style.cursor={controls.cursor}
-        on.mount={@screen = element}
-        on.keydown={aim.press_key(event, current_camera())}
+        on.mount={viewpoint.attach(element)}
+        on.keydown={aim.press_key(event)}
         on.keyup={aim.release_key(event)}
         on.blur={aim.hide()}
         on.pointerdown={
@@ -130,9 +134,9 @@ view Page() {
       ></canvas>
       <Aim/>
       <buttons.Buttons
-        can_zoom_in={controls.zoom.scale < closest}
-        can_zoom_out={controls.zoom.scale > 1.0}
-        on.zoom={commands.zoom_by(value, current_camera())}
+        can_zoom_in={viewpoint.zoom.scale < closest}
+        can_zoom_out={viewpoint.zoom.scale > 1.0}
+        on.zoom={commands.zoom_by(value)}
       />
       if @has_gpu == false { <p role="alert">"This page needs WebGPU."</p> }
     </div>

@@ -1,8 +1,8 @@
 // The buttons and keys that aren't aimed at a place in the house.
 import extra/gestures { Motion }
 import widgets/shortcuts { Command }
-import ./camera { Camera }
 import ./controls { Tool }
+import ./viewpoint
 
 pub table Pace | label: Str | speed: F64 {
   paused       | "Pause"    | 0.0
@@ -35,12 +35,13 @@ live commands = Tool.all.map(tool => Command {
 
 pub fn set_pace(pace: Pace) { @pace = pace }
 
-pub fn press_key(event: KeyEvent, camera: Camera) {
+pub fn press_key(event: KeyEvent) {
   // gestures.key leaves the keys to whatever has the focus, but no button has a use for these.
   for_the_house = KeyEvent { ..event, target_is_self: true }
+  camera = viewpoint.camera()
   if gestures.key(for_the_house, camera.width, camera.height) is some(motion) {
     event.prevent_default()
-    controls.steer(motion, camera)
+    viewpoint.steer(motion, camera)
   }
 
   action = @listener.press(event, @commands) else return
@@ -54,6 +55,7 @@ pub fn press_key(event: KeyEvent, camera: Camera) {
   }
 }
 
-pub fn zoom_by(scale: F64, camera: Camera) {
-  controls.steer(Motion { x: camera.width / 2.0, y: camera.height / 2.0, scale }, camera)
+pub fn zoom_by(scale: F64) {
+  camera = viewpoint.camera()
+  viewpoint.steer(Motion { x: camera.width / 2.0, y: camera.height / 2.0, scale }, camera)
 }

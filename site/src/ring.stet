@@ -1,6 +1,6 @@
 // The keyboard's stand-in for the pointer. Like the pointer, it has a place on the canvas and not
 // in the house, so it stays in sight however the camera moves. While it holds a piece it keeps to
-// its spot in the house as well, and the camera has to make way.
+// a spot in the house as well, and the camera has to make way.
 import shading { Vec2, vec2 }
 import extra/gestures { Motion }
 import ./camera { Camera }
@@ -13,12 +13,8 @@ const margin = 0.01
 // nearer than `margin` lets it go in any view.
 const verge = 2
 
-// `across` and `down` go from 0.0 to 1.0 over the canvas. It has a `spot` while it holds a piece.
-pub type Ring {
-  pub readonly across: F64 = 0.5,
-  pub readonly down: F64 = 0.5,
-  pub readonly spot: Vec2? = none,
-}
+// `across` and `down` go from 0.0 to 1.0 over the canvas.
+pub type Ring { pub readonly across: F64 = 0.5, pub readonly down: F64 = 0.5 }
 
 pub fn Ring.new() -> Ring { Ring {} }
 
@@ -26,27 +22,22 @@ pub fn Ring.point_in_house(self, camera: Camera) -> Vec2 {
   camera.point_under(@across * camera.width, @down * camera.height)
 }
 
-pub fn Ring.take_hold(edit self, camera: Camera) { @spot = @point_in_house(camera) }
-pub fn Ring.let_go(edit self) { @spot = none }
+// After a zoom or a resize, this motion of the camera brings the spot back under the ring. If an
+// edge of the house stops it, the ring goes the rest of the way.
+pub fn Ring.stay_on(edit self, spot: Vec2, camera: Camera) -> Motion {
+  pan = @pan_from(camera.place_of(spot), camera)
+  @go_toward(camera.after(pan).place_of(spot))
+  pan
+}
 
-// After a zoom or a resize, the camera brings the spot back under the ring. If an edge of the house
-// stops it, the ring goes the rest of the way.
-pub fn Ring.keep_hold(edit self, camera: Camera) -> Camera {
-  spot = @spot else return camera
-  moved = camera.after(@pan_from(camera.place_of(spot), camera))
-  @go_toward(moved.place_of(spot))
-  moved
+// As much of a step as the ring can take with a piece that it holds at this spot.
+pub fn step_with_piece(spot: Vec2, step: Vec2) -> Vec2 {
+  tile = spot.map(shading.floor)
+  (tile + step).max(vec2(verge, verge)).min(grid.size - verge - 1) - tile
 }
 
 // Where the ring would leave the canvas, the camera has to go the rest of the way, by this motion.
-pub fn Ring.move_by(edit self, columns: Int, rows: Int, camera: Camera) -> Motion {
-  var step = vec2(F32(columns), F32(rows))
-  if @spot is some(spot) {
-    tile = spot.map(shading.floor)
-    step = (tile + step).max(vec2(verge, verge)).min(grid.size - verge - 1) - tile
-    @spot = spot + step
-  }
-
+pub fn Ring.move_by(edit self, step: Vec2, camera: Camera) -> Motion {
   shift = step.to_f64() / camera.view().size.to_f64()
   goal = (@across + shift.x, @down + shift.y)
   @go_toward(goal)

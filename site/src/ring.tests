@@ -28,11 +28,13 @@ type Change =
 // In tiles.
 const slack: F32 = 0.002
 
-// `spot` is where the ring was left by the last Enter or arrow, while it holds a piece.
+// While the ring holds a piece, `spot` is where it was seen to be left by the last Enter or arrow,
+// and `held_at` is where the page would keep it.
 data Viewer {
   camera: Camera = Camera(800.0, 500.0, zoom: Zoom(scale: 2.0)),
   ring: Ring = Ring(),
   spot: Vec2? = none,
+  held_at: Vec2? = none,
 }
 
 fn Viewer.steer(edit self, motion: Motion) { @camera = @camera.after(motion) }
@@ -54,7 +56,7 @@ fn Viewer.make(edit self, change: Change) {
     :enter => @press_enter()
   }
 
-  @camera = @ring.keep_hold(@camera)
+  if @held_at is some(held_at) { @steer(@ring.stay_on(held_at, @camera)) }
   expect 0.0 < @ring.across < 1.0 and 0.0 < @ring.down < 1.0
   if @spot is some(spot) {
     expect (@ring.point_in_house(@camera) - spot).length() < slack
@@ -82,7 +84,7 @@ fn Viewer.drag(edit self, dx: F64, dy: F64) {
 fn Viewer.press_enter(edit self) {
   at = @ring.point_in_house(@camera)
   @spot = if @spot is none and 3 <= at.x < 157 and 3 <= at.y < 97 { at } else { none }
-  if @spot is none { @ring.let_go() } else { @ring.take_hold(@camera) }
+  @held_at = @spot
 }
 
 fn Viewer.press_arrow(edit self, side: Side, tiles: Int) {
@@ -94,8 +96,11 @@ fn Viewer.press_arrow(edit self, side: Side, tiles: Int) {
   }
 
   (from, corner) = (@ring.point_in_house(@camera), @camera.view().top_left)
-  @steer(@ring.move_by(columns, rows, @camera))
-  (moved, asked) = (@ring.point_in_house(@camera) - from, vec2(F32(columns), F32(rows)))
+  asked = vec2(F32(columns), F32(rows))
+  step = if @held_at is some(held_at) { step_with_piece(held_at, asked) } else { asked }
+  @held_at = @held_at.map(held_at => held_at + step)
+  @steer(@ring.move_by(step, @camera))
+  moved = @ring.point_in_house(@camera) - from
   expect is_part_of(moved, asked) and is_part_of(@camera.view().top_left - corner, asked)
 
   // It only stops short in the outer walls or beyond them.
