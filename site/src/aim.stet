@@ -1,8 +1,8 @@
 // Aiming by the keys, with the ring.
 import shading { Vec2, vec2 }
-import ./boxes { LastClick }
 import ./controls
 import ./grasp
+import ./orders
 import ./ring { Ring, step_with_piece }
 import ./viewpoint
 
@@ -75,11 +75,11 @@ fn move_by(columns: Int, rows: Int) {
 
 // Where a click with the Box tool would fall, by the keys if they're in use, or else by the
 // pointer. It's none if the click would be ignored.
-pub fn box_aim(last_click: LastClick, now: F64) -> Vec2? {
+pub fn box_aim(now: F64) -> Vec2? {
   if controls.tool != :box or grasp.is_holding { return none }
   if @is_shown { return @ring.point_in_house(viewpoint.camera()) }
   at = try controls.point_hovered()
-  if last_click.is_repeated_by(at, now) { none } else { at }
+  if orders.box_tool.would_ignore(at, now) { none } else { at }
 }
 
 pub view Aim() {

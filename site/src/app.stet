@@ -7,7 +7,6 @@ import extra/zoomable/buttons
 import widgets/toasts
 import widgets/tooltips
 import ./aim { Aim }
-import ./boxes { LastClick }
 import ./camera { closest }
 import ./commands
 import ./controls
@@ -42,7 +41,7 @@ task find_gpu {
 task play {
   run while viewpoint.canvas is some(canvas)
 
-  var world = World.at_nightfall(), cloth: Cloth? = none, losses_seen = 0, last_click = LastClick()
+  var world = World.at_nightfall(), cloth: Cloth? = none, losses_seen = 0
   var last_frame = await Window.next_frame(), unspent = step_seconds / 4.0
   loop {
     now = await Window.next_frame()
@@ -55,20 +54,16 @@ task play {
     // because one GPU can go and another come between two frames.
     if losses_seen != @gpus_lost { (cloth, losses_seen) = (none, @gpus_lost) }
     if @has_gpu == true {
-      unspent = advance(edit world, edit last_click, unspent + seconds * commands.pace.speed)
+      unspent = advance(edit world, unspent + seconds * commands.pace.speed)
       move_view()
-      show(canvas, edit world, edit cloth, aim.box_aim(last_click, now))
+      show(canvas, edit world, edit cloth, aim.box_aim(now))
     }
   }
 }
 
 // Takes whole steps, and returns the seconds that are left over.
-fn advance(edit world: World, edit last_click: LastClick, seconds: F64) -> F64 {
-  for order in controls.take_orders() {
-    orders.carry_out(edit world, order, edit last_click) catch refusal {
-      toasts.show(orders.why_refused(order, refusal), kind: :warning)
-    }
-  }
+fn advance(edit world: World, seconds: F64) -> F64 {
+  orders.carry_out_all(edit world)
 
   // Hurrying takes longer steps as well as more of them, to spare a slow computer.
   step = if commands.pace == :fast { step_seconds * 2.0 } else { step_seconds }

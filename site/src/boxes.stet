@@ -1,8 +1,9 @@
-// What a click with the Box tool means. The order and its outline both go by this.
+// The Box tool. What a click does and the outline that foretells it both go by `intent_at`.
 import shading { Vec2 }
 import ./furniture { Kind, Piece }
 import ./grid
 import ./house { House, Refusal }
+import ./world { World }
 
 pub type Intent = set_down(box: Piece) | take_away(number: Size)
 
@@ -20,23 +21,48 @@ fn first_tile(middle: F32, length: Int) -> Int {
   (middle - F32(length + 1) / 2).ceil().to_int_clamped(-length, grid.width)
 }
 
-const double_click_ms = 500.0
-
-// The latest click or tap, by the page's clock. `box` is the one that has just been set down or
-// taken, by that click or by an earlier one of the same quick run.
-pub type LastClick { time: F64, pub box: Piece? }
-
-pub fn LastClick.new() -> LastClick { LastClick { time: 0.0, box: none } }
-
-// A click that repeats the last one is ignored, since it would undo it.
-pub fn LastClick.is_repeated_by(self, at: Vec2, time: F64) -> Bool {
-  @box_at(time) is some(box) and box.covers(grid.tile_under(at))
+// Returns the box that it sets down or takes, and fails if a box is refused.
+pub fn set_down_or_take(edit world: World, at: Vec2) -> ignorable Piece {
+  match intent_at(world.house, at) {
+    :set_down(box) => {
+      world.set_down_box(box.left, box.top)
+      box
+    }
+    :take_away(number) => {
+      box = world.house.pieces[number]
+      world.take_box(number)
+      box
+    }
+  }
 }
 
-pub fn LastClick.move_on_to(edit self, time: F64) { (@time, @box) = (time, @box_at(time)) }
+const double_click_ms = 500.0
 
-fn LastClick.box_at(self, time: F64) -> Piece? {
-  if time - @time <= double_click_ms { @box } else { none }
+// The tool remembers the latest click or tap, so that the second half of a double-click doesn't
+// undo the first. `just_used` is the box that was set down or taken by that click, or by an earlier
+// one of the same quick run. Times are by the page's clock.
+pub type BoxTool { last_click_time: F64 = 0.0, just_used: Piece? = none }
+
+pub fn BoxTool.new() -> BoxTool { BoxTool {} }
+
+// A key has no `click_time`. It's never ignored, and doesn't count as a click.
+pub fn BoxTool.use(edit self, edit world: World, at: Vec2, click_time: F64?) {
+  time = click_time else {
+    set_down_or_take(edit world, at)
+    return
+  }
+
+  // A click counts as the latest even if it's ignored or refused.
+  (@last_click_time, @just_used) = (time, @just_used_at(time))
+  if not @would_ignore(at, time) { @just_used = set_down_or_take(edit world, at) }
+}
+
+pub fn BoxTool.would_ignore(self, at: Vec2, click_time: F64) -> Bool {
+  @just_used_at(click_time) is some(box) and box.covers(grid.tile_under(at))
+}
+
+fn BoxTool.just_used_at(self, time: F64) -> Piece? {
+  if time - @last_click_time <= double_click_ms { @just_used } else { none }
 }
 
 pub fn reason_for(refusal: Refusal) -> Text {

@@ -2,6 +2,7 @@
 import extra/gestures { Motion }
 import widgets/shortcuts { Command }
 import ./controls { Tool }
+import ./orders
 import ./viewpoint
 
 pub table Pace | label: Str | speed: F64 {
@@ -50,8 +51,8 @@ pub fn press_key(event: KeyEvent) {
     :choose(tool) => controls.choose(tool)
     :pause_or_play => @pace = if @pace == :paused { :normal } else { :paused }
     :hurry_or_play => @pace = if @pace == :fast { :normal } else { :fast }
-    :stop_following => controls.stop_following()
-    :put_back => controls.put_back()
+    :stop_following => orders.give(:stop_following)
+    :put_back => orders.give(:put_back)
   }
 }
 

@@ -2,7 +2,7 @@
 import shading { Vec2 }
 import extra/gestures
 import ./grasp
-import ./orders { Order }
+import ./orders
 import ./viewpoint
 
 pub table Tool | label: Str | key: Literal | hint: Str {
@@ -20,10 +20,6 @@ var is_over_furniture = false
 
 // Where the pointer is on the canvas, unless it's dragging. A finger only hovers while it's down.
 var hover: (F64, F64)? = none
-var waiting: List<Order> = []
-
-pub fn give(order: Order) { @waiting.push(order) }
-pub fn take_orders() -> List<Order> { replace(edit @waiting, []) }
 
 pub live is_down = @pointers.count() > 0
 
@@ -38,9 +34,6 @@ pub live cursor: Literal = if @tool != :hand {
 }
 
 pub fn choose(tool: Tool) { @tool = tool }
-
-pub fn stop_following() { @waiting.push(:stop_following) }
-pub fn put_back() { @waiting.push(:put_back) }
 
 pub fn press(event: PointerEvent) {
   if event.button != 0 { return }
@@ -59,7 +52,7 @@ pub fn move(event: PointerEvent) {
   if grasp.is_holding {
     grasp.drag_to(at)
   } else if @tool == :crumbs and motion.pointer_count == 1 {
-    @waiting.push(:scatter(at, 2, 1.2))
+    orders.give(:scatter(at, 2, 1.2))
   } else {
     viewpoint.steer(motion, viewpoint.camera(event: event))
   }
@@ -69,9 +62,7 @@ pub fn lift(event: PointerEvent) {
   grasp.let_go()
   is_click = @pointers.lift(event)
   end_stroke()
-  if not is_click { return }
-  at = point_of(event)
-  if @tool == :box { @waiting.push(:click_box(at, event.time_stamp)) } else { click(at) }
+  if is_click { click(point_of(event), click_time: event.time_stamp) }
 }
 
 pub fn cancel(event: PointerEvent) {
@@ -88,16 +79,16 @@ pub fn leave() { @hover = none }
 
 pub fn point_hovered() -> Vec2? { @hover.map(((x, y)) => viewpoint.camera().point_under(x, y)) }
 
-pub fn click(at: Vec2) {
+pub fn click(at: Vec2, click_time: F64? = none) {
   match @tool {
     :hand => {}
-    :crumbs => @waiting.push(:scatter(at, 40, 3.5))
+    :crumbs => orders.give(:scatter(at, 40, 3.5))
     :follow => {
-      @waiting.push(:follow(at))
+      orders.give(:follow(at))
       viewpoint.resume_following()
     }
-    :kitten => @waiting.push(:pounce(at))
-    :box => @waiting.push(:use_box(at))
+    :kitten => orders.give(:pounce(at))
+    :box => orders.give(:use_box(at, click_time))
   }
 }
 

@@ -1,8 +1,8 @@
 // The piece that the viewer holds, by the pointer or by the keyboard's ring.
 import shading { Vec2 }
-import ./controls
 import ./grid
 import ./news
+import ./orders
 
 // `offset` is from the piece's corner to the point where it was grasped. If the ring holds it,
 // `ring_at` is where in the house the ring has taken that point.
@@ -28,7 +28,7 @@ pub fn drag_to(at: Vec2) {
   grasp = @held else return
   corner = (at - grasp.offset).map(shading.round)
   (left, top) = (corner.x.to_int_clamped(0, grid.width), corner.y.to_int_clamped(0, grid.height))
-  controls.give(:push(grasp.piece, left, top))
+  orders.give(:push(grasp.piece, left, top))
 }
 
 pub fn drag_by_ring(to: Vec2) {

@@ -1,7 +1,8 @@
-// What the viewer can ask of the world. The page's handlers queue these for the next frame.
+// What the viewer can ask of the world. The page's handlers can't reach the world, so their orders
+// wait here for the next frame.
 import shading { Vec2 }
-import ./boxes { LastClick }
-import ./furniture { Piece }
+import widgets/toasts
+import ./boxes { BoxTool }
 import ./house { Refusal }
 import ./world { World }
 
@@ -11,43 +12,35 @@ pub type Order =
   | pounce(at: Vec2)
   | follow(at: Vec2)
   | stop_following
-  | use_box(at: Vec2)  // By a key, which is never ignored.
-  | click_box(at: Vec2, time: F64)
+  | use_box(at: Vec2, click_time: F64?)
   | put_back
 
-// It fails if a box is refused.
-pub fn carry_out(edit world: World, order: Order, edit last_click: LastClick) {
+var waiting: List<Order> = []
+pub var box_tool = BoxTool()
+
+pub fn give(order: Order) { @waiting.push(order) }
+
+// Tells the viewer of any that's refused.
+pub fn carry_out_all(edit world: World) {
+  for order in replace(edit @waiting, []) {
+    carry_out(edit world, order) catch refusal {
+      toasts.show(why_refused(order, refusal), kind: :warning)
+    }
+  }
+}
+
+fn carry_out(edit world: World, order: Order) {
   match order {
     :push(piece, left, top) => world.push(piece, left, top)
     :scatter(at, count, spread) => world.scatter(at, count, spread)
     :pounce(at) => world.pounce(at)
     :follow(at) => world.follow(at)
     :stop_following => world.stop_following()
-    :use_box(at) => use_box(edit world, at)
-    :click_box(at, time) => {
-      is_repeat = last_click.is_repeated_by(at, time)
-      last_click.move_on_to(time)
-      if not is_repeat { last_click.box = use_box(edit world, at) }
-    }
+    :use_box(at, click_time) => @box_tool.use(edit world, at, click_time)
     :put_back => world.put_back()
   }
 }
 
-// Returns the box that it sets down or takes.
-fn use_box(edit world: World, at: Vec2) -> ignorable Piece {
-  match boxes.intent_at(world.house, at) {
-    :set_down(box) => {
-      world.set_down_box(box.left, box.top)
-      box
-    }
-    :take_away(number) => {
-      box = world.house.pieces[number]
-      world.take_box(number)
-      box
-    }
-  }
-}
-
-pub fn why_refused(order: Order, refusal: Refusal) -> Text {
+fn why_refused(order: Order, refusal: Refusal) -> Text {
   if order is :put_back { boxes.reason_not_put_back(refusal) } else { boxes.reason_for(refusal) }
 }

@@ -4,6 +4,7 @@ import ./commands { Pace }
 import ./controls { Tool }
 import ./house { most_boxes }
 import ./news
+import ./orders
 import ./portrait { Portrait }
 
 pub view Panel() {
@@ -47,7 +48,7 @@ view Tools() {
       data-tip="Shortcut"
       data-tip-keys="U"
       disabled={not news.has_taken_box}
-      on.click={controls.put_back()}
+      on.click={orders.give(:put_back)}
     >
       <Icon name={icons.undo_2}/>"Put back"
     </button>
@@ -71,7 +72,7 @@ view Followed(mouse: Portrait) {
     <button
       class="ghost icon small"
       aria-label="Stop following"
-      on.click={controls.stop_following()}
+      on.click={orders.give(:stop_following)}
     >
       <Icon name={icons.x}/>
     </button>

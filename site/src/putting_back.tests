@@ -1,6 +1,6 @@
 // Putting back the last box that was taken.
 import shading { vec2 }
-import ./boxes { LastClick }
+import ./boxes { BoxTool }
 import ./crumbs { Tally }
 import ./furniture { Piece }
 import ./helpers {
@@ -10,7 +10,6 @@ import ./helpers {
 import ./homes
 import ./house { House, Refusal }
 import ./mouse { Mouse }
-import ./orders
 import ./portrait { Portrait }
 import ./world { World, end_season, fill_hoard, longest_step, put_mouse }
 
@@ -41,13 +40,10 @@ test "with eight out, a box that's double-clicked comes back with its color, res
   var (world, box) = with_busy_box()
   for k in 0..7 { world.set_down_box(12 + k * 4, 40) }
   before = copy world
-  var last_click = LastClick()
-  for time in [1000.0, 1150.0] {
-    orders.carry_out(edit world, :click_box(vec2(40, 32), time), edit last_click)
-  }
-
+  var tool = BoxTool()
+  for time in [1000.0, 1150.0] { tool.use(edit world, vec2(40, 32), time) }
   expect world.house.box_count() == 7
-  orders.carry_out(edit world, :put_back, edit last_click)
+  world.put_back()
   expect world.house.box_count() == 8 and world.nests[box] == before.nests[box]
   expect world.crumbs.hoards[box] == 30
   expect world.mice.map(mouse => mouse.home) == before.mice.map(mouse => mouse.home)

@@ -1,7 +1,7 @@
 // The world's rules, checked on every mouse at every step while a viewer meddles at random. Nothing
 // here uses the claims' spec functions, and it also looks at what they leave out.
 import shading { Vec2, vec2 }
-import ./boxes { LastClick }
+import ./boxes
 import ./crumbs { Crumbs }
 import ./floor_plan
 import ./furniture
@@ -10,7 +10,6 @@ import ./helpers { is_indoors, line_between }
 import ./house { House }
 import ./landing
 import ./mouse { Mouse }
-import ./orders { Order }
 import ./strands { Sewing, Strand }
 import ./world { World, end_season, longest_step }
 
@@ -83,14 +82,16 @@ fn meddle(edit world: World, nest: Nest, meddling: Meddling) {
     :crumbs(x, y) => world.scatter(point(left + x + 2, top + y + 2), 30, 4)
     :kitten(x, y) => world.pounce(point(left + x + 2, top + y + 2))
     :follow(x, y) => world.follow(point(left + x + 2, top + y + 2))
-    :box(x, y) => give(edit world, :use_box(point(left + x + 2, top + y + 2)))
+    :box(x, y) => {
+      boxes.set_down_or_take(edit world, point(left + x + 2, top + y + 2))
+    } catch _ {}
     :push_boxes(x, y) => for number, _ in boxes_in(world) { world.push(number, left + x, top + y) }
     :take_boxes => for number, _ in boxes_in(world) { world.take_box(number) }
     :replace_boxes => for number, box in boxes_in(world) {
       world.take_box(number)
       world.set_down_box(box.left, box.top)
     }
-    :put_back => give(edit world, :put_back)
+    :put_back => world.put_back() catch _ {}
     :take_and_put_back => for number, _ in boxes_in(world) {
       world.take_box(number)
       world.put_back()
@@ -98,12 +99,6 @@ fn meddle(edit world: World, nest: Nest, meddling: Meddling) {
     :block(opening) => for (piece, x, y) in barricades[opening] { world.push(piece, x, y) }
     :tidy_up => for number, piece in floor_plan.pieces { world.push(number, piece.left, piece.top) }
   }
-}
-
-// The order may be refused.
-fn give(edit world: World, order: Order) {
-  var last_click = LastClick()
-  orders.carry_out(edit world, order, edit last_click) catch _ {}
 }
 
 fn boxes_in(world: World) -> Map<Size, furniture.Piece> {
