@@ -13,10 +13,10 @@ hgroup p { margin-top: 0.5rem; }
 .stage canvas { position: absolute; inset: 0; width: 100%; height: 100%; touch-action: none; outline-offset: -2px; }
 .stage > p { position: absolute; inset: 45% 0 auto; text-align: center; }
 
-.aim, .aim-help { position: absolute; pointer-events: none; }
-.aim { width: 18px; height: 18px; translate: -50% -50%; border: 2px solid white; border-radius: 50%; box-shadow: 0 0 0 2px #0a0b16; }
-.aim.holding { background: var(--primary); }
-.aim-help { top: 0.6rem; left: 0.6rem; padding: 0.3rem 0.7rem; border-radius: 0.4rem; background: #0a0b16d0; }
+.ring, .ring-help { position: absolute; pointer-events: none; }
+.ring { width: 18px; height: 18px; translate: -50% -50%; border: 2px solid white; border-radius: 50%; box-shadow: 0 0 0 2px #0a0b16; }
+.ring.holding { background: var(--primary); }
+.ring-help { top: 0.6rem; left: 0.6rem; padding: 0.3rem 0.7rem; border-radius: 0.4rem; background: #0a0b16d0; }
 
 .tools { display: grid; grid-template-columns: 1fr 1fr; gap: 0.4rem; }
 .tools button { justify-content: start; }

@@ -6,16 +6,17 @@ import shading { Vec2 }
 import extra/zoomable/buttons
 import widgets/toasts
 import widgets/tooltips
-import ./aim { Aim }
 import ./camera { closest }
 import ./commands
-import ./controls
 import ./draw/cloth { Cloth }
 import ./draw/scene
 import ./grasp
+import ./keyboard { RingMarker }
 import ./news
 import ./orders
 import ./panel { Panel }
+import ./pointer
+import ./tools
 import ./viewpoint
 import ./world { World }
 
@@ -56,7 +57,7 @@ task play {
     if @has_gpu == true {
       unspent = advance(edit world, unspent + seconds * commands.pace.speed)
       move_view()
-      show(canvas, edit world, edit cloth, aim.box_aim(now))
+      show(canvas, edit world, edit cloth, box_outline_at(now))
     }
   }
 }
@@ -79,14 +80,23 @@ fn advance(edit world: World, seconds: F64) -> F64 {
 
 // The view doesn't go after a mouse while the viewer has a hand on the house.
 fn move_view() {
-  if news.followed is some(mouse) and not controls.is_down and not grasp.is_holding {
+  if news.followed is some(mouse) and not pointer.is_down and not grasp.is_holding {
     viewpoint.drift_toward(mouse.at)
   }
 
-  aim.stay_on_piece()
+  keyboard.keep_ring_on_piece()
 }
 
-fn show(canvas: HTMLCanvasElement, edit world: World, edit cloth: Cloth?, box_aim: Vec2?) {
+// The Box tool's outline is at the ring if that's shown, or else at the pointer. There's none where
+// a click would be ignored.
+fn box_outline_at(now: F64) -> Vec2? {
+  if tools.chosen != :box or grasp.is_holding { return none }
+  if keyboard.point_ringed() is some(at) { return at }
+  hovered = try pointer.point_hovered()
+  if orders.box_tool.would_ignore(hovered, now) { none } else { hovered }
+}
+
+fn show(canvas: HTMLCanvasElement, edit world: World, edit cloth: Cloth?, outline_at: Vec2?) {
   // The world gives out each strand once, so all that's taken has to be sewn.
   claim after World.take_all_strands() returned taken {
     any Cloth.new(strands) returned _ { identical(strands, taken) }
@@ -100,7 +110,7 @@ fn show(canvas: HTMLCanvasElement, edit world: World, edit cloth: Cloth?, box_ai
   if cloth is none { cloth = Cloth(world.take_all_strands()) }
   if edit cloth is some(sewn) {
     sewn.sew(world.take_new_strands())
-    scene.draw(canvas, world, sewn, viewpoint.camera().view(), box_aim)
+    scene.draw(canvas, world, sewn, viewpoint.camera().view(), outline_at)
   }
 }
 
@@ -112,22 +122,22 @@ view Page() {
         role="application"
         tabindex="0"
         aria-label="A dark house from above, where mice unwind colored threads in loops from their homes."
-        style.cursor={controls.cursor}
+        style.cursor={pointer.cursor}
         on.mount={viewpoint.attach(element)}
-        on.keydown={aim.press_key(event)}
-        on.keyup={aim.release_key(event)}
-        on.blur={aim.hide()}
+        on.keydown={keyboard.press_key(event)}
+        on.keyup={keyboard.release_key(event)}
+        on.blur={keyboard.hide_ring()}
         on.pointerdown={
-          aim.hide()
-          controls.press(event)
+          keyboard.hide_ring()
+          pointer.press(event)
         }
-        on.pointermove={controls.move(event)}
-        on.pointerup={controls.lift(event)}
-        on.pointerleave={controls.leave()}
-        on.pointercancel={controls.cancel(event)}
-        on.wheel={controls.turn_wheel(event)}
+        on.pointermove={pointer.move(event)}
+        on.pointerup={pointer.lift(event)}
+        on.pointerleave={pointer.leave()}
+        on.pointercancel={pointer.cancel(event)}
+        on.wheel={pointer.turn_wheel(event)}
       ></canvas>
-      <Aim/>
+      <RingMarker/>
       <buttons.Buttons
         can_zoom_in={viewpoint.zoom.scale < closest}
         can_zoom_out={viewpoint.zoom.scale > 1.0}

@@ -1,8 +1,8 @@
 // The buttons and keys that aren't aimed at a place in the house.
 import extra/gestures { Motion }
 import widgets/shortcuts { Command }
-import ./controls { Tool }
 import ./orders
+import ./tools { Tool }
 import ./viewpoint
 
 pub table Pace | label: Str | speed: F64 {
@@ -48,7 +48,7 @@ pub fn press_key(event: KeyEvent) {
   action = @listener.press(event, @commands) else return
   if event.repeat { return }
   match action {
-    :choose(tool) => controls.choose(tool)
+    :choose(tool) => tools.choose(tool)
     :pause_or_play => @pace = if @pace == :paused { :normal } else { :paused }
     :hurry_or_play => @pace = if @pace == :fast { :normal } else { :fast }
     :stop_following => orders.give(:stop_following)

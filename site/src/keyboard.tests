@@ -1,54 +1,54 @@
 // All that the pointer can do to the house, done by the keys alone.
 import test_tabs { BrowserTab, css, wait }
-import ./controls { Tool }
 import ./floor_plan
 import ./furniture { Piece }
 import ./tabs {
   brightness, click_at, color_on, expect_piece, figures, is_ginger, is_golden, look, open_house,
   outline_at, pass_time, press_arrows, tab_to_house,
 }
+import ./tools { Tool }
 
 with test_tabs
 
-fn aim_at(tab: BrowserTab, edit aim: (Int, Int), x: Int, y: Int) {
-  press_arrows(tab, x - aim.0, "left", "right")
-  press_arrows(tab, y - aim.1, "up", "down")
-  aim = (x, y)
+fn take_ring_to(tab: BrowserTab, edit ring_at: (Int, Int), x: Int, y: Int) {
+  press_arrows(tab, x - ring_at.0, "left", "right")
+  press_arrows(tab, y - ring_at.1, "up", "down")
+  ring_at = (x, y)
 }
 
 test "every tool can be used anywhere by the keys alone" {
   set_time_limit(10m)
   tab = open_house(is_paused: true)
-  var aim = (80, 50)
+  var ring_at = (80, 50)
   for tool in Tool.all {
     tab_to_house(tab)
     tab.press(tool.key)
     match tool {
-      :hand => expect_sofa_moves(tab, edit aim)
-      :crumbs => expect_crumbs_drop(tab, edit aim)
-      :kitten => expect_kitten_pounces(tab, edit aim)
-      :follow => expect_mouse_is_followed(tab, edit aim)
-      :box => expect_boxes_come_and_go(tab, edit aim)
+      :hand => expect_sofa_moves(tab, edit ring_at)
+      :crumbs => expect_crumbs_drop(tab, edit ring_at)
+      :kitten => expect_kitten_pounces(tab, edit ring_at)
+      :follow => expect_mouse_is_followed(tab, edit ring_at)
+      :box => expect_boxes_come_and_go(tab, edit ring_at)
     }
   }
 }
 
-fn expect_sofa_moves(tab: BrowserTab, edit aim: (Int, Int)) {
-  aim_at(tab, edit aim, 16, 92)
+fn expect_sofa_moves(tab: BrowserTab, edit ring_at: (Int, Int)) {
+  take_ring_to(tab, edit ring_at, 16, 92)
   tab.press("enter")
-  aim_at(tab, edit aim, 18, 60)
+  take_ring_to(tab, edit ring_at, 18, 60)
   tab.press("enter")
 
   // It has been put down, and stays behind.
-  aim_at(tab, edit aim, 18, 92)
+  take_ring_to(tab, edit ring_at, 18, 92)
   look(tab)
   (moved, left_behind) = (color_on(tab, 18.0, 60.0), color_on(tab, 16.0, 92.0))
   expect moved.b > moved.r + 25 and brightness(moved) > brightness(left_behind) + 60
 }
 
-fn expect_crumbs_drop(tab: BrowserTab, edit aim: (Int, Int)) {
+fn expect_crumbs_drop(tab: BrowserTab, edit ring_at: (Int, Int)) {
   on_floor = figures(tab, ".ledger")[0]
-  aim_at(tab, edit aim, 150, 62)
+  take_ring_to(tab, edit ring_at, 150, 62)
   for _ in 0..4 { tab.press("enter") }
 
   // A key that's held down counts once.
@@ -59,8 +59,8 @@ fn expect_crumbs_drop(tab: BrowserTab, edit aim: (Int, Int)) {
   expect figures(tab, ".ledger")[0] == on_floor + 200 and is_golden(color_on(tab, 150.5, 62.5))
 }
 
-fn expect_kitten_pounces(tab: BrowserTab, edit aim: (Int, Int)) {
-  aim_at(tab, edit aim, 60, 88)
+fn expect_kitten_pounces(tab: BrowserTab, edit ring_at: (Int, Int)) {
+  take_ring_to(tab, edit ring_at, 60, 88)
   tab.press("enter")
   tab.press("p")
   pass_time(tab, 1s)
@@ -70,8 +70,8 @@ fn expect_kitten_pounces(tab: BrowserTab, edit aim: (Int, Int)) {
 }
 
 // It's the same mouse that a click there picks.
-fn expect_mouse_is_followed(tab: BrowserTab, edit aim: (Int, Int)) {
-  aim_at(tab, edit aim, 33, 29)
+fn expect_mouse_is_followed(tab: BrowserTab, edit ring_at: (Int, Int)) {
+  take_ring_to(tab, edit ring_at, 33, 29)
   tab.press("enter")
   wait(35ms)
   by_keys = tab.texts(css(".followed"))
@@ -83,8 +83,8 @@ fn expect_mouse_is_followed(tab: BrowserTab, edit aim: (Int, Int)) {
   expect tab.texts(css(".followed")) == by_keys
 }
 
-fn box_at(tab: BrowserTab, edit aim: (Int, Int), x: Int, y: Int) {
-  aim_at(tab, edit aim, x, y)
+fn box_at(tab: BrowserTab, edit ring_at: (Int, Int), x: Int, y: Int) {
+  take_ring_to(tab, edit ring_at, x, y)
   tab.press("enter")
   wait(35ms)
 }
@@ -95,58 +95,59 @@ fn expect_refusal(tab: BrowserTab, reason: Str, count: Str) {
 }
 
 // The sofa has been moved by now.
-fn expect_boxes_come_and_go(tab: BrowserTab, edit aim: (Int, Int)) {
-  box_at(tab, edit aim, 18, 60)
+fn expect_boxes_come_and_go(tab: BrowserTab, edit ring_at: (Int, Int)) {
+  box_at(tab, edit ring_at, 18, 60)
   expect_refusal(tab, "The sofa is in the way.", "0 boxes of 8")
-  box_at(tab, edit aim, 27, 26)
+  box_at(tab, edit ring_at, 27, 26)
   expect_refusal(tab, "The teapot is in the way.", "0 boxes of 8")
-  box_at(tab, edit aim, 51, 35)
+  box_at(tab, edit ring_at, 51, 35)
   expect_refusal(tab, "A wall is in the way.", "0 boxes of 8")
 
-  for k in 0..8 { box_at(tab, edit aim, 48 - k * 4, 40) }
-  box_at(tab, edit aim, 40, 32)
+  for k in 0..8 { box_at(tab, edit ring_at, 48 - k * 4, 40) }
+  box_at(tab, edit ring_at, 40, 32)
   expect_refusal(tab, "All 8 boxes are out.", "8 boxes of 8")
   look(tab)
   expect outline_at(tab, 40.0, 32.0) == :red
-  box_at(tab, edit aim, 40, 40)
+  box_at(tab, edit ring_at, 40, 40)
   expect tab.texts(css(".boxes")) == ["7 boxes of 8"]
-  aim_at(tab, edit aim, 40, 32)
+  take_ring_to(tab, edit ring_at, 40, 32)
   look(tab)
   expect outline_at(tab, 40.0, 32.0) == :green
-  box_at(tab, edit aim, 40, 32)
+  box_at(tab, edit ring_at, 40, 32)
   expect tab.texts(css(".boxes")) == ["8 boxes of 8"]
 }
 
-test "the aim pans the house at the edge, and gives way to the pointer" {
+test "the ring pans the house at the edge, and gives way to the pointer" {
   set_time_limit(10m)
   tab = open_house(is_paused: true)
   tab.click("Zoom in")
-  expect not tab.is_visible(css(".aim"))
+  expect not tab.is_visible(css(".ring"))
 
-  // The canvas is 80 tiles wide now. The aim stops at 39.2 from the middle, and the house moves on.
+  // The canvas is 80 tiles wide now. The ring stops at 39.2 from the middle, and the house moves
+  // on.
   tab_to_house(tab)
   press_arrows(tab, 56, "left", "right")
   look(tab)
   expect is_ginger(color_on(tab, 62.4, 64.0)) and not is_ginger(color_on(tab, 96.0, 64.0))
-  ring = tab.bounding_box(css(".aim"))
-  expect (ring.x + ring.width / 2.0 - tab.bounding_box(css("canvas")).x - 792.0).abs() < 1.0
+  marker = tab.bounding_box(css(".ring"))
+  expect (marker.x + marker.width / 2.0 - tab.bounding_box(css("canvas")).x - 792.0).abs() < 1.0
 
   // After a click, an arrow pans by a tenth of the canvas again.
   click_at(tab, 20.0, 20.0)
   tab.press("left")
   look(tab)
-  expect not tab.is_visible(css(".aim")) and is_ginger(color_on(tab, 78.4, 64.0))
+  expect not tab.is_visible(css(".ring")) and is_ginger(color_on(tab, 78.4, 64.0))
   tab.press("enter")
-  expect tab.is_visible(css(".aim"))
+  expect tab.is_visible(css(".ring"))
   tab.press("tab")
-  expect not tab.is_visible(css(".aim"))
+  expect not tab.is_visible(css(".ring"))
 }
 
 // The armchair's cushion is olive, and only two tiles wide.
 fn expect_ring_on_cushion(tab: BrowserTab) {
   look(tab)
-  (ring, canvas) = (tab.bounding_box(css(".aim")), tab.bounding_box(css("canvas")))
-  (x, y) = (ring.x + ring.width / 2.0 - canvas.x, ring.y + ring.height / 2.0 - canvas.y)
+  (marker, canvas) = (tab.bounding_box(css(".ring")), tab.bounding_box(css("canvas")))
+  (x, y) = (marker.x + marker.width / 2.0 - canvas.x, marker.y + marker.height / 2.0 - canvas.y)
   expect 0.0 < x < canvas.width and 0.0 < y < canvas.height
   color = tab.color_at(css("canvas"), x, y)
   expect color.r > color.g > 55 and color.g > color.b + 15
@@ -156,17 +157,17 @@ test "the ring stays on the piece that it holds, however the view is zoomed or r
   set_time_limit(10m)
   armchair = floor_plan.pieces[23]
   tab = open_house(is_paused: true)
-  var aim = (80, 50)
+  var ring_at = (80, 50)
   tab_to_house(tab)
-  aim_at(tab, edit aim, 53, 71)
+  take_ring_to(tab, edit ring_at, 53, 71)
   for key in ["enter", "+", "+"] { tab.press(key) }
   expect_ring_on_cushion(tab)
-  before = tab.bounding_box(css(".aim"))
+  before = tab.bounding_box(css(".ring"))
   tab.press("right")
   expect_ring_on_cushion(tab)
 
   // A tile is 20 pixels by now.
-  after = tab.bounding_box(css(".aim"))
+  after = tab.bounding_box(css(".ring"))
   expect (after.x - before.x - 20.0).abs() < 0.1 and (after.y - before.y).abs() < 0.1
   for key in ["-", "-", "down", "enter"] { tab.press(key) }
   expect_piece(tab, Piece { ..armchair, left: 50, top: 68 })
@@ -184,11 +185,11 @@ test "the ring stays on the piece that it holds, however the view is zoomed or r
 
 // The armchair's corner starts at column 49, row 67.
 fn pick_up_armchair(tab: BrowserTab) {
-  var aim = (80, 50)
+  var ring_at = (80, 50)
   tab_to_house(tab)
-  aim_at(tab, edit aim, 53, 71)
+  take_ring_to(tab, edit ring_at, 53, 71)
   tab.press("enter")
-  expect tab.is_visible(css(".aim.holding"))
+  expect tab.is_visible(css(".ring.holding"))
 }
 
 test "the ring keeps its piece when Box is chosen, and Enter only puts that down" {
@@ -201,7 +202,7 @@ test "the ring keeps its piece when Box is chosen, and Enter only puts that down
 
   tab.press("enter")
   look(tab)
-  expect not tab.is_visible(css(".aim.holding")) and outline_at(tab, 54.0, 71.0) == :red
+  expect not tab.is_visible(css(".ring.holding")) and outline_at(tab, 54.0, 71.0) == :red
   expect tab.texts(css(".boxes")) == ["0 boxes of 8"] and tab.count(css(".toast")) == 0
 
   tab.press("enter")
@@ -215,9 +216,9 @@ test "the ring lets go of its piece when Tab leaves the house" {
   tab = open_house(is_paused: true)
   pick_up_armchair(tab)
   for key in ["right", "tab"] { tab.press(key) }
-  expect not tab.is_visible(css(".aim"))
+  expect not tab.is_visible(css(".ring"))
 
   for key in ["shift+tab", "right", "right"] { tab.press(key) }
-  expect tab.is_visible(css(".aim")) and not tab.is_visible(css(".aim.holding"))
+  expect tab.is_visible(css(".ring")) and not tab.is_visible(css(".ring.holding"))
   expect_piece(tab, Piece { kind: :armchair, left: 50, top: 67 })
 }

@@ -1,11 +1,11 @@
 // The panel beside the house.
 import icons { Icon }
 import ./commands { Pace }
-import ./controls { Tool }
 import ./house { most_boxes }
 import ./news
 import ./orders
 import ./portrait { Portrait }
+import ./tools { Tool }
 
 pub view Panel() {
   <aside>
@@ -36,8 +36,8 @@ view Tools() {
       <button
         data-tip="Shortcut"
         data-tip-keys={tool.key}
-        aria-pressed={tool == controls.tool}
-        on.click={controls.choose(tool)}
+        aria-pressed={tool == tools.chosen}
+        on.click={tools.choose(tool)}
       >
         <Icon name={icon_of(tool)}/>{tool.label}
       </button>
@@ -53,7 +53,7 @@ view Tools() {
       <Icon name={icons.undo_2}/>"Put back"
     </button>
   </div>
-  <p class="hint">{controls.tool.hint}</p>
+  <p class="hint">{tools.chosen.hint}</p>
 }
 
 view Paces() {

@@ -64,7 +64,7 @@ pub fn tab_to_house(tab: BrowserTab) {
   expect tab.is_focused(css("canvas"))
 }
 
-// An arrow moves the aim by one tile, or by eight with Shift.
+// An arrow moves the ring by one tile, or by eight with Shift.
 pub fn press_arrows(tab: BrowserTab, tiles: Int, back: Str, forth: Str) {
   arrow = if tiles < 0 { back } else { forth }
   for _ in 0..tiles.abs() / 8 { tab.press("shift+{arrow}") }

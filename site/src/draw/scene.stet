@@ -14,8 +14,14 @@ import ./outline
 import ./pieces
 import ./rooms
 
-// `box_aim` is where the Box tool is pointed, if it is.
-pub fn draw(canvas: HTMLCanvasElement, world: World, cloth: Cloth, view: Camera2d, box_aim: Vec2?) {
+// `outline_at` is where the Box tool's outline goes, if it has one.
+pub fn draw(
+  canvas: HTMLCanvasElement,
+  world: World,
+  cloth: Cloth,
+  view: Camera2d,
+  outline_at: Vec2?,
+) {
   var frame = Frame.new(canvas)
   lighting = Lighting {
     time: F32(world.time % 3600.0),
@@ -39,7 +45,7 @@ pub fn draw(canvas: HTMLCanvasElement, world: World, cloth: Cloth, view: Camera2
     }
 
     cat.draw(edit pass, world.kitten, lighting)
-    if box_aim is some(at) {
+    if outline_at is some(at) {
       outline.draw(edit pass, boxes.intent_at(world.house, at), world.house, lighting)
     }
   })

@@ -1,46 +1,51 @@
-// Aiming by the keys, with the ring.
+// What the keys do while the canvas has the focus: they move the ring, and click where it is. The
+// keys that work anywhere on the page are in commands.stet.
 import shading { Vec2, vec2 }
-import ./controls
 import ./grasp
-import ./orders
 import ./ring { Ring, step_with_piece }
+import ./tools
 import ./viewpoint
 
 const tiles_with_shift = 8
 
 var ring = Ring()
-var is_shown = false
+var is_ring_shown = false
 
-// A click gives the canvas the focus too, but only Tab brings out the aim.
-pub fn release_key(event: KeyEvent) {
-  if event.key == "Tab" { @is_shown = true }
+// The point of the house that the ring is over, if it's shown.
+pub fn point_ringed() -> Vec2? {
+  if @is_ring_shown { @ring.point_in_house(viewpoint.camera()) } else { none }
 }
 
-pub fn hide() {
-  if @is_shown { grasp.let_go() }
-  @is_shown = false
+// A click gives the canvas the focus too, but only Tab brings out the ring.
+pub fn release_key(event: KeyEvent) {
+  if event.key == "Tab" { @is_ring_shown = true }
+}
+
+pub fn hide_ring() {
+  if @is_ring_shown { grasp.let_go() }
+  @is_ring_shown = false
 }
 
 // A zoom or a resize takes a held piece from under the ring. This undoes that on each frame, and
 // before a key that comes sooner than the frame does.
-pub fn stay_on_piece() {
+pub fn keep_ring_on_piece() {
   spot = grasp.ring_at else return
   camera = viewpoint.camera()
   viewpoint.shift(@ring.stay_on(spot, camera), camera)
 }
 
-// While the aim is hidden, the arrows are left to pan.
+// While the ring is hidden, the arrows are left to pan.
 pub fn press_key(event: KeyEvent) {
   if event.ctrl or event.alt or event.meta { return }
   tiles = if event.shift { tiles_with_shift } else { 1 }
   match event.key {
-    "Enter" | " " if not @is_shown => @is_shown = true
+    "Enter" | " " if not @is_ring_shown => @is_ring_shown = true
     "Enter" | " " => if not event.repeat { press_enter() }
-    _ if not @is_shown => return
-    "ArrowLeft" => move_by(-tiles, 0)
-    "ArrowRight" => move_by(tiles, 0)
-    "ArrowUp" => move_by(0, -tiles)
-    "ArrowDown" => move_by(0, tiles)
+    _ if not @is_ring_shown => return
+    "ArrowLeft" => move_ring(-tiles, 0)
+    "ArrowRight" => move_ring(tiles, 0)
+    "ArrowUp" => move_ring(0, -tiles)
+    "ArrowDown" => move_ring(0, tiles)
     else => return
   }
 
@@ -50,19 +55,19 @@ pub fn press_key(event: KeyEvent) {
 
 // A key isn't held down for a drag, so one press picks a piece up and the next puts it down.
 fn press_enter() {
-  stay_on_piece()
+  keep_ring_on_piece()
   at = @ring.point_in_house(viewpoint.camera())
   if grasp.is_holding {
     grasp.let_go()
-  } else if controls.tool == :hand {
+  } else if tools.chosen == :hand {
     grasp.take_by_ring(at)
   } else {
-    controls.click(at)
+    tools.click(at)
   }
 }
 
-fn move_by(columns: Int, rows: Int) {
-  stay_on_piece()
+fn move_ring(columns: Int, rows: Int) {
+  keep_ring_on_piece()
   var step = vec2(F32(columns), F32(rows))
   if grasp.ring_at is some(spot) {
     step = step_with_piece(spot, step)
@@ -73,28 +78,19 @@ fn move_by(columns: Int, rows: Int) {
   viewpoint.steer(@ring.move_by(step, camera), camera)
 }
 
-// Where a click with the Box tool would fall, by the keys if they're in use, or else by the
-// pointer. It's none if the click would be ignored.
-pub fn box_aim(now: F64) -> Vec2? {
-  if controls.tool != :box or grasp.is_holding { return none }
-  if @is_shown { return @ring.point_in_house(viewpoint.camera()) }
-  at = try controls.point_hovered()
-  if orders.box_tool.would_ignore(at, now) { none } else { at }
-}
-
-pub view Aim() {
-  if @is_shown {
+pub view RingMarker() {
+  if @is_ring_shown {
     <div
-      class="aim"
+      class="ring"
       class.holding={grasp.is_holding}
       style.left="{@ring.across * 100.0}%"
       style.top="{@ring.down * 100.0}%"
     ></div>
-    <div class="aim-help" role="status">
+    <div class="ring-help" role="status">
       "Arrows aim, and Shift goes faster. "
       if grasp.is_holding {
         "Enter puts it down."
-      } else if controls.tool == :hand {
+      } else if tools.chosen == :hand {
         "Enter picks up furniture."
       } else {
         "Enter clicks."

@@ -1,4 +1,4 @@
-// How the view goes after the mouse that's followed. Zoomed in once, it's 80 tiles by 50.
+// Zoomed in once, the view is 80 tiles by 50.
 import shading { Vec2, vec2 }
 import test_tabs { BrowserTab, css, wait }
 import ./floor_plan
@@ -193,11 +193,11 @@ test "every kind of pan stops the view from following, and nothing else does" {
 
 // What the canvas shows at this scale, when it's narrower than the house and hasn't been panned.
 fn shown_on_phone(tab: BrowserTab, scale: F64) -> Shown {
-  canvas = tab.bounding_box(css("canvas"))
-  pixels_per_tile = canvas.width / 160.0 * scale
+  frame = tab.bounding_box(css("canvas"))
+  pixels_per_tile = frame.width / 160.0 * scale
   Shown {
-    left: 80.0 - canvas.width / 2.0 / pixels_per_tile,
-    top: 50.0 - canvas.height / 2.0 / pixels_per_tile,
+    left: 80.0 - frame.width / 2.0 / pixels_per_tile,
+    top: 50.0 - frame.height / 2.0 / pixels_per_tile,
     scale: pixels_per_tile / 5.0,
   }
 }
