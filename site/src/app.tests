@@ -1,5 +1,6 @@
 import shading { vec2 }
 import test_tabs { BrowserTab, css, open_tab, wait }
+import ./floor_plan { basket }
 import ./grid
 import ./portrait
 import ./world { World }
@@ -41,9 +42,9 @@ fn expect_furniture(tab: BrowserTab) {
 }
 
 fn expect_blossoms(tab: BrowserTab) {
-  (teapot, basket) = (average_around(tab, 27.0, 26.0, 3.5), average_around(tab, 27.0, 73.0, 3.5))
-  expect teapot.r > 110 and teapot.r > teapot.b + 40
-  expect basket.b > 110 and basket.b > basket.r + 40
+  (orange, blue) = (average_around(tab, 27.0, 26.0, 3.5), average_around(tab, 27.0, 73.0, 3.5))
+  expect orange.r > 110 and orange.r > orange.b + 40
+  expect blue.b > 110 and blue.b > blue.r + 40
   expect brightness(average_around(tab, 27.0, 26.0, 16.0)) < 130
 }
 
@@ -98,8 +99,9 @@ test "dropped crumbs are seen on the floor, and then counted into a hoard" {
 test "following a mouse shows its own thread and figures, and what it's wrong about" {
   set_time_limit(10m)
   world = World.at_nightfall()
-  still =
-    world.mice.filter(mouse => mouse.home == 3 and mouse.mood == :sniffing and mouse.wait > 0.4)
+  still = world.mice.filter(
+    mouse => mouse.home == basket and mouse.mood == :sniffing and mouse.wait > 0.4
+  )
   mouse = still.max_by(each => each.confidence) else panic("one of them is sniffing")
   chart = mouse.body.chart
   tab = open_house()

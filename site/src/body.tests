@@ -1,4 +1,4 @@
-import ./helpers { house_with }
+import ./helpers { house_with, number_of }
 
 fn walk_far(edit body: Body, house: House, heading: F32, tiles: Int) {
   body.heading = heading
@@ -37,7 +37,7 @@ test "a run is cut short by furniture that wasn't there before" {
   var house = house_with([(:teapot, 25, 24), (:chair, 5, 5)])
   var body = Body(house, vec2(27, 26.5))
   walk_far(edit body, house, 0, 15)
-  house.move(1, 32, 24)
+  house.move(number_of(house, :chair), 32, 24)
   expect body.head_for(:any_refuge)
   while body.run(house, 0.3) == :underway {}
   expect grid.column_of(body.tile()) == 37

@@ -1,12 +1,11 @@
 // Setting boxes down, and what the mice make of them.
 import shading { vec2 }
+import ./floor_plan { drum, teapot }
 import ./grid { Tile, tile_at }
 import ./helpers { expect_same, half_a_minute_in, kitchen_box, lead_to, set_kitchen_box, states_of }
 import ./luck { Luck }
 import ./nests
 import ./world { World, end_season, put_mouse }
-
-const teapot = 0
 
 test "no mouse knows of a new box until it meets it, and in three minutes 20 live there" {
   set_time_limit(5m)
@@ -65,12 +64,12 @@ test "a box is refused on furniture, on a home, in a wall and as the ninth, and 
 
 test "a box fits just where Move could put the drum, which is as large" (seed: u32) {
   var world = World(0, 1), luck = Luck(seed)
-  world.push(1, 3, 20)
+  world.push(drum, 3, 20)
   for _ in 0..20 {
     (left, top) = (luck.below(grid.width - 8) + 7, luck.below(grid.height + 4) - 4)
     var with_drum = copy world.house, with_box = copy world.house
     _ = with_box.add_box(left, top) catch _ { 0 }
-    expect with_drum.move(1, left, top) == (with_box.box_count() == 1)
+    expect with_drum.move(drum, left, top) == (with_box.box_count() == 1)
   }
 }
 

@@ -1,5 +1,5 @@
 import ./grid { tile_at }
-import ./helpers { chart_at, house_with, walk }
+import ./helpers { chart_at, house_with, number_of, walk }
 
 test "a mouse gains a stitch for each new tile, and none for going back" {
   house = house_with([])
@@ -23,7 +23,7 @@ test "a mouse is wrong about a moved chair until it gets there" {
   walk(edit chart, house, [(:east, 9), (:west, 9)])
   (old_place, new_place) = (tile_at(30, 20), tile_at(24, 20))
 
-  expect house.move(0, 24, 18)
+  expect house.move(number_of(house, :chair), 24, 18)
   walk(edit chart, house, [(:east, 2)])
   expect chart.belief(old_place) == :solid and chart.belief(new_place) == :floor
 
@@ -38,7 +38,7 @@ test "a changed memory is unpicked before it's sewn again" {
   var house = house_with([(:chair, 21, 18)])
   var chart = chart_at(house, 20, 20)
   [_, obstacle] = chart.take_needlework() else panic("it knows the floor and the chair")
-  house.move(0, 30, 30)
+  house.move(number_of(house, :chair), 30, 30)
   expect chart.feel_around(house)
 
   [unpicked, sewn] = chart.take_needlework() else panic("one memory changed")

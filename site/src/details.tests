@@ -4,7 +4,7 @@ import math { tau }
 import shading { direction, vec2 }
 import test_tabs { BrowserTab, TestColor, becomes_true, css, wait }
 import ./draw/morsels
-import ./floor_plan
+import ./floor_plan { basket }
 import ./furniture { Piece }
 import ./grid
 import ./tabs {
@@ -31,7 +31,8 @@ fn shows_crumb_at_nose(tab: BrowserTab) -> Bool {
 
 test "a mouse is drawn with a crumb at its nose only while it carries one" {
   set_time_limit(10m)
-  blue = World.at_nightfall().mice.filter(mouse => mouse.home == 3 and mouse.mood == :exploring)
+  blue =
+    World.at_nightfall().mice.filter(mouse => mouse.home == basket and mouse.mood == :exploring)
   at = (blue.max_by(mouse => mouse.outing.nerve) else panic("one of them is exploring")).body.at
   tab = open_house(is_paused: true)
   tab.click("Follow")

@@ -1,9 +1,9 @@
 import ./grid
-import ./helpers { house_with, live_until, stroll }
+import ./helpers { house_with, live_until, mouse_from, number_of, stroll }
 
 // It has walked east from the teapot, which is its home, and straight through the drum.
 fn traveler(house: House) -> Mouse {
-  var mouse = Mouse(house, 0, 1)
+  var mouse = mouse_from(house, :teapot)
   stroll(edit mouse, house, 0, 28)
   mouse
 }
@@ -14,32 +14,32 @@ test "a frightened mouse runs to the nearest refuge that it knows, and goes home
   known = mouse.body.chart.stitches.size
   startle(edit mouse, 0.1)
   live_until(edit mouse, house, :resting)
-  expect mouse.shelter == 1 and mouse.body.chart.stitches.size == known
+  expect mouse.shelter == number_of(house, :drum) and mouse.body.chart.stitches.size == known
 
   live_until(edit mouse, house, :racing_home)
   live_until(edit mouse, house, :resting)
-  expect mouse.shelter == 0
+  expect mouse.shelter == number_of(house, :teapot)
 }
 
 test "a mouse that finds its refuge gone runs on to the next" {
   var house = house_with([(:teapot, 10, 20), (:drum, 30, 20)])
   var mouse = traveler(house)
-  house.move(1, 30, 35)
+  house.move(number_of(house, :drum), 30, 35)
   flee(edit mouse)
   expect mouse.body.route.last() == grid.tile_at(33, 22)
   live_until(edit mouse, house, :resting)
-  expect mouse.shelter == 0
+  expect mouse.shelter == number_of(house, :teapot)
 }
 
 test "a mouse that's cut off from all that it knows is lost, until it finds a way round" {
   var house = house_with([(:teapot, 10, 20), (:chair, 40, 35)])
   var mouse = traveler(house)
-  house.move(1, 25, 20)
+  house.move(number_of(house, :chair), 25, 20)
   startle(edit mouse, 0.1)
   live_until(edit mouse, house, :lost)
   expect grid.column_of(mouse.body.tile()) == 30
   live_until(edit mouse, house, :resting)
-  expect mouse.shelter == 0
+  expect mouse.shelter == number_of(house, :teapot)
 }
 
 test "a fright costs a mouse some confidence, but never all of it" {
@@ -57,10 +57,10 @@ test "a mouse whose refuge is snatched from over its head notices, and runs for 
   var house = house_with([(:teapot, 10, 20), (:drum, 38, 20)])
   var mouse = traveler(house)
   expect mouse.body.chart.belief(mouse.body.tile()) == :refuge
-  house.move(1, 30, 35)
+  house.move(number_of(house, :drum), 30, 35)
   startle(edit mouse, 0.1)
   live_until(edit mouse, house, :resting)
-  expect mouse.shelter == 0
+  expect mouse.shelter == number_of(house, :teapot)
 }
 
 test "a lost mouse bolts as soon as it steps next to a way that it knows" {

@@ -1,4 +1,4 @@
-import ./helpers { house_with, stroll }
+import ./helpers { house_with, mouse_from, stroll }
 import ./fear
 
 fn pass_time(edit mouse: Mouse, house: House, edit crumbs: Crumbs, seconds: Int) {
@@ -10,15 +10,15 @@ fn pass_time(edit mouse: Mouse, house: House, edit crumbs: Crumbs, seconds: Int)
 
 test "a mouse that finds a heap keeps going back until it has carried it all home" {
   house = house_with([(:teapot, 25, 24)])
-  var mouse = Mouse(house, 0, 1), crumbs = Crumbs(1, 1)
+  var mouse = mouse_from(house, :teapot), crumbs = Crumbs(1, 1)
   for _ in 0..8 { crumbs.drop(grid.tile_at(32, 26)) }
   pass_time(edit mouse, house, edit crumbs, 150)
-  expect crumbs.tally().on_floor == 0 and crumbs.hoards[0] + crumbs.eaten == 8
+  expect crumbs.tally().on_floor == 0 and crumbs.hoards[mouse.home] + crumbs.eaten == 8
 }
 
 test "a frightened mouse drops its crumb where it stands" {
   house = house_with([(:teapot, 25, 24)])
-  var mouse = Mouse(house, 0, 1), crumbs = Crumbs(1, 1)
+  var mouse = mouse_from(house, :teapot), crumbs = Crumbs(1, 1)
   crumbs.drop(0)
   crumbs.pick_up(0, 0)
   stroll(edit mouse, house, 0, 10)
@@ -30,8 +30,8 @@ test "a frightened mouse drops its crumb where it stands" {
 
 test "a well-fed mouse grows bolder than a hungry one" {
   house = house_with([(:teapot, 25, 24)])
-  var fed = Mouse(house, 0, 1)
-  var hungry = Mouse(house, 0, 1)
+  var fed = mouse_from(house, :teapot)
+  var hungry = mouse_from(house, :teapot)
   var full = Crumbs(1, 1)
   var bare = Crumbs(1, 1)
   for _ in 0..500 {
@@ -47,7 +47,7 @@ test "a well-fed mouse grows bolder than a hungry one" {
 
 test "a crumb that's let fall in a refuge lands on the floor beside it" {
   house = house_with([(:teapot, 25, 24)])
-  var mouse = Mouse(house, 0, 1), crumbs = Crumbs(1, 1)
+  var mouse = mouse_from(house, :teapot), crumbs = Crumbs(1, 1)
   crumbs.drop(0)
   crumbs.pick_up(0, 0)
   stroll(edit mouse, house, 0, 2)

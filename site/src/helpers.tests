@@ -52,6 +52,17 @@ pub fn house_with(pieces: [(Kind, Int, Int)]) -> House {
   House(pieces.map(((kind, left, top)) => Piece { kind, left, top }))
 }
 
+// The number of the first piece of this kind.
+pub fn number_of(house: House, kind: Kind) -> Size {
+  house.pieces.keys().first_where(number => house.pieces[number].kind == kind)
+    else panic("the house has no {kind.label}")
+}
+
+// A newborn mouse, whose home is the first refuge of this kind.
+pub fn mouse_from(house: House, home: Kind, seed: u32 = 1) -> Mouse {
+  Mouse(house, number_of(house, home), seed)
+}
+
 // Whether the plan has this tile in a room or a doorway.
 pub fn is_indoors(tile: Tile) -> Bool {
   floor_plan.rooms.any(room => room.has(tile)) or floor_plan.doorways.any(door => door.has(tile))

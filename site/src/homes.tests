@@ -1,8 +1,8 @@
-import ./helpers { house_with, kitchen_box, lead_to, live_until }
+import ./helpers { house_with, kitchen_box, lead_to, live_until, number_of }
 
 test "a home that has gone doesn't become the outpost of a mouse that settles elsewhere" {
   var house = house_with([(:box, 38, 30), (:teapot, 25, 24)])
-  (box, teapot) = (0, 1)
+  (box, teapot) = (number_of(house, :box), number_of(house, :teapot))
   var mouse = Mouse(house, box, 1)
   live_until(edit mouse, house, :exploring)
   expect mouse.haunts.map(haunt => haunt.refuge) == [box]

@@ -1,9 +1,6 @@
+import ./floor_plan { trunk }
 import ./grid { tile_at }
-
-fn number_of(house: House, kind: furniture.Kind) -> Size {
-  house.pieces.values().find_where(piece => piece.kind == kind)
-    else panic("the house has one of each")
-}
+import ./helpers { number_of }
 
 test "every piece starts where it has room, and the refuges come first" {
   house = House()
@@ -15,7 +12,6 @@ test "every piece starts where it has room, and the refuges come first" {
 
 test "a moved trunk frees the floor where it was, and blocks it where it is" {
   var house = House()
-  trunk = number_of(house, :trunk)
   expect house.ground_at(tile_at(101, 91)) == :solid
   expect house.move(trunk, 104, 52)
   expect house.ground_at(tile_at(101, 91)) == :floor
@@ -25,7 +21,6 @@ test "a moved trunk frees the floor where it was, and blocks it where it is" {
 
 test "furniture won't go into a wall, onto other furniture or out of the house" {
   var house = House()
-  trunk = number_of(house, :trunk)
   expect not house.move(trunk, 95, 80)
   expect not house.move(trunk, 131, 80)
   expect not house.move(trunk, -40, 500)
@@ -35,7 +30,6 @@ test "furniture won't go into a wall, onto other furniture or out of the house" 
 
 test "furniture that's pushed at a wall slides along it" {
   var house = House()
-  trunk = number_of(house, :trunk)
   expect house.push(trunk, 96, 80)
   expect house.pieces[trunk] == Piece { kind: :trunk, left: 100, top: 80 }
   expect not house.push(trunk, 96, 80)

@@ -1,6 +1,5 @@
 // All that the pointer can do to the house, done by the keys alone.
 import test_tabs { BrowserTab, css, wait }
-import ./floor_plan
 import ./furniture { Piece }
 import ./tabs {
   brightness, click_at, color_on, expect_piece, figures, is_ginger, is_golden, look, open_house,
@@ -155,7 +154,6 @@ fn expect_ring_on_cushion(tab: BrowserTab) {
 
 test "the ring stays on the piece that it holds, however the view is zoomed or resized" {
   set_time_limit(10m)
-  armchair = floor_plan.pieces[23]
   tab = open_house(is_paused: true)
   var ring_at = (80, 50)
   tab_to_house(tab)
@@ -170,7 +168,7 @@ test "the ring stays on the piece that it holds, however the view is zoomed or r
   after = tab.bounding_box(css(".ring"))
   expect (after.x - before.x - 20.0).abs() < 0.1 and (after.y - before.y).abs() < 0.1
   for key in ["-", "-", "down", "enter"] { tab.press(key) }
-  expect_piece(tab, Piece { ..armchair, left: 50, top: 68 })
+  expect_piece(tab, Piece { kind: :armchair, left: 50, top: 68 })
 
   tab.press("enter")
   tab.scroll_by(css("canvas"), 0.0, -300.0)
@@ -180,7 +178,7 @@ test "the ring stays on the piece that it holds, however the view is zoomed or r
   expect_ring_on_cushion(tab)
   for key in ["up", "0", "up", "enter"] { tab.press(key) }
   tab.resize(1040, 500)
-  expect_piece(tab, Piece { ..armchair, left: 49, top: 66 })
+  expect_piece(tab, Piece { kind: :armchair, left: 49, top: 66 })
 }
 
 // The armchair's corner starts at column 49, row 67.

@@ -1,15 +1,10 @@
 import ./crumbs { Crumbs }
-import ./floor_plan
+import ./floor_plan { basket, sofa, tea_table }
 import ./grid { Area, Side, Tile, tile_at }
-import ./helpers { house_with, is_indoors, mouse_at }
+import ./helpers { house_with, is_indoors, mouse_at, number_of }
 import ./house { House }
 import ./luck { Luck }
 import ./world { World }
-
-const basket = 3
-const hat = 4
-const tea_table = 12
-const sofa = 22
 
 // Drops crumbs as a click with the Crumbs tool does, and returns the tile of each.
 fn click_crumbs(edit world: World, column: Int, row: Int) -> List<Tile> {
@@ -240,7 +235,7 @@ test "whatever is swept goes to the nearest tile with a way out, if the piece ha
 test "under a chair that's fenced in, the nearest open tile has to do" {
   house = house_with([(:teapot, 40, 30), (:bed, 13, 3), (:trunk, 3, 15), (:chair, 8, 10)])
   var outcomes = Set<Outcome>()
-  expect_all_swept_well(house, 3, edit outcomes)
+  expect_all_swept_well(house, number_of(house, :chair), edit outcomes)
   expect outcomes == Set.of([Outcome.no_way_out])
 }
 

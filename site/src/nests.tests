@@ -1,3 +1,4 @@
+import ./floor_plan { basket, teapot }
 import ./helpers { set_kitchen_box }
 import ./world { World, fill_hoard }
 
@@ -23,6 +24,5 @@ fn count_runs(refuge: Size) -> Int {
 test "loops start along 6 runs from a box, 7 from the teapot and 8 from the knitting basket" {
   var world = World(0, 1)
   box = set_kitchen_box(edit world)
-  (teapot, basket) = (0, 3)
   expect (count_runs(box), count_runs(teapot), count_runs(basket)) == (6, 7, 8)
 }

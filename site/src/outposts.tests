@@ -1,17 +1,23 @@
 import ./grid { tile_at }
-import ./helpers { half_a_minute_in, house_with, kitchen_box, lead_to, live_until, set_kitchen_box }
+import ./helpers {
+  half_a_minute_in, house_with, kitchen_box, lead_to, live_until, number_of, set_kitchen_box,
+}
 import ./luck { Luck }
 import ./mouse { Mood }
 import ./portrait { Portrait }
 import ./world { longest_step }
 
-const teapot = 0
-const box = 1
 const tick: F32 = 1.0 / 30.0
 
 fn kitchen() -> House {
   house_with([(:teapot, 25, 24), (:box, 38, 30), (:drum, 12, 24), (:trunk, 5, 5)])
 }
+
+// These are its numbers, which aren't the plan's.
+const teapot = number_of(kitchen(), :teapot)
+const box = number_of(kitchen(), :box)
+const drum = number_of(kitchen(), :drum)
+const trunk = number_of(kitchen(), :trunk)
 
 // Leads a mouse into a refuge, and lets it rest there and run home.
 fn visit(edit mouse: Mouse, house: House, refuge: Size) {
@@ -99,8 +105,8 @@ test "the outpost is the last refuge but home that it rested in, even once it mo
   house = kitchen()
   var mouse = visitor(house, 1)
   expect mouse.outpost()?.refuge == box
-  visit(edit mouse, house, 2)
-  expect mouse.outpost()?.refuge == 2
+  visit(edit mouse, house, drum)
+  expect mouse.outpost()?.refuge == drum
 
   _ = wake(edit mouse, house)
   lead_to(edit mouse, house, 39, 31)
@@ -113,7 +119,7 @@ test "the outpost is the last refuge but home that it rested in, even once it mo
 test "a mouse that finds the way to its outpost blocked goes home, and then sets out from there" {
   var house = kitchen()
   var mouse = bound_for_box(house, 1)
-  expect house.move(3, 28, 28)
+  expect house.move(trunk, 28, 28)
   live_until(edit mouse, house, :resting)
   expect mouse.shelter == teapot and mouse.outpost()?.refuge == box
   expect count_starts(mouse, house, :exploring) == 300
@@ -144,7 +150,7 @@ test "a mouse keeps to its route until it meets the bare floor, and then has no 
   live_until(edit mouse, house, :resting)
   expect mouse.shelter == teapot and count_starts(mouse, house, :exploring) == 300
 
-  visit(edit mouse, house, 2)
+  visit(edit mouse, house, drum)
   expect count_starts(mouse, house, :bound_for_outpost) > 0
 }
 
@@ -198,7 +204,7 @@ test "a mouse that wakes where its outpost used to stand doesn't set out for it"
 test "a visitor that's turned out of a box has no outpost, not even the one before" {
   var house = kitchen()
   var mouse = Mouse(house, teapot, 1)
-  visit(edit mouse, house, 2)
+  visit(edit mouse, house, drum)
   lead_to(edit mouse, house, 39, 31)
   homes.take_shelter(edit mouse, house, box)
   house.remove_box(box)

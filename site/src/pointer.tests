@@ -1,6 +1,6 @@
 // What the pointer's buttons and drags do with each tool.
 import test_tabs { css, wait }
-import ./floor_plan
+import ./floor_plan { armchair }
 import ./tabs { Shown, expect_piece, figures, open_house, point_at }
 
 with test_tabs
@@ -17,7 +17,7 @@ test "a drag with Crumbs drops two at each move, and doesn't pan" {
   tab.pointer_up()
   wait(35ms)
   expect figures(tab, ".ledger")[0] == on_floor + 10
-  expect_piece(tab, floor_plan.pieces[23], shown: Shown { left: 40.0, top: 25.0, scale: 2.0 })
+  expect_piece(tab, floor_plan.pieces[armchair], shown: Shown { left: 40.0, top: 25.0, scale: 2.0 })
 }
 
 test "a right-click does nothing with Crumbs, Follow or Box, where a click does something" {

@@ -2,18 +2,17 @@
 import shading { vec2 }
 import ./boxes { BoxTool }
 import ./crumbs { Tally }
+import ./floor_plan { kitchen_chair }
 import ./furniture { Piece }
 import ./helpers {
-  expect_same, half_a_minute_in, house_with, kitchen_box, lead_to, live_until, numbers_of,
-  set_kitchen_box, states_of, with_busy_box,
+  expect_same, half_a_minute_in, house_with, kitchen_box, lead_to, live_until, mouse_from,
+  number_of, numbers_of, set_kitchen_box, states_of, with_busy_box,
 }
 import ./homes
 import ./house { House, Refusal }
 import ./mouse { Mouse }
 import ./portrait { Portrait }
 import ./world { World, end_season, fill_hoard, longest_step, put_mouse }
-
-const chair = 13
 
 fn crumbs_in_its_place(world: World) -> Int {
   kitchen_box.tiles().sum(tile => world.crumbs.floor[tile])
@@ -116,12 +115,12 @@ test "a chair in its place refuses it until the chair is moved, and it still get
   box = set_kitchen_box(edit world)
   fill_hoard(edit world, box, 30)
   world.take_box(box)
-  world.push(chair, 38, 30)
+  world.push(kitchen_chair, 38, 30)
   blocked = copy world
   expect world.put_back() fails Refusal.in_the_way(:chair)
   expect_same(world, blocked)
 
-  world.push(chair, 5, 38)
+  world.push(kitchen_chair, 5, 38)
   world.put_back()
   expect world.house.pieces[box] == kitchen_box
   expect world.crumbs.hoards[box] == 30 and world.crumbs.tally().on_floor == 0
@@ -182,10 +181,10 @@ test "residents that were turned out are soon resting in it again, and haven't l
 
 // It's a resident, and has come back to find bare floor. It knows the way to the teapot.
 fn homeless_mouse(edit house: House) -> Mouse {
-  var mouse = Mouse(house, 0, 1)
+  var mouse = mouse_from(house, :box)
   lead_to(edit mouse, house, 27, 26)
   lead_to(edit mouse, house, 32, 20)
-  house.remove_box(0)
+  house.remove_box(mouse.home)
   homes.head_home(edit mouse)
   live_until(edit mouse, house, :fleeing)
   expect mouse.has_lost_home()
@@ -196,6 +195,7 @@ type Whereabouts = in_its_place | gone_off | settled
 
 test "a resident that missed it settles in the next refuge that it rests in, and stays there" {
   var house = house_with([(:box, 38, 30), (:teapot, 25, 24)])
+  box = number_of(house, :box)
   var mouse = homeless_mouse(edit house)
   whereabouts = each(Whereabouts.all)
   match whereabouts {
@@ -204,9 +204,9 @@ test "a resident that missed it settles in the next refuge that it rests in, and
     :settled => live_until(edit mouse, house, :resting)
   }
 
-  house.restore_box(0, kitchen_box)
+  house.restore_box(box, kitchen_box)
   live_until(edit mouse, house, :resting)
-  home = if whereabouts == :in_its_place { 0 } else { 1 }
+  home = if whereabouts == :in_its_place { box } else { number_of(house, :teapot) }
   expect (mouse.home, mouse.shelter) == (home, home)
   live_until(edit mouse, house, :exploring)
   expect mouse.home == home and not mouse.has_lost_home()
@@ -214,18 +214,19 @@ test "a resident that missed it settles in the next refuge that it rests in, and
 
 test "a resident that never missed it comes home without a fright" {
   var house = house_with([(:box, 38, 30)])
-  var mouse = Mouse(house, 0, each(u32(1), 2, 3, 4, 5, 6))
+  box = number_of(house, :box)
+  var mouse = mouse_from(house, :box, seed: each(u32(1), 2, 3, 4, 5, 6))
   live_until(edit mouse, house, :sniffing)
   lead_to(edit mouse, house, 48, 32)
-  house.remove_box(0)
+  house.remove_box(mouse.home)
   for _ in 0..15 { mouse.step(house, 1.0 / 30.0) }
-  house.restore_box(0, kitchen_box)
+  house.restore_box(box, kitchen_box)
   while mouse.mood != :resting {
     mouse.step(house, 1.0 / 30.0)
     expect not mouse.is_frightened() and not mouse.has_lost_home()
   }
 
-  expect mouse.home == 0 and mouse.outings == 1
+  expect mouse.home == box and mouse.outings == 1
 }
 
 test "its season stands still while it's away, so no mouse leaves before the season's end" {

@@ -1,5 +1,5 @@
 import ./grid { tile_at }
-import ./helpers { chart_at, house_with, walk }
+import ./helpers { chart_at, house_with, number_of, walk }
 
 test "a refuge that the mouse has never found is no help, however close it is" {
   house = house_with([(:slipper, 10, 19), (:slipper, 30, 21)])
@@ -26,7 +26,7 @@ test "a route runs through moved furniture until the mouse bumps into it" {
   var house = house_with([(:slipper, 10, 19), (:chair, 40, 30)])
   var chart = chart_at(house, 14, 20)
   walk(edit chart, house, [(:east, 16)])
-  house.move(1, 20, 18)
+  house.move(number_of(house, :chair), 20, 18)
   expect shortest(chart, :any_refuge)?.has(tile_at(22, 20)) == true
 
   walk(edit chart, house, [(:west, 16)])

@@ -3,7 +3,9 @@
 import shading { Vec2, vec2 }
 import ./boxes
 import ./crumbs { Crumbs }
-import ./floor_plan
+import ./floor_plan {
+  armchair, basket, bed, busy_hole, drum, kitchen_chair, sofa, study_chair, tea_table, teapot,
+}
 import ./furniture
 import ./grid { Area, Side, Spot, Tile, tiles_apart }
 import ./helpers { is_indoors, line_between }
@@ -48,14 +50,6 @@ type Meddling =
 
 type Meddlings = List<Meddling> where it.size <= 12
 
-const drum = 1
-const tea_table = 12
-const chair = 13
-const other_chair = 20
-const sofa = 22
-const armchair = 23
-const bed = 26
-
 // The pushes that shut each of the seven doorways, and then each of the five holes.
 const barricades: List<List<(Size, Int, Int)>> = [
   [(tea_table, 25, 5), (bed, 37, 10)],
@@ -65,17 +59,17 @@ const barricades: List<List<(Size, Int, Int)>> = [
   [(sofa, 137, 38)],
   [(armchair, 35, 58), (bed, 53, 65)],
   [(bed, 100, 52)],
-  [(chair, 54, 41), (other_chair, 54, 48)],
-  [(chair, 120, 41), (other_chair, 120, 48)],
-  [(chair, 52, 92)],
-  [(chair, 107, 7), (other_chair, 114, 7)],
-  [(chair, 152, 57)],
+  [(kitchen_chair, 54, 41), (study_chair, 54, 48)],
+  [(kitchen_chair, 120, 41), (study_chair, 120, 48)],
+  [(kitchen_chair, 52, 92)],
+  [(kitchen_chair, 107, 7), (study_chair, 114, 7)],
+  [(kitchen_chair, 152, 57)],
 ]
 
 fn meddle(edit world: World, nest: Nest, meddling: Meddling) {
   (left, top) = (floor_plan.pieces[nest].left - 12, floor_plan.pieces[nest].top - 12)
   match meddling {
-    :chair(x, y) => world.push(chair, left + x, top + y)
+    :chair(x, y) => world.push(kitchen_chair, left + x, top + y)
     :sofa(x, y) => world.push(sofa, left + x - 8, top + y - 2)
     :home(x, y) => world.push(nest, left + x, top + y)
     :drum(x, y) => world.push(drum, left + x, top + y)
@@ -116,14 +110,14 @@ fn gaps_beside(house: House, area: Area, side: Side) -> Int {
 test "each barricade really shuts its doorway or hole" {
   for opening, doorway in floor_plan.doorways {
     var world = World(0, 0)
-    meddle(edit world, 0, :block(opening))
+    meddle(edit world, teapot, :block(opening))
     ends = if doorway.width == 2 { [Side.east, :west] } else { [Side.north, :south] }
     expect ends.any(side => gaps_beside(world.house, doorway, side) == 0)
   }
 
   for number, hole in floor_plan.pieces.filter(piece => piece.kind == :hole) {
     var world = World(0, 0)
-    meddle(edit world, 0, :block(floor_plan.doorways.size + number))
+    meddle(edit world, teapot, :block(floor_plan.doorways.size + number))
     expect Side.all.all(side => gaps_beside(world.house, hole.area(), side) == 0)
   }
 }
@@ -404,7 +398,7 @@ test "the rules hold when the kitten pounces just as the way home is changed" {
   pace = each(Pace.all)
   for seed in 0..12 {
     var watch = watch_from(u32(seed), 60)
-    watch.play(pace, 0, [
+    watch.play(pace, teapot, [
       :drum(18, 12),
       :crumbs(4, 12),
       :kitten(12, 20),
@@ -429,8 +423,8 @@ test "the rules hold when a hole is stopped up as its season ends" {
   pace = each(Pace.all)
   for seed in 0..4 {
     var watch = watch_from(u32(seed), 165)
-    watch.play(pace, 7, [:crumbs(12, 18), :block(8), :kitten(12, 22), :follow(12, 4)])
-    watch.play(pace, 7, List.filled(4, :block(8)) + List.filled(10, :tidy_up))
+    watch.play(pace, busy_hole, [:crumbs(12, 18), :block(8), :kitten(12, 22), :follow(12, 4)])
+    watch.play(pace, busy_hole, List.filled(4, :block(8)) + List.filled(10, :tidy_up))
     for sight in watch.sights { sights.add(sight) }
   }
 
@@ -443,10 +437,10 @@ test "the rules hold when a doorway is shut behind the mice" {
   pace = each(Pace.all)
   for seed in 0..4 {
     var watch = watch_from(u32(seed), 0)
-    watch.world.push(3, 15, 50)  // The basket is put by the kitchen door.
+    watch.world.push(basket, 15, 50)  // That is by the kitchen door.
     watch.world.run_for(120)
-    watch.play(pace, 0, [:crumbs(2, 24), :follow(2, 24), :block(2), :kitten(2, 20)])
-    watch.play(pace, 0, List.filled(4, :block(2)) + List.filled(6, :tidy_up))
+    watch.play(pace, teapot, [:crumbs(2, 24), :follow(2, 24), :block(2), :kitten(2, 20)])
+    watch.play(pace, teapot, List.filled(4, :block(2)) + List.filled(6, :tidy_up))
     for sight in watch.sights { sights.add(sight) }
   }
 
@@ -458,9 +452,11 @@ test "the rules hold when mice leave and furniture moves while the thread is sew
   set_time_limit(5m)
   var watch = watch_from(1, 140)
   pace = each(Pace.all)
-  watch.play(pace, 7, List.filled(13, :tidy_up))
-  watch.play(pace, 0, [:home(14, 12), :kitten(12, 20), :home(12, 14), :sofa(12, 20), :home(9, 12)])
-  watch.play(pace, 0, List.filled(4, :tidy_up))
+  watch.play(pace, busy_hole, List.filled(13, :tidy_up))
+  watch.play(pace, teapot, [
+    :home(14, 12), :kitten(12, 20), :home(12, 14), :sofa(12, 20), :home(9, 12),
+  ])
+  watch.play(pace, teapot, List.filled(4, :tidy_up))
   expect watch.sights.has(:pup) and watch.sights.has(:unpicking_on_spare)
   expect watch.sights.has(:fresh_cloth)
 }
@@ -471,12 +467,19 @@ test "the rules hold when boxes that the mice have come to know are replaced, mo
   pace = each(Pace.all)
   for seed in 0..4 {
     var watch = watch_from(u32(seed), 0)
-    for (x, y) in [(19, 12), (12, 19), (5, 12), (12, 5)] { meddle(edit watch.world, 3, :box(x, y)) }
+    for (x, y) in [(19, 12), (12, 19), (5, 12), (12, 5)] {
+      meddle(edit watch.world, basket, :box(x, y))
+    }
+
     watch.world.run_for(150)
     for number, _ in boxes_in(watch.world) { end_season(edit watch.world, number) }
-    watch.play(pace, 3, [:crumbs(22, 20)] + List.filled(12, Meddling.tidy_up))
-    watch.play(pace, 3, [:box(19, 12), :kitten(24, 12), :box(12, 19), :tidy_up, :replace_boxes])
-    watch.play(pace, 3, [:tidy_up, :push_boxes(6, 6), :tidy_up, :take_boxes, :tidy_up, :tidy_up])
+    watch.play(pace, basket, [:crumbs(22, 20)] + List.filled(12, Meddling.tidy_up))
+    watch.play(pace, basket, [
+      :box(19, 12), :kitten(24, 12), :box(12, 19), :tidy_up, :replace_boxes,
+    ])
+    watch.play(pace, basket, [
+      :tidy_up, :push_boxes(6, 6), :tidy_up, :take_boxes, :tidy_up, :tidy_up,
+    ])
     for sight in watch.sights { sights.add(sight) }
   }
 
@@ -490,11 +493,18 @@ test "the rules hold when boxes that the mice have come to know are put back, at
   pace = each(Pace.all)
   for seed in 0..4 {
     var watch = watch_from(u32(seed), 0)
-    for (x, y) in [(19, 12), (12, 19), (5, 12), (12, 5)] { meddle(edit watch.world, 3, :box(x, y)) }
+    for (x, y) in [(19, 12), (12, 19), (5, 12), (12, 5)] {
+      meddle(edit watch.world, basket, :box(x, y))
+    }
+
     watch.world.run_for(150)
-    watch.play(pace, 3, [:crumbs(22, 20), :tidy_up, :tidy_up, :take_and_put_back, :tidy_up])
-    watch.play(pace, 3, [:box(19, 12), :chair(17, 10), :put_back, :tidy_up, :put_back, :put_back])
-    watch.play(pace, 3, [:box(12, 19), :put_back, :take_boxes, :kitten(12, 2), :put_back, :tidy_up])
+    watch.play(pace, basket, [:crumbs(22, 20), :tidy_up, :tidy_up, :take_and_put_back, :tidy_up])
+    watch.play(pace, basket, [
+      :box(19, 12), :chair(17, 10), :put_back, :tidy_up, :put_back, :put_back,
+    ])
+    watch.play(pace, basket, [
+      :box(12, 19), :put_back, :take_boxes, :kitten(12, 2), :put_back, :tidy_up,
+    ])
     expect watch.world.house.box_count() == 1
     for sight in watch.sights { sights.add(sight) }
   }

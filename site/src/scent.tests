@@ -2,19 +2,18 @@
 import shading { Vec2, direction, vec2 }
 import ./crumbs { Crumbs }
 import ./fear
-import ./floor_plan
+import ./floor_plan { chairs, teapot }
 import ./foraging
 import ./furniture { Kind, Piece }
 import ./grid { Tile, tile_at }
 import ./helpers {
-  half_a_minute_in, house_with, lead_to, line_between, live_until, mouse_at, open_point_near,
+  half_a_minute_in, house_with, lead_to, line_between, live_until, mouse_at, number_of,
+  open_point_near,
 }
 import ./house { House }
 import ./luck { Luck }
 import ./mouse { Mouse }
 import ./world { World, longest_step }
-
-const teapot = 0
 
 test "few mice are still lost, two minutes after the teapot is taken to the bedroom" {
   set_time_limit(5m)
@@ -24,8 +23,6 @@ test "few mice are still lost, two minutes after the teapot is taken to the bedr
   world.run_for(120)
   expect world.mice.count(mouse => mouse.mood == :lost) < 20
 }
-
-const chairs = [13, 15, 16, 17]
 
 test "few mice are still lost, five minutes after the teapot is fenced in" {
   set_time_limit(5m)
@@ -141,12 +138,13 @@ test "a mouse that can reach no refuge goes by each for half a minute, from the 
 
   house = house_with(refuges + pen)
   var mouse = penned_mouse(house, seed), seconds_lost: F32 = 0
+  (near, middle, far) = (0, 1, 2)  // The refuges are numbered in the order that they were listed.
   checks: List<(F32, List<Int>)> = [
-    (28, [0]),
-    (35, [1]),
-    (58, [1]),
-    (69, [2]),
-    (88, [2]),
+    (28, [near]),
+    (35, [middle]),
+    (58, [middle]),
+    (69, [far]),
+    (88, [far]),
     (103, []),
     (150, []),
   ]
@@ -170,7 +168,7 @@ fn fenced_house() -> House {
 fn after_giving_up() -> (Mouse, House) {
   fenced = fenced_house()
   var mouse = penned_mouse(fenced, 1)
-  expect refuges_gone_by(fenced, mouse) == [teapot]
+  expect refuges_gone_by(fenced, mouse) == [number_of(fenced, :teapot)]
   stay_lost(edit mouse, fenced, 35)
   house = house_with([(:teapot, 40, 24), (:drum, 90, 27)])
   expect refuges_gone_by(house, mouse) == []
@@ -181,7 +179,7 @@ test "a mouse that has given up on the teapot still rests there if it wanders in
   var (mouse, house) = after_giving_up()
   (mouse.body.heading, mouse.wait) = (0, 60)
   live_until(edit mouse, house, :resting)
-  expect mouse.shelter == teapot
+  expect mouse.shelter == number_of(house, :teapot)
 }
 
 test "a mouse that has given up on the teapot still flees there once it knows a way" {
@@ -191,19 +189,19 @@ test "a mouse that has given up on the teapot still flees there once it knows a 
   fear.startle(edit mouse, 0.1)
   live_until(edit mouse, house, :fleeing)
   live_until(edit mouse, house, :resting)
-  expect mouse.shelter == teapot
+  expect mouse.shelter == number_of(house, :teapot)
 }
 
 test "a mouse that has given up on the teapot goes by it again, once it has rested elsewhere" {
   var (mouse, house) = after_giving_up()
   mouse.body.displace(vec2(85.5, 29.5))
   live_until(edit mouse, house, :resting)
-  expect mouse.shelter == 1
+  expect mouse.shelter == number_of(house, :drum)
 
   live_until(edit mouse, house, :exploring)
   mouse.body.displace(vec2(42.5, 35.5))
   fear.come_to(edit mouse, house)
-  expect mouse.mood == :lost and refuges_gone_by(house, mouse) == [teapot]
+  expect mouse.mood == :lost and refuges_gone_by(house, mouse) == [number_of(house, :teapot)]
 }
 
 // Whether a mouse that's exploring here is ever drawn toward a heap on this tile.

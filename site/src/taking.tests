@@ -3,11 +3,10 @@ import shading { vec2 }
 import ./crumbs { Tally }
 import ./grid
 import ./helpers {
-  house_with, kitchen_box, lead_to, live_until, numbers_of, set_kitchen_box, states_of,
-  with_busy_box,
+  house_with, kitchen_box, lead_to, live_until, mouse_from, number_of, numbers_of, set_kitchen_box,
+  states_of, with_busy_box,
 }
 import ./homes
-import ./mouse { Mouse }
 import ./world { World, fill_hoard, longest_step }
 
 test "a box that's taken leaves its hoard and its sleepers where it stood, and they find homes" {
@@ -70,10 +69,10 @@ test "a box on the spot of another is new, and a mouse that comes home to it set
 
 test "a mouse that comes home to another box isn't frightened, and its outing counts" {
   var house = house_with([(:box, 38, 30)])
-  var mouse = Mouse(house, 0, each(u32(1), 2, 3, 4, 5, 6))
+  var mouse = mouse_from(house, :box, seed: each(u32(1), 2, 3, 4, 5, 6))
   live_until(edit mouse, house, :sniffing)
   lead_to(edit mouse, house, 45, 32)
-  house.remove_box(0)
+  house.remove_box(mouse.home)
   box = house.add_box(38, 30)
   while mouse.mood != :resting {
     mouse.step(house, 1.0 / 30.0)
@@ -87,17 +86,18 @@ test "a mouse that comes home to another box isn't frightened, and its outing co
 
 test "a mouse that's out heads for its box until it meets the floor, and settles where it rests" {
   var house = house_with([(:box, 38, 30), (:teapot, 25, 24)])
-  var mouse = Mouse(house, 0, 1)
+  var mouse = mouse_from(house, :box)
   lead_to(edit mouse, house, 27, 26)
   lead_to(edit mouse, house, 32, 20)
-  house.remove_box(0)
+  house.remove_box(mouse.home)
   homes.head_home(edit mouse)
   live_until(edit mouse, house, :fleeing)
   expect kitchen_box.covers(mouse.body.tile()) and mouse.has_lost_home()
 
   (known, hue) = (mouse.body.chart.stitches.keys(), mouse.hue)
   live_until(edit mouse, house, :resting)
-  expect mouse.home == 1 and mouse.hue == hue and known.all(tile => mouse.body.chart.knows(tile))
+  expect mouse.home == number_of(house, :teapot) and mouse.hue == hue
+  expect known.all(tile => mouse.body.chart.knows(tile))
 }
 
 test "a hoard of any size is spread evenly over where its box stood" (size: u8) {

@@ -1,7 +1,7 @@
 // Zoomed in once, the view is 80 tiles by 50.
 import shading { Vec2, vec2 }
 import test_tabs { BrowserTab, css, wait }
-import ./floor_plan
+import ./floor_plan { armchair, hat, pieces, teapot }
 import ./furniture { Piece }
 import ./tabs {
   Shown, click_at, drag, expect_piece, look, open_house, pass_time, press_arrows, shows_mouse,
@@ -10,10 +10,6 @@ import ./tabs {
 import ./world { World }
 
 with test_tabs
-
-const teapot = floor_plan.pieces[0]
-const hat = floor_plan.pieces[4]
-const armchair = floor_plan.pieces[23]
 
 // Follows the nearest mouse, zooms in, and lets the view settle.
 fn follow_closely(tab: BrowserTab, at: Vec2) {
@@ -35,12 +31,12 @@ test "the view follows a mouse only to the house's edge, so a drag doesn't jump"
   tab = open_house(is_paused: true)
   (x, y) = mouse_nearest(vec2(55, 95))
   follow_closely(tab, vec2(55, 95))
-  expect_piece(tab, armchair, shown: Shown { left: x - 40.0, top: 50.0, scale: 2.0 })
+  expect_piece(tab, pieces[armchair], shown: Shown { left: x - 40.0, top: 50.0, scale: 2.0 })
   look(tab)
   expect shows_mouse(tab, vec2(80, F32(y - 50.0) * 2))
   drag(tab, (100.0, 70.0), (102.0, 70.0))
   tab.press("escape")
-  expect_piece(tab, armchair, shown: Shown { left: x - 41.0, top: 50.0, scale: 2.0 })
+  expect_piece(tab, pieces[armchair], shown: Shown { left: x - 41.0, top: 50.0, scale: 2.0 })
 }
 
 test "after a mouse at the teapot has been followed, Left moves the teapot by one tile" {
@@ -51,7 +47,7 @@ test "after a mouse at the teapot has been followed, Left moves the teapot by on
     follow_closely(tab, vec2(27, 26))
     if lets_go { tab.press("escape") }
     shown = Shown { left: 0.0, top: max(row - 25.0, 0.0), scale: 2.0 }
-    expect_piece(tab, Piece { ..teapot, left: 25 - presses }, shown: shown)
+    expect_piece(tab, Piece { ..pieces[teapot], left: 25 - presses }, shown: shown)
 
     // The ring starts in the middle, at column 40, and comes back to where it was left.
     tab_to_house(tab)
@@ -61,7 +57,7 @@ test "after a mouse at the teapot has been followed, Left moves the teapot by on
     }
 
     for key in ["enter", "left", "enter"] { tab.press(key) }
-    expect_piece(tab, Piece { ..teapot, left: 24 - presses }, shown: shown)
+    expect_piece(tab, Piece { ..pieces[teapot], left: 24 - presses }, shown: shown)
   }
 }
 
@@ -79,7 +75,7 @@ test "the view stays where it's dragged, until another mouse is picked" {
   name = tab.texts(css(".followed h2"))
   drag(tab, (130.0, 20.0), (70.0, 40.0))
   play_for(tab, 5s)
-  expect_piece(tab, hat, shown: Shown { left: x - 10.0, top: 40.0, scale: 2.0 })
+  expect_piece(tab, pieces[hat], shown: Shown { left: x - 10.0, top: 40.0, scale: 2.0 })
   expect name.size == 1 and tab.texts(css(".followed h2")) == name
 
   // The mouse that's nearest to column 83, row 70 soon goes to bed in the middle of the hat.
@@ -88,12 +84,12 @@ test "the view stays where it's dragged, until another mouse is picked" {
   play_for(tab, 2s)
   wait(4s)
   expect tab.texts(css(".followed p")) == ["Resting at home in the straw hat."]
-  expect_piece(tab, hat, shown: Shown { left: 43.5, top: 50.0, scale: 2.0 }, pixels: 5.0)
+  expect_piece(tab, pieces[hat], shown: Shown { left: 43.5, top: 50.0, scale: 2.0 }, pixels: 5.0)
 
   // Only now can the view go far enough south to have it in the middle.
   tab.press("+")
   wait(4s)
-  expect_piece(tab, hat, shown: Shown { left: 63.5, top: 66.0, scale: 4.0 }, pixels: 10.0)
+  expect_piece(tab, pieces[hat], shown: Shown { left: 63.5, top: 66.0, scale: 4.0 }, pixels: 10.0)
 }
 
 // Every way that there is to touch the view, or to drag on it.
@@ -187,7 +183,7 @@ test "every kind of pan stops the view from following, and nothing else does" {
     for key in ["0", "+"] { tab.press(key) }
     wait(4s)
     (left, top) = if gesture.is_pan { (40.0, 25.0) } else { (x - 40.0, 50.0) }
-    expect_piece(tab, armchair, shown: Shown { left, top, scale: 2.0 })
+    expect_piece(tab, pieces[armchair], shown: Shown { left, top, scale: 2.0 })
   }
 }
 
@@ -205,9 +201,9 @@ fn shown_on_phone(tab: BrowserTab, scale: F64) -> Shown {
 test "a tall window opens zoomed in, and one press of Zoom out shows the whole house" {
   set_time_limit(10m)
   tab = open_house(is_paused: true, width: 390, height: 800)
-  expect_piece(tab, armchair, shown: shown_on_phone(tab, 2.0))
+  expect_piece(tab, pieces[armchair], shown: shown_on_phone(tab, 2.0))
   expect tab.is_enabled("Zoom out")
   tab.click("Zoom out")
-  expect_piece(tab, armchair, shown: shown_on_phone(tab, 1.0))
+  expect_piece(tab, pieces[armchair], shown: shown_on_phone(tab, 1.0))
   expect tab.is_disabled("Zoom out")
 }

@@ -1,4 +1,5 @@
 import shading { vec2 }
+import ./floor_plan { drum, empty_hole, kitchen_chair, sofa, teapot }
 import ./helpers { line_between, mouse_at, open_point_near }
 import ./routes
 
@@ -48,10 +49,10 @@ fn sew(edit cloth: Map<Text, Int>, strands: [Strand]) {
 
 test "the strands that are drawn add up to one for each tile that each mouse knows" {
   var world = World(36, 2), drawn = Map<Text, Int>(), whole = Map<Text, Int>()
-  world.nests[0].season_length = 20
+  world.nests[teapot].season_length = 20
   for round in 0..4 {
     world.run_for(15)
-    world.push(floor_plan.refuges_at_nightfall + 2, 28, 10 + round * 6)
+    world.push(kitchen_chair, 28, 10 + round * 6)
     sew(edit drawn, world.take_new_strands().changes)
   }
 
@@ -79,15 +80,16 @@ test "the thread is sewn afresh every minute, and no frame has to do much of tha
 test "a pounce frightens the mice that are near, and no others, and they all get to safety" {
   var world = World(144, 3)
   world.run_for(30)
-  target = world.house.pieces[0].center() + shading.vec2(5, 0)
+  target = world.house.pieces[teapot].center() + shading.vec2(5, 0)
   world.pounce(target)
   while world.kitten.is_leaping() { world.step(longest_step) }
 
   frightened = world.mice.filter(mouse => mouse.is_frightened())
   expect frightened.size >= 5
-  expect frightened.size == world.mice.count(mouse => mouse.home == 0 and mouse.mood != :resting)
+  expect frightened.size
+    == world.mice.count(mouse => mouse.home == teapot and mouse.mood != :resting)
   world.run_for(3)
-  expect world.mice.all(mouse => mouse.home != 0 or mouse.is_hidden)
+  expect world.mice.all(mouse => mouse.home != teapot or mouse.is_hidden)
 }
 
 // Puts the world's only mouse down here, and lets one step go by.
@@ -128,14 +130,14 @@ test "anywhere, the kitten is smelled just if she's in range with no wall betwee
 test "mice that are carried off in their home start again where it's put down" {
   var world = World(144, 4)
   world.run_for(20)
-  sleepers = world.mice.count(mouse => mouse.home == 0 and mouse.mood == :resting)
-  world.push(0, 40, 36)
-  new_place = world.house.pieces[0]
+  sleepers = world.mice.count(mouse => mouse.home == teapot and mouse.mood == :resting)
+  world.push(teapot, 40, 36)
+  new_place = world.house.pieces[teapot]
   expect world.mice.count(mouse => new_place.covers(mouse.body.tile())) == sleepers > 3
 
   // Those who were out at the time come back to nothing, and have to sniff it out.
   world.run_for(90)
-  for mouse in world.mice.filter(mouse => mouse.home == 0) {
+  for mouse in world.mice.filter(mouse => mouse.home == teapot) {
     expect new_place.covers(if mouse.is_hidden { mouse.body.tile() } else { mouse.bed })
   }
 }
@@ -143,7 +145,6 @@ test "mice that are carried off in their home start again where it's put down" {
 test "a sofa that's put down on a blossom sweeps its mice aside, and frightens them" {
   var world = World(144, 5)
   world.run_for(20)
-  sofa = floor_plan.pieces.find_where(piece => piece.kind == :sofa) else panic("there's a sofa")
   area = grid.Area { left: 18, top: 75, width: 20, height: 8 }
   in_the_way = world.mice.count(mouse => area.has(mouse.body.tile()))
   world.push(sofa, area.left, area.top)
@@ -154,33 +155,33 @@ test "a sofa that's put down on a blossom sweeps its mice aside, and frightens t
 test "when a nest's season ends, pups of a new color take over, and no other nest changes" {
   var world = World(72, 6)
   world.run_for(60)
-  first_hue = world.nests[0].hue
-  world.nests[0].season_length = 0
+  first_hue = world.nests[teapot].hue
+  world.nests[teapot].season_length = 0
   world.run_for(100)
-  expect world.mice.size == 72 and (world.nests[0].hue - first_hue).abs() > 0.15
+  expect world.mice.size == 72 and (world.nests[teapot].hue - first_hue).abs() > 0.15
   for mouse in world.mice {
-    if mouse.home == 0 {
-      expect mouse.seconds_in_home < 100 and (mouse.hue - world.nests[0].hue).abs() < 0.2
+    if mouse.home == teapot {
+      expect mouse.seconds_in_home < 100 and (mouse.hue - world.nests[teapot].hue).abs() < 0.2
     }
   }
 
-  expect world.mice.count(mouse => mouse.home == 1 and mouse.seconds_in_home > 159) == 10
+  expect world.mice.count(mouse => mouse.home == drum and mouse.seconds_in_home > 159) == 10
 }
 
 test "mice find an empty hole next door, and some of them move in" {
   var world = World(144, 7)
-  world.push(1, 106, 7)
+  world.push(drum, 106, 7)
   world.run_for(1)
-  expect world.nests[9].residents == 0
+  expect world.nests[empty_hole].residents == 0
   world.run_for(120)
-  expect 0 < world.nests[9].residents < 20
+  expect 0 < world.nests[empty_hole].residents < 20
 }
 
 test "no mouse stays lost once it knows a way, when a sofa is put down on a full blossom" {
   set_time_limit(5m)
   var world = World.at_nightfall(), most_lost = 0
   world.run_for(30)
-  world.push(22, 17, 76)
+  world.push(sofa, 17, 76)
   for _ in 0..20 * 30 {
     world.step(1.0 / 30.0)
     most_lost = max(most_lost, world.mice.count(mouse => mouse.mood == :lost))
