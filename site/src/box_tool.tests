@@ -4,8 +4,8 @@ import ./grid
 import ./helpers { kitchen_box }
 import ./luck { Luck }
 import ./tabs {
-  brightness, click_at, color_on, colors_near, drag, figures, is_golden, look, open_house,
-  outline_at, pass_time, point_at,
+  brightness, click_at, click_once, color_on, colors_near, drag, expect_refusal, figures, hurry_for,
+  is_golden, look, open_house, outline_at, point_at,
 }
 import ./world { World }
 
@@ -88,9 +88,7 @@ test "a new box is red on a mouse's map, shows its hoard, and spills it when it'
   tab.click("Stop following")
   look(tab)
   expect not is_golden(color_on(tab, 40.0, 32.0))
-  tab.click("Hurry")
-  pass_time(tab, 15s)
-  tab.click("Pause")
+  hurry_for(tab, 15s)
   look(tab)
   expect is_golden(color_on(tab, 40.0, 32.0))
 
@@ -102,13 +100,6 @@ test "a new box is red on a mouse's map, shows its hoard, and spills it when it'
   spilled = after[0] - before[0]
   expect spilled > 0 and after[1..] == [before[1], before[2] - spilled, before[3]]
   expect not shows_box(tab, 40.0, 32.0) and tab.texts(css(".boxes")) == ["0 boxes of 8"]
-}
-
-// It waits first, so as not to make a double-click.
-fn box_at(tab: BrowserTab, x: F64, y: F64) {
-  wait(500ms)
-  click_at(tab, x, y)
-  wait(35ms)
 }
 
 fn press_u(tab: BrowserTab) {
@@ -126,9 +117,9 @@ test "Put back is enabled just while a box is waiting, and U works with any tool
   press_u(tab)
   expect_panel(tab, "0 boxes of 8", false)
   tab.click("Box")
-  box_at(tab, 40.0, 32.0)
+  click_once(tab, 40.0, 32.0)
   expect_panel(tab, "1 box of 8", false)
-  box_at(tab, 40.0, 32.0)
+  click_once(tab, 40.0, 32.0)
   expect_panel(tab, "0 boxes of 8", true)
 
   tab.click("Kitten")
@@ -143,13 +134,13 @@ test "Put back returns the last box to where it was moved, and the keys work on 
   set_time_limit(10m)
   tab = open_house(is_paused: true)
   tab.click("Box")
-  box_at(tab, 40.0, 32.0)
-  box_at(tab, 20.0, 40.0)
+  click_once(tab, 40.0, 32.0)
+  click_once(tab, 20.0, 40.0)
   tab.click("Move")
   drag(tab, (20.0, 40.0), (102.0, 18.0))
   tab.click("Box")
-  box_at(tab, 40.0, 32.0)
-  box_at(tab, 102.0, 18.0)
+  click_once(tab, 40.0, 32.0)
+  click_once(tab, 102.0, 18.0)
   tab.click("Put back")
   wait(35ms)
   press_u(tab)
@@ -162,21 +153,21 @@ test "Put back returns the last box to where it was moved, and the keys work on 
   expect tab.texts(css(".tools [aria-pressed=true]")) == ["Crumbs"]
 }
 
-fn expect_refusal(tab: BrowserTab, reason: Str, count: Str) {
+fn expect_cannot_put_back(tab: BrowserTab, reason: Str, count: Str) {
   tab.click("Put back")
   wait(35ms)
-  expect tab.texts(css(".toast")).any(text => text.contains("The box can't go back. {reason}"))
-  expect_panel(tab, count, true)
+  expect_refusal(tab, "The box can't go back. {reason}", count)
+  expect not tab.is_disabled("Put back")
 }
 
 test "the page says why a box can't be put back, and it can be tried again" {
   set_time_limit(10m)
   tab = open_house(is_paused: true)
   tab.click("Box")
-  for _ in 0..2 { box_at(tab, 40.0, 32.0) }
+  for _ in 0..2 { click_once(tab, 40.0, 32.0) }
   tab.click("Move")
   drag(tab, (7.0, 40.0), (40.0, 32.0))
-  expect_refusal(tab, "The chair is in the way.", "0 boxes of 8")
+  expect_cannot_put_back(tab, "The chair is in the way.", "0 boxes of 8")
   drag(tab, (40.0, 32.0), (7.0, 40.0))
   tab.click("Put back")
   look(tab)
@@ -184,13 +175,13 @@ test "the page says why a box can't be put back, and it can be tried again" {
   expect shows_box(tab, 40.0, 32.0)
 
   tab.click("Box")
-  for _ in 0..2 { box_at(tab, 40.0, 32.0) }
-  expect_refusal(tab, "Another box is in the way. Drag it aside with Move.", "1 box of 8")
+  for _ in 0..2 { click_once(tab, 40.0, 32.0) }
+  expect_cannot_put_back(tab, "Another box is in the way. Drag it aside with Move.", "1 box of 8")
 
-  for k in 0..7 { box_at(tab, 48.0 - F64(k) * 4.0, 40.0) }
-  box_at(tab, 48.0, 40.0)
-  box_at(tab, 18.0, 60.0)
-  expect_refusal(tab, "All 8 boxes are out.", "8 boxes of 8")
+  for k in 0..7 { click_once(tab, 48.0 - F64(k) * 4.0, 40.0) }
+  click_once(tab, 48.0, 40.0)
+  click_once(tab, 18.0, 60.0)
+  expect_cannot_put_back(tab, "All 8 boxes are out.", "8 boxes of 8")
   expect not tab.texts(css(".toast")).any(text => text.contains("take it away"))
 }
 
@@ -212,11 +203,9 @@ test "with eight boxes out, a double-click or a double-tap takes one, and U brin
   tab.click("Crumbs")
   for _ in 0..5 { click_at(tab, 40.0, 32.0) }
   tab.click("Box")
-  box_at(tab, 40.0, 32.0)
-  tab.click("Hurry")
-  pass_time(tab, 10s)
-  tab.click("Pause")
-  for k in 0..7 { box_at(tab, 48.0 - F64(k) * 4.0, 40.0) }
+  click_once(tab, 40.0, 32.0)
+  hurry_for(tab, 10s)
+  for k in 0..7 { click_once(tab, 48.0 - F64(k) * 4.0, 40.0) }
   crumbs = figures(tab, ".ledger")
 
   for is_finger in [false, true] {
@@ -260,7 +249,7 @@ test "a double-click sets down one box, and the outline promises nothing that's 
   expect_panel(tab, "4 boxes of 8", true)
 
   // The ring is in the middle of the hall. Neither it nor its outline waits after a click or a key.
-  box_at(tab, 80.0, 50.0)
+  click_once(tab, 80.0, 50.0)
   tab.press("enter")
   look(tab)
   expect outline_at(tab, 80.0, 50.0) == :white

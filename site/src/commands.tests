@@ -1,5 +1,7 @@
 import test_tabs { BrowserTab, TestColor, becomes_true, css, open_blank_tab, open_tab, wait }
-import ./tabs { click_at, color_on, drag, figures, is_ginger, look, lose_gpu, open_house }
+import ./tabs {
+  click_at, click_once, color_on, drag, figures, is_ginger, look, lose_gpu, open_house,
+}
 
 with test_tabs
 
@@ -36,11 +38,7 @@ test "every key works whichever button has the focus" {
 
   // A box is set down and taken, since Put back can't have the focus while it's disabled.
   tab.click("Box")
-  for _ in 0..2 {
-    click_at(tab, 40.0, 32.0)
-    wait(550ms)
-  }
-
+  for _ in 0..2 { click_once(tab, 40.0, 32.0) }
   tab.click("Zoom in")
   for button in ["Zoom in", "Zoom out"] + tab.texts(css("aside button")) {
     tab.focus(button)

@@ -1,3 +1,12 @@
+// Puts new crumbs in a hoard, by way of the first mouse's mouth.
+pub fn fill_hoard(edit crumbs: Crumbs, refuge: Size, count: Size) {
+  for _ in 0..count {
+    crumbs.drop(0)
+    crumbs.pick_up(0, 0)
+    crumbs.hoard(0, refuge)
+  }
+}
+
 test "a crumb goes from the floor to a mouth, to a hoard, and is eaten" {
   var crumbs = Crumbs(2, 2)
   for _ in 0..10 { crumbs.drop(7) }
@@ -28,12 +37,7 @@ test "an empty hoard feeds nobody" {
 // Five crumbs have been spilled on this tile, from the first of two hoards.
 fn spilled_on(tile: Tile) -> Crumbs {
   var crumbs = Crumbs(1, 2)
-  for _ in 0..5 {
-    crumbs.drop(tile)
-    crumbs.pick_up(0, tile)
-    crumbs.hoard(0, 0)
-  }
-
+  fill_hoard(edit crumbs, 0, 5)
   crumbs.spill_hoard(0, [tile])
   crumbs
 }

@@ -9,17 +9,11 @@ import ./furniture { Piece }
 import ./grid
 import ./tabs {
   brightness, click_at, color_on, colors_near, figures, is_golden, look, magnified_color, magnify,
-  open_house,
+  open_house, play_for,
 }
 import ./world { World }
 
 with test_tabs
-
-fn play_for(tab: BrowserTab, time: Duration) {
-  tab.click("Play")
-  wait(time)
-  tab.click("Pause")
-}
 
 // Waits for the camera to drift until the followed mouse is in the middle, and looks all around it.
 fn shows_crumb_at_nose(tab: BrowserTab) -> Bool {

@@ -1,7 +1,8 @@
+import ./crumbs { fill_hoard }
 import ./helpers { house_with, mouse_from, stroll }
 import ./fear
 
-fn pass_time(edit mouse: Mouse, house: House, edit crumbs: Crumbs, seconds: Int) {
+fn forage_for(edit mouse: Mouse, house: House, edit crumbs: Crumbs, seconds: Int) {
   for _ in 0..seconds * 30 {
     mouse.step(house, 1.0 / 30.0)
     forage(edit mouse, 0, house, edit crumbs)
@@ -12,7 +13,7 @@ test "a mouse that finds a heap keeps going back until it has carried it all hom
   house = house_with([(:teapot, 25, 24)])
   var mouse = mouse_from(house, :teapot), crumbs = Crumbs(1, 1)
   for _ in 0..8 { crumbs.drop(grid.tile_at(32, 26)) }
-  pass_time(edit mouse, house, edit crumbs, 150)
+  forage_for(edit mouse, house, edit crumbs, 150)
   expect crumbs.tally().on_floor == 0 and crumbs.hoards[mouse.home] + crumbs.eaten == 8
 }
 
@@ -24,7 +25,7 @@ test "a frightened mouse drops its crumb where it stands" {
   stroll(edit mouse, house, 0, 10)
   where_it_stood = mouse.body.tile()
   fear.startle(edit mouse, 0.2)
-  pass_time(edit mouse, house, edit crumbs, 3)
+  forage_for(edit mouse, house, edit crumbs, 3)
   expect mouse.is_hidden and crumbs.floor[where_it_stood] == 1 and crumbs.hoards.values() == [0]
 }
 
@@ -34,14 +35,9 @@ test "a well-fed mouse grows bolder than a hungry one" {
   var hungry = mouse_from(house, :teapot)
   var full = Crumbs(1, 1)
   var bare = Crumbs(1, 1)
-  for _ in 0..500 {
-    full.drop(0)
-    full.pick_up(0, 0)
-    full.hoard(0, 0)
-  }
-
-  pass_time(edit fed, house, edit full, 60)
-  pass_time(edit hungry, house, edit bare, 60)
+  fill_hoard(edit full, fed.home, 500)
+  forage_for(edit fed, house, edit full, 60)
+  forage_for(edit hungry, house, edit bare, 60)
   expect full.eaten >= 2 and fed.confidence > hungry.confidence + 4
 }
 

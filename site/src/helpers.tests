@@ -3,10 +3,11 @@ import ./chart { Chart }
 import ./floor_plan
 import ./furniture { Kind, Piece }
 import ./grid { Area, Side, Tile }
+import ./homes
 import ./house { House }
 import ./luck { Luck }
 import ./mouse { Mood, Mouse }
-import ./world { World, fill_hoard, longest_step }
+import ./world { World, longest_step, stock }
 
 pub const kitchen_box = Piece { kind: :box, left: 38, top: 30 }
 
@@ -44,7 +45,7 @@ pub fn with_busy_box() -> (World, Size) {
     world.step(longest_step)
   }
 
-  fill_hoard(edit world, box, 30 - world.crumbs.hoards[box])
+  stock(edit world, box, 30 - world.crumbs.hoards[box])
   (world, box)
 }
 
@@ -155,4 +156,15 @@ pub fn live_until(edit mouse: Mouse, house: House, mood: Mood) {
   }
 
   expect mouse.mood == mood
+}
+
+// Leads a mouse from the kitchen box through the teapot, takes the box away, and lets the mouse run
+// home to the bare floor.
+pub fn find_box_gone(edit mouse: Mouse, edit house: House) {
+  lead_to(edit mouse, house, 27, 26)
+  lead_to(edit mouse, house, 32, 20)
+  house.remove_box(mouse.home)
+  homes.head_home(edit mouse)
+  live_until(edit mouse, house, :fleeing)
+  expect kitchen_box.covers(mouse.body.tile()) and mouse.has_lost_home()
 }

@@ -1,4 +1,4 @@
-import ./helpers { house_with, kitchen_box, lead_to, live_until, number_of }
+import ./helpers { find_box_gone, house_with, live_until, number_of }
 
 test "a home that has gone doesn't become the outpost of a mouse that settles elsewhere" {
   var house = house_with([(:box, 38, 30), (:teapot, 25, 24)])
@@ -6,13 +6,7 @@ test "a home that has gone doesn't become the outpost of a mouse that settles el
   var mouse = Mouse(house, box, 1)
   live_until(edit mouse, house, :exploring)
   expect mouse.haunts.map(haunt => haunt.refuge) == [box]
-  lead_to(edit mouse, house, 27, 26)
-  lead_to(edit mouse, house, 32, 20)
-
-  house.remove_box(box)
-  head_home(edit mouse)
-  live_until(edit mouse, house, :fleeing)
-  expect kitchen_box.covers(mouse.body.tile())
+  find_box_gone(edit mouse, edit house)
   live_until(edit mouse, house, :resting)
   expect mouse.home == teapot and mouse.outpost() is none
 

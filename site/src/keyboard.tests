@@ -2,8 +2,8 @@
 import test_tabs { BrowserTab, css, wait }
 import ./furniture { Piece }
 import ./tabs {
-  brightness, click_at, color_on, expect_piece, figures, is_ginger, is_golden, look, open_house,
-  outline_at, pass_time, press_arrows, tab_to_house,
+  brightness, click_at, color_on, expect_piece, expect_refusal, figures, is_ginger, is_golden, look,
+  open_house, outline_at, pass_time, press_arrows, tab_to_house,
 }
 import ./tools { Tool }
 
@@ -13,6 +13,12 @@ fn take_ring_to(tab: BrowserTab, edit ring_at: (Int, Int), x: Int, y: Int) {
   press_arrows(tab, x - ring_at.0, "left", "right")
   press_arrows(tab, y - ring_at.1, "up", "down")
   ring_at = (x, y)
+}
+
+fn enter_at(tab: BrowserTab, edit ring_at: (Int, Int), x: Int, y: Int) {
+  take_ring_to(tab, edit ring_at, x, y)
+  tab.press("enter")
+  wait(35ms)
 }
 
 test "every tool can be used anywhere by the keys alone" {
@@ -70,9 +76,7 @@ fn expect_kitten_pounces(tab: BrowserTab, edit ring_at: (Int, Int)) {
 
 // It's the same mouse that a click there picks.
 fn expect_mouse_is_followed(tab: BrowserTab, edit ring_at: (Int, Int)) {
-  take_ring_to(tab, edit ring_at, 33, 29)
-  tab.press("enter")
-  wait(35ms)
+  enter_at(tab, edit ring_at, 33, 29)
   by_keys = tab.texts(css(".followed"))
   tab.press("escape")
   wait(35ms)
@@ -82,37 +86,26 @@ fn expect_mouse_is_followed(tab: BrowserTab, edit ring_at: (Int, Int)) {
   expect tab.texts(css(".followed")) == by_keys
 }
 
-fn box_at(tab: BrowserTab, edit ring_at: (Int, Int), x: Int, y: Int) {
-  take_ring_to(tab, edit ring_at, x, y)
-  tab.press("enter")
-  wait(35ms)
-}
-
-fn expect_refusal(tab: BrowserTab, reason: Str, count: Str) {
-  expect tab.texts(css(".toast")).any(text => text.contains(reason))
-  expect tab.texts(css(".boxes")) == [count]
-}
-
 // The sofa has been moved by now.
 fn expect_boxes_come_and_go(tab: BrowserTab, edit ring_at: (Int, Int)) {
-  box_at(tab, edit ring_at, 18, 60)
+  enter_at(tab, edit ring_at, 18, 60)
   expect_refusal(tab, "The sofa is in the way.", "0 boxes of 8")
-  box_at(tab, edit ring_at, 27, 26)
+  enter_at(tab, edit ring_at, 27, 26)
   expect_refusal(tab, "The teapot is in the way.", "0 boxes of 8")
-  box_at(tab, edit ring_at, 51, 35)
+  enter_at(tab, edit ring_at, 51, 35)
   expect_refusal(tab, "A wall is in the way.", "0 boxes of 8")
 
-  for k in 0..8 { box_at(tab, edit ring_at, 48 - k * 4, 40) }
-  box_at(tab, edit ring_at, 40, 32)
+  for k in 0..8 { enter_at(tab, edit ring_at, 48 - k * 4, 40) }
+  enter_at(tab, edit ring_at, 40, 32)
   expect_refusal(tab, "All 8 boxes are out.", "8 boxes of 8")
   look(tab)
   expect outline_at(tab, 40.0, 32.0) == :red
-  box_at(tab, edit ring_at, 40, 40)
+  enter_at(tab, edit ring_at, 40, 40)
   expect tab.texts(css(".boxes")) == ["7 boxes of 8"]
   take_ring_to(tab, edit ring_at, 40, 32)
   look(tab)
   expect outline_at(tab, 40.0, 32.0) == :green
-  box_at(tab, edit ring_at, 40, 32)
+  enter_at(tab, edit ring_at, 40, 32)
   expect tab.texts(css(".boxes")) == ["8 boxes of 8"]
 }
 

@@ -1,13 +1,13 @@
 import ./floor_plan { basket, teapot }
 import ./helpers { set_kitchen_box }
-import ./world { World, fill_hoard }
+import ./world { World, stock }
 
 test "a box has room for one more mouse for every two whole crumbs in its hoard" {
   var world = World(2000, 1)
   box = set_kitchen_box(edit world)
-  fill_hoard(edit world, box, 30)
+  stock(edit world, box, 30)
   expect room_in(world.nests, box, world.crumbs) == 75
-  fill_hoard(edit world, box, 1)
+  stock(edit world, box, 1)
   expect room_in(world.nests, box, world.crumbs) == 75
 }
 

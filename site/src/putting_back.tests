@@ -5,14 +5,13 @@ import ./crumbs { Tally }
 import ./floor_plan { kitchen_chair }
 import ./furniture { Piece }
 import ./helpers {
-  expect_same, half_a_minute_in, house_with, kitchen_box, lead_to, live_until, mouse_from,
-  number_of, numbers_of, set_kitchen_box, states_of, with_busy_box,
+  expect_same, find_box_gone, half_a_minute_in, house_with, kitchen_box, lead_to, live_until,
+  mouse_from, number_of, numbers_of, set_kitchen_box, states_of, with_busy_box,
 }
-import ./homes
 import ./house { House, Refusal }
 import ./mouse { Mouse }
 import ./portrait { Portrait }
-import ./world { World, end_season, fill_hoard, longest_step, put_mouse }
+import ./world { World, end_season, longest_step, put_mouse, stock }
 
 fn crumbs_in_its_place(world: World) -> Int {
   kitchen_box.tiles().sum(tile => world.crumbs.floor[tile])
@@ -53,7 +52,7 @@ test "crumbs that were dropped in its place are swept aside, and don't go into i
 ) {
   var world = World(36, seed)
   box = set_kitchen_box(edit world)
-  fill_hoard(edit world, box, 30)
+  stock(edit world, box, 30)
   tally = world.crumbs.tally()
   world.take_box(box)
   world.scatter(vec2(40.5, 32.5), 40, 3.5)
@@ -100,7 +99,7 @@ test "only the last box that was taken is put back, where it then stood, and onl
 test "a box that has been put back can be moved, taken and put back again" {
   var world = World(36, 1)
   box = set_kitchen_box(edit world)
-  fill_hoard(edit world, box, 30)
+  stock(edit world, box, 30)
   for left in [30, 20, 12] {
     world.push(box, left, 40)
     world.take_box(box)
@@ -113,7 +112,7 @@ test "a box that has been put back can be moved, taken and put back again" {
 test "a chair in its place refuses it until the chair is moved, and it still gets its hoard" {
   var world = World(36, 1)
   box = set_kitchen_box(edit world)
-  fill_hoard(edit world, box, 30)
+  stock(edit world, box, 30)
   world.take_box(box)
   world.push(kitchen_chair, 38, 30)
   blocked = copy world
@@ -129,7 +128,7 @@ test "a chair in its place refuses it until the chair is moved, and it still get
 test "a box that's set down in its place is new, and refuses it until that one is moved" {
   var world = World(36, 1)
   box = set_kitchen_box(edit world)
-  fill_hoard(edit world, box, 30)
+  stock(edit world, box, 30)
   world.take_box(box)
   other = set_kitchen_box(edit world)
   expect other != box and world.put_back() fails Refusal.in_the_way(:box)
@@ -179,24 +178,13 @@ test "residents that were turned out are soon resting in it again, and haven't l
   }
 }
 
-// It's a resident, and has come back to find bare floor. It knows the way to the teapot.
-fn homeless_mouse(edit house: House) -> Mouse {
-  var mouse = mouse_from(house, :box)
-  lead_to(edit mouse, house, 27, 26)
-  lead_to(edit mouse, house, 32, 20)
-  house.remove_box(mouse.home)
-  homes.head_home(edit mouse)
-  live_until(edit mouse, house, :fleeing)
-  expect mouse.has_lost_home()
-  mouse
-}
-
 type Whereabouts = in_its_place | gone_off | settled
 
 test "a resident that missed it settles in the next refuge that it rests in, and stays there" {
   var house = house_with([(:box, 38, 30), (:teapot, 25, 24)])
   box = number_of(house, :box)
-  var mouse = homeless_mouse(edit house)
+  var mouse = mouse_from(house, :box)
+  find_box_gone(edit mouse, edit house)
   whereabouts = each(Whereabouts.all)
   match whereabouts {
     :in_its_place => {}

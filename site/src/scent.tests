@@ -17,8 +17,7 @@ import ./world { World, longest_step }
 
 test "few mice are still lost, two minutes after the teapot is taken to the bedroom" {
   set_time_limit(5m)
-  var world = World.at_nightfall()
-  world.run_for(30)
+  var world = half_a_minute_in()
   world.push(teapot, 130, 55)
   world.run_for(120)
   expect world.mice.count(mouse => mouse.mood == :lost) < 20

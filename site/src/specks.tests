@@ -4,17 +4,10 @@ import math { tau }
 import shading { Vec2, direction, vec2 }
 import test_tabs { BrowserTab, css, wait }
 import ./tabs {
-  brightness, color_on, drag, look, lose_gpu, magnified_color, magnify, open_house, pass_time,
+  brightness, color_on, drag, hurry_for, look, lose_gpu, magnified_color, magnify, open_house,
 }
 
 with test_tabs
-
-// Plays for this long in a hurry, and pauses.
-fn play(tab: BrowserTab, time: Duration) {
-  tab.click("Hurry")
-  pass_time(tab, time / 4)
-  tab.click("Pause")
-}
 
 // Draws all the while, so that no strand is skipped. A small window makes that quicker.
 fn with_drawing(tab: BrowserTab, steps: fn()) {
@@ -47,10 +40,10 @@ test "the specks that a season leaves are gone five minutes later" {
   set_time_limit(20m)
   pile = vec2(27, 73)
   tab = open_house(is_paused: true)
-  play(tab, 155s)
+  hurry_for(tab, 155s / 4)
   drag(tab, (27.0, 73.0), (45.0, 85.0))
   lose_gpu(tab)
-  with_drawing(tab, () => play(tab, 305s))
+  with_drawing(tab, () => hurry_for(tab, 305s / 4))
   magnify(tab, pile)
   expect count_leftovers(tab, () => pixels_around(tab, pile)) == 0
 }
@@ -60,8 +53,8 @@ test "the specks that a season leaves are gone five minutes later" {
 test "whatever is wrong with the thread is put right within 80 seconds of play" {
   set_time_limit(20m)
   tab = open_house(is_paused: true)
-  play(tab, 170s)  // A spare is half sewn by now, so that's spoiled too.
-  with_drawing(tab, () => play(tab, 80s))
+  hurry_for(tab, 170s / 4)  // A spare is half sewn by now, so that's spoiled too.
+  with_drawing(tab, () => hurry_for(tab, 80s / 4))
   all_over = List.filled_by(26 * 16, k => (F64(k % 26) * 6.0 + 5.0, F64(k / 26) * 6.0 + 5.0))
   expect count_leftovers(tab, () => all_over.map(((x, y)) => brightness(color_on(tab, x, y)))) == 0
 }
@@ -81,7 +74,7 @@ test "no frame shows a blossom dimmed or doubled while the thread is sewn afresh
   tab = open_house(is_paused: true)
   var seen = List<Int>()
   with_drawing(tab, () => {
-    play(tab, 36s)
+    hurry_for(tab, 36s / 4)
     tab.click("Hurry")
     tab.set_frame_rate(15)
     for _ in 0..105 {

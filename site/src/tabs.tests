@@ -33,6 +33,20 @@ pub fn pass_time(tab: BrowserTab, time: Duration) {
   wait(100ms)
 }
 
+// Plays for exactly this long, and pauses.
+pub fn play_for(tab: BrowserTab, time: Duration) {
+  tab.click("Play")
+  wait(time)
+  tab.click("Pause")
+}
+
+// Plays for four times this long, in few frames, and pauses.
+pub fn hurry_for(tab: BrowserTab, time: Duration) {
+  tab.click("Hurry")
+  pass_time(tab, time)
+  tab.click("Pause")
+}
+
 // x and y are in tiles.
 pub fn color_on(tab: BrowserTab, x: F64, y: F64) -> TestColor {
   tab.color_at(css("canvas"), x * pixels_per_tile, y * pixels_per_tile)
@@ -46,6 +60,13 @@ pub fn click_at(tab: BrowserTab, x: F64, y: F64) {
   point_at(tab, x, y)
   tab.pointer_down()
   tab.pointer_up()
+}
+
+// It waits first, so as not to make a double-click.
+pub fn click_once(tab: BrowserTab, x: F64, y: F64) {
+  wait(500ms)
+  click_at(tab, x, y)
+  wait(35ms)
 }
 
 pub fn drag(tab: BrowserTab, from: (F64, F64), to: (F64, F64)) {
@@ -179,4 +200,10 @@ pub fn outline_at(tab: BrowserTab, x: F64, y: F64) -> Outline {
 // The numbers in one of the panel's lists.
 pub fn figures(tab: BrowserTab, section: Str) -> List<Int> {
   tab.texts(css("{section} dd")).filter_map(text => text.replace(",", "").to_int())
+}
+
+// A notice gives this reason, and the panel has this count of boxes.
+pub fn expect_refusal(tab: BrowserTab, reason: Str, count: Str) {
+  expect tab.texts(css(".toast")).any(text => text.contains(reason))
+  expect tab.texts(css(".boxes")) == [count]
 }

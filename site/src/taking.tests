@@ -3,11 +3,10 @@ import shading { vec2 }
 import ./crumbs { Tally }
 import ./grid
 import ./helpers {
-  house_with, kitchen_box, lead_to, live_until, mouse_from, number_of, numbers_of, set_kitchen_box,
-  states_of, with_busy_box,
+  find_box_gone, house_with, kitchen_box, lead_to, live_until, mouse_from, number_of, numbers_of,
+  set_kitchen_box, states_of, with_busy_box,
 }
-import ./homes
-import ./world { World, fill_hoard, longest_step }
+import ./world { World, longest_step, stock }
 
 test "a box that's taken leaves its hoard and its sleepers where it stood, and they find homes" {
   set_time_limit(5m)
@@ -87,12 +86,7 @@ test "a mouse that comes home to another box isn't frightened, and its outing co
 test "a mouse that's out heads for its box until it meets the floor, and settles where it rests" {
   var house = house_with([(:box, 38, 30), (:teapot, 25, 24)])
   var mouse = mouse_from(house, :box)
-  lead_to(edit mouse, house, 27, 26)
-  lead_to(edit mouse, house, 32, 20)
-  house.remove_box(mouse.home)
-  homes.head_home(edit mouse)
-  live_until(edit mouse, house, :fleeing)
-  expect kitchen_box.covers(mouse.body.tile()) and mouse.has_lost_home()
+  find_box_gone(edit mouse, edit house)
 
   (known, hue) = (mouse.body.chart.stitches.keys(), mouse.hue)
   live_until(edit mouse, house, :resting)
@@ -103,7 +97,7 @@ test "a mouse that's out heads for its box until it meets the floor, and settles
 test "a hoard of any size is spread evenly over where its box stood" (size: u8) {
   var world = World(1, 1)
   box = set_kitchen_box(edit world)
-  fill_hoard(edit world, box, size)
+  stock(edit world, box, size)
   world.take_box(box)
   spilled = kitchen_box.tiles().map(tile => world.crumbs.floor[tile])
   expect spilled.sum() == size and spilled.all(count => count - size / 16 is 0 | 1)

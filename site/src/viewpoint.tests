@@ -4,7 +4,7 @@ import test_tabs { BrowserTab, css, wait }
 import ./floor_plan { armchair, hat, pieces, teapot }
 import ./furniture { Piece }
 import ./tabs {
-  Shown, click_at, drag, expect_piece, look, open_house, pass_time, press_arrows, shows_mouse,
+  Shown, click_at, drag, expect_piece, look, open_house, play_for, press_arrows, shows_mouse,
   tab_to_house,
 }
 import ./world { World }
@@ -61,12 +61,6 @@ test "after a mouse at the teapot has been followed, Left moves the teapot by on
   }
 }
 
-fn play_for(tab: BrowserTab, time: Duration) {
-  tab.press("p")
-  pass_time(tab, time)
-  tab.press("p")
-}
-
 test "the view stays where it's dragged, until another mouse is picked" {
   set_time_limit(10m)
   tab = open_house(is_paused: true)
@@ -74,14 +68,14 @@ test "the view stays where it's dragged, until another mouse is picked" {
   follow_closely(tab, vec2(55, 95))
   name = tab.texts(css(".followed h2"))
   drag(tab, (130.0, 20.0), (70.0, 40.0))
-  play_for(tab, 5s)
+  play_for(tab, 5100ms)
   expect_piece(tab, pieces[hat], shown: Shown { left: x - 10.0, top: 40.0, scale: 2.0 })
   expect name.size == 1 and tab.texts(css(".followed h2")) == name
 
   // The mouse that's nearest to column 83, row 70 soon goes to bed in the middle of the hat.
   tab.press("4")
   click_at(tab, 76.0, 60.0)
-  play_for(tab, 2s)
+  play_for(tab, 2100ms)
   wait(4s)
   expect tab.texts(css(".followed p")) == ["Resting at home in the straw hat."]
   expect_piece(tab, pieces[hat], shown: Shown { left: 43.5, top: 50.0, scale: 2.0 }, pixels: 5.0)

@@ -1,18 +1,15 @@
 import shading { vec2 }
+import ./crumbs { fill_hoard }
 import ./floor_plan { drum, empty_hole, kitchen_chair, sofa, teapot }
-import ./helpers { line_between, mouse_at, open_point_near }
+import ./helpers { half_a_minute_in, line_between, mouse_at, open_point_near }
 import ./routes
 
 // These set a scene for the tests in other files.
 pub fn put_mouse(edit world: World, number: Size, take mouse: Mouse) { world.mice[number] = mouse }
 pub fn end_season(edit world: World, refuge: Size) { world.nests[refuge].season_length = 0 }
 
-pub fn fill_hoard(edit world: World, refuge: Size, count: Size) {
-  for _ in 0..count {
-    world.crumbs.drop(0)
-    world.crumbs.pick_up(0, 0)
-    world.crumbs.hoard(0, refuge)
-  }
+pub fn stock(edit world: World, refuge: Size, count: Size) {
+  fill_hoard(edit world.crumbs, refuge, count)
 }
 
 fn average(world: World, measure: fn(Mouse) -> F32) -> F32 {
@@ -179,8 +176,7 @@ test "mice find an empty hole next door, and some of them move in" {
 
 test "no mouse stays lost once it knows a way, when a sofa is put down on a full blossom" {
   set_time_limit(5m)
-  var world = World.at_nightfall(), most_lost = 0
-  world.run_for(30)
+  var world = half_a_minute_in(), most_lost = 0
   world.push(sofa, 17, 76)
   for _ in 0..20 * 30 {
     world.step(1.0 / 30.0)
