@@ -1,12 +1,17 @@
 import shading { vec2 }
 import ./crumbs { fill_hoard }
-import ./floor_plan { drum, empty_hole, kitchen_chair, sofa, teapot }
+import ./floor_plan { drum, empty_hole, sofa, teapot }
 import ./helpers { half_a_minute_in, line_between, mouse_at, open_point_near }
 import ./routes
 
 // These set a scene for the tests in other files.
 pub fn put_mouse(edit world: World, number: Size, take mouse: Mouse) { world.mice[number] = mouse }
-pub fn end_season(edit world: World, refuge: Size) { world.nests[refuge].season_length = 0 }
+
+pub fn set_season_length(edit world: World, refuge: Size, seconds: F32) {
+  world.nests[refuge].season_length = seconds
+}
+
+pub fn end_season(edit world: World, refuge: Size) { set_season_length(edit world, refuge, 0) }
 
 pub fn stock(edit world: World, refuge: Size, count: Size) {
   fill_hoard(edit world.crumbs, refuge, count)
@@ -32,46 +37,6 @@ test "the mice go a little farther each time, and keep coming home" {
   expect 3 < early < 9
   expect later > early + 1 and average(world, range_of) > later + 2
   expect world.mice.all(mouse => mouse.outings >= 4)
-}
-
-// The same strand sewn and then unpicked cancels out, as it does on the GPU.
-fn sew(edit cloth: Map<Text, Int>, strands: [Strand]) {
-  for strand in strands {
-    key = "{grid.spot_at(strand.from)} {grid.spot_at(strand.to)} {strand.hue} {strand.is_knot}"
-    cloth.get_or_insert(key, 0) += if strand.is_unpicked { -1 } else { 1 }
-  }
-
-  cloth.retain((_, count) => count != 0)
-}
-
-test "the strands that are drawn add up to one for each tile that each mouse knows" {
-  var world = World(36, 2), drawn = Map<Text, Int>(), whole = Map<Text, Int>()
-  world.nests[teapot].season_length = 20
-  for round in 0..4 {
-    world.run_for(15)
-    world.push(kitchen_chair, 28, 10 + round * 6)
-    sew(edit drawn, world.take_new_strands().changes)
-  }
-
-  sew(edit whole, world.take_all_strands())
-  expect drawn == whole
-  expect drawn.values().sum() == world.mice.sum(mouse => mouse.body.chart.stitches.size)
-}
-
-test "the thread is sewn afresh every minute, and no frame has to do much of that" {
-  set_time_limit(5m)
-  seconds = each(F32(1.0 / 60.0), longest_step)
-  var world = World.at_nightfall(), busiest = 0, ready_at = List<Int>()
-  _ = world.take_all_strands()
-  while world.time < 50 + 125 {
-    world.step(seconds)
-    sewing = world.take_new_strands()
-    busiest = max(busiest, sewing.for_spare.size)
-    if sewing.is_spare_ready { ready_at.push((world.time - 50).to_int_clamped(0, 999)) }
-  }
-
-  expect ready_at == [60, 120]
-  expect busiest < world.take_all_strands().size / 100
 }
 
 test "a pounce frightens the mice that are near, and no others, and they all get to safety" {
@@ -153,7 +118,7 @@ test "when a nest's season ends, pups of a new color take over, and no other nes
   var world = World(72, 6)
   world.run_for(60)
   first_hue = world.nests[teapot].hue
-  world.nests[teapot].season_length = 0
+  end_season(edit world, teapot)
   world.run_for(100)
   expect world.mice.size == 72 and (world.nests[teapot].hue - first_hue).abs() > 0.15
   for mouse in world.mice {
