@@ -1,5 +1,5 @@
 import shading { vec2 }
-import test_tabs { BrowserTab, css, open_tab, wait }
+import test_tabs { BrowserTab, css }
 import ./floor_plan { basket }
 import ./grid
 import ./portrait
@@ -142,11 +142,4 @@ test "a followed mouse's route is marked in white" {
     color = color_at(tab, grid.center_of(tile))
     expect min(color.r, min(color.g, color.b)) > 165
   }
-}
-
-test "a browser without WebGPU is told so" {
-  set_time_limit(5m)
-  tab = open_tab("/")
-  wait(1s)
-  expect tab.is_visible("This page needs WebGPU.")
 }

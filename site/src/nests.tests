@@ -1,6 +1,6 @@
-import ./floor_plan { basket, teapot }
+import ./floor_plan { basket, drum, teapot }
 import ./helpers { set_kitchen_box }
-import ./world { World, stock }
+import ./world { World, end_season, stock }
 
 test "a box has room for one more mouse for every two whole crumbs in its hoard" {
   var world = World(2000, 1)
@@ -25,4 +25,20 @@ test "loops start along 6 runs from a box, 7 from the teapot and 8 from the knit
   var world = World(0, 1)
   box = set_kitchen_box(edit world)
   expect (count_runs(box), count_runs(teapot), count_runs(basket)) == (6, 7, 8)
+}
+
+test "when a nest's season ends, pups of a new color take over, and no other nest changes" {
+  var world = World(72, 6)
+  world.run_for(60)
+  first_hue = world.nests[teapot].hue
+  end_season(edit world, teapot)
+  world.run_for(100)
+  expect world.mice.size == 72 and (world.nests[teapot].hue - first_hue).abs() > 0.15
+  for mouse in world.mice {
+    if mouse.home == teapot {
+      expect mouse.seconds_in_home < 100 and (mouse.hue - world.nests[teapot].hue).abs() < 0.2
+    }
+  }
+
+  expect world.mice.count(mouse => mouse.home == drum and mouse.seconds_in_home > 159) == 10
 }

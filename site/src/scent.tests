@@ -1,4 +1,4 @@
-// What a mouse can smell. The kitten is in world.tests and rules.tests, since she needs a world.
+// What a mouse can smell: refuges, crumbs and the kitten.
 import shading { Vec2, direction, vec2 }
 import ./crumbs { Crumbs }
 import ./fear
@@ -13,7 +13,7 @@ import ./helpers {
 import ./house { House }
 import ./luck { Luck }
 import ./mouse { Mouse }
-import ./world { World, longest_step }
+import ./world { World, longest_step, put_mouse }
 
 test "few mice are still lost, two minutes after the teapot is taken to the bedroom" {
   set_time_limit(5m)
@@ -249,4 +249,39 @@ test "a mouse that's pressed against a wall smells what's on its own side, and n
   crumbs.drop(heap)
   for _ in 0..5000 { foraging.forage(edit mouse, 0, house, edit crumbs) }
   expect (mouse.outing.lure == heap) == is_smelled
+}
+
+// Puts the world's only mouse down here, and lets one step go by.
+fn is_frightened_at(edit world: World, at: Vec2) -> Bool {
+  put_mouse(edit world, 0, mouse_at(world.house, at, :sniffing))
+  world.step(longest_step)
+  world.mice[0].is_frightened()
+}
+
+test "the kitten's thump is heard through a wall, but she isn't smelled through one" {
+  var world = World(1, 1), is_startled = false
+  world.pounce(vec2(132.5, 44.5))
+  while world.kitten.is_leaping() {
+    is_startled = is_frightened_at(edit world, vec2(132.5, 50.5))
+  }
+
+  expect is_startled
+
+  world.run_for(2)
+  expect not is_frightened_at(edit world, vec2(132.5, 50.5))
+  expect is_frightened_at(edit world, vec2(132.5, 38.5))
+}
+
+// She's wide awake for five seconds, and smelled from 8 tiles off.
+test "anywhere, the kitten is smelled just if she's in range with no wall between" (seed: u32) {
+  var world = World(1, 1), luck = Luck(seed)
+  world.pounce(open_point_near(world.house, grid.size / 2, 80, edit luck))
+  while world.kitten.is_leaping() { world.step(longest_step) }
+  for _ in 0..60 {
+    at = open_point_near(world.house, world.kitten.at, 9, edit luck)
+    line = line_between(at, world.kitten.at)
+    if line == :grazing { continue }
+    is_near = (at - world.kitten.at).length() < 8
+    expect is_frightened_at(edit world, at) == (is_near and line == :clear)
+  }
 }

@@ -207,3 +207,8 @@ pub fn expect_refusal(tab: BrowserTab, reason: Str, count: Str) {
   expect tab.texts(css(".toast")).any(text => text.contains(reason))
   expect tab.texts(css(".boxes")) == [count]
 }
+
+// A line of pixels across the blossom in the parlor.
+pub fn cross_section(tab: BrowserTab) -> List<TestColor> {
+  List.filled_by(60, k => color_on(tab, 30.1 + F64(k % 30) * 0.2, 70.1 + F64(k / 30) * 4.0))
+}

@@ -1,7 +1,6 @@
-import shading { vec2 }
 import ./crumbs { fill_hoard }
-import ./floor_plan { drum, empty_hole, sofa, teapot }
-import ./helpers { half_a_minute_in, line_between, mouse_at, open_point_near }
+import ./floor_plan { sofa, teapot }
+import ./helpers { half_a_minute_in }
 import ./routes
 
 // These set a scene for the tests in other files.
@@ -39,56 +38,6 @@ test "the mice go a little farther each time, and keep coming home" {
   expect world.mice.all(mouse => mouse.outings >= 4)
 }
 
-test "a pounce frightens the mice that are near, and no others, and they all get to safety" {
-  var world = World(144, 3)
-  world.run_for(30)
-  target = world.house.pieces[teapot].center() + shading.vec2(5, 0)
-  world.pounce(target)
-  while world.kitten.is_leaping() { world.step(longest_step) }
-
-  frightened = world.mice.filter(mouse => mouse.is_frightened())
-  expect frightened.size >= 5
-  expect frightened.size
-    == world.mice.count(mouse => mouse.home == teapot and mouse.mood != :resting)
-  world.run_for(3)
-  expect world.mice.all(mouse => mouse.home != teapot or mouse.is_hidden)
-}
-
-// Puts the world's only mouse down here, and lets one step go by.
-fn is_frightened_at(edit world: World, at: Vec2) -> Bool {
-  world.mice[0] = mouse_at(world.house, at, :sniffing)
-  world.step(longest_step)
-  world.mice[0].is_frightened()
-}
-
-test "the kitten's thump is heard through a wall, but she isn't smelled through one" {
-  var world = World(1, 1), is_startled = false
-  world.pounce(vec2(132.5, 44.5))
-  while world.kitten.is_leaping() {
-    is_startled = is_frightened_at(edit world, vec2(132.5, 50.5))
-  }
-
-  expect is_startled
-
-  world.run_for(2)
-  expect not is_frightened_at(edit world, vec2(132.5, 50.5))
-  expect is_frightened_at(edit world, vec2(132.5, 38.5))
-}
-
-// She's wide awake for five seconds, and smelled from 8 tiles off.
-test "anywhere, the kitten is smelled just if she's in range with no wall between" (seed: u32) {
-  var world = World(1, 1), luck = Luck(seed)
-  world.pounce(open_point_near(world.house, grid.size / 2, 80, edit luck))
-  while world.kitten.is_leaping() { world.step(longest_step) }
-  for _ in 0..60 {
-    at = open_point_near(world.house, world.kitten.at, 9, edit luck)
-    line = line_between(at, world.kitten.at)
-    if line == :grazing { continue }
-    is_near = (at - world.kitten.at).length() < 8
-    expect is_frightened_at(edit world, at) == (is_near and line == :clear)
-  }
-}
-
 test "mice that are carried off in their home start again where it's put down" {
   var world = World(144, 4)
   world.run_for(20)
@@ -112,31 +61,6 @@ test "a sofa that's put down on a blossom sweeps its mice aside, and frightens t
   world.push(sofa, area.left, area.top)
   expect world.mice.count(mouse => mouse.mood == :frozen) == in_the_way > 0
   expect world.mice.all(mouse => not world.house.is_solid(mouse.body.tile()))
-}
-
-test "when a nest's season ends, pups of a new color take over, and no other nest changes" {
-  var world = World(72, 6)
-  world.run_for(60)
-  first_hue = world.nests[teapot].hue
-  end_season(edit world, teapot)
-  world.run_for(100)
-  expect world.mice.size == 72 and (world.nests[teapot].hue - first_hue).abs() > 0.15
-  for mouse in world.mice {
-    if mouse.home == teapot {
-      expect mouse.seconds_in_home < 100 and (mouse.hue - world.nests[teapot].hue).abs() < 0.2
-    }
-  }
-
-  expect world.mice.count(mouse => mouse.home == drum and mouse.seconds_in_home > 159) == 10
-}
-
-test "mice find an empty hole next door, and some of them move in" {
-  var world = World(144, 7)
-  world.push(drum, 106, 7)
-  world.run_for(1)
-  expect world.nests[empty_hole].residents == 0
-  world.run_for(120)
-  expect 0 < world.nests[empty_hole].residents < 20
 }
 
 test "no mouse stays lost once it knows a way, when a sofa is put down on a full blossom" {

@@ -1,13 +1,35 @@
-// Thread that no mouse owns. These tests let the GPU sew for minutes on end, and then compare its
-// picture with one that's sewn afresh.
+// The thread as the GPU sews it. These tests let it sew, some for minutes on end, and then compare
+// its picture with one that's sewn afresh.
 import math { tau }
 import shading { Vec2, direction, vec2 }
 import test_tabs { BrowserTab, css, wait }
 import ./tabs {
-  brightness, color_on, drag, hurry_for, look, lose_gpu, magnified_color, magnify, open_house,
+  brightness, color_on, cross_section, drag, hurry_for, look, lose_gpu, magnified_color, magnify,
+  open_house,
 }
 
 with test_tabs
+
+test "thread that's sewn and unpicked frame by frame looks just as if it were sewn afresh" {
+  set_time_limit(10m)
+  tab = open_house()
+  at_first = cross_section(tab)
+  tab.set_frame_rate(15)
+  tab.set_gpu_drawing(true)
+  drag(tab, (53.0, 71.0), (33.0, 72.0))
+  tab.click("Hurry")
+  wait(700ms)
+  drag(tab, (33.0, 72.0), (53.0, 71.0))
+  wait(300ms)
+  tab.click("Pause")
+  wait(140ms)
+  mended = cross_section(tab)
+  expect mended != at_first
+
+  tab.set_frame_rate(60)
+  lose_gpu(tab)
+  expect cross_section(tab) == mended
+}
 
 // Draws all the while, so that no strand is skipped. A small window makes that quicker.
 fn with_drawing(tab: BrowserTab, steps: fn()) {
