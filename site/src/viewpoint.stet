@@ -41,7 +41,7 @@ pub fn steer(motion: Motion, camera: Camera) {
   }
 }
 
-// Moves the view without the viewer's asking, so it never counts as a pan.
+// Only moves the view, and never counts as a pan.
 pub fn shift(motion: Motion, camera: Camera) { @zoom = camera.after(motion).zoom }
 
 // The last pointer has come up.
